@@ -1,0 +1,123 @@
+// How a careful reader follows a citation. She sees its form and what came before it, and she
+// never guesses: if it could mean two sources, it means none until the editor says which.
+import ./source { Cite, Source, SourceId, spelling_key }
+
+// A citation as it stands on the page. An empty pinpoint is one that isn't written.
+pub type Form =
+  | full(Cite)
+  | id(pin: Text)
+  | supra(name: Text, note: Int?, pin: Text)
+  | reporter(name: Text, volume: Text, pin: Text)
+
+// One reference, with where it stands. It has no cite if it's in doubt, or if it points to a note
+// and not to a source.
+pub data Entry { note: Int, page: Int, cite: Cite? }
+
+pub fn Entry.cites(self, source: SourceId) -> Bool { @cite is some(cite) and cite.source == source }
+
+// What `form` means in the note with this number, after the references in `earlier`.
+pub fn follow(form: Form, note: Int, earlier: [Entry], sources: [Source]) -> Cite? {
+  match form {
+    :full(cite) => cite
+    :id(pin) => follow_id(pin, antecedents(note, earlier))
+    :supra(name, target, pin) => {
+      Cite { source: try only(supra_sources(name, target, earlier, sources)), pin }
+    }
+    :reporter(name, volume, pin) => {
+      Cite { source: try only(reported_sources(name, volume, sources)), pin }
+    }
+  }
+}
+
+// What an id. follows: the references so far in its own note, or else those of the note before.
+pub fn antecedents(note: Int, earlier: [Entry]) -> List<Entry> {
+  claim every entry in result { earlier.has(entry) and note - 1 <= entry.note <= note }
+  claim every entry in earlier {
+    if entry.note == note { result.has(entry) }
+  }
+
+  claim if every entry in earlier { entry.note != note } {
+    every entry in earlier {
+      if entry.note == note - 1 { result.has(entry) }
+    }
+  }
+
+  own = earlier.filter(entry => entry.note == note)
+  if own.is_empty() { earlier.filter(entry => entry.note == note - 1) } else { own }
+}
+
+pub fn follow_id(pin: Str, before: [Entry]) -> Cite? {
+  // An id. that follows several sources, none, or anything in doubt is never resolved.
+  claim if result is some(cite) {
+    before.size > 0 and every entry in before { entry.cites(cite.source) }
+  }
+
+  // Any other is resolved, and carries the last pinpoint forward unless it has its own.
+  claim if before.last()?.cite is some(last) and before.all(entry => entry.cites(last.source)) {
+    result is some(cite) and cite.pin == (if pin.is_empty() { last.pin } else { pin })
+  }
+
+  last = try (try before.last()).cite
+  if not before.all(entry => entry.cites(last.source)) { return none }
+  Cite { source: last.source, pin: if pin.is_empty() { last.pin } else { pin } }
+}
+
+// The sources that a supra could mean. Note numbers go stale as a chapter is revised, so if the
+// note has nothing by that name, the whole chapter is searched for it.
+pub fn supra_sources(
+  name: Str,
+  target: Int?,
+  earlier: [Entry],
+  sources: [Source],
+) -> List<SourceId> {
+  in_note = earlier.filter(entry => entry.note == target)
+  cited = distinct(in_note.filter_map(entry => entry.cite?.source))
+  if name.is_empty() {
+    return if in_note.all(entry => entry.cite is not none) { cited } else { [] }
+  }
+
+  found = named(name, cited, sources)
+  if found.is_empty() { named(name, ids_where(sources, _ => true), sources) } else { found }
+}
+
+// The cases that "Katz, 389 U.S. at 351" could mean. A case that was cited with no name, since the
+// text above gave it, answers to any.
+pub fn reported_sources(name: Str, volume: Str, sources: [Source]) -> List<SourceId> {
+  key = spelling_key(volume)
+  in_volume = ids_where(sources, source => {
+    source.volume.first_bytes(2) == volume.first_bytes(2) and spelling_key(source.volume) == key
+  })
+
+  if name.is_empty() { return in_volume }
+
+  found = named(name, in_volume, sources)
+  if found.is_empty() { in_volume.filter(id => sources[id].title.is_empty()) } else { found }
+}
+
+// A source's own short name comes first, so that "Solove" isn't also "Solove & Hartzog".
+fn named(name: Str, among: [SourceId], sources: [Source]) -> List<SourceId> {
+  exact = among.filter(id => sources[id].short_name == name)
+  if exact.is_empty() { among.filter(id => sources[id].answers_to(name)) } else { exact }
+}
+
+fn ids_where(sources: [Source], is_wanted: fn(Source) -> Bool) -> List<SourceId> {
+  var ids = List<SourceId>()
+  for id, source in sources {
+    if is_wanted(source) { ids.push(id) }
+  }
+
+  ids
+}
+
+fn distinct(ids: [SourceId]) -> List<SourceId> {
+  var found = List<SourceId>()
+  for id in ids {
+    if not found.has(id) { found.push(id) }
+  }
+
+  found
+}
+
+fn only(ids: [SourceId]) -> SourceId? {
+  if ids.size == 1 { ids[0] } else { none }
+}

@@ -1,0 +1,64 @@
+// An authority that a chapter cites, and the names that it goes by.
+
+// The kinds are in the order that a table of authorities lists them.
+pub table Kind | label: Str     | heading: Str {
+  case         | "Case"         | "Cases"
+  constitution | "Constitution" | "Constitutional provisions"
+  statute      | "Statute"      | "Statutes and rules"
+  book         | "Book"         | "Books"
+  article      | "Article"      | "Articles"
+  other        | "Other"        | "Other authorities"
+}
+
+// A part that a source doesn't have is empty.
+pub data Source {
+  kind: Kind,
+  // Who wrote it, or the name of an act.
+  author: Text = "",
+  // "Katz v. United States", "Privacy and Freedom", or a code such as "18 U.S.C.".
+  title: Text = "",
+  // "389 U.S." or "4 Harv. L. Rev.".
+  volume: Text = "",
+  // The first page in that volume, or a code's section, such as "§ 2703".
+  start: Text = "",
+  // What follows the pinpoint, such as " (1967)".
+  ending: Text = "",
+  // What shorthand calls it, such as "Katz".
+  short_name: Text = "",
+}
+
+// A source's position in its chapter's list of sources, which only ever grows.
+pub type SourceId = Size
+
+// What a reference means: a source, and a place in it such as "351" or "§ 2703(d)". The pinpoint
+// is empty if the whole source is meant.
+pub data Cite { source: SourceId, pin: Text = "" }
+
+pub fn Source.is_legislation(self) -> Bool { @kind is :statute | :constitution }
+
+// Whether a writer could mean this source by `name`, as "Warren" means Warren and Brandeis. The
+// name has to begin with an author or a party, so that an article about Katz isn't taken for Katz.
+pub fn Source.answers_to(self, name: Str) -> Bool {
+  wanted = name_words(name)
+  first = wanted.first() else return false
+  leading = name_words(if @author.is_empty() { @title } else { @author })
+  if not leading.has(first) { return false }
+
+  known = leading + name_words(@title)
+  wanted.all(word => known.has(word))
+}
+
+fn name_words(name: Str) -> List<Text> {
+  fillers: List<Text> = ["&", "and", "et", "al"]
+
+  name.lower_ascii()
+    .replace(",", "")
+    .replace(".", "")
+    .words()
+    .list()
+    .map(word => Text(word))
+    .filter(word => not fillers.has(word))
+}
+
+// Spaces and periods vary from one writer to the next, so "S. Ct." is the same as "S.Ct.".
+pub fn spelling_key(text: Str) -> Text { text.lower_ascii().replace(" ", "").replace(".", "") }
