@@ -1,0 +1,138 @@
+// House rules, and the form that each reference takes under them. The rules only propose. A
+// proposal is used if a reader would follow it to the right place, and a full citation always is.
+import ./reading { Entry, Form, antecedents, follow }
+import ./source { Cite, Source, SourceId }
+
+pub table IdWord | capital: Str | lower: Str {
+  id             | "Id."        | "id."
+  ibid           | "Ibid."      | "ibid."
+}
+
+pub type IdUse = freely | three_running | not_at_all
+pub type CaseForm = reporter | supra
+
+pub data HouseRules {
+  id_word: IdWord = :id,
+  id_use: IdUse = :freely,
+  // Whether an id. may send the reader back to an earlier page.
+  id_crosses_pages: Bool = true,
+  case_form: CaseForm = :reporter,
+  // Whether a case is given in full again once five notes have gone by without it.
+  five_note_rule: Bool = true,
+}
+
+// Why a reference has the form that it has.
+pub type Reason =
+  | first_appearance
+  | follows_itself
+  | cited_before
+  | five_note_rule
+  | has_no_short_form
+  | would_be_ambiguous
+
+pub data Choice { form: Form, reason: Reason }
+
+// The form of each entry. One that has no cite gets none.
+pub fn choose_forms(entries: [Entry], sources: [Source], rules: HouseRules) -> List<Choice?> {
+  claim result.size == entries.size
+  claim every i, entry in entries { (result[i] is none) == (entry.cite is none) }
+
+  // A reader who follows each form, after the references before it, reaches what was meant.
+  claim every i, entry in entries {
+    if result[i] is some(choice) {
+      follow(choice.form, entry.note, entries[..i], sources) == entry.cite
+    }
+  }
+
+  // A source's first appearance is in full.
+  claim every i, entry in entries {
+    if entry.cite is some(cite) and not entries[..i].any(other => other.cites(cite.source)) {
+      result[i]?.form == Form.full(cite)
+    }
+  }
+
+  var choices = List<Choice?>(), ids_running = 0
+  for i, entry in entries {
+    choice = choose_form(entry, entries[..i], ids_running, sources, rules)
+    ids_running = if choice?.form is some(:id(_)) { ids_running + 1 } else { 0 }
+    choices.push(choice)
+  }
+
+  choices
+}
+
+fn choose_form(
+  entry: Entry,
+  earlier: [Entry],
+  ids_running: Int,
+  sources: [Source],
+  rules: HouseRules,
+) -> Choice? {
+  claim (result is none) == (entry.cite is none)
+  claim if result is some(choice) {
+    follow(choice.form, entry.note, earlier, sources) == entry.cite
+  }
+
+  claim if entry.cite is some(cite) and not earlier.any(other => other.cites(cite.source)) {
+    result?.form == Form.full(cite)
+  }
+
+  // No id. is ever written after a note that cites something else too, or is in doubt.
+  claim if result?.form is some(:id(_)) and entry.cite is some(cite) {
+    every other in antecedents(entry.note, earlier) { other.cites(cite.source) }
+  }
+
+  // A supra never sends the reader to a note that doesn't cite the source, or to a later one.
+  claim if result?.form is some(:supra(_, some(note), _)) and entry.cite is some(cite) {
+    any other in earlier { other.note == note and other.cites(cite.source) }
+  }
+
+  cite = try entry.cite
+  first = earlier.first_where(other => other.cites(cite.source))
+    else return in_full(cite, :first_appearance)
+
+  if allows_id(entry, earlier, ids_running, rules) {
+    id = Form.id(if earlier.last()?.cite == cite { "" } else { cite.pin })
+    if follow(id, entry.note, earlier, sources) == cite {
+      return Choice { form: id, reason: :follows_itself }
+    }
+  }
+
+  source = sources[cite.source]
+  if source.is_legislation() { return in_full(cite, :has_no_short_form) }
+  if source.kind == :case and rules.five_note_rule and is_far(entry.note, cite.source, earlier) {
+    return in_full(cite, :five_note_rule)
+  }
+
+  short =
+    short_form(source, cite.pin, if first.note == entry.note { none } else { first.note }, rules)
+  if follow(short, entry.note, earlier, sources) != cite {
+    return in_full(cite, :would_be_ambiguous)
+  }
+
+  Choice { form: short, reason: :cited_before }
+}
+
+fn in_full(cite: Cite, reason: Reason) -> Choice { Choice { form: :full(cite), reason } }
+
+fn allows_id(entry: Entry, earlier: [Entry], ids_running: Int, rules: HouseRules) -> Bool {
+  if not rules.id_crosses_pages and earlier.last()?.page != entry.page { return false }
+
+  match rules.id_use {
+    :freely => true
+    :three_running => ids_running < 3
+    :not_at_all => false
+  }
+}
+
+fn is_far(note: Int, source: SourceId, earlier: [Entry]) -> Bool {
+  not earlier.any(other => other.note >= note - 5 and other.cites(source))
+}
+
+fn short_form(source: Source, pin: Str, first_note: Int?, rules: HouseRules) -> Form {
+  if source.kind == :case and (rules.case_form == :reporter or source.short_name.is_empty()) {
+    :reporter(source.short_name, source.volume, pin)
+  } else {
+    :supra(source.short_name, first_note, pin)
+  }
+}
