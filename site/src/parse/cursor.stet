@@ -1,0 +1,202 @@
+// Reads the parts of a citation from left to right: numbers, pinpoints and dates. A method that
+// finds nothing leaves the cursor where it was.
+pub data Cursor { rest: Str }
+
+const digits = ascii_set("0123456789")
+const roman_digits = ascii_set("ivx")
+const word_bytes = ascii_set_where(c => c is 'a'..='z' | 'A'..='Z' | '0'..='9')
+const section_bytes = ascii_set_where(c => c is 'a'..='z' | 'A'..='Z' | '0'..='9' | '.' | ':' | '-')
+
+pub fn Cursor.skip(edit self, text: Str) -> ignorable Bool {
+  @rest = @rest.strip_prefix(text) else return false
+  true
+}
+
+pub fn Cursor.skip_any(edit self, texts: [Str]) -> ignorable Bool {
+  for text in texts {
+    if @skip(text) { return true }
+  }
+
+  false
+}
+
+pub fn Cursor.skip_dash(edit self) -> Bool { @skip_any(["–", "-"]) }
+
+// What has been read since the cursor was at `start`.
+pub fn Cursor.since(self, start: Cursor) -> Text { start.rest[..start.rest.size - @rest.size] }
+
+fn Cursor.run_of(edit self, set: AsciiSet) -> Text {
+  size = @rest.bytes.skip(0, set)
+  run = Text(@rest[..size])
+  @rest = @rest[size..]
+  run
+}
+
+pub fn Cursor.at_word_end(self) -> Bool { @rest.bytes.skip(0, word_bytes) == 0 }
+
+// Digits that make up a whole word, so not the "2" of "2d".
+pub fn Cursor.number(edit self) -> Text? {
+  var ahead = self
+  found = ahead.run_of(digits)
+  if found.is_empty() or not ahead.at_word_end() { return none }
+  self = ahead
+  found
+}
+
+// A pinpoint to pages, such as "351", "743–44", "12 n.3" or "5, 9".
+pub fn Cursor.pages(edit self) -> Text? {
+  start = self
+  if not @skip_page_range() { return none }
+  loop {
+    var ahead = self
+    if not (ahead.skip(", ") and ahead.skip_page_range()) or ahead.is_before_title() { break }
+    self = ahead
+  }
+
+  @since(start)
+}
+
+// A number that's followed by a capital is the volume of another citation, and not a page.
+pub fn Cursor.is_before_title(self) -> Bool {
+  @rest.starts_with(" ") and @rest.get(1) is some('A'..='Z')
+}
+
+fn Cursor.skip_page_range(edit self) -> Bool {
+  if not @skip_page() { return false }
+  var range = self
+  if range.skip_dash() and range.skip_page() { self = range }
+  var note = self
+  if note.skip_any([" n.", " nn.", " & n.", " & nn."]) {
+    note.skip(" ")
+    if note.skip_page_range() { self = note }
+  }
+
+  true
+}
+
+// A page is "351", a star page such as "*3", a newspaper's "A1" or a preface's "xii".
+fn Cursor.skip_page(edit self) -> Bool {
+  var ahead = self
+  if ahead.run_of(roman_digits).is_empty() {
+    if ahead.rest.get(0) is some('*' | 'A'..='Z') { ahead.rest = ahead.rest[1..] }
+    if ahead.number() is none { return false }
+  }
+
+  if not ahead.at_word_end() { return false }
+  self = ahead
+  true
+}
+
+// A pinpoint that names its own unit, such as "§ 2703(d)", "¶ 12" or "amend. XIV, § 1".
+pub fn Cursor.division(edit self) -> Text? {
+  var found = try @one_division()
+  loop {
+    var ahead = self
+    if not ahead.skip(", ") { break }
+    found.add(", {ahead.one_division() else break}")
+    self = ahead
+  }
+
+  found
+}
+
+const units: List<Text> = ["§§", "§", "¶¶", "¶", "amend.", "art.", "cl.", "ch."]
+
+pub fn is_division(pin: Str) -> Bool { units.any(unit => pin.starts_with(unit)) }
+
+fn Cursor.one_division(edit self) -> Text? {
+  unit = try units.first_where(unit => @rest.starts_with(unit))
+  var ahead = self
+  ahead.skip(unit)
+  ahead.skip(" ")
+  start = ahead
+  if not ahead.skip_section() { return none }
+  is_plural = unit == "§§" or unit == "¶¶"
+  loop {
+    var more = ahead
+    if not (more.skip("–") or (is_plural and more.skip(", "))) { break }
+    if not more.skip_section() or more.is_before_title() { break }
+    ahead = more
+  }
+
+  self = ahead
+  "{unit} {ahead.since(start)}"
+}
+
+// Skips "2703(d)(1)" or "XIV", but not the period that ends the sentence.
+fn Cursor.skip_section(edit self) -> Bool {
+  if @rest.get(0) is not some('0'..='9' | 'I' | 'V' | 'X' | 'L' | '(') { return false }
+  start = self
+  number = @rest[..@rest.bytes.skip(0, section_bytes)].trim_end_chars(ascii_set(".:-"))
+  @skip(number)
+  loop {
+    var ahead = self
+    if not (ahead.skip("(") and ahead.run_of(word_bytes).size > 0 and ahead.skip(")")) { break }
+    self = ahead
+  }
+
+  @rest.size < start.rest.size
+}
+
+// A pinpoint as shorthand writes it: " at 5", ", at 5", ", p. 5" or " § 3". It's empty if there's
+// none.
+pub fn Cursor.short_pin(edit self) -> Text {
+  var ahead = self
+  has_comma = ahead.skip(",")
+  if not ahead.skip(" ") { return "" }
+  is_announced = ahead.skip_any(["at pp. ", "at p. ", "at ", "pp. ", "p. "])
+  pin = ahead.division() else ahead.pages() else return ""
+
+  // With nothing to announce it, a number is only a page if it's set off from the prose.
+  is_set_off = has_comma and not ahead.is_before_title()
+  if not (is_announced or is_division(pin) or is_set_off) { return "" }
+  self = ahead
+  pin
+}
+
+// A parenthesis that ends with a year, such as " (1967)" or " (2d ed. 1990)", with its space.
+pub fn Cursor.date(edit self) -> Text? {
+  start = self
+  (inside, after) = (try @rest.strip_prefix(" (")).cut(')')
+  if inside.has('(') or not is_year(inside.last_bytes(4)) { return none }
+  if inside.get(0) is some('a'..='z') and not inside.contains("ed.") { return none }
+  @rest = try after
+  @since(start)
+}
+
+pub fn is_year(word: Str) -> Bool {
+  word.size == 4 and word.to_int() is some(year) and 1200 <= year < 2200
+}
+
+// A volume and its reporter or journal, such as "389 U.S.", "5 U.S. (1 Cranch)" or "9 F.4th".
+pub fn Cursor.volume(edit self) -> Text? {
+  var ahead = self
+  _ = try ahead.number()
+  if not ahead.is_before_title() { return none }
+  var words = 0
+  while ahead.skip_reporter_word() { words += 1 }
+  if not (1 <= words <= 8) { return none }
+  found = ahead.since(self)
+  self = ahead
+  found
+}
+
+fn Cursor.skip_reporter_word(edit self) -> Bool {
+  after_space = @rest.strip_prefix(" ") else return false
+  if after_space.starts_with("(") {
+    (series, after) = after_space.cut(')')
+    if series.size > 16 or not series.has(' ') or series.get(1) is not some('0'..='9') {
+      return false
+    }
+
+    @rest = after else return false
+    return true
+  }
+
+  word = after_space.cut(' ').0
+  if word.has(',') or word.has(';') { return false }
+  is_part =
+    word.get(0) is some('A'..='Z') or word is "&" | "of" | "on" | "2d" | "3d" | "4th" | "5th"
+  if is_part { @rest = after_space[word.size..] }
+  is_part
+}
