@@ -1,0 +1,126 @@
+// Looks back from the middle of a citation to find where it begins. Nothing marks that place, so
+// it goes by capitals, signals and the ends of sentences. Each function is given the text before
+// some point, and returns the end of that text.
+import ./words
+
+// The run of words at the end of `before` that all fit, back to the start of their clause.
+fn run(before: Str, fits: fn(Str) -> Bool) -> Str {
+  var start = before.size, end = before.size
+  var sentence_start: Int? = none
+  while end > 0 {
+    from = (before[..end].bytes.find_last(' ') else -1) + 1
+    word = before[from..end]
+    if ends_clause(word) { break }
+    if end < before.size and words.ends_sentence(word) { sentence_start = start }
+
+    // A period among capitals may be an abbreviation that we don't know, so it only counts as the
+    // end of a sentence if there's prose before it.
+    if not fits(word.trim_prefix("(")) { return before[sentence_start else start..] }
+    if word.starts_with("(") and not before[from..].has(')') { return before[from + 1..] }
+    (start, end) = (from, max(from - 1, 0))
+  }
+
+  before[start..]
+}
+
+fn ends_clause(word: Str) -> Bool {
+  is_punctuation = word is "" | "." | "," | ")" | "—"
+  is_punctuation
+    or word.ends_with(";")
+    or word.ends_with(").")
+    or word.ends_with(".”")
+    or words.is_signal(word)
+}
+
+// Drops the words that lead up to a name, as in "According to Professor Westin".
+fn without_openers(text: Str) -> Str {
+  var rest = text
+  while not rest.is_empty() and not rest.starts_with("In re ") {
+    (word, after) = rest.cut(' ')
+    if not words.is_opener(word) and not words.is_small(word) { break }
+    rest = after else ""
+  }
+
+  rest
+}
+
+// An author and a title, a case's name, or anything else that's capitalized as a title is.
+pub fn heading(before: Str) -> Str { without_openers(run(before, words.fits_title)) }
+
+// The whole of the last clause, whatever its words are.
+pub fn clause(before: Str) -> Str {
+  whole = run(before, _ => true)
+  var start = 0, at = 0
+  for word in whole.split(' ') {
+    at += word.size + 1
+    if at < whole.size and words.ends_sentence(word) { start = at }
+  }
+
+  whole[start..]
+}
+
+// The name of one party or person, or of several that are joined by "&".
+pub fn party(before: Str) -> Str {
+  name = run(before, words.fits_name)
+  var start = 0, at = 0
+  for part in name.split_text(", ") {
+    if not words.is_company_ending(part.cut(' ').0) { start = at }
+    at += part.size + 2
+  }
+
+  without_openers(name[start..])
+}
+
+pub fn case_name(before: Str) -> Str {
+  versus = heading(before).bytes.find_last_bytes(" v. ") else return party(before)
+  plaintiff_end = before.size - heading(before).size + versus
+  before[plaintiff_end - party(before[..plaintiff_end]).size..]
+}
+
+pub data Work { author: Str, title: Str }
+
+// Splits "Alan F. Westin, Privacy and Freedom", leaving out any prose before the author.
+pub fn work(text: Str) -> Work? {
+  (first, some(rest)) = text.cut_text(", ") else return none
+  author = party(first)
+  is_prose = not author.has(' ') and author is not "Note" | "Comment"
+  if is_prose and work(rest) is some(later) and later.author.has(' ') { return later }
+  if author.is_empty() { return none }
+
+  end = first.size + coauthors_size(rest)
+  Work { author: text[first.size - author.size..end], title: text[end + 2..] }
+}
+
+// How much of what follows the first author is more authors, such as ", Jr." or ", A. Bo & C. Do".
+fn coauthors_size(rest: Str) -> Int {
+  var size = 0, at = 0
+  parts = rest.split_text(", ")
+  for part in parts[..parts.size - 1] {
+    if party(part) != part { break }
+    at += part.size + 2
+    if words.is_company_ending(part.cut(' ').0) or is_pair_of_people(part) { size = at }
+  }
+
+  size
+}
+
+fn is_pair_of_people(text: Str) -> Bool {
+  text.cut_text(" & ") is (first, some(second)) and first.has(' ') and second.has(' ')
+}
+
+// "Warren & Brandeis" for two authors, and "Hart et al." for more.
+pub fn surnames(authors: Str) -> Text {
+  (listed, more) = authors.cut_text(" et al")
+  people = listed.replace(" & ", ", ")
+    .split_text(", ")
+    .filter(person => not words.is_company_ending(person))
+    .map(person => Text(person.cut_last(' ').1 else person))
+  if more is not none or people.size > 2 { "{people[0]} et al." } else { people.join(" & ") }
+}
+
+// A case goes by its first party, unless that's a government, which is a party to too many.
+pub fn party_to_cite(case: Str) -> Text {
+  (first, second) = case.trim_prefix("In re ").trim_prefix("Ex parte ").cut_text(" v. ")
+  chosen = if words.is_government(first) { second else first } else { first }
+  chosen.cut(',').0
+}

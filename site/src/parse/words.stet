@@ -1,0 +1,85 @@
+// What single words suggest about where a citation begins.
+import unicode
+
+fn set_of(words: Str) -> Set<Text> { Set.of(words.words().list().map(word => Text(word))) }
+
+// Signals introduce a citation, and are never part of one.
+const signals = set_of("""
+  See see Cf. cf. Compare compare Accord accord Contra contra E.g., e.g., also generally See,
+  see, also, cf., Cf., Id. id. Ibid. ibid.
+  """)
+
+// These are capitalized at the start of a sentence, or before a name, without being part of it.
+const openers = set_of("""
+  According After Also And As Before Both But By Finally For From However In Judge Justice Later
+  Like Moreover On Professor Similarly Since Thus To Under Unlike With Yet
+  """)
+
+const small_words = set_of("""
+  a about after against al. an and as at before between beyond but by de ex for from in into nor
+  of on or over parte re rel. et the through to toward under upon v. van versus von vs. with
+  within without &
+  """)
+
+// The small words that can be inside the name of a party or a person.
+const name_links = set_of("& al. de et ex of parte re rel. the van von")
+
+const company_endings = set_of("Inc. Inc., Ltd. Ltd., LLC LLC, LLP L.P. N.A. Co. Jr. Jr., Sr.")
+
+// The usual abbreviations in case names and codes, apart from initials and those with no vowel.
+const abbreviations = set_of("""
+  Admin Agric Ala Am Ann Ariz Ark Assoc Auth Auto Bros Bus Cal Cas Cent Chem Cir Civ Co Colo Com
+  Comm Comp Conn Consol Const Constr Coop Corp Crim Del Dev Dir Dist Div Econ Ed Educ Elec Emp
+  Eng Ent Enter Enters Equip Evid Exch Fam Fed Fin Fla Found Ga Gen Haw Hosp Hous Ill Inc Ind
+  Indep Indus Info Ins Inst Inv Kan La Lab Mach Mass Med Mich Minn Miss Mo Mont Mun Mut Neb Nev
+  No Okla Or Org Pa Pac Pharm Proc Prod Prods Prop Prot Pub Reg Res Rev Sav Sci Sec Serv Servs
+  Soc Stat Sup Tech Tel Tenn Tex Transp Twp Univ Util Va Wash Wis Wyo al rel
+  """)
+
+pub fn is_signal(word: Str) -> Bool { signals.has(word.trim_prefix("(")) }
+pub fn is_opener(word: Str) -> Bool { openers.has(word.trim_suffix(",")) }
+pub fn is_small(word: Str) -> Bool { small_words.has(word.trim_suffix(",")) }
+pub fn is_company_ending(word: Str) -> Bool { company_endings.has(word) }
+
+pub fn is_capitalized(word: Str) -> Bool {
+  var rest = word
+  rest.next_char() is some(first) and unicode.is_upper(first)
+}
+
+// Whether a word could be in a title, where all but the small words have capitals.
+pub fn fits_title(word: Str) -> Bool {
+  var rest = word.trim_prefix("(").trim_prefix("“").trim_prefix("\"")
+  if is_small(rest) or rest.starts_with("http") { return true }
+  rest.next_char() is some(first) and not unicode.is_lower(first)
+}
+
+// Whether a word could be in the name of a party or a person.
+pub fn fits_name(word: Str) -> Bool {
+  is_capitalized(word) or name_links.has(word) or word.get(1) is some('A'..='Z')
+}
+
+// Whether a sentence seems to end with this word, which isn't so if it's an abbreviation.
+pub fn ends_sentence(word: Str) -> Bool {
+  bare = word.trim_suffix("”").trim_suffix("\"").trim_suffix("’").trim_suffix(")")
+  if bare.ends_with("?") or bare.ends_with("!") { return true }
+  stem = bare.strip_suffix(".") else return false
+  bare.size < word.size or not is_abbreviation(stem.trim_prefix("("))
+}
+
+fn is_abbreviation(stem: Str) -> Bool {
+  if stem.get(0) is not some('a'..='z' | 'A'..='Z') or stem.has('/') { return false }
+  is_contraction = stem.has('.') or stem.has('\'') or stem.contains("’")
+  has_vowel = stem.bytes.find_in(ascii_set("aeiouy")) is not none
+  is_contraction or not has_vowel or abbreviations.has(stem)
+}
+
+pub fn is_government(party: Str) -> Bool { governments.has(party.replace(" ", "_")) }
+
+const governments = set_of("""
+  United_States U.S. State People Commonwealth R R. Regina Rex Alabama Alaska Arizona Arkansas
+  California Colorado Connecticut Delaware Florida Georgia Hawaii Idaho Illinois Indiana Iowa Kansas
+  Kentucky Louisiana Maine Maryland Massachusetts Michigan Minnesota Mississippi Missouri Montana
+  Nebraska Nevada New_Hampshire New_Jersey New_Mexico New_York North_Carolina North_Dakota Ohio
+  Oklahoma Oregon Pennsylvania Rhode_Island South_Carolina South_Dakota Tennessee Texas Utah Vermont
+  Virginia Washington West_Virginia Wisconsin Wyoming
+  """)
