@@ -82,13 +82,18 @@ pub data Work { author: Str, title: Str }
 // Splits "Alan F. Westin, Privacy and Freedom", leaving out any prose before the author.
 pub fn work(text: Str) -> Work? {
   (first, some(rest)) = text.cut_text(", ") else return none
-  author = party(first)
+  author = with_volume(first, party(first))
   is_prose = not author.has(' ') and author is not "Note" | "Comment"
   if is_prose and work(rest) is some(later) and later.author.has(' ') { return later }
   if author.is_empty() { return none }
 
   end = first.size + coauthors_size(rest)
   Work { author: text[first.size - author.size..end], title: text[end + 2..] }
+}
+
+// A treatise's volume is written before its author, as in "4 William Blackstone".
+fn with_volume(text: Str, author: Str) -> Str {
+  if text[..text.size - author.size].trim().parse_digits(10) is none { author } else { text }
 }
 
 // How much of what follows the first author is more authors, such as ", Jr." or ", A. Bo & C. Do".

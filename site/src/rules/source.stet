@@ -36,6 +36,10 @@ pub data Cite { source: SourceId, pin: Text = "" }
 
 pub fn Source.is_legislation(self) -> Bool { @kind is :statute | :constitution }
 
+pub fn Source.heading(self) -> Text {
+  if @author.is_empty() { @title } else { "{@author}, {@title}" }
+}
+
 // Whether a writer could mean this source by `name`, as "Warren" means Warren and Brandeis. The
 // name has to begin with an author or a party, so that an article about Katz isn't taken for Katz.
 pub fn Source.answers_to(self, name: Str) -> Bool {

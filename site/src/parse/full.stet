@@ -1,0 +1,203 @@
+// Recognizes full citations. Each kind has a part that prose hardly ever has: a volume and a page,
+// a section sign, or a date in parentheses. A finder is given the text on either side of a point,
+// checks whether that part begins there, and looks back for the names.
+import ../rules/source { Kind, Source }
+import ./cursor { Cursor, is_year }
+import ./names
+
+// A full citation, which begins `lead` bytes before the point and ends `size` bytes after it.
+pub data Full { source: Source, pin: Text, lead: Int, size: Int }
+
+pub fn find_full(before: Str, rest: Str) -> Full? {
+  reported(before, rest) else legislation(before, rest) else dated(before, rest)
+}
+
+// A case or an article, at its volume.
+fn reported(before: Str, rest: Str) -> Full? {
+  var cursor = Cursor { rest }
+  volume = try cursor.volume()
+  if not cursor.skip(" ") { return none }
+  start = try cursor.number()
+  pin = pin_after_start(edit cursor)
+  parallels = parallel_reports(edit cursor)
+  date = cursor.date()
+
+  named = before.strip_suffix(", ") else ""
+  var source = heading_source(named, volume)
+  name_size = source.heading().size
+
+  // With no date, it takes a name and an abbreviation to tell "389 U.S. 347" from "5 March 1990".
+  if date is none and (name_size == 0 or not (volume.has('.') or volume.ends_with(" WL"))) {
+    return none
+  }
+
+  (source.volume, source.start, source.ending) = (volume, start, parallels + (date else ""))
+  read_additions(edit cursor, edit source)
+  lead = if name_size == 0 { 0 } else { name_size + 2 }
+  Full { source, pin, lead, size: rest.size - cursor.rest.size }
+}
+
+fn pin_after_start(edit cursor: Cursor) -> Text {
+  if cursor.rest.starts_with(", ") { cursor.short_pin() } else { "" }
+}
+
+// Other reports of the same case, such as ", 88 S. Ct. 507". Their own pinpoints are dropped, since
+// nothing says what they'd be for a later reference.
+fn parallel_reports(edit cursor: Cursor) -> Text {
+  var found = ""
+  loop {
+    var ahead = cursor
+    if not ahead.skip(", ") { break }
+    volume = ahead.volume() else break
+    if not ahead.skip(" ") { break }
+    found.add(", {volume} {ahead.number() else break}")
+    _ = pin_after_start(edit ahead)
+    cursor = ahead
+  }
+
+  found
+}
+
+// The kind and the names of whatever is reported in `volume`.
+fn heading_source(before: Str, volume: Str) -> Source {
+  heading = names.heading(before)
+  if volume.ends_with(" Stat.") or volume.ends_with(" Fed. Reg.") {
+    return Source { kind: :other, title: heading, short_name: heading.cut(',').0 }
+  }
+
+  if is_journal(volume) {
+    work = names.work(heading)
+      else names.work(names.clause(before))
+      else return Source { kind: :article, title: heading, short_name: heading }
+    return authored(:article, work)
+  }
+
+  if not heading.contains(" v. ") and names.work(heading) is some(work) and work.author.has(' ') {
+    return authored(:article, work)
+  }
+
+  title = names.case_name(before)
+  Source { kind: :case, title, short_name: names.party_to_cite(title) }
+}
+
+fn is_journal(volume: Str) -> Bool {
+  volume.words().list().any(word => word is "Rev." | "J." | "L.J." | "J.L." | "Q." | "L.Q.")
+}
+
+fn authored(kind: Kind, work: names.Work) -> Source {
+  is_unsigned = work.author is "Note" | "Comment"
+  short_name = if is_unsigned { Text(work.title) } else { names.surnames(work.author) }
+  Source { kind, author: work.author, title: work.title, short_name }
+}
+
+// A web address, and a short name that the author has chosen, belong to the full citation.
+fn read_additions(edit cursor: Cursor, edit source: Source) {
+  start = cursor
+  if cursor.skip_any([", http", ", available at http"]) {
+    cursor.skip(cursor.rest.cut(' ').0.trim_end_chars(ascii_set(".,;)")))
+  }
+
+  if cursor.rest.strip_prefix(" [hereinafter ") is some(inside)
+      and inside.cut(']') is (name, some(after)) {
+    source.short_name = name
+    cursor.rest = after
+  }
+
+  source.ending.add(cursor.since(start))
+}
+
+// A code or a constitution, at its section or amendment.
+fn legislation(before: Str, rest: Str) -> Full? {
+  var cursor = Cursor { rest }
+  pin = try cursor.division()
+  code = try code_name(try before.strip_suffix(" "))
+  act = act_name(before[..before.size - code.size - 1])
+  source = Source {
+    kind: if code.ends_with("Const.") { :constitution } else { :statute },
+    author: act,
+    title: code,
+    start: section_of(pin),
+    ending: cursor.date() else "",
+  }
+
+  Full { source, pin, lead: source.heading().size + 1, size: rest.size - cursor.rest.size }
+}
+
+// "18 U.S.C.", "U.S. Const." or "Cal. Penal Code".
+fn code_name(before: Str) -> Str? {
+  (earlier, some(last)) = before.cut_last(' ') else return none
+  if last is "U.S.C." | "U.S.C.A." | "C.F.R." | "Const." {
+    previous = (earlier.cut_last(' ').1 else earlier).trim_prefix("(")
+    return before.last_bytes(previous.size + 1 + last.size)
+  }
+
+  name = names.party(before)
+  parts = name.words().list()
+  is_abbreviated = (try parts.first()).ends_with(".")
+  if is_abbreviated and parts.any(part => part is "Code" | "Stat." | "Law" | "Laws") { return name }
+
+  none
+}
+
+fn act_name(before: Str) -> Str {
+  heading = names.heading(before.strip_suffix(", ") else "")
+  is_act =
+    heading.ends_with(" Act") or (heading.contains(" Act of ") and is_year(heading.last_bytes(4)))
+  if is_act { heading } else { "" }
+}
+
+// Each section is an authority of its own, so "§ 2703(d)" is a place in "§ 2703".
+pub fn section_of(pin: Str) -> Str {
+  if pin.starts_with("§§") { pin } else { pin.cut_in(ascii_set("(,")).0 }
+}
+
+// A book or a report, at its date.
+fn dated(before: Str, rest: Str) -> Full? {
+  if not rest.starts_with("(") { return none }
+  named = try before.strip_suffix(" ")
+  spaced = " {rest.cut(')').0})"
+  var probe = Cursor { rest: spaced }
+  date = try probe.date()
+  var cursor = Cursor { rest: try rest.strip_prefix(date[1..]) }
+
+  heading = names.heading(named)
+  (title, pin) = split_pin(heading)
+  var source = try dated_source(title, starts_clause: heading == names.clause(named))
+  source.ending = date
+  read_additions(edit cursor, edit source)
+  if source.ending.contains("http") { source.kind = :other }
+  lead = heading.size - title.size + source.heading().size + 1
+  Full { source, pin, lead, size: rest.size - cursor.rest.size }
+}
+
+fn dated_source(heading: Str, starts_clause: Bool) -> Source? {
+  if names.work(heading) is some(work) and (starts_clause or work.author.has(' ')) {
+    return authored(:book, work)
+  }
+
+  // In the middle of a sentence, "the Privacy Act (1974)" is only prose.
+  if not starts_clause or not heading.has(' ') { return none }
+  Source { kind: :other, title: heading, short_name: heading.cut(',').0 }
+}
+
+// Takes the pinpoint off the end of "Privacy and Freedom 7".
+pub fn split_pin(heading: Str) -> (Str, Text) {
+  // The first number after "in" is where a chapter begins, and so is part of its title.
+  var is_chapter_start = heading.contains(", in ")
+  for at, byte in heading.bytes {
+    if byte != ' ' and byte != ',' { continue }
+    var cursor = Cursor { rest: heading[at..] }
+    pin = if byte == ',' {
+      cursor.short_pin()
+    } else {
+      cursor.skip(" ")
+      cursor.division() else cursor.pages() else ""
+    }
+
+    if pin.is_empty() or not cursor.rest.is_empty() { continue }
+    if not is_chapter_start { return (heading[..at], pin) }
+    is_chapter_start = false
+  }
+
+  (heading, "")
+}
