@@ -9,6 +9,13 @@ pub type Form =
   | supra(name: Text, note: Int?, pin: Text)
   | reporter(name: Text, volume: Text, pin: Text)
 
+pub fn Form.pin(self) -> Text {
+  match self {
+    :full(cite) => cite.pin
+    :id(pin) | :supra(_, _, pin) | :reporter(_, _, pin) => pin
+  }
+}
+
 // One reference, with where it stands. It has no cite if it's in doubt, or if it points to a note
 // and not to a source.
 pub data Entry { note: Int, page: Int, cite: Cite? }

@@ -1,0 +1,100 @@
+// Finds every reference in the text of one note.
+import ../rules/reading { Form }
+import ../rules/source { Source }
+import ./cursor { is_year }
+import ./full { find_full, split_pin }
+import ./names
+import ./shorthand { find_short }
+import ./words
+
+// A reference that's still in doubt is written between these, so that nobody takes it as settled.
+pub const query_opening = "[query: "
+pub const query_closing = "]"
+
+pub type Mention =
+  | full(source: Source, pin: Text)
+  | short(Form)
+  | notes(List<Int>)
+  | queried(pin: Text)
+
+// A mention, and the bytes of the note that it takes up.
+pub data Found { mention: Mention, from: Int, to: Int }
+
+pub fn scan(text: Str, known: [Source]) -> List<Found> {
+  var all = List<Found>(), done = 0
+  for at in 0..text.size {
+    if at < done or not starts_word(text, at) { continue }
+    found = find(text, done, at, known) else continue
+    all.extend(loose_citations(text, done, found.from))
+    all.push(found)
+    done = found.to
+  }
+
+  all + loose_citations(text, done, text.size)
+}
+
+fn starts_word(text: Str, at: Int) -> Bool {
+  at == 0 or text[at - 1] is ' ' | '(' or (text.is_boundary(at) and text[..at].ends_with("—"))
+}
+
+// The reference whose telltale part is at `at`. It doesn't reach back past `done`.
+fn find(text: Str, done: Int, at: Int, known: [Source]) -> Found? {
+  (before, rest) = (text[done..at], text[at..])
+  if rest.strip_prefix(query_opening) is some(inside)
+      and inside.cut_text(query_closing) is (written, some(after)) {
+    return Found { mention: :queried(pin_of(written)), from: at, to: text.size - after.size }
+  }
+
+  if find_short(before, rest, known) is some(short) {
+    mention: Mention = match short.shorthand {
+      :form(form) => :short(form)
+      :notes(numbers) => :notes(numbers)
+    }
+
+    return Found { mention, from: at - short.lead, to: at + short.size }
+  }
+
+  full = try find_full(before, rest)
+  Found { mention: :full(full.source, full.pin), from: at - full.lead, to: at + full.size }
+}
+
+fn pin_of(written: Str) -> Text {
+  if scan(written, []).first()?.mention is some(:short(form)) { form.pin() } else { "" }
+}
+
+// Whole clauses between the other references that read as citations, in no form that we know. A
+// newspaper is one. They count as sources, or an id. after one would be traced to something else.
+fn loose_citations(text: Str, from: Int, to: Int) -> List<Found> {
+  var all = List<Found>(), done = from
+  for end in from..=to {
+    if not ends_clause(text, end) { continue }
+    before = text[done..end]
+    clause = names.heading(before)
+    lead = before[..before.size - clause.size]
+    if lead.ends_with(", ") and not words.is_signal(last_word(lead.trim_end())) { continue }
+    if clause != names.clause(before) or not reads_as_citation(clause) { continue }
+
+    (title, pin) = if clause.contains(", at ") { split_pin(clause) } else { (clause, "") }
+    source = Source { kind: :other, title, short_name: title.cut(',').0 }
+    all.push(Found { mention: :full(source, pin), from: end - clause.size, to: end })
+    done = end
+  }
+
+  all
+}
+
+// Whether a clause ends just before this byte.
+fn ends_clause(text: Str, at: Int) -> Bool {
+  if at == text.size { return not text.ends_with(".") }
+  if text[at] == ';' { return true }
+  if text[at] != '.' { return false }
+  at + 1 == text.size or (text[at + 1] == ' ' and words.ends_sentence(last_word(text[..at + 1])))
+}
+
+fn last_word(text: Str) -> Str { text.cut_last(' ').1 else text }
+
+fn reads_as_citation(clause: Str) -> Bool {
+  parts = clause.words().list()
+  has_mark = parts.any(word => word is "§" | "No." | "R." or is_year(word.trim_suffix(",")))
+  clause.contains("http") or (parts.size >= 3 and has_mark)
+}

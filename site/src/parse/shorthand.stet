@@ -1,0 +1,159 @@
+// Recognizes shorthand: id., supra, short case citations and references to other notes. As in
+// full.stet, a finder is given the text on either side of a point.
+import ../rules/reading { Form }
+import ../rules/source { Source }
+import ./cursor { Cursor }
+import ./names
+import ./words
+
+// A short form, or the numbers of the notes that the reader is sent to.
+pub type Shorthand = form(Form) | notes(List<Int>)
+
+// Shorthand that begins `lead` bytes before the point and ends `size` bytes after it.
+pub data Short { shorthand: Shorthand, lead: Int, size: Int }
+
+// The `known` sources help to tell a name from the prose before it.
+pub fn find_short(before: Str, rest: Str, known: [Source]) -> Short? {
+  id(before, rest)
+    else supra(before, rest, known)
+    else note_above(rest)
+    else short_case(before, rest, known)
+}
+
+fn id(before: Str, rest: Str) -> Short? {
+  var cursor = Cursor { rest }
+  if not cursor.skip_any(["Id.", "id.", "Ibid.", "ibid.", "Ibid", "ibid"]) { return none }
+  if not cursor.at_word_end() { return none }
+  pin = cursor.short_pin()
+  if pin.is_empty() and rest.starts_with("id.") and before.ends_with("the ") { return none }
+
+  // The period of a bare "Id." may end the sentence too, and then any other form will need it.
+  var size = rest.size - cursor.rest.size
+  ends_sentence =
+    cursor.rest.is_empty() or cursor.is_before_title() or cursor.rest.starts_with(" “")
+  if pin.is_empty() and ends_sentence and rest[size - 1] == '.' { size -= 1 }
+  Short { shorthand: :form(:id(pin)), lead: 0, size }
+}
+
+fn supra(before: Str, rest: Str, known: [Source]) -> Short? {
+  var cursor = Cursor { rest }
+  if not cursor.skip_any(["supra", "Supra", "infra", "Infra", "op. cit."]) { return none }
+  if not cursor.at_word_end() { return none }
+
+  var numbered = copy cursor
+  numbered.skip(",")
+  notes = if numbered.skip(" ") { note_numbers(edit numbered) } else { [] }
+  if not notes.is_empty() { cursor.rest = numbered.rest }
+  name = if notes.size > 1 { "" } else { name_before(before, known) }
+  pin = if notes.size > 1 { "" } else { cursor.short_pin() }
+  size = rest.size - cursor.rest.size
+
+  if name.is_empty() and notes.is_empty() { return none }
+  if name.is_empty() and pin.is_empty() { return Short { shorthand: :notes(notes), lead: 0, size } }
+  Short { shorthand: :form(:supra(name, notes.first(), pin)), lead: lead_of(name), size }
+}
+
+// The older way to send the reader to a note: "note 4 above", or "note 4, supra".
+fn note_above(rest: Str) -> Short? {
+  var cursor = Cursor { rest }
+  notes = note_numbers(edit cursor)
+  if notes.is_empty() { return none }
+  cursor.skip(",")
+  if not cursor.skip_any([" above", " below", " supra", " infra"]) { return none }
+  Short { shorthand: :notes(notes), lead: 0, size: rest.size - cursor.rest.size }
+}
+
+// Reads "note 4" or "notes 3–5, 9".
+fn note_numbers(edit cursor: Cursor) -> List<Int> {
+  is_plural = cursor.skip_any(["notes ", "nn. ", "nn."])
+  if not is_plural and not cursor.skip_any(["note ", "n. ", "n."]) { return [] }
+  var numbers = note_range(edit cursor)
+  while is_plural {
+    var ahead = cursor
+    if not ahead.skip_any([", and ", ", ", " and ", " & "]) { break }
+    more = note_range(edit ahead)
+    if more.is_empty() { break }
+    numbers.extend(more)
+    cursor = ahead
+  }
+
+  numbers
+}
+
+// The end of a range may leave out the digits that don't change, as in "112–15".
+fn note_range(edit cursor: Cursor) -> List<Int> {
+  first_digits = cursor.number() else return []
+  first = note_number(first_digits) else return []
+  var ahead = cursor
+  last_digits = (if ahead.skip_dash() { ahead.number() } else { none }) else return [first]
+  shared = first_digits.first_bytes(max(first_digits.size - last_digits.size, 0))
+  last = note_number("{shared}{last_digits}") else return [first]
+  if last < first { return [first] }
+  cursor = ahead
+  List.filled_by(last - first + 1, i => first + i)
+}
+
+// No chapter has ten thousand notes, and a longer number is something else.
+pub fn note_number(digits: Str) -> Int? {
+  if digits.size > 4 { return none }
+  Int(try digits.parse_digits(10))
+}
+
+// "Katz, 389 U.S. at 351". Pinpoints to other reports of the case are dropped, as in full.stet.
+fn short_case(before: Str, rest: Str, known: [Source]) -> Short? {
+  var cursor = Cursor { rest }
+  (volume, pin) = try volume_and_pin(edit cursor)
+  loop {
+    var ahead = cursor
+    if not ahead.skip(", ") or volume_and_pin(edit ahead) is none { break }
+    cursor = ahead
+  }
+
+  name = name_before(before, known)
+  form = Form.reporter(name, volume, pin)
+  Short { shorthand: :form(form), lead: lead_of(name), size: rest.size - cursor.rest.size }
+}
+
+fn volume_and_pin(edit cursor: Cursor) -> (Text, Text)? {
+  // The Supreme Court puts a comma after the reporter, which a volume can't otherwise have.
+  (head, some(after)) = cursor.rest.first_bytes(60).cut_text(" at ") else return none
+  var probe = Cursor { rest: head.trim_suffix(",") }
+  volume = try probe.volume()
+  if not probe.rest.is_empty() or not volume.has('.') { return none }
+  cursor.skip(head)
+  pin = cursor.short_pin()
+  if pin.is_empty() { none } else { (volume, pin) }
+}
+
+fn lead_of(name: Str) -> Int {
+  if name.is_empty() { 0 } else { name.size + 2 }
+}
+
+// The longest name before the comma that a known source goes by, or else the likeliest one.
+fn name_before(before: Str, known: [Source]) -> Str {
+  named = before.strip_suffix(", ") else return ""
+  var name = names.heading(named)
+  while not name.is_empty() {
+    if known.any(source => source.short_name == name) { return name }
+    if known.any(source => source.answers_to(name)) { return name }
+    name = after_break(name)
+  }
+
+  guess = names.party(named)
+  if guess.cut(' ').0 is "Part" | "Section" | "Chapter" { "" } else { guess }
+}
+
+// What follows the first place where a name could begin, which is never in the middle of
+// "Jane Smith" or "Hartzog & Solove".
+fn after_break(text: Str) -> Str {
+  var rest = text
+  loop {
+    (word, some(after)) = rest.cut(' ') else return ""
+    is_link = word is "&" | "and" | "v."
+    if word.ends_with(",") or words.ends_sentence(word) or (words.is_small(word) and not is_link) {
+      return after
+    }
+
+    rest = after
+  }
+}
