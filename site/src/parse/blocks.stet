@@ -1,0 +1,66 @@
+// Sorts the lines of a pasted chapter into pages, paragraphs and notes.
+import ./marks { NoteStyle, tidy }
+
+pub type Role = heading | paragraph | note(Int)
+
+// `page` is none above the first page mark, and `line` is where the block begins.
+pub data Block { role: Role, text: Text, page: Int?, line: Int }
+
+pub data Blocks { blocks: List<Block>, pages: List<Int> }
+
+// Something that has to be mended before the chapter can be read.
+pub data Unreadable { message: Text }
+
+pub fn read_blocks(text: Str, style: NoteStyle) -> Blocks fails Unreadable {
+  var blocks = List<Block>(), pages = List<Int>(), is_open = false
+  for index, raw in text.lines() {
+    line = tidy(raw)
+    if line.is_empty() {
+      is_open = false
+    } else if marks.page_mark(line) is some(page) {
+      add_page(edit pages, page, index + 1)
+      is_open = false
+    } else {
+      (role, words) = role_of(raw, style, if is_open { blocks.last() } else { none })
+      if is_open and role == :paragraph {
+        blocks[blocks.size - 1].text.add(" {words}")
+      } else {
+        blocks.push(Block { role, text: words, page: pages.last(), line: index + 1 })
+      }
+
+      is_open = role != :heading
+    }
+  }
+
+  Blocks { blocks, pages }
+}
+
+fn add_page(edit pages: List<Int>, page: Int, line: Int) fails Unreadable {
+  if pages.last() is some(last) and page < last {
+    fail Unreadable { message: "Line {line} marks page {page}, but it comes after page {last}." }
+  }
+
+  if pages.last() != page { pages.push(page) }
+}
+
+// What a line is, and its words. `above` is the block on the line above, if that isn't blank.
+fn role_of(line: Str, style: NoteStyle, above: Block?) -> (Role, Text) {
+  if line.trim_start_chars(ascii_set("#")).strip_prefix(" ") is some(title) and line[0] == '#' {
+    return (:heading, tidy(title))
+  }
+
+  if marks.note_start(line.trim(), style) is some((number, words)) and not wraps(above, number) {
+    return (:note(number), tidy(words))
+  }
+
+  (:paragraph, tidy(line))
+}
+
+// Whether a line that begins with this number only goes on from the one above, as "351." does after
+// "389 U.S. at".
+fn wraps(above: Block?, number: Int) -> Bool {
+  block = above else return false
+  if block.role == :note(number - 1) { return false }
+  not [".", ")", "]", "”", "\""].any(ending => block.text.ends_with(ending))
+    and not (block.role == :paragraph and number == 1)
+}

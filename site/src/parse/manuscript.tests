@@ -1,0 +1,86 @@
+// A line for each page, with a bar between its passages.
+fn outline(text: Str) -> List<Text> {
+  read_manuscript(text).pages.map(page => "{page.number}: {page.passages.map(summary).join(" | ")}")
+}
+
+fn summary(passage: PastedPassage) -> Text {
+  sign = match passage.prose.setting {
+    :heading => "#"
+    :new_paragraph => "¶"
+    :run_on => ""
+  }
+
+  note = if passage.note is some(note) { "<{note.number} {note.text}>" } else { "" }
+  "{sign}{passage.prose.before}{note}{passage.prose.after}"
+}
+
+test "a chapter is cut into pages, and into a passage for each note" {
+  text = """
+    # Spies
+    [page 41]
+    One. Two.[1] Three.² Four.
+
+    1. First.
+    2. Second.
+
+    --- 42 ---
+    p. 43
+    Five.[3]
+    [3] Third.
+    """
+  expect outline(text) == [
+    "41: #Spies | ¶One. Two.<1 First.> | Three.<2 Second.> | Four.",
+    "42: ",
+    "43: ¶Five.<3 Third.>",
+  ]
+  expect read_manuscript(text).warnings == []
+}
+
+test "a call in the middle of a sentence keeps the rest of that sentence" {
+  expect outline("In Katz,[1] the U.S. lost. Then[2], and later[3] it won.\n1. A.\n2. B.\n3. C.")
+    == ["1: ¶In Katz,<1 A.> the U.S. lost. | Then<2 B.>, | and later<3 C.> it won."]
+}
+
+test "wrapped lines are joined, even where one begins with a number" {
+  expect outline("One\ntwo.[1]\r\n\r\n1.\tKatz, 389\u{a0}U.S. at\n351. So.")
+    == ["1: ¶One two.<1 Katz, 389 U.S. at 351. So.>"]
+}
+
+test "an endnote is on the page that calls it" {
+  expect outline("[page 1]\nOne.[1]\n[page 2]\n1. A.") == ["1: ¶One.<1 A.>", "2: "]
+}
+
+test "with Markdown's notes, a numbered list is only text" {
+  expect outline("1. One [2].[^1]\n\n[^1]: A.") == ["1: ¶1. One [2].<1 A.>"]
+}
+
+test "notes can be pasted without the text" {
+  text = "[page 7]\n4. A.\n5. B."
+  expect outline(text) == ["7: <4 A.> | <5 B.>"] and read_manuscript(text).warnings == []
+}
+
+test "guesses are reported" {
+  text = "One.[1] Two.[3] Three.[9]\n1. A.\n2. B.\n3. C.\n[page 8]\nFour [page 9] five."
+  expect outline(text)[0] == "7: ¶One.<1 A.> | <2 B.> | Two.<3 C.> | Three.[9]"
+  expect read_manuscript(text).warnings == [
+    "What comes before the mark for page 8 is taken as page 7.",
+    "A page mark near line 6 is ignored, as it isn't on its own line.",
+    "“[9]” near line 1 has no note, and stays as text.",
+    "Nothing calls note 2, so it stays where it's printed.",
+  ]
+}
+
+test "what can't be guessed is refused" {
+  expect read_manuscript("Only prose.") fails Unreadable { .. }
+  expect read_manuscript("1. A.\n\n1. B.") fails Unreadable {
+    message: "Lines 1 and 3 both begin a note 1.",
+  }
+
+  expect read_manuscript("[page 5]\n1. A.\n[page 4]") fails Unreadable {
+    message: "Line 3 marks page 4, but it comes after page 5.",
+  }
+}
+
+test "any text is read or refused" (text: Text) {
+  _ = read_manuscript("{text}\n\n1. A.") catch Unreadable { return }
+}
