@@ -1,6 +1,7 @@
 // Recognizes full citations. Each kind has a part that prose hardly ever has: a volume and a page,
 // a section sign, or a date in parentheses. A finder is given the text on either side of a point,
 // checks whether that part begins there, and looks back for the names.
+import ../rules/library { section_of }
 import ../rules/source { Kind, Source }
 import ./cursor { Cursor, is_year }
 import ./names
@@ -144,11 +145,6 @@ fn act_name(before: Str) -> Str {
   is_act =
     heading.ends_with(" Act") or (heading.contains(" Act of ") and is_year(heading.last_bytes(4)))
   if is_act { heading } else { "" }
-}
-
-// Each section is an authority of its own, so "§ 2703(d)" is a place in "§ 2703".
-pub fn section_of(pin: Str) -> Str {
-  if pin.starts_with("§§") { pin } else { pin.cut_in(ascii_set("(,")).0 }
 }
 
 // A book or a report, at its date.

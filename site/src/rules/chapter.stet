@@ -1,6 +1,94 @@
-// A chapter as the editor has it.
+// A chapter as the editor has it. A reference holds what it means and not how it's worded, so it
+// means the same wherever its passage goes. The wording is worked out afresh after each change.
+import ./reading { Entry }
+import ./source { Cite, Source, SourceId }
+
+pub data Chapter {
+  // The number of the first note. The rest count up from it.
+  first_note: Int = 1,
+  sources: List<Source> = [],
+  pages: List<Page> = [],
+  // Passages, notes and references all take their ids from here.
+  next_id: Int = 0,
+}
+
+pub data Page { key number: Int, passages: List<Passage> = [] }
+pub data Passage { key id: Int, prose: Prose, note: Note? }
 
 pub type Setting = heading | new_paragraph | run_on
 
 // A passage's own words, on either side of the call to its note.
 pub data Prose { setting: Setting = :run_on, before: Text = "", after: Text = "" }
+
+// `ending` is the prose after the last reference. A note that wasn't pasted has no `pasted_as`.
+pub data Note { id: Int, pasted_as: Int?, references: List<Reference> = [], ending: Text = "" }
+
+// `lead` is the prose before the reference, and `written` is its wording as the author had it.
+pub data Reference { key id: Int, lead: Text, written: Text, target: Target }
+
+// A reference points to a source, or to the notes with these ids, or is in doubt.
+pub type Target = source(Cite, Origin) | notes(List<Int>) | query(Query)
+
+// How a reference came to have its cite. One that's `carried` took its pinpoint from the one
+// before.
+pub type Origin = in_full | traced | carried | answered
+
+// A run of id.s shares one question, which is the id of the first, so one answer settles them all.
+// An empty pinpoint is taken from the answer.
+pub data Query { question: Int, doubt: Doubt, pin: Text, choices: List<Cite> }
+
+pub type Doubt = several_sources | nothing_before | unknown_name | ambiguous_name | left_open
+
+// What a reference that's in doubt would mean, if this were the answer.
+pub fn Query.cite_for(self, choice: Cite) -> Cite {
+  if @pin.is_empty() { choice } else { Cite { source: choice.source, pin: @pin } }
+}
+
+pub fn Reference.cite(self) -> Cite? {
+  if @target is :source(cite, _) { cite } else { none }
+}
+
+pub fn Passage.references(self) -> [Reference] {
+  if @note is some(note) { note.references } else { [] }
+}
+
+pub fn Prose.is_empty(self) -> Bool { @before.is_empty() and @after.is_empty() }
+
+pub fn Chapter.passages(self) -> List<Passage> { @pages.flat_map(page => page.passages) }
+
+pub fn Chapter.references(self) -> List<Reference> {
+  @passages().flat_map(passage => passage.references().list())
+}
+
+pub fn Chapter.new_id(edit self) -> Int {
+  @next_id += 1
+  @next_id - 1
+}
+
+// Each note's number, by its id.
+pub fn Chapter.note_numbers(self) -> Map<Int, Int> {
+  var numbers = Map<Int, Int>()
+  for page in @pages {
+    for passage in page.passages {
+      if passage.note is some(note) { numbers[note.id] = @first_note + numbers.size }
+    }
+  }
+
+  numbers
+}
+
+// Every reference in reading order, with the note and the page that it's in now.
+pub fn Chapter.entries(self) -> List<Entry> {
+  var entries = List<Entry>(), number = @first_note
+  for page in @pages {
+    for passage in page.passages {
+      entries.extend(passage.references().map(reference => {
+        Entry { note: number, page: page.number, cite: reference.cite() }
+      }))
+
+      if passage.note is not none { number += 1 }
+    }
+  }
+
+  entries
+}

@@ -1,0 +1,114 @@
+// Turns pasted text into a chapter, in stages. The first finds the full citations. The second goes
+// through the notes in order, follows their shorthand, and carries pinpoints forward.
+import ../rules/chapter { Chapter, Note, Origin, Page, Passage, Query, Reference, Target }
+import ../rules/library { enter, in_own_section }
+import ../rules/queries { query_for }
+import ../rules/reading { Entry, Form, antecedents, follow }
+import ../rules/source { Cite }
+import ./manuscript { Manuscript }
+import ./scan { Mention, scan }
+
+pub fn trace(manuscript: Manuscript) -> Chapter {
+  // An id. follows the note with the number before its own, even if that has been moved since.
+  pasted = manuscript.notes().sorted_by(note => note.number)
+  var chapter = Chapter { first_note: pasted.first()?.number else 1 }
+  var tracer = Tracer {}
+  for note in pasted {
+    enter_sources(edit chapter, note.text)
+    tracer.note_ids[note.number] = chapter.new_id()
+  }
+
+  var notes = Map<Int, Note>()
+  for note in pasted {
+    notes[note.number] = tracer.trace_note(edit chapter, note.number, note.text)
+  }
+
+  for page in manuscript.pages {
+    var passages = List<Passage>()
+    for passage in page.passages {
+      note = passage.note.map(note => notes[note.number])
+      passages.push(Passage { id: chapter.new_id(), prose: passage.prose, note })
+    }
+
+    chapter.pages.push(Page { number: page.number, passages })
+  }
+
+  chapter
+}
+
+fn enter_sources(edit chapter: Chapter, text: Str) {
+  for found in scan(text, []) {
+    if found.mention is :full(source, _) { _ = enter(edit chapter.sources, source) }
+  }
+}
+
+// What's known on reaching a note: the references before it, and each note's id by its number.
+data Tracer {
+  earlier: List<Entry> = [],
+  targets: List<Target> = [],
+  note_ids: Map<Int, Int> = Map(),
+}
+
+fn Tracer.trace_note(edit self, edit chapter: Chapter, number: Int, text: Str) -> Note {
+  var references = List<Reference>(), done = 0
+  for found in scan(text, chapter.sources) {
+    id = chapter.new_id()
+    target = @target_of(edit chapter, id, number, found.mention)
+    reference = Reference {
+      id,
+      lead: text[done..found.from],
+      written: text[found.from..found.to],
+      target,
+    }
+
+    // Pages play no part in following shorthand.
+    @earlier.push(Entry { note: number, page: 0, cite: reference.cite() })
+    @targets.push(reference.target)
+    references.push(reference)
+    done = found.to
+  }
+
+  Note { id: @note_ids[number], pasted_as: number, references, ending: text[done..] }
+}
+
+fn Tracer.target_of(self, edit chapter: Chapter, id: Int, note: Int, mention: Mention) -> Target {
+  match mention {
+    :full(source, pin) =>
+      :source(Cite { source: enter(edit chapter.sources, source), pin }, :in_full)
+    :short(form) => @follow_short(edit chapter, id, note, form)
+    :queried(pin) => :query(Query { question: id, doubt: :left_open, pin, choices: [] })
+
+    // If one of the notes is missing, the numbers can't be trusted.
+    :notes(numbers) => {
+      is_whole = numbers.all(number => @note_ids.has(number))
+      :notes(if is_whole { numbers.map(number => @note_ids[number]) } else { [] })
+    }
+  }
+}
+
+fn Tracer.follow_short(self, edit chapter: Chapter, id: Int, note: Int, form: Form) -> Target {
+  if follow(form, note, @earlier, chapter.sources) is some(cite) {
+    origin = if form.pin().is_empty() and not cite.pin.is_empty() {
+      Origin.carried
+    } else {
+      :traced
+    }
+
+    return :source(in_own_section(edit chapter.sources, cite), origin)
+  }
+
+  if form is :id(pin) and @question_before(note) is some(query) {
+    return :query(if pin.is_empty() { query } else { Query { ..query, pin } })
+  }
+
+  :query(query_for(id, form, note, @earlier, chapter.sources))
+}
+
+// If all that an id. follows waits on one question, the id. waits on it too.
+fn Tracer.question_before(self, note: Int) -> Query? {
+  before = @targets.last_items(antecedents(note, @earlier).size)
+  :query(last) = try before.last() else return none
+  is_one_question =
+    before.all(target => target is :query(query) and query.question == last.question)
+  if is_one_question { last } else { none }
+}

@@ -1,0 +1,61 @@
+// Keeps one entry for each source, however many times and ways a chapter cites it in full.
+import ./source { Cite, Source, SourceId, spelling_key }
+
+// Returns the id of this source, adding it if it's new. The first wording is kept, unless a later
+// one has parts that it lacks.
+pub fn enter(edit sources: List<Source>, source: Source) -> SourceId {
+  id = sources.find_where(other => is_same(other, source)) else {
+    sources.push(source)
+    return sources.size - 1
+  }
+
+  if fullness(source) > fullness(sources[id]) { sources[id] = source }
+  id
+}
+
+// Where a source is printed settles what it is. A book's date is compared too, since its editions
+// have different pages.
+fn is_same(a: Source, b: Source) -> Bool {
+  if a.start != b.start or a.is_legislation() != b.is_legislation() { return false }
+  if not a.volume.is_empty() { return spelling_key(a.volume) == spelling_key(b.volume) }
+  if a.is_legislation() { return spelling_key(a.title) == spelling_key(b.title) }
+  a.title.equals_no_case_ascii(b.title)
+    and spelling_key(a.author) == spelling_key(b.author)
+    and date(a) == date(b)
+}
+
+fn date(source: Source) -> Str { source.ending.cut(')').0 }
+
+fn fullness(source: Source) -> Int {
+  parts = [source.author, source.title, source.ending]
+  parts.count(part => not part.is_empty()) + (if source.ending.has('[') { 1 } else { 0 })
+}
+
+// Each section is an authority of its own, so "§ 2703(d)" is a place in "§ 2703".
+pub fn section_of(pin: Str) -> Str {
+  if pin.starts_with("§§") { pin } else { pin.cut_in(ascii_set("(,")).0 }
+}
+
+// "Id. § 2701" after a citation of § 2703 means another section of the same code, and "id. § 5"
+// after an amendment means a section of that amendment.
+pub fn in_own_section(edit sources: List<Source>, cite: Cite) -> Cite {
+  source = copy sources[cite.source]
+  if not source.is_legislation() { return cite }
+  if cite.pin.is_empty() { return Cite { ..cite, pin: source.start } }
+  if not names_section(source, cite.pin) {
+    is_within = cite.pin.starts_with("§") or cite.pin.starts_with("cl.")
+    return if is_within { Cite { ..cite, pin: "{source.start}, {cite.pin}" } } else { cite }
+  }
+
+  start = section_of(cite.pin)
+  if start == source.start { return cite }
+  sibling = Source { kind: source.kind, title: source.title, start, ending: source.ending }
+  Cite { source: enter(edit sources, sibling), pin: cite.pin }
+}
+
+// Whether a pinpoint begins with a whole section of this code, or a whole part of this
+// constitution.
+pub fn names_section(source: Source, pin: Str) -> Bool {
+  if source.start.starts_with("§") { return pin.starts_with("§") }
+  ["amend.", "art.", source.start.cut(' ').0].any(unit => pin.starts_with(unit))
+}
