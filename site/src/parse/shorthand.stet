@@ -116,7 +116,7 @@ fn short_case(before: Str, rest: Str, known: [Source]) -> Short? {
 
 fn volume_and_pin(edit cursor: Cursor) -> (Text, Text)? {
   // The Supreme Court puts a comma after the reporter, which a volume can't otherwise have.
-  (head, some(after)) = cursor.rest.first_bytes(60).cut_text(" at ") else return none
+  (head, some(_)) = cursor.rest.first_bytes(60).cut_text(" at ") else return none
   var probe = Cursor { rest: head.trim_suffix(",") }
   volume = try probe.volume()
   if not probe.rest.is_empty() or not volume.has('.') { return none }

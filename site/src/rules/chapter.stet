@@ -77,8 +77,14 @@ pub fn Chapter.note_numbers(self) -> Map<Int, Int> {
   numbers
 }
 
+spec fn cites_in(passage: Passage) -> [Cite?] {
+  passage.references().map(reference => reference.cite())
+}
+
 // Every reference in reading order, with the note and the page that it's in now.
 pub fn Chapter.entries(self) -> List<Entry> {
+  claim result.map(entry => entry.cite) == @pages.flat_map(page => page.passages.flat_map(cites_in))
+
   var entries = List<Entry>(), number = @first_note
   for page in @pages {
     for passage in page.passages {
