@@ -1,5 +1,7 @@
 // Reads the parts of a citation from left to right: numbers, pinpoints and dates. A method that
 // finds nothing leaves the cursor where it was.
+import ../rules/source { is_division, units }
+
 pub data Cursor { rest: Str }
 
 const digits = ascii_set("0123456789")
@@ -99,10 +101,6 @@ pub fn Cursor.division(edit self) -> Text? {
 
   found
 }
-
-const units: List<Text> = ["§§", "§", "¶¶", "¶", "amend.", "art.", "cl.", "ch."]
-
-pub fn is_division(pin: Str) -> Bool { units.any(unit => pin.starts_with(unit)) }
 
 fn Cursor.one_division(edit self) -> Text? {
   unit = try units.first_where(unit => @rest.starts_with(unit))

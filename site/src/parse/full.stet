@@ -85,7 +85,7 @@ fn is_journal(volume: Str) -> Bool {
   volume.words().list().any(word => word is "Rev." | "J." | "L.J." | "J.L." | "Q." | "L.Q.")
 }
 
-fn authored(kind: Kind, work: names.Work) -> Source {
+pub fn authored(kind: Kind, work: names.Work) -> Source {
   is_unsigned = work.author is "Note" | "Comment"
   short_name = if is_unsigned { Text(work.title) } else { names.surnames(work.author) }
   Source { kind, author: work.author, title: work.title, short_name }
@@ -110,14 +110,15 @@ fn read_additions(edit cursor: Cursor, edit source: Source) {
 // A code or a constitution, at its section or amendment.
 fn legislation(before: Str, rest: Str) -> Full? {
   var cursor = Cursor { rest }
-  pin = try cursor.division()
+  division = try cursor.division()
+  pin = if cursor.rest.starts_with(", at ") { cursor.short_pin() } else { copy division }
   code = try code_name(try before.strip_suffix(" "))
   act = act_name(before[..before.size - code.size - 1])
   source = Source {
     kind: if code.ends_with("Const.") { :constitution } else { :statute },
     author: act,
     title: code,
-    start: section_of(pin),
+    start: section_of(division),
     ending: cursor.date() else "",
   }
 

@@ -2,7 +2,7 @@
 import ../rules/reading { Form }
 import ../rules/source { Source }
 import ./cursor { is_year }
-import ./full { find_full, split_pin }
+import ./full { authored, find_full, split_pin }
 import ./names
 import ./shorthand { find_short }
 import ./words
@@ -75,12 +75,20 @@ fn loose_citations(text: Str, from: Int, to: Int) -> List<Found> {
     if clause != names.clause(before) or not reads_as_citation(clause) { continue }
 
     (title, pin) = if clause.contains(", at ") { split_pin(clause) } else { (clause, "") }
-    source = Source { kind: :other, title, short_name: title.cut(',').0 }
-    all.push(Found { mention: :full(source, pin), from: end - clause.size, to: end })
+    all.push(Found { mention: :full(loose_source(title), pin), from: end - clause.size, to: end })
     done = end
   }
 
   all
+}
+
+fn loose_source(text: Str) -> Source {
+  if text.starts_with("Fed. R. ") { return Source { kind: :statute, title: text } }
+  if names.work(text) is some(work) and work.author.has(' ') and text.starts_with(work.author) {
+    return authored(:other, work)
+  }
+
+  Source { kind: :other, title: text }
 }
 
 // Whether a clause ends just before this byte.

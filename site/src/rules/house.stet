@@ -99,7 +99,7 @@ fn choose_form(
   }
 
   source = sources[cite.source]
-  if source.is_legislation() { return in_full(cite, :has_no_short_form) }
+  if source.short_name.is_empty() { return in_full(cite, :has_no_short_form) }
   if source.kind == :case and rules.five_note_rule and is_far(entry.note, cite.source, earlier) {
     return in_full(cite, :five_note_rule)
   }
@@ -130,7 +130,7 @@ fn is_far(note: Int, source: SourceId, earlier: [Entry]) -> Bool {
 }
 
 fn short_form(source: Source, pin: Str, first_note: Int?, rules: HouseRules) -> Form {
-  if source.kind == :case and (rules.case_form == :reporter or source.short_name.is_empty()) {
+  if source.kind == :case and rules.case_form == :reporter {
     :reporter(source.short_name, source.volume, pin)
   } else {
     :supra(source.short_name, first_note, pin)

@@ -1,5 +1,5 @@
 // Keeps one entry for each source, however many times and ways a chapter cites it in full.
-import ./source { Cite, Source, SourceId, spelling_key }
+import ./source { Cite, Source, SourceId, is_division, spelling_key }
 
 // Returns the id of this source, adding it if it's new. The first wording is kept, unless a later
 // one has parts that it lacks.
@@ -40,11 +40,11 @@ pub fn section_of(pin: Str) -> Str {
 // after an amendment means a section of that amendment.
 pub fn in_own_section(edit sources: List<Source>, cite: Cite) -> Cite {
   source = copy sources[cite.source]
-  if not source.is_legislation() { return cite }
+  if not source.has_sections() { return cite }
   if cite.pin.is_empty() { return Cite { ..cite, pin: source.start } }
   if not names_section(source, cite.pin) {
-    is_within = cite.pin.starts_with("§") or cite.pin.starts_with("cl.")
-    return if is_within { Cite { ..cite, pin: "{source.start}, {cite.pin}" } } else { cite }
+    if not is_division(cite.pin) { return cite }
+    return Cite { ..cite, pin: "{source.start}, {cite.pin}" }
   }
 
   start = section_of(cite.pin)

@@ -23,7 +23,7 @@ pub data Source {
   start: Text = "",
   // What follows the pinpoint, such as " (1967)".
   ending: Text = "",
-  // What shorthand calls it, such as "Katz".
+  // What shorthand calls it, such as "Katz". With none, it's only cited in full or as id.
   short_name: Text = "",
 }
 
@@ -34,7 +34,14 @@ pub type SourceId = Size
 // is empty if the whole source is meant.
 pub data Cite { source: SourceId, pin: Text = "" }
 
+// A pinpoint is to pages, unless it begins with one of these.
+pub const units: List<Text> = ["§§", "§", "¶¶", "¶", "amend.", "art.", "cl.", "ch."]
+
+pub fn is_division(pin: Str) -> Bool { units.any(unit => pin.starts_with(unit)) }
+
 pub fn Source.is_legislation(self) -> Bool { @kind is :statute | :constitution }
+
+pub fn Source.has_sections(self) -> Bool { @is_legislation() and not @start.is_empty() }
 
 pub fn Source.heading(self) -> Text {
   if @author.is_empty() { @title } else { "{@author}, {@title}" }

@@ -1,0 +1,123 @@
+// The words of each form of citation.
+import ../parse/scan { query_closing, query_opening }
+import ../rules/house { IdWord }
+import ../rules/library { names_section }
+import ../rules/reading { Form }
+import ../rules/source { Source, is_division }
+
+pub data Run { text: Text, is_italic: Bool = false }
+
+pub fn plain(runs: [Run]) -> Text { runs.map(run => run.text).join("") }
+
+fn roman(text: Str) -> Run { Run { text } }
+fn italic(text: Str) -> Run { Run { text, is_italic: true } }
+
+pub fn word_form(form: Form, source: Source, id_word: IdWord, starts_sentence: Bool) -> List<Run> {
+  runs: List<Run> = match form {
+    :full(cite) => in_full(source, cite.pin)
+    :id(pin) => {
+      [italic(if starts_sentence { id_word.capital } else { id_word.lower }), roman(at(pin))]
+    }
+    :supra(name, note, pin) => {
+      number = if note is some(number) { " note {number}" } else { "" }
+      place = if pin.is_empty() { "" } else { ",{at(pin)}" }
+      [
+        Run { text: name, is_italic: source.kind == :case },
+        roman(", "),
+        italic("supra"),
+        roman(number + place),
+      ]
+    }
+    :reporter(name, volume, pin) => {
+      is_page = pin.get(0) is some('0'..='9')
+      [italic(name), roman(if is_page { ", {volume}{at(pin)}" } else { ", {report(source, pin)}" })]
+    }
+  }
+
+  runs.filter(run => not run.text.is_empty())
+}
+
+fn at(pin: Str) -> Text {
+  if pin.is_empty() { "" } else if is_division(pin) { " {pin}" } else { " at {pin}" }
+}
+
+pub fn in_full(source: Source, pin: Str = "") -> List<Run> {
+  if source.has_sections() {
+    return [roman("{source.heading()} {section(source, pin)}{source.ending}")]
+  }
+
+  place = if source.volume.is_empty() {
+    pin_after_title(source, pin)
+  } else {
+    "{if source.title.is_empty() { "" } else { ", " }}{report(source, pin)}"
+  }
+
+  author = if source.author.is_empty() { "" } else { "{source.author}, " }
+  title = Run { text: source.title, is_italic: source.kind is :case | :book | :article }
+  [roman(author), title, roman(place + source.ending)].filter(run => not run.text.is_empty())
+}
+
+fn section(source: Source, pin: Str) -> Text {
+  if pin.is_empty() { return source.start }
+  if names_section(source, pin) { pin } else { "{source.start}, at {pin}" }
+}
+
+fn report(source: Source, pin: Str) -> Text {
+  lead = if pin.is_empty() { "" } else if pin.starts_with("*") { ", at " } else { ", " }
+  "{source.volume} {source.start}{lead}{pin}"
+}
+
+// A page follows a title directly, unless it could be taken for part of the title.
+fn pin_after_title(source: Source, pin: Str) -> Text {
+  if pin.is_empty() { return "" }
+  ends_with_number = source.title.bytes.last() is some('0'..='9')
+  if ends_with_number and source.title.contains(", in ") { return ", {pin}" }
+  is_apart = ends_with_number or source.ending.is_empty() or pin.get(0) is some('a'..='z')
+  if is_apart { ", at {pin}" } else { " {pin}" }
+}
+
+// Sends the reader of note `here` to other notes, by supra or infra as they now lie.
+pub fn word_notes(numbers: [Int], here: Int, is_capitalized: Bool) -> List<Run> {
+  var runs = List<Run>()
+  for (word, side) in [
+    ("supra", numbers.filter(n => n <= here)),
+    ("infra", numbers.filter(n => n > here)),
+  ] {
+    if side.is_empty() { continue }
+    if not runs.is_empty() { runs.push(roman(" and ")) }
+    is_first = runs.is_empty() and is_capitalized
+    runs.push(italic(if is_first { word[..1].upper_ascii() + word[1..] } else { word }))
+    runs.push(roman(" {if side.size == 1 { "note" } else { "notes" }} {ranges(side.sorted())}"))
+  }
+
+  runs
+}
+
+// Writes 3, 4, 5 and 9 as "3–5, 9".
+pub fn ranges(numbers: [Int]) -> Text {
+  var text = ""
+  for i, number in numbers {
+    continues = i > 0 and numbers[i - 1] == number - 1
+    if not continues {
+      text.add("{if i > 0 { ", " } else { "" }}{number}")
+    } else if numbers.get(i + 1) != number + 1 {
+      text.add("–{number}")
+    }
+  }
+
+  text
+}
+
+// What's in doubt keeps the author's words, and is flagged. Left bare, an "Id." would seem to mean
+// whatever had been moved above it.
+pub fn word_query(written: Str) -> List<Run> {
+  [
+    roman(
+      if written.starts_with(query_opening) {
+        written
+      } else {
+        query_opening + written + query_closing
+      }
+    ),
+  ]
+}
