@@ -27,10 +27,9 @@ fn reported(before: Str, rest: Str) -> Full? {
   var source = heading_source(named, volume)
   name_size = source.heading().size
 
-  // With no date, it takes a name and an abbreviation to tell "389 U.S. 347" from "5 March 1990".
-  if date is none and (name_size == 0 or not (volume.has('.') or volume.ends_with(" WL"))) {
-    return none
-  }
+  // With no date, it takes a name to make this a citation, and "Boston, 5 March 1990" isn't one.
+  is_day = is_year(start) and not volume.has('.') and not volume.ends_with(" WL")
+  if date is none and (name_size == 0 or is_day) { return none }
 
   (source.volume, source.start, source.ending) = (volume, start, parallels + (date else ""))
   read_additions(edit cursor, edit source)
@@ -173,7 +172,8 @@ fn dated_source(heading: Str, starts_clause: Bool) -> Source? {
   }
 
   // In the middle of a sentence, "the Privacy Act (1974)" is only prose.
-  if not starts_clause or not heading.has(' ') { return none }
+  could_be_prose = heading.count(" ") < 2 or heading.ends_with(" Act")
+  if not heading.has(' ') or (could_be_prose and not starts_clause) { return none }
   Source { kind: :other, title: heading, short_name: heading.cut(',').0 }
 }
 

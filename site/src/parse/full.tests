@@ -43,6 +43,7 @@ test "legislation" {
 test "books and reports" {
   expect parts("As argued in Alan F. Westin, Privacy and Freedom 7, 9–10 (1967), it matters.")
     == "As argued in <book Westin: Alan F. Westin|Privacy and Freedom|||7, 9–10| (1967)>, it matters."
+  expect parts("Al Bo, Spies, at xii n.3 (1990).") == "<book Bo: Al Bo|Spies|||xii n.3| (1990)>."
   expect parts("4 William Blackstone, Commentaries *169 (1769).")
     == "<book Blackstone: 4 William Blackstone|Commentaries|||*169| (1769)>."
   expect parts("Al Bo, Spies, in Essays 12, 15 (Cy Do ed., 1990).")
@@ -51,6 +52,11 @@ test "books and reports" {
     == "<other Restatement of Torts: |Restatement of Torts|||§ 652B| (1977)>."
   expect parts("Al Bo, Spies, Wired (May 2, 2018), https://example.com/a.")
     == "<other Bo: Al Bo|Spies, Wired|||| (May 2, 2018), https://example.com/a>."
+}
+
+test "a report is found in the middle of a sentence" {
+  expect parts("It is doubted in Restatement (Second) of Torts (1977).")
+    == "It is doubted in <other Restatement (Second) of Torts: |Restatement (Second) of Torts|||| (1977)>."
 }
 
 test "prose with numbers in it isn't a citation" {

@@ -72,7 +72,8 @@ fn loose_citations(text: Str, from: Int, to: Int) -> List<Found> {
     clause = names.heading(before)
     lead = before[..before.size - clause.size]
     if lead.ends_with(", ") and not words.is_signal(last_word(lead.trim_end())) { continue }
-    if clause != names.clause(before) or not reads_as_citation(clause) { continue }
+    if not reads_as_citation(clause) { continue }
+    if clause != names.clause(before) and not is_unmistakable(clause) { continue }
 
     (title, pin) = if clause.contains(", at ") { split_pin(clause) } else { (clause, "") }
     all.push(Found { mention: :full(loose_source(title), pin), from: end - clause.size, to: end })
@@ -105,4 +106,11 @@ fn reads_as_citation(clause: Str) -> Bool {
   parts = clause.words().list()
   has_mark = parts.any(word => word is "§" | "No." | "R." or is_year(word.trim_suffix(",")))
   clause.contains("http") or (parts.size >= 3 and has_mark)
+}
+
+// Whether the end of a sentence is a citation even though prose leads up to it.
+fn is_unmistakable(clause: Str) -> Bool {
+  source = loose_source(clause)
+  is_signed = not source.author.is_empty() and clause.count(", ") >= 3
+  is_signed or source.kind == :statute or clause.contains("http")
 }

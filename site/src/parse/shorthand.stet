@@ -103,6 +103,7 @@ pub fn note_number(digits: Str) -> Int? {
 fn short_case(before: Str, rest: Str, known: [Source]) -> Short? {
   var cursor = Cursor { rest }
   (volume, pin) = try volume_and_pin(edit cursor)
+  if not volume.has('.') and not known.any(source => source.volume == volume) { return none }
   loop {
     var ahead = cursor
     if not ahead.skip(", ") or volume_and_pin(edit ahead) is none { break }
@@ -119,7 +120,7 @@ fn volume_and_pin(edit cursor: Cursor) -> (Text, Text)? {
   (head, some(_)) = cursor.rest.first_bytes(60).cut_text(" at ") else return none
   var probe = Cursor { rest: head.trim_suffix(",") }
   volume = try probe.volume()
-  if not probe.rest.is_empty() or not volume.has('.') { return none }
+  if not probe.rest.is_empty() { return none }
   cursor.skip(head)
   pin = cursor.short_pin()
   if pin.is_empty() { none } else { (volume, pin) }

@@ -49,8 +49,14 @@ pub fn is_capitalized(word: Str) -> Bool {
 // Whether a word could be in a title, where all but the small words have capitals.
 pub fn fits_title(word: Str) -> Bool {
   var rest = word.trim_prefix("(").trim_prefix("“").trim_prefix("\"")
-  if is_small(rest) or rest.starts_with("http") { return true }
+  if is_small(rest) or is_pinpoint(rest) or rest.starts_with("http") { return true }
   rest.next_char() is some(first) and not unicode.is_lower(first)
+}
+
+// The parts of a pinpoint that have no capital, such as "xii" and "n.3".
+fn is_pinpoint(word: Str) -> Bool {
+  is_roman = word.replace("–", "").trim_chars(ascii_set("ivx-,")).is_empty()
+  is_roman or ["n.", "nn.", "p.", "pp.", "ch."].any(unit => word.starts_with(unit))
 }
 
 // Whether a word could be in the name of a party or a person.
@@ -68,6 +74,7 @@ pub fn ends_sentence(word: Str) -> Bool {
 
 fn is_abbreviation(stem: Str) -> Bool {
   if stem.get(0) is not some('a'..='z' | 'A'..='Z') or stem.has('/') { return false }
+  if stem.bytes.last() is some('0'..='9') { return false }
   is_contraction = stem.has('.') or stem.has('\'') or stem.contains("’")
   has_vowel = stem.bytes.find_in(ascii_set("aeiouy")) is not none
   is_contraction or not has_vowel or abbreviations.has(stem)

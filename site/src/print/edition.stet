@@ -3,7 +3,8 @@
 import ../parse/words
 import ../rules/chapter { Chapter, Note, Origin, Prose, Query, Reference }
 import ../rules/house { Choice, HouseRules, choose_forms }
-import ../rules/source { Cite }
+import ../rules/reading { Entry }
+import ../rules/source { Cite, Source }
 import ./wording { Run, plain, word_form, word_notes, word_query }
 
 pub data Edition { pages: List<SetPage> }
@@ -43,12 +44,29 @@ pub fn SetNote.text(self) -> Text {
 
 pub fn SetPage.notes(self) -> List<SetNote> { @passages.filter_map(passage => passage.note) }
 
+pub data Paragraph { is_heading: Bool, passages: List<SetPassage> }
+
+// A passage runs on from the one before, unless that's a heading or there's none.
+pub fn SetPage.paragraphs(self) -> List<Paragraph> {
+  var paragraphs = List<Paragraph>()
+  for passage in @passages {
+    if passage.prose.setting != :run_on or paragraphs.last()?.is_heading != false {
+      paragraphs.push(Paragraph { is_heading: passage.prose.setting == :heading, passages: [] })
+    }
+
+    paragraphs[paragraphs.size - 1].passages.push(passage)
+  }
+
+  paragraphs
+}
+
 pub fn Edition.citations(self) -> List<Citation> {
   @pages.flat_map(page => page.notes().flat_map(note => note.citations))
 }
 
 pub fn typeset(chapter: Chapter, rules: HouseRules) -> Edition {
-  choices = choose_forms(chapter.entries(), chapter.sources, rules)
+  entries = chapter.entries()
+  choices = choose_forms(entries, as_reader_knows(chapter.sources, entries), rules)
   var setter = Setter { chapter, rules, choices, numbers: chapter.note_numbers() }
   var pages = List<SetPage>()
   for page in chapter.pages {
@@ -62,6 +80,17 @@ pub fn typeset(chapter: Chapter, rules: HouseRules) -> Edition {
   }
 
   Edition { pages }
+}
+
+// A source that's no longer cited is left blank, since no reader could confuse another with it.
+fn as_reader_knows(sources: [Source], entries: [Entry]) -> List<Source> {
+  cited = Set.of(entries.filter_map(entry => entry.cite?.source))
+  var known = List<Source>()
+  for id, source in sources {
+    known.push(if cited.has(id) { source } else { Source { kind: :other } })
+  }
+
+  known
 }
 
 // `choices` has one for each reference in the chapter, and `done` of them have been set.

@@ -48,6 +48,19 @@ test "when the full citation is removed, the next reference takes its place" {
   expect printed(chapter)[1] == "Alan F. Westin, Privacy and Freedom 9 (1967)."
 }
 
+test "a source that has been removed doesn't make a short name ambiguous" {
+  var chapter =
+    traced(["Al Bo, Lies (1990).", "Al Bo, Spies (1991); {katz}; Al Bo, Spies 5 (1991)."])
+  expect printed(chapter)[1].ends_with("; Al Bo, Spies 5 (1991).")
+  remove(edit chapter, at(0))
+  expect printed(chapter)[0].ends_with("; Bo, supra, at 5.")
+}
+
+test "a case in a database keeps its number in the short form" {
+  chapter = traced(["Doe v. Roe, 2015 WL 1234 (D. Del. 2015); {katz}.", "Doe, 2015 WL at 9."])
+  expect printed(chapter)[1] == "Doe, 2015 WL 1234, 9."
+}
+
 test "id. has a capital only where a sentence starts, and never a second period" {
   chapter = traced(["{katz}.", "{katz}. “So.” {katz}; cf. {katz}. Cf. {katz} (same)."])
   expect printed(chapter)[1] == "Id. “So.” Id.; cf. id. Cf. id. (same)."

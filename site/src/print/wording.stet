@@ -29,7 +29,8 @@ pub fn word_form(form: Form, source: Source, id_word: IdWord, starts_sentence: B
       ]
     }
     :reporter(name, volume, pin) => {
-      is_page = pin.get(0) is some('0'..='9')
+      // A database's year isn't a volume, so its cases keep their numbers.
+      is_page = pin.get(0) is some('0'..='9') and not volume.ends_with(" WL")
       [italic(name), roman(if is_page { ", {volume}{at(pin)}" } else { ", {report(source, pin)}" })]
     }
   }

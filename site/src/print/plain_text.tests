@@ -1,0 +1,158 @@
+import ../parse/manuscript { read_manuscript }
+import ../parse/tracing { trace }
+import ../rules/arranging { Place, move, place_of, remove }
+import ../rules/authorities { table_of_authorities }
+import ../rules/chapter { Chapter }
+import ../rules/house { HouseRules }
+import ./edition { typeset }
+
+test "a chapter and its table are written out" {
+  chapter = trace(read_manuscript("""
+    # Spies
+    [page 4]
+    One,[7] and so on. Two.[8]
+    7. Katz v. Ohio, 1 U.S. 2 (1967).
+    8. Id. at 3; Al Bo, Lies 5 (1990).
+    [page 5]
+    Three.[9]
+    9. Katz, 1 U.S. at 4.
+    """))
+  expect chapter_text(typeset(chapter, HouseRules {})) == """
+    [page 4]
+
+    # Spies
+
+    One,[^7] and so on. Two.[^8]
+
+    [^7]: Katz v. Ohio, 1 U.S. 2 (1967).
+    [^8]: Id. at 3; Al Bo, Lies 5 (1990).
+
+    [page 5]
+
+    Three.[^9]
+
+    [^9]: Katz, 1 U.S. at 4.
+
+    """
+  expect table_text(table_of_authorities(chapter), chapter.sources) == """
+    Table of Authorities
+
+    Cases
+    Katz v. Ohio, 1 U.S. 2 (1967)\t4, 5
+
+    Books
+    Al Bo, Lies (1990)\t4
+
+    """
+}
+
+// Two of these share a volume and a name, and two share an author.
+const citations: List<Text> = [
+  "Katz v. United States, 389 U.S. 347, 351 (1967)",
+  "Ohio v. Katz, 389 U.S. 500 (1968)",
+  "Spokeo, Inc. v. Robins, 578 U.S. 330, 339, 136 S. Ct. 1540 (2016)",
+  "Marbury v. Madison, 1 Cranch 137, 177 (1803)",
+  "12 F.3d 45, 47 (2d Cir. 1993)",
+  "Doe v. Roe, 2015 WL 1234, at *3 (D. Del. 2015)",
+  "Daniel J. Solove, Understanding Privacy 12 (2008)",
+  "Daniel J. Solove, A Taxonomy of Privacy, 154 U. Pa. L. Rev. 477 (2006)",
+  "Al Bo & Cy Do, Spies in 1984, at 5 (1990) [hereinafter Spies of Old]",
+  "Restatement (Second) of Torts § 652B (1977)",
+  "Al Bo, Lies, N.Y. Times, May 2, 2018, at A1",
+  "Stored Communications Act, 18 U.S.C. § 2703(d) (2018)",
+  "U.S. Const. amend. XIV, § 1",
+  "Fed. R. Evid. 702",
+  "id.",
+  "id.",
+  "id. at 9",
+  "id. at xii",
+  "id. at 4–5 n.2",
+  "id. § 5",
+  "Solove, supra note 1, at 3",
+  "Katz, 389 U.S. at 360",
+  "supra note 2",
+]
+
+const leads: List<Text> = ["See ", "But cf. ", "This was doubted in "]
+
+data Mention { citation: u8, lead: u8 }
+data Draft { mentions: List<Mention>, starts_page: Bool }
+type Step = move(passage: u8, page: u8, index: u8) | remove(passage: u8)
+
+fn pick<T: Copy>(items: [T], choice: u8) -> T { items[Int(choice) % items.size] }
+
+fn pasted(drafts: [Draft]) -> Text {
+  var text = "[page 1]\nOpening.[1]\n1. {citations[6]}.\n", page = 1
+  for i, draft in drafts {
+    if draft.starts_page { page += 1 }
+    sentences = draft.mentions.first_items(3).map(mention => {
+      "{pick(leads, mention.lead)}{pick(citations, mention.citation).trim_suffix(".")}."
+    })
+
+    text.add("[page {page}]\nWords.[{i + 2}]\n{i + 2}. Well. {sentences.join(" ")}\n")
+  }
+
+  text
+}
+
+fn take_step(edit chapter: Chapter, step: Step) {
+  passages = chapter.passages()
+  if passages.size == 1 { return }
+  match step {
+    :move(passage, page, index) => {
+      from = place_of(chapter, pick(passages, passage).id) else panic("it's in the chapter")
+      move(edit chapter, from, Place { page: Int(page) % chapter.pages.size, index: index % 4 })
+    }
+    :remove(passage) => {
+      remove(edit chapter, place_of(chapter, pick(passages, passage).id) else panic("it's there"))
+    }
+  }
+}
+
+// Each resolved reference, in words that don't depend on ids: its page, source and pinpoint.
+fn meanings(chapter: Chapter) -> List<(Int, Text, Text)> {
+  chapter.entries().filter_map(entry => {
+    cite = try entry.cite
+    (entry.page, plain(in_full(chapter.sources[cite.source])), cite.pin)
+  })
+}
+
+// This checks the step that no claim covers, from forms to words and back.
+test "after any rearranging, the printed text reads back with the same meanings" (
+  drafts: List<Draft>,
+  steps: List<Step>,
+  rules: HouseRules,
+) {
+  set_time_limit(120s)
+  var chapter = trace(read_manuscript(pasted(drafts.first_items(12))))
+  for step in steps { take_step(edit chapter, step) }
+  if chapter.note_numbers().is_empty() { return }
+
+  text = chapter_text(typeset(chapter, rules))
+  read_back = trace(read_manuscript(text))
+  expect meanings(read_back) == meanings(chapter)
+  expect chapter_text(typeset(read_back, rules)) == text
+  expect table_text(table_of_authorities(read_back), read_back.sources)
+    == table_text(table_of_authorities(chapter), chapter.sources)
+}
+
+test "after any rearranging, each source is first printed in full" (
+  drafts: List<Draft>,
+  steps: List<Step>,
+  rules: HouseRules,
+) {
+  set_time_limit(120s)
+  var chapter = trace(read_manuscript(pasted(drafts.first_items(12))))
+  meant = Map.of(chapter.references(), reference => (reference.id, reference.cite()))
+  for step in steps { take_step(edit chapter, step) }
+
+  var seen = Set<Int>()
+  for citation in typeset(chapter, rules).citations() {
+    expect citation.cite() == meant[citation.id]
+    source = (citation.cite() else continue).source
+    if seen.has(source) { continue }
+    seen.add(source)
+    expect citation.text().starts_with(chapter.sources[source].heading())
+    expect citation.text().ends_with(chapter.sources[source].ending)
+  }
+}
