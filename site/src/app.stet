@@ -1,15 +1,41 @@
+import icons
+import widgets/shortcuts
+import widgets/toasts
+import widgets/tooltips
+import ./desk
 import ./views/stages { Stages }
+import ./views/tool { Tool }
 import ./views/workbench { Workbench }
 
+type Command = undo | redo
+
+const commands: List<shortcuts.Command<Command>> = [
+  shortcuts.Command { id: Command.undo, label: "Undo", keys: "mod+z" },
+  shortcuts.Command { id: Command.redo, label: "Redo", keys: "mod+shift+z" },
+]
+
+fn run(command: Command) {
+  match command {
+    :undo => desk.undo()
+    :redo => desk.redo()
+  }
+}
+
 view Page() {
-  <div class="app">
+  var keys = shortcuts.Listener()
+
+  <div class="app" on.keydown={if @keys.press(event, commands) is some(command) { run(command) }}>
     <header class="masthead">
       <hgroup>
         <h1>"Supra"</h1>
         <p>"Move the passages. The citations keep up."</p>
       </hgroup>
+      <Tool icon={icons.undo_2} label="Undo" disabled={not desk.can_undo} on.click={desk.undo()}/>
+      <Tool icon={icons.redo_2} label="Redo" disabled={not desk.can_redo} on.click={desk.redo()}/>
     </header>
     <Stages/>
     <main><Workbench/></main>
+    <toasts.ToastList/>
+    <tooltips.Tooltips/>
   </div>
 }

@@ -1,14 +1,88 @@
-// What's on the editor's desk, and everything that follows from it.
+// What's on the editor's desk, everything that follows from it, and the changes that she can make.
+import extra/undo
+import widgets/toasts
 import ./print/edition { typeset }
 import ./print/tally { tally }
+import ./rules/arranging { Place, place_of }
 import ./rules/authorities { table_of_authorities }
+import ./rules/chapter { Chapter }
 import ./rules/house { HouseRules }
 import ./sample { sample_chapter }
 
-pub var chapter = sample_chapter()
-pub var rules = HouseRules {}
+data Desk { chapter: Chapter, rules: HouseRules = HouseRules {} }
 
+var current = Desk { chapter: sample_chapter() }
+var history = undo.History<Desk>.new(max_steps: 100)
+
+pub live chapter = @current.chapter
+pub live rules = @current.rules
 pub live edition = typeset(@chapter, @rules)
 pub live citations = @edition.citations()
 pub live counts = tally(@citations)
 pub live authorities = table_of_authorities(@chapter)
+pub live can_undo = @history.can_undo()
+pub live can_redo = @history.can_redo()
+
+// The ids of the references that the last change reworded.
+pub var reworded = Set<Int>()
+
+// Puts `next` on the desk, and returns a sentence on what that did to the references.
+fn show(next: Desk) -> Text {
+  before = Map.of(@citations, citation => (citation.id, citation.text()))
+  @current = next
+  changed = @citations.filter(it => before.get(it.id) is some(text) and text != it.text())
+  @reworded = Set.of(changed.map(citation => citation.id))
+  if changed.is_empty() { return "No citation had to change." }
+  "{changed.size.with_noun("citation", "citations")} changed."
+}
+
+// Only the latest change has a toast, so its button never takes back some other change.
+action announce(news: Text, was_undone: Bool) {
+  restart if running
+
+  if await toasts.show_with_button(news, if was_undone { "Redo it" } else { "Undo it" }) {
+    if was_undone { redo() } else { undo() }
+  }
+}
+
+fn commit(chapter: Chapter, rules: HouseRules, what: Str) {
+  next = Desk { chapter, rules }
+  if next == @current { return }
+  @history.record(copy @current)
+  announce("{what} {show(next)}", was_undone: false)
+}
+
+pub fn undo() {
+  var next = copy @current
+  if @history.undo(edit next) { announce("Undone. {show(next)}", was_undone: true) }
+}
+
+pub fn redo() {
+  var next = copy @current
+  if @history.redo(edit next) { announce("Redone. {show(next)}", was_undone: false) }
+}
+
+pub fn move(passage_id: Int, to: Place) {
+  from = place_of(@chapter, passage_id) else return
+  var next = copy @chapter
+  arranging.move(edit next, from, to)
+  commit(next, @rules, "Passage moved.")
+}
+
+pub fn move_earlier(passage_id: Int) {
+  from = place_of(@chapter, passage_id) else return
+  move(passage_id, arranging.step_back(@chapter, from) else return)
+}
+
+pub fn move_later(passage_id: Int) {
+  from = place_of(@chapter, passage_id) else return
+  move(passage_id, arranging.step_on(@chapter, from) else return)
+}
+
+pub fn remove(passage_id: Int) {
+  place = place_of(@chapter, passage_id) else return
+  has_note = arranging.passage_at(@chapter, place).note is not none
+  var next = copy @chapter
+  arranging.remove(edit next, place)
+  commit(next, @rules, if has_note { "Note removed." } else { "Passage removed." })
+}

@@ -5,3 +5,8 @@ pub fn note(tab: BrowserTab, number: Int) -> Text { tab.texts(css("#note-{number
 
 // The five figures along the top.
 pub fn figures(tab: BrowserTab) -> Text { tab.texts(css(".stages b")).join(" ") }
+
+// What the page says of the last change.
+pub fn news(tab: BrowserTab) -> Text {
+  tab.texts(css(".toast")).join("|").cut_text("Undo it").0.cut_text("Redo it").0.trim()
+}

@@ -4,7 +4,7 @@
 
 Privacy came into American law by way of a complaint about the newspapers. Two Boston lawyers warned that new devices threatened to proclaim from the house-tops what was whispered in the closet.[1] They took their name for the right from a treatise on torts.[2] What it protected, they said, was not property but an “inviolate personality.”[3]
 
-The Constitution was slower to listen. Its text secures “persons, houses, papers, and effects,”[4] and in 1928 the Court found that a wiretap touched none of them.[5] One of the two Boston lawyers was by then on the bench, and he dissented.[6]
+The Constitution was slower to listen. Its text secures “persons, houses, papers, and effects.”[4] In 1928 the Court found that a wiretap touched none of them.[5] One of the two Boston lawyers was by then on the bench, and he dissented.[6]
 
 1. Samuel D. Warren & Louis D. Brandeis, The Right to Privacy, 4 Harv. L. Rev. 193, 195 (1890).
 2. Id.
@@ -27,7 +27,7 @@ What has been told to a bank or a telephone company, however, was soon held to b
 
 [page 43]
 
-Congress filled part of the gap, and let the government have stored records on less than probable cause.[12] The doctrine became the rule that scholars love to hate,[13] though it has never lacked an able defender.[14]
+Congress filled part of the gap, and let the government have stored records on less than probable cause.[12] The doctrine became the rule that scholars love to hate.[13] It has never lacked an able defender.[14]
 
 The mobile telephone at last forced a limit, since a record of its movements opens a window onto a person’s life.[15] The Court called its decision a narrow one.[16]
 
@@ -39,7 +39,7 @@ The mobile telephone at last forced a limit, since a record of its movements ope
 
 [page 44]
 
-The argument thus ends where it began, with a new device and an old fear. Brandeis had foreseen that the progress of science would not stop with wiretapping,[17] and the Court now quotes him with approval.[18] The common law, as he and Warren put it, “in its eternal youth, grows to meet the demands of society.”[19]
+The argument thus ends where it began, with a new device and an old fear. Brandeis had foreseen that the progress of science would not stop with wiretapping.[17] The Court now quotes him with approval.[18] The common law, as he and Warren put it, “in its eternal youth, grows to meet the demands of society.”[19]
 
 17. Olmstead v. United States, 277 U.S. 438, 474 (1928) (Brandeis, J., dissenting).
 18. Carpenter, 585 U.S. at 320; cf. Katz v. United States, 389 U.S. 347, 352 (1967).

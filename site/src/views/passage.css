@@ -23,3 +23,16 @@
 }
 
 .mark.queried { --ink: var(--amber); background: var(--amber-wash) }
+
+.mark.reworded { box-shadow: 0 0 0 1.5px var(--ink, var(--foreground)); animation: reworded 1.6s ease-out }
+
+@keyframes reworded {
+  from { background: color-mix(in srgb, var(--ink, var(--foreground)) 45%, transparent) }
+}
+
+.tools { display: flex; align-self: start; padding: 0.45rem 0.4rem; opacity: 0.4 }
+.passage:hover .tools, .tools:focus-within { opacity: 1 }
+
+@media (max-width: 44rem) {
+  .tools { flex-direction: column; padding-inline: 0.1rem; opacity: 0.75 }
+}

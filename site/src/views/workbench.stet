@@ -1,13 +1,31 @@
 // The chapter as a list of passages on each page, for the editor to rearrange.
+import extra/sortable
 import ../desk
-import ./passage { PassageRow }
+import ../rules/arranging { Place }
+import ./passage { PassageRow, passage_name }
 
 pub view Workbench() {
-  <div class="sheet">
-    for page in desk.edition.pages {
+  live lists = desk.edition.pages.map(page => page.passages)
+  live board = sortable.board(
+    @lists,
+    passage => passage.id,
+    passage => passage_name(passage),
+    on.move: desk.move(value.id, Place { page: value.to.list, index: value.to.index }),
+  )
+
+  <div class="sheet" tabindex="-1">
+    for index, page in desk.edition.pages {
       <section class="leaf" id="page-{page.number}">
         <h2 class="folio">"Page {page.number}"</h2>
-        for passage in page.passages { <PassageRow passage={passage}/> }
+        <sortable.Column
+          board={@board}
+          index={index}
+          label="Page {page.number}"
+          by_handle_only
+          class="passages"
+        >
+          view row(passage) { <PassageRow passage={passage}/> }
+        </sortable.Column>
       </section>
     }
   </div>
