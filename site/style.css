@@ -22,9 +22,9 @@ body { background: var(--desk) }
 [data-ink="3"] { --ink: light-dark(#17714b, #74d0a5) }
 [data-ink="4"] { --ink: light-dark(#7b3fa6, #cba2ea) }
 [data-ink="5"] { --ink: light-dark(#4f5f78, #aab8cf) }
-[data-ink="6"] { --ink: light-dark(#0c6f80, #6fcddd) }
+[data-ink="6"] { --ink: light-dark(#4747b8, #a9a9f5) }
 [data-ink="7"] { --ink: light-dark(#7a5230, #d8b08c) }
-[data-ink="8"] { --ink: light-dark(#4747b8, #a9a9f5) }
+[data-ink="8"] { --ink: light-dark(#0c6f80, #6fcddd) }
 [data-ink="9"] { --ink: light-dark(#ab2a66, #f294bf) }
 
 .app { max-width: 78rem; margin-inline: auto; padding: 0 1.5rem 4rem }

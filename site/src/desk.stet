@@ -1,12 +1,14 @@
 // What's on the editor's desk, everything that follows from it, and the changes that she can make.
 import extra/undo
 import widgets/toasts
-import ./print/edition { typeset }
+import ./print/edition { Citation, typeset }
 import ./print/tally { tally }
+import ./print/threads { weave }
 import ./rules/arranging { Place, place_of }
 import ./rules/authorities { table_of_authorities }
 import ./rules/chapter { Chapter }
 import ./rules/house { HouseRules }
+import ./rules/source { SourceId }
 import ./sample { sample_chapter }
 
 data Desk { chapter: Chapter, rules: HouseRules = HouseRules {} }
@@ -20,8 +22,15 @@ pub live edition = typeset(@chapter, @rules)
 pub live citations = @edition.citations()
 pub live counts = tally(@citations)
 pub live authorities = table_of_authorities(@chapter)
+pub live threads = weave(@edition)
 pub live can_undo = @history.can_undo()
 pub live can_redo = @history.can_redo()
+
+// A source's first citation in each note that has one.
+pub fn citations_of(source: SourceId) -> List<Citation> {
+  all = @citations.filter(citation => citation.cite()?.source == source)
+  all.chunks_by(citation => citation.note).map(in_note => in_note[0])
+}
 
 // The ids of the references that the last change reworded.
 pub var reworded = Set<Int>()

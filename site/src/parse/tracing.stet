@@ -57,7 +57,7 @@ fn Tracer.trace_note(edit self, edit chapter: Chapter, number: Int, text: Str) -
     reference = Reference {
       id,
       lead: text[done..found.from],
-      written: text[found.from..found.to],
+      written: with_period(text[found.from..found.to]),
       target,
     }
 
@@ -69,6 +69,11 @@ fn Tracer.trace_note(edit self, edit chapter: Chapter, number: Int, text: Str) -
   }
 
   Note { id: @note_ids[number], pasted_as: number, references, ending: text[done..] }
+}
+
+// A bare id. leaves its period to the sentence, but doesn't read well without one.
+fn with_period(written: Str) -> Text {
+  if written is "Id" | "id" | "Ibid" | "ibid" { "{written}." } else { written }
 }
 
 fn Tracer.target_of(self, edit chapter: Chapter, id: Int, note: Int, mention: Mention) -> Target {

@@ -34,9 +34,7 @@ pub fn Citation.cite(self) -> Cite? {
 pub fn Citation.needs_editor(self) -> Bool { @sense is :query(_) | :lost }
 
 // Whether it now reads differently from what the author wrote.
-pub fn Citation.is_rewritten(self) -> Bool {
-  not @needs_editor() and @text().trim_suffix(".") != @written.trim_suffix(".")
-}
+pub fn Citation.is_rewritten(self) -> Bool { not @needs_editor() and @text() != @written }
 
 pub fn SetNote.text(self) -> Text {
   @citations.map(citation => citation.lead + citation.text()).join("") + @ending

@@ -1,7 +1,10 @@
 // One passage on the workbench: its words, and its note with each reference marked.
 import icons { Icon }
+import ../attention
 import ../desk
 import ../print/edition { Citation, SetNote, SetPassage }
+import ./margin { Margin }
+import ./source_card { SourceCard }
 import ./tool { Tool }
 import ./type { Runs, Words, ink }
 
@@ -16,14 +19,13 @@ pub fn passage_name(passage: SetPassage) -> Text {
 
 pub view PassageRow(passage: SetPassage) {
   <div class="passage">
-    <div class="matter">
-      if not passage.prose.is_empty() {
-        <p class="words" class.heading={passage.prose.setting == :heading}>
-          <Words passage={passage}/>
-        </p>
-      }
-      if passage.note is some(note) { <NoteLine note={note}/> }
-    </div>
+    if not passage.prose.is_empty() {
+      <p class="words" class.heading={passage.prose.setting == :heading}>
+        <Words passage={passage}/>
+      </p>
+    }
+    <Margin strands={desk.threads.by_passage.get(passage.id) else []}/>
+    if passage.note is some(note) { <NoteLine note={note}/> }
     <Tools id={passage.id} name={passage_name(passage)}/>
   </div>
 }
@@ -55,23 +57,48 @@ view Tools(id: Int, name: Str) {
 view NoteLine(note: SetNote) {
   <div class="note" id="note-{note.number}">
     <span class="note-number">"{note.number}"</span>
-    <p class="note-text">
+    <div class="note-body">
+      <p class="note-text">
+        for citation in note.citations {
+          {citation.lead}
+          <Mark citation={citation}/>
+        }
+        {note.ending}
+      </p>
       for citation in note.citations {
-        {citation.lead}
-        <Mark citation={citation}/>
+        if citation.id == attention.selected { <SourceCard citation={citation}/> }
       }
-      {note.ending}
-    </p>
+    </div>
   </div>
 }
 
+// A resolved reference opens its card. It isn't a <button>, which couldn't wrap with its sentence.
 view Mark(citation: Citation) {
-  <span
-    class="mark"
-    class.reworded={desk.reworded.has(citation.id)}
-    class.queried={citation.needs_editor()}
-    data-ink={citation.cite().map(cite => ink(cite.source))}
-  >
-    <Runs runs={citation.runs}/>
-  </span>
+  if citation.cite() is some(cite) {
+    <span
+      class="mark"
+      class.reworded={desk.reworded.has(citation.id)}
+      class.kin={attention.selected_source == cite.source}
+      id="mark-{citation.id}"
+      role="button"
+      tabindex="0"
+      aria-expanded={citation.id == attention.selected}
+      data-ink={ink(cite.source)}
+      on.click={attention.toggle(citation)}
+      on.keydown.enter={attention.toggle(citation)}
+      on.keydown.space.prevent={attention.toggle(citation)}
+    >
+      <Runs runs={citation.runs}/>
+    </span>
+  } else {
+    <span
+      class="mark"
+      class.reworded={desk.reworded.has(citation.id)}
+      class.queried={citation.needs_editor()}
+      id="mark-{citation.id}"
+      tabindex="-1"
+    >
+      <Runs runs={citation.runs}/>
+    </span>
+  }
 }

@@ -1,26 +1,49 @@
-.sheet { border-radius: var(--radius); background: var(--paper); box-shadow: var(--lift) }
+.sheet {
+  --lane-width: 0.9rem;
+  --handle-width: 2rem;
+  padding-bottom: 0.75rem;
+  border-radius: var(--radius);
+  outline: none;
+  background: var(--paper);
+  box-shadow: var(--lift);
+}
+
+.leaf { scroll-margin-top: 4rem }
+.leaf + .leaf { border-top: 1px dashed var(--rule) }
+.page-head { display: flex; padding-inline-start: var(--handle-width); overflow: clip }
 
 .folio {
   margin: 0;
-  padding: 0.6rem 1rem;
+  padding-block: 0.9rem 0.2rem;
   font: 600 0.72rem var(--font-sans);
   letter-spacing: 0.12em;
   text-transform: uppercase;
-  color: var(--muted-foreground);
+  color: var(--primary-text);
 }
 
-/* The rows are ruled like a ledger, in place of the package's cards. */
+/* The rows touch, in place of the package's cards, so that the threads are unbroken. */
 .leaf :global(.sortable) { gap: 0; min-height: 2.2rem; margin: 0; padding: 0 }
 
 .leaf :global(.sortable-row) {
   align-items: stretch;
   gap: 0;
   margin: 0;
-  padding: 0 0 0 0.4rem;
+  padding: 0;
   border: 0;
   border-radius: 0;
   background: var(--paper);
 }
 
 .leaf :global(.sortable-row:hover) { background: color-mix(in srgb, var(--desk) 45%, var(--paper)) }
-.leaf :global(.sortable-handle) { align-self: start; margin: 0.55rem 0 0 }
+
+.leaf :global(.sortable-handle) {
+  flex: none;
+  align-self: start;
+  width: var(--handle-width);
+  min-width: 0;
+  margin: 0.45rem 0 0;
+}
+
+@media (max-width: 44rem) {
+  .sheet { --lane-width: 0.5rem; --handle-width: 1.6rem }
+}

@@ -2,6 +2,7 @@
 import extra/sortable
 import ../desk
 import ../rules/arranging { Place }
+import ./margin { Margin }
 import ./passage { PassageRow, passage_name }
 
 pub view Workbench() {
@@ -13,10 +14,13 @@ pub view Workbench() {
     on.move: desk.move(value.id, Place { page: value.to.list, index: value.to.index }),
   )
 
-  <div class="sheet" tabindex="-1">
+  <div class="sheet" tabindex="-1" style.--lanes={desk.threads.lanes}>
     for index, page in desk.edition.pages {
       <section class="leaf" id="page-{page.number}">
-        <h2 class="folio">"Page {page.number}"</h2>
+        <div class="page-head">
+          <Margin strands={desk.threads.by_page.get(page.number) else []}/>
+          <h2 class="folio">"Page {page.number}"</h2>
+        </div>
         <sortable.Column
           board={@board}
           index={index}

@@ -1,0 +1,20 @@
+// What the editor is looking at.
+import ./desk
+import ./print/edition { Citation }
+
+// The id of the reference whose card is open.
+pub var selected: Int? = none
+
+pub live selected_source = desk.citations.first_where(it => it.id == @selected)?.cite()?.source
+
+pub fn toggle(citation: Citation) {
+  @selected = if @selected == citation.id { none } else { citation.id }
+}
+
+pub fn dismiss() { @selected = none }
+
+pub fn go_to(citation: Citation) {
+  @selected = citation.id
+  Window.scroll_to("note-{citation.note}")
+  Window.focus("mark-{citation.id}")
+}
