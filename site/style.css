@@ -38,3 +38,12 @@ body { background: var(--desk) }
   .app { padding-inline: 0.6rem }
   .masthead p { display: none }
 }
+
+.source-menu { width: min(36rem, 92vw); max-width: none; max-height: 20rem; overflow: auto; font-family: var(--serif) }
+.source-menu [role="menuitem"] { height: auto; font: inherit; text-align: start; white-space: normal }
+
+.bench { display: grid; align-items: start; gap: 1.5rem 2rem; margin-top: 1rem }
+
+@media (min-width: 62rem) {
+  .bench { grid-template-columns: minmax(0, 1fr) 20rem }
+}

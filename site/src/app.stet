@@ -3,6 +3,7 @@ import widgets/shortcuts
 import widgets/toasts
 import widgets/tooltips
 import ./desk
+import ./views/sidebar { Sidebar }
 import ./views/stages { Stages }
 import ./views/tool { Tool }
 import ./views/workbench { Workbench }
@@ -34,7 +35,7 @@ view Page() {
       <Tool icon={icons.redo_2} label="Redo" disabled={not desk.can_redo} on.click={desk.redo()}/>
     </header>
     <Stages/>
-    <main><Workbench/></main>
+    <main class="bench"><Workbench/><Sidebar/></main>
     <toasts.ToastList/>
     <tooltips.Tooltips/>
   </div>

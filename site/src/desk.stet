@@ -8,7 +8,8 @@ import ./rules/arranging { Place, place_of }
 import ./rules/authorities { table_of_authorities }
 import ./rules/chapter { Chapter }
 import ./rules/house { HouseRules }
-import ./rules/source { SourceId }
+import ./rules/queries
+import ./rules/source { Cite, SourceId }
 import ./sample { sample_chapter }
 
 data Desk { chapter: Chapter, rules: HouseRules = HouseRules {} }
@@ -94,4 +95,10 @@ pub fn remove(passage_id: Int) {
   var next = copy @chapter
   arranging.remove(edit next, place)
   commit(next, @rules, if has_note { "Note removed." } else { "Passage removed." })
+}
+
+pub fn answer(question: Int, choice: Cite) {
+  var next = copy @chapter
+  queries.answer(edit next, question, choice)
+  commit(next, @rules, "Query answered.")
 }

@@ -1,5 +1,5 @@
 // Says in words why a reference reads as it does.
-import ../rules/chapter { Origin }
+import ../rules/chapter { Doubt, Origin }
 import ../rules/house { Choice }
 import ../rules/source { Cite }
 
@@ -25,4 +25,13 @@ pub fn how_traced(cite: Cite, origin: Origin) -> Text {
     :carried => "Traced, with the pinpoint {cite.pin} carried forward"
     :answered => "Settled by your answer to a query"
   }
+}
+
+// These are in the past tense, since the note may have been moved since.
+pub table question(doubt: Doubt) -> Str {
+  :several_sources => "As written, this followed several sources. Which does it mean?"
+  :nothing_before  => "As written, this followed no citation. Which source does it mean?"
+  :unknown_name    => "No source in the chapter fits this. Which does it mean?"
+  :ambiguous_name  => "More than one source fits this. Which does it mean?"
+  :left_open       => "This query was left open. Which source does it mean?"
 }

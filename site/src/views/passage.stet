@@ -4,6 +4,7 @@ import ../attention
 import ../desk
 import ../print/edition { Citation, SetNote, SetPassage }
 import ./margin { Margin }
+import ./query_card { QueryCard }
 import ./source_card { SourceCard }
 import ./tool { Tool }
 import ./type { Runs, Words, ink }
@@ -66,6 +67,7 @@ view NoteLine(note: SetNote) {
         {note.ending}
       </p>
       for citation in note.citations {
+        if citation.needs_editor() { <QueryCard citation={citation}/> }
         if citation.id == attention.selected { <SourceCard citation={citation}/> }
       }
     </div>

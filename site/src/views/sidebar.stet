@@ -1,0 +1,57 @@
+// Beside the workbench: what's left to settle, and what has been rewritten.
+import ../attention
+import ../desk
+import ../print/edition { Citation }
+import ./type { Runs, ink }
+
+pub view Sidebar() {
+  <div class="sidebar">
+    <Queries/>
+    <Repairs/>
+  </div>
+}
+
+view Queries() {
+  live open = desk.citations.filter(citation => citation.needs_editor())
+
+  <section aria-label="Queries">
+    <h2>"Queries"</h2>
+    if @open.is_empty() { <p class="quiet">"Nothing is in doubt."</p> }
+    <ul class="queries">
+      for citation in @open {
+        <Item citation={citation}><span class="doubt">"{citation.written}"</span></Item>
+      }
+    </ul>
+  </section>
+}
+
+view Repairs() {
+  live rewritten = desk.citations.filter(citation => citation.is_rewritten())
+
+  <section aria-label="Repairs">
+    <h2>"Repairs " <span class="badge">"{@rewritten.size}"</span></h2>
+    if @rewritten.is_empty() {
+      <p class="quiet">"Every citation reads as the author wrote it."</p>
+    }
+    <ul class="repairs">
+      for citation in @rewritten {
+        <Item citation={citation}>
+          <del>{citation.written}</del>
+          " "
+          <ins data-ink={citation.cite().map(cite => ink(cite.source))}>
+            <Runs runs={citation.runs}/>
+          </ins>
+        </Item>
+      }
+    </ul>
+  </section>
+}
+
+view Item(citation: Citation, children: view()) {
+  <li>
+    <button class="plain item" on.click={attention.go_to(citation)}>
+      <span class="where">"Note {citation.note} "</span>
+      <span class="what">children()</span>
+    </button>
+  </li>
+}
