@@ -7,8 +7,8 @@ test "the page opens on the sample, traced" {
   tab = open_tab("/")
   expect tab.texts(css(".folio")) == ["Page 41", "Page 42", "Page 43", "Page 44"]
   expect tab.texts(css(".stages li")) == [
-    "12 full citations found",
-    "10 short forms traced",
+    "11 full citations found",
+    "11 short forms traced",
     "1 pinpoint carried forward",
     "1 query for you",
     "10 authorities indexed",
@@ -141,10 +141,10 @@ test "an id. after two cases is queried, and stays so until it's answered" {
   tab.click(smith)
   expect note(tab, 10) == "{smith} (Marshall, J., dissenting)."
   expect note(tab, 11).ends_with("; Smith, 442 U.S. at 743–44.")
-  expect figures(tab) == "12 11 1 0 10" and tab.is_visible("Nothing is in doubt.")
+  expect figures(tab) == "11 12 1 0 10" and tab.is_visible("Nothing is in doubt.")
 
   tab.click("Undo")
-  expect figures(tab) == "12 10 1 1 10"
+  expect figures(tab) == "11 11 1 1 10"
 }
 
 test "a query can be answered with any other source" {
@@ -165,10 +165,38 @@ test "a reference to notes that have all been removed becomes a query" {
 
 test "the repairs are the citations that no longer read as the author wrote them" {
   tab = open_tab("/")
-  expect tab.texts(css(".repairs li")) == []
+  expect tab.texts(css(".repairs li")) == [
+    "Note 14 Westin, supra note 7, at 7 Westin, supra note 9, at 7",
+    "Note 16 Carpenter, 585 U.S. at 316 Id. at 316",
+    "Note 17 Olmstead, 277 U.S. at 474 Olmstead v. United States, 277 U.S. 438, 474 (1928)",
+  ]
   tab.click("Move note 3 later")
-  expect tab.texts(css(".repairs del")) == ["Id. at 205"]
-  expect tab.texts(css(".repairs ins")) == ["Warren & Brandeis, supra note 1, at 205"]
-  tab.click(css(".repairs button"))
+  expect tab.texts(css(".repairs del"))[0] == "Id. at 205"
+  expect tab.texts(css(".repairs ins"))[0] == "Warren & Brandeis, supra note 1, at 205"
+  tab.click(css(".repairs li:first-child button"))
   expect tab.count(css("#note-4 .source-card")) == 1
+}
+
+test "each house rule rewrites the shorthand" {
+  tab = open_tab("/")
+  tab.type("Same source", "ibid")
+  expect note(tab, 2) == "Ibid." and news(tab) == "House rule changed. 5 citations changed."
+  tab.type("Use it", "not_at_all")
+  expect note(tab, 2) == "Warren & Brandeis, supra note 1, at 195."
+  tab.type("Short cases", "supra")
+  expect note(tab, 8).starts_with("Katz, supra note 7, at 361")
+  tab.click("Give a case in full again after five notes")
+  expect note(tab, 17).starts_with("Olmstead, supra note 5, at 474")
+
+  for _ in 0..4 { tab.click("Undo") }
+  expect tab.value("Same source") == "id"
+    and tab.is_checked("Give a case in full again after five notes")
+}
+
+test "the house can keep an id. from opening a page" {
+  tab = open_tab("/")
+  tab.click("Move note 16 later")
+  expect note(tab, 16) == "Id. at 316."
+  tab.click("Id. may refer to an earlier page")
+  expect note(tab, 16) == "Carpenter, 585 U.S. at 316."
 }

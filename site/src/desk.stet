@@ -102,3 +102,5 @@ pub fn answer(question: Int, choice: Cite) {
   queries.answer(edit next, question, choice)
   commit(next, @rules, "Query answered.")
 }
+
+pub fn set_rules(rules: HouseRules) { commit(@chapter, rules, "House rule changed.") }

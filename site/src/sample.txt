@@ -33,14 +33,14 @@ The mobile telephone at last forced a limit, since a record of its movements ope
 
 12. 18 U.S.C. § 2703(d) (2018).
 13. Orin S. Kerr, The Case for the Third-Party Doctrine, 107 Mich. L. Rev. 561, 563 (2009).
-14. See id. at 564. But cf. Westin, supra note 9, at 7.
+14. See id. at 564. But cf. Westin, supra note 7, at 7.
 15. Carpenter v. United States, 585 U.S. 296, 311 (2018).
-16. Id. at 316.
+16. Carpenter, 585 U.S. at 316.
 
 [page 44]
 
 The argument thus ends where it began, with a new device and an old fear. Brandeis had foreseen that the progress of science would not stop with wiretapping.[17] The Court now quotes him with approval.[18] The common law, as he and Warren put it, “in its eternal youth, grows to meet the demands of society.”[19]
 
-17. Olmstead v. United States, 277 U.S. 438, 474 (1928) (Brandeis, J., dissenting).
+17. Olmstead, 277 U.S. at 474 (Brandeis, J., dissenting).
 18. Carpenter, 585 U.S. at 320; cf. Katz v. United States, 389 U.S. 347, 352 (1967).
 19. Warren & Brandeis, supra note 1, at 193.

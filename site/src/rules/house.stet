@@ -8,8 +8,16 @@ pub table IdWord | capital: Str | lower: Str {
   ibid           | "Ibid."      | "ibid."
 }
 
-pub type IdUse = freely | three_running | not_at_all
-pub type CaseForm = reporter | supra
+pub table IdUse | label: Str {
+  freely        | "Wherever it's clear"
+  three_running | "Up to three running"
+  not_at_all    | "Never"
+}
+
+pub table CaseForm | label: Str {
+  reporter         | "Katz, 389 U.S. at 351"
+  supra            | "Katz, supra note 7, at 351"
+}
 
 pub data HouseRules {
   id_word: IdWord = :id,

@@ -1,12 +1,17 @@
-// Beside the workbench: what's left to settle, and what has been rewritten.
+// Beside the workbench: what's left to settle, the house rules, and what has been rewritten.
 import ../attention
 import ../desk
 import ../print/edition { Citation }
+import ./house_rules { HouseRulesForm }
 import ./type { Runs, ink }
 
 pub view Sidebar() {
   <div class="sidebar">
     <Queries/>
+    <section aria-label="House rules">
+      <h2>"House rules"</h2>
+      <HouseRulesForm/>
+    </section>
     <Repairs/>
   </div>
 }
