@@ -42,8 +42,11 @@ body { background: var(--desk) }
 .source-menu { width: min(36rem, 92vw); max-width: none; max-height: 20rem; overflow: auto; font-family: var(--serif) }
 .source-menu [role="menuitem"] { height: auto; font: inherit; text-align: start; white-space: normal }
 
-.bench { display: grid; align-items: start; gap: 1.5rem 2rem; margin-top: 1rem }
+.bench { display: grid; align-items: start; gap: 1.5rem 2rem }
 
 @media (min-width: 62rem) {
   .bench { grid-template-columns: minmax(0, 1fr) 20rem }
 }
+
+main [role="tabpanel"] { margin: 0; padding: 1rem 0 0 }
+.masthead [role="tablist"] { margin: 0; border: 0; box-shadow: none }

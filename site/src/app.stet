@@ -1,8 +1,12 @@
 import icons
 import widgets/shortcuts
+import widgets/tabs
 import widgets/toasts
 import widgets/tooltips
+import ./attention { Screen }
 import ./desk
+import ./views/authorities { Authorities }
+import ./views/caution { OpenQueries }
 import ./views/sidebar { Sidebar }
 import ./views/stages { Stages }
 import ./views/tool { Tool }
@@ -31,11 +35,30 @@ view Page() {
         <h1>"Supra"</h1>
         <p>"Move the passages. The citations keep up."</p>
       </hgroup>
+      <tabs.Tabs
+        id="screens"
+        aria-label="Views"
+        items={Screen.all}
+        selected={attention.screen}
+        on.select={attention.open(value)}
+      >
+        view label(screen) { {screen.label} }
+      </tabs.Tabs>
       <Tool icon={icons.undo_2} label="Undo" disabled={not desk.can_undo} on.click={desk.undo()}/>
       <Tool icon={icons.redo_2} label="Redo" disabled={not desk.can_redo} on.click={desk.redo()}/>
     </header>
     <Stages/>
-    <main class="bench"><Workbench/><Sidebar/></main>
+    <main>
+      <tabs.Panel id="screens">
+        match attention.screen {
+          :notes => <div class="bench"><Workbench/><Sidebar/></div>
+          :authorities => {
+            <OpenQueries/>
+            <Authorities/>
+          }
+        }
+      </tabs.Panel>
+    </main>
     <toasts.ToastList/>
     <tooltips.Tooltips/>
   </div>

@@ -200,3 +200,48 @@ test "the house can keep an id. from opening a page" {
   tab.click("Id. may refer to an earlier page")
   expect note(tab, 16) == "Carpenter, 585 U.S. at 316."
 }
+
+// The pages that the table lists for each authority, in its order.
+fn indexed(tab: BrowserTab) -> List<Text> {
+  tab.click(role(:tab, "Authorities"))
+  names = tab.texts(css(".authorities .name"))
+  pages = tab.texts(css(".authorities .pages"))
+  tab.click(role(:tab, "Notes"))
+  List.filled_by(names.size, i => "{names[i].cut(',').0}: {pages[i]}")
+}
+
+test "the table lists each authority with every page that relies on it" {
+  tab = open_tab("/")
+  expect indexed(tab) == [
+    "Carpenter v. United States: 43 44",
+    "Katz v. United States: 42 44",
+    "Olmstead v. United States: 41 44",
+    "Smith v. Maryland: 42",
+    "United States v. Miller: 42",
+    "U.S. Const. amend. IV: 41",
+    "18 U.S.C. § 2703 (2018): 43",
+    "Alan F. Westin: 42 43",
+    "Orin S. Kerr: 43",
+    "Samuel D. Warren & Louis D. Brandeis: 41 44",
+  ]
+}
+
+test "the table follows moves and removals, and counts a query only once it's answered" {
+  tab = open_tab("/")
+  tab.click("Move note 11 later")
+  expect indexed(tab)[3] == "Smith v. Maryland: 42"
+  tab.click(smith)
+  expect indexed(tab)[3] == "Smith v. Maryland: 42 43"
+  tab.click("Remove note 10")
+  expect indexed(tab)[3..5] == ["Smith v. Maryland: 43", "U.S. Const. amend. IV: 41"]
+}
+
+test "the table can be searched, and a page leads to its note" {
+  tab = open_tab("/")
+  tab.click(role(:tab, "Authorities"))
+  expect tab.has_text(css(".caution"), "1 query is still open.")
+  tab.type("Search the authorities", "warren")
+  expect tab.texts(css("tbody td"))[1..3] == ["Article", "5"]
+  tab.click("44")
+  expect tab.count(css("#note-19 .source-card")) == 1 and tab.is_focused(css("#note-19 .mark"))
+}

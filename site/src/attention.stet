@@ -2,10 +2,19 @@
 import ./desk
 import ./print/edition { Citation }
 
+pub table Screen | label: Str {
+  notes          | "Notes"
+  authorities    | "Authorities"
+}
+
+pub var screen = Screen.notes
+
 // The id of the reference whose card is open.
 pub var selected: Int? = none
 
 pub live selected_source = desk.citations.first_where(it => it.id == @selected)?.cite()?.source
+
+pub fn open(screen: Screen) { @screen = screen }
 
 pub fn toggle(citation: Citation) {
   @selected = if @selected == citation.id { none } else { citation.id }
@@ -14,6 +23,7 @@ pub fn toggle(citation: Citation) {
 pub fn dismiss() { @selected = none }
 
 pub fn go_to(citation: Citation) {
+  @screen = :notes
   @selected = citation.id
   Window.scroll_to("note-{citation.note}")
   Window.focus("mark-{citation.id}")
