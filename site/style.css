@@ -50,3 +50,8 @@ body { background: var(--desk) }
 
 main [role="tabpanel"] { margin: 0; padding: 1rem 0 0 }
 .masthead [role="tablist"] { margin: 0; border: 0; box-shadow: none }
+
+@media print {
+  :root { --desk: white; --paper: white }
+  .masthead, .stages, .caution, .toasts { display: none !important }
+}

@@ -7,6 +7,7 @@ import ./attention { Screen }
 import ./desk
 import ./views/authorities { Authorities }
 import ./views/caution { OpenQueries }
+import ./views/clean_copy { CleanCopy }
 import ./views/sidebar { Sidebar }
 import ./views/stages { Stages }
 import ./views/tool { Tool }
@@ -55,6 +56,10 @@ view Page() {
           :authorities => {
             <OpenQueries/>
             <Authorities/>
+          }
+          :clean_copy => {
+            <OpenQueries/>
+            <CleanCopy/>
           }
         }
       </tabs.Panel>

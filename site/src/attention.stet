@@ -5,6 +5,7 @@ import ./print/edition { Citation }
 pub table Screen | label: Str {
   notes          | "Notes"
   authorities    | "Authorities"
+  clean_copy     | "Clean copy"
 }
 
 pub var screen = Screen.notes
