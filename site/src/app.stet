@@ -1,4 +1,4 @@
-import icons
+import icons { Icon }
 import widgets/shortcuts
 import widgets/tabs
 import widgets/toasts
@@ -8,6 +8,7 @@ import ./desk
 import ./views/authorities { Authorities }
 import ./views/caution { OpenQueries }
 import ./views/clean_copy { CleanCopy }
+import ./views/paste_dialog { PasteDialog }
 import ./views/sidebar { Sidebar }
 import ./views/stages { Stages }
 import ./views/tool { Tool }
@@ -29,6 +30,7 @@ fn run(command: Command) {
 
 view Page() {
   var keys = shortcuts.Listener()
+  var is_pasting = false
 
   <div class="app" on.keydown={if @keys.press(event, commands) is some(command) { run(command) }}>
     <header class="masthead">
@@ -47,6 +49,9 @@ view Page() {
       </tabs.Tabs>
       <Tool icon={icons.undo_2} label="Undo" disabled={not desk.can_undo} on.click={desk.undo()}/>
       <Tool icon={icons.redo_2} label="Redo" disabled={not desk.can_redo} on.click={desk.redo()}/>
+      <button class="primary" on.click={@is_pasting = true}>
+        <Icon name={icons.clipboard_paste}/>"Paste a chapter"
+      </button>
     </header>
     <Stages/>
     <main>
@@ -64,6 +69,7 @@ view Page() {
         }
       </tabs.Panel>
     </main>
+    if @is_pasting { <PasteDialog on.close={@is_pasting = false}/> }
     <toasts.ToastList/>
     <tooltips.Tooltips/>
   </div>

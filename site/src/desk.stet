@@ -1,6 +1,8 @@
 // What's on the editor's desk, everything that follows from it, and the changes that she can make.
 import extra/undo
 import widgets/toasts
+import ./parse/manuscript { Manuscript }
+import ./parse/tracing { trace }
 import ./print/edition { Citation, typeset }
 import ./print/tally { tally }
 import ./print/threads { weave }
@@ -42,6 +44,7 @@ fn show(next: Desk) -> Text {
   @current = next
   changed = @citations.filter(it => before.get(it.id) is some(text) and text != it.text())
   @reworded = Set.of(changed.map(citation => citation.id))
+  if not @citations.any(citation => before.has(citation.id)) { return "" }
   if changed.is_empty() { return "No citation had to change." }
   "{changed.size.with_noun("citation", "citations")} changed."
 }
@@ -70,6 +73,11 @@ pub fn undo() {
 pub fn redo() {
   var next = copy @current
   if @history.redo(edit next) { announce("Redone. {show(next)}", was_undone: false) }
+}
+
+// The new chapter has none of the old one's ids, so nothing in one is taken for part of the other.
+pub fn begin(manuscript: Manuscript) {
+  commit(trace(manuscript, first_id: @chapter.next_id), @rules, "Chapter traced.")
 }
 
 pub fn move(passage_id: Int, to: Place) {

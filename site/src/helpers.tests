@@ -10,3 +10,9 @@ pub fn figures(tab: BrowserTab) -> Text { tab.texts(css(".stages b")).join(" ") 
 pub fn news(tab: BrowserTab) -> Text {
   tab.texts(css(".toast")).join("|").cut_text("Undo it").0.cut_text("Redo it").0.trim()
 }
+
+pub fn paste_chapter(tab: BrowserTab, text: Str) {
+  tab.click("Paste a chapter")
+  tab.type("The chapter", text)
+  tab.click("Trace it")
+}

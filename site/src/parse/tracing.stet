@@ -8,10 +8,11 @@ import ../rules/source { Cite }
 import ./manuscript { Manuscript }
 import ./scan { Mention, scan }
 
-pub fn trace(manuscript: Manuscript) -> Chapter {
+// Ids count up from `first_id`.
+pub fn trace(manuscript: Manuscript, first_id: Int = 0) -> Chapter {
   // An id. follows the note with the number before its own, even if that has been moved since.
   pasted = manuscript.notes().sorted_by(note => note.number)
-  var chapter = Chapter { first_note: pasted.first()?.number else 1 }
+  var chapter = Chapter { first_note: pasted.first()?.number else 1, next_id: first_id }
   var tracer = Tracer {}
   for note in pasted {
     enter_sources(edit chapter, note.text)

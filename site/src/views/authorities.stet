@@ -26,9 +26,9 @@ fn row_for(authority: Authority) -> Row {
 pub view Authorities() {
   live columns = [
     data_table.column("authority", "Authority"),
-    data_table.column("kind", "Kind"),
-    data_table.column("references", "References", numeric: true, searchable: false),
-    data_table.column("pages", "Pages", sortable: false),
+    data_table.column("kind", "Kind", width: 130),
+    data_table.column("references", "References", width: 130, numeric: true, searchable: false),
+    data_table.column("pages", "Pages", sortable: false, width: 280),
   ]
   live rows = desk.authorities.map(authority => row_for(authority))
   live table = data_table.table(@rows, row => "{row.source}", @columns, is_paged: false)

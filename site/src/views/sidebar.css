@@ -13,7 +13,7 @@ h2 {
 ul { margin: 0; padding: 0; list-style: none }
 li { margin: 0; border-top: 1px solid var(--rule) }
 
-.item { display: flex; align-items: baseline; gap: 0.5rem; width: 100%; padding: 0.4rem 0.2rem; text-align: start }
+.item { display: flex; justify-content: start; align-items: baseline; gap: 0.5rem; width: 100%; padding: 0.4rem 0.2rem; text-align: start }
 .item:hover { background: var(--paper) }
 .where { flex: none; min-width: 3.4rem; font-size: 0.78rem; font-weight: 600 }
 .what { min-width: 0; font: 0.92rem/1.35 var(--serif); overflow-wrap: anywhere }
