@@ -1,4 +1,5 @@
 // What's on the editor's desk, everything that follows from it, and the changes that she can make.
+import storage
 import extra/undo
 import widgets/toasts
 import ./parse/manuscript { Manuscript }
@@ -13,10 +14,17 @@ import ./rules/house { HouseRules }
 import ./rules/queries
 import ./rules/source { Cite, SourceId }
 import ./sample { sample_chapter }
+import ./saved { Desk, read_desk }
 
-data Desk { chapter: Chapter, rules: HouseRules = HouseRules {} }
+live stored = storage.slot(
+  "desk",
+  Desk { chapter: sample_chapter() },
+  from_text: read_desk,
+  on.outside_change: take_stored(),
+)
 
-var current = Desk { chapter: sample_chapter() }
+// This is apart from the slot, so that she can go on working if the browser's storage is full.
+var current = @stored.value
 var history = undo.History<Desk>.new(max_steps: 100)
 
 pub live chapter = @current.chapter
@@ -41,12 +49,21 @@ pub var reworded = Set<Int>()
 // Puts `next` on the desk, and returns a sentence on what that did to the references.
 fn show(next: Desk) -> Text {
   before = Map.of(@citations, citation => (citation.id, citation.text()))
+  @stored.set(next)
   @current = next
   changed = @citations.filter(it => before.get(it.id) is some(text) and text != it.text())
   @reworded = Set.of(changed.map(citation => citation.id))
   if not @citations.any(citation => before.has(citation.id)) { return "" }
   if changed.is_empty() { return "No citation had to change." }
   "{changed.size.with_noun("citation", "citations")} changed."
+}
+
+// Another tab has made a change, which Undo here would wipe out.
+fn take_stored() {
+  @current = @stored.value
+  @reworded = Set()
+  @history.clear()
+  announce.stop()
 }
 
 // Only the latest change has a toast, so its button never takes back some other change.
