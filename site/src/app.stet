@@ -8,6 +8,7 @@ import ./desk
 import ./views/authorities { Authorities }
 import ./views/caution { OpenQueries }
 import ./views/clean_copy { CleanCopy }
+import ./views/edit_dialog { EditDialog }
 import ./views/paste_dialog { PasteDialog }
 import ./views/sidebar { Sidebar }
 import ./views/stages { Stages }
@@ -70,6 +71,10 @@ view Page() {
       </tabs.Panel>
     </main>
     if @is_pasting { <PasteDialog on.close={@is_pasting = false}/> }
+    if attention.editing is some(id) and desk.edition.passage(id) is some(passage) {
+      // If the note is reworded meanwhile, an id. in the draft would mean something else.
+      <EditDialog key="{id} {passage.note?.text() else ""}" passage={passage} on.close={attention.set_editing(none)}/>
+    }
     <toasts.ToastList/>
     <tooltips.Tooltips/>
   </div>

@@ -15,6 +15,11 @@ pub var selected: Int? = none
 
 pub live selected_source = desk.citations.first_where(it => it.id == @selected)?.cite()?.source
 
+// The id of the passage that's being edited.
+pub var editing: Int? = none
+
+pub fn set_editing(passage_id: Int?) { @editing = passage_id }
+
 pub fn open(screen: Screen) { @screen = screen }
 
 pub fn toggle(citation: Citation) {

@@ -7,6 +7,7 @@ import ./parse/tracing { trace }
 import ./print/edition { Citation, typeset }
 import ./print/tally { tally }
 import ./print/threads { weave }
+import ./revising { Draft, revised }
 import ./rules/arranging { Place, place_of }
 import ./rules/authorities { table_of_authorities }
 import ./rules/chapter { Chapter }
@@ -120,6 +121,10 @@ pub fn remove(passage_id: Int) {
   var next = copy @chapter
   arranging.remove(edit next, place)
   commit(next, @rules, if has_note { "Note removed." } else { "Passage removed." })
+}
+
+pub fn revise(passage_id: Int, draft: Draft) {
+  commit(revised(@chapter, @edition, passage_id, draft), @rules, "Passage saved.")
 }
 
 pub fn answer(question: Int, choice: Cite) {

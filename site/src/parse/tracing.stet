@@ -1,7 +1,7 @@
 // Turns pasted text into a chapter, in stages. The first finds the full citations. The second goes
 // through the notes in order, follows their shorthand, and carries pinpoints forward.
 import ../rules/chapter { Chapter, Note, Origin, Page, Passage, Query, Reference, Target }
-import ../rules/library { enter, in_own_section }
+import ../rules/library { correct, enter, in_own_section }
 import ../rules/queries { query_for }
 import ../rules/reading { Entry, Form, antecedents, follow }
 import ../rules/source { Cite }
@@ -21,7 +21,8 @@ pub fn trace(manuscript: Manuscript, first_id: Int = 0) -> Chapter {
 
   var notes = Map<Int, Note>()
   for note in pasted {
-    notes[note.number] = tracer.trace_note(edit chapter, note.number, note.text)
+    notes[note.number] =
+      tracer.trace_note(edit chapter, tracer.note_ids[note.number], note.number, note.text)
   }
 
   for page in manuscript.pages {
@@ -37,6 +38,23 @@ pub fn trace(manuscript: Manuscript, first_id: Int = 0) -> Chapter {
   chapter
 }
 
+// Traces a note that's typed into a passage, as a reader of the chapter would now follow it.
+pub fn trace_in_place(edit chapter: Chapter, passage: Passage, text: Str) -> Note {
+  passages = chapter.passages()
+  above = passages[..passages.find_where(it => it.id == passage.id) else passages.size]
+  targets = above.flat_map(it => it.references().map(reference => reference.target))
+  var tracer = Tracer { earlier: chapter.entries()[..targets.size], targets }
+  for id, number in chapter.note_numbers() { tracer.note_ids[number] = id }
+
+  for found in scan(text, []) {
+    if found.mention is :full(source, _) { correct(edit chapter.sources, source) }
+  }
+
+  id = passage.note?.id else chapter.new_id()
+  number = chapter.first_note + above.count(it => it.note is not none)
+  Note { ..tracer.trace_note(edit chapter, id, number, text), pasted_as: passage.note?.pasted_as }
+}
+
 fn enter_sources(edit chapter: Chapter, text: Str) {
   for found in scan(text, []) {
     if found.mention is :full(source, _) { _ = enter(edit chapter.sources, source) }
@@ -50,7 +68,13 @@ data Tracer {
   note_ids: Map<Int, Int> = Map(),
 }
 
-fn Tracer.trace_note(edit self, edit chapter: Chapter, number: Int, text: Str) -> Note {
+fn Tracer.trace_note(
+  edit self,
+  edit chapter: Chapter,
+  note_id: Int,
+  number: Int,
+  text: Str,
+) -> Note {
   var references = List<Reference>(), done = 0
   for found in scan(text, chapter.sources) {
     id = chapter.new_id()
@@ -69,7 +93,7 @@ fn Tracer.trace_note(edit self, edit chapter: Chapter, number: Int, text: Str) -
     done = found.to
   }
 
-  Note { id: @note_ids[number], pasted_as: number, references, ending: text[done..] }
+  Note { id: note_id, pasted_as: number, references, ending: text[done..] }
 }
 
 // A bare id. leaves its period to the sentence, but doesn't read well without one.

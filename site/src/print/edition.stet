@@ -58,6 +58,14 @@ pub fn SetPage.paragraphs(self) -> List<Paragraph> {
   paragraphs
 }
 
+pub fn Edition.passage(self, id: Int) -> read SetPassage? {
+  for page in @pages {
+    if page.passages.first_where(passage => passage.id == id) is some(found) { return found }
+  }
+
+  none
+}
+
 pub fn Edition.citations(self) -> List<Citation> {
   @pages.flat_map(page => page.notes().flat_map(note => note.citations))
 }

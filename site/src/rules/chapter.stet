@@ -15,7 +15,11 @@ pub data Chapter {
 pub data Page { key number: Int, passages: List<Passage> = [] }
 pub data Passage { key id: Int, prose: Prose, note: Note? }
 
-pub type Setting = heading | new_paragraph | run_on
+pub table Setting | label: Str {
+  run_on | "Part of the paragraph above"
+  new_paragraph | "The start of a paragraph"
+  heading | "A heading"
+}
 
 // A passage's own words, on either side of the call to its note.
 pub data Prose { setting: Setting = :run_on, before: Text = "", after: Text = "" }

@@ -13,6 +13,13 @@ pub fn enter(edit sources: List<Source>, source: Source) -> SourceId {
   id
 }
 
+// Like `enter`, for a citation that the editor has typed. Her wording replaces the old, unless it
+// leaves parts out.
+pub fn correct(edit sources: List<Source>, source: Source) {
+  id = enter(edit sources, source)
+  if fullness(source) == fullness(sources[id]) { sources[id] = source }
+}
+
 // Where a source is printed settles what it is. A book's date is compared too, since its editions
 // have different pages.
 fn is_same(a: Source, b: Source) -> Bool {

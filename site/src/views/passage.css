@@ -11,7 +11,8 @@
 .passage > :global(.margin) { grid-area: margin }
 
 .words { grid-area: words; margin: 0 0 0.15rem; font: 1.05rem/1.4 var(--serif) }
-.words.heading { margin: 0; font-size: 1.5rem; font-weight: 600 }
+.words[data-setting="new_paragraph"]::before { content: "¶ " / ""; color: var(--muted-foreground); opacity: 0.7 }
+.words[data-setting="heading"] { margin: 0; font-size: 1.5rem; font-weight: 600 }
 
 .note { display: flex; grid-area: note; gap: 0.3rem; scroll-margin-block: 35vh }
 .note-body { flex: 1; min-width: 0 }

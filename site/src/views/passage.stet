@@ -21,12 +21,14 @@ pub fn passage_name(passage: SetPassage) -> Text {
 pub view PassageRow(passage: SetPassage) {
   <div class="passage">
     if not passage.prose.is_empty() {
-      <p class="words" class.heading={passage.prose.setting == :heading}>
+      <p class="words" data-setting={passage.prose.setting.name}>
         <Words passage={passage}/>
       </p>
     }
     <Margin strands={desk.threads.by_passage.get(passage.id) else []}/>
-    if passage.note is some(note) { <NoteLine note={note}/> }
+    if passage.note is some(note) {
+      <NoteLine note={note} on.revise={attention.set_editing(passage.id)}/>
+    }
     <Tools id={passage.id} name={passage_name(passage)}/>
   </div>
 }
@@ -51,13 +53,14 @@ view Tools(id: Int, name: Str) {
       id="later-{id}"
       on.click={step(id, is_later: true)}
     />
+    <Tool icon={icons.pencil} label="Edit {name}" on.click={attention.set_editing(id)}/>
     <Tool icon={icons.trash_2} label="Remove {name}" on.click={desk.remove(id)}/>
   </div>
 }
 
-view NoteLine(note: SetNote) {
+view NoteLine(note: SetNote, on.revise) {
   <div class="note" id="note-{note.number}">
-    <span class="note-number">"{note.number}"</span>
+    <span class="note-number" data-tip={former_number(note)}>"{note.number}"</span>
     <div class="note-body">
       <p class="note-text">
         for citation in note.citations {
@@ -67,11 +70,16 @@ view NoteLine(note: SetNote) {
         {note.ending}
       </p>
       for citation in note.citations {
-        if citation.needs_editor() { <QueryCard citation={citation}/> }
+        if citation.needs_editor() { <QueryCard citation={citation} on.revise={on.revise()}/> }
         if citation.id == attention.selected { <SourceCard citation={citation}/> }
       }
     </div>
   </div>
+}
+
+fn former_number(note: SetNote) -> Text? {
+  pasted_as = try note.pasted_as
+  if pasted_as == note.number { none } else { "Pasted as note {pasted_as}" }
 }
 
 // A resolved reference opens its card. It isn't a <button>, which couldn't wrap with its sentence.

@@ -23,3 +23,4 @@ b { color: var(--amber) }
 }
 
 .choice:hover { border-color: var(--amber) }
+.others { display: flex; flex-wrap: wrap; gap: 0.25rem; margin-top: 0.35rem }

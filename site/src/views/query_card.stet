@@ -8,20 +8,23 @@ import ../rules/chapter { Query }
 import ../rules/source { Cite }
 import ./type { Runs }
 
-pub view QueryCard(citation: Citation) {
+pub view QueryCard(citation: Citation, on.revise) {
   <aside class="query-card" aria-label="Query in note {citation.note}">
     if citation.sense is :query(query) {
       <p class="question"><b>"“{citation.written}” "</b>{question(query.doubt)}</p>
-      <Choices citation={citation} query={query}/>
+      <Choices citation={citation} query={query} on.revise={on.revise()}/>
     } else {
       <p class="question">
         <b>"“{citation.written}” "</b>"This points to a note that isn't in the chapter."
       </p>
+      <div class="choices">
+        <button class="choice" on.click={on.revise()}>"Edit the note…"</button>
+      </div>
     }
   </aside>
 }
 
-view Choices(citation: Citation, query: Query) {
+view Choices(citation: Citation, query: Query, on.revise) {
   live waiting =
     desk.citations.count(it => it.sense is :query(other) and other.question == query.question)
 
@@ -37,6 +40,8 @@ view Choices(citation: Citation, query: Query) {
         <Wording cite={query.cite_for(choice)}/>
       </button>
     }
+  </div>
+  <div class="others">
     if not desk.authorities.is_empty() {
       <menus.Menu class="ghost small" popup_class="source-menu">
         view label() {
@@ -49,6 +54,7 @@ view Choices(citation: Citation, query: Query) {
         }
       </menus.Menu>
     }
+    <button class="ghost small" on.click={on.revise()}>"Type it in…"</button>
   </div>
   if @waiting > 1 {
     <p class="shared">"One answer settles the {@waiting} references that wait on it."</p>

@@ -1,0 +1,93 @@
+import test_tabs { css, open_tab }
+import ./helpers { figures, note, paste_chapter }
+
+with test_tabs
+
+const terry = "Terry v. Ohio, 392 U.S. 1, 21 (1968)"
+
+test "a source that's typed into a note doesn't capture the id. after it" {
+  tab = open_tab("/")
+  tab.click("Edit note 2")
+  expect tab.value("Note") == "Id."
+  tab.type("Note", "Id.; {terry}.")
+  expect tab.texts(css(".preview li")) == [
+    "Samuel D. Warren & Louis D. Brandeis, The Right to Privacy, 4 Harv. L. Rev. 193, 195 (1890)",
+    terry,
+  ]
+  tab.click("Save")
+  expect note(tab, 2) == "Id.; {terry}."
+  expect note(tab, 3) == "Warren & Brandeis, supra note 1, at 205."
+  expect figures(tab) == "12 11 1 1 11"
+}
+
+test "saving without a change, or canceling, changes nothing" {
+  tab = open_tab("/")
+  tab.click("Edit note 17")
+  tab.click("Save")
+  tab.click("Edit note 2")
+  tab.type("Note", terry)
+  tab.press("escape")
+  expect tab.is_disabled("Undo")
+  tab.click("Edit note 2")
+  expect tab.value("Note") == "Id."
+}
+
+test "a query keeps its choices while its note is reworded, and can be typed over" {
+  tab = open_tab("/")
+  tab.click("Type it in…")
+  tab.type("Note", "See [query: Id. at 749].")
+  tab.click("Save")
+  expect tab.count(css(".choice")) == 2
+  tab.click("Type it in…")
+  tab.type("Note", "Smith, 442 U.S. at 749.")
+  tab.click("Save")
+  expect figures(tab) == "11 12 1 0 10"
+}
+
+test "a misspelled name is corrected wherever it's cited" {
+  tab = open_tab("/")
+  paste_chapter(tab, "1. Tery v. Ohio, 392 U.S. 1 (1968).\n2. Aside.\n3. 392 U.S. at 5.")
+  tab.click("Edit note 1")
+  tab.type("Note", "{terry}.")
+  tab.click("Save")
+  expect note(tab, 1) == "{terry}." and note(tab, 3) == "Terry, 392 U.S. at 5."
+}
+
+test "a note can be added, by the numbers that were showing, and blanked again" {
+  tab = open_tab("/")
+  tab.click("Edit “The Right to Be Let Alone”")
+  tab.type("Note", "See infra note 7.")
+  tab.click("Save")
+  expect note(tab, 1) == "See infra note 8." and note(tab, 8).starts_with("Katz v. United States")
+  tab.click("Edit note 1")
+  tab.type("Note", " ")
+  tab.click("Save")
+  expect tab.count(css(".note")) == 19
+}
+
+test "a passage can't be saved with nothing in it" {
+  tab = open_tab("/")
+  tab.click("Edit note 2")
+  tab.type("Passage", "")
+  tab.type("Note", "")
+  expect tab.is_disabled("Save")
+}
+
+test "a draft starts over if its note is reworded under it" {
+  tab = open_tab("/")
+  tab.click("Move note 1 later")
+  tab.click("Edit note 2")
+  expect tab.value("Note") == "Id."
+  tab.click("Undo it")
+  tab.click("Save")
+  expect note(tab, 1).starts_with("Samuel D. Warren") and tab.is_enabled("Redo")
+}
+
+test "a passage can be made to start a paragraph" {
+  tab = open_tab("/")
+  tab.click("Edit note 3")
+  tab.type("Set it as", "new_paragraph")
+  tab.click("Save")
+  tab.click("Clean copy")
+  expect tab.texts(css("#proof-41 .body p"))[1].starts_with("What it protected")
+}
