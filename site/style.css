@@ -13,7 +13,7 @@
   --lift: 0 1px 2px rgb(60 40 10 / 8%), 0 6px 24px rgb(60 40 10 / 7%);
 }
 
-body { background: var(--desk) }
+html, body { background: var(--desk) }
 
 /* Each source has an ink, which colors its citations and its thread. */
 [data-ink="0"] { --ink: light-dark(#1f5fa8, #86b7f2) }
@@ -27,29 +27,46 @@ body { background: var(--desk) }
 [data-ink="8"] { --ink: light-dark(#0c6f80, #6fcddd) }
 [data-ink="9"] { --ink: light-dark(#ab2a66, #f294bf) }
 
-.app { max-width: 78rem; margin-inline: auto; padding: 0 1.5rem 4rem }
+.app { max-width: 78rem; margin-inline: auto; padding: 0 1.5rem 5rem }
 
-.masthead { display: flex; flex-wrap: wrap; align-items: center; gap: 0.5rem 1rem; padding-block: 1rem }
-.masthead hgroup { display: flex; flex: 1; align-items: baseline; gap: 0 0.9rem; margin: 0 }
+.masthead {
+  display: flex;
+  flex-wrap: wrap;
+  align-items: center;
+  gap: 0.4rem 0.5rem;
+  padding-block: 0.8rem;
+  border-bottom: 1px solid var(--rule);
+  background: var(--desk);
+}
+
+.masthead hgroup { display: flex; flex: 1 0 auto; align-items: baseline; gap: 0 0.9rem; margin: 0 }
 .masthead h1 { margin: 0; font: italic 600 2.1rem/1 var(--serif); color: var(--primary-text) }
 .masthead p { margin: 0; font: 1.05rem var(--serif); color: var(--muted-foreground) }
+.masthead [role="tablist"] { margin: 0 1rem 0 0; border: 0; box-shadow: none }
 
-@media (max-width: 44rem) {
-  .app { padding-inline: 0.6rem }
-  .masthead p { display: none }
-}
+main [role="tabpanel"] { margin: 0; padding: 1rem 0 0 }
+.bench { display: grid; grid-template-columns: minmax(0, 1fr); align-items: start; gap: 1.5rem 2rem }
+
+.toasts { width: min(28rem, 100vw - 2rem) }
 
 .source-menu { width: min(36rem, 92vw); max-width: none; max-height: 20rem; overflow: auto; font-family: var(--serif) }
 .source-menu [role="menuitem"] { height: auto; font: inherit; text-align: start; white-space: normal }
 
-.bench { display: grid; align-items: start; gap: 1.5rem 2rem }
-
-@media (min-width: 62rem) {
+@media screen and (min-width: 62rem) {
+  html { scroll-padding-top: 4.5rem }
+  .masthead { position: sticky; z-index: 5; top: 0; box-shadow: -1.5rem 0 var(--desk), 1.5rem 0 var(--desk) }
   .bench { grid-template-columns: minmax(0, 1fr) 20rem }
 }
 
-main [role="tabpanel"] { margin: 0; padding: 1rem 0 0 }
-.masthead [role="tablist"] { margin: 0; border: 0; box-shadow: none }
+@media (max-width: 62rem) {
+  .masthead p { display: none }
+}
+
+@media (max-width: 44rem) {
+  .app { padding-inline: 0.6rem }
+  .masthead { padding-bottom: 0 }
+  .masthead [role="tablist"] { order: 1; width: 100%; margin: 0 }
+}
 
 @media print {
   :root { --desk: white; --paper: white }

@@ -33,7 +33,11 @@ view Page() {
   var keys = shortcuts.Listener()
   var is_pasting = false
 
-  <div class="app" on.keydown={if @keys.press(event, commands) is some(command) { run(command) }}>
+  <div
+    class="app"
+    id="top"
+    on.keydown={if @keys.press(event, commands) is some(command) { run(command) }}
+  >
     <header class="masthead">
       <hgroup>
         <h1>"Supra"</h1>
@@ -73,7 +77,11 @@ view Page() {
     if @is_pasting { <PasteDialog on.close={@is_pasting = false}/> }
     if attention.editing is some(id) and desk.edition.passage(id) is some(passage) {
       // If the note is reworded meanwhile, an id. in the draft would mean something else.
-      <EditDialog key="{id} {passage.note?.text() else ""}" passage={passage} on.close={attention.set_editing(none)}/>
+      <EditDialog
+        key="{id} {passage.note?.text() else ""}"
+        passage={passage}
+        on.close={attention.set_editing(none)}
+      />
     }
     <toasts.ToastList/>
     <tooltips.Tooltips/>

@@ -282,3 +282,21 @@ test "the warning on the output leads to the query, and goes once it's answered"
   tab.click(role(:tab, "Clean copy"))
   expect tab.count(css(".caution")) == 0 and tab.count(css(".flagged")) == 0
 }
+
+test "every screen fits a phone" {
+  tab = open_tab("/")
+  tab.resize(360, 740)
+  expect not tab.bounding_box(css("h1")).overlaps(tab.bounding_box(role(:tab, "Notes")))
+  for screen in ["Notes", "Authorities", "Clean copy"] {
+    tab.click(role(:tab, screen))
+    expect not tab.overflows_horizontally(css("html"))
+  }
+}
+
+test "nothing that's clicked or typed at random breaks the page" {
+  set_time_limit(120s)
+  tab = open_tab("/")
+  tab.run_random_steps(80)
+  tab.reload()
+  expect tab.count(css(".stages li")) == 5
+}

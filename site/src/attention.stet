@@ -20,7 +20,10 @@ pub var editing: Int? = none
 
 pub fn set_editing(passage_id: Int?) { @editing = passage_id }
 
-pub fn open(screen: Screen) { @screen = screen }
+pub fn open(screen: Screen) {
+  @screen = screen
+  Window.scroll_to("top")
+}
 
 pub fn toggle(citation: Citation) {
   @selected = if @selected == citation.id { none } else { citation.id }

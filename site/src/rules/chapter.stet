@@ -16,9 +16,9 @@ pub data Page { key number: Int, passages: List<Passage> = [] }
 pub data Passage { key id: Int, prose: Prose, note: Note? }
 
 pub table Setting | label: Str {
-  run_on | "Part of the paragraph above"
-  new_paragraph | "The start of a paragraph"
-  heading | "A heading"
+  run_on          | "Part of the paragraph above"
+  new_paragraph   | "The start of a paragraph"
+  heading         | "A heading"
 }
 
 // A passage's own words, on either side of the call to its note.

@@ -1,4 +1,4 @@
-.authorities { --background: var(--paper); padding: 1rem 1.25rem 1.25rem; border-radius: var(--radius); background: var(--paper); box-shadow: var(--lift) }
+.authorities { --row-background: var(--paper); --background: var(--paper); padding: 1rem 1.25rem 1.25rem; border-radius: var(--radius); background: var(--paper); box-shadow: var(--lift) }
 
 header { display: flex; flex-wrap: wrap; align-items: center; justify-content: space-between; gap: 0.5rem 1rem; margin-bottom: 0.75rem }
 header p { margin: 0; font: 1.05rem var(--serif); color: var(--muted-foreground) }

@@ -1,4 +1,4 @@
 .rules { display: grid; gap: 0.45rem }
 label { font-weight: 400 }
-.pick { display: grid; grid-template-columns: 5.6rem minmax(0, 1fr); align-items: center }
-select { width: 100%; background-color: var(--paper) }
+.pick { display: flex; flex-direction: row; align-items: center; justify-content: space-between }
+select { flex: none; width: 13.5rem; background-color: var(--paper) }

@@ -1,4 +1,4 @@
-.sidebar { display: grid; align-content: start; gap: 1.4rem; font-size: 0.875rem }
+.sidebar { display: grid; align-content: start; gap: 1.2rem; font-size: 0.875rem }
 
 h2 {
   margin: 0 0 0.4rem;
@@ -7,6 +7,12 @@ h2 {
   text-transform: uppercase;
   color: var(--muted-foreground);
 }
+
+.legend p { margin: 0; font: 1rem/1.35 var(--serif) }
+.legend .key { display: flex; align-items: center; gap: 0.9rem; margin-top: 0.5rem; font: 0.78rem var(--font-sans); color: var(--muted-foreground) }
+.in-full::before, .short::before { content: ""; display: inline-block; width: 0.68rem; aspect-ratio: 1; margin-inline-end: 0.3rem; border: 2px solid; border-radius: 50%; vertical-align: -0.08em }
+.in-full::before { background: currentColor }
+.changed { padding: 0 0.3em; border-radius: 3px; box-shadow: 0 0 0 1.5px currentColor }
 
 .badge { letter-spacing: 0 }
 .quiet { margin: 0; color: var(--muted-foreground) }
@@ -24,5 +30,5 @@ del { color: var(--muted-foreground); text-decoration-color: color-mix(in srgb, 
 ins { color: var(--ink, var(--foreground)); text-decoration: none }
 
 @media (min-width: 62rem) {
-  .sidebar { position: sticky; top: 1rem; max-height: calc(100dvh - 2rem); padding: 0.2rem; overflow: auto }
+  .sidebar { position: sticky; top: 4.6rem; max-height: calc(100dvh - 4.6rem); padding: 0.2rem 0.2rem 5rem; overflow: auto }
 }

@@ -7,6 +7,7 @@ import ./type { Runs, ink }
 
 pub view Sidebar() {
   <div class="sidebar">
+    <Legend/>
     <Queries/>
     <section aria-label="House rules">
       <h2>"House rules"</h2>
@@ -14,6 +15,19 @@ pub view Sidebar() {
     </section>
     <Repairs/>
   </div>
+}
+
+view Legend() {
+  <section class="legend" aria-label="How it works">
+    <p>
+      "Drag a passage, or use its arrows, and the shorthand is rewritten. Click a citation to trace it."
+    </p>
+    <p class="key" aria-hidden="true">
+      <span class="in-full">"In full"</span>
+      <span class="short">"Shorthand"</span>
+      <span class="changed">"Just changed"</span>
+    </p>
+  </section>
 }
 
 view Queries() {

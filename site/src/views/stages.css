@@ -4,7 +4,7 @@
   gap: 0.2rem 0.9rem;
   margin: 0;
   padding: 0.6rem 0;
-  border-block: 1px solid var(--rule);
+  border-bottom: 1px solid var(--rule);
   list-style: none;
   color: var(--muted-foreground);
 }
@@ -15,7 +15,8 @@ b { font: 600 1.35rem/1 var(--serif); font-variant-numeric: lining-nums; color: 
 .open, .open b { color: var(--amber) }
 
 @media (max-width: 44rem) {
-  .stages { font-size: 0.8rem }
+  .stages { display: grid; grid-auto-columns: 1fr; grid-auto-flow: column; gap: 0.3rem; font-size: 0.7rem; line-height: 1.25 }
+  li { white-space: normal }
   li:not(:last-child)::after { content: none }
-  b { font-size: 1.05rem }
+  b { display: block }
 }

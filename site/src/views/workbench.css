@@ -8,7 +8,6 @@
   box-shadow: var(--lift);
 }
 
-.leaf { scroll-margin-top: 4rem }
 .leaf + .leaf { border-top: 1px dashed var(--rule) }
 .page-head { display: flex; padding-inline-start: var(--handle-width); overflow: clip }
 
@@ -40,10 +39,9 @@
   flex: none;
   align-self: start;
   width: var(--handle-width);
-  min-width: 0;
   margin: 0.45rem 0 0;
 }
 
 @media (max-width: 44rem) {
-  .sheet { --lane-width: 0.5rem; --handle-width: 1.6rem }
+  .sheet { --lane-width: 0.5rem }
 }
