@@ -32,6 +32,10 @@ pub fn read_blocks(text: Str, style: NoteStyle) -> Blocks fails Unreadable {
     }
   }
 
+  for edit block in blocks {
+    if block.role is :note(_) { block.text = marks.without_emphasis(block.text) }
+  }
+
   Blocks { blocks, pages }
 }
 

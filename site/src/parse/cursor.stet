@@ -36,11 +36,14 @@ fn Cursor.run_of(edit self, set: AsciiSet) -> Text {
 
 pub fn Cursor.at_word_end(self) -> Bool { @rest.bytes.skip(0, word_bytes) == 0 }
 
-// Digits that make up a whole word, so not the "2" of "2d".
+// Digits that make up a whole word, so not the "2" of "2d". They may be grouped, as in "59,941".
 pub fn Cursor.number(edit self) -> Text? {
   var ahead = self
-  found = ahead.run_of(digits)
-  if found.is_empty() or not ahead.at_word_end() { return none }
+  if ahead.run_of(digits).is_empty() { return none }
+  var group = copy ahead
+  if group.skip(",") and group.run_of(digits).size == 3 { ahead.rest = group.rest }
+  if not ahead.at_word_end() { return none }
+  found = ahead.since(self)
   self = ahead
   found
 }

@@ -62,7 +62,7 @@ fn parallel_reports(edit cursor: Cursor) -> Text {
 fn heading_source(before: Str, volume: Str) -> Source {
   heading = names.heading(before)
   if volume.ends_with(" Stat.") or volume.ends_with(" Fed. Reg.") {
-    return Source { kind: :other, title: heading, short_name: heading.cut(',').0 }
+    return Source { kind: :other, title: heading, short_name: heading.cut_text(", ").0 }
   }
 
   if is_journal(volume) {
@@ -77,6 +77,8 @@ fn heading_source(before: Str, volume: Str) -> Source {
   }
 
   title = names.case_name(before)
+  is_collection = title.is_empty() and not volume.has('.') and volume.count(" ") > 2
+  if is_collection { return Source { kind: :book } }
   Source { kind: :case, title, short_name: names.party_to_cite(title) }
 }
 
@@ -126,6 +128,7 @@ fn legislation(before: Str, rest: Str) -> Full? {
 
 // "18 U.S.C.", "U.S. Const." or "Cal. Penal Code".
 fn code_name(before: Str) -> Str? {
+  if before.ends_with("U.C.C.") { return before.last_bytes(6) }
   (earlier, some(last)) = before.cut_last(' ') else return none
   if last is "U.S.C." | "U.S.C.A." | "C.F.R." | "Const." {
     previous = (earlier.cut_last(' ').1 else earlier).trim_prefix("(")
@@ -167,14 +170,25 @@ fn dated(before: Str, rest: Str) -> Full? {
 }
 
 fn dated_source(heading: Str, starts_clause: Bool) -> Source? {
+  // A case that isn't in a reporter yet has a docket number, or blanks for its pages.
+  (parties, some(_)) = heading.cut_text(", ") else return other_source(heading, starts_clause)
+  if parties.contains(" v. ") {
+    title = heading[parties.size - names.case_name(parties).size..]
+    return Source { kind: :case, title, short_name: names.party_to_cite(title) }
+  }
+
   if names.work(heading) is some(work) and (starts_clause or work.author.has(' ')) {
     return authored(:book, work)
   }
 
+  other_source(heading, starts_clause)
+}
+
+fn other_source(heading: Str, starts_clause: Bool) -> Source? {
   // In the middle of a sentence, "the Privacy Act (1974)" is only prose.
   could_be_prose = heading.count(" ") < 2 or heading.ends_with(" Act")
   if not heading.has(' ') or (could_be_prose and not starts_clause) { return none }
-  Source { kind: :other, title: heading, short_name: heading.cut(',').0 }
+  Source { kind: :other, title: heading, short_name: heading.cut_text(", ").0 }
 }
 
 // Takes the pinpoint off the end of "Privacy and Freedom 7".
@@ -184,7 +198,7 @@ pub fn split_pin(heading: Str) -> (Str, Text) {
   for at, byte in heading.bytes {
     if byte != ' ' and byte != ',' { continue }
     var cursor = Cursor { rest: heading[at..] }
-    pin = if byte == ',' {
+    pin = if byte == ',' or cursor.rest.starts_with(" at ") {
       cursor.short_pin()
     } else {
       cursor.skip(" ")

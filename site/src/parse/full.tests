@@ -22,6 +22,13 @@ test "cases" {
     == "<case Doe: |Doe v. Roe, No. 12-3|2015 WL|1234|*3| (D. Del. Jan. 5, 2015)>."
 }
 
+test "cases that aren't in a reporter yet" {
+  expect parts("It is in Smith v. Jones, No. 21-12, slip op. at 5 (9th Cir. 2022).")
+    == "It is in <case Smith: |Smith v. Jones, No. 21-12, slip op.|||5| (9th Cir. 2022)>."
+  expect parts("The Court in Loper v. Raimondo, 603 U.S. ___ (2024).")
+    == "The Court in <case Loper: |Loper v. Raimondo, 603 U.S. ___|||| (2024)>."
+}
+
 test "articles" {
   expect parts("Orin S. Kerr, The Case, 107 Mich. L. Rev. 561, 563 (2009) [hereinafter Case].")
     == "<article Case: Orin S. Kerr|The Case|107 Mich. L. Rev.|561|563| (2009) [hereinafter Case]>."
@@ -36,6 +43,7 @@ test "legislation" {
     == "See <statute : Stored Communications Act|18 U.S.C.||§ 2703|§ 2703(d)| (2018)>."
   expect parts("U.S. Const. amend. XIV, § 1.")
     == "<constitution : |U.S. Const.||amend. XIV|amend. XIV, § 1|>."
+  expect parts("U.C.C. § 2-207.") == "<statute : |U.C.C.||§ 2-207|§ 2-207|>."
   expect parts("It is barred by Cal. Penal Code § 632.")
     == "It is barred by <statute : |Cal. Penal Code||§ 632|§ 632|>."
 }
@@ -48,6 +56,8 @@ test "books and reports" {
     == "<book Blackstone: 4 William Blackstone|Commentaries|||*169| (1769)>."
   expect parts("Al Bo, Spies, in Essays 12, 15 (Cy Do ed., 1990).")
     == "<book Bo: Al Bo|Spies, in Essays 12|||15| (Cy Do ed., 1990)>."
+  expect parts("Exec. Order No. 12,333, 46 Fed. Reg. 59,941 (1981).")
+    == "<other Exec. Order No. 12,333: |Exec. Order No. 12,333|46 Fed. Reg.|59,941|| (1981)>."
   expect parts("Restatement of Torts § 652B (1977).")
     == "<other Restatement of Torts: |Restatement of Torts|||§ 652B| (1977)>."
   expect parts("Al Bo, Spies, Wired (May 2, 2018), https://example.com/a.")

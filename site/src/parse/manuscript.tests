@@ -54,6 +54,11 @@ test "with Markdown's notes, a numbered list is only text" {
   expect outline("1. One [2].[^1]\n\n[^1]: A.") == ["1: ¶1. One [2].<1 A.>"]
 }
 
+test "Markdown's italics are dropped from the notes" {
+  expect outline("[^1]: *See id.* at *3; _Katz_, 603 U.S. ___, ___.")
+    == ["1: <1 See id. at *3; Katz, 603 U.S. ___, ___.>"]
+}
+
 test "notes can be pasted without the text" {
   text = "[page 7]\n4. A.\n5. B."
   expect outline(text) == ["7: <4 A.> | <5 B.>"] and read_manuscript(text).warnings == []

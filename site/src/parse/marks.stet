@@ -7,6 +7,22 @@ import ./shorthand { note_number }
 // Leaves one plain space between words, in place of tabs, line breaks and no-break spaces.
 pub fn tidy(text: Str) -> Text { unicode.words(text).map(word => Text(word)).join(" ") }
 
+// Drops Markdown's italics, which would hide "*Id.*", but not the star of a page such as "*3".
+pub fn without_emphasis(text: Str) -> Text {
+  emphasis = ascii_set("*_")
+  text.split(' ')
+    .list()
+    .map(word => {
+      core = word.trim_start_chars(emphasis)
+      is_opening = core.get(0) is some('a'..='z' | 'A'..='Z')
+      rest = if is_opening { core } else { word }
+      body = rest.trim_end_chars(ascii_set(".,;:)"))
+      bare = body.trim_end_chars(emphasis)
+      if bare.is_empty() { Text(rest) } else { bare + rest[body.size..] }
+    })
+    .join(" ")
+}
+
 // Reads a line such as "[page 41]", "p. 41" or "--- 41 ---".
 pub fn page_mark(line: Str) -> Int? {
   inside = line.trim_chars(ascii_set("[]-=* ")).lower_ascii()

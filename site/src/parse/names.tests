@@ -11,6 +11,7 @@ test "a case's name is told from the prose before it" {
 
 test "abbreviations and company endings stay in a case's name" {
   expect case_name("as in N.Y. Times Co. v. Sullivan") == "N.Y. Times Co. v. Sullivan"
+  expect heading("as in Exec. Order No. 1") == "Exec. Order No. 1"
   expect case_name("; Celotex Xyzo. Corp. v. Catrett") == "Celotex Xyzo. Corp. v. Catrett"
   expect case_name("Later, Spokeo, Inc. v. Robins") == "Spokeo, Inc. v. Robins"
   expect case_name("and eBay Inc. v. MercExchange, L.L.C.") == "eBay Inc. v. MercExchange, L.L.C."

@@ -104,7 +104,8 @@ fn last_word(text: Str) -> Str { text.cut_last(' ').1 else text }
 
 fn reads_as_citation(clause: Str) -> Bool {
   parts = clause.words().list()
-  has_mark = parts.any(word => word is "§" | "No." | "R." or is_year(word.trim_suffix(",")))
+  has_mark =
+    parts.any(word => word is "§" | "No." | "R." or is_year(word.trim_chars(ascii_set("[],"))))
   clause.contains("http") or (parts.size >= 3 and has_mark)
 }
 

@@ -70,6 +70,8 @@ test "a citation in no form that we know still counts as a source" {
   expect marked("It is barred by Fed. R. Evid. 702.")
     == "It is barred by <statute Fed. R. Evid. 702|>."
   expect marked("Fed. R. Evid. 7, at 4 n.2. So.") == "<statute Fed. R. Evid. 7|4 n.2>. So."
+  expect marked("Donoghue v Stevenson [1932] AC 562.")
+    == "<other Donoghue v Stevenson [1932] AC 562|>."
   expect marked("Congress acted in 1986. It was late.") == "Congress acted in 1986. It was late."
 }
 

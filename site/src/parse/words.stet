@@ -17,7 +17,7 @@ const openers = set_of("""
 
 const small_words = set_of("""
   a about after against al. an and as at before between beyond but by de ex for from in into nor
-  of on or over parte re rel. et the through to toward under upon v. van versus von vs. with
+  of on or over parte re rel. et the through to toward under upon v v. van versus von vs. with
   within without &
   """)
 
@@ -28,12 +28,13 @@ const company_endings = set_of("Inc. Inc., Ltd. Ltd., LLC LLC, LLP L.P. N.A. Co.
 
 // The usual abbreviations in case names and codes, apart from initials and those with no vowel.
 const abbreviations = set_of("""
-  Admin Agric Ala Am Ann Ariz Ark Assoc Auth Auto Bros Bus Cal Cas Cent Chem Cir Civ Co Colo Com
-  Comm Comp Conn Consol Const Constr Coop Corp Crim Del Dev Dir Dist Div Econ Ed Educ Elec Emp
-  Eng Ent Enter Enters Equip Evid Exch Fam Fed Fin Fla Found Ga Gen Haw Hosp Hous Ill Inc Ind
-  Indep Indus Info Ins Inst Inv Kan La Lab Mach Mass Med Mich Minn Miss Mo Mont Mun Mut Neb Nev
-  No Okla Or Org Pa Pac Pharm Proc Prod Prods Prop Prot Pub Reg Res Rev Sav Sci Sec Serv Servs
-  Soc Stat Sup Tech Tel Tenn Tex Transp Twp Univ Util Va Wash Wis Wyo al rel
+  Acad Admin Agric Ala Am Ann App Ariz Ark Assoc Auth Auto Bros Bus Cal Cas Cent Chem Cir Civ Co
+  Colo Com Comm Comp Cong Conn Consol Const Constr Coop Corp Crim Ctr Def Del Dev Dir Dist Div Doc
+  Econ Ed Educ Elec Emp Eng Ent Enter Enters Equip Evid Exch Exec Fam Fed Fin Fla Found Ga Gen Haw
+  Hosp Hous Ill Inc Ind Indep Indus Info Ins Inst Inv Kan La Lab Mach Mass Med Mem Metro Mich Minn
+  Miss Mo Mont Mun Mut Nat Neb Nev No Okla Op Or Org Pa Pac Pharm Proc Prod Prods Prop Prot Pub
+  Reg Rep Res Rev Ry Sav Sci Sec Sen Serv Servs Soc Stat Sup Sys Tech Tel Telecomm Tenn Tex Transp
+  Twp Univ Util Va Wash Wis Wyo al op rel
   """)
 
 pub fn is_signal(word: Str) -> Bool { signals.has(word.trim_prefix("(")) }
@@ -56,7 +57,9 @@ pub fn fits_title(word: Str) -> Bool {
 // The parts of a pinpoint that have no capital, such as "xii" and "n.3".
 fn is_pinpoint(word: Str) -> Bool {
   is_roman = word.replace("–", "").trim_chars(ascii_set("ivx-,")).is_empty()
-  is_roman or ["n.", "nn.", "p.", "pp.", "ch."].any(unit => word.starts_with(unit))
+  is_roman
+    or word == "slip"
+    or ["n.", "nn.", "p.", "pp.", "ch.", "op."].any(unit => word.starts_with(unit))
 }
 
 // Whether a word could be in the name of a party or a person.

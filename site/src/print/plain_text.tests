@@ -62,6 +62,9 @@ const citations: List<Text> = [
   "Stored Communications Act, 18 U.S.C. § 2703(d) (2018)",
   "U.S. Const. amend. XIV, § 1",
   "Fed. R. Evid. 702",
+  "Smith v. Jones, No. 21-12, slip op. at 5 (9th Cir. 2022)",
+  "Loper v. Raimondo, 603 U.S. ___ (2024)",
+  "Exec. Order No. 12,333, 46 Fed. Reg. 59,941 (1981)",
   "id.",
   "id.",
   "id. at 9",

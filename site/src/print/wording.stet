@@ -71,9 +71,13 @@ fn report(source: Source, pin: Str) -> Text {
 // A page follows a title directly, unless it could be taken for part of the title.
 fn pin_after_title(source: Source, pin: Str) -> Text {
   if pin.is_empty() { return "" }
+  if source.title.ends_with("slip op.") { return " at {pin}" }
   ends_with_number = source.title.bytes.last() is some('0'..='9')
   if ends_with_number and source.title.contains(", in ") { return ", {pin}" }
-  is_apart = ends_with_number or source.ending.is_empty() or pin.get(0) is some('a'..='z')
+  is_apart = ends_with_number
+    or source.kind == :case
+    or source.ending.is_empty()
+    or pin.get(0) is some('a'..='z')
   if is_apart { ", at {pin}" } else { " {pin}" }
 }
 

@@ -138,7 +138,7 @@ fn is_far(note: Int, source: SourceId, earlier: [Entry]) -> Bool {
 }
 
 fn short_form(source: Source, pin: Str, first_note: Int?, rules: HouseRules) -> Form {
-  if source.kind == :case and rules.case_form == :reporter {
+  if source.kind == :case and rules.case_form == :reporter and not source.volume.is_empty() {
     :reporter(source.short_name, source.volume, pin)
   } else {
     :supra(source.short_name, first_note, pin)
