@@ -272,6 +272,9 @@ test "the chapter and the table can be copied, and the chapter downloaded" {
   expect (tab.copied() else "").contains("[^1]: {warren}, 195 (1890).\n[^2]: Id. at 205.\n")
   tab.click("Download as text")
   expect tab.downloads()[0].text() == tab.copied()
+  tab.click("Download for Word")
+  expect tab.downloads()[1].name == "chapter.rtf"
+  expect tab.downloads()[1].text().count(`\footnote`) == 18
 }
 
 test "the warning on the output leads to the query, and goes once it's answered" {

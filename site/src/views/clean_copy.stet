@@ -5,10 +5,16 @@ import widgets/toasts
 import ../desk
 import ../print/edition { Paragraph, SetNote, SetPage }
 import ../print/plain_text { by_kind, chapter_text, page_list, table_text }
+import ../print/rich_text { rich_text }
 import ../print/wording { in_full }
 import ./type { Runs, Words }
 
 fn the_table() -> Text { table_text(desk.authorities, desk.chapter.sources) }
+
+fn download_rich_text() {
+  text = rich_text(desk.edition, desk.authorities, desk.chapter.sources)
+  Files.download(Files.from_bytes("chapter.rtf", "application/rtf", text))
+}
 
 action copy_text(text: Text, what: Text) {
   skip if running
@@ -22,6 +28,9 @@ action copy_text(text: Text, what: Text) {
 
 pub view CleanCopy() {
   <div class="exports">
+    <button on.click={download_rich_text()}>
+      <Icon name={icons.file_text}/>"Download for Word"
+    </button>
     <button on.click={copy_text(chapter_text(desk.edition), "The chapter")}>
       <Icon name={icons.copy_icon}/>"Copy the chapter"
     </button>
