@@ -147,6 +147,13 @@ test "an id. after two cases is queried, and stays so until it's answered" {
   expect figures(tab) == "11 11 1 1 10"
 }
 
+test "a query is brought into view from the list" {
+  tab = open_tab("/")
+  expect tab.bounding_box(css(".query-card")).y > 800.0
+  tab.click(css(".queries button"))
+  expect 60.0 < tab.bounding_box(css(".query-card")).y < 600.0
+}
+
 test "a query can be answered with any other source" {
   tab = open_tab("/")
   tab.click("Another source…")

@@ -63,3 +63,21 @@ test "a chapter that cites nothing, or has been emptied, still has something to 
   tab.click("Clean copy")
   expect tab.is_visible("The chapter cites no authorities.")
 }
+
+test "a long chapter is traced, down to the query at its end" {
+  set_time_limit(120s)
+  var text = ""
+  for page in 1..=25 {
+    first = page * 4 - 3
+    text.add(
+      "[page {page}]\n{first}. Abel v. Ohio, {page} U.S. 1 (1990).\n{first + 1}. Id. at 2.\n"
+    )
+    text.add("{first + 2}. Id.\n{first + 3}. Abel, 1 U.S. at 3.\n")
+  }
+
+  tab = open_tab("/")
+  paste_chapter(tab, "{text}101. Aside.\n102. Id.")
+  expect figures(tab) == "25 75 25 1 25"
+  tab.click(css(".queries button"))
+  expect tab.is_focused(css("#note-102 .mark"))
+}

@@ -17,6 +17,7 @@ h2 {
 .badge { letter-spacing: 0 }
 .quiet { margin: 0; color: var(--muted-foreground) }
 ul { margin: 0; padding: 0; list-style: none }
+.queries { max-height: 11.5rem; overflow: auto }
 li { margin: 0; border-top: 1px solid var(--rule) }
 
 .item { display: flex; justify-content: start; align-items: baseline; gap: 0.5rem; width: 100%; padding: 0.4rem 0.2rem; text-align: start }

@@ -34,7 +34,7 @@ view Queries() {
   live open = desk.citations.filter(citation => citation.needs_editor())
 
   <section aria-label="Queries">
-    <h2>"Queries"</h2>
+    <h2>"Queries " <span class="badge">"{@open.size}"</span></h2>
     if @open.is_empty() { <p class="quiet">"Nothing is in doubt."</p> }
     <ul class="queries">
       for citation in @open {

@@ -8,6 +8,9 @@
   box-shadow: var(--lift);
 }
 
+/* A long chapter has hundreds of passages, and only those in view need laying out. */
+.long :global(.passage) { content-visibility: auto; contain-intrinsic-height: auto 6rem }
+
 .leaf + .leaf { border-top: 1px dashed var(--rule) }
 .page-head { display: flex; padding-inline-start: var(--handle-width); overflow: clip }
 

@@ -14,7 +14,12 @@ pub view Workbench() {
     on.move: desk.move(value.id, Place { page: value.to.list, index: value.to.index }),
   )
 
-  <div class="sheet" tabindex="-1" style.--lanes={desk.threads.lanes}>
+  <div
+    class="sheet"
+    class.long={@lists.sum(list => list.size) > 200}
+    tabindex="-1"
+    style.--lanes={desk.threads.lanes}
+  >
     for index, page in desk.edition.pages {
       <section class="leaf" id="page-{page.number}">
         <div class="page-head">
