@@ -53,6 +53,15 @@ test "a misspelled name is corrected wherever it's cited" {
   expect note(tab, 1) == "{terry}." and note(tab, 3) == "Terry, 392 U.S. at 5."
 }
 
+test "a short form in an edited note isn't taken for a correction" {
+  tab = open_tab("/")
+  paste_chapter(tab, "1. Terry v. Ohio, 392 U.S. 1.\n2. Aside.\n3. Terry, 392 U.S. 1.")
+  tab.click("Edit note 3")
+  tab.type("Note", "See Terry, 392 U.S. 1.")
+  tab.click("Save")
+  expect note(tab, 1) == "Terry v. Ohio, 392 U.S. 1."
+}
+
 test "a note can be added, by the numbers that were showing, and blanked again" {
   tab = open_tab("/")
   tab.click("Edit “The Right to Be Let Alone”")

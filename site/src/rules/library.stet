@@ -17,7 +17,8 @@ pub fn enter(edit sources: List<Source>, source: Source) -> SourceId {
 // leaves parts out.
 pub fn correct(edit sources: List<Source>, source: Source) {
   id = enter(edit sources, source)
-  if fullness(source) == fullness(sources[id]) { sources[id] = source }
+  is_short_form = source.title == sources[id].short_name and source.ending.is_empty()
+  if fullness(source) == fullness(sources[id]) and not is_short_form { sources[id] = source }
 }
 
 // Where a source is printed settles what it is. A book's date is compared too, since its editions
