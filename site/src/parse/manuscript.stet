@@ -26,6 +26,7 @@ pub fn read_manuscript(text: Str) -> Manuscript fails Unreadable {
   }
 
   var manuscript = blank_pages(found.pages, found.blocks)
+  manuscript.warn_of_strays(found.blocks)
   for block in found.blocks {
     if block.role is :note(_) { continue }
     passages = split(block, style, edit uncalled, edit manuscript.warnings)
@@ -72,11 +73,22 @@ fn blank_pages(marked: [Int], blocks: [Block]) -> Manuscript {
     manuscript.warn("What comes before the mark for page {first} is taken as page {first - 1}.")
   }
 
+  manuscript
+}
+
+fn Manuscript.warn_of_strays(edit self, blocks: [Block]) {
   if blocks.first_where(block => block.text.contains("[page ")) is some(block) {
-    manuscript.warn("A page mark near line {block.line} is ignored, as it isn't on its own line.")
+    @warn("A page mark near line {block.line} is ignored, as it isn't on its own line.")
   }
 
-  manuscript
+  if blocks.first_where(block => block.role == :paragraph and has_shorthand(block.text))
+      is some(block) {
+    @warn("Shorthand near line {block.line} isn't in a note, so it won't be traced or repaired.")
+  }
+}
+
+fn has_shorthand(text: Str) -> Bool {
+  ["Id.", " id. at ", "Ibid.", ", supra", "supra note "].any(sign => text.contains(sign))
 }
 
 fn Manuscript.page_of(self, block: Block) -> edit PastedPage {

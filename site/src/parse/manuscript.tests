@@ -75,6 +75,11 @@ test "guesses are reported" {
   ]
 }
 
+test "shorthand outside the notes is reported, as when a note runs on after a blank line" {
+  expect read_manuscript("[page 1]\n1. A.\n\nId. at 5.").warnings
+    == ["Shorthand near line 4 isn't in a note, so it won't be traced or repaired."]
+}
+
 test "what can't be guessed is refused" {
   expect read_manuscript("Only prose.") fails Unreadable { .. }
   expect read_manuscript("1. A.\n\n1. B.") fails Unreadable {
