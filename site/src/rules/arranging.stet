@@ -44,8 +44,6 @@ proof fn split_at_page(pages: [Page], at: Int) {
   require 0 <= at < pages.size
   claim all_passages(pages)
     == all_passages(pages[..at]) + pages[at].passages + all_passages(pages[at + 1..])
-
-  prove pages == pages[..at] + [pages[at]] + pages[at + 1..]
 }
 
 fn take_out(edit pages: List<Page>, from: Place) -> Passage {
@@ -59,7 +57,6 @@ fn take_out(edit pages: List<Page>, from: Place) -> Passage {
   proof split_at_page(pages, from.page)
   prove pages[..from.page] == before[..from.page]
     and pages[from.page + 1..] == before[from.page + 1..]
-  prove is_permutation(pages[from.page].passages + [passage], before[from.page].passages)
   passage
 }
 
@@ -73,7 +70,6 @@ fn put_in(edit pages: List<Page>, to: Place, passage: Passage) {
   proof split_at_page(before, to.page)
   proof split_at_page(pages, to.page)
   prove pages[..to.page] == before[..to.page] and pages[to.page + 1..] == before[to.page + 1..]
-  prove is_permutation(pages[to.page].passages, before[to.page].passages + [passage])
 }
 
 // The place one step earlier, which for the first on a page is the foot of the page before.
