@@ -54,7 +54,7 @@ pub fn choose_forms(entries: [Entry], sources: [Source], rules: HouseRules) -> L
 
   // A source's first appearance is in full.
   claim every i, entry in entries {
-    if entry.cite is some(cite) and not entries[..i].any(other => other.cites(cite.source)) {
+    if entry.cite is some(cite) and entries[..i].all(other => other.cite?.source != cite.source) {
       result[i]?.form == Form.full(cite)
     }
   }

@@ -24,6 +24,14 @@ pub fn Entry.cites(self, source: SourceId) -> Bool { @cite is some(cite) and cit
 
 // What `form` means in the note with this number, after the references in `earlier`.
 pub fn follow(form: Form, note: Int, earlier: [Entry], sources: [Source]) -> Cite? {
+  // An id. that follows several sources is left in doubt.
+  claim if form is :id(_) and result is some(cite) {
+    every entry in antecedents(note, earlier) { entry.cite?.source == cite.source }
+  }
+
+  // No pinpoint that's written is ever changed.
+  claim if result is some(cite) { form.pin().is_empty() or cite.pin == form.pin() }
+
   match form {
     :full(cite) => cite
     :id(pin) => follow_id(pin, antecedents(note, earlier))
