@@ -45,16 +45,41 @@ html, body { background: var(--desk) }
 .masthead [role="tablist"] { margin: 0 1rem 0 0; border: 0; box-shadow: none }
 
 main [role="tabpanel"] { margin: 0; padding: 1rem 0 0 }
-.bench { display: grid; grid-template-columns: minmax(0, 1fr); align-items: start; gap: 1.5rem 2rem }
+
+.bench {
+  display: grid;
+  grid-template-columns: minmax(0, 1fr);
+  align-items: start;
+  gap: 1.5rem 2rem;
+}
 
 .toasts { width: min(28rem, 100vw - 2rem) }
 
-.source-menu { width: min(36rem, 92vw); max-width: none; max-height: 20rem; overflow: auto; font-family: var(--serif) }
-.source-menu [role="menuitem"] { height: auto; font: inherit; text-align: start; white-space: normal }
+.source-menu {
+  width: min(36rem, 92vw);
+  max-width: none;
+  max-height: 20rem;
+  overflow: auto;
+  font-family: var(--serif);
+}
+
+.source-menu [role="menuitem"] {
+  height: auto;
+  font: inherit;
+  text-align: start;
+  white-space: normal;
+}
 
 @media screen and (min-width: 62rem) {
   html { scroll-padding-top: 4.5rem }
-  .masthead { position: sticky; z-index: 5; top: 0; box-shadow: -1.5rem 0 var(--desk), 1.5rem 0 var(--desk) }
+
+  .masthead {
+    position: sticky;
+    z-index: 5;
+    top: 0;
+    box-shadow: -1.5rem 0 var(--desk), 1.5rem 0 var(--desk);
+  }
+
   .bench { grid-template-columns: minmax(0, 1fr) 20rem }
 }
 

@@ -1,5 +1,9 @@
 import test_tabs { BrowserTab, css }
 
+// Two citations from the sample.
+pub const warren = "Samuel D. Warren & Louis D. Brandeis, The Right to Privacy, 4 Harv. L. Rev. 193"
+pub const smith = "Smith v. Maryland, 442 U.S. 735, 749 (1979)"
+
 // The text of the note with this number, as the workbench shows it.
 pub fn note(tab: BrowserTab, number: Int) -> Text { tab.texts(css("#note-{number} .note-text"))[0] }
 

@@ -11,11 +11,24 @@
 .faint { opacity: 0.16 }
 
 /* The margin is only as tall as the note, so the lines overshoot and their row clips them. */
-.up::before, .down::after { content: ""; position: absolute; inset-inline-start: -1px; width: 2px; background: var(--ink) }
+.up::before, .down::after {
+  content: "";
+  position: absolute;
+  inset-inline-start: -1px;
+  width: 2px;
+  background: var(--ink);
+}
+
 .up::before { top: -200rem; height: calc(200rem + var(--knot-top)) }
 .down::after { top: var(--knot-top); bottom: -2rem }
 
-.knot { position: absolute; z-index: 1; inset-inline: 0 0.15rem; top: var(--knot-top); border-top: 1px dotted var(--ink) }
+.knot {
+  position: absolute;
+  z-index: 1;
+  inset-inline: 0 0.15rem;
+  top: var(--knot-top);
+  border-top: 1px dotted var(--ink);
+}
 
 .knot::before {
   content: "";

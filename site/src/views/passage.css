@@ -11,7 +11,13 @@
 .passage > :global(.margin) { grid-area: margin }
 
 .words { grid-area: words; margin: 0 0 0.15rem; font: 1.05rem/1.4 var(--serif) }
-.words[data-setting="new_paragraph"]::before { content: "¶ " / ""; color: var(--muted-foreground); opacity: 0.7 }
+
+.words[data-setting="new_paragraph"]::before {
+  content: "¶ " / "";
+  color: var(--muted-foreground);
+  opacity: 0.7;
+}
+
 .words[data-setting="heading"] { margin: 0; font-size: 1.5rem; font-weight: 600 }
 
 .note { display: flex; grid-area: note; gap: 0.3rem; scroll-margin-block: 35vh }
@@ -28,10 +34,17 @@
 }
 
 .mark[role="button"] { cursor: pointer }
-.mark[role="button"]:hover, .mark.kin { background: color-mix(in srgb, var(--ink) 19%, transparent) }
+
+.mark[role="button"]:hover, .mark.kin {
+  background: color-mix(in srgb, var(--ink) 19%, transparent);
+}
+
 .mark.queried { --ink: var(--amber); background: var(--amber-wash) }
 
-.mark.reworded { box-shadow: 0 0 0 1.5px var(--ink, var(--foreground)); animation: reworded 1.6s ease-out }
+.mark.reworded {
+  box-shadow: 0 0 0 1.5px var(--ink, var(--foreground));
+  animation: reworded 1.6s ease-out;
+}
 
 @keyframes reworded {
   from { background: color-mix(in srgb, var(--ink, var(--foreground)) 45%, transparent) }
@@ -41,6 +54,10 @@
 .passage:hover .tools, .tools:focus-within { opacity: 1 }
 
 @media (max-width: 44rem) {
-  .passage { grid-template: "empty words" auto "margin note" 1fr "margin tools" auto / auto minmax(0, 1fr); padding-inline-end: 0.6rem }
+  .passage {
+    grid-template: "empty words" auto "margin note" 1fr "margin tools" auto / auto minmax(0, 1fr);
+    padding-inline-end: 0.6rem;
+  }
+
   .tools { justify-self: end; padding: 0; opacity: 0.8 }
 }

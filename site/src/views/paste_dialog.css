@@ -4,7 +4,14 @@ form { max-width: none }
 
 .halves { display: grid; grid-template-columns: minmax(0, 1fr) 14rem; gap: 1.25rem }
 .zone { padding: 0; border: 0 }
-textarea { width: 100%; height: min(24rem, 45dvh); max-height: none; field-sizing: fixed; font: 1rem/1.45 var(--serif) }
+
+textarea {
+  width: 100%;
+  height: min(24rem, 45dvh);
+  max-height: none;
+  field-sizing: fixed;
+  font: 1rem/1.45 var(--serif);
+}
 
 .guide { display: block; margin: 0; font-size: 0.875rem }
 dt { font-weight: 600; color: var(--foreground) }

@@ -10,7 +10,14 @@
 p { margin: 0 }
 b { color: var(--amber) }
 .shared { margin-top: 0.4rem }
-.choices { display: flex; flex-direction: column; align-items: start; gap: 0.35rem; margin-top: 0.5rem }
+
+.choices {
+  display: flex;
+  flex-direction: column;
+  align-items: start;
+  gap: 0.35rem;
+  margin-top: 0.5rem;
+}
 
 .choice {
   height: auto;

@@ -9,8 +9,27 @@ h2 {
 }
 
 .legend p { margin: 0; font: 1rem/1.35 var(--serif) }
-.legend .key { display: flex; align-items: center; gap: 0.9rem; margin-top: 0.5rem; font: 0.78rem var(--font-sans); color: var(--muted-foreground) }
-.in-full::before, .short::before { content: ""; display: inline-block; width: 0.68rem; aspect-ratio: 1; margin-inline-end: 0.3rem; border: 2px solid; border-radius: 50%; vertical-align: -0.08em }
+
+.legend .key {
+  display: flex;
+  align-items: center;
+  gap: 0.9rem;
+  margin-top: 0.5rem;
+  font: 0.78rem var(--font-sans);
+  color: var(--muted-foreground);
+}
+
+.in-full::before, .short::before {
+  content: "";
+  display: inline-block;
+  width: 0.68rem;
+  aspect-ratio: 1;
+  margin-inline-end: 0.3rem;
+  border: 2px solid;
+  border-radius: 50%;
+  vertical-align: -0.08em;
+}
+
 .in-full::before { background: currentColor }
 .changed { padding: 0 0.3em; border-radius: 3px; box-shadow: 0 0 0 1.5px currentColor }
 
@@ -20,16 +39,42 @@ ul { margin: 0; padding: 0; list-style: none }
 .queries { max-height: 11.5rem; overflow: auto }
 li { margin: 0; border-top: 1px solid var(--rule) }
 
-.item { display: flex; justify-content: start; align-items: baseline; gap: 0.5rem; width: 100%; padding: 0.4rem 0.2rem; text-align: start }
+.item {
+  display: flex;
+  justify-content: start;
+  align-items: baseline;
+  gap: 0.5rem;
+  width: 100%;
+  padding: 0.4rem 0.2rem;
+  text-align: start;
+}
+
 .item:hover { background: var(--paper) }
 .where { flex: none; min-width: 3.4rem; font-size: 0.78rem; font-weight: 600 }
 .what { min-width: 0; font: 0.92rem/1.35 var(--serif); overflow-wrap: anywhere }
 
-.doubt { padding: 0.1em 0.3em; border-radius: 3px; background: var(--amber-wash); color: var(--amber) }
+.doubt {
+  padding: 0.1em 0.3em;
+  border-radius: 3px;
+  background: var(--amber-wash);
+  color: var(--amber);
+}
+
 del, ins { display: block; padding: 0; background: none }
-del { color: var(--muted-foreground); text-decoration-color: color-mix(in srgb, currentColor 55%, transparent) }
+
+del {
+  color: var(--muted-foreground);
+  text-decoration-color: color-mix(in srgb, currentColor 55%, transparent);
+}
+
 ins { color: var(--ink, var(--foreground)); text-decoration: none }
 
 @media (min-width: 62rem) {
-  .sidebar { position: sticky; top: 4.6rem; max-height: calc(100dvh - 4.6rem); padding: 0.2rem 0.2rem 5rem; overflow: auto }
+  .sidebar {
+    position: sticky;
+    top: 4.6rem;
+    max-height: calc(100dvh - 4.6rem);
+    padding: 0.2rem 0.2rem 5rem;
+    overflow: auto;
+  }
 }

@@ -14,4 +14,9 @@ p { margin: 0 }
 
 .trail { display: flex; flex-wrap: wrap; align-items: center; gap: 0.3rem; margin-top: 0.5rem }
 .trail button { min-width: 1.9rem; padding-inline: 0.3rem; font-variant-numeric: tabular-nums }
-.trail [aria-current="true"] { border-color: var(--ink); background: var(--ink); color: var(--paper) }
+
+.trail [aria-current="true"] {
+  border-color: var(--ink);
+  background: var(--ink);
+  color: var(--paper);
+}

@@ -15,7 +15,15 @@ b { font: 600 1.35rem/1 var(--serif); font-variant-numeric: lining-nums; color: 
 .open, .open b { color: var(--amber) }
 
 @media (max-width: 44rem) {
-  .stages { display: grid; grid-auto-columns: 1fr; grid-auto-flow: column; gap: 0.3rem; font-size: 0.7rem; line-height: 1.25 }
+  .stages {
+    display: grid;
+    grid-auto-columns: 1fr;
+    grid-auto-flow: column;
+    gap: 0.3rem;
+    font-size: 0.7rem;
+    line-height: 1.25;
+  }
+
   li { white-space: normal }
   li:not(:last-child)::after { content: none }
   b { display: block }

@@ -1,0 +1,44 @@
+import test_tabs { css, open_tab, role }
+import ./helpers { figures, note, smith }
+
+with test_tabs
+
+test "an id. after two cases is queried, and stays so until it's answered" {
+  tab = open_tab("/")
+  expect tab.texts(css(".queries li")) == ["Note 11 Id. at 749"]
+  expect tab.texts(css(".choice")) == [smith, "United States v. Miller, 425 U.S. 435, 749 (1976)"]
+
+  // It now follows one source, but that isn't what the author meant by it.
+  tab.click("Move note 11 earlier")
+  expect note(tab, 10) == "[query: Id. at 749] (Marshall, J., dissenting)."
+  tab.click(smith)
+  expect note(tab, 10) == "{smith} (Marshall, J., dissenting)."
+  expect note(tab, 11).ends_with("; Smith, 442 U.S. at 743–44.")
+  expect figures(tab) == "11 12 1 0 10" and tab.is_visible("Nothing is in doubt.")
+
+  tab.click("Undo")
+  expect figures(tab) == "11 11 1 1 10"
+}
+
+test "a query is brought into view from the list" {
+  tab = open_tab("/")
+  expect tab.bounding_box(css(".query-card")).y > 800.0
+  tab.click(css(".queries button"))
+  expect 60.0 < tab.bounding_box(css(".query-card")).y < 600.0
+}
+
+test "a query can be answered with any other source" {
+  tab = open_tab("/")
+  tab.click("Another source…")
+  tab.click(role(:menuitem, "Alan F. Westin, Privacy and Freedom (1967)"))
+  expect note(tab, 11) == "Westin, supra note 9, at 749 (Marshall, J., dissenting)."
+}
+
+test "a reference to notes that have all been removed becomes a query" {
+  tab = open_tab("/")
+  tab.click("Remove note 5")
+  expect note(tab, 6).ends_with("see supra note 5.")
+  tab.click("Remove note 5")
+  expect note(tab, 5).ends_with("see [query: supra notes 5–6].")
+  expect tab.texts(css(".queries li")) == ["Note 5 supra notes 5–6", "Note 9 Id. at 749"]
+}
