@@ -1,7 +1,7 @@
 // Finds every reference in the text of one note.
 import ../rules/reading { Form }
 import ../rules/source { Source }
-import ./cursor { is_year }
+import ./cursor { Cursor, is_year }
 import ./full { authored, find_full, split_pin }
 import ./names
 import ./shorthand { find_short }
@@ -59,7 +59,11 @@ fn find(text: Str, done: Int, at: Int, known: [Source]) -> Found? {
 }
 
 fn pin_of(written: Str) -> Text {
-  if scan(written, []).first()?.mention is some(:short(form)) { form.pin() } else { "" }
+  match scan(written, []).first()?.mention {
+    some(:short(form)) => form.pin()
+    some(:queried(pin)) => pin
+    else => ""
+  }
 }
 
 // Whole clauses between the other references that read as citations, in no form that we know. A
@@ -72,15 +76,22 @@ fn loose_citations(text: Str, from: Int, to: Int) -> List<Found> {
     clause = names.heading(before)
     lead = before[..before.size - clause.size]
     if lead.ends_with(", ") and not words.is_signal(last_word(lead.trim_end())) { continue }
-    if not reads_as_citation(clause) { continue }
-    if clause != names.clause(before) and not is_unmistakable(clause) { continue }
-
-    (title, pin) = if clause.contains(", at ") { split_pin(clause) } else { (clause, "") }
-    all.push(Found { mention: :full(loose_source(title), pin), from: end - clause.size, to: end })
+    mention = loose_mention(clause, is_whole: clause == names.clause(before)) else continue
+    all.push(Found { mention, from: end - clause.size, to: end })
     done = end
   }
 
   all
+}
+
+fn loose_mention(clause: Str, is_whole: Bool) -> Mention? {
+  // "See § 1983" doesn't say of what, so the editor is asked.
+  var cursor = Cursor { rest: clause }
+  if is_whole and cursor.division() is some(pin) and cursor.rest.is_empty() { return :queried(pin) }
+
+  if not reads_as_citation(clause) or not (is_whole or is_unmistakable(clause)) { return none }
+  (title, pin) = if clause.contains(", at ") { split_pin(clause) } else { (clause, "") }
+  :full(loose_source(title), pin)
 }
 
 fn loose_source(text: Str) -> Source {

@@ -75,6 +75,11 @@ test "a citation in no form that we know still counts as a source" {
   expect marked("Congress acted in 1986. It was late.") == "Congress acted in 1986. It was late."
 }
 
+test "a section that's cited without its code is queried" {
+  expect marked("See § 1983(a); cf. [query: § 5].") == "See <queried § 1983(a)>; cf. <queried § 5>."
+  expect marked("He sued under § 1983.") == "He sued under § 1983."
+}
+
 test "a query that was left open stays one" {
   expect marked("See [query: Id. at 749] (same).") == "See <queried 749> (same)."
 }

@@ -71,6 +71,7 @@ const citations: List<Text> = [
   "id. at xii",
   "id. at 4–5 n.2",
   "id. § 5",
+  "§ 2703",
   "Solove, supra note 1, at 3",
   "Katz, 389 U.S. at 360",
   "supra note 2",
