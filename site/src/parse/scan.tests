@@ -51,6 +51,11 @@ test "an unknown name isn't shortened to a known one" {
   expect marked("Do & Bo, supra note 3.") == "<supra Do & Bo|3|>."
 }
 
+test "a known name and a page is shorthand too" {
+  expect marked("See Bo at 5; we met Do at 5.") == "See <supra Bo|0|5>; we met Do at 5."
+  expect marked("Cy Do, Bo at 40, 1 Yale L.J. 2 (1990).") == "<article Cy Do, Bo at 40|>."
+}
+
 test "short case citations" {
   expect marked("Katz, 389 U.S. at 351.") == "<reporter Katz|389 U.S.|351>."
   expect marked("See 389 U. S., at 351, 88 S. Ct., at 511.") == "See <reporter |389 U. S.|351>."

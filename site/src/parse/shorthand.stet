@@ -18,6 +18,7 @@ pub fn find_short(before: Str, rest: Str, known: [Source]) -> Short? {
     else supra(before, rest, known)
     else note_above(rest)
     else short_case(before, rest, known)
+    else name_at_page(before, rest, known)
 }
 
 fn id(before: Str, rest: Str) -> Short? {
@@ -124,6 +125,18 @@ fn volume_and_pin(edit cursor: Cursor) -> (Text, Text)? {
   cursor.skip(head)
   pin = cursor.short_pin()
   if pin.is_empty() { none } else { (volume, pin) }
+}
+
+// The informal "Katz at 351". It has to end its clause, or it could be the title "Katz at 40, …".
+fn name_at_page(before: Str, rest: Str, known: [Source]) -> Short? {
+  var cursor = Cursor { rest }
+  if not cursor.skip("at ") { return none }
+  pin = try cursor.pages()
+  if cursor.rest.get(0) is not none | some('.' | ';' | ')') { return none }
+  name = names.party(try before.strip_suffix(" "))
+  if name.is_empty() or not known.any(source => source.short_name == name) { return none }
+  size = rest.size - cursor.rest.size
+  Short { shorthand: :form(:supra(name, none, pin)), lead: name.size + 1, size }
 }
 
 fn lead_of(name: Str) -> Int {

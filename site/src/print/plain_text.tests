@@ -74,6 +74,7 @@ const citations: List<Text> = [
   "§ 2703",
   "Solove, supra note 1, at 3",
   "Katz, 389 U.S. at 360",
+  "Marbury at 170",
   "supra note 2",
 ]
 
