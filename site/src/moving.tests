@@ -77,3 +77,21 @@ test "the repairs are the citations that no longer read as the author wrote them
   tab.click(css(".repairs li:first-child button"))
   expect tab.count(css("#note-4 .source-card")) == 1
 }
+
+test "a drag that's called off changes nothing" {
+  tab = open_tab("/")
+  tab.point_at("Move note 3", 10.0, 10.0)
+  tab.pointer_down()
+  tab.point_at("Move note 1", 10.0, 0.0)
+  tab.press("escape")
+  tab.pointer_up()
+  expect tab.texts(css("#page-41 .note-number")) == ["1", "2", "3", "4", "5", "6"]
+  expect tab.is_disabled("Undo")
+}
+
+test "a renumbered note remembers the number that it was pasted with" {
+  tab = open_tab("/")
+  tab.click("Remove note 2")
+  expect tab.attribute(css("#note-2 .note-number"), "data-tip") == "Pasted as note 3"
+  expect tab.attribute(css("#note-1 .note-number"), "data-tip") is none
+}

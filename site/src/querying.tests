@@ -1,5 +1,5 @@
 import test_tabs { css, open_tab, role }
-import ./helpers { figures, note, smith }
+import ./helpers { figures, note, paste_chapter, smith }
 
 with test_tabs
 
@@ -41,4 +41,13 @@ test "a reference to notes that have all been removed becomes a query" {
   tab.click("Remove note 5")
   expect note(tab, 5).ends_with("see [query: supra notes 5–6].")
   expect tab.texts(css(".queries li")) == ["Note 5 supra notes 5–6", "Note 9 Id. at 749"]
+}
+
+test "one answer settles a run of id.s, and the card says so" {
+  tab = open_tab("/")
+  paste_chapter(tab, "1. Al Bo, Lies 5 (1990); Cy Do, Spies 7 (1991).\n2. Id.\n3. Id. at 9.")
+  expect tab.texts(css("#note-2 .shared"))
+    == ["One answer settles the 2 references that wait on it."]
+  tab.click("Al Bo, Lies 5 (1990)")
+  expect note(tab, 2) == "Bo, supra note 1, at 5." and note(tab, 3) == "Id. at 9."
 }
