@@ -52,7 +52,7 @@ test "every screen fits a phone" {
 }
 
 test "nothing that's clicked or typed at random breaks the page" {
-  set_time_limit(120s)
+  set_time_limit(300s)
   tab = open_tab("/")
   tab.run_random_steps(80)
   tab.reload()

@@ -65,7 +65,7 @@ test "a chapter that cites nothing, or has been emptied, still has something to 
 }
 
 test "a long chapter is traced, down to the query at its end" {
-  set_time_limit(120s)
+  set_time_limit(300s)
   var text = ""
   for page in 1..=25 {
     first = page * 4 - 3

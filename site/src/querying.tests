@@ -48,6 +48,6 @@ test "one answer settles a run of id.s, and the card says so" {
   paste_chapter(tab, "1. Al Bo, Lies 5 (1990); Cy Do, Spies 7 (1991).\n2. Id.\n3. Id. at 9.")
   expect tab.texts(css("#note-2 .shared"))
     == ["One answer settles the 2 references that wait on it."]
-  tab.click("Al Bo, Lies 5 (1990)")
+  tab.click(css("#note-2 .choice", text: "Al Bo, Lies 5 (1990)"))
   expect note(tab, 2) == "Bo, supra note 1, at 5." and note(tab, 3) == "Id. at 9."
 }
