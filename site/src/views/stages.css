@@ -14,7 +14,7 @@ li:not(:last-child)::after { content: "→" / ""; margin-inline-start: 0.9rem; o
 b { font: 600 1.35rem/1 var(--serif); font-variant-numeric: lining-nums; color: var(--foreground) }
 .open, .open b { color: var(--amber) }
 
-@media (max-width: 44rem) {
+@media (max-width: 58rem) {
   .stages {
     display: grid;
     grid-auto-columns: 1fr;
