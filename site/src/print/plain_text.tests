@@ -1,6 +1,6 @@
+import ../chapters { Step, pick, take_step }
 import ../parse/manuscript { read_manuscript }
 import ../parse/tracing { trace }
-import ../rules/arranging { Place, move, place_of, remove }
 import ../rules/authorities { table_of_authorities }
 import ../rules/chapter { Chapter }
 import ../rules/house { HouseRules }
@@ -82,9 +82,6 @@ const leads: List<Text> = ["See ", "But cf. ", "This was doubted in "]
 
 data Mention { citation: u8, lead: u8 }
 data Draft { mentions: List<Mention>, starts_page: Bool }
-type Step = move(passage: u8, page: u8, index: u8) | remove(passage: u8)
-
-fn pick<T: Copy>(items: [T], choice: u8) -> T { items[Int(choice) % items.size] }
 
 fn pasted(drafts: [Draft]) -> Text {
   var text = "[page 1]\nOpening.[1]\n1. {citations[6]}.\n", page = 1
@@ -98,20 +95,6 @@ fn pasted(drafts: [Draft]) -> Text {
   }
 
   text
-}
-
-fn take_step(edit chapter: Chapter, step: Step) {
-  passages = chapter.passages()
-  if passages.size == 1 { return }
-  match step {
-    :move(passage, page, index) => {
-      from = place_of(chapter, pick(passages, passage).id) else panic("it's in the chapter")
-      move(edit chapter, from, Place { page: Int(page) % chapter.pages.size, index: index % 4 })
-    }
-    :remove(passage) => {
-      remove(edit chapter, place_of(chapter, pick(passages, passage).id) else panic("it's there"))
-    }
-  }
 }
 
 // Each resolved reference, in words that don't depend on ids: its page, source and pinpoint.

@@ -1,0 +1,54 @@
+// Pastes, rearranges and prints chapters, for tests that need no page.
+import ./parse/manuscript { read_manuscript }
+import ./parse/tracing { trace }
+import ./print/edition { typeset }
+import ./print/plain_text { page_list }
+import ./print/wording { in_full, plain }
+import ./rules/arranging { Place, move, place_of, remove }
+import ./rules/authorities { table_of_authorities }
+import ./rules/chapter { Chapter }
+import ./rules/house { HouseRules }
+
+// Note 1 is called on page 1, note 2 on page 2, and so on.
+pub fn one_to_a_page(notes: [Text]) -> Text {
+  var text = ""
+  for i, note in notes { text.add("[page {i + 1}]\nWords.[{i + 1}]\n{i + 1}. {note}\n") }
+  text
+}
+
+pub fn traced(notes: [Text]) -> Chapter { trace(read_manuscript(one_to_a_page(notes))) }
+
+pub fn printed(chapter: Chapter, rules: HouseRules = HouseRules {}) -> List<Text> {
+  typeset(chapter, rules).pages.flat_map(page => page.notes().map(note => note.text()))
+}
+
+// Each row of the table of authorities, with its pages.
+pub fn indexed(chapter: Chapter) -> List<Text> {
+  table_of_authorities(chapter)
+    .map(row => "{plain(in_full(chapter.sources[row.source]))}: {page_list(row.pages)}")
+}
+
+// The chapter without the note that now has this number.
+pub fn without(take chapter: Chapter, number: Int) -> Chapter {
+  passage = chapter.passages().filter(it => it.note is not none)[number - 1].id
+  remove(edit chapter, place_of(chapter, passage) else panic("it's in the chapter"))
+  chapter
+}
+
+pub type Step = move(passage: u8, page: u8, index: u8) | remove(passage: u8)
+
+pub fn pick<T: Copy>(items: [T], choice: u8) -> T { items[Int(choice) % items.size] }
+
+pub fn take_step(edit chapter: Chapter, step: Step) {
+  passages = chapter.passages()
+  if passages.size == 1 { return }
+  match step {
+    :move(passage, page, index) => {
+      from = place_of(chapter, pick(passages, passage).id) else panic("it's in the chapter")
+      move(edit chapter, from, Place { page: Int(page) % chapter.pages.size, index: index % 4 })
+    }
+    :remove(passage) => {
+      remove(edit chapter, place_of(chapter, pick(passages, passage).id) else panic("it's there"))
+    }
+  }
+}
