@@ -1,5 +1,6 @@
 // An id. after a list of sources, some of which the page can't read.
-import ./chapters { indexed, printed, traced }
+import ./chapters { Step, indexed, pick, printed, take_step, traced }
+import ./rules/house { HouseRules }
 
 const terry = "Terry v. Ohio, 392 U.S. 1, 21 (1968)"
 const blackstone = "4 William Blackstone, Commentaries *223"
@@ -20,4 +21,105 @@ test "an id. after a source that the page can't read is queried, and none is wri
     "Mapp v. Ohio, 367 U.S. 643 (1961): 3, 4",
     "Terry v. Ohio, 392 U.S. 1 (1968): 1",
   ]
+}
+
+// Three ways to cite Terry, which the chapter's first note gives in full.
+const readable: List<Text> = [terry, "Terry, 392 U.S. at 22", "Terry, supra note 1"]
+
+const unreadable: List<Text> = [
+  blackstone,
+  "U.N. Charter art. 2, ¶ 4",
+  "Magna Carta cl. 39",
+  "Genesis 3:7",
+  "“Stop and frisk” (a film)",
+  "the sources that he collects",
+]
+
+// A is the source that can be read, and B is the one that can't.
+const lists: List<Text> = [
+  "<A>; <B>.",
+  "<B>; <A>.",
+  "<A>;<B>",
+  "<A> (holding so); see also <B> (same).",
+  "<A> (“It is so.”); <B>; <A>.",
+  "<A> (an open parenthesis; <B>.",
+  "<A>, cert. denied; <B>.",
+  "<A>, app. A; <B>.",
+  "It was so held in <A>; but cf. <B>.",
+  "<A>. See <B>.",
+  "<A>. But see <B>.",
+  "<A>. It is “so.” Cf. <B>.",
+  "<A>. It is so in the U.S. See, e.g., <B>.",
+  "<A>. (See generally <B>.)",
+  "Accord <B>. <A>.",
+  "See <B> (quoting <A>).",
+  "See <B>, and <A>.",
+  "Compare <A>, with <B>.",
+]
+
+// These cite one source, whatever their prose.
+const singles: List<Text> = [
+  "<A>.",
+  "See, e.g., <A>; but see <A>; and <A>.",
+  "Compare <A>, with <A>.",
+  "See, for example, <A>, for the rule.",
+  "The Court in <A> said so; see also <A>.",
+  "<A> (holding so; citing <B>).",
+  "See <A> (a (b; c) d; e) (“Say a); then b.”).",
+  "<A>. Nobody doubts it. Some agree; others are silent.",
+  "Some agree; others are silent. See <A>.",
+  "It says “it is fair; it is due” in <A>.",
+  "It says \"it is fair; it is due\" in <A>.",
+  "It says ‘it’s fair; it’s due’ in <A>.",
+  "<A>. We see no harm, and nor did the Holy See.",
+  "<A>. But the sign said, “Stop. See no evil.”",
+]
+
+fn filled(shape: Str, a: Str, b: Str) -> Text { shape.replace("<A>", a).replace("<B>", b) }
+
+test "an id. after any list is queried, and the list's own words are left alone" {
+  for shape in lists {
+    for b in unreadable {
+      for a in readable {
+        list = filled(shape, a, b)
+        chapter = traced(["{terry}.", list, "Id. at 5."])
+        expect (list, printed(chapter)[2]) == (list, "[query: Id. at 5].")
+        expect printed(chapter)[1].contains(b)
+        expect indexed(chapter) == ["Terry v. Ohio, 392 U.S. 1 (1968): 1, 2"]
+      }
+    }
+  }
+}
+
+test "an id. after one source is traced, whatever prose is around it" {
+  for shape in singles {
+    for a in readable {
+      note = filled(shape, a, blackstone)
+      expect (note, printed(traced(["{terry}.", note, "Id. at 5."]))[2]) == (note, "Id. at 5.")
+    }
+  }
+}
+
+data Drawn { is_list: Bool, shape: u8, a: u8, b: u8 }
+
+test "however notes are rearranged, no id. is written after a list" (
+  drawn: List<Drawn>,
+  steps: List<Step>,
+  rules: HouseRules,
+) {
+  set_time_limit(120s)
+  var notes: List<Text> = ["{terry}."], is_list: List<Bool> = [false]
+  for it in drawn.first_items(6) {
+    shape = if it.is_list { pick(lists, it.shape) } else { pick(singles, it.shape) }
+    notes.extend([filled(shape, pick(readable, it.a), pick(unreadable, it.b)), "{terry}."])
+    is_list.extend([it.is_list, false])
+  }
+
+  var chapter = traced(notes)
+  for step in steps { take_step(edit chapter, step) }
+  numbers = chapter.passages().filter_map(passage => passage.note?.pasted_as)
+  texts = printed(chapter, rules)
+  for i in 1..texts.size {
+    if is_list[numbers[i - 1] - 1] { expect not texts[i].starts_with(rules.id_word.capital) }
+  }
 }
