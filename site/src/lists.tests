@@ -23,6 +23,13 @@ test "an id. after a source that the page can't read is queried, and none is wri
   ]
 }
 
+test "an id. in the same note doesn't reach past such words either" {
+  expect printed(traced(["{terry}.", "Id. at 5; {blackstone}; id. at *224."]))[1]
+    == "Id. at 5; {blackstone}; [query: id. at *224]."
+  expect printed(traced(["{terry}.", "See {blackstone}. Terry, 392 U.S. at 5."]))[1]
+    == "See {blackstone}. Terry, 392 U.S. at 5."
+}
+
 // Three ways to cite Terry, which the chapter's first note gives in full.
 const readable: List<Text> = [terry, "Terry, 392 U.S. at 22", "Terry, supra note 1"]
 
@@ -83,7 +90,7 @@ test "an id. after any list is queried, and the list's own words are left alone"
       for a in readable {
         list = filled(shape, a, b)
         chapter = traced(["{terry}.", list, "Id. at 5."])
-        expect (list, printed(chapter)[2]) == (list, "[query: Id. at 5].")
+        expect "{list} {printed(chapter)[2]}" == "{list} [query: Id. at 5]."
         expect printed(chapter)[1].contains(b)
         expect indexed(chapter) == ["Terry v. Ohio, 392 U.S. 1 (1968): 1, 2"]
       }
@@ -95,7 +102,8 @@ test "an id. after one source is traced, whatever prose is around it" {
   for shape in singles {
     for a in readable {
       note = filled(shape, a, blackstone)
-      expect (note, printed(traced(["{terry}.", note, "Id. at 5."]))[2]) == (note, "Id. at 5.")
+      last = printed(traced(["{terry}.", note, "Id. at 5."]))[2]
+      expect "{note} {last}" == "{note} Id. at 5."
     }
   }
 }

@@ -54,11 +54,12 @@ fn tidy_after(text: Str) -> Text {
 fn keep_untouched(edit note: Note, references: [Reference], printed: [Citation]) {
   var kept = Set<Int>()
   for edit reference in note.references {
-    same = printed.find_where(it => {
+    same = printed.first_where(it => {
       not kept.has(it.id) and it.text() == reference.written and it.cite() == reference.cite()
     }) else continue
 
-    kept.add(printed[same].id)
-    reference = Reference { ..references[same], lead: reference.lead }
+    kept.add(same.id)
+    original = references.first_where(it => it.id == same.id) else panic("it was printed from one")
+    reference = Reference { ..original, lead: reference.lead }
   }
 }

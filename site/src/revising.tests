@@ -100,3 +100,17 @@ test "a passage can be made to start a paragraph" {
   tab.click("Clean copy")
   expect tab.texts(css("#proof-41 .body p"))[1].starts_with("What it protected")
 }
+
+test "words that can't be read are pointed out, and the note's query keeps its choices" {
+  tab = open_tab("/")
+  tab.click("Type it in…")
+  tab.type("Note", "See Magna Carta cl. 39; [query: Id. at 749].")
+  expect tab.texts(css(".preview li"))[0]
+    == "“Magna Carta cl. 39”, which can't be read and won't be indexed"
+  tab.click("Save")
+  tab.click("Edit note 11")
+  tab.type("Note", "Cf. Magna Carta cl. 39; [query: Id. at 749].")
+  tab.click("Save")
+  expect note(tab, 11) == "Cf. Magna Carta cl. 39; [query: Id. at 749]."
+  expect tab.count(css(".choice")) == 2
+}

@@ -20,6 +20,6 @@ fn has_its_sources(reference: Reference, count: Int) -> Bool {
   match reference.target {
     :source(cite, _) => cite.source < count
     :query(query) => query.choices.all(choice => choice.source < count)
-    :notes(_) => true
+    :notes(_) | :unread => true
   }
 }

@@ -5,6 +5,7 @@ import ./cursor { Cursor, is_year }
 import ./full { authored, find_full, split_pin }
 import ./names
 import ./shorthand { find_short }
+import ./unread { Span, unread_sources }
 import ./words
 
 // A reference that's still in doubt is written between these, so that nobody takes it as settled.
@@ -16,6 +17,7 @@ pub type Mention =
   | short(Form)
   | notes(List<Int>)
   | queried(pin: Text)
+  | unread
 
 // A mention, and the bytes of the note that it takes up.
 pub data Found { mention: Mention, from: Int, to: Int }
@@ -30,7 +32,10 @@ pub fn scan(text: Str, known: [Source]) -> List<Found> {
     done = found.to
   }
 
-  all + loose_citations(text, done, text.size)
+  all.extend(loose_citations(text, done, text.size))
+  unread = unread_sources(text, all.map(found => Span { from: found.from, to: found.to }))
+  all.extend(unread.map(span => Found { mention: :unread, from: span.from, to: span.to }))
+  all.sorted_by(found => found.from)
 }
 
 fn starts_word(text: Str, at: Int) -> Bool {

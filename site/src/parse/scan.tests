@@ -23,6 +23,7 @@ fn summary(mention: Mention) -> Text {
     :short(:full(_)) => panic("a full citation isn't shorthand")
     :notes(numbers) => "notes {numbers.map(n => "{n}").join(",")}"
     :queried(pin) => "queried {pin}"
+    :unread => "unread"
   }
 }
 
@@ -52,7 +53,7 @@ test "an unknown name isn't shortened to a known one" {
 }
 
 test "a known name and a page is shorthand too" {
-  expect marked("See Bo at 5; we met Do at 5.") == "See <supra Bo|0|5>; we met Do at 5."
+  expect marked("See Bo at 5; we met Do at 5.") == "See <supra Bo|0|5>; <unread>."
   expect marked("Cy Do, Bo at 40, 1 Yale L.J. 2 (1990).") == "<article Cy Do, Bo at 40|>."
 }
 
@@ -65,7 +66,7 @@ test "references to other notes" {
   expect marked("See supra note 4 and accompanying text.") == "See <notes 4> and accompanying text."
   expect marked("See infra notes 112–14, 120.") == "See <notes 112,113,114,120>."
   expect marked("See note 4 above.") == "See <notes 4>."
-  expect marked("See supra Part II.") == "See supra Part II."
+  expect marked("See supra Part II.") == "See <unread>."
 }
 
 test "a citation in no form that we know still counts as a source" {
@@ -98,7 +99,7 @@ const fragments: List<Text> = [
   "Id.", "id.", "supra", "note", "notes", "4", "12–9", "at", "Bo,", "Al Bo,", "Katz", "v.", "Ohio,",
   "389", "U.S.", "U.S.C.", "Const.", "§", "§§", "amend.", "IV", "(1967)", "(1967).", "(", ")", ";",
   ".", ",", "See", "é", "—", "“É", "[query:", "]", "[hereinafter", "http://a", "&", "Jr.,", "in",
-  "Rev.", "Act,", "1990.", "Inc.,", "(Id.", "—id.",
+  "Rev.", "Act,", "”", "\"", "'", "‘", "’s", "with", "(See", "1990.", "Inc.,", "(Id.", "—id.",
 ]
 
 test "mentions are in order and never overlap, whatever the note says" (picks: List<u8>) {

@@ -107,6 +107,7 @@ fn Tracer.target_of(self, edit chapter: Chapter, id: Int, note: Int, mention: Me
       :source(Cite { source: enter(edit chapter.sources, source), pin }, :in_full)
     :short(form) => @follow_short(edit chapter, id, note, form)
     :queried(pin) => :query(Query { question: id, doubt: :left_open, pin, choices: [] })
+    :unread => :unread
 
     // If one of the notes is missing, the numbers can't be trusted.
     :notes(numbers) => {

@@ -14,6 +14,7 @@ fn meanings(chapter: Chapter) -> List<Text> {
   chapter.references().map(reference => match reference.target {
     :source(cite, _) => name_of(chapter, cite)
     :notes(ids) => "notes {ids.map(id => "{chapter.note_numbers()[id]}").join(",")}"
+    :unread => "unread"
     :query(query) => {
       "{query.doubt.name}? {query.choices.map(cite => name_of(chapter, cite)).join(" or ")}"
     }

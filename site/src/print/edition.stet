@@ -110,11 +110,18 @@ type Setter {
 
 fn Setter.set_note(edit self, note: Note) -> SetNote {
   number = @numbers[note.id]
-  var citations = List<Citation>()
+  var citations = List<Citation>(), prose = ""
   for reference in note.references {
-    sense = @sense_of(reference)
-    runs = @word(reference, sense, number, starts_note: citations.is_empty())
-    lead = prose_after(citations, reference.lead)
+    prose.add(reference.lead)
+    meant = @sense_of(reference)
+    @done += 1
+    sense = meant else {
+      prose.add(reference.written)
+      continue
+    }
+
+    lead = prose_after(citations, prose)
+    runs = @word(reference, sense, number, ends_with_sentence(prose, citations.is_empty()))
     citations.push(Citation {
       id: reference.id,
       note: number,
@@ -124,15 +131,17 @@ fn Setter.set_note(edit self, note: Note) -> SetNote {
       sense,
     })
 
-    @done += 1
+    prose.clear()
   }
 
-  ending = prose_after(citations, note.ending)
+  ending = prose_after(citations, prose + note.ending)
   SetNote { number, pasted_as: note.pasted_as, citations, ending }
 }
 
-fn Setter.sense_of(self, reference: Reference) -> Sense {
+// Words that can't be read have no sense, and are set as prose.
+fn Setter.sense_of(self, reference: Reference) -> Sense? {
   match reference.target {
+    :unread => none
     :source(cite, origin) =>
       :source(cite, origin, @choices[@done] else panic("every cite has a form"))
     :query(query) => :query(query)
@@ -148,16 +157,8 @@ fn Setter.word(
   reference: Reference,
   sense: Sense,
   note: Int,
-  starts_note: Bool,
+  starts_sentence: Bool,
 ) -> List<Run> {
-  lead = reference.lead.trim_end()
-  last_word = lead.cut_last(' ').1 else lead
-  starts_sentence = if lead.is_empty() {
-    starts_note
-  } else {
-    words.ends_sentence(last_word) and not words.is_signal(last_word)
-  }
-
   match sense {
     :source(cite, _, choice) => {
       word_form(choice.form, @chapter.sources[cite.source], @rules.id_word, starts_sentence)
@@ -165,6 +166,13 @@ fn Setter.word(
     :notes(numbers) => word_notes(numbers, note, starts_sentence)
     :query(_) | :lost => word_query(reference.written)
   }
+}
+
+fn ends_with_sentence(prose: Str, starts_note: Bool) -> Bool {
+  lead = prose.trim_end()
+  if lead.is_empty() { return starts_note }
+  last_word = lead.cut_last(' ').1 else lead
+  words.ends_sentence(last_word) and not words.is_signal(last_word)
 }
 
 // "Id." needs no second period to end a sentence.

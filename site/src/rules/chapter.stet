@@ -30,8 +30,9 @@ pub data Note { id: Int, pasted_as: Int?, references: List<Reference> = [], endi
 // `lead` is the prose before the reference, and `written` is its wording as the author had it.
 pub data Reference { key id: Int, lead: Text, written: Text, target: Target }
 
-// A reference points to a source, or to the notes with these ids, or is in doubt.
-pub type Target = source(Cite, Origin) | notes(List<Int>) | query(Query)
+// A reference points to a source, or to the notes with these ids, or is in doubt. Words that
+// stand where a source would, in a form that we can't read, are `unread`. No id. reaches past them.
+pub type Target = source(Cite, Origin) | notes(List<Int>) | query(Query) | unread
 
 // How a reference came to have its cite. One that's `carried` took its pinpoint from the one
 // before.

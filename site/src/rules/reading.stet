@@ -16,8 +16,8 @@ pub fn Form.pin(self) -> Text {
   }
 }
 
-// One reference, with where it stands. It has no cite if it's in doubt, or if it points to a note
-// and not to a source.
+// One reference, with where it stands. It has no cite if it's in doubt, if it can't be read, or if
+// it points to a note and not to a source.
 pub data Entry { note: Int, page: Int, cite: Cite? }
 
 pub fn Entry.cites(self, source: SourceId) -> Bool { @cite is some(cite) and cite.source == source }

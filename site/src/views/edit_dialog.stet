@@ -61,7 +61,7 @@ view Preview(chapter: Chapter, passage_id: Int) {
     </h3>
     <ol>
       for i, reference in references key i {
-        <li class.doubt={reference.target is :query(_) | :notes([])}>
+        <li class.doubt={reference.target is :query(_) | :notes([]) | :unread}>
           <Runs runs={meaning(chapter, reference)}/>
         </li>
       }
@@ -74,5 +74,6 @@ fn meaning(chapter: Chapter, reference: Reference) -> List<Run> {
     :source(cite, _) => in_full(chapter.sources[cite.source], cite.pin)
     :notes([]) | :query(_) => [Run { text: "“{reference.written}”, which will be queried" }]
     :notes(_) => [Run { text: reference.written }]
+    :unread => [Run { text: "“{reference.written}”, which can't be read and won't be indexed" }]
   }
 }
