@@ -1,6 +1,8 @@
 // An id. after a list of sources, some of which the page can't read.
+import json
 import ./chapters { Step, indexed, pick, printed, take_step, traced }
 import ./rules/house { HouseRules }
+import ./saved { Desk, read_desk }
 
 const terry = "Terry v. Ohio, 392 U.S. 1, 21 (1968)"
 const blackstone = "4 William Blackstone, Commentaries *223"
@@ -125,6 +127,8 @@ test "however notes are rearranged, no id. is written after a list" (
 
   var chapter = traced(notes)
   for step in steps { take_step(edit chapter, step) }
+  expect read_desk(json.encode(Desk { chapter }))?.chapter == chapter
+
   numbers = chapter.passages().filter_map(passage => passage.note?.pasted_as)
   texts = printed(chapter, rules)
   for i in 1..texts.size {

@@ -1,5 +1,6 @@
 // What's kept in the browser between visits.
 import json { Json }
+import ./parse/tracing { count_unread }
 import ./rules/chapter { Chapter, Reference }
 import ./rules/house { HouseRules }
 
@@ -8,8 +9,10 @@ pub Desk is Json
 
 // What's stored may have been changed by hand, and one that doesn't hold together is set aside.
 pub fn read_desk(text: Str) -> Desk? {
-  desk = try json.try_decode<Desk>(text)
-  if is_sound(desk.chapter) { desk } else { none }
+  var desk = try json.try_decode<Desk>(text)
+  if not is_sound(desk.chapter) { return none }
+  count_unread(edit desk.chapter)
+  desk
 }
 
 fn is_sound(chapter: Chapter) -> Bool {

@@ -37,3 +37,24 @@ test "a saved chapter that names a source it doesn't have is set aside" {
   tab.reload()
   expect figures(tab) == "11 11 1 1 10"
 }
+
+// This was saved before words that can't be read counted as a source.
+const older_desk: Str = embed "older_desk.json"
+
+test "an older chapter opens, and no id. is left after a list in it" {
+  tab = open_tab("/")
+  tab.store(:local, "desk", older_desk)
+  tab.reload()
+  expect tab.texts(css(".note-text")) == [
+    "Terry v. Ohio, 392 U.S. 1, 21 (1968); Magna Carta cl. 39.",
+    "[query: Id. at 5].",
+    "[query: Id.].",
+    "Mapp v. Ohio, 367 U.S. 643 (1961). See also U.N. Charter.",
+    "Mapp, 367 U.S. at 655.",
+    "Id. at 660.",
+  ]
+
+  tab.click(css("#note-2 .choice"))
+  tab.reload()
+  expect note(tab, 2) == "Terry, 392 U.S. at 5." and note(tab, 3) == "Id."
+}

@@ -7,6 +7,7 @@ import ../rules/reading { Entry, Form, antecedents, follow }
 import ../rules/source { Cite }
 import ./manuscript { Manuscript }
 import ./scan { Mention, scan }
+import ./unread { Span, unread_sources }
 
 // Ids count up from `first_id`.
 pub fn trace(manuscript: Manuscript, first_id: Int = 0) -> Chapter {
@@ -86,14 +87,18 @@ fn Tracer.trace_note(
       target,
     }
 
-    // Pages play no part in following shorthand.
-    @earlier.push(Entry { note: number, page: 0, cite: reference.cite() })
-    @targets.push(reference.target)
+    @pass(number, reference)
     references.push(reference)
     done = found.to
   }
 
   Note { id: note_id, pasted_as: number, references, ending: text[done..] }
+}
+
+fn Tracer.pass(edit self, note: Int, reference: Reference) {
+  // Pages play no part in following shorthand.
+  @earlier.push(Entry { note, page: 0, cite: reference.cite() })
+  @targets.push(reference.target)
 }
 
 // A bare id. leaves its period to the sentence, but doesn't read well without one.
@@ -142,4 +147,55 @@ fn Tracer.question_before(self, note: Int) -> Query? {
   is_one_question =
     before.all(target => target is :query(query) and query.question == last.question)
   if is_one_question { last } else { none }
+}
+
+// An older chapter may have been saved with its unread sources as prose. This counts them, and
+// queries each id. that was traced past them.
+pub fn count_unread(edit chapter: Chapter) {
+  if chapter.references().any(reference => reference.target is :unread) { return }
+  saved = chapter.passages().filter_map(passage => passage.note).sorted_by(it => it.pasted_as else 0)
+  var notes = saved.map(note => with_unread(edit chapter, note))
+  if notes == saved { return }
+
+  var tracer = Tracer {}
+  for edit note in notes {
+    number = note.pasted_as else continue
+    for edit reference in note.references {
+      if reference.target is :source(_, :traced | :carried)
+          and scan(reference.written, []).first()?.mention is some(:short(:id(pin)))
+          and antecedents(number, tracer.earlier).any(entry => entry.cite is none) {
+        reference.target = tracer.follow_short(edit chapter, reference.id, number, :id(pin))
+      }
+
+      tracer.pass(number, reference)
+    }
+  }
+
+  for edit page in chapter.pages {
+    for edit passage in page.passages {
+      passage.note = notes.first_where(note => note.id == passage.note?.id)
+    }
+  }
+}
+
+fn with_unread(edit chapter: Chapter, note: Note) -> Note {
+  var text = "", placed = List<(Span, Reference)>()
+  for reference in note.references {
+    text.add(reference.lead + reference.written)
+    placed.push((Span { from: text.size - reference.written.size, to: text.size }, reference))
+  }
+
+  text.add(note.ending)
+  for span in unread_sources(text, placed.map(it => it.0)) {
+    written = text[span.from..span.to]
+    placed.push((span, Reference { id: chapter.new_id(), lead: "", written, target: :unread }))
+  }
+
+  var references = List<Reference>(), done = 0
+  for (span, reference) in placed.sorted_by(it => it.0.from) {
+    references.push(Reference { ..reference, lead: text[done..span.from] })
+    done = span.to
+  }
+
+  Note { ..note, references, ending: text[done..] }
 }
