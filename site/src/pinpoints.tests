@@ -1,5 +1,6 @@
 // A pinpoint belongs to its reference, and never to the source.
-import ./chapters { indexed, printed, traced, without }
+import ./chapters { Step, indexed, pick, printed, take_step, traced, without }
+import ./rules/house { HouseRules }
 
 const tribe = "Laurence H. Tribe, American Constitutional Law"
 const hamilton = "(Alexander Hamilton) (Clinton Rossiter ed., 1961)"
@@ -17,4 +18,83 @@ test "a section with its page, and a page before an author's name, are pinpoints
     == ["{tribe} (2d ed. 1988): 1, 2", "The Federalist No. 78 {hamilton}: 3, 4"]
   expect printed(without(without(chapter, 3), 1))
     == ["{tribe} § 12-1, at 785 (2d ed. 1988).", "The Federalist No. 78, at 467 {hamilton}."]
+}
+
+// A full citation has its pinpoint between `head` and `tail`, after one of the two joints.
+data Work { head: Text, to_page: Text = ", at ", to_section: Text = ", ", tail: Text }
+
+const works: List<Work> = [
+  Work { head: tribe, to_page: " ", to_section: " ", tail: " (2d ed. 1988)" },
+  Work { head: "Restatement (Second) of Torts", to_page: " ", to_section: " ", tail: " (1977)" },
+  Work { head: "The Federalist No. 78", tail: " {hamilton}" },
+  Work { head: "The Federalist No. 78", tail: " (Alexander Hamilton) (Jacob Cooke ed., 1961)" },
+  Work { head: "The Federalist No. 10", tail: " (James Madison)" },
+  Work { head: "H.R. Rep. No. 99-647", tail: " (1986)" },
+  Work { head: "Al Bo, Lies, N.Y. Times, May 2, 2018", tail: "" },
+  Work { head: "Katz v. United States, 389 U.S. 347", to_page: ", ", tail: " (1967)" },
+  Work { head: "Doe v. Roe, No. 21-12", tail: " (D. Del. 2021)" },
+]
+
+// Each reference has a number of its own in place of the N, by which it's known wherever it prints.
+const pins: List<Text> = [
+  "N",
+  "N–99 n.3",
+  "§ N",
+  "§ N-1, at N",
+  "§ N.2(b), at N & n.4",
+  "§ N.03[A] n.5",
+  "¶ N, at N",
+  "",
+]
+
+fn Work.cited_at(self, pin: Str) -> Text {
+  joint = if pin.is_empty() {
+    ""
+  } else if pin[0].is_digit() {
+    @to_page[..]
+  } else {
+    @to_section[..]
+  }
+
+  "{@head}{joint}{pin}{@tail}"
+}
+
+data Drawn { work: u8, pin: u8, is_id: Bool }
+data Meant { work: Work, pin: Text }
+
+test "however notes are rearranged, each prints its own source and pinpoint, and no other's" (
+  drawn: List<Drawn>,
+  steps: List<Step>,
+  rules: HouseRules,
+) {
+  set_time_limit(120s)
+  var notes = List<Text>(), meant = List<Meant>()
+  for i, it in drawn.first_items(10) {
+    pin = pick(pins, it.pin).replace("N", "{70 + i}7")
+    if it.is_id and not pin.is_empty() and meant.last() is some(last) {
+      notes.push("Id. {if pin[0].is_digit() { "at " } else { "" }}{pin}.")
+      meant.push(Meant { work: last.work, pin })
+    } else {
+      notes.push("{pick(works, it.work).cited_at(pin)}.")
+      meant.push(Meant { work: pick(works, it.work), pin })
+    }
+  }
+
+  if notes.is_empty() { return }
+  var chapter = traced(notes)
+  for step in steps { take_step(edit chapter, step) }
+  numbers = chapter.passages().filter_map(passage => passage.note?.pasted_as)
+  var rows = Set<Text>()
+  for i, text in printed(chapter, rules) {
+    Meant { work, pin } = meant[numbers[i] - 1]
+    if not rows.has(work.cited_at("")) { expect text == "{work.cited_at(pin)}." }
+    rows.add(work.cited_at(""))
+    expect text.contains(pin)
+    for other in 0..notes.size {
+      if other != numbers[i] - 1 { expect not text.contains("{70 + other}7") }
+    }
+  }
+
+  listed = indexed(chapter).map(row => Text(row.cut_last(':').0))
+  expect listed.size == rows.size and listed.all(row => rows.has(row))
 }
