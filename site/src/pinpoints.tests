@@ -20,6 +20,20 @@ test "a section with its page, and a page before an author's name, are pinpoints
     == ["{tribe} § 12-1, at 785 (2d ed. 1988).", "The Federalist No. 78, at 467 {hamilton}."]
 }
 
+test "a section of a code that has no known form isn't printed with another" {
+  chapter = traced(["I.R.C. § 61(a).", "Id. § 162.", "Id. § 162(b)."])
+  expect printed(chapter) == ["I.R.C. § 61(a).", "I.R.C. § 162.", "Id. § 162(b)."]
+  expect indexed(chapter) == ["I.R.C. § 61: 1", "I.R.C. § 162: 2, 3"]
+}
+
+test "a treatise with no date, and a statute, keep both section and page" {
+  treatise = traced(["{tribe} § 15-1.", "Id. § 12-1 at 785."])
+  expect printed(without(treatise, 1)) == ["{tribe} § 12-1, at 785."]
+  statute = traced(["18 U.S.C. § 2703(d), at 5.", "Id. § 2703(a), at 4."])
+  expect printed(statute) == ["18 U.S.C. § 2703(d), at 5.", "Id. § 2703(a), at 4."]
+  expect indexed(statute) == ["18 U.S.C. § 2703: 1, 2"]
+}
+
 // A full citation has its pinpoint between `head` and `tail`, after one of the two joints.
 data Work { head: Text, to_page: Text = ", at ", to_section: Text = ", ", tail: Text }
 

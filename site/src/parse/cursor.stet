@@ -70,13 +70,16 @@ fn Cursor.skip_page_range(edit self) -> Bool {
   if not @skip_page() { return false }
   var range = self
   if range.skip_dash() and range.skip_page() { self = range }
+  @skip_notes()
+  true
+}
+
+fn Cursor.skip_notes(edit self) {
   var note = self
   if note.skip_any([" n.", " nn.", " & n.", " & nn."]) {
     note.skip(" ")
     if note.skip_page_range() { self = note }
   }
-
-  true
 }
 
 // A page is "351", a star page such as "*3", a newspaper's "A1" or a preface's "xii".
@@ -105,6 +108,21 @@ pub fn Cursor.division(edit self) -> Text? {
   found
 }
 
+// A division with any note or page in it, such as "§ 15-1, at 1302", is one pinpoint.
+pub fn Cursor.division_and_page(edit self) -> Text? {
+  var found = try @division()
+  start = self
+  @skip_notes()
+  found.add(@since(start))
+  var ahead = self
+  if ahead.skip_any([", at ", " at "]) and ahead.pages() is some(pages) {
+    found.add(", at {pages}")
+    self = ahead
+  }
+
+  found
+}
+
 fn Cursor.one_division(edit self) -> Text? {
   unit = try units.first_where(unit => @rest.starts_with(unit))
   var ahead = self
@@ -124,7 +142,7 @@ fn Cursor.one_division(edit self) -> Text? {
   "{unit} {ahead.since(start)}"
 }
 
-// Skips "2703(d)(1)" or "XIV", but not the period that ends the sentence.
+// Skips "2703(d)(1)", "13.03[A]" or "XIV", but not the period that ends the sentence.
 fn Cursor.skip_section(edit self) -> Bool {
   if @rest.get(0) is not some('0'..='9' | 'I' | 'V' | 'X' | 'L' | '(') { return false }
   start = self
@@ -132,7 +150,8 @@ fn Cursor.skip_section(edit self) -> Bool {
   @skip(number)
   loop {
     var ahead = self
-    if not (ahead.skip("(") and ahead.run_of(word_bytes).size > 0 and ahead.skip(")")) { break }
+    is_open = ahead.skip_any(["(", "["]) and ahead.run_of(word_bytes).size > 0
+    if not (is_open and ahead.skip_any([")", "]"])) { break }
     self = ahead
   }
 
@@ -146,7 +165,7 @@ pub fn Cursor.short_pin(edit self) -> Text {
   has_comma = ahead.skip(",")
   if not ahead.skip(" ") { return "" }
   is_announced = ahead.skip_any(["at pp. ", "at p. ", "at ", "pp. ", "p. "])
-  pin = ahead.division() else ahead.pages() else return ""
+  pin = ahead.division_and_page() else ahead.pages() else return ""
 
   // With nothing to announce it, a number is only a page if it's set off from the prose.
   is_set_off = has_comma and not ahead.is_before_title()

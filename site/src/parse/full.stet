@@ -2,7 +2,7 @@
 // a section sign, or a date in parentheses. A finder is given the text on either side of a point,
 // checks whether that part begins there, and looks back for the names.
 import ../rules/library { section_of }
-import ../rules/source { Kind, Source }
+import ../rules/source { Kind, Source, is_division }
 import ./cursor { Cursor, is_year }
 import ./names
 
@@ -61,9 +61,7 @@ fn parallel_reports(edit cursor: Cursor) -> Text {
 // The kind and the names of whatever is reported in `volume`.
 fn heading_source(before: Str, volume: Str) -> Source {
   heading = names.heading(before)
-  if volume.ends_with(" Stat.") or volume.ends_with(" Fed. Reg.") {
-    return Source { kind: :other, title: heading, short_name: heading.cut_text(", ").0 }
-  }
+  if volume.ends_with(" Stat.") or volume.ends_with(" Fed. Reg.") { return unsigned(heading) }
 
   if is_journal(volume) {
     work = names.work(heading)
@@ -112,7 +110,15 @@ fn read_additions(edit cursor: Cursor, edit source: Source) {
 fn legislation(before: Str, rest: Str) -> Full? {
   var cursor = Cursor { rest }
   division = try cursor.division()
-  pin = if cursor.rest.starts_with(", at ") { cursor.short_pin() } else { copy division }
+  page = if cursor.rest.starts_with(", at ") { cursor.short_pin() } else { "" }
+  pin = if page.is_empty() {
+    copy division
+  } else if division == section_of(division) {
+    page
+  } else {
+    "{division}, at {page}"
+  }
+
   code = try code_name(try before.strip_suffix(" "))
   act = act_name(before[..before.size - code.size - 1])
   source = Source {
@@ -160,9 +166,10 @@ fn dated(before: Str, rest: Str) -> Full? {
   var cursor = Cursor { rest: try rest.strip_prefix(date[1..]) }
 
   heading = names.heading(named)
-  (title, pin) = split_pin(heading)
-  var source = try dated_source(title, starts_clause: heading == names.clause(named))
-  source.ending = date
+  Pinned { title, pin, aside } = split_pin(heading, is_dated: true)
+  var source = dated_source(title, starts_clause: heading == names.clause(named))
+    else if aside.is_empty() { return none } else { unsigned(title) }
+  source.ending = aside + date
   read_additions(edit cursor, edit source)
   if source.ending.contains("http") { source.kind = :other }
   lead = heading.size - title.size + source.heading().size + 1
@@ -188,26 +195,51 @@ fn other_source(heading: Str, starts_clause: Bool) -> Source? {
   // In the middle of a sentence, "the Privacy Act (1974)" is only prose.
   could_be_prose = heading.count(" ") < 2 or heading.ends_with(" Act")
   if not heading.has(' ') or (could_be_prose and not starts_clause) { return none }
-  Source { kind: :other, title: heading, short_name: heading.cut_text(", ").0 }
+  unsigned(heading)
 }
 
-// Takes the pinpoint off the end of "Privacy and Freedom 7".
-pub fn split_pin(heading: Str) -> (Str, Text) {
+fn unsigned(title: Str) -> Source {
+  Source { kind: :other, title, short_name: title.cut_text(", ").0 }
+}
+
+// `aside` is a parenthesis that the pinpoint goes before, with its space.
+pub data Pinned { title: Str, pin: Text, aside: Str }
+
+// Takes apart "Privacy and Freedom 7", or "The Federalist No. 78, at 465 (Alexander Hamilton)".
+// With no date after it, a bare number is as likely to be a year, and stays in the title.
+pub fn split_pin(heading: Str, is_dated: Bool) -> Pinned {
+  if heading.cut_last_text(" (") is (body, some(rest)) and rest.cut(')') is (inside, some("")) {
+    is_author = inside.has(' ') and names.party(inside) == inside
+    (title, pin) = pin_at_end(body, may_be_bare: is_dated and is_author)
+    if is_author or not pin.is_empty() { return Pinned { title, pin, aside: heading[body.size..] } }
+  }
+
+  (title, pin) = pin_at_end(heading, may_be_bare: is_dated)
+  Pinned { title, pin, aside: "" }
+}
+
+fn pin_at_end(heading: Str, may_be_bare: Bool) -> (Str, Text) {
   // The first number after "in" is where a chapter begins, and so is part of its title.
   var is_chapter_start = heading.contains(", in ")
   for at, byte in heading.bytes {
     if byte != ' ' and byte != ',' { continue }
     var cursor = Cursor { rest: heading[at..] }
+    is_announced = cursor.rest.starts_with(", at ") or cursor.rest.starts_with(", p")
     pin = if byte == ',' or cursor.rest.starts_with(" at ") {
       cursor.short_pin()
+    } else if heading[..at].ends_with("No.") {
+      ""
     } else {
       cursor.skip(" ")
-      cursor.division() else cursor.pages() else ""
+      cursor.division_and_page() else cursor.pages() else ""
     }
 
     if pin.is_empty() or not cursor.rest.is_empty() { continue }
-    if not is_chapter_start { return (heading[..at], pin) }
-    is_chapter_start = false
+    if is_chapter_start {
+      is_chapter_start = false
+    } else if may_be_bare or is_announced or is_division(pin) {
+      return (heading[..at], pin)
+    }
   }
 
   (heading, "")

@@ -1,8 +1,9 @@
 // Finds every reference in the text of one note.
+import ../rules/library { section_of }
 import ../rules/reading { Form }
-import ../rules/source { Source }
+import ../rules/source { Source, is_division }
 import ./cursor { Cursor, is_year }
-import ./full { authored, find_full, split_pin }
+import ./full { Pinned, authored, find_full, split_pin }
 import ./names
 import ./shorthand { find_short }
 import ./unread { Span, unread_sources }
@@ -92,11 +93,18 @@ fn loose_citations(text: Str, from: Int, to: Int) -> List<Found> {
 fn loose_mention(clause: Str, is_whole: Bool) -> Mention? {
   // "See § 1983" doesn't say of what, so the editor is asked.
   var cursor = Cursor { rest: clause }
-  if is_whole and cursor.division() is some(pin) and cursor.rest.is_empty() { return :queried(pin) }
+  if is_whole and cursor.division_and_page() is some(pin) and cursor.rest.is_empty() {
+    return :queried(pin)
+  }
 
   if not reads_as_citation(clause) or not (is_whole or is_unmistakable(clause)) { return none }
-  (title, pin) = if clause.contains(", at ") { split_pin(clause) } else { (clause, "") }
-  :full(loose_source(title), pin)
+  Pinned { title, pin, aside } = split_pin(clause, is_dated: false)
+  var source = Source { ..loose_source(title), ending: aside }
+
+  // "I.R.C. § 61" is a section of some code, and so is an authority of its own.
+  is_code = source.author.is_empty() and aside.is_empty() and not source.ends_with_number()
+  if is_code and is_division(pin) and not pin.contains(", at ") { source.start = section_of(pin) }
+  :full(source, pin)
 }
 
 fn loose_source(text: Str) -> Source {
@@ -129,5 +137,7 @@ fn reads_as_citation(clause: Str) -> Bool {
 fn is_unmistakable(clause: Str) -> Bool {
   source = loose_source(clause)
   is_signed = not source.author.is_empty() and clause.count(", ") >= 3
-  is_signed or source.kind == :statute or clause.contains("http")
+  is_numbered_paper =
+    clause.contains(" No. ") and not split_pin(clause, is_dated: false).aside.is_empty()
+  is_signed or is_numbered_paper or source.kind == :statute or clause.contains("http")
 }

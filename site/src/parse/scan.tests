@@ -78,6 +78,8 @@ test "a citation in no form that we know still counts as a source" {
   expect marked("Fed. R. Evid. 7, at 4 n.2. So.") == "<statute Fed. R. Evid. 7|4 n.2>. So."
   expect marked("Donoghue v Stevenson [1932] AC 562.")
     == "<other Donoghue v Stevenson [1932] AC 562|>."
+  expect marked("It is doubted in The Federalist No. 10, at 5 (James Madison).")
+    == "It is doubted in <other The Federalist No. 10|5>."
   expect marked("Congress acted in 1986. It was late.") == "Congress acted in 1986. It was late."
 }
 

@@ -153,7 +153,8 @@ fn Tracer.question_before(self, note: Int) -> Query? {
 // queries each id. that was traced past them.
 pub fn count_unread(edit chapter: Chapter) {
   if chapter.references().any(reference => reference.target is :unread) { return }
-  saved = chapter.passages().filter_map(passage => passage.note).sorted_by(it => it.pasted_as else 0)
+  saved =
+    chapter.passages().filter_map(passage => passage.note).sorted_by(it => it.pasted_as else 0)
   var notes = saved.map(note => with_unread(edit chapter, note))
   if notes == saved { return }
 

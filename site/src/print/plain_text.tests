@@ -65,12 +65,16 @@ const citations: List<Text> = [
   "Smith v. Jones, No. 21-12, slip op. at 5 (9th Cir. 2022)",
   "Loper v. Raimondo, 603 U.S. ___ (2024)",
   "Exec. Order No. 12,333, 46 Fed. Reg. 59,941 (1981)",
+  "Laurence H. Tribe, American Constitutional Law § 15-1, at 1302 (2d ed. 1988)",
+  "The Federalist No. 78, at 465 (Alexander Hamilton) (Clinton Rossiter ed., 1961)",
+  "The Federalist No. 10 (James Madison)",
   "id.",
   "id.",
   "id. at 9",
   "id. at xii",
   "id. at 4–5 n.2",
   "id. § 5",
+  "id. § 6(a), at 7",
   "§ 2703",
   "Solove, supra note 1, at 3",
   "Katz, 389 U.S. at 360",

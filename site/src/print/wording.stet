@@ -72,12 +72,13 @@ fn report(source: Source, pin: Str) -> Text {
 fn pin_after_title(source: Source, pin: Str) -> Text {
   if pin.is_empty() { return "" }
   if source.title.ends_with("slip op.") { return " at {pin}" }
-  ends_with_number = source.title.bytes.last() is some('0'..='9')
-  if ends_with_number and source.title.contains(", in ") { return ", {pin}" }
-  is_apart = ends_with_number
-    or source.kind == :case
-    or source.ending.is_empty()
-    or pin.get(0) is some('a'..='z')
+  if source.ends_with_number() and source.title.contains(", in ") { return ", {pin}" }
+  needs_comma = source.ends_with_number() or source.kind == :case
+  if is_division(pin) {
+    return if needs_comma { ", {pin}" } else { " {pin}" }
+  }
+
+  is_apart = needs_comma or not source.has_date() or pin.get(0) is some('a'..='z')
   if is_apart { ", at {pin}" } else { " {pin}" }
 }
 

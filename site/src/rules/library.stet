@@ -32,7 +32,10 @@ fn is_same(a: Source, b: Source) -> Bool {
     and date(a) == date(b)
 }
 
-fn date(source: Source) -> Str { source.ending.cut(')').0 }
+// The parentheses that begin the ending, without any address or short name that follows them.
+fn date(source: Source) -> Str {
+  source.ending.cut_text(" [").0.cut_text("), ").0.trim_suffix(")")
+}
 
 fn fullness(source: Source) -> Int {
   parts = [source.author, source.title, source.ending]
@@ -41,7 +44,8 @@ fn fullness(source: Source) -> Int {
 
 // Each section is an authority of its own, so "§ 2703(d)" is a place in "§ 2703".
 pub fn section_of(pin: Str) -> Str {
-  if pin.starts_with("§§") { pin } else { pin.cut_in(ascii_set("(,")).0 }
+  sections = pin.cut_text(", at ").0.cut_text(" n").0.trim_suffix(" &")
+  if pin.starts_with("§§") { sections } else { sections.cut_in(ascii_set("([,")).0 }
 }
 
 // "Id. § 2701" after a citation of § 2703 means another section of the same code, and "id. § 5"

@@ -41,7 +41,14 @@ pub fn is_division(pin: Str) -> Bool { units.any(unit => pin.starts_with(unit)) 
 
 pub fn Source.is_legislation(self) -> Bool { @kind is :statute | :constitution }
 
-pub fn Source.has_sections(self) -> Bool { @is_legislation() and not @start.is_empty() }
+pub fn Source.has_sections(self) -> Bool { @volume.is_empty() and not @start.is_empty() }
+
+pub fn Source.ends_with_number(self) -> Bool { @title.bytes.last() is some('0'..='9') }
+
+// Whether a parenthesis that ends with a year follows the pinpoint.
+pub fn Source.has_date(self) -> Bool {
+  @ending.split_text(")").any(part => part.has('(') and part.last_bytes(4).to_int() is not none)
+}
 
 pub fn Source.heading(self) -> Text {
   if @author.is_empty() { @title } else { "{@author}, {@title}" }
