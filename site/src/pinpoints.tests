@@ -47,6 +47,12 @@ const works: List<Work> = [
   Work { head: "Al Bo, Lies, N.Y. Times, May 2, 2018", tail: "" },
   Work { head: "Katz v. United States, 389 U.S. 347", to_page: ", ", tail: " (1967)" },
   Work { head: "Doe v. Roe, No. 21-12", tail: " (D. Del. 2021)" },
+  Work {
+    head: "Brief for Petitioner",
+    to_page: " at ",
+    to_section: " ",
+    tail: ", Katz v. United States, 389 U.S. 347 (1967) (No. 35)",
+  },
 ]
 
 // Each reference has a number of its own in place of the N, by which it's known wherever it prints.
