@@ -87,6 +87,9 @@ test "prose or an article's title before a case isn't a filing" {
     expect indexed(traced(["{lead} {carpenter} was read."])) == ["{carpenter}: 1"]
   }
 
-  article = traced(["Al Bo, Privacy at 40, Katz v. United States, 40 McGeorge L. Rev. 1 (2009)."])
-  expect article.sources.map(source => source.kind) == [:article]
+  articles = traced([
+    "Al Bo, Privacy at 40, Katz v. United States, 40 McGeorge L. Rev. 1 (2009).",
+    "Cy Do, The Act at 50, Revisited, 12 Law & Contemp. Probs. 5 (1990).",
+  ])
+  expect articles.sources.map(source => source.kind) == [:article, :article]
 }

@@ -184,6 +184,14 @@ pub fn Cursor.date(edit self) -> Text? {
   @since(start)
 }
 
+// A parenthesis such as " (No. 16-402)", with its space.
+pub fn Cursor.docket(edit self) -> Text? {
+  start = self
+  if not @rest.starts_with(" (No. ") and not @rest.starts_with(" (Nos. ") { return none }
+  @rest = try @rest.cut(')').1
+  @since(start)
+}
+
 pub fn is_year(word: Str) -> Bool {
   word.size == 4 and word.to_int() is some(year) and 1200 <= year < 2200
 }

@@ -5,13 +5,24 @@ import ../rules/library { section_of }
 import ../rules/source { Kind, Source, is_division }
 import ./cursor { Cursor, is_year }
 import ./names
+import ./words
 
 // A full citation, which begins `lead` bytes before the point and ends `size` bytes after it.
 pub data Full { source: Source, pin: Text, lead: Int, size: Int }
 
 pub fn find_full(before: Str, rest: Str) -> Full? {
-  reported(before, rest) else legislation(before, rest) else dated(before, rest)
+  var full = published(before, rest) else return legislation(before, rest)
+  if full.source.kind != :article and filing(before, rest) is some(filed) { full = filed }
+  var cursor = Cursor { rest: rest[full.size..] }
+  read_additions(edit cursor, edit full.source)
+  if full.source.volume.is_empty() and full.source.ending.contains("http") {
+    full.source.kind = :other
+  }
+
+  Full { ..full, size: rest.size - cursor.rest.size }
 }
+
+fn published(before: Str, rest: Str) -> Full? { reported(before, rest) else dated(before, rest) }
 
 // A case or an article, at its volume.
 fn reported(before: Str, rest: Str) -> Full? {
@@ -32,7 +43,6 @@ fn reported(before: Str, rest: Str) -> Full? {
   if date is none and (name_size == 0 or is_day) { return none }
 
   (source.volume, source.start, source.ending) = (volume, start, parallels + (date else ""))
-  read_additions(edit cursor, edit source)
   lead = if name_size == 0 { 0 } else { name_size + 2 }
   Full { source, pin, lead, size: rest.size - cursor.rest.size }
 }
@@ -88,6 +98,53 @@ pub fn authored(kind: Kind, work: names.Work) -> Source {
   is_unsigned = work.author is "Note" | "Comment"
   short_name = if is_unsigned { Text(work.title) } else { names.surnames(work.author) }
   Source { kind, author: work.author, title: work.title, short_name }
+}
+
+// A brief or a transcript, whose title and page come directly before its case.
+fn filing(before: Str, rest: Str) -> Full? {
+  named = before.trim_end_chars(ascii_set(", "))
+  heading = names.heading(named)
+  lead = before.size - named.size + heading.size
+  (title, pin, size) = try filing_title(heading)
+  after = before.last_bytes(lead - size)
+  case = try published(after, rest)
+  filed_in = after[..after.size - case.lead] + case.source.heading()
+  is_case = case.source.kind == :case or (case.source.volume.is_empty() and names.is_case(filed_in))
+  if not is_case or case.source.title.is_empty() { return none }
+
+  var cursor = Cursor { rest: rest[case.size..] }
+  ending = case.source.ending + (cursor.docket() else "") + (cursor.date() else "")
+  source = Source {
+    kind: :other,
+    title,
+    short_name: title,
+    filed_in,
+    volume: case.source.volume,
+    start: case.source.start,
+    ending: ending + parallel_reports(edit cursor),
+  }
+
+  Full { source, pin, lead, size: rest.size - cursor.rest.size }
+}
+
+// The title and the pinpoint that begin `heading`, and how much of it comes before the case. With
+// no "at" to announce a page, it takes a word such as "Brief" to tell a title from prose.
+fn filing_title(heading: Str) -> (Str, Text, Int)? {
+  for at, byte in heading.bytes {
+    if byte != ' ' and byte != ',' { continue }
+    var cursor = Cursor { rest: heading[at..] }
+    start = cursor
+    pin = cursor.short_pin()
+    if (cursor.since(start).contains(" at ") or pin.starts_with("¶")) and cursor.skip(", ") {
+      return (heading[..at], pin, heading.size - cursor.rest.size)
+    }
+  }
+
+  parties = heading[..heading.find_bytes(" v. ") else heading.size]
+  named = try parties[..parties.size - names.party(parties).size].strip_suffix(", ")
+  if not words.names_filing(named) { return none }
+  (title, pin) = pin_at_end(named, may_be_bare: not is_year(named.last_bytes(4)))
+  (title, pin, named.size + 2)
 }
 
 // A web address, and a short name that the author has chosen, belong to the full citation.
@@ -170,8 +227,6 @@ fn dated(before: Str, rest: Str) -> Full? {
   var source = dated_source(title, starts_clause: heading == names.clause(named))
     else if aside.is_empty() { return none } else { unsigned(title) }
   source.ending = aside + date
-  read_additions(edit cursor, edit source)
-  if source.ending.contains("http") { source.kind = :other }
   lead = heading.size - title.size + source.heading().size + 1
   Full { source, pin, lead, size: rest.size - cursor.rest.size }
 }

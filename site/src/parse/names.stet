@@ -71,6 +71,8 @@ pub fn party(before: Str) -> Str {
   without_openers(name[start..])
 }
 
+pub fn is_case(name: Str) -> Bool { name.contains(" v. ") or name.starts_with("In re ") }
+
 pub fn case_name(before: Str) -> Str {
   versus = heading(before).bytes.find_last_bytes(" v. ") else return party(before)
   plaintiff_end = before.size - heading(before).size + versus

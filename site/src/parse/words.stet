@@ -24,6 +24,11 @@ const small_words = set_of("""
 // The small words that can be inside the name of a party or a person.
 const name_links = set_of("& al. de et ex of parte re rel. the van von")
 
+const filings = set_of("""
+  Affidavit Appendix Brief Complaint Declaration Deposition Indictment Memorandum Motion Petition
+  Reply Transcript
+  """)
+
 const company_endings = set_of("Inc. Inc., Ltd. Ltd., LLC LLC, LLP L.P. N.A. Co. Jr. Jr., Sr.")
 
 // The usual abbreviations in case names and codes, apart from initials and those with no vowel.
@@ -40,6 +45,7 @@ const abbreviations = set_of("""
 pub fn is_signal(word: Str) -> Bool { signals.has(word.trim_prefix("(")) }
 pub fn is_opener(word: Str) -> Bool { openers.has(word.trim_suffix(",")) }
 pub fn is_small(word: Str) -> Bool { small_words.has(word.trim_suffix(",")) }
+pub fn names_filing(title: Str) -> Bool { title.words().list().any(word => filings.has(word)) }
 pub fn is_company_ending(word: Str) -> Bool { company_endings.has(word) }
 
 pub fn is_capitalized(word: Str) -> Bool {

@@ -1,7 +1,7 @@
 // The words of each form of citation.
 import ../parse/scan { query_closing, query_opening }
 import ../rules/house { IdWord }
-import ../rules/library { names_section }
+import ../rules/library { case_of, names_section }
 import ../rules/reading { Form }
 import ../rules/source { Source, is_division }
 
@@ -45,6 +45,10 @@ fn at(pin: Str) -> Text {
 pub fn in_full(source: Source, pin: Str = "") -> List<Run> {
   if source.has_sections() {
     return [roman("{source.heading()} {section(source, pin)}{source.ending}")]
+  }
+
+  if source.is_filing() {
+    return [roman("{source.title}{at(pin)}, ")] + in_full(case_of(source))
   }
 
   place = if source.volume.is_empty() {

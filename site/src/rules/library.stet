@@ -25,6 +25,7 @@ pub fn correct(edit sources: List<Source>, source: Source) {
 // have different pages.
 fn is_same(a: Source, b: Source) -> Bool {
   if a.start != b.start or a.is_legislation() != b.is_legislation() { return false }
+  if a.is_filing() or b.is_filing() { return is_same_filing(a, b) }
   if not a.volume.is_empty() { return spelling_key(a.volume) == spelling_key(b.volume) }
   if a.is_legislation() { return spelling_key(a.title) == spelling_key(b.title) }
   a.title.equals_no_case_ascii(b.title)
@@ -32,9 +33,23 @@ fn is_same(a: Source, b: Source) -> Bool {
     and date(a) == date(b)
 }
 
-// The parentheses that begin the ending, without any address or short name that follows them.
+// Cases that were decided together share a report, but not a docket.
+fn is_same_filing(a: Source, b: Source) -> Bool {
+  a.title.equals_no_case_ascii(b.title)
+    and is_same(case_of(a), case_of(b))
+    and (docket(a) == docket(b) or docket(a) is none or docket(b) is none)
+}
+
+fn docket(source: Source) -> Str? { (try source.ending.cut_text(" (No").1).cut(')').0 }
+
+// The case that a filing is from.
+pub fn case_of(filing: Source) -> Source {
+  Source { ..filing, kind: :case, title: filing.filed_in, filed_in: "" }
+}
+
+// The parentheses that begin the ending, without any docket, address or short name after them.
 fn date(source: Source) -> Str {
-  source.ending.cut_text(" [").0.cut_text("), ").0.trim_suffix(")")
+  source.ending.cut_text(" (No").0.cut_text(" [").0.cut_text("), ").0.trim_suffix(")")
 }
 
 fn fullness(source: Source) -> Int {

@@ -101,6 +101,7 @@ pub fn reported_sources(name: Str, volume: Str, sources: [Source]) -> List<Sourc
   key = spelling_key(volume)
   in_volume = ids_where(sources, source => {
     source.volume.first_bytes(2) == volume.first_bytes(2) and spelling_key(source.volume) == key
+      and not source.is_filing()
   })
 
   if name.is_empty() { return in_volume }

@@ -17,6 +17,8 @@ pub data Source {
   author: Text = "",
   // "Katz v. United States", "Privacy and Freedom", or a code such as "18 U.S.C.".
   title: Text = "",
+  // The name of the case that a brief or a transcript is from. The next three parts are that case's.
+  filed_in: Text = "",
   // "389 U.S." or "4 Harv. L. Rev.".
   volume: Text = "",
   // The first page in that volume, or a code's section, such as "§ 2703".
@@ -40,6 +42,8 @@ pub const units: List<Text> = ["§§", "§", "¶¶", "¶", "amend.", "art.", "cl
 pub fn is_division(pin: Str) -> Bool { units.any(unit => pin.starts_with(unit)) }
 
 pub fn Source.is_legislation(self) -> Bool { @kind is :statute | :constitution }
+
+pub fn Source.is_filing(self) -> Bool { not @filed_in.is_empty() }
 
 pub fn Source.has_sections(self) -> Bool { @volume.is_empty() and not @start.is_empty() }
 
