@@ -1,5 +1,5 @@
 // References to other notes, and to the text that calls them.
-import ./chapters { printed, traced, without }
+import ./chapters { Step, pick, printed, take_step, traced, without }
 
 test "a reference to the text accompanying a note follows the note" {
   chapter = traced([
@@ -13,4 +13,38 @@ test "a reference to the text accompanying a note follows the note" {
     == "See supra text accompanying note 1; infra text accompanying notes 3–4."
   expect printed(without(without(chapter, 1), 1))[0]
     == "See [query: supra text accompanying note 2]; infra text accompanying notes 2–3."
+}
+
+const leads: List<Text> = ["", "See ", "On this, see ", "It is so. "]
+const directions: List<Text> = ["supra", "infra", "Supra", "supra,"]
+
+const numbers: List<Text> = [
+  "note 1", "note 6", "notes 2–4", "notes 1, 5–6", "notes 3 and 9", "n.2",
+]
+
+data Drawn { lead: u8, direction: u8, numbers: u8 }
+
+test "however notes are rearranged, it reads as a reference to the notes themselves would" (
+  drawn: [Drawn; 6],
+  steps: List<Step>,
+) {
+  with_words = drawn.map(it => {
+    "{pick(leads, it.lead)}{pick(directions, it.direction)} text accompanying {pick(numbers, it.numbers)}."
+  })
+
+  var chapter = traced(with_words)
+  var model = traced(with_words.map(note => note.replace("text accompanying ", "")))
+  for step in steps {
+    take_step(edit chapter, step)
+    take_step(edit model, step)
+  }
+
+  expect printed(chapter) == printed(model).map(
+    note => note.replace(" note", " text accompanying note").replace(" n.", " text accompanying n.")
+  )
+}
+
+test "a name before it is left as prose, and isn't made a citation" {
+  chapter = traced(["A.", "Al Bo, Lies (1990).", "See Bo, supra text accompanying note 2."])
+  expect printed(without(chapter, 1))[1] == "See Bo, supra text accompanying note 1."
 }
