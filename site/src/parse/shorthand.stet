@@ -12,6 +12,9 @@ pub type Shorthand = form(Form) | notes(List<Int>)
 // Shorthand that begins `lead` bytes before the point and ends `size` bytes after it.
 pub data Short { shorthand: Shorthand, lead: Int, size: Int }
 
+// With these words, a reference to notes sends the reader to the text that calls them.
+pub const text_accompanying = " text accompanying"
+
 // The `known` sources help to tell a name from the prose before it.
 pub fn find_short(before: Str, rest: Str, known: [Source]) -> Short? {
   id(before, rest)
@@ -43,10 +46,12 @@ fn supra(before: Str, rest: Str, known: [Source]) -> Short? {
 
   var numbered = copy cursor
   numbered.skip(",")
+  is_to_text = numbered.skip(text_accompanying)
   notes = if numbered.skip(" ") { note_numbers(edit numbered) } else { [] }
   if not notes.is_empty() { cursor.rest = numbered.rest }
-  name = if notes.size > 1 { "" } else { name_before(before, known) }
-  pin = if notes.size > 1 { "" } else { cursor.short_pin() }
+  is_to_source = notes.size <= 1 and not is_to_text
+  name = if is_to_source { name_before(before, known) } else { "" }
+  pin = if is_to_source { cursor.short_pin() } else { "" }
   size = rest.size - cursor.rest.size
 
   if name.is_empty() and notes.is_empty() { return none }

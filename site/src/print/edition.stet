@@ -163,7 +163,7 @@ fn Setter.word(
     :source(cite, _, choice) => {
       word_form(choice.form, @chapter.sources[cite.source], @rules.id_word, starts_sentence)
     }
-    :notes(numbers) => word_notes(numbers, note, starts_sentence)
+    :notes(numbers) => word_notes(numbers, note, reference.written, starts_sentence)
     :query(_) | :lost => word_query(reference.written)
   }
 }

@@ -1,5 +1,6 @@
 // The words of each form of citation.
 import ../parse/scan { query_closing, query_opening }
+import ../parse/shorthand { text_accompanying }
 import ../rules/house { IdWord }
 import ../rules/library { case_of, names_section }
 import ../rules/reading { Form }
@@ -87,7 +88,8 @@ fn pin_after_title(source: Source, pin: Str) -> Text {
 }
 
 // Sends the reader of note `here` to other notes, by supra or infra as they now lie.
-pub fn word_notes(numbers: [Int], here: Int, is_capitalized: Bool) -> List<Run> {
+pub fn word_notes(numbers: [Int], here: Int, written: Str, is_capitalized: Bool) -> List<Run> {
+  to_text = if written.contains(text_accompanying) { text_accompanying } else { "" }
   var runs = List<Run>()
   for (word, side) in [
     ("supra", numbers.filter(n => n <= here)),
@@ -97,7 +99,8 @@ pub fn word_notes(numbers: [Int], here: Int, is_capitalized: Bool) -> List<Run> 
     if not runs.is_empty() { runs.push(roman(" and ")) }
     is_first = runs.is_empty() and is_capitalized
     runs.push(italic(if is_first { word[..1].upper_ascii() + word[1..] } else { word }))
-    runs.push(roman(" {if side.size == 1 { "note" } else { "notes" }} {ranges(side.sorted())}"))
+    noun = if side.size == 1 { "note" } else { "notes" }
+    runs.push(roman("{to_text} {noun} {ranges(side.sorted())}"))
   }
 
   runs
