@@ -139,7 +139,8 @@ fn name_at_page(before: Str, rest: Str, known: [Source]) -> Short? {
   pin = try cursor.pages()
   if cursor.rest.get(0) is not none | some('.' | ';' | ')') { return none }
   name = names.party(try before.strip_suffix(" "))
-  if name.is_empty() or not known.any(source => source.short_name == name) { return none }
+  is_known = known.any(source => source.short_name == name or source.given_name == name)
+  if name.is_empty() or not is_known { return none }
   size = rest.size - cursor.rest.size
   Short { shorthand: :form(:supra(name, none, pin)), lead: name.size + 1, size }
 }

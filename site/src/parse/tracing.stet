@@ -1,10 +1,10 @@
 // Turns pasted text into a chapter, in stages. The first finds the full citations. The second goes
 // through the notes in order, follows their shorthand, and carries pinpoints forward.
 import ../rules/chapter { Chapter, Note, Origin, Page, Passage, Query, Reference, Target }
-import ../rules/library { correct, enter, in_own_section }
+import ../rules/library { correct, enter, give_name, in_own_section, is_short_form }
 import ../rules/queries { query_for }
 import ../rules/reading { Entry, Form, antecedents, follow }
-import ../rules/source { Cite }
+import ../rules/source { Cite, Source }
 import ./manuscript { Manuscript }
 import ./scan { Mention, scan }
 import ./unread { Span, unread_sources }
@@ -44,7 +44,7 @@ pub fn trace_in_place(edit chapter: Chapter, passage: Passage, text: Str) -> Not
   passages = chapter.passages()
   above = passages[..passages.find_where(it => it.id == passage.id) else passages.size]
   targets = above.flat_map(it => it.references().map(reference => reference.target))
-  var tracer = Tracer { earlier: chapter.entries()[..targets.size], targets }
+  var tracer = Tracer { earlier: chapter.entries()[..targets.size], targets, is_edit: true }
   for id, number in chapter.note_numbers() { tracer.note_ids[number] = id }
 
   for found in scan(text, []) {
@@ -67,6 +67,7 @@ data Tracer {
   earlier: List<Entry> = [],
   targets: List<Target> = [],
   note_ids: Map<Int, Int> = Map(),
+  is_edit: Bool = false,
 }
 
 fn Tracer.trace_note(
@@ -108,8 +109,12 @@ fn with_period(written: Str) -> Text {
 
 fn Tracer.target_of(self, edit chapter: Chapter, id: Int, note: Int, mention: Mention) -> Target {
   match mention {
-    :full(source, pin) =>
-      :source(Cite { source: enter(edit chapter.sources, source), pin }, :in_full)
+    :full(source, pin) => {
+      cite = Cite { source: enter(edit chapter.sources, source), pin }
+      edit entry = chapter.sources[cite.source]
+      if is_short_form(source, entry) { @learn_name(edit entry, source.title) }
+      :source(cite, :in_full)
+    }
     :short(form) => @follow_short(edit chapter, id, note, form)
     :queried(pin) => :query(Query { question: id, doubt: :left_open, pin, choices: [] })
     :unread => :unread
@@ -124,6 +129,7 @@ fn Tracer.target_of(self, edit chapter: Chapter, id: Int, note: Int, mention: Me
 
 fn Tracer.follow_short(self, edit chapter: Chapter, id: Int, note: Int, form: Form) -> Target {
   if follow(form, note, @earlier, chapter.sources) is some(cite) {
+    @learn_name(edit chapter.sources[cite.source], form.name())
     origin = if form.pin().is_empty() and not cite.pin.is_empty() {
       Origin.carried
     } else {
@@ -138,6 +144,11 @@ fn Tracer.follow_short(self, edit chapter: Chapter, id: Int, note: Int, form: Fo
   }
 
   :query(query_for(id, form, note, @earlier, chapter.sources))
+}
+
+// A note that's being edited starts out with the names that we chose, which aren't the author's.
+fn Tracer.learn_name(self, edit source: Source, name: Str) {
+  if not @is_edit or name != source.short_name { give_name(edit source, name) }
 }
 
 // If all that an id. follows waits on one question, the id. waits on it too.

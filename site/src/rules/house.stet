@@ -107,7 +107,7 @@ fn choose_form(
   }
 
   source = sources[cite.source]
-  if source.short_name.is_empty() { return in_full(cite, :has_no_short_form) }
+  if source.name().is_empty() { return in_full(cite, :has_no_short_form) }
   if source.kind == :case and rules.five_note_rule and is_far(entry.note, cite.source, earlier) {
     return in_full(cite, :five_note_rule)
   }
@@ -139,8 +139,8 @@ fn is_far(note: Int, source: SourceId, earlier: [Entry]) -> Bool {
 
 fn short_form(source: Source, pin: Str, first_note: Int?, rules: HouseRules) -> Form {
   if source.kind == :case and rules.case_form == :reporter and not source.volume.is_empty() {
-    :reporter(source.short_name, source.volume, pin)
+    :reporter(source.name(), source.volume, pin)
   } else {
-    :supra(source.short_name, first_note, pin)
+    :supra(source.name(), first_note, pin)
   }
 }

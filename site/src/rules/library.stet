@@ -9,7 +9,7 @@ pub fn enter(edit sources: List<Source>, source: Source) -> SourceId {
     return sources.size - 1
   }
 
-  if fullness(source) > fullness(sources[id]) { sources[id] = source }
+  if fullness(source) > fullness(sources[id]) { reword(edit sources[id], source) }
   id
 }
 
@@ -17,8 +17,34 @@ pub fn enter(edit sources: List<Source>, source: Source) -> SourceId {
 // leaves parts out.
 pub fn correct(edit sources: List<Source>, source: Source) {
   id = enter(edit sources, source)
-  is_short_form = source.title == sources[id].short_name and source.ending.is_empty()
-  if fullness(source) == fullness(sources[id]) and not is_short_form { sources[id] = source }
+  if fullness(source) == fullness(sources[id]) and not is_short_form(source, sources[id]) {
+    reword(edit sources[id], source)
+  }
+}
+
+// The author's name for a source outlasts its wording, so long as it still fits.
+fn reword(edit entry: Source, source: Source) {
+  given_name = if goes_by(source, entry.given_name) { copy entry.given_name } else { "" }
+  entry = Source { ..source, given_name }
+}
+
+// Whether a citation such as "Iqbal, 556 U.S. 662" is shorthand for `entry`, though it's complete
+// enough to be read as a source.
+pub fn is_short_form(source: Source, entry: Source) -> Bool {
+  if source.volume.is_empty() or not source.ending.is_empty() { return false }
+  source.title != entry.title and not source.title.contains(" v. ") and goes_by(entry, source.title)
+}
+
+// Only the first name counts. Legislation takes none, since it's cited in full or as id.
+pub fn give_name(edit source: Source, name: Str) {
+  if source.given_name.is_empty() and not source.is_legislation() and not source.has_sections() {
+    source.given_name = name
+  }
+}
+
+// A case that was cited with no name goes by any.
+fn goes_by(source: Source, name: Str) -> Bool {
+  source.short_name == name or source.answers_to(name) or source.title.is_empty()
 }
 
 // Where a source is printed settles what it is. A book's date is compared too, since its editions

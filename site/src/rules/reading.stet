@@ -16,6 +16,13 @@ pub fn Form.pin(self) -> Text {
   }
 }
 
+pub fn Form.name(self) -> Text {
+  match self {
+    :supra(name, _, _) | :reporter(name, _, _) => name
+    :full(_) | :id(_) => ""
+  }
+}
+
 // One reference, with where it stands. It has no cite if it's in doubt, if it can't be read, or if
 // it points to a note and not to a source.
 pub data Entry { note: Int, page: Int, cite: Cite? }
@@ -100,7 +107,8 @@ pub fn supra_sources(
 pub fn reported_sources(name: Str, volume: Str, sources: [Source]) -> List<SourceId> {
   key = spelling_key(volume)
   in_volume = ids_where(sources, source => {
-    source.volume.first_bytes(2) == volume.first_bytes(2) and spelling_key(source.volume) == key
+    source.volume.first_bytes(2) == volume.first_bytes(2)
+      and spelling_key(source.volume) == key
       and not source.is_filing()
   })
 

@@ -17,7 +17,8 @@ pub data Source {
   author: Text = "",
   // "Katz v. United States", "Privacy and Freedom", or a code such as "18 U.S.C.".
   title: Text = "",
-  // The name of the case that a brief or a transcript is from. The next three parts are that case's.
+  // The name of the case that a brief or a transcript is from. The next three parts are that
+  // case's.
   filed_in: Text = "",
   // "389 U.S." or "4 Harv. L. Rev.".
   volume: Text = "",
@@ -25,8 +26,10 @@ pub data Source {
   start: Text = "",
   // What follows the pinpoint, such as " (1967)".
   ending: Text = "",
-  // What shorthand calls it, such as "Katz". With none, it's only cited in full or as id.
+  // The name that a "hereinafter" gives it, or else the one that we'd choose, such as "Katz".
   short_name: Text = "",
+  // The name that the author first gave it in shorthand.
+  given_name: Text = "",
 }
 
 // A source's position in its chapter's list of sources, which only ever grows.
@@ -56,6 +59,13 @@ pub fn Source.has_date(self) -> Bool {
 
 pub fn Source.heading(self) -> Text {
   if @author.is_empty() { @title } else { "{@author}, {@title}" }
+}
+
+pub fn Source.has_hereinafter(self) -> Bool { @ending.contains("[hereinafter ") }
+
+// What shorthand calls it. With no name, it's only cited in full or as id.
+pub fn Source.name(self) -> Str {
+  if @has_hereinafter() or @given_name.is_empty() { @short_name } else { @given_name }
 }
 
 // Whether a writer could mean this source by `name`, as "Warren" means Warren and Brandeis. The
