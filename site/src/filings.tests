@@ -83,7 +83,16 @@ test "shorthand for the case never leads to its brief" {
 }
 
 test "prose or an article's title before a case isn't a filing" {
-  for lead in ["In 1967,", "Under § 1983,", "For Justice Harlan,", "In brief,", "It met at 10,"] {
+  leads: List<Text> = [
+    "In 1967,",
+    "Under § 1983,",
+    "For Justice Harlan,",
+    "In brief,",
+    "It met at 10,",
+    "Compare Annual Report at 5, with",
+    "See Charter art. 2, ¶ 4,",
+  ]
+  for lead in leads {
     expect indexed(traced(["{lead} {carpenter} was read."])) == ["{carpenter}: 1"]
   }
 

@@ -107,6 +107,7 @@ fn filing(before: Str, rest: Str) -> Full? {
   lead = before.size - named.size + heading.size
   (title, pin, size) = try filing_title(heading)
   after = before.last_bytes(lead - size)
+  if not words.is_capitalized(title) or words.is_small(after.cut(' ').0) { return none }
   case = try published(after, rest)
   filed_in = after[..after.size - case.lead] + case.source.heading()
   is_case = case.source.kind == :case or (case.source.volume.is_empty() and names.is_case(filed_in))
