@@ -69,3 +69,8 @@ test "a link after shorthand or a parenthesis stays where it is, and is no sourc
   expect printed(traced(notes)) == notes
   expect indexed(traced(notes)) == ["Al Bo, Lies (1990): 1, 2, 3, 4"]
 }
+
+test "a link doesn't hide the next source in a list" {
+  chapter = traced(["Al Bo, Lies (1990).", "Compare id. {link}, with Magna Carta cl. 39.", "Id."])
+  expect printed(chapter)[2] == "[query: Id.]."
+}

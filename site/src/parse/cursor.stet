@@ -1,6 +1,6 @@
 // Reads the parts of a citation from left to right: numbers, pinpoints and dates. A method that
 // finds nothing leaves the cursor where it was.
-import ../rules/source { is_division, units }
+import ../rules/source { is_division, is_link, units }
 
 pub data Cursor { rest: Str }
 
@@ -190,6 +190,33 @@ pub fn Cursor.docket(edit self) -> Text? {
   if not @rest.starts_with(" (No. ") and not @rest.starts_with(" (Nos. ") { return none }
   @rest = try @rest.cut(')').1
   @since(start)
+}
+
+// What may follow a full citation as part of it, in any order: a web address, archive links, and a
+// short name that the author has chosen.
+pub fn Cursor.additions(edit self) -> Text {
+  start = self
+  while @skip_address() or @skip_link() or @skip_hereinafter() {}
+  @since(start)
+}
+
+fn Cursor.skip_address(edit self) -> Bool {
+  if not @skip_any([", http", ", available at http"]) { return false }
+  @skip(@rest.cut(' ').0.trim_end_chars(ascii_set(".,;)")))
+}
+
+pub fn Cursor.skip_link(edit self) -> Bool {
+  link = @rest.trim_prefix(",").strip_prefix(" ") else return false
+  size = (link.bytes.find(']') else return false) + 1
+  if not is_link(link[..size]) { return false }
+  @rest = link[size..]
+  true
+}
+
+fn Cursor.skip_hereinafter(edit self) -> Bool {
+  inside = @rest.strip_prefix(" [hereinafter ") else return false
+  @rest = inside.cut(']').1 else return false
+  true
 }
 
 pub fn is_year(word: Str) -> Bool {

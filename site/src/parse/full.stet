@@ -14,8 +14,8 @@ pub fn find_full(before: Str, rest: Str) -> Full? {
   var full = published(before, rest) else return legislation(before, rest)
   if full.source.kind != :article and filing(before, rest) is some(filed) { full = filed }
   var cursor = Cursor { rest: rest[full.size..] }
-  read_additions(edit cursor, edit full.source)
-  if full.source.volume.is_empty() and full.source.ending.contains("http") {
+  add_to_ending(edit full.source, cursor.additions())
+  if full.source.volume.is_empty() and full.source.ending.contains(" http") {
     full.source.kind = :other
   }
 
@@ -148,20 +148,9 @@ fn filing_title(heading: Str) -> (Str, Text, Int)? {
   (title, pin, named.size + 2)
 }
 
-// A web address, and a short name that the author has chosen, belong to the full citation.
-fn read_additions(edit cursor: Cursor, edit source: Source) {
-  start = cursor
-  if cursor.skip_any([", http", ", available at http"]) {
-    cursor.skip(cursor.rest.cut(' ').0.trim_end_chars(ascii_set(".,;)")))
-  }
-
-  if cursor.rest.strip_prefix(" [hereinafter ") is some(inside)
-      and inside.cut(']') is (name, some(after)) {
-    source.short_name = name
-    cursor.rest = after
-  }
-
-  source.ending.add(cursor.since(start))
+pub fn add_to_ending(edit source: Source, additions: Str) {
+  source.ending.add(additions)
+  if additions.cut_text("[hereinafter ").1 is some(rest) { source.short_name = rest.cut(']').0 }
 }
 
 // A code or a constitution, at its section or amendment.
@@ -179,12 +168,15 @@ fn legislation(before: Str, rest: Str) -> Full? {
 
   code = try code_name(try before.strip_suffix(" "))
   act = act_name(before[..before.size - code.size - 1])
+  date = cursor.date() else ""
+  start = cursor
+  while cursor.skip_link() {}
   source = Source {
     kind: if code.ends_with("Const.") { :constitution } else { :statute },
     author: act,
     title: code,
     start: section_of(division),
-    ending: cursor.date() else "",
+    ending: date + cursor.since(start),
   }
 
   Full { source, pin, lead: source.heading().size + 1, size: rest.size - cursor.rest.size }

@@ -3,7 +3,7 @@ import ../rules/library { section_of }
 import ../rules/reading { Form }
 import ../rules/source { Source, is_division }
 import ./cursor { Cursor, is_year }
-import ./full { Pinned, authored, find_full, split_pin }
+import ./full { Pinned, add_to_ending, authored, find_full, split_pin }
 import ./names
 import ./shorthand { find_short }
 import ./unread { Span, unread_sources }
@@ -75,8 +75,8 @@ fn pin_of(written: Str) -> Text {
 // Whole clauses between the other references that read as citations, in no form that we know. A
 // newspaper is one. They count as sources, or an id. after one would be traced to something else.
 fn loose_citations(text: Str, from: Int, to: Int) -> List<Found> {
-  var all = List<Found>(), done = from
-  for end in from..=to {
+  var all = List<Found>(), done = from + (if from == 0 { 0 } else { links_size(text[from..to]) })
+  for end in copy done..=to {
     if not ends_clause(text, end) { continue }
     before = text[done..end]
     clause = names.heading(before)
@@ -90,6 +90,20 @@ fn loose_citations(text: Str, from: Int, to: Int) -> List<Found> {
   all
 }
 
+// How much of the text after a citation is archive links, and any parentheses before them.
+fn links_size(text: Str) -> Int {
+  var cursor = Cursor { rest: text }, size = 0
+  loop {
+    if cursor.skip_link() {
+      size = text.size - cursor.rest.size
+    } else if cursor.rest.starts_with(" (") or cursor.rest.starts_with(")") {
+      cursor.rest = cursor.rest.cut(')').1 else return size
+    } else {
+      return size
+    }
+  }
+}
+
 fn loose_mention(clause: Str, is_whole: Bool) -> Mention? {
   // "See § 1983" doesn't say of what, so the editor is asked.
   var cursor = Cursor { rest: clause }
@@ -98,13 +112,29 @@ fn loose_mention(clause: Str, is_whole: Bool) -> Mention? {
   }
 
   if not reads_as_citation(clause) or not (is_whole or is_unmistakable(clause)) { return none }
-  Pinned { title, pin, aside } = split_pin(clause, is_dated: false)
+  end = additions_start(clause)
+  Pinned { title, pin, aside } = split_pin(clause[..end], is_dated: false)
   var source = Source { ..loose_source(title), ending: aside }
+  add_to_ending(edit source, clause[end..])
 
   // "I.R.C. § 61" is a section of some code, and so is an authority of its own.
   is_code = source.author.is_empty() and aside.is_empty() and not source.ends_with_number()
   if is_code and is_division(pin) and not pin.contains(", at ") { source.start = section_of(pin) }
   :full(source, pin)
+}
+
+// A web address may be all that sets a source apart, so it stays in the title unless a pinpoint has
+// ended that.
+fn additions_start(clause: Str) -> Int {
+  for at, byte in clause.bytes {
+    if byte != ' ' and byte != ',' { continue }
+    var cursor = Cursor { rest: clause[at..] }
+    is_bracket = cursor.rest.trim_prefix(",").starts_with(" [")
+    if cursor.additions().is_empty() or not cursor.rest.is_empty() { continue }
+    if is_bracket or not split_pin(clause[..at], is_dated: false).pin.is_empty() { return at }
+  }
+
+  clause.size
 }
 
 fn loose_source(text: Str) -> Source {

@@ -41,7 +41,7 @@ fn split(text: Str, whole: Span, separator: Ascii) -> List<Span> {
   parts
 }
 
-// An outline is a note with its citations, quotations and parentheses blotted out by these bytes,
+// An outline is a note with its citations, quotations and brackets blotted out by these bytes,
 // so that their punctuation doesn't count.
 const in_citation: Ascii = 1
 const in_aside: Ascii = 2
@@ -58,7 +58,7 @@ fn outline_of(text: Str, cited: [Span]) -> Text {
     }
   }
 
-  for span in enclosed(bytes, "(", ")") {
+  for span in enclosed(bytes, "(", ")") + enclosed(bytes, "[", "]") {
     // "(See also …)" is a sentence of its own.
     is_sentence = bytes[span.from + 1] is 'A'..='Z' and opens_with_signal(text[span.from..])
     if not is_sentence { bytes[span.from..span.to].fill(in_aside) }
@@ -70,14 +70,15 @@ fn outline_of(text: Str, cited: [Span]) -> Text {
 // Each pair of these marks, with inner ones first. A mark that's never closed encloses nothing.
 fn enclosed(bytes: [u8], opening: Str, closing: Str) -> List<Span> {
   var pairs = List<Span>(), open = List<Int>()
+  is_bracket = opening is "(" | "["
   for at in 0..bytes.size {
     // A quotation mark that has a letter on its outer side is an apostrophe.
     to = at + closing.size
-    closes = bytes[at..].starts_with(closing) and (closing == ")" or not is_letter(bytes.get(to)))
+    closes = bytes[at..].starts_with(closing) and (is_bracket or not is_letter(bytes.get(to)))
     if closes and open.pop() is some(from) {
       pairs.push(Span { from, to })
     } else if bytes[at..].starts_with(opening) {
-      if opening == "(" or at == 0 or bytes[at - 1] is ' ' | '(' { open.push(at) }
+      if is_bracket or at == 0 or bytes[at - 1] is ' ' | '(' { open.push(at) }
     }
   }
 
@@ -114,7 +115,7 @@ fn opens_with_signal(sentence: Str) -> Bool {
 }
 
 // The words that stand for a source, in a part of a clause that has no citation. If the clause has
-// one elsewhere, they may only be prose about that, so it takes a name or a link such as "with".
+// one elsewhere, they may only be prose about that, so it takes a name or a word such as "with".
 fn source_in(outline: Str, gap: Span, clause: Span) -> Span? {
   if gap.of(outline).starts_with(" and accompanying text") { return none }
   var spans = split(outline, gap, ' ').filter(span => not is_filler(span.of(outline)))
@@ -124,7 +125,7 @@ fn source_in(outline: Str, gap: Span, clause: Span) -> Span? {
     spans.remove_range(0, try spans.find_where(span => outline[span.from] != in_aside))
   }
 
-  own = spans.filter(span => not is_link(span.of(outline)))
+  own = spans.filter(span => not is_connective(span.of(outline)))
   (first, last) = (try own.first(), try own.last())
   counts = if follows_citation {
     first != spans[0] or is_name(first.of(outline))
@@ -141,7 +142,7 @@ fn is_filler(word: Str) -> Bool {
   word.trim_chars(punctuation).is_empty() or words.is_signal(word) or words.is_opener(word)
 }
 
-fn is_link(word: Str) -> Bool { word is "and" | "or" | "with" | "but" }
+fn is_connective(word: Str) -> Bool { word is "and" | "or" | "with" | "but" }
 
 fn is_name(word: Str) -> Bool { words.is_capitalized(word) or word[0].is_digit() }
 

@@ -68,6 +68,7 @@ const citations: List<Text> = [
   "Laurence H. Tribe, American Constitutional Law § 15-1, at 1302 (2d ed. 1988)",
   "The Federalist No. 78, at 465 (Alexander Hamilton) (Clinton Rossiter ed., 1961)",
   "The Federalist No. 10 (James Madison)",
+  "Cy Do, Spies, Wired (May 2, 2018), https://example.org/a [https://perma.cc/A-1]",
   "Brief for Petitioner at 12, Katz v. United States, 389 U.S. 347 (1967) (No. 35)",
   "id.",
   "id.",

@@ -9,7 +9,14 @@ pub fn enter(edit sources: List<Source>, source: Source) -> SourceId {
     return sources.size - 1
   }
 
-  if fullness(source) > fullness(sources[id]) { reword(edit sources[id], source) }
+  edit entry = sources[id]
+  gains_link = entry.links().is_empty() and not source.links().is_empty()
+  if fullness(source) > fullness(entry) or (gains_link and fullness(source) == fullness(entry)) {
+    reword(edit entry, source)
+  } else if gains_link {
+    entry.ending.add(source.links())
+  }
+
   id
 }
 
@@ -22,10 +29,11 @@ pub fn correct(edit sources: List<Source>, source: Source) {
   }
 }
 
-// The author's name for a source outlasts its wording, so long as it still fits.
+// A source's links outlast its wording, and so does the author's name for it, if that still fits.
 fn reword(edit entry: Source, source: Source) {
   given_name = if goes_by(source, entry.given_name) { copy entry.given_name } else { "" }
-  entry = Source { ..source, given_name }
+  links = if source.links().is_empty() { entry.links() } else { "" }
+  entry = Source { ..source, ending: source.ending + links, given_name }
 }
 
 // Whether a citation such as "Iqbal, 556 U.S. 662" is shorthand for `entry`, though it's complete
@@ -79,9 +87,11 @@ fn date(source: Source) -> Str {
 }
 
 fn fullness(source: Source) -> Int {
-  parts = [source.author, source.title, source.ending]
-  parts.count(part => not part.is_empty()) + (if source.ending.has('[') { 1 } else { 0 })
+  parts = [source.author, source.title, without_links(source)]
+  parts.count(part => not part.is_empty()) + (if source.has_hereinafter() { 1 } else { 0 })
 }
+
+fn without_links(source: Source) -> Text { source.ending.trim_suffix(source.links()) }
 
 // Each section is an authority of its own, so "§ 2703(d)" is a place in "§ 2703".
 pub fn section_of(pin: Str) -> Str {
@@ -102,7 +112,7 @@ pub fn in_own_section(edit sources: List<Source>, cite: Cite) -> Cite {
 
   start = section_of(cite.pin)
   if start == source.start { return cite }
-  sibling = Source { kind: source.kind, title: source.title, start, ending: source.ending }
+  sibling = Source { kind: source.kind, title: source.title, start, ending: without_links(source) }
   Cite { source: enter(edit sources, sibling), pin: cite.pin }
 }
 

@@ -63,6 +63,17 @@ pub fn Source.heading(self) -> Text {
 
 pub fn Source.has_hereinafter(self) -> Bool { @ending.contains("[hereinafter ") }
 
+// Its archive links, each after a space.
+pub fn Source.links(self) -> Text {
+  @ending.words().list().map(word => word.trim_suffix(",")).filter(is_link).map(link => " {link}").join("")
+}
+
+// An address in brackets, such as "[https://perma.cc/AB12-CD34]".
+pub fn is_link(word: Str) -> Bool {
+  is_address = word.starts_with("[www.") or (word.has('.') and word.has('/'))
+  is_address and word.starts_with("[") and word.ends_with("]") and not word.has(' ')
+}
+
 // What shorthand calls it. With no name, it's only cited in full or as id.
 pub fn Source.name(self) -> Str {
   if @has_hereinafter() or @given_name.is_empty() { @short_name } else { @given_name }
