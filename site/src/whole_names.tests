@@ -18,3 +18,110 @@ test "names keep their first words" {
   expect printed(without(chapter, 1))[0]
     == "Citizens to Preserve Overton Park, Inc. v. Volpe, 401 U.S. 402, 420 (1971)."
 }
+
+// The citation is its own row in the table, and is whole when another note has to give it.
+fn expect_whole(opening: Str, citation: Str) {
+  chapter = traced(["{opening}{citation}.", "Id."])
+  expect "{opening}| {indexed(chapter).join("|")}" == "{opening}| {citation}: 1, 2"
+  expect printed(chapter) == ["{opening}{citation}.", "Id."]
+  expect printed(without(chapter, 1)) == ["{citation}."]
+}
+
+const cases: List<Text> = [
+  "Katz v. United States",
+  "Citizens to Preserve Overton Park, Inc. v. Volpe",
+  "Students for Fair Admissions, Inc. v. Harvard Coll.",
+  "Coal. to Defend Affirmative Action v. Regents",
+  "Ctr. for Biological Diversity v. Citizens for Clean Air",
+  "Alliance for Justice v. Bo",
+  "Justice for All v. Bo",
+  "Citizens Opposed to Tolls for Trucks v. Bo",
+  "Society for the Propagation of the Gospel v. New Haven",
+]
+
+const case_openings: List<Text> = [
+  "",
+  "See, e.g., ",
+  "According to ",
+  "The Court in ",
+  "Prior to ",
+  "Contrary to ",
+  "Turning to ",
+  "But for ",
+  "Except for ",
+  "Thus, thanks to ",
+  "For Justice Harlan, ",
+  "It was left to ",
+  "It was left to Congress. ",
+  "It is so. Pursuant to ",
+]
+
+test "any case is whole after any opening" {
+  for opening in case_openings {
+    for name in cases {
+      for report in ["1 U.S. 2 (1990)", "603 U.S. ___ (2024)", "No. 21-12 (D. Del. 2021)"] {
+        expect_whole(opening, "{name}, {report}")
+        expect traced(["{opening}{name}, {report}."]).sources[0].kind == :case
+      }
+    }
+
+    expect_whole(opening, "In re Application for Cell Site Data, 724 F.3d 600 (5th Cir. 2013)")
+  }
+}
+
+const titles: List<Text> = [
+  "Court Rules on Phones",
+  "Court Rules on Cell Phones",
+  "Ruling on Cell Phones",
+  "Threats to Privacy",
+  "Police and the Phone",
+  "Phones, Police and Privacy",
+]
+
+test "any unsigned article is whole after any opening" {
+  for place in ["N.Y. Times (June 22, 2018)", "Wired (May 2018), https://example.org/a1"] {
+    for title in titles {
+      for opening in ["", "See ", "According to ", "It was reported in "] {
+        expect_whole(opening, "{title}, {place}")
+      }
+    }
+
+    // These begin with words that could open a sentence.
+    for title in ["Judge Blocks Phone Ban", "In Rare Move, Court Rules on Phones"] {
+      for opening in ["", "See "] { expect_whole(opening, "{title}, {place}") }
+    }
+  }
+}
+
+test "a signed work takes no words from the prose before it" {
+  for opening in ["Quoted in ", "Relying on ", "According to Professor ", "Thanks to "] {
+    expect_whole(opening, "Alan F. Westin, Privacy and Freedom (1967)")
+    expect_whole(opening, "Westin, Privacy and Freedom (1967)")
+    expect_whole(opening, "Al Bo, Spies, Wired (May 2, 2018)")
+    expect_whole(opening, "Orin S. Kerr, The Case, 107 Mich. L. Rev. 561 (2009)")
+  }
+
+  expect indexed(traced(["In Al Bo, Spies, Wired (May 2, 2018), it is said."]))
+    == ["Al Bo, Spies, Wired (May 2, 2018): 1"]
+  expect_whole("Amendments to ", "Cal. Penal Code § 632")
+}
+
+test "an institution's name is whole too" {
+  expect_whole("See ", "Center for Democracy & Technology, Report on Spies (2018)")
+}
+
+test "the page's own short name for such a party is whole" {
+  full = "Students for Fair Admissions, Inc. v. Harvard Coll., 600 U.S. 181, 213 (2023)."
+  expect printed(traced([
+    full,
+    "Aside.",
+    full,
+    "Aside.",
+    "Students for Fair Admissions at 5.",
+  ]))[2..]
+    == [
+      "Students for Fair Admissions, 600 U.S. at 213.",
+      "Aside.",
+      "Students for Fair Admissions, 600 U.S. at 5.",
+    ]
+}
