@@ -96,6 +96,7 @@ test "any unsigned article is whole after any opening" {
 test "a signed work takes no words from the prose before it" {
   for opening in ["Quoted in ", "Relying on ", "According to Professor ", "Thanks to "] {
     expect_whole(opening, "Alan F. Westin, Privacy and Freedom (1967)")
+    expect_whole(opening, "Al Bo, Spies (Mark Do ed., 1990)")
     expect_whole(opening, "Westin, Privacy and Freedom (1967)")
     expect_whole(opening, "Al Bo, Spies, Wired (May 2, 2018)")
     expect_whole(opening, "Orin S. Kerr, The Case, 107 Mich. L. Rev. 561 (2009)")

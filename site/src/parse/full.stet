@@ -142,7 +142,7 @@ fn filing_title(heading: Str) -> (Str, Text, Int)? {
   }
 
   parties = heading[..heading.find_bytes(" v. ") else heading.size]
-  named = try parties[..parties.size - names.party(parties).size].strip_suffix(", ")
+  named = try parties[..parties.size - names.whole_party(parties).size].strip_suffix(", ")
   if not words.names_filing(named) { return none }
   (title, pin) = pin_at_end(named, may_be_bare: not is_year(named.last_bytes(4)))
   (title, pin, named.size + 2)
@@ -215,28 +215,48 @@ fn dated(before: Str, rest: Str) -> Full? {
   date = try probe.date()
   var cursor = Cursor { rest: try rest.strip_prefix(date[1..]) }
 
-  heading = names.heading(named)
+  is_periodical = words.is_month(date.trim_prefix(" (").cut(' ').0)
+  heading = if is_periodical and ends_clause(cursor) {
+    names.headline(named)
+  } else {
+    names.heading(named)
+  }
+
   Pinned { title, pin, aside } = split_pin(heading, is_dated: true)
-  var source = dated_source(title, starts_clause: heading == names.clause(named))
+  var source = dated_source(title, starts_clause: heading == names.clause(named), is_periodical)
     else if aside.is_empty() { return none } else { unsigned(title) }
   source.ending = aside + date
   lead = heading.size - title.size + source.heading().size + 1
   Full { source, pin, lead, size: rest.size - cursor.rest.size }
 }
 
-fn dated_source(heading: Str, starts_clause: Bool) -> Source? {
-  // A case that isn't in a reporter yet has a docket number, or blanks for its pages.
-  (parties, some(_)) = heading.cut_text(", ") else return other_source(heading, starts_clause)
-  if parties.contains(" v. ") {
-    title = heading[parties.size - names.case_name(parties).size..]
+fn dated_source(heading: Str, starts_clause: Bool, is_periodical: Bool) -> Source? {
+  if unreported_case(heading) is some(title) {
     return Source { kind: :case, title, short_name: names.party_to_cite(title) }
   }
 
-  if names.work(heading) is some(work) and (starts_clause or work.author.has(' ')) {
+  if names.work(heading) is some(work)
+      and (starts_clause or work.author.has(' '))
+      and not names.is_unsigned(heading, work, is_periodical) {
     return authored(:book, work)
   }
 
   other_source(heading, starts_clause)
+}
+
+// A case that isn't in a reporter yet has a docket number, or blanks for its pages.
+fn unreported_case(heading: Str) -> Str? {
+  (first, some(rest)) = heading.cut_text(" v. ") else return none
+  start = first.size - names.whole_party(first).size
+  could_be_work =
+    first[..start].contains(", ") and not rest.contains(", No. ") and not rest.has('_')
+  if could_be_work or not rest.contains(", ") { none } else { heading[start..] }
+}
+
+// Whether the citation ends its clause here, so that nothing before it can be a sentence's opening.
+fn ends_clause(take cursor: Cursor) -> Bool {
+  _ = cursor.additions()
+  cursor.rest.get(0) is none | some('.' | ';') or cursor.rest.starts_with(" (")
 }
 
 fn other_source(heading: Str, starts_clause: Bool) -> Source? {

@@ -11,7 +11,8 @@ fn run(before: Str, fits: fn(Str) -> Bool) -> Str {
     from = (before[..end].bytes.find_last(' ') else -1) + 1
     word = before[from..end]
     if ends_clause(word) { break }
-    if end < before.size and words.ends_sentence(word) { sentence_start = start }
+    may_end = end < before.size and not words.is_joiner(first_word(before[start..]))
+    if may_end and words.ends_sentence(word) { sentence_start = start }
 
     // A period among capitals may be an abbreviation that we don't know, so it only counts as the
     // end of a sentence if there's prose before it.
@@ -22,6 +23,8 @@ fn run(before: Str, fits: fn(Str) -> Bool) -> Str {
 
   before[start..]
 }
+
+fn first_word(text: Str) -> Str { text.cut(' ').0 }
 
 fn ends_clause(word: Str) -> Bool {
   is_punctuation = word is "" | "." | "," | ")" | "—"
@@ -35,7 +38,9 @@ fn ends_clause(word: Str) -> Bool {
 // Drops the words that lead up to a name, as in "According to Professor Westin".
 fn without_openers(text: Str) -> Str {
   var rest = text
-  while not rest.is_empty() and not rest.starts_with("In re ") {
+  while not rest.is_empty()
+      and not rest.starts_with("In re ")
+      and not rest.starts_with("Justice for ") {
     (word, after) = rest.cut(' ')
     if not words.is_opener(word) and not words.is_small(word) { break }
     rest = after else ""
@@ -46,6 +51,17 @@ fn without_openers(text: Str) -> Str {
 
 // An author and a title, a case's name, or anything else that's capitalized as a title is.
 pub fn heading(before: Str) -> Str { without_openers(run(before, words.fits_title)) }
+
+// The same, for an article whose title may begin as a sentence does, with "In" or "Judge".
+pub fn headline(before: Str) -> Str {
+  var rest = run(before, words.fits_title)
+  size = without_openers(rest).size
+  while rest.size > size and not words.opens_headline(first_word(rest)) {
+    rest = rest.cut(' ').1 else ""
+  }
+
+  rest
+}
 
 // The whole of the last clause, whatever its words are.
 pub fn clause(before: Str) -> Str {
@@ -60,8 +76,16 @@ pub fn clause(before: Str) -> Str {
 }
 
 // The name of one party or person, or of several that are joined by "&".
-pub fn party(before: Str) -> Str {
-  name = run(before, words.fits_name)
+pub fn party(before: Str) -> Str { last_name_in(run(before, words.fits_name)) }
+
+// The same, with any "for" or "to" that's inside it, as in "Students for Fair Admissions".
+pub fn whole_party(before: Str) -> Str {
+  name = last_name_in(run(before, word => words.fits_name(word) or words.is_joiner(word)))
+  (first, some(rest)) = name.cut(' ') else return name
+  if words.leads_in(first, first_word(rest)) { without_openers(rest) } else { name }
+}
+
+fn last_name_in(name: Str) -> Str {
   var start = 0, at = 0
   for part in name.split_text(", ") {
     if not words.is_company_ending(part.cut(' ').0) { start = at }
@@ -74,9 +98,9 @@ pub fn party(before: Str) -> Str {
 pub fn is_case(name: Str) -> Bool { name.contains(" v. ") or name.starts_with("In re ") }
 
 pub fn case_name(before: Str) -> Str {
-  versus = heading(before).bytes.find_last_bytes(" v. ") else return party(before)
+  versus = heading(before).bytes.find_last_bytes(" v. ") else return whole_party(before)
   plaintiff_end = before.size - heading(before).size + versus
-  before[plaintiff_end - party(before[..plaintiff_end]).size..]
+  before[plaintiff_end - whole_party(before[..plaintiff_end]).size..]
 }
 
 pub data Work { author: Str, title: Str }
@@ -91,6 +115,24 @@ pub fn work(text: Str) -> Work? {
 
   end = first.size + coauthors_size(rest)
   Work { author: text[first.size - author.size..end], title: text[end + 2..] }
+}
+
+// Whether what `work` took for an author is only the end of a title, as in "Court Rules on Phones,
+// N.Y. Times", and doesn't follow prose, as in "Quoted in Alan Westin, Privacy". A signed article
+// has its title and then its periodical, and prose has few capitals.
+pub fn is_unsigned(text: Str, work: Work, is_periodical: Bool) -> Bool {
+  named = text[..text.size - work.title.size - 2]
+  leading = named[..named.size - work.author.size]
+  if leading.is_empty() { return false }
+  if whole_party(named).size > work.author.size { return true }
+
+  has_capitals = leading.words().list().count(words.is_capitalized) > 1
+  is_one_word = not work.author.has(' ')
+  if not is_periodical { return has_capitals and is_one_word }
+  has_capitals
+    or is_one_word
+    or not work.title.contains(", ")
+    or words.is_small(first_word(leading).lower_ascii())
 }
 
 // A treatise's volume is written before its author, as in "4 William Blackstone".

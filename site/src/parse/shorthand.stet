@@ -138,9 +138,12 @@ fn name_at_page(before: Str, rest: Str, known: [Source]) -> Short? {
   if not cursor.skip("at ") { return none }
   pin = try cursor.pages()
   if cursor.rest.get(0) is not none | some('.' | ';' | ')') { return none }
-  name = names.party(try before.strip_suffix(" "))
-  is_known = known.any(source => source.short_name == name or source.given_name == name)
-  if name.is_empty() or not is_known { return none }
+  named = try before.strip_suffix(" ")
+  candidates = [names.whole_party(named), names.party(named)]
+  name = try candidates.first_where(it => {
+    not it.is_empty() and known.any(source => source.short_name == it or source.given_name == it)
+  })
+
   size = rest.size - cursor.rest.size
   Short { shorthand: :form(:supra(name, none, pin)), lead: name.size + 1, size }
 }
@@ -159,7 +162,7 @@ fn name_before(before: Str, known: [Source]) -> Str {
     name = after_break(name)
   }
 
-  guess = names.party(named)
+  guess = names.whole_party(named)
   if guess.cut(' ').0 is "Part" | "Section" | "Chapter" { "" } else { guess }
 }
 

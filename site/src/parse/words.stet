@@ -15,6 +15,22 @@ const openers = set_of("""
   Like Moreover On Professor Similarly Since Thus To Under Unlike With Yet
   """)
 
+// Of those, these often begin a headline.
+const headline_openers = set_of("After As Before For From In Judge Justice On To Under With")
+
+// Before "to" or "for", these open a sentence and not a name, as in "Prior to Katz v. United
+// States".
+const lead_ins = set_of("""
+  Analogous Applied Authority Back Central Close Closer Compared Contrary Critical Crucial Due
+  Essential Except Foreword Introduction Key Next Opposed Preface Prior Pursuant Refer Related
+  Relative Return Save Similar Subject Subsequent Support Thanks Turn Up
+  """)
+
+const months = set_of("""
+  Jan. Feb. Mar. Apr. May June July Aug. Sep. Sept. Oct. Nov. Dec. January February March April
+  August September October November December
+  """)
+
 const small_words = set_of("""
   a about after against al. an and as at before between beyond but by de ex for from in into nor
   of on or over parte re rel. et the through to toward under upon v v. van versus von vs. with
@@ -44,9 +60,16 @@ const abbreviations = set_of("""
 
 pub fn is_signal(word: Str) -> Bool { signals.has(word.trim_prefix("(")) }
 pub fn is_opener(word: Str) -> Bool { openers.has(word.trim_suffix(",")) }
+pub fn opens_headline(word: Str) -> Bool { headline_openers.has(word) }
+pub fn is_month(word: Str) -> Bool { months.has(word) }
+pub fn is_joiner(word: Str) -> Bool { word is "for" | "to" }
 pub fn is_small(word: Str) -> Bool { small_words.has(word.trim_suffix(",")) }
 pub fn names_filing(title: Str) -> Bool { title.words().list().any(word => filings.has(word)) }
 pub fn is_company_ending(word: Str) -> Bool { company_endings.has(word) }
+
+pub fn leads_in(word: Str, joiner: Str) -> Bool {
+  (is_joiner(joiner) and lead_ins.has(word)) or (joiner == "to" and word.ends_with("ing"))
+}
 
 pub fn is_capitalized(word: Str) -> Bool {
   var rest = word
