@@ -71,6 +71,7 @@ const singles: List<Text> = [
   "<A>.",
   "See, e.g., <A>; but see <A>; and <A>.",
   "Compare <A>, with <A>.",
+  "See the Court's opinion in <A>.",
   "See, for example, <A>, for the rule.",
   "The Court in <A> said so; see also <A>.",
   "<A> (holding so; citing <B>).",
@@ -108,6 +109,12 @@ test "an id. after one source is traced, whatever prose is around it" {
       expect "{note} {last}" == "{note} Id. at 5."
     }
   }
+}
+
+test "words before a citation count if a comma sets them off from it" {
+  expect printed(traced(["See {blackstone}, quoted in {terry}.", "Id."]))[1] == "[query: Id.]."
+  expect printed(traced(["See 303 Creative LLC v. Elenis, 600 U.S. 570 (2023).", "Id."]))[1]
+    == "Id."
 }
 
 data Drawn { is_list: Bool, shape: u8, a: u8, b: u8 }

@@ -130,7 +130,10 @@ fn source_in(outline: Str, gap: Span, clause: Span) -> Span? {
   counts = if follows_citation {
     first != spans[0] or is_name(first.of(outline))
   } else {
-    gap == clause or last != spans.last() or own.any(span => is_name(span.of(outline)))
+    // Words that run straight into a citation are prose about it, or the start of its own name.
+    is_set_off = outline[first.from..gap.to].has(',')
+    has_name = own.any(span => is_name(span.of(outline)))
+    gap == clause or last != spans.last() or (is_set_off and has_name)
   }
 
   if counts { Span { from: first.from, to: last.to } } else { none }
