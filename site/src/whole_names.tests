@@ -104,6 +104,7 @@ test "a signed work takes no words from the prose before it" {
 
   expect indexed(traced(["In Al Bo, Spies, Wired (May 2, 2018), it is said."]))
     == ["Al Bo, Spies, Wired (May 2, 2018): 1"]
+  expect_whole("See Justice ", "Elena Kagan, Remarks at Harvard (May 2, 2018)")
   expect_whole("Amendments to ", "Cal. Penal Code § 632")
 }
 

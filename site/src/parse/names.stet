@@ -129,10 +129,8 @@ pub fn is_unsigned(text: Str, work: Work, is_periodical: Bool) -> Bool {
   has_capitals = leading.words().list().count(words.is_capitalized) > 1
   is_one_word = not work.author.has(' ')
   if not is_periodical { return has_capitals and is_one_word }
-  has_capitals
-    or is_one_word
-    or not work.title.contains(", ")
-    or words.is_small(first_word(leading).lower_ascii())
+  is_place_only = not work.title.has(',') and not work.title.words().list().any(words.is_small)
+  has_capitals or is_one_word or is_place_only or words.is_small(first_word(leading).lower_ascii())
 }
 
 // A treatise's volume is written before its author, as in "4 William Blackstone".
