@@ -34,6 +34,11 @@ test "a treatise with no date, and a statute, keep both section and page" {
   expect indexed(statute) == ["18 U.S.C. § 2703: 1, 2"]
 }
 
+test "a work is one source whichever side of its parenthesis the page is on" {
+  book = "Al Bo, Privacy (New Edition)"
+  expect indexed(traced(["{book} 5 (1990).", "{book} (1990)."])) == ["{book} (1990): 1, 2"]
+}
+
 // A full citation has its pinpoint between `head` and `tail`, after one of the two joints.
 data Work { head: Text, to_page: Text = ", at ", to_section: Text = ", ", tail: Text }
 

@@ -62,9 +62,10 @@ fn is_same(a: Source, b: Source) -> Bool {
   if a.is_filing() or b.is_filing() { return is_same_filing(a, b) }
   if not a.volume.is_empty() { return spelling_key(a.volume) == spelling_key(b.volume) }
   if a.is_legislation() { return spelling_key(a.title) == spelling_key(b.title) }
-  a.title.equals_no_case_ascii(b.title)
-    and spelling_key(a.author) == spelling_key(b.author)
-    and date(a) == date(b)
+
+  // A parenthesis after the title is in the ending, unless the pinpoint was written after it.
+  spelling_key(a.author) == spelling_key(b.author)
+    and (a.title + date(a)).equals_no_case_ascii(b.title + date(b))
 }
 
 // Cases that were decided together share a report, but not a docket.
