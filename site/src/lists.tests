@@ -48,6 +48,7 @@ const unreadable: List<Text> = [
 const lists: List<Text> = [
   "<A>; <B>.",
   "<B>; <A>.",
+  "<B>; See <A>.",
   "<A>;<B>",
   "<A> (holding so); see also <B> (same).",
   "<A> (“It is so.”); <B>; <A>.",

@@ -104,6 +104,7 @@ fn sentences(outline: Str) -> List<Span> {
 
 // Words that we can't read have abbreviations that we don't know, so a period isn't enough.
 fn starts_sentence(previous: Str, rest: Str) -> Bool {
+  if previous.ends_with(";") { return false }
   is_lower = rest.get(0) is some('a'..='z')
   if opens_with_signal(rest) and not is_lower { return not is_letter(previous.bytes.last()) }
   is_subdivision = previous is "amend." | "app." | "art." | "fig." | "para." | "sec." | "vol."
