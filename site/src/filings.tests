@@ -96,6 +96,10 @@ test "prose or an article's title before a case isn't a filing" {
     expect indexed(traced(["{lead} {carpenter} was read."])) == ["{carpenter}: 1"]
   }
 
+  motion =
+    "On the Government's Motion, Carpenter v. United States, 585 U.S. 296, 311 (2018), ruled."
+  expect indexed(traced([motion])) == ["{carpenter}: 1"]
+
   articles = traced([
     "Al Bo, Privacy at 40, Katz v. United States, 40 McGeorge L. Rev. 1 (2009).",
     "Cy Do, The Act at 50, Revisited, 12 Law & Contemp. Probs. 5 (1990).",

@@ -113,6 +113,9 @@ fn filing(before: Str, rest: Str) -> Full? {
   is_case = case.source.kind == :case or (case.source.volume.is_empty() and names.is_case(filed_in))
   if not is_case or case.source.title.is_empty() { return none }
 
+  // If only the case has a pinpoint, it's the case that's cited.
+  if pin.is_empty() and not case.pin.is_empty() { return none }
+
   var cursor = Cursor { rest: rest[case.size..] }
   ending = case.source.ending + (cursor.docket() else "") + (cursor.date() else "")
   source = Source {
