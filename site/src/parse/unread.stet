@@ -69,9 +69,10 @@ fn outline_of(text: Str, cited: [Span]) -> Text {
 
 // Each pair of these marks, with inner ones first. A mark that's never closed encloses nothing.
 fn enclosed(bytes: [u8], opening: Str, closing: Str) -> List<Span> {
+  first = bytes.find_bytes(opening) else return []
   var pairs = List<Span>(), open = List<Int>()
   is_bracket = opening is "(" | "["
-  for at in 0..bytes.size {
+  for at in first..bytes.size {
     // A quotation mark that has a letter on its outer side is an apostrophe.
     to = at + closing.size
     closes = bytes[at..].starts_with(closing) and (is_bracket or not is_letter(bytes.get(to)))

@@ -64,7 +64,8 @@ fn is_same(a: Source, b: Source) -> Bool {
   if a.is_legislation() { return spelling_key(a.title) == spelling_key(b.title) }
 
   // A parenthesis after the title is in the ending, unless the pinpoint was written after it.
-  spelling_key(a.author) == spelling_key(b.author)
+  a.title.cut('(').0.trim_end().equals_no_case_ascii(b.title.cut('(').0.trim_end())
+    and spelling_key(a.author) == spelling_key(b.author)
     and (a.title + date(a)).equals_no_case_ascii(b.title + date(b))
 }
 
