@@ -101,7 +101,9 @@ const fragments: List<Text> = [
   "Id.", "id.", "supra", "note", "notes", "4", "12–9", "at", "Bo,", "Al Bo,", "Katz", "v.", "Ohio,",
   "389", "U.S.", "U.S.C.", "Const.", "§", "§§", "amend.", "IV", "(1967)", "(1967).", "(", ")", ";",
   ".", ",", "See", "é", "—", "“É", "[query:", "]", "[hereinafter", "http://a", "&", "Jr.,", "in",
-  "Rev.", "Act,", "”", "\"", "'", "‘", "’s", "with", "(See", "1990.", "Inc.,", "(Id.", "—id.",
+  "Rev.", "Act,", "”", "\"", "'", "‘", "’s", "with", "(See", "Brief", "for", "to", "¶", "No.",
+  "(No. 1)", "(Al Bo)", "(May 1990)", "[http://a.b/c]", "[", "text accompanying", "In", "Judge",
+  "1990.", "Inc.,", "(Id.", "—id.",
 ]
 
 test "mentions are in order and never overlap, whatever the note says" (picks: List<u8>) {

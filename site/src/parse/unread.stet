@@ -1,7 +1,5 @@
-// Finds the words in a note that count as a source, though they aren't in any form that we can
-// read.
-// It goes by where they stand: a semicolon joins them to a citation, or they follow a signal that
-// opens a sentence.
+// Finds the words in a note that count as a source, though we can't read them. It goes by where
+// they stand: a semicolon joins them to a citation, or they follow a signal that opens a sentence.
 import ./words
 
 pub data Span { from: Int, to: Int }

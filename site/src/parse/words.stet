@@ -18,8 +18,7 @@ const openers = set_of("""
 // Of those, these often begin a headline.
 const headline_openers = set_of("After As Before For From In Judge Justice On To Under With")
 
-// Before "to" or "for", these open a sentence and not a name, as in "Prior to Katz v. United
-// States".
+// Before "to" or "for", these open a sentence and not a name, as in "Prior to Katz v. Ohio".
 const lead_ins = set_of("""
   Analogous Applied Authority Back Central Close Closer Compared Contrary Critical Crucial Due
   Essential Except Foreword Introduction Key Next Opposed Preface Prior Pursuant Refer Related

@@ -17,8 +17,7 @@ pub data Source {
   author: Text = "",
   // "Katz v. United States", "Privacy and Freedom", or a code such as "18 U.S.C.".
   title: Text = "",
-  // The name of the case that a brief or a transcript is from. The next three parts are that
-  // case's.
+  // The case that a brief or a transcript is from. The next three parts are then that case's.
   filed_in: Text = "",
   // "389 U.S." or "4 Harv. L. Rev.".
   volume: Text = "",
