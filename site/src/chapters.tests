@@ -12,7 +12,10 @@ import ./rules/house { HouseRules }
 // Note 1 is called on page 1, note 2 on page 2, and so on.
 pub fn one_to_a_page(notes: [Text]) -> Text {
   var text = ""
-  for i, note in notes { text.add("[page {i + 1}]\nWords.[{i + 1}]\n{i + 1}. {note}\n") }
+  for i, note in notes {
+    text.add("[page {i + 1}]\nWords.[{i + 1}]\n{i + 1}. {note}\n")
+  }
+
   text
 }
 

@@ -64,7 +64,12 @@ pub fn Source.has_hereinafter(self) -> Bool { @ending.contains("[hereinafter ") 
 
 // Its archive links, each after a space.
 pub fn Source.links(self) -> Text {
-  @ending.words().list().map(word => word.trim_suffix(",")).filter(is_link).map(link => " {link}").join("")
+  @ending.words()
+    .list()
+    .map(word => word.trim_suffix(","))
+    .filter(is_link)
+    .map(link => " {link}")
+    .join("")
 }
 
 // An address in brackets, such as "[https://perma.cc/AB12-CD34]".
