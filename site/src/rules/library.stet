@@ -59,7 +59,11 @@ fn goes_by(source: Source, name: Str) -> Bool {
 // have different pages.
 fn is_same(a: Source, b: Source) -> Bool {
   if a.start != b.start or a.is_legislation() != b.is_legislation() { return false }
-  if a.is_filing() or b.is_filing() { return is_same_filing(a, b) }
+  if a.is_filing() != b.is_filing() { return false }
+  if a.is_filing() { is_same_filing(a, b) } else { is_same_work(a, b) }
+}
+
+fn is_same_work(a: Source, b: Source) -> Bool {
   if not a.volume.is_empty() { return spelling_key(a.volume) == spelling_key(b.volume) }
   if a.is_legislation() { return spelling_key(a.title) == spelling_key(b.title) }
 
@@ -72,20 +76,36 @@ fn is_same(a: Source, b: Source) -> Bool {
 // Cases that were decided together share a report, but not a docket.
 fn is_same_filing(a: Source, b: Source) -> Bool {
   a.title.equals_no_case_ascii(b.title)
-    and is_same(case_of(a), case_of(b))
+    and is_same_work(bare_case(a), bare_case(b))
     and (docket(a) == docket(b) or docket(a) is none or docket(b) is none)
 }
 
-fn docket(source: Source) -> Str? { (try source.ending.cut_text(" (No").1).cut(')').0 }
+// A filing's parenthesis such as " (No. 16-402)", with its space.
+fn docket(filing: Source) -> Str? {
+  rest = filing.ending[try docket_start(filing)..]
+  rest[..(try rest.bytes.find(')')) + 1]
+}
+
+fn docket_start(filing: Source) -> Int? {
+  filing.ending.find_bytes(" (No. ") else filing.ending.find_bytes(" (Nos. ")
+}
+
+// The case that a filing is from, as far as its docket.
+fn bare_case(filing: Source) -> Source {
+  Source {
+    ..case_of(filing),
+    ending: filing.ending[..docket_start(filing) else filing.ending.size],
+  }
+}
 
 // The case that a filing is from.
 pub fn case_of(filing: Source) -> Source {
   Source { ..filing, kind: :case, title: filing.filed_in, filed_in: "" }
 }
 
-// The parentheses that begin the ending, without any docket, address or short name after them.
+// The parentheses that begin the ending, without any address or short name after them.
 fn date(source: Source) -> Str {
-  source.ending.cut_text(" (No").0.cut_text(" [").0.cut_text("), ").0.trim_suffix(")")
+  source.ending.cut_text(" [").0.cut_text("), ").0.trim_suffix(")")
 }
 
 fn fullness(source: Source) -> Int {
