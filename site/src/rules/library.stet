@@ -13,8 +13,8 @@ pub fn enter(edit sources: List<Source>, source: Source) -> SourceId {
   gains_link = entry.links().is_empty() and not source.links().is_empty()
   if fullness(source) > fullness(entry) or (gains_link and fullness(source) == fullness(entry)) {
     reword(edit entry, source)
-  } else if gains_link {
-    entry.ending.add(source.links())
+  } else {
+    entry = completed(copy entry, source)
   }
 
   id
@@ -29,11 +29,22 @@ pub fn correct(edit sources: List<Source>, source: Source) {
   }
 }
 
-// A source's links outlast its wording, and so does the author's name for it, if that still fits.
+// The author's name for a source outlasts its wording, if that still fits.
 fn reword(edit entry: Source, source: Source) {
   given_name = if goes_by(source, entry.given_name) { copy entry.given_name } else { "" }
-  links = if source.links().is_empty() { entry.links() } else { "" }
-  entry = Source { ..source, ending: source.ending + links, given_name }
+  entry = completed(Source { ..source, given_name }, entry)
+}
+
+// A wording of a source, with the docket and the links that only another wording has.
+fn completed(take wording: Source, other: Source) -> Source {
+  if wording.is_filing() and docket(wording) is none and docket(other) is some(number) {
+    dated = wording.ending.cut_text(" [").0.cut_text(", http").0
+    at = (dated.bytes.find(')') else dated.size - 1) + 1
+    wording.ending = "{wording.ending[..at]}{number}{wording.ending[at..]}"
+  }
+
+  if wording.links().is_empty() { wording.ending.add(other.links()) }
+  wording
 }
 
 // Whether a citation such as "Iqbal, 556 U.S. 662" is shorthand for `entry`, though it's complete
