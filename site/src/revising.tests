@@ -114,3 +114,33 @@ test "words that can't be read are pointed out, and the note's query keeps its c
   expect note(tab, 11) == "Cf. Magna Carta cl. 39; [query: Id. at 749]."
   expect tab.count(css(".choice")) == 2
 }
+
+test "a source that has been removed doesn't cloud the shorthand in a note that's edited" {
+  tab = open_tab("/")
+  paste_chapter(
+    tab,
+    "1. Al Bo, Lies (1990).\n2. Al Bo, Spies (1991); {terry}; Al Bo, Spies 5 (1991).",
+  )
+  tab.click("Remove note 1")
+  text = "Al Bo, Spies (1991); {terry}; Bo, supra, at 5."
+  expect note(tab, 1) == text
+  tab.click("Edit note 1")
+  tab.type("Note", "See {text}")
+  tab.click("Save")
+  expect note(tab, 1) == "See {text}"
+}
+
+test "nor does it capture that shorthand, though it can still be cited by a name of its own" {
+  tab = open_tab("/")
+  paste_chapter(tab, """
+    1. Iqbal v. Ohio, 556 U.S. 5 (2008); Al Bo, Lies (1990).
+    2. Ashcroft v. Iqbal, 556 U.S. 662 (2009); {terry}.
+    3. Ashcroft v. Iqbal, 556 U.S. 662, 679 (2009); Iqbal, 556 U.S. 662, 680.
+    """)
+  tab.click("Remove note 1")
+  expect note(tab, 2) == "Iqbal, 556 U.S. at 679; id. at 680."
+  tab.click("Edit note 2")
+  tab.type("Note", "Iqbal, 556 U.S. at 679; Bo, supra, at 3.")
+  tab.click("Save")
+  expect note(tab, 2) == "Iqbal, 556 U.S. at 679; Al Bo, Lies 3 (1990)."
+}

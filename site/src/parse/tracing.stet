@@ -3,8 +3,8 @@
 import ../rules/chapter { Chapter, Note, Origin, Page, Passage, Query, Reference, Target }
 import ../rules/library { correct, enter, give_name, in_own_section, is_short_form }
 import ../rules/queries { query_for }
-import ../rules/reading { Entry, Form, antecedents, follow }
-import ../rules/source { Cite, Source }
+import ../rules/reading { Entry, Form, antecedents, as_reader_knows, cited_in, follow }
+import ../rules/source { Cite, Source, SourceId }
 import ./manuscript { Manuscript }
 import ./scan { Mention, scan }
 import ./unread { Span, unread_sources }
@@ -44,12 +44,14 @@ pub fn trace_in_place(edit chapter: Chapter, passage: Passage, text: Str) -> Not
   passages = chapter.passages()
   above = passages[..passages.find_where(it => it.id == passage.id) else passages.size]
   targets = above.flat_map(it => it.references().map(reference => reference.target))
-  var tracer = Tracer { earlier: chapter.entries()[..targets.size], targets, is_edit: true }
-  for id, number in chapter.note_numbers() { tracer.note_ids[number] = id }
-
+  entries = chapter.entries()
+  var in_print = cited_in(entries)
   for found in scan(text, []) {
-    if found.mention is :full(source, _) { correct(edit chapter.sources, source) }
+    if found.mention is :full(source, _) { in_print.add(correct(edit chapter.sources, source)) }
   }
+
+  var tracer = Tracer { earlier: entries[..targets.size], targets, in_print }
+  for id, number in chapter.note_numbers() { tracer.note_ids[number] = id }
 
   id = passage.note?.id else chapter.new_id()
   number = chapter.first_note + above.count(it => it.note is not none)
@@ -67,7 +69,8 @@ data Tracer {
   earlier: List<Entry> = [],
   targets: List<Target> = [],
   note_ids: Map<Int, Int> = Map(),
-  is_edit: Bool = false,
+  // For a note that's being edited, the sources that the chapter still cites.
+  in_print: Set<SourceId>? = none,
 }
 
 fn Tracer.trace_note(
@@ -128,7 +131,7 @@ fn Tracer.target_of(self, edit chapter: Chapter, id: Int, note: Int, mention: Me
 }
 
 fn Tracer.follow_short(self, edit chapter: Chapter, id: Int, note: Int, form: Form) -> Target {
-  if follow(form, note, @earlier, chapter.sources) is some(cite) {
+  if @follow(form, note, chapter.sources) is some(cite) {
     @learn_name(edit chapter.sources[cite.source], form.name())
     origin = if form.pin().is_empty() and not cite.pin.is_empty() {
       Origin.carried
@@ -146,9 +149,17 @@ fn Tracer.follow_short(self, edit chapter: Chapter, id: Int, note: Int, form: Fo
   :query(query_for(id, form, note, @earlier, chapter.sources))
 }
 
+// A note that's being edited was worded for a reader who doesn't know the sources that have been
+// removed. Those are only tried if the others don't settle it.
+fn Tracer.follow(self, form: Form, note: Int, sources: [Source]) -> Cite? {
+  cited = @in_print else return follow(form, note, @earlier, sources)
+  follow(form, note, @earlier, as_reader_knows(sources, cited))
+    else follow(form, note, @earlier, sources)
+}
+
 // A note that's being edited starts out with the names that we chose, which aren't the author's.
 fn Tracer.learn_name(self, edit source: Source, name: Str) {
-  if not @is_edit or name != source.short_name { give_name(edit source, name) }
+  if @in_print is none or name != source.short_name { give_name(edit source, name) }
 }
 
 // If all that an id. follows waits on one question, the id. waits on it too.

@@ -3,8 +3,8 @@
 import ../parse/words
 import ../rules/chapter { Chapter, Note, Origin, Prose, Query, Reference }
 import ../rules/house { Choice, HouseRules, choose_forms }
-import ../rules/reading { Entry }
-import ../rules/source { Cite, Source }
+import ../rules/reading { as_reader_knows, cited_in }
+import ../rules/source { Cite }
 import ./wording { Run, plain, word_form, word_notes, word_query }
 
 pub data Edition { pages: List<SetPage> }
@@ -72,7 +72,7 @@ pub fn Edition.citations(self) -> List<Citation> {
 
 pub fn typeset(chapter: Chapter, rules: HouseRules) -> Edition {
   entries = chapter.entries()
-  choices = choose_forms(entries, as_reader_knows(chapter.sources, entries), rules)
+  choices = choose_forms(entries, as_reader_knows(chapter.sources, cited_in(entries)), rules)
   var setter = Setter { chapter, rules, choices, numbers: chapter.note_numbers() }
   var pages = List<SetPage>()
   for page in chapter.pages {
@@ -86,17 +86,6 @@ pub fn typeset(chapter: Chapter, rules: HouseRules) -> Edition {
   }
 
   Edition { pages }
-}
-
-// A source that's no longer cited is left blank, since no reader could confuse another with it.
-fn as_reader_knows(sources: [Source], entries: [Entry]) -> List<Source> {
-  cited = Set.of(entries.filter_map(entry => entry.cite?.source))
-  var known = List<Source>()
-  for id, source in sources {
-    known.push(if cited.has(id) { source } else { Source { kind: :other } })
-  }
-
-  known
 }
 
 // `choices` has one for each reference in the chapter, and `done` of them have been set.

@@ -22,11 +22,13 @@ pub fn enter(edit sources: List<Source>, source: Source) -> SourceId {
 
 // Like `enter`, for a citation that the editor has typed. Her wording replaces the old, unless it
 // leaves parts out.
-pub fn correct(edit sources: List<Source>, source: Source) {
+pub fn correct(edit sources: List<Source>, source: Source) -> SourceId {
   id = enter(edit sources, source)
   if fullness(source) == fullness(sources[id]) and not is_short_form(source, sources[id]) {
     reword(edit sources[id], source)
   }
+
+  id
 }
 
 // The author's name for a source outlasts its wording, if that still fits.

@@ -29,6 +29,20 @@ pub data Entry { note: Int, page: Int, cite: Cite? }
 
 pub fn Entry.cites(self, source: SourceId) -> Bool { @cite is some(cite) and cite.source == source }
 
+pub fn cited_in(entries: [Entry]) -> Set<SourceId> {
+  Set.of(entries.filter_map(entry => entry.cite?.source))
+}
+
+// A source that's no longer cited is left blank, since no reader could confuse another with it.
+pub fn as_reader_knows(sources: [Source], cited: Set<SourceId>) -> List<Source> {
+  var known = List<Source>()
+  for id, source in sources {
+    known.push(if cited.has(id) { source } else { Source { kind: :other } })
+  }
+
+  known
+}
+
 // What `form` means in the note with this number, after the references in `earlier`.
 pub fn follow(form: Form, note: Int, earlier: [Entry], sources: [Source]) -> Cite? {
   // An id. that follows several sources is left in doubt.
