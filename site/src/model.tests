@@ -1,0 +1,273 @@
+// A slow, plain chapter, written from the README. It's told what each reference means, and words it
+// from the table below. It shares no code with the page, and never reads any text.
+import ./rules/house { HouseRules }
+
+// A full citation has its page between `head` and `tail`. A case's `volume` and `start` are for its
+// short form, and a code's `section` is what an id. says to mean the whole of it.
+data Work {
+  kind: Text,
+  head: Text,
+  to_page: Text = ", ",
+  tail: Text = "",
+  name: Text = "",
+  volume: Text = "",
+  start: Text = "",
+  section: Text = "",
+}
+
+fn case(title: Str, volume: Str, start: Str, tail: Str, name: Str) -> Work {
+  Work { kind: "Cases", head: "{title}, {volume} {start}", tail, name, volume, start }
+}
+
+fn book(head: Str, tail: Str, name: Str) -> Work {
+  Work { kind: "Books", head, to_page: " ", tail, name }
+}
+
+// These are in the table's order. Two cases share a name and a volume, and two books an author.
+pub const works: List<Work> = [
+  Work { kind: "Cases", head: "12 F.3d 45", tail: " (2d Cir. 1993)" },
+  case("Katz v. United States", "389 U.S.", "347", " (1967)", "Katz"),
+  case("Marbury v. Madison", "1 Cranch", "137", " (1803)", "Marbury"),
+  case("Ohio v. Katz", "389 U.S.", "500", " (1968)", "Katz"),
+  Work {
+    kind: "Statutes and rules",
+    head: "18 U.S.C. § 2703",
+    to_page: ", at ",
+    tail: " (2018)",
+    section: "§ 2703",
+  },
+  Work { kind: "Statutes and rules", head: "Fed. R. Evid. 702", to_page: ", at " },
+  book("Al Bo, Lies", " (1990)", "Bo"),
+  book("Al Bo, Spies", " (1991)", "Bo"),
+  book("Cy Do, Ties", " (1992) [hereinafter Old Ties]", "Old Ties"),
+  Work {
+    kind: "Articles",
+    head: "Samuel D. Warren & Louis D. Brandeis, The Right to Privacy, 4 Harv. L. Rev. 193",
+    tail: " (1890)",
+    name: "Warren & Brandeis",
+  },
+  Work {
+    kind: "Other authorities",
+    head: "Brief for Petitioner",
+    to_page: " at ",
+    tail: ", Katz v. United States, 389 U.S. 347 (1967) (No. 35)",
+    name: "Brief for Petitioner",
+  },
+]
+
+pub data Meant { work: Int, page: Text }
+
+// What a writer puts in a note, and what that then stands for.
+pub type Mention = full(Meant) | short(Meant) | id(page: Text) | unread
+pub type Item = cite(Meant) | doubt(question: Int, written: Text, page: Text) | unread
+
+// A passage with no items has no note. `comment` is prose that ends its note.
+pub data Part { page: Int, words: Text, items: List<Item> = [], comment: Text = "" }
+pub data Model { first_note: Int, pages: List<Int>, parts: List<Part> = [], questions: Int = 0 }
+
+data Placed { note: Int, page: Int, item: Item }
+
+fn Item.work(self) -> Int? {
+  if self is :cite(meant) { meant.work } else { none }
+}
+
+// Every item in the parts before this one.
+fn Model.above(self, index: Int) -> List<Placed> {
+  var placed = List<Placed>()
+  for i, part in @parts[..index] {
+    placed.extend(part.items.map(item => Placed { note: @number(i), page: part.page, item }))
+  }
+
+  placed
+}
+
+fn Model.number(self, index: Int) -> Int {
+  @first_note + @parts[..index].count(part => not part.items.is_empty())
+}
+
+pub fn Model.items(self) -> List<Item> { @parts.flat_map(part => part.items) }
+
+fn followed(note: Int, earlier: [Placed]) -> List<Item> {
+  last = earlier.last() else return []
+  if last.note < note - 1 { return [] }
+  earlier.filter(it => it.note == last.note).map(it => it.item)
+}
+
+// Gives a part a new note, and returns that as its writer would type it.
+pub fn Model.write(edit self, index: Int, mentions: [Mention], rules: HouseRules) -> Text {
+  (note, page) = (@number(index), @parts[index].page)
+  var earlier = @above(index), items = List<Item>(), clauses = List<Text>()
+  for mention in mentions {
+    is_first = items.is_empty()
+    (item, clause): (Item, Text) = match mention {
+      :full(meant) => (:cite(meant), in_full(meant))
+      :short(meant) => {
+        (:cite(meant), shortened(meant, note, earlier, _ => true, rules) else in_full(meant))
+      }
+      :unread => (:unread, unread(is_first))
+      :id(pin) => {
+        written = "{if is_first { "Id." } else { "id." }}{at(pin)}"
+        (@follow_id(written, pin, followed(note, earlier)), written)
+      }
+    }
+
+    earlier.push(Placed { note, page, item })
+    items.push(item)
+    clauses.push(clause)
+  }
+
+  @parts[index] = Part { ..@parts[index], items, comment: "" }
+  sentence(clauses)
+}
+
+fn Model.follow_id(edit self, written: Str, pin: Str, before: [Item]) -> Item {
+  match before.last() {
+    some(:cite(last)) if before.all(item => item.work() == last.work) => {
+      :cite(Meant { work: last.work, page: if pin.is_empty() { last.page } else { pin } })
+    }
+    some(:doubt(question, _, page)) if before.all(item => item.waits_on(question)) => {
+      :doubt(question, written, if pin.is_empty() { page } else { pin })
+    }
+    else => {
+      @questions += 1
+      :doubt(@questions, written, pin)
+    }
+  }
+}
+
+fn Item.waits_on(self, question: Int) -> Bool { self is :doubt(it, _, _) and it == question }
+
+pub fn Model.answer(edit self, question: Int, choice: Meant) {
+  for edit part in @parts {
+    part.items = part.items.map(item => match item {
+      :doubt(it, _, page) if it == question => {
+        Item.cite(if page.is_empty() { choice } else { Meant { work: choice.work, page } })
+      }
+      else => item
+    })
+  }
+}
+
+// Each part's note as it prints, which is empty if it has none.
+pub fn Model.notes(self, rules: HouseRules) -> List<Text> {
+  all = @items()
+  var notes = List<Text>(), running = 0
+  for i, part in @parts {
+    var earlier = @above(i), clauses = List<Text>()
+    for item in part.items {
+      here = Placed { note: @number(i), page: part.page, item }
+      after_id = id_pin(here, earlier, running, rules)
+      running = if after_id is none { 0 } else { running + 1 }
+      word = if clauses.is_empty() { rules.id_word.capital } else { rules.id_word.lower }
+      clauses.push(match (item, after_id) {
+        (:unread, _) => unread(clauses.is_empty())
+        (:doubt(_, written, _), _) => "[query: {written}]"
+        (:cite(_), some(pin)) => "{word}{pin}"
+        (:cite(meant), none) => {
+          shortened(meant, here.note, earlier, work => all.any(it => it.work() == work), rules)
+            else in_full(meant)
+        }
+      })
+
+      earlier.push(here)
+    }
+
+    notes.push(if clauses.is_empty() { "" } else { sentence(clauses) + part.comment })
+  }
+
+  notes
+}
+
+// What follows "id.", if this item can be one.
+fn id_pin(here: Placed, earlier: [Placed], running: Int, rules: HouseRules) -> Text? {
+  :cite(meant) = here.item else return none
+  before = followed(here.note, earlier)
+  :cite(last) = try before.last() else return none
+  if before.any(item => item.work() != meant.work) { return none }
+  if rules.id_use == :not_at_all or (rules.id_use == :three_running and running == 3) {
+    return none
+  }
+
+  if not rules.id_crosses_pages and earlier.last()?.page != here.page { return none }
+  if last.page == meant.page { return "" }
+  if not meant.page.is_empty() { return at(meant.page) }
+  section = works[meant.work].section
+  if section.is_empty() { none } else { " {section}" }
+}
+
+fn shortened(
+  meant: Meant,
+  note: Int,
+  earlier: [Placed],
+  is_cited: fn(Int) -> Bool,
+  rules: HouseRules,
+) -> Text? {
+  work = works[meant.work]
+  notes = earlier.filter(it => it.item.work() == meant.work).map(it => it.note)
+  (first, last) = (try notes.first(), try notes.last())
+  is_far = work.kind == "Cases" and rules.five_note_rule and note - last > 5
+  if work.name.is_empty() or is_far { return none }
+
+  namesake = works.find_where(other => other.name == work.name and other != work)
+  is_shared = namesake is some(other) and is_cited(other)
+  if not work.volume.is_empty() and rules.case_form == :reporter {
+    place = if meant.page.is_empty() { " {work.start}" } else { at(meant.page) }
+    return if is_shared { none } else { "{work.name}, {work.volume}{place}" }
+  }
+
+  pin = if meant.page.is_empty() { "" } else { ",{at(meant.page)}" }
+  if first == note {
+    return if is_shared { none } else { "{work.name}, supra{pin}" }
+  }
+
+  if is_shared and earlier.any(it => it.note == first and it.item.work() == namesake) {
+    return none
+  }
+
+  "{work.name}, supra note {first}{pin}"
+}
+
+fn in_full(meant: Meant) -> Text {
+  work = works[meant.work]
+  "{work.head}{if meant.page.is_empty() { "" } else { work.to_page + meant.page }}{work.tail}"
+}
+
+fn at(page: Str) -> Text {
+  if page.is_empty() { "" } else { " at {page}" }
+}
+
+fn unread(is_first: Bool) -> Text { "{if is_first { "See" } else { "see" }} Magna Carta cl. 39" }
+
+fn sentence(clauses: [Text]) -> Text { "{clauses.join("; ").trim_suffix(".")}." }
+
+// The whole chapter, with these as its parts' notes.
+pub fn Model.text(self, notes: [Text]) -> Text {
+  @pages
+    .map(page => {
+      var body = "[page {page}]\n", foot = ""
+      for i, part in @parts {
+        if part.page != page { continue }
+        call = if part.items.is_empty() { "" } else { "[^{@number(i)}]" }
+        body.add("\n{part.words}{call}\n")
+        if not call.is_empty() { foot.add("{call}: {notes[i]}\n") }
+      }
+
+      if foot.is_empty() { body } else { "{body}\n{foot}" }
+    })
+    .join("\n")
+}
+
+pub fn Model.table(self) -> Text {
+  var text = "Table of Authorities\n"
+  for index, work in works {
+    pages = @pages.filter(page => {
+      @parts.any(part => part.page == page and part.items.any(item => item.work() == index))
+    })
+
+    if pages.is_empty() { continue }
+    if not text.contains("\n{work.kind}\n") { text.add("\n{work.kind}\n") }
+    text.add("{work.head}{work.tail}\t{pages.map(page => "{page}").join(", ")}\n")
+  }
+
+  text
+}
