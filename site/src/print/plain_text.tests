@@ -46,30 +46,51 @@ test "a chapter and its table are written out" {
     """
 }
 
+// A full citation as it's written, its authority as the table lists it, and its pinpoint.
+data Known { written: Text, authority: Text, pin: Text }
+
+// The part of `marked` between the bars is no part of the authority.
+fn known(marked: Str, pin: Str = "") -> Known {
+  authority = marked.cut('|').0 + (marked.cut_last('|').1 else "")
+  Known { written: marked.replace("|", ""), authority, pin }
+}
+
 // Two of these share a volume and a name, and two share an author.
-const citations: List<Text> = [
-  "Katz v. United States, 389 U.S. 347, 351 (1967)",
-  "Ohio v. Katz, 389 U.S. 500 (1968)",
-  "Spokeo, Inc. v. Robins, 578 U.S. 330, 339, 136 S. Ct. 1540 (2016)",
-  "Marbury v. Madison, 1 Cranch 137, 177 (1803)",
-  "12 F.3d 45, 47 (2d Cir. 1993)",
-  "Doe v. Roe, 2015 WL 1234, at *3 (D. Del. 2015)",
-  "Daniel J. Solove, Understanding Privacy 12 (2008)",
-  "Daniel J. Solove, A Taxonomy of Privacy, 154 U. Pa. L. Rev. 477 (2006)",
-  "Al Bo & Cy Do, Spies in 1984, at 5 (1990) [hereinafter Spies of Old]",
-  "Restatement (Second) of Torts § 652B (1977)",
-  "Al Bo, Lies, N.Y. Times, May 2, 2018, at A1",
-  "Stored Communications Act, 18 U.S.C. § 2703(d) (2018)",
-  "U.S. Const. amend. XIV, § 1",
-  "Fed. R. Evid. 702",
-  "Smith v. Jones, No. 21-12, slip op. at 5 (9th Cir. 2022)",
-  "Loper v. Raimondo, 603 U.S. ___ (2024)",
-  "Exec. Order No. 12,333, 46 Fed. Reg. 59,941 (1981)",
-  "Laurence H. Tribe, American Constitutional Law § 15-1, at 1302 (2d ed. 1988)",
-  "The Federalist No. 78, at 465 (Alexander Hamilton) (Clinton Rossiter ed., 1961)",
-  "The Federalist No. 10 (James Madison)",
-  "Cy Do, Spies, Wired (May 2, 2018), https://example.org/a [https://perma.cc/A-1]",
-  "Brief for Petitioner at 12, Katz v. United States, 389 U.S. 347 (1967) (No. 35)",
+const full_citations: List<Known> = [
+  known("Katz v. United States, 389 U.S. 347|, 351| (1967)", pin: "351"),
+  known("Ohio v. Katz, 389 U.S. 500 (1968)"),
+  known("Spokeo, Inc. v. Robins, 578 U.S. 330|, 339|, 136 S. Ct. 1540 (2016)", pin: "339"),
+  known("Marbury v. Madison, 1 Cranch 137|, 177| (1803)", pin: "177"),
+  known("12 F.3d 45|, 47| (2d Cir. 1993)", pin: "47"),
+  known("Doe v. Roe, 2015 WL 1234|, at *3| (D. Del. 2015)", pin: "*3"),
+  known("Daniel J. Solove, Understanding Privacy| 12| (2008)", pin: "12"),
+  known("Daniel J. Solove, A Taxonomy of Privacy, 154 U. Pa. L. Rev. 477 (2006)"),
+  known("Al Bo & Cy Do, Spies in 1984|, at 5| (1990) [hereinafter Spies of Old]", pin: "5"),
+  known("Restatement (Second) of Torts| § 652B| (1977)", pin: "§ 652B"),
+  known("Al Bo, Lies, N.Y. Times, May 2, 2018|, at A1|", pin: "A1"),
+  known("Stored Communications Act, 18 U.S.C. § 2703|(d)| (2018)", pin: "§ 2703(d)"),
+  known("U.S. Const. amend. XIV|, § 1|", pin: "amend. XIV, § 1"),
+  known("Fed. R. Evid. 702"),
+  known("Smith v. Jones, No. 21-12, slip op.| at 5| (9th Cir. 2022)", pin: "5"),
+  known("Loper v. Raimondo, 603 U.S. ___ (2024)"),
+  known("Exec. Order No. 12,333, 46 Fed. Reg. 59,941 (1981)"),
+  known(
+    "Laurence H. Tribe, American Constitutional Law| § 15-1, at 1302| (2d ed. 1988)",
+    pin: "§ 15-1, at 1302",
+  ),
+  known(
+    "The Federalist No. 78|, at 465| (Alexander Hamilton) (Clinton Rossiter ed., 1961)",
+    pin: "465",
+  ),
+  known("The Federalist No. 10 (James Madison)"),
+  known("Cy Do, Spies, Wired (May 2, 2018), https://example.org/a [https://perma.cc/A-1]"),
+  known(
+    "Brief for Petitioner| at 12|, Katz v. United States, 389 U.S. 347 (1967) (No. 35)",
+    pin: "12",
+  ),
+]
+
+const shorthand: List<Text> = [
   "id.",
   "id.",
   "id. at 9",
@@ -84,6 +105,7 @@ const citations: List<Text> = [
   "supra note 2",
 ]
 
+const citations: List<Text> = full_citations.map(it => it.written) + shorthand
 const leads: List<Text> = ["See ", "But cf. ", "This was doubted in "]
 
 data Mention { citation: u8, lead: u8 }
@@ -109,6 +131,19 @@ fn meanings(chapter: Chapter) -> List<(Int, Text, Text)> {
     cite = try entry.cite
     (entry.page, plain(in_full(chapter.sources[cite.source])), cite.pin)
   })
+}
+
+// Reading back would hide a misreading that's the same both times, so these answers are by hand.
+test "each full citation is read as its own authority and pinpoint, whatever comes before it" {
+  for first in full_citations {
+    for second in full_citations {
+      for lead in leads {
+        text = "1. {lead}{first.written}. {lead}{second.written}."
+        expect meanings(trace(read_manuscript(text)))
+          == [(1, first.authority, first.pin), (1, second.authority, second.pin)]
+      }
+    }
+  }
 }
 
 // This checks the step that no claim covers, from forms to words and back.
