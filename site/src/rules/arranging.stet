@@ -1,5 +1,5 @@
 // Moving and removing. Neither touches what any other reference means.
-import ./chapter { Chapter, Page, Passage }
+import ./chapter { Chapter, Page, Passage, keeps_frame }
 
 // Where a passage is: its page's position in the chapter, and its own on that page.
 pub data Place { page: Size, index: Size }
@@ -25,14 +25,27 @@ pub fn passage_at(chapter: Chapter, place: Place) -> read Passage {
   chapter.pages[place.page].passages[place.index]
 }
 
+// The passages on a page, without the one at `index` if this is its page.
+spec fn others(page: Page, is_its_page: Bool, index: Int) -> [Passage] {
+  if is_its_page { page.passages[..index] + page.passages[index + 1..] } else { page.passages }
+}
+
 // `to` is where the passage ends up. An index past the end of the page means the end.
 pub fn move(edit chapter: Chapter, from: Place, to: Place) {
   require has_place(chapter, from) and to.page < chapter.pages.size
 
   // Every passage is still there once, with the same note and the same meanings.
   claim is_permutation(chapter.passages(), (old chapter).passages())
-  claim chapter.sources == old chapter.sources
-  claim chapter.pages[to.page].passages.has(passage_at(old chapter, from))
+  claim keeps_frame(old chapter, chapter) and chapter.sources == old chapter.sources
+
+  // It lands where it was sent, and every other passage stays on its page and in its order.
+  spec room = others((old chapter).pages[to.page], to.page == from.page, from.index).size
+  spec index = min(to.index, room)
+  claim chapter.pages[to.page].passages[index] == passage_at(old chapter, from)
+  claim every at, page in chapter.pages {
+    others(page, at == to.page, index)
+      == others((old chapter).pages[at], at == from.page, from.index)
+  }
 
   passage = take_out(edit chapter.pages, from)
   put_in(edit chapter.pages, to, passage)
@@ -50,6 +63,10 @@ fn take_out(edit pages: List<Page>, from: Place) -> Passage {
   require from.page < pages.size and from.index < pages[from.page].passages.size
   claim result == (old pages)[from.page].passages[from.index] and pages.size == old pages.size
   claim is_permutation(all_passages(pages) + [result], all_passages(old pages))
+  claim every at, page in old pages {
+    pages[at].number == page.number
+      and pages[at].passages == others(page, at == from.page, from.index)
+  }
 
   spec before = pages
   passage = pages[from.page].passages.remove(from.index)
@@ -62,8 +79,13 @@ fn take_out(edit pages: List<Page>, from: Place) -> Passage {
 
 fn put_in(edit pages: List<Page>, to: Place, passage: Passage) {
   require to.page < pages.size
-  claim pages.size == old pages.size and pages[to.page].passages.has(passage)
+  spec index = min(to.index, (old pages)[to.page].passages.size)
+  claim pages.size == old pages.size and pages[to.page].passages[index] == passage
+  claim pages[to.page].passages.size == (old pages)[to.page].passages.size + 1
   claim is_permutation(all_passages(pages), all_passages(old pages) + [passage])
+  claim every at, page in old pages {
+    pages[at].number == page.number and others(pages[at], at == to.page, index) == page.passages
+  }
 
   spec before = pages
   pages[to.page].passages.insert(min(to.index, pages[to.page].passages.size), passage)
@@ -98,7 +120,16 @@ pub fn remove(edit chapter: Chapter, place: Place) {
     passage.note is none or (old chapter).passages().has(passage)
   }
 
-  claim chapter.sources == old chapter.sources
+  claim keeps_frame(old chapter, chapter) and chapter.sources == old chapter.sources
+
+  // The note goes, and every other passage stays on its page and in its order.
+  spec was = passage_at(old chapter, place)
+  spec keeps_words = was.note is not none and not was.prose.is_empty()
+  claim if keeps_words { passage_at(chapter, place) == Passage { ..was, note: none } }
+  claim every at, page in chapter.pages {
+    others(page, at == place.page and keeps_words, place.index)
+      == others((old chapter).pages[at], at == place.page, place.index)
+  }
 
   edit passages = chapter.pages[place.page].passages
   if passages[place.index].note is none or passages[place.index].prose.is_empty() {

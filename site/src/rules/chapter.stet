@@ -65,6 +65,13 @@ pub fn Chapter.references(self) -> List<Reference> {
   @passages().flat_map(passage => passage.references().list())
 }
 
+// Whether a change has left the pages' numbers, and the number of the first note, as they were.
+pub spec fn keeps_frame(was: Chapter, now: Chapter) -> Bool {
+  now.first_note == was.first_note
+    and now.pages.size == was.pages.size
+    and every at, page in was.pages { now.pages[at].number == page.number }
+}
+
 pub fn Chapter.new_id(edit self) -> Int {
   @next_id += 1
   @next_id - 1
