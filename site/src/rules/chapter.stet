@@ -93,13 +93,58 @@ spec fn cites_in(passage: Passage) -> [Cite?] {
   passage.references().map(reference => reference.cite())
 }
 
+// The number of the note that's called at this place, and how many references come before it.
+pub spec fn Chapter.number_at(self, page: Int, index: Int) -> Int {
+  @first_note
+    + @pages[..page].sum(it => notes_in(it.passages))
+    + notes_in(@pages[page].passages[..index])
+}
+
+pub spec fn Chapter.position_at(self, page: Int, index: Int) -> Int {
+  @pages[..page].sum(it => references_in(it.passages))
+    + references_in(@pages[page].passages[..index])
+}
+
+pub spec fn notes_in(passages: [Passage]) -> Int { passages.count(it => it.note is not none) }
+pub spec fn references_in(passages: [Passage]) -> Int { passages.sum(it => it.references().size) }
+
+// Whether the references of the passage at this place have their entries, where they belong.
+pub spec fn Chapter.is_entered(self, page: Int, index: Int, entries: [Entry]) -> Bool {
+  start = @position_at(page, index)
+  references = @pages[page].passages[index].references()
+  0 <= start <= entries.size - references.size and every i, reference in references {
+    entries[start + i].note == @number_at(page, index)
+      and entries[start + i].page == @pages[page].number
+      and entries[start + i].cite == reference.cite()
+  }
+}
+
 // Every reference in reading order, with the note and the page that it's in now.
 pub fn Chapter.entries(self) -> List<Entry> {
   claim result.map(entry => entry.cite) == @pages.flat_map(page => page.passages.flat_map(cites_in))
+  claim result.size == @pages.sum(page => references_in(page.passages))
+  claim every at, page in @pages {
+    every index in 0..page.passages.size { @is_entered(at, index, result) }
+  }
 
   var entries = List<Entry>(), number = @first_note
-  for page in @pages {
-    for passage in page.passages {
+  for at, page in @pages {
+    invariant entries.map(entry => entry.cite)
+      == @pages[..at].flat_map(it => it.passages.flat_map(cites_in))
+    invariant number == @first_note + @pages[..at].sum(it => notes_in(it.passages))
+    invariant entries.size == @pages[..at].sum(it => references_in(it.passages))
+
+    for index, passage in page.passages {
+      invariant entries.map(entry => entry.cite)
+        == @pages[..at].flat_map(it => it.passages.flat_map(cites_in))
+          + page.passages[..index].flat_map(cites_in)
+      invariant number == @number_at(at, index) and entries.size == @position_at(at, index)
+      invariant every p in 0..at {
+        every i in 0..@pages[p].passages.size { @is_entered(p, i, entries) }
+      }
+
+      invariant every i in 0..index { @is_entered(at, i, entries) }
+
       entries.extend(passage.references().map(reference => {
         Entry { note: number, page: page.number, cite: reference.cite() }
       }))
