@@ -40,6 +40,23 @@ pub type Reason =
 
 pub data Choice { form: Form, reason: Reason }
 
+// Whether the place that a form sends the reader to has this source, and for an id., nothing else.
+pub spec fn points_back(form: Form, source: SourceId, note: Int, earlier: [Entry]) -> Bool {
+  match form {
+    :id(_) => {
+      (any other in earlier { note - 1 <= other.note <= note }) and every other in earlier {
+        is_own_note = other.note == note
+        is_note_before = other.note == note - 1 and earlier.all(it => it.note != note)
+        if is_own_note or is_note_before { other.cites(source) }
+      }
+    }
+    :supra(_, some(target), _) => any other in earlier {
+      other.note == target and other.cites(source)
+    }
+    else => true
+  }
+}
+
 // The form of each entry. One that has no cite gets none.
 pub fn choose_forms(entries: [Entry], sources: [Source], rules: HouseRules) -> List<Choice?> {
   claim result.size == entries.size
@@ -56,6 +73,14 @@ pub fn choose_forms(entries: [Entry], sources: [Source], rules: HouseRules) -> L
   claim every i, entry in entries {
     if entry.cite is some(cite) and entries[..i].all(other => other.cite?.source != cite.source) {
       result[i]?.form == Form.full(cite)
+    }
+  }
+
+  // No id. is ever written after a note that cites something else too, or is in doubt. And a supra
+  // never sends the reader to a note that doesn't cite the source, or to a later one.
+  claim every i, entry in entries {
+    if result[i] is some(choice) and entry.cite is some(cite) {
+      points_back(choice.form, cite.source, entry.note, entries[..i])
     }
   }
 
@@ -85,14 +110,8 @@ fn choose_form(
     result?.form == Form.full(cite)
   }
 
-  // No id. is ever written after a note that cites something else too, or is in doubt.
-  claim if result?.form is some(:id(_)) and entry.cite is some(cite) {
-    every other in antecedents(entry.note, earlier) { other.cites(cite.source) }
-  }
-
-  // A supra never sends the reader to a note that doesn't cite the source, or to a later one.
-  claim if result?.form is some(:supra(_, some(note), _)) and entry.cite is some(cite) {
-    any other in earlier { other.note == note and other.cites(cite.source) }
+  claim if result is some(choice) and entry.cite is some(cite) {
+    points_back(choice.form, cite.source, entry.note, earlier)
   }
 
   cite = try entry.cite

@@ -30,17 +30,49 @@ pub data Entry { note: Int, page: Int, cite: Cite? }
 pub fn Entry.cites(self, source: SourceId) -> Bool { @cite is some(cite) and cite.source == source }
 
 pub fn cited_in(entries: [Entry]) -> Set<SourceId> {
+  claim every source: SourceId {
+    result.has(source) == entries.any(entry => entry.cites(source))
+  }
+
   Set.of(entries.filter_map(entry => entry.cite?.source))
 }
 
 // A source that's no longer cited is left blank, since no reader could confuse another with it.
 pub fn as_reader_knows(sources: [Source], cited: Set<SourceId>) -> List<Source> {
+  // No source that's cited is hidden from her, where its name could clash unnoticed.
+  claim result.size == sources.size and every id, source in sources {
+    if cited.has(id) { result[id] == source }
+  }
+
   var known = List<Source>()
   for id, source in sources {
     known.push(if cited.has(id) { source } else { Source { kind: :other } })
   }
 
   known
+}
+
+spec fn has_name(source: Source, name: Str) -> Bool {
+  source.short_name == name or source.answers_to(name)
+}
+
+spec fn stays_in_note(
+  found: SourceId,
+  name: Str,
+  note: Int?,
+  earlier: [Entry],
+  sources: [Source],
+) -> Bool {
+  is_there = name.is_empty() or any entry in earlier {
+    entry.note == note
+      and entry.cite is some(cite)
+      and sources.get(cite.source) is some(source)
+      and has_name(source, name)
+  }
+
+  if is_there {
+    any entry in earlier { entry.note == note and entry.cites(found) }
+  }
 }
 
 // What `form` means in the note with this number, after the references in `earlier`.
@@ -52,6 +84,24 @@ pub fn follow(form: Form, note: Int, earlier: [Entry], sources: [Source]) -> Cit
 
   // No pinpoint that's written is ever changed.
   claim if result is some(cite) { form.pin().is_empty() or cite.pin == form.pin() }
+
+  // A name never leads to a source that doesn't go by it, nor a volume to one that isn't in it.
+  claim if form is :supra(name, _, _) and not name.is_empty() and result is some(cite) {
+    has_name(sources[cite.source], name)
+  }
+
+  claim if form is :reporter(name, volume, _) and result is some(cite) {
+    spelling_key(sources[cite.source].volume) == spelling_key(volume)
+      and not sources[cite.source].is_filing()
+      and (name.is_empty()
+        or sources[cite.source].title.is_empty()
+        or has_name(sources[cite.source], name))
+  }
+
+  // A supra is never followed past a note that has a source of that name.
+  claim if form is :supra(name, target, _) and result is some(cite) {
+    stays_in_note(cite.source, name, target, earlier, sources)
+  }
 
   match form {
     :full(cite) => cite
@@ -106,8 +156,14 @@ pub fn supra_sources(
   earlier: [Entry],
   sources: [Source],
 ) -> List<SourceId> {
+  claim every id in result { stays_in_note(id, name, target, earlier, sources) }
+
   in_note = earlier.filter(entry => entry.note == target)
   cited = distinct(in_note.filter_map(entry => entry.cite?.source))
+  prove every entry in earlier {
+    if entry.note == target and entry.cite is some(cite) { cited.has(cite.source) }
+  }
+
   if name.is_empty() {
     return if in_note.all(entry => entry.cite is not none) { cited } else { [] }
   }
@@ -134,11 +190,18 @@ pub fn reported_sources(name: Str, volume: Str, sources: [Source]) -> List<Sourc
 
 // A source's own short name comes first, so that "Solove" isn't also "Solove & Hartzog".
 fn named(name: Str, among: [SourceId], sources: [Source]) -> List<SourceId> {
+  claim every id in result { among.has(id) and has_name(sources[id], name) }
+  claim every id in among {
+    if sources.get(id) is some(source) and has_name(source, name) { result.size > 0 }
+  }
+
   exact = among.filter(id => sources[id].short_name == name)
   if exact.is_empty() { among.filter(id => sources[id].answers_to(name)) } else { exact }
 }
 
 fn ids_where(sources: [Source], is_wanted: fn(Source) -> Bool) -> List<SourceId> {
+  claim every id in result { id < sources.size and is_wanted(sources[id]) }
+
   var ids = List<SourceId>()
   for id, source in sources {
     if is_wanted(source) { ids.push(id) }
@@ -148,6 +211,8 @@ fn ids_where(sources: [Source], is_wanted: fn(Source) -> Bool) -> List<SourceId>
 }
 
 fn distinct(ids: [SourceId]) -> List<SourceId> {
+  claim every id: SourceId { result.has(id) == ids.has(id) }
+
   var found = List<SourceId>()
   for id in ids {
     if not found.has(id) { found.push(id) }
