@@ -1,10 +1,11 @@
 // A chapter as it prints under the house rules, with its notes numbered and its shorthand written
 // afresh. Everything that the page shows or exports is read from this.
 import ../parse/words
-import ../rules/chapter { Chapter, Note, Origin, Prose, Query, Reference }
-import ../rules/house { Choice, HouseRules, choose_forms }
+import ../rules/chapter { Chapter, Note, Origin, Prose, Query, Reference, notes_in, references_in }
+import ../rules/house { Choice, HouseRules, IdWord, choose_forms }
 import ../rules/reading { as_reader_knows, cited_in }
-import ../rules/source { Cite }
+import ../rules/source { Cite, Source }
+import ./faithful { are_set, is_set_passage }
 import ./wording { Run, plain, word_form, word_notes, word_query }
 
 pub data Edition { pages: List<SetPage> }
@@ -71,15 +72,52 @@ pub fn Edition.citations(self) -> List<Citation> {
 }
 
 pub fn typeset(chapter: Chapter, rules: HouseRules) -> Edition {
-  entries = chapter.entries()
-  choices = choose_forms(entries, as_reader_knows(chapter.sources, cited_in(entries)), rules)
-  var setter = Setter { chapter, rules, choices, numbers: chapter.note_numbers() }
-  var pages = List<SetPage>()
-  for page in chapter.pages {
+  // Every passage is set in its place, with its own note, and each reference with its own choice.
+  claim result.pages.size == chapter.pages.size and every at, page in chapter.pages {
+    result.pages[at].number == page.number
+      and result.pages[at].passages.size == page.passages.size
+      and every index in 0..page.passages.size {
+        is_set_passage(
+          result.pages[at].passages[index],
+          chapter,
+          at,
+          index,
+          choices_for(chapter, rules),
+          rules,
+        )
+      }
+  }
+
+  choices = choices_for(chapter, rules)
+  setter = Setter {
+    sources: chapter.sources,
+    id_word: rules.id_word,
+    numbers: chapter.note_numbers(),
+  }
+
+  var pages = List<SetPage>(), number = chapter.first_note, done = 0
+  for at, page in chapter.pages {
+    invariant number == chapter.first_note + chapter.pages[..at].sum(it => notes_in(it.passages))
+    invariant done == chapter.pages[..at].sum(it => references_in(it.passages))
+    invariant pages.size == at and every p in 0..at {
+      pages[p].number == chapter.pages[p].number
+        and pages[p].passages.size == chapter.pages[p].passages.size
+        and every i in 0..pages[p].passages.size {
+          is_set_passage(pages[p].passages[i], chapter, p, i, choices, rules)
+        }
+    }
+
     var passages = List<SetPassage>()
-    for passage in page.passages {
-      note = passage.note.map(note => setter.set_note(note))
+    for index, passage in page.passages {
+      invariant number == chapter.number_at(at, index) and done == chapter.position_at(at, index)
+      invariant passages.size == index
+        and every i in 0..index { is_set_passage(passages[i], chapter, at, i, choices, rules) }
+
+      own = choices[done..done + passage.references().size]
+      note = passage.note.map(note => setter.set_note(note, number, own))
       passages.push(SetPassage { id: passage.id, prose: passage.prose, note })
+      done += own.size
+      if note is not none { number += 1 }
     }
 
     pages.push(SetPage { number: page.number, passages })
@@ -88,23 +126,24 @@ pub fn typeset(chapter: Chapter, rules: HouseRules) -> Edition {
   Edition { pages }
 }
 
-// `choices` has one for each reference in the chapter, and `done` of them have been set.
-type Setter {
-  chapter: read Chapter,
-  rules: HouseRules,
-  choices: List<Choice?>,
-  numbers: Map<Int, Int>,
-  done: Int = 0,
+// One for each reference in the chapter.
+fn choices_for(chapter: Chapter, rules: HouseRules) -> List<Choice?> {
+  entries = chapter.entries()
+  choose_forms(entries, as_reader_knows(chapter.sources, cited_in(entries)), rules)
 }
 
-fn Setter.set_note(edit self, note: Note) -> SetNote {
-  number = @numbers[note.id]
+// `numbers` has each note's number, by its id.
+type Setter { sources: [Source], id_word: IdWord, numbers: Map<Int, Int> }
+
+// `choices` has one for each of the note's references.
+fn Setter.set_note(self, note: Note, number: Int, choices: [Choice?]) -> SetNote {
+  claim result.number == number and result.citations.all(it => it.note == number)
+  claim are_set(result.citations, note.references, choices, @sources, @id_word)
+
   var citations = List<Citation>(), prose = ""
-  for reference in note.references {
+  for i, reference in note.references {
     prose.add(reference.lead)
-    meant = @sense_of(reference)
-    @done += 1
-    sense = meant else {
+    sense = @sense_of(reference, choices[i]) else {
       prose.add(reference.written)
       continue
     }
@@ -128,11 +167,10 @@ fn Setter.set_note(edit self, note: Note) -> SetNote {
 }
 
 // Words that can't be read have no sense, and are set as prose.
-fn Setter.sense_of(self, reference: Reference) -> Sense? {
+fn Setter.sense_of(self, reference: Reference, choice: Choice?) -> Sense? {
   match reference.target {
     :unread => none
-    :source(cite, origin) =>
-      :source(cite, origin, @choices[@done] else panic("every cite has a form"))
+    :source(cite, origin) => :source(cite, origin, choice else panic("every cite has a form"))
     :query(query) => :query(query)
     :notes(ids) => {
       numbers = ids.filter_map(id => @numbers.get(id))
@@ -150,7 +188,7 @@ fn Setter.word(
 ) -> List<Run> {
   match sense {
     :source(cite, _, choice) => {
-      word_form(choice.form, @chapter.sources[cite.source], @rules.id_word, starts_sentence)
+      word_form(choice.form, @sources[cite.source], @id_word, starts_sentence)
     }
     :notes(numbers) => word_notes(numbers, note, reference.written, starts_sentence)
     :query(_) | :lost => word_query(reference.written)

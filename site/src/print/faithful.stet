@@ -1,0 +1,107 @@
+// What it takes for an edition to be true to its chapter. Only claims use this.
+import ../rules/chapter { Chapter, Reference }
+import ../rules/house { Choice, HouseRules, IdWord, points_back }
+import ../rules/reading { Form, as_reader_knows, cited_in, follow }
+import ../rules/source { Cite, Source }
+import ./edition { Citation, SetPassage, typeset }
+import ./wording { word_form, word_query }
+
+// The rules that a reader relies on, for any resolved reference as it's finally set.
+pub proof fn prints_what_is_meant(
+  chapter: Chapter,
+  rules: HouseRules,
+  at: Size,
+  index: Size,
+  i: Size,
+  cite: Cite,
+) {
+  require chapter.pages.get(at) is some(page)
+    and page.passages.get(index) is some(passage)
+    and passage.references().get(i)?.cite() == cite
+
+  spec position = citations_in(chapter.pages[at].passages[index].references()[..i])
+  spec entries = chapter.entries()
+  spec earlier = entries[..chapter.position_at(at, index) + i]
+  spec known = as_reader_knows(chapter.sources, cited_in(entries))
+  claim if typeset(chapter, rules) returns edition {
+    edition.pages[at].passages[index].note is some(note)
+      and note.citations[position].sense is :source(meant, _, choice)
+      and meant == cite
+      and follow(choice.form, note.number, earlier, known) == cite
+      and points_back(choice.form, cite.source, note.number, earlier)
+      and (earlier.any(entry => entry.cites(cite.source)) or choice.form == Form.full(cite))
+  }
+
+  prove chapter.is_entered(at, index, entries)
+}
+
+// Whether `set` is the passage at this place. `choices` has one for each reference in the chapter.
+pub spec fn is_set_passage(
+  set: SetPassage,
+  chapter: Chapter,
+  at: Int,
+  index: Int,
+  choices: [Choice?],
+  rules: HouseRules,
+) -> Bool {
+  passage = chapter.pages[at].passages[index]
+  start = chapter.position_at(at, index)
+  set.id == passage.id and set.prose == passage.prose and match (set.note, passage.note) {
+    (some(set_note), some(note)) => {
+      set_note.number == chapter.number_at(at, index)
+        and set_note.citations.all(it => it.note == set_note.number)
+        and 0 <= start <= choices.size - note.references.size
+        and are_set(
+          set_note.citations,
+          note.references,
+          choices[start..start + note.references.size],
+          chapter.sources,
+          rules.id_word,
+        )
+    }
+    (none, none) => true
+    else => false
+  }
+}
+
+// Unread words are set as prose, so they have no citation.
+spec fn citations_in(references: [Reference]) -> Int {
+  references.count(it => it.target is not :unread)
+}
+
+pub spec fn are_set(
+  citations: [Citation],
+  references: [Reference],
+  choices: [Choice?],
+  sources: [Source],
+  id_word: IdWord,
+) -> Bool {
+  citations.size == citations_in(references) and every i, reference in references {
+    reference.target is :unread
+      or (citations.get(citations_in(references[..i])) is some(citation)
+        and choices.get(i) is some(choice)
+        and is_set(citation, reference, choice, sources, id_word))
+  }
+}
+
+spec fn is_set(
+  citation: Citation,
+  reference: Reference,
+  choice: Choice?,
+  sources: [Source],
+  id_word: IdWord,
+) -> Bool {
+  citation.id == reference.id and match reference.target {
+    :source(cite, origin) => {
+      choice is some(own)
+        and citation.sense == :source(cite, origin, own)
+        and sources.get(cite.source) is some(source)
+        and (citation.runs == word_form(own.form, source, id_word, true)
+          or citation.runs == word_form(own.form, source, id_word, false))
+    }
+    :query(query) =>
+      citation.sense == :query(query) and citation.runs == word_query(reference.written)
+    :notes(_) => citation.sense is :notes(_) | :lost
+    :unread => false
+  }
+}
