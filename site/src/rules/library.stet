@@ -1,9 +1,53 @@
 // Keeps one entry for each source, however many times and ways a chapter cites it in full.
 import ./source { Cite, Source, SourceId, is_division, spelling_key }
 
+// Whether every source is still there under its id, and is still the same authority, however it's
+// now worded. So a reference that's left alone means what it did.
+pub spec fn keeps_sources(was: [Source], now: [Source]) -> Bool {
+  now.size >= was.size and every id, source in was { is_still(source, now[id]) }
+}
+
+spec fn is_still(was: Source, now: Source) -> Bool {
+  is_one_authority(was, now)
+    and (not was.is_filing() or docket(was) is none or docket(now) == docket(was))
+}
+
+spec fn is_one_authority(a: Source, b: Source) -> Bool {
+  a.start == b.start
+    and a.is_legislation() == b.is_legislation()
+    and a.is_filing() == b.is_filing()
+    and if a.is_filing() {
+      a.title.lower_ascii() == b.title.lower_ascii() and is_one_work(bare_case(a), bare_case(b))
+    } else {
+      is_one_work(a, b)
+    }
+}
+
+// A work with a volume is known by that, a code by its name, and any other by who wrote what when.
+spec fn is_one_work(a: Source, b: Source) -> Bool {
+  if a.volume.is_empty() != b.volume.is_empty() { return false }
+  if not a.volume.is_empty() { return spelling_key(a.volume) == spelling_key(b.volume) }
+  title_key(a) == title_key(b)
+    and (a.is_legislation()
+      or (spelling_key(a.author) == spelling_key(b.author)
+        and (a.title + date(a)).lower_ascii() == (b.title + date(b)).lower_ascii()))
+}
+
+spec fn title_key(source: Source) -> [u8] {
+  if source.is_legislation() {
+    spelling_key(source.title)
+  } else {
+    source.title.cut('(').0.trim_end().lower_ascii()
+  }
+}
+
 // Returns the id of this source, adding it if it's new. The first wording is kept, unless a later
 // one has parts that it lacks.
 pub fn enter(edit sources: List<Source>, source: Source) -> SourceId {
+  claim result < sources.size and is_one_authority(sources[result], source)
+  claim keeps_sources(old sources, sources)
+  claim every id, other in old sources { id == result or sources[id] == other }
+
   id = sources.find_where(other => is_same(other, source)) else {
     sources.push(source)
     return sources.size - 1
@@ -14,7 +58,7 @@ pub fn enter(edit sources: List<Source>, source: Source) -> SourceId {
   if fullness(source) > fullness(entry) or (gains_link and fullness(source) == fullness(entry)) {
     reword(edit entry, source)
   } else {
-    entry = completed(copy entry, source)
+    adopt(edit entry, completed(copy entry, source))
   }
 
   id
@@ -23,6 +67,10 @@ pub fn enter(edit sources: List<Source>, source: Source) -> SourceId {
 // Like `enter`, for a citation that the editor has typed. Her wording replaces the old, unless it
 // leaves parts out.
 pub fn correct(edit sources: List<Source>, source: Source) -> SourceId {
+  claim result < sources.size and is_one_authority(sources[result], source)
+  claim keeps_sources(old sources, sources)
+  claim every id, other in old sources { id == result or sources[id] == other }
+
   id = enter(edit sources, source)
   if fullness(source) == fullness(sources[id]) and not is_short_form(source, sources[id]) {
     reword(edit sources[id], source)
@@ -34,7 +82,15 @@ pub fn correct(edit sources: List<Source>, source: Source) -> SourceId {
 // The author's name for a source outlasts its wording, if that still fits.
 fn reword(edit entry: Source, source: Source) {
   given_name = if goes_by(source, entry.given_name) { copy entry.given_name } else { "" }
-  entry = completed(Source { ..source, given_name }, entry)
+  adopt(edit entry, completed(Source { ..source, given_name }, entry))
+}
+
+// Other references may point to `entry`, so it never takes a wording that's of something else.
+fn adopt(edit entry: Source, take wording: Source) {
+  claim is_still(old entry, entry)
+
+  loses_docket = entry.is_filing() and docket(entry) is not none and docket(wording) is none
+  if is_same(entry, wording) and not loses_docket { entry = wording }
 }
 
 // A wording of a source, with the docket and the links that only another wording has.
@@ -58,6 +114,8 @@ pub fn is_short_form(source: Source, entry: Source) -> Bool {
 
 // Only the first name counts. Legislation takes none, since it's cited in full or as id.
 pub fn give_name(edit source: Source, name: Str) {
+  claim is_still(old source, source)
+
   if source.given_name.is_empty() and not source.is_legislation() and not source.has_sections() {
     source.given_name = name
   }
@@ -71,12 +129,15 @@ fn goes_by(source: Source, name: Str) -> Bool {
 // Where a source is printed settles what it is. A book's date is compared too, since its editions
 // have different pages.
 fn is_same(a: Source, b: Source) -> Bool {
+  claim if result { is_one_authority(a, b) }
+
   if a.start != b.start or a.is_legislation() != b.is_legislation() { return false }
   if a.is_filing() != b.is_filing() { return false }
   if a.is_filing() { is_same_filing(a, b) } else { is_same_work(a, b) }
 }
 
 fn is_same_work(a: Source, b: Source) -> Bool {
+  if a.volume.is_empty() != b.volume.is_empty() { return false }
   if not a.volume.is_empty() { return spelling_key(a.volume) == spelling_key(b.volume) }
   if a.is_legislation() { return spelling_key(a.title) == spelling_key(b.title) }
 
@@ -134,9 +195,21 @@ pub fn section_of(pin: Str) -> Str {
   if pin.starts_with("§§") { sections } else { sections.cut_in(ascii_set("([,")).0 }
 }
 
+// Whether `cite` is to what was `meant`, or to the section of that code which its pinpoint names.
+pub spec fn is_place_in(cite: Cite, meant: Cite, sources: [Source]) -> Bool {
+  (some(source), some(code)) =
+    (sources.get(cite.source), sources.get(meant.source)) else return false
+  if not code.has_sections() { return cite == meant }
+  cite.pin.ends_with(meant.pin)
+    and (cite.source == meant.source
+      or (title_key(source) == title_key(code) and source.start == section_of(meant.pin)))
+}
+
 // "Id. § 2701" after a citation of § 2703 means another section of the same code, and "id. § 5"
 // after an amendment means a section of that amendment.
 pub fn in_own_section(edit sources: List<Source>, cite: Cite) -> Cite {
+  claim keeps_sources(old sources, sources) and is_place_in(result, cite, sources)
+
   source = copy sources[cite.source]
   if not source.has_sections() { return cite }
   if cite.pin.is_empty() { return Cite { ..cite, pin: source.start } }
