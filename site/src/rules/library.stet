@@ -202,7 +202,10 @@ pub spec fn is_place_in(cite: Cite, meant: Cite, sources: [Source]) -> Bool {
   if not code.has_sections() { return cite == meant }
   cite.pin.ends_with(meant.pin)
     and (cite.source == meant.source
-      or (title_key(source) == title_key(code) and source.start == section_of(meant.pin)))
+      or (source.volume.is_empty()
+        and not source.is_filing()
+        and title_key(source) == title_key(code)
+        and source.start == section_of(meant.pin)))
 }
 
 // "Id. § 2701" after a citation of § 2703 means another section of the same code, and "id. § 5"

@@ -1,6 +1,6 @@
 // The questions that are put to the editor when shorthand can't be followed, and her answers.
-import ./chapter { Chapter, Doubt, Query, Reference }
-import ./library { in_own_section }
+import ./chapter { Chapter, Doubt, Note, Page, Passage, Query, Reference, keeps_frame }
+import ./library { in_own_section, is_place_in, keeps_sources }
 import ./reading { Entry, Form, antecedents, reported_sources, supra_sources }
 import ./source { Cite, Source, SourceId }
 
@@ -48,22 +48,83 @@ fn latest_cites(entries: [Entry]) -> List<Cite> {
   cites
 }
 
-// Settles every reference that waits on this question.
+// Settles every reference that waits on this question, and changes no other.
 pub fn answer(edit chapter: Chapter, question: Int, choice: Cite) {
-  for edit page in chapter.pages {
-    for edit passage in page.passages {
-      if edit passage.note is some(note) {
-        for edit reference in note.references {
-          settle(edit reference, question, choice, edit chapter.sources)
-        }
-      }
-    }
+  claim keeps_frame(old chapter, chapter) and keeps_sources(old chapter.sources, chapter.sources)
+  claim every at, page in (old chapter).pages {
+    is_answered_page(page, chapter.pages[at], question, choice, chapter.sources)
+  }
+
+  for edit page in chapter.pages { answer_on(edit page, question, choice, edit chapter.sources) }
+}
+
+fn answer_on(edit page: Page, question: Int, choice: Cite, edit sources: List<Source>) {
+  claim keeps_sources(old sources, sources)
+    and is_answered_page(old page, page, question, choice, sources)
+
+  for edit passage in page.passages {
+    if edit passage.note is some(note) { answer_in(edit note, question, choice, edit sources) }
   }
 }
 
-fn settle(edit reference: Reference, question: Int, choice: Cite, edit sources: List<Source>) {
-  :query(query) = reference.target else return
-  if query.question != question { return }
-  cite = in_own_section(edit sources, query.cite_for(choice))
-  reference.target = :source(cite, :answered)
+fn answer_in(edit note: Note, question: Int, choice: Cite, edit sources: List<Source>) {
+  claim keeps_sources(old sources, sources)
+    and is_answered_note(old note, note, question, choice, sources)
+
+  for edit reference in note.references {
+    :query(query) = reference.target else continue
+    if query.question != question { continue }
+    cite = in_own_section(edit sources, query.cite_for(choice))
+    reference.target = :source(cite, :answered)
+  }
+}
+
+spec fn is_answered_page(
+  was: Page,
+  now: Page,
+  question: Int,
+  choice: Cite,
+  sources: [Source],
+) -> Bool {
+  now.number == was.number
+    and now.passages.size == was.passages.size
+    and every i, passage in was.passages {
+      now.passages[i] == Passage { ..passage, note: now.passages[i].note }
+        and match (passage.note, now.passages[i].note) {
+          (some(before), some(after)) => is_answered_note(before, after, question, choice, sources)
+          (before, after) => before == after
+        }
+    }
+}
+
+spec fn is_answered_note(
+  was: Note,
+  now: Note,
+  question: Int,
+  choice: Cite,
+  sources: [Source],
+) -> Bool {
+  now == Note { ..was, references: now.references }
+    and now.references.size == was.references.size
+    and every i, reference in was.references {
+      is_answered(reference, now.references[i], question, choice, sources)
+    }
+}
+
+// One that waits takes the chosen source, and keeps its own pinpoint if it has one.
+spec fn is_answered(
+  was: Reference,
+  now: Reference,
+  question: Int,
+  choice: Cite,
+  sources: [Source],
+) -> Bool {
+  if was.target is :query(query) and query.question == question {
+    meant = Cite { ..choice, pin: if query.pin.is_empty() { choice.pin } else { query.pin } }
+    now == Reference { ..was, target: now.target }
+      and now.target is :source(cite, :answered)
+      and is_place_in(cite, meant, sources)
+  } else {
+    now == was
+  }
 }

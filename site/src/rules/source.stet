@@ -47,7 +47,9 @@ pub fn Source.is_legislation(self) -> Bool { @kind is :statute | :constitution }
 
 pub fn Source.is_filing(self) -> Bool { not @filed_in.is_empty() }
 
-pub fn Source.has_sections(self) -> Bool { @volume.is_empty() and not @start.is_empty() }
+pub fn Source.has_sections(self) -> Bool {
+  @volume.is_empty() and not @start.is_empty() and not @is_filing()
+}
 
 pub fn Source.ends_with_number(self) -> Bool { @title.bytes.last() is some('0'..='9') }
 
