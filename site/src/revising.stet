@@ -34,7 +34,7 @@ pub fn revised(take chapter: Chapter, edition: Edition, passage_id: Int, draft: 
   if text.is_empty() {
     passage.note = none
   } else if text != seen.note?.text() {
-    var note = trace_in_place(edit chapter, passage, text)
+    var note = trace_in_place(edit chapter, place, text)
     keep_untouched(edit note, passage.references(), seen.note?.citations else [])
     passage.note = note
   }

@@ -1,32 +1,39 @@
 // Turns pasted text into a chapter, in stages. The first finds the full citations. The second goes
 // through the notes in order, follows their shorthand, and carries pinpoints forward.
+import ../rules/arranging { Place, has_place, passage_at }
 import ../rules/chapter { Chapter, Note, Origin, Page, Passage, Query, Reference, Target }
-import ../rules/library { correct, enter, give_name, in_own_section, is_short_form }
+import ../rules/library { correct, enter, give_name, in_own_section, is_short_form, keeps_sources }
 import ../rules/queries { query_for }
 import ../rules/reading { Entry, Form, antecedents, as_reader_knows, cited_in, follow }
 import ../rules/source { Cite, Source, SourceId }
-import ./manuscript { Manuscript }
+import ./manuscript { Manuscript, PastedNote }
 import ./scan { Mention, scan }
+import ./traced {
+  are_traced, cites_before, cites_in_note, cites_of, entries_of, is_laid_out, is_traced, keeps_text,
+  stand_for, stands_for,
+}
 import ./unread { Span, unread_sources }
+
+part proofs/tracing
 
 // Ids count up from `first_id`.
 pub fn trace(manuscript: Manuscript, first_id: Int = 0) -> Chapter {
+  // Every note is rightly traced, and is on the page and in the passage that call it.
+  claim any notes: Map<Int, Note> {
+    are_traced(notes, manuscript.notes(), result.sources)
+      and is_laid_out(result.pages, manuscript.pages, notes)
+  }
+
   // An id. follows the note with the number before its own, even if that has been moved since.
   pasted = manuscript.notes().sorted_by(note => note.number)
   var chapter = Chapter { first_note: pasted.first()?.number else 1, next_id: first_id }
-  var tracer = Tracer {}
-  for note in pasted {
-    enter_sources(edit chapter, note.text)
-    tracer.note_ids[note.number] = chapter.new_id()
-  }
+  notes = trace_notes(edit chapter, pasted)
+  prove are_traced(notes, manuscript.notes(), chapter.sources)
+  spec sources = chapter.sources
+  for at, page in manuscript.pages {
+    invariant chapter.sources == sources
+      and is_laid_out(chapter.pages, manuscript.pages[..at], notes)
 
-  var notes = Map<Int, Note>()
-  for note in pasted {
-    notes[note.number] =
-      tracer.trace_note(edit chapter, tracer.note_ids[note.number], note.number, note.text)
-  }
-
-  for page in manuscript.pages {
     var passages = List<Passage>()
     for passage in page.passages {
       note = passage.note.map(note => notes[note.number])
@@ -39,26 +46,81 @@ pub fn trace(manuscript: Manuscript, first_id: Int = 0) -> Chapter {
   chapter
 }
 
+// Each note, by the number that it was pasted with.
+fn trace_notes(edit chapter: Chapter, pasted: [PastedNote]) -> Map<Int, Note> {
+  proved require every i, a in pasted {
+    every b in pasted[i..] { a.number <= b.number }
+  }
+
+  claim are_traced(result, pasted, chapter.sources) and keeps_text(old chapter, chapter)
+
+  var tracer = Tracer {}
+  for note in pasted {
+    enter_sources(edit chapter, note.text)
+    tracer.note_ids[note.number] = chapter.new_id()
+  }
+
+  var notes = Map<Int, Note>()
+  for i, note in pasted {
+    invariant keeps_text(old chapter, chapter) and are_traced(notes, pasted[..i], chapter.sources)
+    invariant every entry in tracer.earlier { notes.has(entry.note) }
+    invariant every number, traced in notes {
+      cites_in_note(tracer.earlier, number) == cites_of(traced.references)
+    }
+
+    if notes.has(note.number) { panic("a manuscript has one note with each number") }
+    spec (earlier, sources, done) = (tracer.earlier, chapter.sources, notes)
+    notes[note.number] =
+      tracer.trace_note(edit chapter, tracer.note_ids[note.number], note.number, note.text)
+    prove every number, it in notes {
+      cites_in_note(tracer.earlier, number) == cites_of(it.references)
+    } by {
+      adds_one_note(earlier, notes[note.number].references, note.number, number)
+    }
+
+    prove cites_in_note(earlier, note.number - 1) == cites_before(notes, note.number)
+    proof stay_traced(pasted[..i], done, notes, note.number, sources, chapter.sources)
+  }
+
+  notes
+}
+
 // Traces a note that's typed into a passage, as a reader of the chapter would now follow it.
-pub fn trace_in_place(edit chapter: Chapter, passage: Passage, text: Str) -> Note {
-  passages = chapter.passages()
-  above = passages[..passages.find_where(it => it.id == passage.id) else passages.size]
-  targets = above.flat_map(it => it.references().map(reference => reference.target))
+pub fn trace_in_place(edit chapter: Chapter, place: Place, text: Str) -> Note {
+  require has_place(chapter, place)
+  claim keeps_text(old chapter, chapter)
+  claim is_traced(
+    result.references,
+    text,
+    cites_in_note((old chapter).entries(), (old chapter).number_at(place.page, place.index) - 1),
+    chapter.sources,
+  )
+
+  passage = copy passage_at(chapter, place)
+  above = chapter.pages[..place.page].flat_map(page => page.passages)
+    + chapter.pages[place.page].passages[..place.index]
+  number = chapter.first_note + above.count(it => it.note is not none)
+  prove number == chapter.number_at(place.page, place.index)
   entries = chapter.entries()
   var in_print = cited_in(entries)
   for found in scan(text, []) {
+    invariant keeps_text(old chapter, chapter)
+
     if found.mention is :full(source, _) { in_print.add(correct(edit chapter.sources, source)) }
   }
 
-  var tracer = Tracer { earlier: entries[..targets.size], targets, in_print }
-  for id, number in chapter.note_numbers() { tracer.note_ids[number] = id }
+  targets = above.flat_map(it => it.references().map(reference => reference.target))
+  var tracer = Tracer { earlier: entries.filter(entry => entry.note < number), targets, in_print }
+  proof ignores_later_notes(entries, number)
+  for id, shown in chapter.note_numbers() { tracer.note_ids[shown] = id }
 
   id = passage.note?.id else chapter.new_id()
-  number = chapter.first_note + above.count(it => it.note is not none)
   Note { ..tracer.trace_note(edit chapter, id, number, text), pasted_as: passage.note?.pasted_as }
 }
 
 fn enter_sources(edit chapter: Chapter, text: Str) {
+  claim keeps_text(old chapter, chapter)
+
   for found in scan(text, []) {
     if found.mention is :full(source, _) { _ = enter(edit chapter.sources, source) }
   }
@@ -80,8 +142,25 @@ fn Tracer.trace_note(
   number: Int,
   text: Str,
 ) -> Note {
+  proved require every entry in @earlier { entry.note != number }
+  claim is_traced(
+    result.references,
+    text,
+    cites_in_note((old self).earlier, number - 1),
+    chapter.sources,
+  )
+  claim @earlier == old @earlier + entries_of(result.references, number)
+  claim result.pasted_as == number and keeps_text(old chapter, chapter)
+
   var references = List<Reference>(), done = 0
-  for found in scan(text, chapter.sources) {
+  all = scan(text, chapter.sources)
+  spec before = cites_in_note(@earlier, number - 1)
+  for i, found in all {
+    invariant keeps_text(old chapter, chapter)
+    invariant @earlier == old @earlier + entries_of(references, number)
+    invariant stand_for(references, all[..i], before, chapter.sources)
+
+    proof follows_own_note_or_last(@earlier, (old self).earlier, references, number)
     id = chapter.new_id()
     target = @target_of(edit chapter, id, number, found.mention)
     reference = Reference {
@@ -111,6 +190,9 @@ fn with_period(written: Str) -> Text {
 }
 
 fn Tracer.target_of(self, edit chapter: Chapter, id: Int, note: Int, mention: Mention) -> Target {
+  claim stands_for(result, mention, antecedents(note, @earlier).map(it => it.cite), chapter.sources)
+  claim keeps_text(old chapter, chapter)
+
   match mention {
     :full(source, pin) => {
       cite = Cite { source: enter(edit chapter.sources, source), pin }
@@ -131,6 +213,14 @@ fn Tracer.target_of(self, edit chapter: Chapter, id: Int, note: Int, mention: Me
 }
 
 fn Tracer.follow_short(self, edit chapter: Chapter, id: Int, note: Int, form: Form) -> Target {
+  claim stands_for(
+    result,
+    :short(form),
+    antecedents(note, @earlier).map(it => it.cite),
+    chapter.sources,
+  )
+  claim keeps_text(old chapter, chapter)
+
   if @follow(form, note, chapter.sources) is some(cite) {
     @learn_name(edit chapter.sources[cite.source], form.name())
     origin = if form.pin().is_empty() and not cite.pin.is_empty() {

@@ -12,7 +12,7 @@ spec fn is_still(was: Source, now: Source) -> Bool {
     and (not was.is_filing() or docket(was) is none or docket(now) == docket(was))
 }
 
-spec fn is_one_authority(a: Source, b: Source) -> Bool {
+pub spec fn is_one_authority(a: Source, b: Source) -> Bool {
   a.start == b.start
     and a.is_legislation() == b.is_legislation()
     and a.is_filing() == b.is_filing()
