@@ -1,9 +1,11 @@
 // Edits one passage. Only its own note is traced again, so every other reference keeps its source.
 import ./parse/marks { tidy }
+import ./parse/traced { cites_in_note, cites_of, is_traced }
 import ./parse/tracing { trace_in_place }
 import ./print/edition { Citation, Edition, SetPassage }
 import ./rules/arranging { passage_at, place_of }
-import ./rules/chapter { Chapter, Note, Prose, Reference, Setting }
+import ./rules/chapter { Chapter, Note, Prose, Reference, Setting, keeps_frame }
+import ./rules/library { keeps_sources }
 
 // A passage as the editor types it. With a blank note, it has none.
 pub data Draft { before: Text, after: Text, note: Text, setting: Setting }
@@ -21,6 +23,16 @@ pub fn Draft.is_blank(self) -> Bool { tidy(@before + @after + @note).is_empty() 
 
 // `edition` is the chapter as the editor saw it while she typed.
 pub fn revised(take chapter: Chapter, edition: Edition, passage_id: Int, draft: Draft) -> Chapter {
+  // Every other passage is as it was and where it was, and its sources are the same authorities.
+  claim keeps_frame(old chapter, result) and keeps_sources(old chapter.sources, result.sources)
+  claim every at, page in (old chapter).pages {
+    result.pages[at].passages.size == page.passages.size and every index, passage in page.passages {
+      result.pages[at].passages[index] == passage
+        or (passage.id == passage_id
+          and is_retraced(old chapter, result, at, index, tidy(draft.note)))
+    }
+  }
+
   place = place_of(chapter, passage_id) else return chapter
   seen = edition.passage(passage_id) else return chapter
   var passage = copy passage_at(chapter, place)
@@ -43,6 +55,21 @@ pub fn revised(take chapter: Chapter, edition: Edition, passage_id: Int, draft: 
   chapter
 }
 
+// Whether the note at this place is gone, is as it was, or means what `text` is traced to there.
+spec fn is_retraced(was: Chapter, now: Chapter, at: Int, index: Int, text: Str) -> Bool {
+  if now.pages[at].passages[index].note == was.pages[at].passages[index].note { return true }
+  note = now.pages[at].passages[index].note else return text.is_empty()
+  any traced: List<Reference> {
+    cites_of(note.references) == cites_of(traced)
+      and is_traced(
+        traced,
+        text,
+        cites_in_note(was.entries(), was.number_at(at, index) - 1),
+        now.sources,
+      )
+  }
+}
+
 // The words after a call keep the space that parts them from it.
 fn tidy_after(text: Str) -> Text {
   words = tidy(text)
@@ -52,14 +79,17 @@ fn tidy_after(text: Str) -> Text {
 // A reference that reads and means as it did keeps its history: how the author wrote it, and its
 // query if it has one.
 fn keep_untouched(edit note: Note, references: [Reference], printed: [Citation]) {
+  claim cites_of(note.references) == cites_of((old note).references)
+
   var kept = Set<Int>()
   for edit reference in note.references {
-    same = printed.first_where(it => {
-      not kept.has(it.id) and it.text() == reference.written and it.cite() == reference.cite()
+    original = references.first_where(it => {
+      not kept.has(it.id)
+        and it.cite() == reference.cite()
+        and printed.any(citation => citation.id == it.id and citation.text() == reference.written)
     }) else continue
 
-    kept.add(same.id)
-    original = references.first_where(it => it.id == same.id) else panic("it was printed from one")
+    kept.add(original.id)
     reference = Reference { ..original, lead: reference.lead }
   }
 }
