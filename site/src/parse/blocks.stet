@@ -8,10 +8,18 @@ pub data Block { role: Role, text: Text, page: Int?, line: Int }
 
 pub data Blocks { blocks: List<Block>, pages: List<Int> }
 
+pub spec fn ascends(numbers: [Int]) -> Bool {
+  every at, number in numbers {
+    every earlier in 0..at { numbers[earlier] < number }
+  }
+}
+
 // Something that has to be mended before the chapter can be read.
 pub data Unreadable { message: Text }
 
 pub fn read_blocks(text: Str, style: NoteStyle) -> Blocks fails Unreadable {
+  claim if succeeds { ascends(result.pages) }
+
   var blocks = List<Block>(), pages = List<Int>(), is_open = false
   for index, raw in text.lines() {
     line = tidy(raw)

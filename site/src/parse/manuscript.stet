@@ -1,7 +1,7 @@
 // Reads a pasted chapter into pages of passages. A passage is a note with the sentences that lead
 // up to its call, and is what an editor moves.
 import ../rules/chapter { Prose, Setting }
-import ./blocks { Block, Unreadable, read_blocks }
+import ./blocks { Block, Unreadable, ascends, read_blocks }
 import ./cursor { Cursor }
 import ./marks { NoteStyle }
 import ./words
@@ -11,7 +11,10 @@ pub data PastedPassage { prose: Prose, note: PastedNote? }
 pub data PastedPage { number: Int, passages: List<PastedPassage> = [] }
 
 // The warnings are guesses that the editor should know of.
-pub data Manuscript { pages: List<PastedPage>, warnings: List<Text> = [] }
+pub type Manuscript { pub readonly pages: List<PastedPage>, pub readonly warnings: List<Text> = [] }
+  claim every at, page in @pages {
+    every earlier in 0..at { @pages[earlier].number < page.number }
+  }
 
 pub fn Manuscript.notes(self) -> List<PastedNote> {
   @pages.flat_map(page => page.passages.filter_map(passage => passage.note))
@@ -62,6 +65,8 @@ fn notes_by_number(blocks: [Block]) -> Map<Int, Block> fails Unreadable {
 }
 
 fn blank_pages(marked: [Int], blocks: [Block]) -> Manuscript {
+  proved require ascends(marked)
+
   var manuscript = Manuscript { pages: marked.map(number => PastedPage { number }) }
   first = marked.first() else {
     warning = "There are no page marks such as [page 41], so it's all taken as page 1."

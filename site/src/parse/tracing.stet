@@ -24,6 +24,8 @@ pub fn trace(manuscript: Manuscript, first_id: Int = 0) -> Chapter {
       and is_laid_out(result.pages, manuscript.pages, notes)
   }
 
+  claim result.is_in_order()
+
   // An id. follows the note with the number before its own, even if that has been moved since.
   pasted = manuscript.notes().sorted_by(note => note.number)
   var chapter = Chapter { first_note: pasted.first()?.number else 1, next_id: first_id }

@@ -36,6 +36,15 @@ pub fn table_of_authorities(chapter: Chapter) -> List<Authority> {
     every j, other in result { i == j or row.source != other.source }
   }
 
+  // An authority's pages are in order, and each is listed once.
+  claim if chapter.is_in_order() {
+    every row in result {
+      every at, number in row.pages {
+        every earlier in 0..at { row.pages[earlier] < number }
+      }
+    }
+  }
+
   var rows = List<Authority>()
   for source in 0..chapter.sources.size {
     pages = pages_citing(chapter, source)

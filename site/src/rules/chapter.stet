@@ -65,6 +65,13 @@ pub fn Chapter.references(self) -> List<Reference> {
   @passages().flat_map(passage => passage.references().list())
 }
 
+// Whether the pages' numbers go up, so that no two are the same.
+pub spec fn Chapter.is_in_order(self) -> Bool {
+  every at, page in @pages {
+    every earlier in 0..at { @pages[earlier].number < page.number }
+  }
+}
+
 // Whether a change has left the pages' numbers, and the number of the first note, as they were.
 pub spec fn keeps_frame(was: Chapter, now: Chapter) -> Bool {
   now.first_note == was.first_note
