@@ -25,6 +25,7 @@ pub fn Draft.is_blank(self) -> Bool { tidy(@before + @after + @note).is_empty() 
 pub fn revised(take chapter: Chapter, edition: Edition, passage_id: Int, draft: Draft) -> Chapter {
   // Every other passage is as it was and where it was, and its sources are the same authorities.
   claim keeps_frame(old chapter, result) and keeps_sources(old chapter.sources, result.sources)
+  claim if (old chapter).is_sound() { result.is_sound() }
   claim every at, page in (old chapter).pages {
     result.pages[at].passages.size == page.passages.size and every index, passage in page.passages {
       result.pages[at].passages[index] == passage
@@ -80,6 +81,10 @@ fn tidy_after(text: Str) -> Text {
 // query if it has one.
 fn keep_untouched(edit note: Note, references: [Reference], printed: [Citation]) {
   claim cites_of(note.references) == cites_of((old note).references)
+  claim every i, reference in note.references {
+    reference.target == (old note).references[i].target
+      or any it in references { reference.target == it.target }
+  }
 
   var kept = Set<Int>()
   for edit reference in note.references {

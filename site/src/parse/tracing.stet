@@ -1,7 +1,9 @@
 // Turns pasted text into a chapter, in stages. The first finds the full citations. The second goes
 // through the notes in order, follows their shorthand, and carries pinpoints forward.
 import ../rules/arranging { Place, has_place, passage_at }
-import ../rules/chapter { Chapter, Note, Origin, Page, Passage, Query, Reference, Target }
+import ../rules/chapter {
+  Chapter, Note, Origin, Page, Passage, Query, Reference, Target, are_within,
+}
 import ../rules/library { correct, enter, give_name, in_own_section, is_short_form, keeps_sources }
 import ../rules/queries { query_for }
 import ../rules/reading { Entry, Form, antecedents, as_reader_knows, cited_in, follow }
@@ -24,7 +26,7 @@ pub fn trace(manuscript: Manuscript, first_id: Int = 0) -> Chapter {
       and is_laid_out(result.pages, manuscript.pages, notes)
   }
 
-  claim result.is_in_order()
+  claim result.is_sound()
 
   // An id. follows the note with the number before its own, even if that has been moved since.
   pasted = manuscript.notes().sorted_by(note => note.number)
@@ -55,6 +57,7 @@ fn trace_notes(edit chapter: Chapter, pasted: [PastedNote]) -> Map<Int, Note> {
   }
 
   claim are_traced(result, pasted, chapter.sources) and keeps_text(old chapter, chapter)
+  claim every _, note in result { are_within(note.references, chapter.sources.size) }
 
   var tracer = Tracer {}
   for note in pasted {
@@ -65,6 +68,8 @@ fn trace_notes(edit chapter: Chapter, pasted: [PastedNote]) -> Map<Int, Note> {
   var notes = Map<Int, Note>()
   for i, note in pasted {
     invariant keeps_text(old chapter, chapter) and are_traced(notes, pasted[..i], chapter.sources)
+    invariant tracer.is_within(chapter.sources.size)
+      and every _, traced in notes { are_within(traced.references, chapter.sources.size) }
     invariant every entry in tracer.earlier { notes.has(entry.note) }
     invariant every number, traced in notes {
       cites_in_note(tracer.earlier, number) == cites_of(traced.references)
@@ -90,6 +95,7 @@ fn trace_notes(edit chapter: Chapter, pasted: [PastedNote]) -> Map<Int, Note> {
 // Traces a note that's typed into a passage, as a reader of the chapter would now follow it.
 pub fn trace_in_place(edit chapter: Chapter, place: Place, text: Str) -> Note {
   require has_place(chapter, place)
+  claim if (old chapter).is_sound() { are_within(result.references, chapter.sources.size) }
   claim keeps_text(old chapter, chapter)
   claim is_traced(
     result.references,
@@ -103,6 +109,10 @@ pub fn trace_in_place(edit chapter: Chapter, place: Place, text: Str) -> Note {
     + chapter.pages[place.page].passages[..place.index]
   number = chapter.first_note + above.count(it => it.note is not none)
   prove number == chapter.number_at(place.page, place.index)
+  prove if chapter.is_sound() {
+    every it in above { are_within(it.references(), chapter.sources.size) }
+  }
+
   entries = chapter.entries()
   var in_print = cited_in(entries)
   for found in scan(text, []) {
@@ -114,6 +124,7 @@ pub fn trace_in_place(edit chapter: Chapter, place: Place, text: Str) -> Note {
   targets = above.flat_map(it => it.references().map(reference => reference.target))
   var tracer = Tracer { earlier: entries.filter(entry => entry.note < number), targets, in_print }
   proof ignores_later_notes(entries, number)
+  prove if (old chapter).is_sound() { tracer.is_within(chapter.sources.size) }
   for id, shown in chapter.note_numbers() { tracer.note_ids[shown] = id }
 
   id = passage.note?.id else chapter.new_id()
@@ -137,6 +148,11 @@ data Tracer {
   in_print: Set<SourceId>? = none,
 }
 
+spec fn Tracer.is_within(self, source_count: Int) -> Bool {
+  (every entry in @earlier { entry.is_within(source_count) })
+    and every target in @targets { target.is_within(source_count) }
+}
+
 fn Tracer.trace_note(
   edit self,
   edit chapter: Chapter,
@@ -153,13 +169,16 @@ fn Tracer.trace_note(
   )
   claim @earlier == old @earlier + entries_of(result.references, number)
   claim result.pasted_as == number and keeps_text(old chapter, chapter)
+  claim if (old self).is_within((old chapter).sources.size) {
+    @is_within(chapter.sources.size) and are_within(result.references, chapter.sources.size)
+  }
 
   var references = List<Reference>(), done = 0
   all = scan(text, chapter.sources)
   spec before = cites_in_note(@earlier, number - 1)
   for i, found in all {
-    invariant keeps_text(old chapter, chapter)
     invariant @earlier == old @earlier + entries_of(references, number)
+
     invariant stand_for(references, all[..i], before, chapter.sources)
 
     proof follows_own_note_or_last(@earlier, (old self).earlier, references, number)
@@ -194,6 +213,7 @@ fn with_period(written: Str) -> Text {
 fn Tracer.target_of(self, edit chapter: Chapter, id: Int, note: Int, mention: Mention) -> Target {
   claim stands_for(result, mention, antecedents(note, @earlier).map(it => it.cite), chapter.sources)
   claim keeps_text(old chapter, chapter)
+  claim if @is_within((old chapter).sources.size) { result.is_within(chapter.sources.size) }
 
   match mention {
     :full(source, pin) => {
@@ -222,6 +242,7 @@ fn Tracer.follow_short(self, edit chapter: Chapter, id: Int, note: Int, form: Fo
     chapter.sources,
   )
   claim keeps_text(old chapter, chapter)
+  claim if @is_within((old chapter).sources.size) { result.is_within(chapter.sources.size) }
 
   if @follow(form, note, chapter.sources) is some(cite) {
     @learn_name(edit chapter.sources[cite.source], form.name())

@@ -37,6 +37,7 @@ pub fn move(edit chapter: Chapter, from: Place, to: Place) {
   // Every passage is still there once, with the same note and the same meanings.
   claim is_permutation(chapter.passages(), (old chapter).passages())
   claim keeps_frame(old chapter, chapter) and chapter.sources == old chapter.sources
+  claim if (old chapter).is_sound() { chapter.is_sound() }
 
   // It lands where it was sent, and every other passage stays on its page and in its order.
   spec room = others((old chapter).pages[to.page], to.page == from.page, from.index).size
@@ -121,6 +122,7 @@ pub fn remove(edit chapter: Chapter, place: Place) {
   }
 
   claim keeps_frame(old chapter, chapter) and chapter.sources == old chapter.sources
+  claim if (old chapter).is_sound() { chapter.is_sound() }
 
   // The note goes, and every other passage stays on its page and in its order.
   spec was = passage_at(old chapter, place)

@@ -72,6 +72,25 @@ pub spec fn Chapter.is_in_order(self) -> Bool {
   }
 }
 
+// Whether the pages are in order, and the chapter has every source that it cites or offers.
+pub spec fn Chapter.is_sound(self) -> Bool {
+  @is_in_order() and every page in @pages {
+    every passage in page.passages { are_within(passage.references(), @sources.size) }
+  }
+}
+
+pub spec fn are_within(references: [Reference], source_count: Int) -> Bool {
+  every reference in references { reference.target.is_within(source_count) }
+}
+
+pub spec fn Target.is_within(self, source_count: Int) -> Bool {
+  match self {
+    :source(cite, _) => cite.source < source_count
+    :query(query) => every choice in query.choices { choice.source < source_count }
+    :notes(_) | :unread => true
+  }
+}
+
 // Whether a change has left the pages' numbers, and the number of the first note, as they were.
 pub spec fn keeps_frame(was: Chapter, now: Chapter) -> Bool {
   now.first_note == was.first_note
@@ -129,6 +148,10 @@ pub spec fn Chapter.is_entered(self, page: Int, index: Int, entries: [Entry]) ->
 // Every reference in reading order, with the note and the page that it's in now.
 pub fn Chapter.entries(self) -> List<Entry> {
   claim result.map(entry => entry.cite) == @pages.flat_map(page => page.passages.flat_map(cites_in))
+  claim if @is_sound() {
+    every entry in result { entry.is_within(@sources.size) }
+  }
+
   claim result.size == @pages.sum(page => references_in(page.passages))
   claim every at, page in @pages {
     every index in 0..page.passages.size { @is_entered(at, index, result) }
@@ -146,11 +169,6 @@ pub fn Chapter.entries(self) -> List<Entry> {
         == @pages[..at].flat_map(it => it.passages.flat_map(cites_in))
           + page.passages[..index].flat_map(cites_in)
       invariant number == @number_at(at, index) and entries.size == @position_at(at, index)
-      invariant every p in 0..at {
-        every i in 0..@pages[p].passages.size { @is_entered(p, i, entries) }
-      }
-
-      invariant every i in 0..index { @is_entered(at, i, entries) }
 
       entries.extend(passage.references().map(reference => {
         Entry { note: number, page: page.number, cite: reference.cite() }

@@ -12,6 +12,10 @@ pub fn query_for(
   earlier: [Entry],
   sources: [Source],
 ) -> Query {
+  claim if every entry in earlier { entry.is_within(sources.size) } {
+    every choice in result.choices { choice.source < sources.size }
+  }
+
   (doubt, choices) = match form {
     :supra(name, target, _) => {
       by_name(supra_sources(name, target, earlier, sources), earlier.filter(e => e.note == target))
@@ -39,6 +43,10 @@ fn by_position(before: [Entry], earlier: [Entry]) -> (Doubt, List<Cite>) {
 
 // The last cite of each source, from the nearest to the farthest.
 fn latest_cites(entries: [Entry]) -> List<Cite> {
+  claim every cite in result {
+    any entry in entries { entry.cite == cite }
+  }
+
   var cites = List<Cite>()
   for _, entry in reverse entries {
     cite = entry.cite else continue
@@ -51,6 +59,7 @@ fn latest_cites(entries: [Entry]) -> List<Cite> {
 // Settles every reference that waits on this question, and changes no other.
 pub fn answer(edit chapter: Chapter, question: Int, choice: Cite) {
   claim keeps_frame(old chapter, chapter) and keeps_sources(old chapter.sources, chapter.sources)
+  claim if (old chapter).is_sound() { chapter.is_sound() }
   claim every at, page in (old chapter).pages {
     is_answered_page(page, chapter.pages[at], question, choice, chapter.sources)
   }

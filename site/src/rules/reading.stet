@@ -29,6 +29,10 @@ pub data Entry { note: Int, page: Int, cite: Cite? }
 
 pub fn Entry.cites(self, source: SourceId) -> Bool { @cite is some(cite) and cite.source == source }
 
+pub spec fn Entry.is_within(self, source_count: Int) -> Bool {
+  if @cite is some(cite) { cite.source < source_count }
+}
+
 pub fn cited_in(entries: [Entry]) -> Set<SourceId> {
   claim every source: SourceId {
     result.has(source) == entries.any(entry => entry.cites(source))

@@ -42,7 +42,6 @@ proof fn stay_traced(
     notes.get(it.number) is some(note)
       and is_traced(note.references, it.text, cites_before(notes, it.number), now)
   } by {
-    prove cites_before(notes, it.number) == cites_before(done, it.number)
     stays_traced(done[it.number].references, it.text, cites_before(done, it.number), was, now)
   }
 }
