@@ -19,7 +19,7 @@ import ./saved { Desk, read_desk }
 
 live stored = storage.slot(
   "desk",
-  Desk { chapter: sample_chapter() },
+  Desk(sample_chapter()),
   from_text: read_desk,
   on.outside_change: take_stored(),
 )
@@ -77,7 +77,9 @@ action announce(news: Text, was_undone: Bool) {
 }
 
 fn commit(chapter: Chapter, rules: HouseRules, what: Str) {
-  next = Desk { chapter, rules }
+  proved require chapter.is_sound()
+
+  next = Desk(chapter, rules)
   if next == @current { return }
   @history.record(copy @current)
   announce("{what} {show(next)}", was_undone: false)

@@ -135,7 +135,7 @@ test "however notes are rearranged, no id. is written after a list" (
 
   var chapter = traced(notes)
   for step in steps { take_step(edit chapter, step) }
-  expect read_desk(json.encode(Desk { chapter }))?.chapter == chapter
+  expect read_desk(json.encode(Desk(chapter)))?.chapter == chapter
 
   numbers = chapter.passages().filter_map(passage => passage.note?.pasted_as)
   texts = printed(chapter, rules)

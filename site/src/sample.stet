@@ -6,5 +6,7 @@ import ./rules/chapter { Chapter }
 pub const sample_text: Str = embed "sample.txt"
 
 pub fn sample_chapter() -> Chapter {
+  claim result.is_sound()
+
   trace(read_manuscript(sample_text)) catch e { panic("the sample can't be read: {e.message}") }
 }

@@ -1,28 +1,40 @@
 // What's kept in the browser between visits.
 import json { Json }
 import ./parse/tracing { count_unread }
-import ./rules/chapter { Chapter, Reference }
+import ./rules/chapter { Chapter }
 import ./rules/house { HouseRules }
 
-pub data Desk { chapter: Chapter, rules: HouseRules = HouseRules {} }
+// Only a desk that an older page saved lacks `counts_unread`.
+pub type Desk {
+  pub readonly chapter: Chapter,
+  pub readonly rules: HouseRules = HouseRules {},
+  counts_unread: Bool = false,
+}
+  // What's stored may have been changed by hand, and one that breaks this is set aside.
+  // allow(slow-guard): it only compares pairs of pages, and a chapter has hundreds at most.
+  claim @chapter.is_sound()
+
 pub Desk is Json
 
-// What's stored may have been changed by hand, and one that doesn't hold together is set aside.
+pub fn Desk.new(take chapter: Chapter, rules: HouseRules = HouseRules {}) -> Desk {
+  proved require chapter.is_sound()
+  claim result.chapter == old chapter and result.rules == rules and result.counts_unread
+
+  Desk { chapter, rules, counts_unread: true }
+}
+
 pub fn read_desk(text: Str) -> Desk? {
-  var desk = try json.try_decode<Desk>(text)
-  if not is_sound(desk.chapter) { return none }
-  count_unread(edit desk.chapter)
-  desk
-}
-
-fn is_sound(chapter: Chapter) -> Bool {
-  chapter.references().all(reference => has_its_sources(reference, chapter.sources.size))
-}
-
-fn has_its_sources(reference: Reference, count: Int) -> Bool {
-  match reference.target {
-    :source(cite, _) => cite.source < count
-    :query(query) => query.choices.all(choice => choice.source < count)
-    :notes(_) | :unread => true
+  // Whatever this page saves opens again, and is just as it was.
+  claim every saved: Desk {
+    if saved.counts_unread and json.spells(text, saved) { result == saved }
   }
+
+  // An older chapter's unread words are counted once, and not at every visit.
+  claim if result is some(desk) { desk.counts_unread }
+
+  desk = try json.try_decode<Desk>(text)
+  if desk.counts_unread { return desk }
+  var chapter = copy desk.chapter
+  count_unread(edit chapter)
+  Desk(chapter, desk.rules)
 }

@@ -58,3 +58,25 @@ test "an older chapter opens, and no id. is left after a list in it" {
   tab.reload()
   expect note(tab, 2) == "Terry, 392 U.S. at 5." and note(tab, 3) == "Id."
 }
+
+test "a chapter that this page saved isn't counted again, whatever its words look like" {
+  tab = open_tab("/")
+  tab.click("Remove note 1")
+  text = tab.stored(:local, "desk") else ""
+  expect text.contains(" (Harlan, J., concurring).")
+  tab.store(:local, "desk", text.replace(" (Harlan, J., concurring).", "; Magna Carta cl. 39."))
+  tab.reload()
+  tab.click("Remove note 18")
+  expect tab.stored(:local, "desk") is some(saved)
+    and saved.contains(`"ending":"; Magna Carta cl. 39."`)
+}
+
+test "a saved chapter whose pages are out of order is set aside" {
+  tab = open_tab("/")
+  tab.click("Remove note 1")
+  text = tab.stored(:local, "desk") else ""
+  expect text.contains(`"number":43`)
+  tab.store(:local, "desk", text.replace(`"number":43`, `"number":42`))
+  tab.reload()
+  expect figures(tab) == "11 11 1 1 10"
+}

@@ -104,8 +104,13 @@ fn Session.comment(edit self, index: Int) {
 }
 
 fn Session.reload(edit self) {
-  desk = Desk { chapter: @chapter, rules: @rules }
-  expect read_desk(json.encode(desk)) == desk
+  desk = Desk(@chapter, @rules)
+  saved = json.encode(desk)
+  expect read_desk(saved) == desk
+
+  // The last page counted unread words too, but didn't say so.
+  unmarked = saved.replace(`,"counts_unread":true`, "")
+  expect unmarked != saved and read_desk(unmarked) == desk
 }
 
 fn Session.step(edit self) {
