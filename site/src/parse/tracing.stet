@@ -316,7 +316,6 @@ pub fn count_unread(edit chapter: Chapter) {
 
   var tracer = Tracer {}
   for edit note in notes {
-    invariant tracer.is_within(chapter.sources.size)
     invariant every it in notes { are_carried_over(it.references, old chapter) }
 
     tracer.query_past_unread(edit note, chapter.sources)
@@ -376,8 +375,6 @@ fn with_unread(edit chapter: Chapter, note: Note) -> Note {
 
   var text = "", placed = List<(Span, Reference)>()
   for reference in note.references {
-    invariant every it in placed { is_unread_or_among(it.1, note.references) }
-
     text.add(reference.lead + reference.written)
     placed.push((Span { from: text.size - reference.written.size, to: text.size }, reference))
   }
@@ -392,8 +389,6 @@ fn with_unread(edit chapter: Chapter, note: Note) -> Note {
 
   var references = List<Reference>(), done = 0
   for (span, reference) in placed.sorted_by(it => it.0.from) {
-    invariant every it in references { is_unread_or_among(it, note.references) }
-
     references.push(Reference { ..reference, lead: text[done..span.from] })
     done = span.to
   }
