@@ -4,7 +4,9 @@ import ../rules/arranging { Place, has_place, passage_at }
 import ../rules/chapter {
   Chapter, Note, Origin, Page, Passage, Query, Reference, Target, are_within, keeps_frame,
 }
-import ../rules/library { correct, enter, give_name, in_own_section, is_short_form, keeps_sources }
+import ../rules/library {
+  correct, enter, give_name, in_own_section, is_place_in, is_short_form, keeps_sources,
+}
 import ../rules/queries { query_for }
 import ../rules/reading { Entry, Form, antecedents, as_reader_knows, cited_in, follow }
 import ../rules/source { Cite, Source, SourceId }
@@ -243,6 +245,12 @@ fn Tracer.follow_short(self, edit chapter: Chapter, id: Int, note: Int, form: Fo
   )
   claim keeps_text(old chapter, chapter)
   claim if @is_within((old chapter).sources.size) { result.is_within(chapter.sources.size) }
+
+  // Shorthand of any kind means what a reader would follow it to, and is queried if she couldn't.
+  claim match @follow(form, note, (old chapter).sources) {
+    some(meant) => result is :source(cite, _) and is_place_in(cite, meant, chapter.sources)
+    none => result is :query(_)
+  }
 
   if @follow(form, note, chapter.sources) is some(cite) {
     @learn_name(edit chapter.sources[cite.source], form.name())
