@@ -81,3 +81,9 @@ test "a long chapter is traced, down to the query at its end" {
   tab.click(css(".queries button"))
   expect tab.is_focused(css("#note-102 .mark"))
 }
+
+test "a chapter that cites a firm such as Smith and Co. is traced" {
+  tab = open_tab("/")
+  paste_chapter(tab, "1. See Smith and Co. et al., Report, 5 Yale L.J. 7 (1990).\n2. Id. at 9.")
+  expect note(tab, 2) == "Id. at 9."
+}
