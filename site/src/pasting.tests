@@ -85,5 +85,8 @@ test "a long chapter is traced, down to the query at its end" {
 test "a chapter that cites a firm such as Smith and Co. is traced" {
   tab = open_tab("/")
   paste_chapter(tab, "1. See Smith and Co. et al., Report, 5 Yale L.J. 7 (1990).\n2. Id. at 9.")
-  expect note(tab, 2) == "Id. at 9."
+  expect note(tab, 1) == "See Smith and Co. et al., Report, 5 Yale L.J. 7 (1990)."
+
+  // Words that "and" links to a citation count as another source.
+  expect note(tab, 2) == "[query: Id. at 9]."
 }

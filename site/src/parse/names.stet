@@ -162,7 +162,8 @@ pub fn surnames(authors: Str) -> Text {
     .split_text(", ")
     .filter(person => not words.is_company_ending(person))
     .map(person => Text(person.cut_last(' ').1 else person))
-  if more is not none or people.size > 2 { "{people[0]} et al." } else { people.join(" & ") }
+  first = people.first() else return authors
+  if more is not none or people.size > 2 { "{first} et al." } else { people.join(" & ") }
 }
 
 // A case goes by its first party, unless that's a government, which is a party to too many.
