@@ -4,6 +4,7 @@ import ./parse/tracing { trace }
 import ./print/edition { typeset }
 import ./print/plain_text { page_list }
 import ./print/wording { in_full, plain }
+import ./revising { Draft, revised }
 import ./rules/arranging { Place, move, place_of, remove }
 import ./rules/authorities { table_of_authorities }
 import ./rules/chapter { Chapter }
@@ -36,6 +37,18 @@ pub fn without(take chapter: Chapter, number: Int) -> Chapter {
   passage = chapter.passages().filter(it => it.note is not none)[number - 1].id
   remove(edit chapter, place_of(chapter, passage) else panic("it's in the chapter"))
   chapter
+}
+
+// The chapter with new text typed into the note that now has this number.
+pub fn retyped(
+  chapter: Chapter,
+  number: Int,
+  note: Str,
+  rules: HouseRules = HouseRules {},
+) -> Chapter {
+  edition = typeset(chapter, rules)
+  passage = edition.pages.flat_map(page => page.passages).filter(it => it.note is not none)[number - 1]
+  revised(chapter, edition, passage.id, Draft { ..Draft.of(passage), note })
 }
 
 pub type Step = move(passage: u8, page: u8, index: u8) | remove(passage: u8)
