@@ -47,7 +47,8 @@ pub fn retyped(
   rules: HouseRules = HouseRules {},
 ) -> Chapter {
   edition = typeset(chapter, rules)
-  passage = edition.pages.flat_map(page => page.passages).filter(it => it.note is not none)[number - 1]
+  passage =
+    edition.pages.flat_map(page => page.passages).filter(it => it.note is not none)[number - 1]
   revised(chapter, edition, passage.id, Draft { ..Draft.of(passage), note })
 }
 

@@ -6,6 +6,7 @@ import ./print/edition { Citation, Edition, SetPassage }
 import ./rules/arranging { passage_at, place_of }
 import ./rules/chapter { Chapter, Note, Prose, Reference, Setting, keeps_frame }
 import ./rules/library { keeps_sources }
+import ./untouched { untouched }
 
 // A passage as the editor types it. With a blank note, it has none.
 pub data Draft { before: Text, after: Text, note: Text, setting: Setting }
@@ -30,7 +31,8 @@ pub fn revised(take chapter: Chapter, edition: Edition, passage_id: Int, draft: 
     result.pages[at].passages.size == page.passages.size and every index, passage in page.passages {
       result.pages[at].passages[index] == passage
         or (passage.id == passage_id
-          and is_retraced(old chapter, result, at, index, tidy(draft.note)))
+          and edition.passage(passage_id) is some(shown)
+          and is_retraced(old chapter, result, at, index, shown, tidy(draft.note)))
     }
   }
 
@@ -47,7 +49,8 @@ pub fn revised(take chapter: Chapter, edition: Edition, passage_id: Int, draft: 
   if text.is_empty() {
     passage.note = none
   } else if text != seen.note?.text() {
-    var note = trace_in_place(edit chapter, place, text)
+    settled = untouched(seen, text, chapter.sources)
+    var note = trace_in_place(edit chapter, place, text, settled)
     keep_untouched(edit note, passage.references(), seen.note?.citations else [])
     passage.note = note
   }
@@ -57,7 +60,14 @@ pub fn revised(take chapter: Chapter, edition: Edition, passage_id: Int, draft: 
 }
 
 // Whether the note at this place is gone, is as it was, or means what `text` is traced to there.
-spec fn is_retraced(was: Chapter, now: Chapter, at: Int, index: Int, text: Str) -> Bool {
+spec fn is_retraced(
+  was: Chapter,
+  now: Chapter,
+  at: Int,
+  index: Int,
+  seen: SetPassage,
+  text: Str,
+) -> Bool {
   if now.pages[at].passages[index].note == was.pages[at].passages[index].note { return true }
   note = now.pages[at].passages[index].note else return text.is_empty()
   any traced: List<Reference> {
@@ -65,6 +75,7 @@ spec fn is_retraced(was: Chapter, now: Chapter, at: Int, index: Int, text: Str) 
       and is_traced(
         traced,
         text,
+        untouched(seen, text, was.sources),
         cites_in_note(was.entries(), was.number_at(at, index) - 1),
         now.sources,
       )

@@ -49,7 +49,7 @@ fn reworded(note: Str) -> List<Text> {
     "{note} Nobody doubts it.",
     "It is so. {note} Nobody doubts it.",
     note.replace("See ", "But cf. ").replace("As noted in ", "As said in "),
-    "{note.trim_suffix(".")} (same).",
+    "{if note.lower_ascii().ends_with("id.") { note } else { note.trim_suffix(".") }} (same).",
   ]
 }
 

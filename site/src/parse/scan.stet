@@ -23,11 +23,14 @@ pub type Mention =
 // A mention, and the bytes of the note that it takes up.
 pub data Found { mention: Mention, from: Int, to: Int }
 
-pub fn scan(text: Str, known: [Source]) -> List<Found> {
-  var all = List<Found>(), done = 0
+// What's `settled` is in order, and is taken as it's given. Only the text between is read.
+pub fn scan(text: Str, known: [Source], settled: [Found] = []) -> List<Found> {
+  var all = List<Found>(), done = 0, ahead = settled
   for at in 0..text.size {
-    if at < done or not starts_word(text, at) { continue }
-    found = find(text, done, at, known) else continue
+    end = ahead.first()?.from else text.size
+    if at < done or not (at == end or starts_word(text, at)) { continue }
+    found = if at == end { ahead[0] } else { find(text[..end], done, at, known) else continue }
+    if at == end { ahead = ahead[1..] }
     all.extend(loose_citations(text, done, found.from))
     all.push(found)
     done = found.to
@@ -46,9 +49,9 @@ fn starts_word(text: Str, at: Int) -> Bool {
 // The reference whose telltale part is at `at`. It doesn't reach back past `done`.
 fn find(text: Str, done: Int, at: Int, known: [Source]) -> Found? {
   (before, rest) = (text[done..at], text[at..])
-  if rest.strip_prefix(query_opening) is some(inside)
-      and inside.cut_text(query_closing) is (written, some(after)) {
-    return Found { mention: :queried(pin_of(written)), from: at, to: text.size - after.size }
+  if rest.starts_with(query_opening) and bracket_end(rest) is some(end) {
+    pin = pin_of(rest[query_opening.size..end])
+    return Found { mention: :queried(pin), from: at, to: at + end + query_closing.size }
   }
 
   if find_short(before, rest, known) is some(short) {
@@ -62,6 +65,18 @@ fn find(text: Str, done: Int, at: Int, known: [Source]) -> Found? {
 
   full = try find_full(before, rest)
   Found { mention: :full(full.source, full.pin), from: at - full.lead, to: at + full.size }
+}
+
+// Where the bracket that opens `text` is closed. A pinpoint may have brackets of its own.
+fn bracket_end(text: Str) -> Int? {
+  var depth = 0
+  for at, byte in text.bytes {
+    if byte == '[' { depth += 1 }
+    if byte == ']' { depth -= 1 }
+    if depth == 0 { return at }
+  }
+
+  none
 }
 
 fn pin_of(written: Str) -> Text {

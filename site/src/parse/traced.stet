@@ -27,7 +27,7 @@ pub spec fn are_traced(notes: Map<Int, Note>, pasted: [PastedNote], sources: [So
   })
     and every note in pasted {
       notes.get(note.number) is some(traced)
-        and is_traced(traced.references, note.text, cites_before(notes, note.number), sources)
+        and is_traced(traced.references, note.text, [], cites_before(notes, note.number), sources)
     }
 }
 
@@ -46,10 +46,13 @@ pub spec fn cites_of(references: [Reference]) -> [Cite?] { references.map(it => 
 pub spec fn is_traced(
   references: [Reference],
   text: Str,
+  settled: [Found],
   before: [Cite?],
   sources: [Source],
 ) -> Bool {
-  any known: List<Source> { stand_for(references, scan(text, known), before, sources) }
+  any known: List<Source> {
+    stand_for(references, scan(text, known, settled: settled), before, sources)
+  }
 }
 
 // All that's found has its reference, unread words included, and so is there for an id. to follow.

@@ -11,7 +11,7 @@ import ../rules/queries { query_for }
 import ../rules/reading { Entry, Form, antecedents, as_reader_knows, cited_in, follow }
 import ../rules/source { Cite, Source, SourceId }
 import ./manuscript { Manuscript, PastedNote }
-import ./scan { Mention, scan }
+import ./scan { Found, Mention, scan }
 import ./traced {
   are_traced, cites_before, cites_in_note, cites_of, entries_of, is_laid_out, is_traced, keeps_text,
   stand_for, stands_for,
@@ -80,7 +80,7 @@ fn trace_notes(edit chapter: Chapter, pasted: [PastedNote]) -> Map<Int, Note> {
     if notes.has(note.number) { panic("a manuscript has one note with each number") }
     spec (earlier, sources, done) = (tracer.earlier, chapter.sources, notes)
     notes[note.number] =
-      tracer.trace_note(edit chapter, tracer.note_ids[note.number], note.number, note.text)
+      tracer.trace_note(edit chapter, tracer.note_ids[note.number], note.number, note.text, [])
     prove every number, it in notes {
       cites_in_note(tracer.earlier, number) == cites_of(it.references)
     } by {
@@ -95,13 +95,15 @@ fn trace_notes(edit chapter: Chapter, pasted: [PastedNote]) -> Map<Int, Note> {
 }
 
 // Traces a note that's typed into a passage, as a reader of the chapter would now follow it.
-pub fn trace_in_place(edit chapter: Chapter, place: Place, text: Str) -> Note {
+// The citations in it that are `settled` aren't read again.
+pub fn trace_in_place(edit chapter: Chapter, place: Place, text: Str, settled: [Found]) -> Note {
   require has_place(chapter, place)
   claim if (old chapter).is_sound() { are_within(result.references, chapter.sources.size) }
   claim keeps_text(old chapter, chapter)
   claim is_traced(
     result.references,
     text,
+    settled,
     cites_in_note((old chapter).entries(), (old chapter).number_at(place.page, place.index) - 1),
     chapter.sources,
   )
@@ -117,7 +119,7 @@ pub fn trace_in_place(edit chapter: Chapter, place: Place, text: Str) -> Note {
 
   entries = chapter.entries()
   var in_print = cited_in(entries)
-  for found in scan(text, []) {
+  for found in scan(text, [], settled: settled) {
     invariant keeps_text(old chapter, chapter)
 
     if found.mention is :full(source, _) { in_print.add(correct(edit chapter.sources, source)) }
@@ -130,7 +132,8 @@ pub fn trace_in_place(edit chapter: Chapter, place: Place, text: Str) -> Note {
   for id, shown in chapter.note_numbers() { tracer.note_ids[shown] = id }
 
   id = passage.note?.id else chapter.new_id()
-  Note { ..tracer.trace_note(edit chapter, id, number, text), pasted_as: passage.note?.pasted_as }
+  note = tracer.trace_note(edit chapter, id, number, text, settled)
+  Note { ..note, pasted_as: passage.note?.pasted_as }
 }
 
 fn enter_sources(edit chapter: Chapter, text: Str) {
@@ -161,11 +164,13 @@ fn Tracer.trace_note(
   note_id: Int,
   number: Int,
   text: Str,
+  settled: [Found],
 ) -> Note {
   proved require every entry in @earlier { entry.note != number }
   claim is_traced(
     result.references,
     text,
+    settled,
     cites_in_note((old self).earlier, number - 1),
     chapter.sources,
   )
@@ -176,7 +181,7 @@ fn Tracer.trace_note(
   }
 
   var references = List<Reference>(), done = 0
-  all = scan(text, chapter.sources)
+  all = scan(text, chapter.sources, settled: settled)
   spec before = cites_in_note(@earlier, number - 1)
   for i, found in all {
     invariant @earlier == old @earlier + entries_of(references, number)

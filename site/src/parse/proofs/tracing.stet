@@ -15,12 +15,13 @@ proof fn follows_own_note_or_last(all: [Entry], earlier: [Entry], own: [Referenc
 proof fn stays_traced(
   references: [Reference],
   text: Str,
+  settled: [Found],
   before: [Cite?],
   was: [Source],
   now: [Source],
 ) {
-  require is_traced(references, text, before, was) and keeps_sources(was, now)
-  claim is_traced(references, text, before, now)
+  require is_traced(references, text, settled, before, was) and keeps_sources(was, now)
+  claim is_traced(references, text, settled, before, now)
 }
 
 // Nor does a note with a later number change what those before it follow.
@@ -40,9 +41,9 @@ proof fn stay_traced(
 
   claim every it in pasted {
     notes.get(it.number) is some(note)
-      and is_traced(note.references, it.text, cites_before(notes, it.number), now)
+      and is_traced(note.references, it.text, [], cites_before(notes, it.number), now)
   } by {
-    stays_traced(done[it.number].references, it.text, cites_before(done, it.number), was, now)
+    stays_traced(done[it.number].references, it.text, [], cites_before(done, it.number), was, now)
   }
 }
 
