@@ -1,4 +1,4 @@
-import ../chapters { indexed, traced }
+import ../chapters { indexed, printed, retyped, traced }
 
 test "two editions are two sources, whatever their dates begin with" {
   for opening in ["", "2d ed. ", "Oct. ", "Nov. ", "Nov. 5, ", "Norton ", "No. 5, "] {
@@ -35,4 +35,25 @@ test "a correction that leaves out a brief's docket doesn't remove it" {
     _ = correct(edit sources, traced(["{brief} (No. 13-212)."]).sources[0])
     expect sources.map(source => Text(docket(source) else "")) == [" (No. 13-132)", " (No. 13-212)"]
   }
+}
+
+const smith = "Smith v. United States, 500 U.S. 901 (1991)"
+const jones = "Jones v. United States, 500 U.S. 901 (1991)"
+
+test "two cases that begin on one page are two sources" {
+  chapter = traced(["{smith}.", "{jones}.", "{smith}; {jones}.", "Id."])
+  expect printed(chapter)
+    == ["{smith}.", "{jones}.", "Smith, 500 U.S. 901; Jones, 500 U.S. 901.", "[query: Id.]."]
+  expect indexed(chapter) == ["{jones}: 2, 3", "{smith}: 1, 3"]
+}
+
+test "typing the second of them doesn't rename the first" {
+  chapter = traced(["{smith}.", "Aside."])
+  expect indexed(retyped(chapter, 2, "{jones}.")) == ["{jones}: 2", "{smith}: 1"]
+  expect indexed(retyped(chapter, 1, "{jones}; {smith}.")) == ["{jones}: 1", "{smith}: 1"]
+}
+
+test "a section as it stood in two years is two sources" {
+  note = "Compare 18 U.S.C. § 2703 (1994), with 18 U.S.C. § 2703 (2018)."
+  expect printed(traced([note, "Id."])) == [note, "[query: Id.]."]
 }
