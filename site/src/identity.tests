@@ -10,9 +10,10 @@ const authorities: List<List<Text>> = [
   [
     "Bell Atl. Corp. v. FCC, 500 U.S. 901 (1991)",
     "Bell Atlantic Corporation v. Federal Communications Commission, 500 U.S. 901 (1991)",
-    "Bell Atlantic v. Fed. Commc’ns Comm'n, 500 U.S. 901 (1991)",
+    "Bell Atl. v. F.C.C., 500 U.S. 901 (1991)",
   ],
   ["Acme Corp. v. FCC, 500 U.S. 901 (1991)"],
+  ["Cooper v. FCC, 500 U.S. 901 (1991)"],
   ["Brief for Petitioner, Smith v. Ohio, 500 U.S. 901 (1991)"],
   ["Brief for Petitioner, Acme Corp. v. FCC, 500 U.S. 901 (1991)"],
   ["Orin S. Kerr, A Reply, 5 Yale L.J. 7 (1990)", "Kerr, A Reply, 5 Yale L.J. 7 (1990)"],

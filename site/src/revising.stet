@@ -1,11 +1,13 @@
 // Edits one passage. Only its own note is traced again, so every other reference keeps its source.
 import ./parse/marks { tidy }
+import ./parse/scan { scan }
 import ./parse/traced { cites_in_note, cites_of, is_traced }
 import ./parse/tracing { trace_in_place }
 import ./print/edition { Citation, Edition, SetPassage }
 import ./rules/arranging { passage_at, place_of }
 import ./rules/chapter { Chapter, Note, Prose, Reference, Setting, keeps_frame }
-import ./rules/library { keeps_sources }
+import ./rules/library { keeps_sources, rename }
+import ./rules/source { Source }
 import ./untouched { untouched }
 
 // A passage as the editor types it. With a blank note, it has none.
@@ -50,6 +52,7 @@ pub fn revised(take chapter: Chapter, edition: Edition, passage_id: Int, draft: 
     passage.note = none
   } else if text != seen.note?.text() {
     settled = untouched(seen, text, chapter.sources)
+    rename_retyped(edit chapter.sources, seen.note?.citations else [], text)
     var note = trace_in_place(edit chapter, place, text, settled)
     keep_untouched(edit note, passage.references(), seen.note?.citations else [])
     passage.note = note
@@ -79,6 +82,21 @@ spec fn is_retraced(
         cites_in_note(was.entries(), was.number_at(at, index) - 1),
         now.sources,
       )
+  }
+}
+
+// Typing another name over a source's own, where it's printed in full, corrects it in every note.
+fn rename_retyped(edit sources: List<Source>, printed: [Citation], text: Str) {
+  claim keeps_sources(old sources, sources) and sources.size == old sources.size
+
+  for found in scan(text, []) {
+    :full(typed, _) = found.mention else continue
+    for citation in printed {
+      :source(cite, _, choice) = citation.sense else continue
+      if choice.form is :full(_) and not text.contains(sources[cite.source].heading()) {
+        rename(edit sources, cite.source, typed)
+      }
+    }
   }
 }
 

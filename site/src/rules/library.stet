@@ -1,4 +1,5 @@
 // Keeps one entry for each source, however many times and ways a chapter cites it in full.
+import ./likeness { could_be_one_name }
 import ./source { Cite, Source, SourceId, is_division, spelling_key }
 
 // Whether every source is still there under its id, and is still the same authority, however it's
@@ -79,6 +80,15 @@ pub fn correct(edit sources: List<Source>, source: Source) -> SourceId {
   id
 }
 
+// Gives the source with this id the name that the editor has typed over its own, if she has left
+// where it's printed alone. A name that's already another source's is a citation of that one.
+pub fn rename(edit sources: List<Source>, id: SourceId, typed: Source) {
+  claim keeps_sources(old sources, sources) and sources.size == old sources.size
+
+  if typed.volume.is_empty() or sources.any(other => is_same(other, typed)) { return }
+  if fullness(typed) >= fullness(sources[id]) { reword(edit sources[id], typed) }
+}
+
 // The author's name for a source outlasts its wording, if that still fits.
 fn reword(edit entry: Source, source: Source) {
   given_name = if goes_by(source, entry.given_name) { copy entry.given_name } else { "" }
@@ -90,11 +100,15 @@ fn adopt(edit entry: Source, take wording: Source) {
   claim is_still(old entry, entry)
 
   loses_docket = entry.is_filing() and docket(entry) is not none and docket(wording) is none
-  if is_same(entry, wording) and not loses_docket { entry = wording }
+  if is_in_one_place(entry, wording) and not loses_docket { entry = wording }
 }
 
-// A wording of a source, with the docket and the links that only another wording has.
+// A wording of a source, with the docket, edition and links that only another wording has.
 fn completed(take wording: Source, other: Source) -> Source {
+  if edition(wording) is none and edition(other) is some(year) {
+    wording.ending = "{year}{wording.ending}"
+  }
+
   if wording.is_filing() and docket(wording) is none and docket(other) is some(number) {
     dated = wording.ending.cut_text(" [").0.cut_text(", http").0
     at = (dated.bytes.find(')') else dated.size - 1) + 1
@@ -126,12 +140,25 @@ fn goes_by(source: Source, name: Str) -> Bool {
   source.short_name == name or source.answers_to(name) or source.title.is_empty()
 }
 
-// Where a source is printed settles what it is. A book's date is compared too, since its editions
-// have different pages.
+// Several cases or notices may begin on one page, so their names have to agree too.
 fn is_same(a: Source, b: Source) -> Bool {
   claim if result { is_one_authority(a, b) }
 
+  is_in_one_place(a, b) and (a.volume.is_empty() or names_agree(a, b))
+}
+
+fn names_agree(a: Source, b: Source) -> Bool {
+  if a.is_filing() { return could_be_one_name(a.filed_in, b.filed_in) }
+  a.short_name == b.title or b.short_name == a.title or could_be_one_name(a.heading(), b.heading())
+}
+
+// A book's date is compared, since its editions have different pages. So is a code's, if it has
+// one.
+fn is_in_one_place(a: Source, b: Source) -> Bool {
+  claim if result { is_one_authority(a, b) }
+
   if a.start != b.start or a.is_legislation() != b.is_legislation() { return false }
+  if edition(a) is some(year) and edition(b) is some(other) and year != other { return false }
   if a.is_filing() != b.is_filing() { return false }
   if a.is_filing() { is_same_filing(a, b) } else { is_same_work(a, b) }
 }
@@ -175,6 +202,11 @@ fn bare_case(filing: Source) -> Source {
 // The case that a filing is from.
 pub fn case_of(filing: Source) -> Source {
   Source { ..filing, kind: :case, title: filing.filed_in, filed_in: "" }
+}
+
+// The date of a code, such as " (2018)".
+fn edition(source: Source) -> Text? {
+  if source.is_legislation() and source.has_date() { "{date(source)})" } else { none }
 }
 
 // The parentheses that begin the ending, without any address or short name after them.

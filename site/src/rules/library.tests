@@ -57,3 +57,11 @@ test "a section as it stood in two years is two sources" {
   note = "Compare 18 U.S.C. § 2703 (1994), with 18 U.S.C. § 2703 (2018)."
   expect printed(traced([note, "Id."])) == [note, "[query: Id.]."]
 }
+
+test "a name that's typed over a case's own corrects it in every note" {
+  chapter = traced(["{smith}.", "Aside.", "Smith, 500 U.S. at 902."])
+  expect printed(retyped(chapter, 1, "{jones}."))[2] == "Jones, 500 U.S. at 902."
+
+  // One that leaves parts out is no correction.
+  expect indexed(retyped(chapter, 1, "Smith II, 500 U.S. 901.")).has("{smith}: 3")
+}
