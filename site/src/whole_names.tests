@@ -127,3 +127,29 @@ test "the page's own short name for such a party is whole" {
       "Students for Fair Admissions, 600 U.S. at 5.",
     ]
 }
+
+test "two states' codes, and two titles of one, aren't taken for each other" {
+  for (first, second) in [
+    ("Va. Const. art. I", "W. Va. Const. art. I"),
+    ("18 Pa. Cons. Stat. § 2501 (2020)", "42 Pa. Cons. Stat. § 2501 (2020)"),
+    ("Del. Code Ann. tit. 6, § 141 (2020)", "Del. Code Ann. tit. 8, § 141 (2020)"),
+  ] {
+    chapter = traced(["{first}.", "{second}."])
+    expect printed(chapter) == ["{first}.", "{second}."]
+    expect indexed(chapter) == ["{first}: 1", "{second}: 2"]
+  }
+}
+
+test "a number that begins a party's name goes with it" {
+  full = "See 303 Creative LLC v. Elenis, 600 U.S. 570, 580 (2023)."
+  expect printed(traced([full, full, "303 Creative, 600 U.S. at 590."]))
+    == [full, "See id.", "Id. at 590."]
+}
+
+test "shorthand for one volume of a treatise isn't traced to another" {
+  first = "1 Wayne R. LaFave, Search and Seizure § 2.1 (5th ed. 2012)."
+  expect printed(traced([first, "See 2 LaFave, supra note 1, § 4.1."]))[1]
+    == "See [query: 2 LaFave, supra note 1, § 4.1]."
+  expect printed(traced([first, "See 3 id. § 5.2."]))[1] == "See [query: 3 id. § 5.2]."
+  expect printed(traced([first, "See 1 LaFave, supra note 1, § 2.2."]))[1] == "See id. § 2.2."
+}
