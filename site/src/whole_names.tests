@@ -153,3 +153,46 @@ test "shorthand for one volume of a treatise isn't traced to another" {
   expect printed(traced([first, "See 3 id. § 5.2."]))[1] == "See [query: 3 id. § 5.2]."
   expect printed(traced([first, "See 1 LaFave, supra note 1, § 2.2."]))[1] == "See id. § 2.2."
 }
+
+// How the Bluebook cites these codes, and some parties whose names begin with a number.
+const numbered: List<Text> = [
+  "18 U.S.C. § 2703",
+  "45 C.F.R. § 164.502",
+  "U.S. Const. amend. IV",
+  "N.Y. Const. art. I",
+  "W. Va. Const. art. III",
+  "S. Afr. Const. art. 14",
+  "Ala. Code § 13A-6-2",
+  "Ariz. Rev. Stat. Ann. § 13-3005",
+  "Cal. Code Regs. tit. 8, § 11040",
+  "Colo. Rev. Stat. § 18-9-303",
+  "Conn. Gen. Stat. § 52-570d",
+  "Del. Code Ann. tit. 8, § 141",
+  "Fla. Stat. § 934.03",
+  "735 Ill. Comp. Stat. § 2-615",
+  "Me. Stat. tit. 17-A, § 511",
+  "Md. Code Ann., Crim. Law § 3-902",
+  "Mass. Gen. Laws ch. 272",
+  "Mich. Comp. Laws § 750.539",
+  "N.Y. Gen. Bus. Law § 349",
+  "Okla. Stat. tit. 13, § 176.3",
+  "18 Pa. Cons. Stat. § 5703",
+  "11 R.I. Gen. Laws § 11-35-21",
+  "28 Tex. Admin. Code § 21.1",
+  "Vt. Stat. Ann. tit. 13, § 2605",
+  "W. Va. Code § 62-1D-3",
+  "303 Creative LLC v. Elenis, 600 U.S. 570",
+  "44 Liquormart, Inc. v. Rhode Island, 517 U.S. 484",
+  "14 Penn Plaza LLC v. Pyett, 556 U.S. 247",
+]
+
+test "any code or numbered party is whole after any opening, and leaves nothing behind" {
+  for opening in ["", "See ", "See, e.g., ", "It is so under ", "In 1967 ", "It is so. "] {
+    for citation in numbered {
+      for cited in [copy citation, "{citation} (2020)"] {
+        expect_whole(opening, cited)
+        expect printed(traced(["{cited}.", "See {cited}."]))[1] == "See id."
+      }
+    }
+  }
+}
