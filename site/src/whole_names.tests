@@ -196,3 +196,5 @@ test "any code or numbered party is whole after any opening, and leaves nothing 
     }
   }
 }
+
+expect indexed(traced(["It is so in the U.S. U.S. Const. art. I."])) == ["U.S. Const. art. I: 1"]

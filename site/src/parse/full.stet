@@ -185,21 +185,37 @@ fn legislation(before: Str, rest: Str) -> Full? {
   Full { source, pin, lead: source.heading().size + 1, size: rest.size - cursor.rest.size }
 }
 
-// "18 U.S.C.", "U.S. Const." or "Cal. Penal Code".
+// "18 U.S.C.", "U.S. Const.", "Cal. Penal Code" or "Del. Code Ann. tit. 8,".
 fn code_name(before: Str) -> Str? {
   if before.ends_with("U.C.C.") { return before.last_bytes(6) }
   (earlier, some(last)) = before.cut_last(' ') else return none
   if last is "U.S.C." | "U.S.C.A." | "C.F.R." | "Const." {
     previous = (earlier.cut_last(' ').1 else earlier).trim_prefix("(")
-    return before.last_bytes(previous.size + 1 + last.size)
+    name = before.last_bytes(previous.size + 1 + last.size)
+    direction = before[..before.size - name.size].trim_end()
+    has_direction =
+      last == "Const." and (direction.cut_last(' ').1 else direction) is "N." | "S." | "W."
+    return if has_direction { before.last_bytes(name.size + 3) } else { name }
+  }
+
+  if earlier.strip_suffix(" tit.") is some(code) {
+    return before[code.size - (try code_name(code)).size..]
   }
 
   name = names.party(before)
   parts = name.words().list()
   is_abbreviated = (try parts.first()).ends_with(".")
-  if is_abbreviated and parts.any(part => part is "Code" | "Stat." | "Law" | "Laws") { return name }
+  if not is_abbreviated or not parts.any(part => part is "Code" | "Stat." | "Law" | "Laws") {
+    return none
+  }
 
-  none
+  // Maryland's code is divided by subject, as in "Md. Code Ann., Crim. Law".
+  lead = before[..before.size - name.size]
+  if lead.ends_with(" Code Ann., ") and code_name(lead.trim_suffix(", ")) is some(code) {
+    return before.last_bytes(code.size + 2 + name.size)
+  }
+
+  names.with_number(before, name)
 }
 
 fn act_name(before: Str) -> Str {

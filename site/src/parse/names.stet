@@ -100,7 +100,20 @@ pub fn is_case(name: Str) -> Bool { name.contains(" v. ") or name.starts_with("I
 pub fn case_name(before: Str) -> Str {
   versus = heading(before).bytes.find_last_bytes(" v. ") else return whole_party(before)
   plaintiff_end = before.size - heading(before).size + versus
-  before[plaintiff_end - whole_party(before[..plaintiff_end]).size..]
+  with_number(before, before[plaintiff_end - whole_party(before[..plaintiff_end]).size..])
+}
+
+// `name` ends `before`. A number that runs straight into it is part of it, as in "303 Creative" or
+// "18 Pa. Cons. Stat.", unless it's as long as a year.
+pub fn with_number(before: Str, name: Str) -> Str {
+  lead = before[..before.size - name.size].strip_suffix(" ") else return name
+  word = (lead.cut_last(' ').1 else lead).trim_prefix("(")
+  is_number = word.size <= 3 and word.parse_digits(10) is not none
+  if is_number and not name.is_empty() {
+    before.last_bytes(word.size + 1 + name.size)
+  } else {
+    name
+  }
 }
 
 pub data Work { author: Str, title: Str }

@@ -55,12 +55,21 @@ fn find(text: Str, done: Int, at: Int, known: [Source]) -> Found? {
   }
 
   if find_short(before, rest, known) is some(short) {
+    // "2 id." is to another volume, which is another source.
+    to = at + short.size
+    if short.shorthand is :form(:id(pin)) {
+      written = names.with_number(text[done..to], text[at..to])
+      if written.size > short.size {
+        return Found { mention: :queried(pin), from: to - written.size, to }
+      }
+    }
+
     mention: Mention = match short.shorthand {
       :form(form) => :short(form)
       :notes(numbers) => :notes(numbers)
     }
 
-    return Found { mention, from: at - short.lead, to: at + short.size }
+    return Found { mention, from: at - short.lead, to }
   }
 
   full = try find_full(before, rest)

@@ -163,7 +163,8 @@ fn name_before(before: Str, known: [Source]) -> Str {
   }
 
   guess = names.whole_party(named)
-  if guess.cut(' ').0 is "Part" | "Section" | "Chapter" { "" } else { guess }
+  if guess.cut(' ').0 is "Part" | "Section" | "Chapter" { return "" }
+  names.with_number(named, guess)
 }
 
 // What follows the first place where a name could begin, which is never in the middle of
