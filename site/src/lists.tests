@@ -143,3 +143,7 @@ test "however notes are rearranged, no id. is written after a list" (
     if is_list[numbers[i - 1] - 1] { expect not texts[i].starts_with(rules.id_word.capital) }
   }
 }
+
+test "a source that has a sentence to itself counts, though it has no signal" {
+  expect printed(traced(["{terry}. {blackstone}.", "Id. at *224."]))[1] == "[query: Id. at *224]."
+}
