@@ -147,3 +147,37 @@ test "however notes are rearranged, no id. is written after a list" (
 test "a source that has a sentence to itself counts, though it has no signal" {
   expect printed(traced(["{terry}. {blackstone}.", "Id. at *224."]))[1] == "[query: Id. at *224]."
 }
+
+// Citations in no form that the page reads. Unlike prose, they need no signal to stand as a source.
+const citation_sentences: List<Text> = [
+  blackstone,
+  "U.N. Charter art. 2, ¶ 4",
+  "U.N. Charter",
+  "Magna Carta cl. 39",
+  "Genesis 3:7",
+  "Smith, slip op. at 7",
+  "Hamlet act 3, sc. 1",
+  "Fed. R. Evid. 702 (on experts)",
+  "Al Bo, Lies, N.Y. Times, May 2, 2018, at A1 (reporting that it is so)",
+]
+
+const prose_sentences: List<Text> = [
+  "Nobody doubts it",
+  "Congress acted in 1986",
+  "Justice Harlan agreed",
+  "“The People Speak”",
+  "Emphasis added",
+  "No",
+]
+
+test "a sentence beside a citation brings a query just if it's a citation too" {
+  for shape in ["<A>. <B>.", "<B>. <A>.", "<A>. It is so. <B>. Nobody doubts it."] {
+    for a in readable {
+      for b in citation_sentences + prose_sentences {
+        note = filled(shape, a, b)
+        expected = if prose_sentences.has(b) { "Id. at 5." } else { "[query: Id. at 5]." }
+        expect "{note} {printed(traced(["{terry}.", note, "Id. at 5."]))[2]}" == "{note} {expected}"
+      }
+    }
+  }
+}
