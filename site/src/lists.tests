@@ -167,7 +167,7 @@ const prose_sentences: List<Text> = [
   "Justice Harlan agreed",
   "“The People Speak”",
   "Emphasis added",
-  "No",
+  "Doubtful",
 ]
 
 test "a sentence beside a citation brings a query just if it's a citation too" {

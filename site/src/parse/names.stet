@@ -92,6 +92,13 @@ fn last_name_in(name: Str) -> Str {
     at += part.size + 2
   }
 
+  // A long word is no abbreviation, so its period ends the sentence before.
+  at = 0
+  for word in name.split(' ') {
+    at += word.size + 1
+    if at < name.size and word.size > 7 and words.ends_sentence(word) { start = max(start, at) }
+  }
+
   without_openers(name[start..])
 }
 

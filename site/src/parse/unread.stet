@@ -1,5 +1,6 @@
 // Finds the words in a note that count as a source, though we can't read them. It goes by where
-// they stand: a semicolon joins them to a citation, or they follow a signal that opens a sentence.
+// they stand: a semicolon joins them to a citation, or they follow a signal that opens a sentence,
+// or they're a whole sentence of names and numbers.
 import ./words
 
 pub data Span { from: Int, to: Int }
@@ -9,7 +10,8 @@ pub fn unread_sources(text: Str, cited: [Span]) -> List<Span> {
   outline = outline_of(text, cited)
   var found = List<Span>()
   for sentence in sentences(outline) {
-    is_signaled = opens_with_signal(outline[sentence.from..])
+    is_signaled =
+      opens_with_signal(outline[sentence.from..]) or is_names_and_numbers(sentence.of(outline))
     for clause in split(outline, sentence, ';') {
       is_joined = cited.any(it => sentence.has(it.from) and not clause.has(it.from))
       if not is_signaled and not is_joined { continue }
@@ -112,6 +114,17 @@ fn starts_sentence(previous: Str, rest: Str) -> Bool {
 
 fn opens_with_signal(sentence: Str) -> Bool {
   words.is_signal(sentence.trim_prefix("(").trim_prefix("But ").cut(' ').0)
+}
+
+// Prose has a verb, which would have no capital and wouldn't be the unit of a number.
+fn is_names_and_numbers(sentence: Str) -> Bool {
+  parts = sentence.words().list()
+  for i, word in parts {
+    is_unit = parts.get(i + 1) is some(next) and next[0].is_digit()
+    if not words.fits_title(word) and not is_unit { return false }
+  }
+
+  not sentence.has(in_citation) and parts.count(is_name) >= 2
 }
 
 // The words that stand for a source, in a part of a clause that has no citation. If the clause has
