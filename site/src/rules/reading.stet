@@ -102,6 +102,16 @@ pub fn follow(form: Form, note: Int, earlier: [Entry], sources: [Source]) -> Cit
         or has_name(sources[cite.source], name))
   }
 
+  // With only a volume to go by, she isn't led to a page that's outside the case, or to a case that
+  // the author calls something else.
+  claim if form is :reporter(name, _, pin) and result is some(cite) {
+    found = sources[cite.source]
+    if name.is_empty() or not has_name(found, name) {
+      not found.begins_after(pin)
+        and (name.is_empty() or found.given_name.is_empty() or found.given_name == name)
+    }
+  }
+
   // A supra is never followed past a note that has a source of that name.
   claim if form is :supra(name, target, _) and result is some(cite) {
     stays_in_note(cite.source, name, target, earlier, sources)

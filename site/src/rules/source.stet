@@ -58,6 +58,15 @@ pub fn Source.has_date(self) -> Bool {
   @ending.split_text(")").any(part => part.has('(') and part.last_bytes(4).to_int() is not none)
 }
 
+// Whether this pinpoint is to a page that comes before the source's first.
+pub fn Source.begins_after(self, pin: Str) -> Bool {
+  first_page(pin) is some(page) and first_page(@start) is some(start) and page < start
+}
+
+fn first_page(pages: Str) -> Int? {
+  pages[..pages.bytes.skip(0, ascii_set("0123456789,"))].replace(",", "").to_int()
+}
+
 pub fn Source.heading(self) -> Text {
   if @author.is_empty() { @title } else { "{@author}, {@title}" }
 }
