@@ -126,7 +126,9 @@ pub fn trace_in_place(edit chapter: Chapter, place: Place, text: Str, settled: [
   }
 
   targets = above.flat_map(it => it.references().map(reference => reference.target))
-  var tracer = Tracer { earlier: entries.filter(entry => entry.note < number), targets, in_print }
+  unread = above.flat_map(it => it.references().filter_map(unread_words))
+  earlier = entries.filter(entry => entry.note < number)
+  var tracer = Tracer { earlier, targets, unread, in_print }
   proof ignores_later_notes(entries, number)
   prove if (old chapter).is_sound() { tracer.is_within(chapter.sources.size) }
   for id, shown in chapter.note_numbers() { tracer.note_ids[shown] = id }
@@ -148,6 +150,7 @@ fn enter_sources(edit chapter: Chapter, text: Str) {
 data Tracer {
   earlier: List<Entry> = [],
   targets: List<Target> = [],
+  unread: List<Text> = [],
   note_ids: Map<Int, Int> = Map(),
   // For a note that's being edited, the sources that the chapter still cites.
   in_print: Set<SourceId>? = none,
@@ -210,6 +213,11 @@ fn Tracer.pass(edit self, note: Int, reference: Reference) {
   // Pages play no part in following shorthand.
   @earlier.push(Entry { note, page: 0, cite: reference.cite() })
   @targets.push(reference.target)
+  if unread_words(reference) is some(words) { @unread.push(words) }
+}
+
+fn unread_words(reference: Reference) -> Text? {
+  if reference.target is :unread { reference.written } else { none }
 }
 
 // A bare id. leaves its period to the sentence, but doesn't read well without one.
@@ -282,9 +290,21 @@ fn Tracer.query(self, id: Int, note: Int, form: Form, sources: [Source]) -> Quer
 // A note that's being edited was worded for a reader who doesn't know the sources that have been
 // removed. Those are only tried if the others don't settle it.
 fn Tracer.follow(self, form: Form, note: Int, sources: [Source]) -> Cite? {
-  cited = @in_print else return follow(form, note, @earlier, sources)
-  follow(form, note, @earlier, as_reader_knows(sources, cited))
-    else follow(form, note, @earlier, sources)
+  among_cited = if @in_print is some(cited) {
+    follow(form, note, @earlier, as_reader_knows(sources, cited))
+  } else {
+    none
+  }
+
+  cite = try (among_cited else follow(form, note, @earlier, sources))
+  if @could_mean_unread(form, note, cite.source) { none } else { cite }
+}
+
+// Whether a supra was only followed by its name, and words that we can't read have that name too.
+fn Tracer.could_mean_unread(self, form: Form, note: Int, found: SourceId) -> Bool {
+  :supra(name, target, _) = form else return false
+  not @earlier.any(entry => entry.note == (target else note) and entry.cites(found))
+    and @unread.any(words => Source { kind: :other, title: words }.answers_to(name))
 }
 
 // A note that's being edited starts out with the names that we chose, which aren't the author's.

@@ -20,7 +20,7 @@ pub fn query_for(
     :supra(name, target, _) => {
       by_name(supra_sources(name, target, earlier, sources), earlier.filter(e => e.note == target))
     }
-    :reporter(name, volume, _) => by_name(reported_sources(name, volume, sources), [])
+    :reporter(name, volume, pin) => by_name(reported_sources(name, volume, pin, sources), [])
     else => by_position(antecedents(note, earlier), earlier)
   }
 

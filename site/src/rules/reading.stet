@@ -124,7 +124,7 @@ pub fn follow(form: Form, note: Int, earlier: [Entry], sources: [Source]) -> Cit
       Cite { source: try only(supra_sources(name, target, earlier, sources)), pin }
     }
     :reporter(name, volume, pin) => {
-      Cite { source: try only(reported_sources(name, volume, sources)), pin }
+      Cite { source: try only(reported_sources(name, volume, pin, sources)), pin }
     }
   }
 }
@@ -187,8 +187,8 @@ pub fn supra_sources(
 }
 
 // The cases that "Katz, 389 U.S. at 351" could mean. A case that was cited with no name, since the
-// text above gave it, answers to any.
-pub fn reported_sources(name: Str, volume: Str, sources: [Source]) -> List<SourceId> {
+// text above gave it, answers to any until the author has used one.
+pub fn reported_sources(name: Str, volume: Str, pin: Str, sources: [Source]) -> List<SourceId> {
   key = spelling_key(volume)
   in_volume = ids_where(sources, source => {
     source.volume.first_bytes(2) == volume.first_bytes(2)
@@ -196,10 +196,15 @@ pub fn reported_sources(name: Str, volume: Str, sources: [Source]) -> List<Sourc
       and not source.is_filing()
   })
 
-  if name.is_empty() { return in_volume }
+  has_page = in_volume.filter(id => not sources[id].begins_after(pin))
+  if name.is_empty() { return has_page }
 
   found = named(name, in_volume, sources)
-  if found.is_empty() { in_volume.filter(id => sources[id].title.is_empty()) } else { found }
+  if not found.is_empty() { return found }
+  has_page.filter(id => {
+    sources[id].title.is_empty()
+      and (sources[id].given_name.is_empty() or sources[id].given_name == name)
+  })
 }
 
 // A source's own short name comes first, so that "Solove" isn't also "Solove & Hartzog".
