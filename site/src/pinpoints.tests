@@ -1,6 +1,7 @@
 // A pinpoint belongs to its reference, and never to the source.
 import ./chapters { Step, indexed, pick, printed, take_step, traced, without }
 import ./rules/house { HouseRules }
+import ./rules/queries { answer }
 
 const tribe = "Laurence H. Tribe, American Constitutional Law"
 const hamilton = "(Alexander Hamilton) (Clinton Rossiter ed., 1961)"
@@ -122,4 +123,21 @@ test "however notes are rearranged, each prints its own source and pinpoint, and
 
   listed = indexed(chapter).map(row => Text(row.cut_last(':').0))
   expect listed.size == rows.size and listed.all(row => rows.has(row))
+}
+
+test "an id. to a slip opinion doesn't take the page before it as well" {
+  chapter = traced(["Doe v. Roe, No. 21-12, slip op. at 5 (D. Del. 2021).", "Id., slip op. at 7."])
+  expect printed(without(chapter, 1)) == ["Doe v. Roe, No. 21-12, slip op. at 7 (D. Del. 2021)."]
+}
+
+test "an id. to another clause stays in its section" {
+  chapter = traced(["U.S. Const. art. I, § 8, cl. 3.", "Id. cl. 18."])
+  expect printed(without(chapter, 1)) == ["U.S. Const. art. I, § 8, cl. 18."]
+}
+
+test "one answer doesn't take a section of an article for one of an amendment" {
+  var chapter = traced(["Al Bo, Lies (1990); U.S. Const. amend. XIV.", "Id. art. I.", "Id. § 8."])
+  :query(query) = chapter.references()[2].target else panic("it should be a query")
+  answer(edit chapter, query.question, query.choices[0])
+  expect printed(chapter)[1..] == ["U.S. Const. art. I.", "[query: Id. § 8]."]
 }
