@@ -1,5 +1,7 @@
 // A pinpoint belongs to its reference, and never to the source.
 import ./chapters { Step, indexed, pick, printed, take_step, traced, without }
+import ./print/wording { in_full, plain }
+import ./rules/chapter { Chapter }
 import ./rules/house { HouseRules }
 import ./rules/queries { answer }
 
@@ -140,4 +142,90 @@ test "one answer doesn't take a section of an article for one of an amendment" {
   :query(query) = chapter.references()[2].target else panic("it should be a query")
   answer(edit chapter, query.question, query.choices[0])
   expect printed(chapter)[1..] == ["U.S. Const. art. I.", "[query: Id. § 8]."]
+}
+
+// A citation, what shorthand after it may say, and what that then means in full.
+const sequels: List<(Text, List<(Text, Text)>)> = [
+  (
+    "Katz v. Ohio, 389 U.S. 347, 351 (1967)",
+    [
+      ("Id. at ___", "Katz v. Ohio, 389 U.S. 347, ___ (1967)"),
+      ("Id. 360", "Katz v. Ohio, 389 U.S. 347, 360 (1967)"),
+      ("Id. at 351—52", "Katz v. Ohio, 389 U.S. 347, 351—52 (1967)"),
+      ("Id. at 351−52", "Katz v. Ohio, 389 U.S. 347, 351−52 (1967)"),
+      ("Id. at 360—or so", "Katz v. Ohio, 389 U.S. 347, 360 (1967)—or so"),
+      ("Id. at least", "Katz v. Ohio, 389 U.S. 347, 351 (1967) at least"),
+      ("Katz, supra, 389 U.S. at 360", "Katz v. Ohio, 389 U.S. 347, 360 (1967)"),
+    ],
+  ),
+  (
+    "Transcript at 4, Doe v. Roe, 3 U.S. 4 (1970)",
+    [
+      ("Id. at 12:5–10", "Transcript at 12:5–10, Doe v. Roe, 3 U.S. 4 (1970)"),
+      ("Id. at 5a", "Transcript at 5a, Doe v. Roe, 3 U.S. 4 (1970)"),
+      ("Id., at para. 5", "Transcript at para. 5, Doe v. Roe, 3 U.S. 4 (1970)"),
+      ("Id. at n.7", "Transcript at n.7, Doe v. Roe, 3 U.S. 4 (1970)"),
+    ],
+  ),
+  (
+    "Doe v. Roe, No. 21-12, slip op. at 5 (D. Del. 2021)",
+    [("Id. slip op. at 7", "Doe v. Roe, No. 21-12, slip op. at 7 (D. Del. 2021)")],
+  ),
+  (
+    "U.S. Const. art. I, § 8, cl. 3",
+    [
+      ("Id. § 9", "U.S. Const. art. I, § 9"),
+      ("Id. § 9, cl. 2", "U.S. Const. art. I, § 9, cl. 2"),
+      ("Id. art. VI, cl. 2", "U.S. Const. art. VI, cl. 2"),
+      ("Id. pmbl.", "[query: Id. pmbl.]"),
+    ],
+  ),
+  ("U.S. Const. art. VI, cl. 2", [("Id. cl. 3", "U.S. Const. art. VI, cl. 3")]),
+  (
+    "18 U.S.C. § 2703(d)",
+    [
+      ("Id. ¶ 2", "18 U.S.C. § 2703(d), ¶ 2"),
+      ("Id. § (a)", "18 U.S.C. § 2703, § (a)"),
+      ("Id. pt. 160", "[query: Id. pt. 160]"),
+    ],
+  ),
+  ("Del. Code Ann. tit. 8, § 141", [("Id. tit. 10, § 3104", "[query: Id. tit. 10, § 3104]")]),
+  ("Fed. R. Evid. 702", [("Id. R. 705", "[query: Id. R. 705]")]),
+]
+
+test "shorthand means its own place, however that's written, or else is queried" {
+  for (citation, shorthand) in sequels {
+    for (written, meant) in shorthand {
+      chapter = traced(["{citation}.", "{written} (same)."])
+      expect printed(without(chapter, 1)) == ["{meant} (same)."]
+    }
+  }
+}
+
+// The answer stands for what the author left unsaid, so it has to come to the same.
+test "answering a run of id.s never settles one differently than tracing would have" {
+  places: List<Text> = ["", " at 5", " art. I", " art. I, § 8", " § 9", " cl. 3", " amend. V"]
+  for code in ["U.S. Const. amend. XIV, § 1", "18 U.S.C. § 2703(d)", "Cy Do, Spies 7 (1991)"] {
+    for first in places {
+      for second in places {
+        run: List<Text> = [
+          "Id.{first}".trim_suffix(".") + ".",
+          "Id.{second}".trim_suffix(".") + ".",
+        ]
+        unmixed = traced(["{code}."] + run)
+        var chapter = traced(["Al Bo, Lies (1990); {code}."] + run)
+        :query(query) = chapter.references()[2].target else panic("it should be a query")
+        answer(edit chapter, query.question, query.choices[0])
+        for i in 1..=2 {
+          if i == 2 and chapter.references()[3].target is :query(_) { continue }
+          expect meaning(chapter, i + 1) == meaning(unmixed, i)
+        }
+      }
+    }
+  }
+}
+
+fn meaning(chapter: Chapter, index: Int) -> Text {
+  cite = chapter.references()[index].cite() else return "nothing"
+  plain(in_full(chapter.sources[cite.source], cite.pin))
 }
