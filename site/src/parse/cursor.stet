@@ -22,7 +22,11 @@ pub fn Cursor.skip_any(edit self, texts: [Str]) -> ignorable Bool {
   false
 }
 
-pub fn Cursor.skip_dash(edit self) -> Bool { @skip_any(["–", "-"]) }
+// A long dash is only a range's if a number follows it.
+pub fn Cursor.skip_dash(edit self) -> Bool {
+  is_range = @rest.strip_prefix("—")?.get(0) is some('0'..='9')
+  @skip_any(["–", "-", "−", "‑"]) or (is_range and @skip("—"))
+}
 
 // What has been read since the cursor was at `start`.
 pub fn Cursor.since(self, start: Cursor) -> Text { start.rest[..start.rest.size - @rest.size] }
@@ -82,12 +86,15 @@ fn Cursor.skip_notes(edit self) {
   }
 }
 
-// A page is "351", a star page such as "*3", a newspaper's "A1" or a preface's "xii".
+// A page is "351", a star page such as "*3", a newspaper's "A1" or a preface's "xii". A
+// transcript's has its line too, as in "12:5".
 fn Cursor.skip_page(edit self) -> Bool {
   var ahead = self
   if ahead.run_of(roman_digits).is_empty() {
     if ahead.rest.get(0) is some('*' | 'A'..='Z') { ahead.rest = ahead.rest[1..] }
     if ahead.number() is none { return false }
+    var line = copy ahead
+    if line.skip(":") and line.number() is not none { ahead.rest = line.rest }
   }
 
   if not ahead.at_word_end() { return false }
@@ -172,6 +179,46 @@ pub fn Cursor.short_pin(edit self) -> Text {
   if not (is_announced or is_division(pin) or is_set_off) { return "" }
   self = ahead
   pin
+}
+
+// What can only be a pinpoint after an id., though it's in no usual form: " at ___", " at 5a",
+// " at para. 5" or a bare " 360". It's empty if there's none.
+pub fn Cursor.unusual_pin(edit self) -> Text {
+  var ahead = self
+  is_announced = ahead.skip_any([", at ", " at "])
+  if not is_announced and not ahead.skip(" ") { return "" }
+  start = ahead
+  if is_announced {
+    ahead.skip_any(["para. ", "paras. ", "page ", "fn. ", "n. ", "col. "])
+  }
+
+  word = ahead.rest.cut(' ').0.trim_end_chars(ascii_set(".,;:)]"))
+  ahead.skip(word)
+  is_pin = if is_announced {
+    word.bytes.any(byte => byte.is_digit() or byte == '_')
+  } else {
+    word.parse_digits(10) is not none
+      and (ahead.rest.get(0) is not some(' ') or ahead.rest.starts_with(" ("))
+  }
+
+  if not is_pin { return "" }
+  self = ahead
+  ahead.since(start)
+}
+
+// A part of a code that no source has a place for, such as " tit. 10, § 3104" or " pt. 160".
+pub fn Cursor.other_part(edit self) -> Text? {
+  var ahead = self
+  if not ahead.skip(" ") { return none }
+  start = ahead
+  if not ahead.skip("pmbl.")
+      and not (ahead.skip_any(["tit. ", "pt. ", "R. "]) and ahead.number() is not none) {
+    return none
+  }
+
+  _ = ahead.short_pin()
+  self = ahead
+  ahead.since(start)
 }
 
 // A parenthesis that ends with a year, such as " (1967)" or " (2d ed. 1990)", with its space.

@@ -111,16 +111,17 @@ pub fn case_name(before: Str) -> Str {
 }
 
 // `name` ends `before`. A number that runs straight into it is part of it, as in "303 Creative" or
-// "18 Pa. Cons. Stat.", unless it's as long as a year.
+// "18 Pa. Cons. Stat."
 pub fn with_number(before: Str, name: Str) -> Str {
-  lead = before[..before.size - name.size].strip_suffix(" ") else return name
+  if name.is_empty() { return name }
+  before.last_bytes(number_size(before[..before.size - name.size]) + name.size)
+}
+
+// How much of the end of `before` is a number and its space. One that's as long as a year is prose.
+pub fn number_size(before: Str) -> Int {
+  lead = before.strip_suffix(" ") else return 0
   word = (lead.cut_last(' ').1 else lead).trim_prefix("(")
-  is_number = word.size <= 3 and word.parse_digits(10) is not none
-  if is_number and not name.is_empty() {
-    before.last_bytes(word.size + 1 + name.size)
-  } else {
-    name
-  }
+  if word.size <= 3 and word.parse_digits(10) is not none { word.size + 1 } else { 0 }
 }
 
 pub data Work { author: Str, title: Str }

@@ -55,21 +55,13 @@ fn find(text: Str, done: Int, at: Int, known: [Source]) -> Found? {
   }
 
   if find_short(before, rest, known) is some(short) {
-    // "2 id." is to another volume, which is another source.
-    to = at + short.size
-    if short.shorthand is :form(:id(pin)) {
-      written = names.with_number(text[done..to], text[at..to])
-      if written.size > short.size {
-        return Found { mention: :queried(pin), from: to - written.size, to }
-      }
-    }
-
     mention: Mention = match short.shorthand {
       :form(form) => :short(form)
       :notes(numbers) => :notes(numbers)
+      :elsewhere(pin) => :queried(pin)
     }
 
-    return Found { mention, from: at - short.lead, to }
+    return Found { mention, from: at - short.lead, to: at + short.size }
   }
 
   full = try find_full(before, rest)

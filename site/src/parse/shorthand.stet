@@ -6,8 +6,9 @@ import ./cursor { Cursor }
 import ./names
 import ./words
 
-// A short form, or the numbers of the notes that the reader is sent to.
-pub type Shorthand = form(Form) | notes(List<Int>)
+// A short form, or the numbers of the notes that the reader is sent to. An id. is `elsewhere` if it
+// names another volume or title, which would be another source.
+pub type Shorthand = form(Form) | notes(List<Int>) | elsewhere(pin: Text)
 
 // Shorthand that begins `lead` bytes before the point and ends `size` bytes after it.
 pub data Short { shorthand: Shorthand, lead: Int, size: Int }
@@ -28,7 +29,11 @@ fn id(before: Str, rest: Str) -> Short? {
   var cursor = Cursor { rest }
   if not cursor.skip_any(["Id.", "id.", "Ibid.", "ibid.", "Ibid", "ibid"]) { return none }
   if not cursor.at_word_end() { return none }
-  pin = cursor.short_pin()
+  if cursor.other_part() is some(part) {
+    return Short { shorthand: :elsewhere(part), lead: 0, size: rest.size - cursor.rest.size }
+  }
+
+  pin = id_pin(edit cursor)
   if pin.is_empty() and rest.starts_with("id.") and before.ends_with("the ") { return none }
 
   // The period of a bare "Id." may end the sentence too, and then any other form will need it.
@@ -36,7 +41,19 @@ fn id(before: Str, rest: Str) -> Short? {
   ends_sentence =
     cursor.rest.is_empty() or cursor.is_before_title() or cursor.rest.starts_with(" “")
   if pin.is_empty() and ends_sentence and rest[size - 1] == '.' { size -= 1 }
-  Short { shorthand: :form(:id(pin)), lead: 0, size }
+  volume = names.number_size(before)
+  Short {
+    shorthand: if volume > 0 { :elsewhere(pin) } else { :form(:id(pin)) },
+    lead: volume,
+    size,
+  }
+}
+
+// A pinpoint that's missed would have the last one carried in its place.
+fn id_pin(edit cursor: Cursor) -> Text {
+  cursor.skip_any([", slip op.", " slip op."])
+  pin = cursor.short_pin()
+  if pin.is_empty() { cursor.unusual_pin() } else { pin }
 }
 
 fn supra(before: Str, rest: Str, known: [Source]) -> Short? {
@@ -51,6 +68,21 @@ fn supra(before: Str, rest: Str, known: [Source]) -> Short? {
   if not notes.is_empty() { cursor.rest = numbered.rest }
   is_to_source = notes.size <= 1 and not is_to_text
   name = if is_to_source { name_before(before, known) } else { "" }
+
+  // "Katz, supra, 389 U.S. at 351" is one reference.
+  var reported = copy cursor
+  if notes.is_empty()
+      and not name.is_empty()
+      and reported.skip(", ")
+      and volume_and_pin(edit reported) is some((volume, page)) {
+    form = Form.reporter(name, volume, page)
+    return Short {
+      shorthand: :form(form),
+      lead: lead_of(name),
+      size: rest.size - reported.rest.size,
+    }
+  }
+
   pin = if is_to_source { cursor.short_pin() } else { "" }
   size = rest.size - cursor.rest.size
 

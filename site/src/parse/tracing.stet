@@ -9,7 +9,7 @@ import ../rules/library {
 }
 import ../rules/queries { query_for }
 import ../rules/reading { Entry, Form, antecedents, as_reader_knows, cited_in, follow }
-import ../rules/source { Cite, Source, SourceId }
+import ../rules/source { Cite, Source, SourceId, unit_of }
 import ./manuscript { Manuscript, PastedNote }
 import ./scan { Found, Mention, scan }
 import ./traced {
@@ -273,7 +273,8 @@ fn Tracer.follow_short(self, edit chapter: Chapter, id: Int, note: Int, form: Fo
       :traced
     }
 
-    return :source(in_own_section(edit chapter.sources, cite), origin)
+    before = if form is :id(_) { @earlier.last()?.cite?.pin else "" } else { "" }
+    return :source(in_own_section(edit chapter.sources, cite, before), origin)
   }
 
   :query(@query(id, note, form, chapter.sources))
@@ -281,7 +282,11 @@ fn Tracer.follow_short(self, edit chapter: Chapter, id: Int, note: Int, form: Fo
 
 fn Tracer.query(self, id: Int, note: Int, form: Form, sources: [Source]) -> Query {
   if form is :id(pin) and @question_before(note) is some(query) {
-    return if pin.is_empty() { query } else { Query { ..query, pin } }
+    if pin.is_empty() { return query }
+    if query.pin.is_empty() or unit_of(pin) == unit_of(query.pin) { return Query { ..query, pin } }
+
+    // After "Id. art. I", "Id. § 8" depends on where that one leads, and not just on its answer.
+    return Query { question: id, doubt: :left_open, pin, choices: [] }
   }
 
   query_for(id, form, note, @earlier, sources)

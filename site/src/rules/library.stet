@@ -1,6 +1,6 @@
 // Keeps one entry for each source, however many times and ways a chapter cites it in full.
 import ./likeness { could_be_one_name }
-import ./source { Cite, Source, SourceId, is_division, spelling_key }
+import ./source { Cite, Source, SourceId, spelling_key, unit_of }
 
 // Whether every source is still there under its id, and is still the same authority, however it's
 // now worded. So a reference that's left alone means what it did.
@@ -241,16 +241,19 @@ pub spec fn is_place_in(cite: Cite, meant: Cite, sources: [Source]) -> Bool {
 }
 
 // "Id. § 2701" after a citation of § 2703 means another section of the same code, and "id. § 5"
-// after an amendment means a section of that amendment.
-pub fn in_own_section(edit sources: List<Source>, cite: Cite) -> Cite {
+// after an amendment means a section of that amendment. "Id. cl. 3" stays in the section of the
+// pinpoint `before` it.
+pub fn in_own_section(edit sources: List<Source>, cite: Cite, before: Str) -> Cite {
   claim keeps_sources(old sources, sources) and is_place_in(result, cite, sources)
 
   source = copy sources[cite.source]
   if not source.has_sections() { return cite }
   if cite.pin.is_empty() { return Cite { ..cite, pin: source.start } }
   if not names_section(source, cite.pin) {
-    if not is_division(cite.pin) { return cite }
-    return Cite { ..cite, pin: "{source.start}, {cite.pin}" }
+    unit = unit_of(cite.pin) else return cite
+    is_within = unit != "§" and names_section(source, before)
+    outer = before.cut_text(", {unit}").0.cut_text(", at ").0
+    return Cite { ..cite, pin: "{if is_within { outer } else { source.start[..] }}, {cite.pin}" }
   }
 
   start = section_of(cite.pin)
@@ -262,6 +265,6 @@ pub fn in_own_section(edit sources: List<Source>, cite: Cite) -> Cite {
 // Whether a pinpoint begins with a whole section of this code, or a whole part of this
 // constitution.
 pub fn names_section(source: Source, pin: Str) -> Bool {
-  if source.start.starts_with("§") { return pin.starts_with("§") }
+  if source.start.starts_with("§") { return pin.starts_with("§") and not pin.starts_with("§ (") }
   ["amend.", "art.", source.start.cut(' ').0].any(unit => pin.starts_with(unit))
 }

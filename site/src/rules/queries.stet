@@ -83,7 +83,7 @@ fn answer_in(edit note: Note, question: Int, choice: Cite, edit sources: List<So
   for edit reference in note.references {
     :query(query) = reference.target else continue
     if query.question != question { continue }
-    cite = in_own_section(edit sources, query.cite_for(choice))
+    cite = in_own_section(edit sources, query.cite_for(choice), choice.pin)
     reference.target = :source(cite, :answered)
   }
 }

@@ -41,6 +41,8 @@ pub data Cite { source: SourceId, pin: Text = "" }
 // A pinpoint is to pages, unless it begins with one of these.
 pub const units: List<Text> = ["§§", "§", "¶¶", "¶", "amend.", "art.", "cl.", "ch."]
 
+pub fn unit_of(pin: Str) -> Text? { units.first_where(unit => pin.starts_with(unit)) }
+
 pub fn is_division(pin: Str) -> Bool { units.any(unit => pin.starts_with(unit)) }
 
 pub fn Source.is_legislation(self) -> Bool { @kind is :statute | :constitution }
