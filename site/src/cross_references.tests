@@ -48,3 +48,14 @@ test "a name before it is left as prose, and isn't made a citation" {
   chapter = traced(["A.", "Al Bo, Lies (1990).", "See Bo, supra text accompanying note 2."])
   expect printed(without(chapter, 1))[1] == "See Bo, supra text accompanying note 1."
 }
+
+test "a range that's written with “through” follows both of its ends" {
+  chapter = traced(["A.", "B.", "C.", "See supra notes 2 through 3."])
+  expect printed(without(chapter, 1))[2] == "See supra notes 1–2."
+}
+
+test "an id. with no period, or in brackets, isn't left pointing at whatever comes before it" {
+  chapter = traced(["Al Bo, Lies (1990).", "Id at 5.", "It is so [id. at 6]."])
+  expect printed(without(chapter, 1))[0] == "Al Bo, Lies 5 (1990)."
+  expect printed(without(without(chapter, 1), 1)) == ["It is so [Al Bo, Lies 6 (1990)]."]
+}
