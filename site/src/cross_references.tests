@@ -59,3 +59,43 @@ test "an id. with no period, or in brackets, isn't left pointing at whatever com
   expect printed(without(chapter, 1))[0] == "Al Bo, Lies 5 (1990)."
   expect printed(without(without(chapter, 1), 1)) == ["It is so [Al Bo, Lies 6 (1990)]."]
 }
+
+// Ways to point to note 2, or to notes 2 and 3, and how they read once note 1 is gone.
+const wordings: List<(Text, Text)> = [
+  ("supra notes 2 to 3", "supra notes 1–2"),
+  ("supra notes 2—3", "supra notes 1–2"),
+  ("supra footnote 2", "supra note 1"),
+  ("supra footnotes 2 and 3", "supra notes 1–2"),
+  ("supra Note 2", "supra note 1"),
+  ("supra at note 2", "supra note 1"),
+  ("supra, at notes 2-3", "supra notes 1–2"),
+  ("footnote 2, supra", "supra note 1"),
+  ("Note 2 above", "supra note 1"),
+  ("supra text at note 2", "supra text accompanying note 1"),
+  ("supra text at nn.2–3", "supra text accompanying notes 1–2"),
+  ("Bo, supra at note 2, at 5", "Bo, supra note 1, at 5"),
+  ("Bo, supra footnote 2, at 5", "Bo, supra note 1, at 5"),
+  ("Bo, supra, at 5", "Bo, supra note 1, at 5"),
+  ("Bo, supra note 2 to 3 decimal places", "Bo, supra note 1 to 3 decimal places"),
+]
+
+test "whichever way a note is pointed to, its number follows it" {
+  for (written, repaired) in wordings {
+    for (opening, closing) in [("See ", "."), ("It is so (see ", ")."), ("It is so [see ", "].")] {
+      chapter = traced(["A.", "Al Bo, Lies (1990).", "C.", "{opening}{written}{closing}"])
+      expect printed(without(chapter, 1))[2] == "{opening}{repaired}{closing}"
+    }
+  }
+}
+
+test "whichever way an id. is written, it keeps its source" {
+  for id in ["id. at 5", "Id at 5", "id at 5", "ibid at 5", "Ibid., p. 5", "id., at 5"] {
+    for (opening, closing) in [("See ", "."), ("It is so (", ")."), ("It is so [", "].")] {
+      chapter = traced(["Al Bo, Lies (1990).", "{opening}{id}{closing}"])
+      expect printed(without(chapter, 1)) == ["{opening}Al Bo, Lies 5 (1990){closing}"]
+    }
+  }
+
+  prose = "Freud put the id at 5 removes, and the id at rest."
+  expect printed(without(traced(["Al Bo, Lies (1990).", prose]), 1)) == [prose]
+}
