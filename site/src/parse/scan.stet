@@ -43,7 +43,7 @@ pub fn scan(text: Str, known: [Source], settled: [Found] = []) -> List<Found> {
 }
 
 fn starts_word(text: Str, at: Int) -> Bool {
-  at == 0 or text[at - 1] is ' ' | '(' or (text.is_boundary(at) and text[..at].ends_with("—"))
+  at == 0 or text[at - 1] is ' ' | '(' | '[' or (text.is_boundary(at) and text[..at].ends_with("—"))
 }
 
 // The reference whose telltale part is at `at`. It doesn't reach back past `done`.

@@ -14,7 +14,7 @@ pub type Shorthand = form(Form) | notes(List<Int>) | elsewhere(pin: Text)
 pub data Short { shorthand: Shorthand, lead: Int, size: Int }
 
 // With these words, a reference to notes sends the reader to the text that calls them.
-pub const text_accompanying = " text accompanying"
+pub const text_wordings: List<Text> = [" text accompanying", " text at"]
 
 // The `known` sources help to tell a name from the prose before it.
 pub fn find_short(before: Str, rest: Str, known: [Source]) -> Short? {
@@ -27,14 +27,19 @@ pub fn find_short(before: Str, rest: Str, known: [Source]) -> Short? {
 
 fn id(before: Str, rest: Str) -> Short? {
   var cursor = Cursor { rest }
-  if not cursor.skip_any(["Id.", "id.", "Ibid.", "ibid.", "Ibid", "ibid"]) { return none }
+  has_no_period =
+    rest.starts_with("Id at ") or (rest.starts_with("id at ") and not before.ends_with("the "))
+  is_id = cursor.skip_any(["Id.", "id.", "Ibid.", "ibid.", "Ibid", "ibid"])
+    or (has_no_period and cursor.skip_any(["Id", "id"]))
+  if not is_id { return none }
   if not cursor.at_word_end() { return none }
   if cursor.other_part() is some(part) {
     return Short { shorthand: :elsewhere(part), lead: 0, size: rest.size - cursor.rest.size }
   }
 
   pin = id_pin(edit cursor)
-  if pin.is_empty() and rest.starts_with("id.") and before.ends_with("the ") { return none }
+  is_prose = has_no_period or (rest.starts_with("id.") and before.ends_with("the "))
+  if pin.is_empty() and is_prose { return none }
 
   // The period of a bare "Id." may end the sentence too, and then any other form will need it.
   var size = rest.size - cursor.rest.size
@@ -63,7 +68,10 @@ fn supra(before: Str, rest: Str, known: [Source]) -> Short? {
 
   var numbered = copy cursor
   numbered.skip(",")
-  is_to_text = numbered.skip(text_accompanying)
+  is_to_text = text_wordings.any(wording => numbered.skip(wording))
+
+  // "At n.4" could be a note of the source's own.
+  if numbered.rest.starts_with(" at note") { numbered.skip(" at") }
   notes = if numbered.skip(" ") { note_numbers(edit numbered) } else { [] }
   if not notes.is_empty() { cursor.rest = numbered.rest }
   is_to_source = notes.size <= 1 and not is_to_text
@@ -103,13 +111,16 @@ fn note_above(rest: Str) -> Short? {
 
 // Reads "note 4" or "notes 3–5, 9".
 fn note_numbers(edit cursor: Cursor) -> List<Int> {
-  is_plural = cursor.skip_any(["notes ", "nn. ", "nn."])
-  if not is_plural and not cursor.skip_any(["note ", "n. ", "n."]) { return [] }
-  var numbers = note_range(edit cursor)
+  is_plural = cursor.skip_any(["notes ", "Notes ", "footnotes ", "nn. ", "nn."])
+  if not is_plural and not cursor.skip_any(["note ", "Note ", "footnote ", "n. ", "n."]) {
+    return []
+  }
+
+  var numbers = note_range(edit cursor, is_plural)
   while is_plural {
     var ahead = cursor
     if not ahead.skip_any([", and ", ", ", " and ", " & "]) { break }
-    more = note_range(edit ahead)
+    more = note_range(edit ahead, is_plural)
     if more.is_empty() { break }
     numbers.extend(more)
     cursor = ahead
@@ -119,11 +130,12 @@ fn note_numbers(edit cursor: Cursor) -> List<Int> {
 }
 
 // The end of a range may leave out the digits that don't change, as in "112–15".
-fn note_range(edit cursor: Cursor) -> List<Int> {
+fn note_range(edit cursor: Cursor, is_plural: Bool) -> List<Int> {
   first_digits = cursor.number() else return []
   first = note_number(first_digits) else return []
   var ahead = cursor
-  last_digits = (if ahead.skip_dash() { ahead.number() } else { none }) else return [first]
+  is_range = ahead.skip_dash() or (is_plural and ahead.skip_any([" through ", " to "]))
+  last_digits = (if is_range { ahead.number() } else { none }) else return [first]
   shared = first_digits.first_bytes(max(first_digits.size - last_digits.size, 0))
   last = note_number("{shared}{last_digits}") else return [first]
   if last < first { return [first] }

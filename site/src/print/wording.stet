@@ -1,6 +1,6 @@
 // The words of each form of citation.
 import ../parse/scan { query_closing, query_opening }
-import ../parse/shorthand { text_accompanying }
+import ../parse/shorthand { text_wordings }
 import ../rules/house { IdWord }
 import ../rules/library { case_of, names_section }
 import ../rules/reading { Form }
@@ -89,7 +89,7 @@ fn pin_after_title(source: Source, pin: Str) -> Text {
 
 // Sends the reader of note `here` to other notes, by supra or infra as they now lie.
 pub fn word_notes(numbers: [Int], here: Int, written: Str, is_capitalized: Bool) -> List<Run> {
-  to_text = if written.contains(text_accompanying) { text_accompanying } else { "" }
+  to_text = if text_wordings.any(it => written.contains(it)) { text_wordings[0][..] } else { "" }
   var runs = List<Run>()
   for (word, side) in [
     ("supra", numbers.filter(n => n <= here)),
