@@ -14,7 +14,9 @@ const new_sentences: List<Text> = [
   "", " So it is.", " “So.”", " \"So.\"", " ‘So.’", " [T]he end.", " 42 states agree.", " Él dijo.",
 ]
 
-const same_sentence: List<Text> = [" (same).", ", as amended.", "; so there.", " and so on."]
+const same_sentence: List<Text> = [
+  " (same).", ", as amended.", "; so there.", " and so on.", " [sic].", " & passim.",
+]
 
 test "shorthand's period stays just where it ends a sentence" {
   for shorthand in ["id.", "ibid.", "Bo, op. cit."] {

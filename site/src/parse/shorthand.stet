@@ -41,17 +41,28 @@ fn id(before: Str, rest: Str) -> Short? {
   is_prose = has_no_period or (rest.starts_with("id.") and before.ends_with("the "))
   if pin.is_empty() and is_prose { return none }
 
-  // The period of a bare "Id." may end the sentence too, and then any other form will need it.
-  var size = rest.size - cursor.rest.size
-  ends_sentence =
-    cursor.rest.is_empty() or cursor.is_before_title() or cursor.rest.starts_with(" “")
-  if pin.is_empty() and ends_sentence and rest[size - 1] == '.' { size -= 1 }
+  size = size_before(cursor.rest, rest)
   volume = names.number_size(before)
   Short {
     shorthand: if volume > 0 { :elsewhere(pin) } else { :form(:id(pin)) },
     lead: volume,
     size,
   }
+}
+
+// How much of `text` is shorthand, if `after` follows that. The period of "Id." or "op. cit." may
+// end the sentence too, and then any other form will need it.
+fn size_before(after: Str, text: Str) -> Int {
+  size = text.size - after.size
+  ends_sentence =
+    after.is_empty() or (after.strip_prefix(" ") is some(next) and opens_sentence(next))
+  if ends_sentence and text[size - 1] == '.' { size - 1 } else { size }
+}
+
+fn opens_sentence(text: Str) -> Bool {
+  ["“", "\"", "‘", "'"].any(quote => text.starts_with(quote))
+    or text.get(0) is some('0'..='9')
+    or words.is_capitalized(text.trim_prefix("["))
 }
 
 // A pinpoint that's missed would have the last one carried in its place.
@@ -92,7 +103,7 @@ fn supra(before: Str, rest: Str, known: [Source]) -> Short? {
   }
 
   pin = if is_to_source { cursor.short_pin() } else { "" }
-  size = rest.size - cursor.rest.size
+  size = size_before(cursor.rest, rest)
 
   if name.is_empty() and notes.is_empty() { return none }
   if name.is_empty() and pin.is_empty() { return Short { shorthand: :notes(notes), lead: 0, size } }

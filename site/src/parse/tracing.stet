@@ -220,9 +220,10 @@ fn unread_words(reference: Reference) -> Text? {
   if reference.target is :unread { reference.written } else { none }
 }
 
-// A bare id. leaves its period to the sentence, but doesn't read well without one.
+// Bare shorthand leaves its period to the sentence, but doesn't read well without one.
 fn with_period(written: Str) -> Text {
-  if written is "Id" | "id" | "Ibid" | "ibid" { "{written}." } else { written }
+  last_word = written.cut_last(' ').1 else written
+  if last_word is "Id" | "id" | "Ibid" | "ibid" | "cit" { "{written}." } else { written }
 }
 
 fn Tracer.target_of(self, edit chapter: Chapter, id: Int, note: Int, mention: Mention) -> Target {

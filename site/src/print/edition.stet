@@ -196,7 +196,7 @@ fn Setter.word(
 }
 
 fn ends_with_sentence(prose: Str, starts_note: Bool) -> Bool {
-  lead = prose.trim_end()
+  lead = prose.trim_end_chars(ascii_set(" (["))
   if lead.is_empty() { return starts_note }
   last_word = lead.cut_last(' ').1 else lead
   words.ends_sentence(last_word) and not words.is_signal(last_word)
