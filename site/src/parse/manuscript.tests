@@ -94,3 +94,18 @@ test "what can't be guessed is refused" {
 test "any text is read or refused" (text: Text) {
   _ = read_manuscript("{text}\n\n1. A.") catch Unreadable { return }
 }
+
+test "a line that wraps before a date's year doesn't begin a note" {
+  expect outline("1. Doe v. Roe, 12 F.3d 45 (9th Cir.\n1990) (holding so).\n2. Id.")
+    == ["1: <1 Doe v. Roe, 12 F.3d 45 (9th Cir. 1990) (holding so).> | <2 Id.>"]
+}
+
+test "a star or an underscore that closes no italics is kept" {
+  expect outline("1. See https://youtu.be/abc_.") == ["1: <1 See https://youtu.be/abc_.>"]
+}
+
+test "a note's second paragraph is reported if it cites anything" {
+  text = "[page 1]\nA.[1] B.[2]\n1. So.\n\nSee Mapp v. Ohio, 367 U.S. 643 (1961).\n\n2. Id."
+  expect read_manuscript(text).warnings
+    == ["A citation near line 5 isn't in a note, so it won't be traced or indexed."]
+}
