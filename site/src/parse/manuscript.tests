@@ -109,3 +109,52 @@ test "a note's second paragraph is reported if it cites anything" {
   expect read_manuscript(text).warnings
     == ["A citation near line 5 isn't in a note, so it won't be traced or indexed."]
 }
+
+const long_notes: List<Text> = [
+  "See Doe v. Roe, 12 F.3d 45, 47 (9th Cir. 1990) (citing Fed. R. Evid. 702. So.) and 389 U.S. 347. So.",
+  "Al Bo, Lies (2d ed. 1990) (on A* search); Order No. 22-___, https://youtu.be/abc_; id. at 5. So.",
+  "H.R. Rep. No. 99. See p. 7. Brief (No. 16) (Jan. 5, 2021) at *3. So.",
+]
+
+fn note_texts(text: Str) -> List<Text> { read_manuscript(text).notes().map(note => note.text) }
+
+test "a note is read to the letter, wherever its line wraps" {
+  for note in long_notes {
+    for at, byte in note.bytes {
+      if byte != ' ' { continue }
+      expect note_texts("1. {note[..at]}\n{note[at + 1..]}\n2. Id.\n4. Id.") == [note, "Id.", "Id."]
+    }
+  }
+}
+
+test "italics around any run of words are dropped, and nothing else is" {
+  words = "See Katz v. Ohio, at A1 (quoting Bo, supra).".split(' ').list()
+  for mark in ["*", "**", "_"] {
+    for from in 0..6 {
+      for to in from + 1..=6 {
+        parts = [
+          words[..from].join(" "),
+          mark + words[from..to].join(" ") + mark,
+          words[to..].join(" "),
+        ]
+        expect note_texts("1. {parts.join(" ")} A* or b_.") == ["{words.join(" ")} A* or b_."]
+      }
+    }
+  }
+}
+
+test "wherever a note is broken off, a citation that's left outside it is reported" {
+  for citation in ["Mapp v. Ohio, 367 U.S. 643 (1961)", "18 U.S.C. § 5", "Al Bo, Lies 5 (1990)"] {
+    for rest in [
+      "\n\n{citation}.\n\n",
+      "\n\n    {citation}.\n\n",
+      "\n[page 2]\nC.\n\n{citation}.\n",
+    ] {
+      warnings = read_manuscript("[page 1]\nA.[1] B.[2]\n1. See also{rest}2. So.").warnings
+      expect warnings.size == 1 and warnings[0].starts_with("A citation near line")
+    }
+
+    // The text may cite what it likes where it calls a note.
+    expect read_manuscript("[page 1]\nIt is in {citation}.[1]\n1. So.").warnings == []
+  }
+}
