@@ -1,5 +1,6 @@
 // Sorts the lines of a pasted chapter into pages, paragraphs and notes.
 import ./marks { NoteStyle, tidy }
+import ./words { ends_sentence }
 
 pub type Role = heading | paragraph | note(Int)
 
@@ -61,7 +62,9 @@ fn role_of(line: Str, style: NoteStyle, above: Block?) -> (Role, Text) {
     return (:heading, tidy(title))
   }
 
-  if marks.note_start(line.trim(), style) is some((number, words)) and not wraps(above, number) {
+  if marks.note_start(line.trim(), style) is some((number, words))
+      and not wraps(above, number)
+      and not (line.trim()[0].is_digit() and completes_citation(above, number)) {
     return (:note(number), tidy(words))
   }
 
@@ -75,4 +78,16 @@ fn wraps(above: Block?, number: Int) -> Bool {
   if block.role == :note(number - 1) { return false }
   not [".", ")", "]", "”", "\""].any(ending => block.text.ends_with(ending))
     and not (block.role == :paragraph and number == 1)
+}
+
+// Whether a note breaks off at an abbreviation or inside a parenthesis, and the next line begins
+// with a number that's too far from its own to be another note's.
+fn completes_citation(above: Block?, number: Int) -> Bool {
+  block = above else return false
+  :note(own) = block.role else return false
+  last_word = block.text.cut_last(' ').1 else block.text
+  is_abbreviation = last_word.ends_with(".") and not ends_sentence(last_word)
+  is_in_parenthesis = block.text.count("(") > block.text.count(")")
+  is_unfinished = is_in_parenthesis or (is_abbreviation and last_word is not "Id." | "Ibid.")
+  is_unfinished and (number - own).abs() > 3
 }

@@ -4,6 +4,7 @@ import ../rules/chapter { Prose, Setting }
 import ./blocks { Block, Unreadable, ascends, read_blocks }
 import ./cursor { Cursor }
 import ./marks { NoteStyle }
+import ./scan { scan }
 import ./words
 
 pub data PastedNote { number: Int, text: Text }
@@ -30,9 +31,15 @@ pub fn read_manuscript(text: Str) -> Manuscript fails Unreadable {
 
   var manuscript = blank_pages(found.pages, found.blocks)
   manuscript.warn_of_strays(found.blocks)
-  for block in found.blocks {
+  for at, block in found.blocks {
     if block.role is :note(_) { continue }
     passages = split(block, style, edit uncalled, edit manuscript.warnings)
+    if passages.all(passage => passage.note is none) and could_be_of_note(found.blocks, at) {
+      manuscript.warn(
+        "A citation near line {block.line} isn't in a note, so it won't be traced or indexed."
+      )
+    }
+
     manuscript.page_of(block).passages.extend(passages)
   }
 
@@ -90,6 +97,14 @@ fn Manuscript.warn_of_strays(edit self, blocks: [Block]) {
       is some(block) {
     @warn("Shorthand near line {block.line} isn't in a note, so it won't be traced or repaired.")
   }
+}
+
+// Whether this block stands next to a note and cites something, as the rest of a note does when a
+// blank line or a new page has broken it off.
+fn could_be_of_note(blocks: [Block], at: Int) -> Bool {
+  neighbors = blocks[max(at - 1, 0)..min(at + 2, blocks.size)]
+  neighbors.any(block => block.role is :note(_))
+    and scan(blocks[at].text, []).any(found => found.mention is :full(_, _))
 }
 
 fn has_shorthand(text: Str) -> Bool {

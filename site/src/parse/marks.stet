@@ -7,20 +7,30 @@ import ./shorthand { note_number }
 // Leaves one plain space between words, in place of tabs, line breaks and no-break spaces.
 pub fn tidy(text: Str) -> Text { unicode.words(text).map(word => Text(word)).join(" ") }
 
-// Drops Markdown's italics, which would hide "*Id.*", but not the star of a page such as "*3".
+// Drops Markdown's italics, which would hide "*Id.*". The star of a page such as "*3" stays, and so
+// does a mark that closes nothing, as at the end of a web address.
 pub fn without_emphasis(text: Str) -> Text {
   emphasis = ascii_set("*_")
-  text.split(' ')
-    .list()
-    .map(word => {
-      core = word.trim_start_chars(emphasis)
-      is_opening = core.get(0) is some('a'..='z' | 'A'..='Z')
-      rest = if is_opening { core } else { word }
-      body = rest.trim_end_chars(ascii_set(".,;:)"))
-      bare = body.trim_end_chars(emphasis)
-      if bare.is_empty() { Text(rest) } else { bare + rest[body.size..] }
-    })
-    .join(" ")
+  var kept = List<Text>(), open: u8? = none
+  for word in text.split(' ') {
+    unbracketed = word.trim_start_chars(ascii_set("(["))
+    core = unbracketed.trim_start_chars(emphasis)
+    if core.size < unbracketed.size
+        and core.get(0) is some(first)
+        and first is not '.' | ',' | ';' | ')' {
+      open = unbracketed[0]
+    }
+
+    is_opening = core.get(0) is some('a'..='z' | 'A'..='Z')
+    rest = if is_opening { word[..word.size - unbracketed.size] + core } else { Text(word) }
+    body = rest.trim_end_chars(ascii_set(".,;:)"))
+    bare = body.trim_end_chars(emphasis)
+    is_closing = not bare.is_empty() and open is not none and body.bytes.last() == open
+    if is_closing { open = none }
+    kept.push(if is_closing { bare + rest[body.size..] } else { rest })
+  }
+
+  kept.join(" ")
 }
 
 // Reads a line such as "[page 41]", "p. 41" or "--- 41 ---".
