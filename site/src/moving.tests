@@ -95,3 +95,10 @@ test "a renumbered note remembers the number that it was pasted with" {
   expect tab.attribute(css("#note-2 .note-number"), "data-tip") == "Pasted as note 3"
   expect tab.attribute(css("#note-1 .note-number"), "data-tip") is none
 }
+
+test "the number that a note was pasted with can be reached without a mouse" {
+  tab = open_tab("/")
+  tab.press_in("Move note 3 earlier", "enter")
+  tab.press_in(css("#note-2 .mark"), "shift+tab")
+  expect tab.is_focused(css("#note-2 .note-number"))
+}
