@@ -58,3 +58,13 @@ test "nothing that's clicked or typed at random breaks the page" {
   tab.reload()
   expect tab.count(css(".stages li")) == 5
 }
+
+test "on every screen, whatever has a tooltip can take the focus" {
+  tab = open_tab("/")
+  tab.click("Remove note 1")
+  tab.click(css("#note-2 .mark"))
+  for screen in ["Notes", "Authorities", "Clean copy"] {
+    tab.click(role(:tab, screen))
+    expect tab.count(css("[data-tip]:not(button):not([tabindex='0'])")) == 0
+  }
+}
