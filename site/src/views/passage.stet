@@ -60,7 +60,8 @@ view Tools(id: Int, name: Str) {
 
 view NoteLine(note: SetNote, on.revise) {
   <div class="note" id="note-{note.number}">
-    <span class="note-number" data-tip={former_number(note)}>"{note.number}"</span>
+    former = former_number(note)
+    <span class="note-number" data-tip={former} tabindex={former.map(_ => 0)}>"{note.number}"</span>
     <div class="note-body">
       <p class="note-text">
         for citation in note.citations {
