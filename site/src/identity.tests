@@ -14,6 +14,11 @@ const authorities: List<List<Text>> = [
   ],
   ["Acme Corp. v. FCC, 500 U.S. 901 (1991)"],
   ["Cooper v. FCC, 500 U.S. 901 (1991)"],
+  ["United States v. S. Pac. Co., 500 U.S. 901 (1991)"],
+  [
+    "Brown v. Board of Education, 347 U.S. 483 (1954)",
+    "Brown v. Board of Ed. of Topeka, 347 U.S. 483 (1954)",
+  ],
   ["Brief for Petitioner, Smith v. Ohio, 500 U.S. 901 (1991)"],
   ["Brief for Petitioner, Acme Corp. v. FCC, 500 U.S. 901 (1991)"],
   ["Orin S. Kerr, A Reply, 5 Yale L.J. 7 (1990)", "Kerr, A Reply, 5 Yale L.J. 7 (1990)"],

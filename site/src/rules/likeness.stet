@@ -10,6 +10,7 @@ pub fn could_be_one_name(a: Str, b: Str) -> Bool {
 
 data Word { letters: Text, is_abbreviated: Bool }
 
+const versus = Word { letters: "v", is_abbreviated: false }
 const punctuation = ascii_set(".,:;'\"()[]")
 
 // Each of the initials in "U.S." or "FCC" is a word.
@@ -18,8 +19,10 @@ fn words_of(name: Str) -> List<Word> {
   var words = List<Word>()
   for word in name.replace("’", "'").words() {
     letters = word.bytes.filter(byte => not punctuation.has(byte)).utf8_lossy()
-    if letters is "" | "&" | "and" | "et" | "al" | "v" | "V" | "vs" { continue }
-    if letters.bytes.all(byte => byte is 'A'..='Z') and (word.has('.') or not is_all_capitals) {
+    if letters is "" | "&" | "and" | "et" | "al" { continue }
+    if letters is "v" | "V" | "vs" {
+      words.push(versus)
+    } else if letters.bytes.all(byte => byte is 'A'..='Z') and (word.has('.') or not is_all_capitals) {
       for at in 0..letters.size {
         words.push(Word { letters: letters[at..at + 1].lower_ascii(), is_abbreviated: true })
       }
@@ -32,13 +35,14 @@ fn words_of(name: Str) -> List<Word> {
   words
 }
 
-// Whether `long` has all the words of `short`, in their order. Only `short` may abbreviate them, or
-// "Cole" would be found in "Acme Co."
+// Whether `long` has all the words of `short`, in their order. It may only abbreviate one that goes
+// straight on from another, or "Cole" would be found in "Acme Co."
 fn is_within(short: [Word], long: [Word]) -> Bool {
-  var rest = long
+  var rest = long, goes_on = false
   for word in short {
-    at = rest.find_where(it => stands_for(word, it)) else return false
-    rest = rest[at + 1..]
+    is_next = goes_on and rest.first() is some(next) and stands_for(next, word)
+    at = if is_next { 0 } else { rest.find_where(it => stands_for(word, it)) else return false }
+    (rest, goes_on) = (rest[at + 1..], word != versus)
   }
 
   true
