@@ -197,4 +197,9 @@ test "any code or numbered party is whole after any opening, and leaves nothing 
   }
 }
 
+test "a number that belongs to the word before it stays in the prose" {
+  expect_whole("Under Rule 12 ", "Smith v. Jones, 1 U.S. 2 (1990)")
+  expect_whole("In ", "303 Creative LLC v. Elenis, 600 U.S. 570 (2023)")
+}
+
 expect indexed(traced(["It is so in the U.S. U.S. Const. art. I."])) == ["U.S. Const. art. I: 1"]

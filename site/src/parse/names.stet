@@ -26,6 +26,8 @@ fn run(before: Str, fits: fn(Str) -> Bool) -> Str {
 
 fn first_word(text: Str) -> Str { text.cut(' ').0 }
 
+fn last_word(text: Str) -> Str { text.cut_last(' ').1 else text }
+
 fn ends_clause(word: Str) -> Bool {
   is_punctuation = word is "" | "." | "," | ")" | "—"
   is_punctuation
@@ -117,11 +119,15 @@ pub fn with_number(before: Str, name: Str) -> Str {
   before.last_bytes(number_size(before[..before.size - name.size]) + name.size)
 }
 
-// How much of the end of `before` is a number and its space. One that's as long as a year is prose.
+// How much of the end of `before` is a number and its space. One that's as long as a year is prose, and
+// so is one that goes with the word before it, as in "Rule 12".
 pub fn number_size(before: Str) -> Int {
   lead = before.strip_suffix(" ") else return 0
-  word = (lead.cut_last(' ').1 else lead).trim_prefix("(")
-  if word.size <= 3 and word.parse_digits(10) is not none { word.size + 1 } else { 0 }
+  number = last_word(lead).trim_prefix("(")
+  if number.size > 3 or number.parse_digits(10) is none { return 0 }
+  word = last_word(lead[..lead.size - number.size].trim_end())
+  is_label = words.is_capitalized(word) and word.bytes.last() is some('a'..='z')
+  if is_label and not words.is_signal(word) and not words.is_opener(word) { 0 } else { number.size + 1 }
 }
 
 pub data Work { author: Str, title: Str }
