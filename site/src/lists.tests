@@ -181,3 +181,7 @@ test "a sentence beside a citation brings a query just if it's a citation too" {
     }
   }
 }
+
+test "a short sentence that ends with a year isn't an authority" {
+  expect indexed(traced(["18 U.S.C. § 5. Repealed in 1986."])) == ["18 U.S.C. § 5: 1"]
+}
