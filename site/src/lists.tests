@@ -185,3 +185,15 @@ test "a sentence beside a citation brings a query just if it's a citation too" {
 test "a short sentence that ends with a year isn't an authority" {
   expect indexed(traced(["18 U.S.C. § 5. Repealed in 1986."])) == ["18 U.S.C. § 5: 1"]
 }
+
+test "a year makes a citation of a title, and not of prose that says when" {
+  for verb in ["Repealed", "Decided", "Amended by Congress", "Not"] {
+    for when in ["in 1986", "in May 1986", "on May 2, 1986", "after 1986", "before 1986"] {
+      expect indexed(traced(["{verb} {when}."])) == []
+    }
+  }
+
+  for title in ["Privacy Act of 1974", "Al Bo, Life in 1984", "Report on Spies, May 2, 1986"] {
+    expect indexed(traced(["{title}."])) == ["{title}: 1"]
+  }
+}
