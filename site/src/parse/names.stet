@@ -119,15 +119,19 @@ pub fn with_number(before: Str, name: Str) -> Str {
   before.last_bytes(number_size(before[..before.size - name.size]) + name.size)
 }
 
-// How much of the end of `before` is a number and its space. One that's as long as a year is prose, and
-// so is one that goes with the word before it, as in "Rule 12".
+// How much of the end of `before` is a number and its space. One that's as long as a year is prose,
+// and so is one that goes with the word before it, as in "Rule 12".
 pub fn number_size(before: Str) -> Int {
   lead = before.strip_suffix(" ") else return 0
   number = last_word(lead).trim_prefix("(")
   if number.size > 3 or number.parse_digits(10) is none { return 0 }
   word = last_word(lead[..lead.size - number.size].trim_end())
   is_label = words.is_capitalized(word) and word.bytes.last() is some('a'..='z')
-  if is_label and not words.is_signal(word) and not words.is_opener(word) { 0 } else { number.size + 1 }
+  if is_label and not words.is_signal(word) and not words.is_opener(word) {
+    0
+  } else {
+    number.size + 1
+  }
 }
 
 pub data Work { author: Str, title: Str }

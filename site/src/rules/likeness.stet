@@ -22,7 +22,8 @@ fn words_of(name: Str) -> List<Word> {
     if letters is "" | "&" | "and" | "et" | "al" { continue }
     if letters is "v" | "V" | "vs" {
       words.push(versus)
-    } else if letters.bytes.all(byte => byte is 'A'..='Z') and (word.has('.') or not is_all_capitals) {
+    } else if letters.bytes.all(byte => byte is 'A'..='Z')
+        and (word.has('.') or not is_all_capitals) {
       for at in 0..letters.size {
         words.push(Word { letters: letters[at..at + 1].lower_ascii(), is_abbreviated: true })
       }
@@ -41,7 +42,12 @@ fn is_within(short: [Word], long: [Word]) -> Bool {
   var rest = long, goes_on = false
   for word in short {
     is_next = goes_on and rest.first() is some(next) and stands_for(next, word)
-    at = if is_next { 0 } else { rest.find_where(it => stands_for(word, it)) else return false }
+    at = if is_next {
+      0
+    } else {
+      rest.find_where(it => stands_for(word, it)) else return false
+    }
+
     (rest, goes_on) = (rest[at + 1..], word != versus)
   }
 
