@@ -176,7 +176,14 @@ fn reads_as_citation(clause: Str) -> Bool {
   parts = clause.words().list()
   has_mark =
     parts.any(word => word is "§" | "No." | "R." or is_year(word.trim_chars(ascii_set("[],"))))
-  clause.contains("http") or (parts.size >= 3 and has_mark)
+  clause.contains("http") or (parts.size >= 3 and has_mark and not says_when(parts))
+}
+
+// Whether these words lead up to a date as prose does, with no author: "Repealed in May 1986".
+fn says_when(parts: [Str]) -> Bool {
+  at = parts.find_where(word => word is "in" | "on" | "after" | "before") else return false
+  not parts[..at].any(word => word.has(',') or word.has('.'))
+    and parts[at + 1..].all(word => words.is_month(word) or word[0].is_digit())
 }
 
 // Whether the end of a sentence is a citation even though prose leads up to it.
