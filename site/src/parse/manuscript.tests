@@ -158,3 +158,8 @@ test "wherever a note is broken off, a citation that's left outside it is report
     expect read_manuscript("[page 1]\nIt is in {citation}.[1]\n1. So.").warnings == []
   }
 }
+
+test "italics may open after a dash, a bracket or a quotation mark" {
+  expect note_texts("1. So—*see id.* at 5 (*quoting* “*Bo* is”).")
+    == ["So—see id. at 5 (quoting “Bo is”)."]
+}

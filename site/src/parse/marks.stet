@@ -10,10 +10,10 @@ pub fn tidy(text: Str) -> Text { unicode.words(text).map(word => Text(word)).joi
 // Drops Markdown's italics, which would hide "*Id.*". The star of a page such as "*3" stays, and so
 // does a mark that closes nothing, as at the end of a web address.
 pub fn without_emphasis(text: Str) -> Text {
-  emphasis = ascii_set("*_")
+  (emphasis, openings) = (ascii_set("*_"), ascii_set("([\""))
   var kept = List<Text>(), open: u8? = none
   for word in text.split(' ') {
-    unbracketed = word.trim_start_chars(ascii_set("(["))
+    unbracketed = (word.cut_last_text("—").1 else word).trim_prefix("“").trim_start_chars(openings)
     core = unbracketed.trim_start_chars(emphasis)
     if core.size < unbracketed.size
         and core.get(0) is some(first)
