@@ -11,6 +11,7 @@ pub spec fn keeps_sources(was: [Source], now: [Source]) -> Bool {
 spec fn is_still(was: Source, now: Source) -> Bool {
   is_one_authority(was, now)
     and (not was.is_filing() or docket(was) is none or docket(now) == docket(was))
+    and (edition(was) is none or edition(now) == edition(was))
 }
 
 pub spec fn is_one_authority(a: Source, b: Source) -> Bool {
@@ -100,7 +101,8 @@ fn adopt(edit entry: Source, take wording: Source) {
   claim is_still(old entry, entry)
 
   loses_docket = entry.is_filing() and docket(entry) is not none and docket(wording) is none
-  if is_in_one_place(entry, wording) and not loses_docket { entry = wording }
+  loses_edition = edition(entry) is not none and edition(wording) is none
+  if is_in_one_place(entry, wording) and not loses_docket and not loses_edition { entry = wording }
 }
 
 // A wording of a source, with the docket, edition and links that only another wording has.
