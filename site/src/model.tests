@@ -4,7 +4,7 @@ import ./rules/house { HouseRules }
 
 // A full citation has its page between `head` and `tail`. A case's `volume` and `start` are for its
 // short form, and a code's `section` is what an id. says to mean the whole of it.
-data Work {
+pub data Work {
   kind: Text,
   head: Text,
   to_page: Text = ", ",
@@ -55,14 +55,23 @@ pub const works: List<Work> = [
   },
 ]
 
-pub data Meant { work: Int, page: Text }
+const court = "majority opinion"
+
+pub data Meant { work: Int, page: Text, opinion: Text = court }
 
 // What a writer puts in a note, and what that then stands for.
 pub type Mention = full(Meant) | short(Meant) | id(page: Text) | unread
-pub type Item = cite(Meant) | doubt(question: Int, written: Text, page: Text) | unread
+pub type Item = cite(Meant) | doubt(question: Int, written: Text, page: Text, opinion: Text?) | unread
 
-// A passage with no items has no note. `comment` is prose that ends its note.
-pub data Part { page: Int, words: Text, items: List<Item> = [], comment: Text = "" }
+// A passage with no items has no note. `named` has the opinion, if any, that the writer put in a
+// parenthesis after each item, and `comment` is prose that ends the note.
+pub data Part {
+  page: Int,
+  words: Text,
+  items: List<Item> = [],
+  named: List<Text?> = [],
+  comment: Text = "",
+}
 pub data Model { first_note: Int, pages: List<Int>, parts: List<Part> = [], questions: Int = 0 }
 
 data Placed { note: Int, page: Int, item: Item }
@@ -94,10 +103,10 @@ fn followed(note: Int, earlier: [Placed]) -> List<Item> {
 }
 
 // Gives a part a new note, and returns that as its writer would type it.
-pub fn Model.write(edit self, index: Int, mentions: [Mention], rules: HouseRules) -> Text {
+pub fn Model.write(edit self, index: Int, mentions: [Mention], named: [Text?], rules: HouseRules) -> Text {
   (note, page) = (@number(index), @parts[index].page)
   var earlier = @above(index), items = List<Item>(), clauses = List<Text>()
-  for mention in mentions {
+  for i, mention in mentions {
     is_first = items.is_empty()
     (item, clause): (Item, Text) = match mention {
       :full(meant) => (:cite(meant), in_full(meant))
@@ -111,37 +120,51 @@ pub fn Model.write(edit self, index: Int, mentions: [Mention], rules: HouseRules
       }
     }
 
-    earlier.push(Placed { note, page, item })
-    items.push(item)
-    clauses.push(clause)
+    items.push(item.with_opinion(named[i]))
+    earlier.push(Placed { note, page, item: items[i] })
+    clauses.push(clause + parenthesis(named[i]))
   }
 
-  @parts[index] = Part { ..@parts[index], items, comment: "" }
+  @parts[index] = Part { ..@parts[index], items, named, comment: "" }
   sentence(clauses)
+}
+
+fn Item.with_opinion(self, named: Text?) -> Item {
+  opinion = named else return self
+  match self {
+    :cite(meant) if works[meant.work].kind == "Cases" => :cite(Meant { ..meant, opinion })
+    :doubt(question, written, page, _) => :doubt(question, written, page, opinion)
+    else => self
+  }
+}
+
+fn parenthesis(named: Text?) -> Text {
+  if named is some(opinion) { " ({opinion})" } else { "" }
 }
 
 fn Model.follow_id(edit self, written: Str, pin: Str, before: [Item]) -> Item {
   match before.last() {
     some(:cite(last)) if before.all(item => item.work() == last.work) => {
-      :cite(Meant { work: last.work, page: if pin.is_empty() { last.page } else { pin } })
+      :cite(Meant { ..last, page: if pin.is_empty() { last.page } else { pin } })
     }
-    some(:doubt(question, _, page)) if before.all(item => item.waits_on(question)) => {
-      :doubt(question, written, if pin.is_empty() { page } else { pin })
+    some(:doubt(question, _, page, opinion)) if before.all(item => item.waits_on(question)) => {
+      :doubt(question, written, if pin.is_empty() { page } else { pin }, opinion)
     }
     else => {
       @questions += 1
-      :doubt(@questions, written, pin)
+      :doubt(@questions, written, pin, none)
     }
   }
 }
 
-fn Item.waits_on(self, question: Int) -> Bool { self is :doubt(it, _, _) and it == question }
+fn Item.waits_on(self, question: Int) -> Bool { self is :doubt(it, _, _, _) and it == question }
 
 pub fn Model.answer(edit self, question: Int, choice: Meant) {
   for edit part in @parts {
     part.items = part.items.map(item => match item {
-      :doubt(it, _, page) if it == question => {
-        Item.cite(if page.is_empty() { choice } else { Meant { work: choice.work, page } })
+      :doubt(it, _, page, opinion) if it == question => {
+        Item.cite(if page.is_empty() { choice } else { Meant { ..choice, page } })
+          .with_opinion(opinion)
       }
       else => item
     })
@@ -154,21 +177,23 @@ pub fn Model.notes(self, rules: HouseRules) -> List<Text> {
   var notes = List<Text>(), running = 0
   for i, part in @parts {
     var earlier = @above(i), clauses = List<Text>()
-    for item in part.items {
+    for position, item in part.items {
       here = Placed { note: @number(i), page: part.page, item }
       after_id = id_pin(here, earlier, running, rules)
       running = if after_id is none { 0 } else { running + 1 }
       word = if clauses.is_empty() { rules.id_word.capital } else { rules.id_word.lower }
-      clauses.push(match (item, after_id) {
+      clause = match (item, after_id) {
         (:unread, _) => unread(clauses.is_empty())
-        (:doubt(_, written, _), _) => "[query: {written}]"
+        (:doubt(_, written, _, _), _) => "[query: {written}]"
         (:cite(_), some(pin)) => "{word}{pin}"
         (:cite(meant), none) => {
           shortened(meant, here.note, earlier, work => all.any(it => it.work() == work), rules)
             else in_full(meant)
         }
-      })
+      }
 
+      needed = opinion_to_name(item, if after_id is none { none } else { earlier.last()?.item })
+      clauses.push(clause + parenthesis(part.named[position] else needed))
       earlier.push(here)
     }
 
@@ -176,6 +201,14 @@ pub fn Model.notes(self, rules: HouseRules) -> List<Text> {
   }
 
   notes
+}
+
+// The item's opinion, unless a reader would take that one anyway. She takes an id. for the opinion
+// that it `follows`, and anything else for the Court's.
+fn opinion_to_name(item: Item, follows: Item?) -> Text? {
+  :cite(meant) = item else return none
+  taken = if follows is some(:cite(last)) { last.opinion } else { court }
+  if taken == meant.opinion { none } else { meant.opinion }
 }
 
 // What follows "id.", if this item can be one.

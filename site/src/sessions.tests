@@ -18,6 +18,7 @@ import ./saved { Desk, read_desk }
 data Session { chapter: Chapter, model: Model, rules: HouseRules, shelf: List<Int>, rng: Rng }
 
 const pins: List<Text> = ["", "", "5", "9", "12–14 n.2"]
+const opinions: List<Text> = ["Harlan, J., concurring", "plurality opinion", "majority opinion"]
 
 fn Session.new(seed: Int, rules: HouseRules) -> Session {
   var rng = random.new(seed)
@@ -33,26 +34,30 @@ fn Session.paste(edit self) {
   var notes = List<Text>()
   for i, page in List.filled_by(1 + @rng.below(14), _ => @rng.below(4)).sorted() {
     @model.parts.push(Part { page: @model.pages[page], words: "Words {i}." })
-    notes.push(@write(i))
+    notes.push(@write(i, opinions))
   }
 
   @chapter = trace(read_manuscript(@model.text(notes)))
 }
 
-fn Session.write(edit self, index: Int) -> Text {
-  var mentions = List<Mention>()
+fn Session.write(edit self, index: Int, to_name: [Text]) -> Text {
+  var mentions = List<Mention>(), named = List<Text?>()
   for _ in 0..max(1, @rng.below(4)) {
     page = pins[@rng.below(pins.size)]
     meant = Meant { work: @shelf[@rng.below(@shelf.size)], page }
-    mentions.push(match @rng.below(10) {
+    mention: Mention = match @rng.below(10) {
       0 => :unread
       1..=3 => :id(page)
       4..=6 => :short(meant)
       else => :full(meant)
-    })
+    }
+
+    may_name = mention is :id(_) or (mention != :unread and works[meant.work].kind == "Cases")
+    mentions.push(mention)
+    named.push(if may_name { to_name.get(@rng.below(2 * to_name.size)) } else { none })
   }
 
-  @model.write(index, mentions, @rules)
+  @model.write(index, mentions, named, @rules)
 }
 
 fn Session.place(self, index: Int) -> Place {
@@ -82,8 +87,8 @@ fn Session.remove(edit self, index: Int) {
 fn Session.answer(edit self) {
   (items, references) = (@model.items(), @chapter.references())
   (start, chosen) = (@rng.below(items.size + 1), @rng.below(items.size + 1))
-  asked = items[start..].find_where(item => item is :doubt(_, _, _)) else return
-  (:doubt(question, _, _), some(:cite(meant))) =
+  asked = items[start..].find_where(item => item is :doubt(_, _, _, _)) else return
+  (:doubt(question, _, _, _), some(:cite(meant))) =
     (items[start + asked], items.get(chosen)) else return
   :query(query) = references[start + asked].target else panic("it should be a query")
   answer(edit @chapter, query.question, references[chosen].cite() else panic("it should be a cite"))
@@ -121,7 +126,9 @@ fn Session.step(edit self) {
     3 => @answer()
     4 => @comment(index)
     5 => {
-      note = @write(index)
+      // The judge is a new one, so that what's typed is never a parenthesis that the page added.
+      judge = "Judge No{@chapter.next_id}, dissenting"
+      note = @write(index, [judge])
       @retype(index, note)
     }
     else => @reload()
