@@ -9,6 +9,7 @@ import ./rules/arranging { Place, move, place_of, remove }
 import ./rules/authorities { table_of_authorities }
 import ./rules/chapter { Chapter }
 import ./rules/house { HouseRules }
+import ./rules/queries { answer }
 
 // Note 1 is called on page 1, note 2 on page 2, and so on.
 pub fn one_to_a_page(notes: [Text]) -> Text {
@@ -50,6 +51,17 @@ pub fn retyped(
   passage =
     edition.pages.flat_map(page => page.passages).filter(it => it.note is not none)[number - 1]
   revised(chapter, edition, passage.id, Draft { ..Draft.of(passage), note })
+}
+
+// The chapter with its first query answered by the choice at this position.
+pub fn answered(take chapter: Chapter, choice: Int) -> Chapter {
+  for reference in chapter.references() {
+    :query(query) = reference.target else continue
+    answer(edit chapter, query.question, query.choices[choice])
+    return chapter
+  }
+
+  panic("it has a query")
 }
 
 pub type Step = move(passage: u8, page: u8, index: u8) | remove(passage: u8)

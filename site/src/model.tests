@@ -61,7 +61,11 @@ pub data Meant { work: Int, page: Text, opinion: Text = court }
 
 // What a writer puts in a note, and what that then stands for.
 pub type Mention = full(Meant) | short(Meant) | id(page: Text) | unread
-pub type Item = cite(Meant) | doubt(question: Int, written: Text, page: Text, opinion: Text?) | unread
+
+pub type Item =
+  | cite(Meant)
+  | doubt(question: Int, written: Text, page: Text, opinion: Text?)
+  | unread
 
 // A passage with no items has no note. `named` has the opinion, if any, that the writer put in a
 // parenthesis after each item, and `comment` is prose that ends the note.
@@ -72,6 +76,7 @@ pub data Part {
   named: List<Text?> = [],
   comment: Text = "",
 }
+
 pub data Model { first_note: Int, pages: List<Int>, parts: List<Part> = [], questions: Int = 0 }
 
 data Placed { note: Int, page: Int, item: Item }
@@ -103,7 +108,13 @@ fn followed(note: Int, earlier: [Placed]) -> List<Item> {
 }
 
 // Gives a part a new note, and returns that as its writer would type it.
-pub fn Model.write(edit self, index: Int, mentions: [Mention], named: [Text?], rules: HouseRules) -> Text {
+pub fn Model.write(
+  edit self,
+  index: Int,
+  mentions: [Mention],
+  named: [Text?],
+  rules: HouseRules,
+) -> Text {
   (note, page) = (@number(index), @parts[index].page)
   var earlier = @above(index), items = List<Item>(), clauses = List<Text>()
   for i, mention in mentions {

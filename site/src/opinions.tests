@@ -1,5 +1,6 @@
 // A reference to a case is to one of its opinions, wherever its note goes.
-import ./chapters { indexed, printed, retyped, traced, without }
+import ./chapters { answered, indexed, printed, retyped, traced, without }
+import ./saved { read_desk }
 
 const olmstead = "Olmstead v. United States, 277 U.S. 438"
 const brandeis = "(Brandeis, J., dissenting)"
@@ -94,4 +95,39 @@ test "a parenthesis that an edit leaves alone still goes when it's not needed" {
   expect printed(chapter)[3] == "But see id. at 466 (majority opinion)."
   expect printed(without(without(without(chapter, 1), 1), 1))[0]
     == "But see {olmstead}, 466 (1928)."
+}
+
+test "a query's answer takes the opinion that's named after it now" {
+  chapter = traced([
+    "Al Bo, Lies (1990); {olmstead}, 478 (1928) {brandeis}.",
+    "Id. (Holmes, J., dissenting).",
+  ])
+  for (typed, meant) in [(" (Stone, J., dissenting)", "(Stone, J., dissenting)"), ("", brandeis)] {
+    edited = answered(retyped(chapter, 2, "[query: Id.]{typed}."), 0)
+    expect printed(edited)[1] == "Olmstead, 277 U.S. at 478 {meant}."
+  }
+}
+
+// This was saved before references had opinions.
+const older_desk: Str = embed "desk_without_opinions.json"
+
+test "an older chapter opens with the opinions that its author meant" {
+  chapter = (read_desk(older_desk) else panic("it can be read")).chapter
+  expect printed(chapter) == [
+    "{olmstead}, 478 (1928) {brandeis}.",
+    "Id.",
+    "Id. at 466 (majority opinion).",
+    "Id. at 464; Katz v. United States, 389 U.S. 347 (1967).",
+    "[query: Id. at 361] (Harlan, J., concurring).",
+    "[query: Id. at 362].",
+    "Doe v. Roe, 910 F.2d 200, 204 (9th Cir. 1990), cert. denied, 500 U.S. 901 (1991).",
+    "Fed. R. Evid. 702.",
+    "Id. at 704.",
+    "Civil Rights Act of 1964, Pub. L. No. 88-352, § 703, 78 Stat. 241, 255.",
+    "Id. § 704.",
+    "See note 2.",
+  ]
+  expect printed(without(chapter, 1))[0] == "{olmstead}, 478 (1928) {brandeis}."
+  expect printed(without(answered(chapter, 0), 5))[4]
+    == "Katz, 389 U.S. at 362 (Harlan, J., concurring)."
 }

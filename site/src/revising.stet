@@ -1,11 +1,12 @@
 // Edits one passage. Only its own note is traced again, so every other reference keeps its source.
 import ./parse/marks { tidy }
+import ./parse/opinions { opinion_named }
 import ./parse/scan { scan }
 import ./parse/traced { cites_in_note, cites_of, is_traced }
 import ./parse/tracing { trace_in_place }
 import ./print/edition { Citation, Edition, SetPassage }
 import ./rules/arranging { passage_at, place_of }
-import ./rules/chapter { Chapter, Note, Prose, Reference, Setting, keeps_frame }
+import ./rules/chapter { Chapter, Note, Prose, Reference, Setting, are_within, keeps_frame }
 import ./rules/library { keeps_sources, rename }
 import ./rules/source { Source }
 import ./untouched { untouched }
@@ -54,7 +55,7 @@ pub fn revised(take chapter: Chapter, edition: Edition, passage_id: Int, draft: 
     settled = untouched(seen, text, chapter.sources)
     rename_retyped(edit chapter.sources, seen.note?.citations else [], text)
     var note = trace_in_place(edit chapter, place, text, settled)
-    keep_untouched(edit note, passage.references(), seen.note?.citations else [])
+    if passage.note is some(was) { keep_untouched(edit note, was, seen.note?.citations else []) }
     passage.note = note
   }
 
@@ -107,23 +108,29 @@ fn tidy_after(text: Str) -> Text {
 }
 
 // A reference that reads and means as it did keeps its history: how the author wrote it, and its
-// query if it has one.
-fn keep_untouched(edit note: Note, references: [Reference], printed: [Citation]) {
+// query if it has one. That takes the opinion that's named after it, if she has changed this.
+fn keep_untouched(edit note: Note, was: Note, printed: [Citation]) {
   claim cites_of(note.references) == cites_of((old note).references)
-  claim every i, reference in note.references {
-    reference.target == (old note).references[i].target
-      or any it in references { reference.target == it.target }
+  claim every count: Int {
+    if are_within((old note).references, count) and are_within(was.references, count) {
+      are_within(note.references, count)
+    }
   }
 
   var kept = Set<Int>()
-  for edit reference in note.references {
-    original = references.first_where(it => {
+  for i in 0..note.references.size {
+    named = opinion_named(note.prose_after(i))
+    edit reference = note.references[i]
+    at = was.references.find_where(it => {
       not kept.has(it.id)
         and it.cite() == reference.cite()
         and printed.any(citation => citation.id == it.id and citation.text() == reference.written)
     }) else continue
 
-    kept.add(original.id)
-    reference = Reference { ..original, lead: reference.lead }
+    kept.add(was.references[at].id)
+    reference = Reference { ..was.references[at], lead: reference.lead }
+    if edit reference.target is :query(query) and named != opinion_named(was.prose_after(at)) {
+      query.opinion = named
+    }
   }
 }

@@ -2,6 +2,7 @@
 // they say, even where their words would be misread in the sentence that they now stand in.
 import ./parse/scan { Found, Mention, scan }
 import ./print/edition { Citation, SetPassage }
+import ./print/wording { plain, word_opinion }
 import ./rules/source { Source }
 
 // Where the citations of a passage's note stand in `text`, which she has typed in its place.
@@ -11,17 +12,30 @@ pub fn untouched(passage: SetPassage, text: Str, sources: [Source]) -> List<Foun
   (was_read, is_read) = (scan(printed, sources), scan(text, sources))
   var kept = List<Found>(), done = 0
   for citation in note.citations {
-    words = citation.text()
-    done += citation.lead.size + words.size
+    added = plain(word_opinion(citation.added_opinion))
+    words = Text(citation.text().trim_suffix(added))
+    start = done + citation.lead.size
+    done = start + words.size + added.size
     mention = mention_of(citation, sources) else continue
-    was_taken = taken_in(printed, was_read, done - words.size, done)
+    was_taken = taken_in(printed, was_read, start, start + words.size)
+    is_id = mention is :short(:id(_))
     for from in (kept.last()?.to else 0)..text.size {
-      if not stands_at(text, from, words) { continue }
+      if not stands_at(text, from, words, in_any_case: is_id) { continue }
+
+      // A parenthesis that we added is still ours if she has left it.
+      to = from + words.size
+      found = if not added.is_empty() and text[to..].starts_with(added) {
+        Found { mention, from, to: to + added.size, opinion: citation.added_opinion }
+      } else {
+        // An id. reads the same in any sentence.
+        if is_id { continue }
+        Found { mention, from, to }
+      }
 
       // If it now reads as part of something longer, she has added to it.
-      taken = taken_in(text, is_read, from, from + words.size)
+      taken = taken_in(text, is_read, from, to)
       if taken.all(part => part.is_empty() or was_taken.has(part)) {
-        kept.push(Found { mention, from, to: from + words.size })
+        kept.push(found)
         break
       }
     }
@@ -30,19 +44,19 @@ pub fn untouched(passage: SetPassage, text: Str, sources: [Source]) -> List<Foun
   kept
 }
 
-// An id. and a query read the same in any sentence.
+// A query reads the same in any sentence.
 fn mention_of(citation: Citation, sources: [Source]) -> Mention? {
   :source(_, _, choice) = citation.sense else return none
   match choice.form {
     :full(cite) => :full(sources[cite.source], cite.pin)
-    :id(_) => none
     else => :short(choice.form)
   }
 }
 
 // Whether these words are at this byte, and aren't just part of a word or a number.
-fn stands_at(text: Str, from: Int, words: Str) -> Bool {
-  text.bytes[from..].starts_with(words)
+fn stands_at(text: Str, from: Int, words: Str, in_any_case: Bool) -> Bool {
+  here = text.bytes[from..].first_items(words.size)
+  (here == words.bytes or (in_any_case and here.equals_no_case_ascii(words)))
     and (from == 0 or not is_word_part(text[from - 1]))
     and not (text.get(from + words.size) is some(next) and (is_word_part(next) or next == '('))
 }

@@ -5,6 +5,7 @@ import ../rules/source { Source, is_division }
 import ./cursor { Cursor, is_year }
 import ./full { Pinned, add_to_ending, authored, find_full, split_pin }
 import ./names
+import ./opinions { opinion_named }
 import ./shorthand { find_short }
 import ./unread { Span, unread_sources }
 import ./words
@@ -20,8 +21,8 @@ pub type Mention =
   | queried(pin: Text)
   | unread
 
-// A mention, and the bytes of the note that it takes up.
-pub data Found { mention: Mention, from: Int, to: Int }
+// A mention, the bytes of the note that it takes up, and the opinion that's named for it.
+pub data Found { mention: Mention, from: Int, to: Int, opinion: Text? = none }
 
 // What's `settled` is in order, and is taken as it's given. Only the text between is read.
 pub fn scan(text: Str, known: [Source], settled: [Found] = []) -> List<Found> {
@@ -39,7 +40,13 @@ pub fn scan(text: Str, known: [Source], settled: [Found] = []) -> List<Found> {
   all.extend(loose_citations(text, done, text.size))
   unread = unread_sources(text, all.map(found => Span { from: found.from, to: found.to }))
   all.extend(unread.map(span => Found { mention: :unread, from: span.from, to: span.to }))
-  all.sorted_by(found => found.from)
+  all.sort_by(found => found.from)
+  for i in 0..all.size {
+    prose = text[all[i].to..all.get(i + 1)?.from else text.size]
+    if all[i].opinion is none { all[i].opinion = opinion_named(prose) }
+  }
+
+  all
 }
 
 fn starts_word(text: Str, at: Int) -> Bool {

@@ -3,9 +3,9 @@
 import ../rules/chapter { Chapter, Note, Page, Reference, Target }
 import ../rules/library { is_one_authority, is_place_in, keeps_sources }
 import ../rules/reading { Entry }
-import ../rules/source { Cite, Source }
+import ../rules/source { Cite, Source, majority }
 import ./manuscript { PastedNote, PastedPage }
-import ./scan { Found, Mention, scan }
+import ./scan { Found, scan }
 
 // Whether each pasted passage is on its page, with the one of `notes` that it calls.
 pub spec fn is_laid_out(pages: [Page], pasted: [PastedPage], notes: Map<Int, Note>) -> Bool {
@@ -65,23 +65,19 @@ pub spec fn stand_for(
   references.size == found.size and every i, reference in references {
     stands_for(
       reference.target,
-      found[i].mention,
+      found[i],
       if i == 0 { before } else { cites_of(references[..i]) },
       sources,
     )
   }
 }
 
-pub spec fn stands_for(
-  target: Target,
-  mention: Mention,
-  followed: [Cite?],
-  sources: [Source],
-) -> Bool {
-  match mention {
+pub spec fn stands_for(target: Target, found: Found, followed: [Cite?], sources: [Source]) -> Bool {
+  match found.mention {
     :full(source, pin) => {
       target is :source(cite, :in_full)
         and cite.pin == pin
+        and cite.opinion == (found.opinion else majority)
         and sources.get(cite.source) is some(entry)
         and is_one_authority(entry, source)
     }
@@ -89,13 +85,21 @@ pub spec fn stands_for(
     // An id. is resolved if all that it follows is resolved to one source, and is queried if not.
     :short(:id(pin)) => {
       if followed.last() is some(some(last)) and followed.all(it => it?.source == last.source) {
-        meant = Cite { ..last, pin: if pin.is_empty() { last.pin } else { pin } }
+        meant = Cite {
+          source: last.source,
+          pin: if pin.is_empty() { last.pin } else { pin },
+          opinion: found.opinion else last.opinion,
+        }
+
         target is :source(cite, _) and is_place_in(cite, meant, sources)
       } else {
         target is :query(_)
       }
     }
-    :short(_) => target is :source(_, _) | :query(_)
+    :short(_) => {
+      target is :query(_)
+        or (target is :source(cite, _) and cite.opinion == (found.opinion else majority))
+    }
     :queried(_) => target is :query(_)
     :notes(_) => target is :notes(_)
     :unread => target is :unread

@@ -11,7 +11,7 @@ import ../rules/queries { query_for }
 import ../rules/reading { Entry, Form, antecedents, as_reader_knows, cited_in, follow }
 import ../rules/source { Cite, Source, SourceId, unit_of }
 import ./manuscript { Manuscript, PastedNote }
-import ./scan { Found, Mention, scan }
+import ./scan { Found, scan }
 import ./traced {
   are_traced, cites_before, cites_in_note, cites_of, entries_of, is_laid_out, is_traced, keeps_text,
   stand_for, stands_for,
@@ -193,7 +193,7 @@ fn Tracer.trace_note(
 
     proof follows_own_note_or_last(@earlier, (old self).earlier, references, number)
     id = chapter.new_id()
-    target = @target_of(edit chapter, id, number, found.mention)
+    target = @target_of(edit chapter, id, number, found)
     reference = Reference {
       id,
       lead: text[done..found.from],
@@ -226,20 +226,21 @@ fn with_period(written: Str) -> Text {
   if last_word is "Id" | "id" | "Ibid" | "ibid" | "cit" { "{written}." } else { written }
 }
 
-fn Tracer.target_of(self, edit chapter: Chapter, id: Int, note: Int, mention: Mention) -> Target {
-  claim stands_for(result, mention, antecedents(note, @earlier).map(it => it.cite), chapter.sources)
+fn Tracer.target_of(self, edit chapter: Chapter, id: Int, note: Int, found: Found) -> Target {
+  claim stands_for(result, found, antecedents(note, @earlier).map(it => it.cite), chapter.sources)
   claim keeps_text(old chapter, chapter)
   claim if @is_within((old chapter).sources.size) { result.is_within(chapter.sources.size) }
 
-  match mention {
+  opinion = found.opinion
+  match found.mention {
     :full(source, pin) => {
       cite = Cite { source: enter(edit chapter.sources, source), pin }
       edit entry = chapter.sources[cite.source]
       if is_short_form(source, entry) { @learn_name(edit entry, source.title) }
-      :source(cite, :in_full)
+      :source(cite.in_opinion(opinion), :in_full)
     }
-    :short(form) => @follow_short(edit chapter, id, note, form)
-    :queried(pin) => :query(Query { question: id, doubt: :left_open, pin, choices: [] })
+    :short(form) => @follow_short(edit chapter, id, note, form, opinion)
+    :queried(pin) => :query(Query { question: id, doubt: :left_open, pin, choices: [], opinion })
     :unread => :unread
 
     // If one of the notes is missing, the numbers can't be trusted.
@@ -250,10 +251,17 @@ fn Tracer.target_of(self, edit chapter: Chapter, id: Int, note: Int, mention: Me
   }
 }
 
-fn Tracer.follow_short(self, edit chapter: Chapter, id: Int, note: Int, form: Form) -> Target {
+fn Tracer.follow_short(
+  self,
+  edit chapter: Chapter,
+  id: Int,
+  note: Int,
+  form: Form,
+  opinion: Text?,
+) -> Target {
   claim stands_for(
     result,
-    :short(form),
+    Found { mention: :short(form), from: 0, to: 0, opinion },
     antecedents(note, @earlier).map(it => it.cite),
     chapter.sources,
   )
@@ -262,7 +270,8 @@ fn Tracer.follow_short(self, edit chapter: Chapter, id: Int, note: Int, form: Fo
 
   // Shorthand of any kind means what a reader would follow it to, and is queried if she couldn't.
   claim match @follow(form, note, (old chapter).sources) {
-    some(meant) => result is :source(cite, _) and is_place_in(cite, meant, chapter.sources)
+    some(meant) =>
+      result is :source(cite, _) and is_place_in(cite, meant.in_opinion(opinion), chapter.sources)
     none => result is :query(_)
   }
 
@@ -275,10 +284,11 @@ fn Tracer.follow_short(self, edit chapter: Chapter, id: Int, note: Int, form: Fo
     }
 
     before = if form is :id(_) { @earlier.last()?.cite?.pin else "" } else { "" }
-    return :source(in_own_section(edit chapter.sources, cite, before), origin)
+    return :source(in_own_section(edit chapter.sources, cite.in_opinion(opinion), before), origin)
   }
 
-  :query(@query(id, note, form, chapter.sources))
+  query = @query(id, note, form, chapter.sources)
+  :query(Query { ..query, opinion: opinion else query.opinion })
 }
 
 fn Tracer.query(self, id: Int, note: Int, form: Form, sources: [Source]) -> Query {
@@ -287,7 +297,7 @@ fn Tracer.query(self, id: Int, note: Int, form: Form, sources: [Source]) -> Quer
     if query.pin.is_empty() or unit_of(pin) == unit_of(query.pin) { return Query { ..query, pin } }
 
     // After "Id. art. I", "Id. § 8" depends on where that one leads, and not just on its answer.
-    return Query { question: id, doubt: :left_open, pin, choices: [] }
+    return Query { ..query, question: id, doubt: :left_open, pin, choices: [] }
   }
 
   query_for(id, form, note, @earlier, sources)

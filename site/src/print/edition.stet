@@ -1,12 +1,13 @@
 // A chapter as it prints under the house rules, with its notes numbered and its shorthand written
 // afresh. Everything that the page shows or exports is read from this.
+import ../parse/opinions { opinion_named }
 import ../parse/words
 import ../rules/chapter { Chapter, Note, Origin, Prose, Query, Reference, notes_in, references_in }
 import ../rules/house { Choice, HouseRules, IdWord, choose_forms }
 import ../rules/reading { as_reader_knows, cited_in }
 import ../rules/source { Cite, Source }
 import ./faithful { are_set, is_set_passage }
-import ./wording { Run, plain, word_form, word_notes, word_query }
+import ./wording { Run, plain, word_form, word_notes, word_opinion, word_query }
 
 pub data Edition { pages: List<SetPage> }
 pub data SetPage { key number: Int, passages: List<SetPassage> }
@@ -14,6 +15,7 @@ pub data SetPassage { key id: Int, prose: Prose, note: SetNote? }
 pub data SetNote { number: Int, pasted_as: Int?, citations: List<Citation>, ending: Text }
 
 // A reference as it prints, after the prose in `lead`. `note` is the number of the note it's in.
+// If we had to name its opinion, `added_opinion` has that, and the runs end with its parenthesis.
 pub data Citation {
   key id: Int,
   note: Int,
@@ -21,6 +23,7 @@ pub data Citation {
   runs: List<Run>,
   written: Text,
   sense: Sense,
+  added_opinion: Text?,
 }
 
 // A reference is `lost` if it pointed to notes, and none of them is there.
@@ -138,7 +141,7 @@ type Setter { sources: [Source], id_word: IdWord, numbers: Map<Int, Int> }
 // `choices` has one for each of the note's references.
 fn Setter.set_note(self, note: Note, number: Int, choices: [Choice?]) -> SetNote {
   claim result.number == number and result.citations.all(it => it.note == number)
-  claim are_set(result.citations, note.references, choices, @sources, @id_word)
+  claim are_set(result.citations, note, choices, @sources, @id_word)
 
   var citations = List<Citation>(), prose = ""
   for i, reference in note.references {
@@ -149,7 +152,9 @@ fn Setter.set_note(self, note: Note, number: Int, choices: [Choice?]) -> SetNote
     }
 
     lead = prose_after(citations, prose)
+    added_opinion = @opinion_to_add(sense, note.prose_after(i))
     runs = @word(reference, sense, number, ends_with_sentence(prose, citations.is_empty()))
+      + word_opinion(added_opinion)
     citations.push(Citation {
       id: reference.id,
       note: number,
@@ -157,6 +162,7 @@ fn Setter.set_note(self, note: Note, number: Int, choices: [Choice?]) -> SetNote
       runs,
       written: reference.written,
       sense,
+      added_opinion,
     })
 
     prose.clear()
@@ -177,6 +183,13 @@ fn Setter.sense_of(self, reference: Reference, choice: Choice?) -> Sense? {
       if numbers.is_empty() { :lost } else { :notes(numbers) }
     }
   }
+}
+
+// The opinion that's meant, if the form and the prose after it would have a reader take another.
+fn Setter.opinion_to_add(self, sense: Sense, prose: Str) -> Text? {
+  :source(cite, _, choice) = sense else return none
+  if @sources[cite.source].kind != :case { return none }
+  if (opinion_named(prose) else choice.implied) == cite.opinion { none } else { cite.opinion }
 }
 
 fn Setter.word(

@@ -1,10 +1,11 @@
 // What it takes for an edition to be true to its chapter. Only claims use this.
-import ../rules/chapter { Chapter, Reference }
+import ../parse/opinions { opinion_named }
+import ../rules/chapter { Chapter, Note, Reference }
 import ../rules/house { Choice, HouseRules, IdWord, points_back }
 import ../rules/reading { Form, as_reader_knows, cited_in, follow }
 import ../rules/source { Cite, Source }
 import ./edition { Citation, SetPassage, typeset }
-import ./wording { word_form, word_query }
+import ./wording { word_form, word_opinion, word_query }
 
 // The rules that a reader relies on, for any resolved reference as it's finally set.
 pub proof fn prints_what_is_meant(
@@ -14,10 +15,12 @@ pub proof fn prints_what_is_meant(
   index: Size,
   i: Size,
   cite: Cite,
+  prose: Str,
 ) {
   require chapter.pages.get(at) is some(page)
     and page.passages.get(index) is some(passage)
     and passage.references().get(i)?.cite() == cite
+    and passage.note?.prose_after(i) == prose
 
   spec position = citations_in(chapter.pages[at].passages[index].references()[..i])
   spec entries = chapter.entries()
@@ -27,12 +30,20 @@ pub proof fn prints_what_is_meant(
     edition.pages[at].passages[index].note is some(note)
       and note.citations[position].sense is :source(meant, _, choice)
       and meant == cite
-      and follow(choice.form, note.number, earlier, known) == cite
+      and follow(choice.form, note.number, earlier, known) is some(reached)
+      and reached.has_place_of(cite)
+      and (chapter.sources[cite.source].kind != :case
+        or opinion_taken(note.citations[position], prose, reached.opinion) == cite.opinion)
       and points_back(choice.form, cite.source, note.number, earlier)
       and (earlier.any(entry => entry.cites(cite.source)) or choice.form == Form.full(cite))
   }
 
   prove chapter.is_entered(at, index, entries)
+}
+
+// A reader goes by the parenthesis directly after a citation, or else by what its form implies.
+spec fn opinion_taken(citation: Citation, prose: Str, implied: Text) -> Text {
+  citation.added_opinion else opinion_named(prose) else implied
 }
 
 // Whether `set` is the passage at this place. `choices` has one for each reference in the chapter.
@@ -53,7 +64,7 @@ pub spec fn is_set_passage(
         and 0 <= start <= choices.size - note.references.size
         and are_set(
           set_note.citations,
-          note.references,
+          note,
           choices[start..start + note.references.size],
           chapter.sources,
           rules.id_word,
@@ -71,22 +82,24 @@ spec fn citations_in(references: [Reference]) -> Int {
 
 pub spec fn are_set(
   citations: [Citation],
-  references: [Reference],
+  note: Note,
   choices: [Choice?],
   sources: [Source],
   id_word: IdWord,
 ) -> Bool {
+  references = note.references
   citations.size == citations_in(references) and every i, reference in references {
     reference.target is :unread
       or (citations.get(citations_in(references[..i])) is some(citation)
         and choices.get(i) is some(choice)
-        and is_set(citation, reference, choice, sources, id_word))
+        and is_set(citation, reference, note.prose_after(i), choice, sources, id_word))
   }
 }
 
 spec fn is_set(
   citation: Citation,
   reference: Reference,
+  prose: Str,
   choice: Choice?,
   sources: [Source],
   id_word: IdWord,
@@ -96,8 +109,12 @@ spec fn is_set(
       choice is some(own)
         and citation.sense == :source(cite, origin, own)
         and sources.get(cite.source) is some(source)
-        and (citation.runs == word_form(own.form, source, id_word, true)
-          or citation.runs == word_form(own.form, source, id_word, false))
+        and (source.kind != :case or opinion_taken(citation, prose, own.implied) == cite.opinion)
+        and any starts_sentence: Bool {
+          citation.runs
+            == word_form(own.form, source, id_word, starts_sentence)
+              + word_opinion(citation.added_opinion)
+        }
     }
     :query(query) =>
       citation.sense == :query(query) and citation.runs == word_query(reference.written)

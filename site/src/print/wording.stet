@@ -39,6 +39,10 @@ pub fn word_form(form: Form, source: Source, id_word: IdWord, starts_sentence: B
   runs.filter(run => not run.text.is_empty())
 }
 
+pub fn word_opinion(opinion: Text?) -> List<Run> {
+  if opinion is some(words) { [roman(" ({words})")] } else { [] }
+}
+
 fn at(pin: Str) -> Text {
   if pin.is_empty() { "" } else if is_division(pin) { " {pin}" } else { " at {pin}" }
 }

@@ -39,18 +39,29 @@ pub type Target = source(Cite, Origin) | notes(List<Int>) | query(Query) | unrea
 pub type Origin = in_full | traced | carried | answered
 
 // A run of id.s shares one question, which is the id of the first, so one answer settles them all.
-// An empty pinpoint is taken from the answer.
-pub data Query { question: Int, doubt: Doubt, pin: Text, choices: List<Cite> }
+// A pinpoint or an opinion that it lacks is taken from the answer.
+pub data Query {
+  question: Int,
+  doubt: Doubt,
+  pin: Text,
+  choices: List<Cite>,
+  opinion: Text? = none,
+}
 
 pub type Doubt = several_sources | nothing_before | unknown_name | ambiguous_name | left_open
 
 // What a reference that's in doubt would mean, if this were the answer.
 pub fn Query.cite_for(self, choice: Cite) -> Cite {
-  if @pin.is_empty() { choice } else { Cite { source: choice.source, pin: @pin } }
+  Cite { ..choice.in_opinion(@opinion), pin: if @pin.is_empty() { choice.pin } else { @pin } }
 }
 
 pub fn Reference.cite(self) -> Cite? {
   if @target is :source(cite, _) { cite } else { none }
+}
+
+// The prose that comes directly after the reference at this position.
+pub fn Note.prose_after(self, index: Int) -> Str {
+  if @references.get(index + 1) is some(next) { next.lead } else { @ending }
 }
 
 pub fn Passage.references(self) -> [Reference] {

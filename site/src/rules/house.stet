@@ -1,7 +1,7 @@
 // House rules, and the form that each reference takes under them. The rules only propose. A
 // proposal is used if a reader would follow it to the right place, and a full citation always is.
 import ./reading { Entry, Form, antecedents, follow }
-import ./source { Cite, Source, SourceId }
+import ./source { Cite, Source, SourceId, majority }
 
 pub table IdWord | capital: Str | lower: Str {
   id             | "Id."        | "id."
@@ -38,7 +38,8 @@ pub type Reason =
   | has_no_short_form
   | would_be_ambiguous
 
-pub data Choice { form: Form, reason: Reason }
+// `implied` is the opinion that a reader would take the form for, with no parenthesis after it.
+pub data Choice { form: Form, reason: Reason, implied: Text = majority }
 
 // Whether the place that a form sends the reader to has this source, and for an id., nothing else.
 pub spec fn points_back(form: Form, source: SourceId, note: Int, earlier: [Entry]) -> Bool {
@@ -64,8 +65,8 @@ pub fn choose_forms(entries: [Entry], sources: [Source], rules: HouseRules) -> L
 
   // A reader who follows each form, after the references before it, reaches what was meant.
   claim every i, entry in entries {
-    if result[i] is some(choice) {
-      follow(choice.form, entry.note, entries[..i], sources) == entry.cite
+    if result[i] is some(choice) and entry.cite is some(cite) {
+      follow(choice.form, entry.note, entries[..i], sources) == cite.in_opinion(choice.implied)
     }
   }
 
@@ -102,8 +103,8 @@ fn choose_form(
   rules: HouseRules,
 ) -> Choice? {
   claim (result is none) == (entry.cite is none)
-  claim if result is some(choice) {
-    follow(choice.form, entry.note, earlier, sources) == entry.cite
+  claim if result is some(choice) and entry.cite is some(cite) {
+    follow(choice.form, entry.note, earlier, sources) == cite.in_opinion(choice.implied)
   }
 
   claim if entry.cite is some(cite) and not earlier.any(other => other.cites(cite.source)) {
@@ -119,9 +120,9 @@ fn choose_form(
     else return in_full(cite, :first_appearance)
 
   if allows_id(entry, earlier, ids_running, rules) {
-    id = Form.id(if earlier.last()?.cite == cite { "" } else { cite.pin })
-    if follow(id, entry.note, earlier, sources) == cite {
-      return Choice { form: id, reason: :follows_itself }
+    id = Form.id(if earlier.last()?.cite?.pin == cite.pin { "" } else { cite.pin })
+    if follow(id, entry.note, earlier, sources) is some(reached) and reached.has_place_of(cite) {
+      return Choice { form: id, reason: :follows_itself, implied: reached.opinion }
     }
   }
 
@@ -133,7 +134,7 @@ fn choose_form(
 
   short =
     short_form(source, cite.pin, if first.note == entry.note { none } else { first.note }, rules)
-  if follow(short, entry.note, earlier, sources) != cite {
+  if follow(short, entry.note, earlier, sources) != cite.in_opinion(majority) {
     return in_full(cite, :would_be_ambiguous)
   }
 

@@ -235,6 +235,7 @@ pub spec fn is_place_in(cite: Cite, meant: Cite, sources: [Source]) -> Bool {
     (sources.get(cite.source), sources.get(meant.source)) else return false
   if not code.has_sections() { return cite == meant }
   cite.pin.ends_with(meant.pin)
+    and cite.opinion == meant.opinion
     and (cite.source == meant.source
       or (source.volume.is_empty()
         and not source.is_filing()
@@ -261,7 +262,7 @@ pub fn in_own_section(edit sources: List<Source>, cite: Cite, before: Str) -> Ci
   start = section_of(cite.pin)
   if start == source.start { return cite }
   sibling = Source { kind: source.kind, title: source.title, start, ending: without_links(source) }
-  Cite { source: enter(edit sources, sibling), pin: cite.pin }
+  Cite { ..cite, source: enter(edit sources, sibling) }
 }
 
 // Whether a pinpoint begins with a whole section of this code, or a whole part of this

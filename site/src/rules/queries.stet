@@ -2,7 +2,7 @@
 import ./chapter { Chapter, Doubt, Note, Page, Passage, Query, Reference, keeps_frame }
 import ./library { in_own_section, is_place_in, keeps_sources }
 import ./reading { Entry, Form, antecedents, reported_sources, supra_sources }
-import ./source { Cite, Source, SourceId }
+import ./source { Cite, Source, SourceId, majority }
 
 // Why `form` can't be followed, and what it might mean, with the likeliest first.
 pub fn query_for(
@@ -29,7 +29,10 @@ pub fn query_for(
 
 fn by_name(matches: [SourceId], in_note: [Entry]) -> (Doubt, List<Cite>) {
   if matches.is_empty() {
-    return (:unknown_name, latest_cites(in_note).map(cite => Cite { source: cite.source }))
+    return (
+      :unknown_name,
+      latest_cites(in_note).map(cite => Cite { source: cite.source, opinion: majority }),
+    )
   }
 
   (:ambiguous_name, matches.map(source => Cite { source }))
@@ -120,7 +123,7 @@ spec fn is_answered_note(
     }
 }
 
-// One that waits takes the chosen source, and keeps its own pinpoint if it has one.
+// One that waits takes the chosen source, and keeps its own pinpoint and opinion if it has them.
 spec fn is_answered(
   was: Reference,
   now: Reference,
@@ -129,7 +132,12 @@ spec fn is_answered(
   sources: [Source],
 ) -> Bool {
   if was.target is :query(query) and query.question == question {
-    meant = Cite { ..choice, pin: if query.pin.is_empty() { choice.pin } else { query.pin } }
+    meant = Cite {
+      source: choice.source,
+      pin: if query.pin.is_empty() { choice.pin } else { query.pin },
+      opinion: query.opinion else choice.opinion,
+    }
+
     now == Reference { ..was, target: now.target }
       and now.target is :source(cite, :answered)
       and is_place_in(cite, meant, sources)

@@ -1,6 +1,6 @@
 // How a careful reader follows a citation. She sees its form and what came before it, and she
 // never guesses: if it could mean two sources, it means none until the editor says which.
-import ./source { Cite, Source, SourceId, spelling_key }
+import ./source { Cite, Source, SourceId, majority, spelling_key }
 
 // A citation as it stands on the page. An empty pinpoint is one that isn't written.
 pub type Form =
@@ -79,7 +79,8 @@ spec fn stays_in_note(
   }
 }
 
-// What `form` means in the note with this number, after the references in `earlier`.
+// What `form` means in the note with this number, after the references in `earlier`, if no
+// parenthesis names its opinion.
 pub fn follow(form: Form, note: Int, earlier: [Entry], sources: [Source]) -> Cite? {
   // An id. that follows several sources is left in doubt.
   claim if form is :id(_) and result is some(cite) {
@@ -88,6 +89,12 @@ pub fn follow(form: Form, note: Int, earlier: [Entry], sources: [Source]) -> Cit
 
   // No pinpoint that's written is ever changed.
   claim if result is some(cite) { form.pin().is_empty() or cite.pin == form.pin() }
+
+  // An id. means the opinion that it follows, and any other form means the Court's.
+  claim if result is some(cite) {
+    cite.opinion
+      == if form is :id(_) { antecedents(note, earlier).last()?.cite?.opinion } else { majority }
+  }
 
   // A name never leads to a source that doesn't go by it, nor a volume to one that isn't in it.
   claim if form is :supra(name, _, _) and not name.is_empty() and result is some(cite) {
@@ -118,7 +125,7 @@ pub fn follow(form: Form, note: Int, earlier: [Entry], sources: [Source]) -> Cit
   }
 
   match form {
-    :full(cite) => cite
+    :full(cite) => cite.in_opinion(majority)
     :id(pin) => follow_id(pin, antecedents(note, earlier))
     :supra(name, target, pin) => {
       Cite { source: try only(supra_sources(name, target, earlier, sources)), pin }
@@ -159,7 +166,7 @@ pub fn follow_id(pin: Str, before: [Entry]) -> Cite? {
 
   last = try (try before.last()).cite
   if not before.all(entry => entry.cites(last.source)) { return none }
-  Cite { source: last.source, pin: if pin.is_empty() { last.pin } else { pin } }
+  Cite { ..last, pin: if pin.is_empty() { last.pin } else { pin } }
 }
 
 // The sources that a supra could mean. Note numbers go stale as a chapter is revised, so if the

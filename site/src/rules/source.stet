@@ -34,9 +34,19 @@ pub data Source {
 // A source's position in its chapter's list of sources, which only ever grows.
 pub type SourceId = Size
 
+// The Court's own opinion.
+pub const majority = "majority opinion"
+
 // What a reference means: a source, and a place in it such as "351" or "§ 2703(d)". The pinpoint
-// is empty if the whole source is meant.
-pub data Cite { source: SourceId, pin: Text = "" }
+// is empty if the whole source is meant. `opinion` is in the words of the parenthesis that names
+// it, and only counts if the source is a case.
+pub data Cite { source: SourceId, pin: Text = "", opinion: Text = majority }
+
+pub fn Cite.has_place_of(self, other: Cite) -> Bool {
+  @source == other.source and @pin == other.pin
+}
+
+pub fn Cite.in_opinion(self, named: Text?) -> Cite { Cite { ..self, opinion: named else @opinion } }
 
 // A pinpoint is to pages, unless it begins with one of these.
 pub const units: List<Text> = ["§§", "§", "¶¶", "¶", "amend.", "art.", "cl.", "ch."]
