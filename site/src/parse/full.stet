@@ -53,7 +53,7 @@ fn pin_after_start(edit cursor: Cursor) -> Text {
 
 // Other reports of the same case, such as ", 88 S. Ct. 507". Their own pinpoints are dropped, since
 // nothing says what they'd be for a later reference.
-fn parallel_reports(edit cursor: Cursor) -> Text {
+pub fn parallel_reports(edit cursor: Cursor) -> Text {
   var found = ""
   loop {
     var ahead = cursor
@@ -71,7 +71,7 @@ fn parallel_reports(edit cursor: Cursor) -> Text {
 // The kind and the names of whatever is reported in `volume`.
 fn heading_source(before: Str, volume: Str) -> Source {
   heading = names.heading(before)
-  if volume.ends_with(" Stat.") or volume.ends_with(" Fed. Reg.") { return unsigned(heading) }
+  if is_gazette(volume) { return unsigned(heading) }
 
   if is_journal(volume) {
     work = names.work(heading)
@@ -89,6 +89,10 @@ fn heading_source(before: Str, volume: Str) -> Source {
   if is_collection { return Source { kind: :book } }
   Source { kind: :case, title, short_name: names.party_to_cite(title) }
 }
+
+pub fn is_case_reporter(volume: Str) -> Bool { not is_gazette(volume) and not is_journal(volume) }
+
+fn is_gazette(volume: Str) -> Bool { volume.ends_with(" Stat.") or volume.ends_with(" Fed. Reg.") }
 
 fn is_journal(volume: Str) -> Bool {
   volume.words().list().any(word => word is "Rev." | "J." | "L.J." | "J.L." | "Q." | "L.Q.")
@@ -153,6 +157,10 @@ fn filing_title(heading: Str) -> (Str, Text, Int)? {
 
 pub fn add_to_ending(edit source: Source, additions: Str) {
   source.ending.add(additions)
+  take_short_name(edit source, additions)
+}
+
+pub fn take_short_name(edit source: Source, additions: Str) {
   if additions.cut_text("[hereinafter ").1 is some(rest) { source.short_name = rest.cut(']').0 }
 }
 

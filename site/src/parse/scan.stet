@@ -4,6 +4,7 @@ import ../rules/reading { Form }
 import ../rules/source { Source, is_division }
 import ./cursor { Cursor, is_year }
 import ./full { Pinned, add_to_ending, authored, find_full, split_pin }
+import ./history { history_end, with_history }
 import ./names
 import ./opinions { opinion_named }
 import ./shorthand { find_short }
@@ -26,10 +27,20 @@ pub data Found { mention: Mention, from: Int, to: Int, opinion: Text? = none }
 
 // What's `settled` is in order, and is taken as it's given. Only the text between is read.
 pub fn scan(text: Str, known: [Source], settled: [Found] = []) -> List<Found> {
-  var all = List<Found>(), done = 0, ahead = settled
+  var all = List<Found>(), histories = List<Span>(), done = 0, ahead = settled
   for at in 0..text.size {
     end = ahead.first()?.from else text.size
     if at < done or not (at == end or starts_word(text, at)) { continue }
+
+    // History that's no part of a full citation stays where it is, as prose.
+    if history_end(text[..end], done, at) is some(to) {
+      all.extend(loose_citations(text, done, at))
+      joint = text[..at].trim_end_chars(ascii_set(" ,;")).size
+      histories.push(Span { from: max(done, joint), to })
+      done = to
+      continue
+    }
+
     found = if at == end { ahead[0] } else { find(text[..end], done, at, known) else continue }
     if at == end { ahead = ahead[1..] }
     all.extend(loose_citations(text, done, found.from))
@@ -38,7 +49,8 @@ pub fn scan(text: Str, known: [Source], settled: [Found] = []) -> List<Found> {
   }
 
   all.extend(loose_citations(text, done, text.size))
-  unread = unread_sources(text, all.map(found => Span { from: found.from, to: found.to }))
+  unread =
+    unread_sources(text, all.map(found => Span { from: found.from, to: found.to }), histories)
   all.extend(unread.map(span => Found { mention: :unread, from: span.from, to: span.to }))
   all.sort_by(found => found.from)
   for i in 0..all.size {
@@ -71,7 +83,7 @@ fn find(text: Str, done: Int, at: Int, known: [Source]) -> Found? {
     return Found { mention, from: at - short.lead, to: at + short.size }
   }
 
-  full = try find_full(before, rest)
+  full = with_history(try find_full(before, rest), rest)
   Found { mention: :full(full.source, full.pin), from: at - full.lead, to: at + full.size }
 }
 

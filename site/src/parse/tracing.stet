@@ -429,7 +429,7 @@ fn with_unread(edit chapter: Chapter, note: Note) -> Note {
   }
 
   text.add(note.ending)
-  for span in unread_sources(text, placed.map(it => it.0)) {
+  for span in unread_sources(text, placed.map(it => it.0), []) {
     invariant every it in placed { is_unread_or_among(it.1, note.references) }
 
     written = text[span.from..span.to]

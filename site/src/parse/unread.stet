@@ -6,8 +6,9 @@ import ./words
 pub data Span { from: Int, to: Int }
 
 // `cited` has the note's citations, in order. What's returned is in order too, and overlaps none.
-pub fn unread_sources(text: Str, cited: [Span]) -> List<Span> {
-  outline = outline_of(text, cited)
+// The later `histories` of cases count for no more than a parenthesis does.
+pub fn unread_sources(text: Str, cited: [Span], histories: [Span]) -> List<Span> {
+  outline = outline_of(text, cited, histories)
   var found = List<Span>()
   for sentence in sentences(outline) {
     is_signaled =
@@ -46,9 +47,10 @@ fn split(text: Str, whole: Span, separator: Ascii) -> List<Span> {
 const in_citation: Ascii = 1
 const in_aside: Ascii = 2
 
-fn outline_of(text: Str, cited: [Span]) -> Text {
+fn outline_of(text: Str, cited: [Span], histories: [Span]) -> Text {
   var bytes = text.bytes.list()
   for span in cited { bytes[span.from..span.to].fill(in_citation) }
+  for span in histories { bytes[span.from..span.to].fill(in_aside) }
   for (opening, closing) in [("“", "”"), ("\"", "\""), ("‘", "’"), ("'", "'")] {
     for span in enclosed(bytes, opening, closing) {
       // A sentence's period goes inside the quotation that ends it.

@@ -44,6 +44,17 @@ const filings = set_of("""
   Reply Transcript
   """)
 
+// What may become of a case, and what else the words for that may begin with.
+const outcomes = set_of("""
+  abrogated aff'd aff'g affirmed allowed amended denied dismissed enforced filed granted modified
+  noted overruled refused reinstated remanded rev'd rev'g reversed superseded vacated withdrawn
+  """)
+
+const proceedings = set_of("""
+  app appeal cert certiorari enforcement judgment leave mandamus opinion order perm petition prob
+  reh'g rehearing review stay summarily writ
+  """)
+
 const company_endings = set_of("Inc. Inc., Ltd. Ltd., LLC LLC, LLP L.P. N.A. Co. Jr. Jr., Sr.")
 
 // The usual abbreviations in case names and codes, apart from initials and those with no vowel.
@@ -65,6 +76,13 @@ pub fn is_joiner(word: Str) -> Bool { word is "for" | "to" }
 pub fn is_small(word: Str) -> Bool { small_words.has(word.trim_suffix(",")) }
 pub fn names_filing(title: Str) -> Bool { title.words().list().any(word => filings.has(word)) }
 pub fn is_company_ending(word: Str) -> Bool { company_endings.has(word) }
+
+pub fn is_outcome(word: Str) -> Bool { outcomes.has(history_key(word)) }
+pub fn opens_history(word: Str) -> Bool { is_outcome(word) or proceedings.has(history_key(word)) }
+
+fn history_key(word: Str) -> Text {
+  word.trim_end_chars(ascii_set(".,")).lower_ascii().replace("’", "'")
+}
 
 pub fn leads_in(word: Str, joiner: Str) -> Bool {
   (is_joiner(joiner) and lead_ins.has(word)) or (joiner == "to" and word.ends_with("ing"))

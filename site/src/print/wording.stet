@@ -64,7 +64,9 @@ pub fn in_full(source: Source, pin: Str = "") -> List<Run> {
 
   author = if source.author.is_empty() { "" } else { "{source.author}, " }
   title = Run { text: source.title, is_italic: source.kind is :case | :book | :article }
-  [roman(author), title, roman(place + source.ending)].filter(run => not run.text.is_empty())
+  [roman(author), title, roman(place + source.ending + source.history)].filter(
+    run => not run.text.is_empty()
+  )
 }
 
 fn section(source: Source, pin: Str) -> Text {

@@ -56,6 +56,7 @@ pub fn enter(edit sources: List<Source>, source: Source) -> SourceId {
   }
 
   edit entry = sources[id]
+  history = both_histories(entry.history, source.history)
   gains_link = entry.links().is_empty() and not source.links().is_empty()
   if fullness(source) > fullness(entry) or (gains_link and fullness(source) == fullness(entry)) {
     reword(edit entry, source)
@@ -63,7 +64,13 @@ pub fn enter(edit sources: List<Source>, source: Source) -> SourceId {
     adopt(edit entry, completed(copy entry, source))
   }
 
+  entry.history = history
   id
+}
+
+fn both_histories(first: Str, second: Str) -> Text {
+  if spelling_key(first).contains(spelling_key(second)) { return first }
+  if spelling_key(second).contains(spelling_key(first)) { second } else { first + second }
 }
 
 // Like `enter`, for a citation that the editor has typed. Her wording replaces the old, unless it
@@ -105,7 +112,7 @@ fn adopt(edit entry: Source, take wording: Source) {
   if is_in_one_place(entry, wording) and not loses_docket and not loses_edition { entry = wording }
 }
 
-// A wording of a source, with the docket, edition and links that only another wording has.
+// A wording of a source, with the docket, edition, history and links that only another wording has.
 fn completed(take wording: Source, other: Source) -> Source {
   if edition(wording) is none and edition(other) is some(year) {
     wording.ending = "{year}{wording.ending}"
@@ -117,6 +124,7 @@ fn completed(take wording: Source, other: Source) -> Source {
     wording.ending = "{wording.ending[..at]}{number}{wording.ending[at..]}"
   }
 
+  if wording.history.is_empty() { wording.history = other.history }
   if wording.links().is_empty() { wording.ending.add(other.links()) }
   wording
 }

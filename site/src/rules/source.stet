@@ -25,6 +25,9 @@ pub data Source {
   start: Text = "",
   // What follows the pinpoint, such as " (1967)".
   ending: Text = "",
+  // What later became of a case, such as ", cert. denied, 500 U.S. 901 (1991)". It follows the
+  // ending.
+  history: Text = "",
   // The name that a "hereinafter" gives it, or else the one that we'd choose, such as "Katz".
   short_name: Text = "",
   // The name that the author first gave it in shorthand.
@@ -83,11 +86,13 @@ pub fn Source.heading(self) -> Text {
   if @author.is_empty() { @title } else { "{@author}, {@title}" }
 }
 
-pub fn Source.has_hereinafter(self) -> Bool { @ending.contains("[hereinafter ") }
+pub fn Source.has_hereinafter(self) -> Bool {
+  @ending.contains("[hereinafter ") or @history.contains("[hereinafter ")
+}
 
 // Its archive links, each after a space.
 pub fn Source.links(self) -> Text {
-  @ending.words()
+  (@ending + @history).words()
     .list()
     .map(word => word.trim_suffix(","))
     .filter(is_link)
