@@ -3,7 +3,8 @@
 import ./rules/house { HouseRules }
 
 // A full citation has its page between `head` and `tail`. A case's `volume` and `start` are for its
-// short form, and a code's `section` is what an id. says to mean the whole of it.
+// short form, and a code's `section` is what an id. says to mean the whole of it. A rule has
+// no pages, and its `rule` is its number.
 pub data Work {
   kind: Text,
   head: Text,
@@ -13,6 +14,7 @@ pub data Work {
   volume: Text = "",
   start: Text = "",
   section: Text = "",
+  rule: Text = "",
 }
 
 fn case(title: Str, volume: Str, start: Str, tail: Str, name: Str) -> Work {
@@ -21,6 +23,10 @@ fn case(title: Str, volume: Str, start: Str, tail: Str, name: Str) -> Work {
 
 fn book(head: Str, tail: Str, name: Str) -> Work {
   Work { kind: "Books", head, to_page: " ", tail, name }
+}
+
+fn rule(number: Str) -> Work {
+  Work { kind: "Statutes and rules", head: "Fed. R. Evid. {number}", to_page: " ", rule: number }
 }
 
 // These are in the table's order. Two cases share a name and a volume, and two books an author.
@@ -36,7 +42,10 @@ pub const works: List<Work> = [
     tail: " (2018)",
     section: "§ 2703",
   },
-  Work { kind: "Statutes and rules", head: "Fed. R. Evid. 702", to_page: ", at " },
+  rule("5"),
+  rule("9"),
+  rule("12–14"),
+  rule("702"),
   book("Al Bo, Lies", " (1990)", "Bo"),
   book("Al Bo, Spies", " (1991)", "Bo"),
   book("Cy Do, Ties", " (1992) [hereinafter Old Ties]", "Old Ties"),
@@ -58,6 +67,14 @@ pub const works: List<Work> = [
 const court = "majority opinion"
 
 pub data Meant { work: Int, page: Text, opinion: Text = court }
+
+// A page that's given for a rule is another rule, and only what follows its number is a pinpoint.
+fn paged(meant: Meant) -> Meant {
+  if works[meant.work].rule.is_empty() { return meant }
+  (number, rest) = meant.page.cut(' ')
+  work = works.find_where(it => not number.is_empty() and it.rule == number) else return meant
+  Meant { work, page: rest else "" }
+}
 
 // What a writer puts in a note, and what that then stands for.
 pub type Mention = full(Meant) | short(Meant) | id(page: Text) | unread
@@ -120,8 +137,9 @@ pub fn Model.write(
   for i, mention in mentions {
     is_first = items.is_empty()
     (item, clause): (Item, Text) = match mention {
-      :full(meant) => (:cite(meant), in_full(meant))
-      :short(meant) => {
+      :full(given) => (:cite(paged(given)), in_full(paged(given)))
+      :short(given) => {
+        meant = paged(given)
         (:cite(meant), shortened(meant, note, earlier, _ => true, rules) else in_full(meant))
       }
       :unread => (:unread, unread(is_first))
@@ -156,7 +174,7 @@ fn parenthesis(named: Text?) -> Text {
 fn Model.follow_id(edit self, written: Str, pin: Str, before: [Item]) -> Item {
   match before.last() {
     some(:cite(last)) if before.all(item => item.work() == last.work) => {
-      :cite(Meant { ..last, page: if pin.is_empty() { last.page } else { pin } })
+      :cite(paged(Meant { ..last, page: if pin.is_empty() { last.page } else { pin } }))
     }
     some(:doubt(question, _, page, opinion)) if before.all(item => item.waits_on(question)) => {
       :doubt(question, written, if pin.is_empty() { page } else { pin }, opinion)
@@ -174,7 +192,7 @@ pub fn Model.answer(edit self, question: Int, choice: Meant) {
   for edit part in @parts {
     part.items = part.items.map(item => match item {
       :doubt(it, _, page, opinion) if it == question => {
-        Item.cite(if page.is_empty() { choice } else { Meant { ..choice, page } })
+        Item.cite(if page.is_empty() { choice } else { paged(Meant { ..choice, page }) })
           .with_opinion(opinion)
       }
       else => item
@@ -234,6 +252,7 @@ fn id_pin(here: Placed, earlier: [Placed], running: Int, rules: HouseRules) -> T
 
   if not rules.id_crosses_pages and earlier.last()?.page != here.page { return none }
   if last.page == meant.page { return "" }
+  if not works[meant.work].rule.is_empty() { return none }
   if not meant.page.is_empty() { return at(meant.page) }
   section = works[meant.work].section
   if section.is_empty() { none } else { " {section}" }
