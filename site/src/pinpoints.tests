@@ -190,7 +190,7 @@ const sequels: List<(Text, List<(Text, Text)>)> = [
     ],
   ),
   ("Del. Code Ann. tit. 8, § 141", [("Id. tit. 10, § 3104", "[query: Id. tit. 10, § 3104]")]),
-  ("Fed. R. Evid. 702", [("Id. R. 705", "[query: Id. R. 705]")]),
+  ("Fed. R. Evid. 702", [("Id. R. 705", "Fed. R. Evid. 705")]),
 ]
 
 test "shorthand means its own place, however that's written, or else is queried" {

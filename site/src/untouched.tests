@@ -85,11 +85,12 @@ test "whatever prose is changed, every reference means what it did" (
 test "a citation that's added to is read afresh" {
   for (was, typed, row) in [
     ("Fed. R. Evid. 70.", "Fed. R. Evid. 702.", "Fed. R. Evid. 702"),
-    ("Fed. R. Evid. 702.", "Fed. R. Evid. 702(a).", "Fed. R. Evid. 702(a)"),
+    ("Fed. R. Evid. 702.", "Fed. R. Evid. 702(a).", "Fed. R. Evid. 702"),
     ("Bo, Lies (1990).", "Al Bo, Lies (1990).", "Al Bo, Lies (1990)"),
     ("Katz v. Ohio, 1 U.S. 2.", "Katz v. Ohio, 1 U.S. 2 (1967).", "Katz v. Ohio, 1 U.S. 2 (1967)"),
   ] {
     expect indexed(retyped(traced([was]), 1, typed)) == ["{row}: 1"]
+    expect printed(retyped(traced([was]), 1, typed)) == [typed]
   }
 
   chapter = traced(["Al Bo, Lies (1990).", "Aside.", "Bo, supra note 1. Bo, supra note 1, at 5."])

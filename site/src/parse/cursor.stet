@@ -1,6 +1,6 @@
 // Reads the parts of a citation from left to right: numbers, pinpoints and dates. A method that
 // finds nothing leaves the cursor where it was.
-import ../rules/source { is_division, is_link, units }
+import ../rules/source { is_division, is_link, rule_label, units }
 
 pub data Cursor { rest: Str }
 
@@ -165,6 +165,75 @@ fn Cursor.skip_section(edit self) -> Bool {
   @rest.size < start.rest.size
 }
 
+// One or more rules, such as "702", "23.1", "12(b)(1)–(3)" or "401, 403".
+fn Cursor.rules(edit self) -> Text? {
+  start = self
+  if @rest.get(0) is not some('0'..='9') or not @skip_rule() { return none }
+  loop {
+    var ahead = self
+    if not (ahead.skip_dash() or ahead.skip(", ")) { break }
+    if not ahead.skip_rule() or ahead.is_before_title() { break }
+    self = ahead
+  }
+
+  @skip_notes()
+  @since(start)
+}
+
+// Skips a rule's number, its subdivisions, or both.
+fn Cursor.skip_rule(edit self) -> Bool {
+  var ahead = self
+  while not ahead.run_of(digits).is_empty() {
+    if ahead.rest.get(1) is not some('0'..='9') or not ahead.skip_any([".", ":"]) {
+      if ahead.run_of(word_bytes).size > 1 { return false }
+      break
+    }
+  }
+
+  loop {
+    var inner = copy ahead
+    if not (inner.skip("(") and 1 <= inner.run_of(word_bytes).size <= 3 and inner.skip(")")) {
+      break
+    }
+
+    ahead.rest = inner.rest
+  }
+
+  has_moved = ahead.rest.size < @rest.size
+  self = ahead
+  has_moved
+}
+
+// The same, with any place in them that follows, as in "702, ¶ 2".
+pub fn Cursor.rules_and_place(edit self) -> Text? {
+  rules = try @rules()
+  place = if @rest.starts_with(", ") { @short_pin() } else { "" }
+  if place.is_empty() { return rules }
+  "{rules}{if is_division(place) { ", " } else { ", at " }}{place}"
+}
+
+// A pinpoint after an id. that could be to a rule: " at 12(b)", " 56(a)" or " R. 704".
+pub fn Cursor.rule_pin(edit self) -> Text? {
+  var ahead = self
+  ahead.skip(",")
+  if not ahead.skip(" ") { return none }
+  is_announced = ahead.skip("at ") or ahead.rest.starts_with(rule_label)
+  pin = if ahead.skip_any([rule_label, "r. ", "Rule "]) {
+    "{rule_label}{try ahead.rules_and_place()}"
+  } else {
+    try ahead.rules()
+  }
+
+  if not is_announced and not ahead.is_set_off() { return none }
+  self = ahead
+  pin
+}
+
+// Whether a number that ends here is set off from the prose, and so doesn't begin a sentence.
+fn Cursor.is_set_off(self) -> Bool {
+  @rest.get(0) is not some(' ') or @rest.starts_with(" (") or @rest.starts_with(" advisory ")
+}
+
 // A pinpoint as shorthand writes it: " at 5", ", at 5", ", p. 5" or " § 3". It's empty if there's
 // none.
 pub fn Cursor.short_pin(edit self) -> Text {
@@ -197,8 +266,7 @@ pub fn Cursor.unusual_pin(edit self) -> Text {
   is_pin = if is_announced {
     word.bytes.any(byte => byte.is_digit() or byte == '_')
   } else {
-    word.parse_digits(10) is not none
-      and (ahead.rest.get(0) is not some(' ') or ahead.rest.starts_with(" ("))
+    word.parse_digits(10) is not none and ahead.is_set_off()
   }
 
   if not is_pin { return "" }
@@ -212,7 +280,7 @@ pub fn Cursor.other_part(edit self) -> Text? {
   if not ahead.skip(" ") { return none }
   start = ahead
   if not ahead.skip("pmbl.")
-      and not (ahead.skip_any(["tit. ", "pt. ", "R. "]) and ahead.number() is not none) {
+      and not (ahead.skip_any(["tit. ", "pt. "]) and ahead.number() is not none) {
     return none
   }
 

@@ -11,7 +11,7 @@ import ./words
 pub data Full { source: Source, pin: Text, lead: Int, size: Int }
 
 pub fn find_full(before: Str, rest: Str) -> Full? {
-  var full = published(before, rest) else return legislation(before, rest)
+  var full = published(before, rest) else return legislation(before, rest) else rule(before, rest)
   if full.source.kind != :article and filing(before, rest) is some(filed) { full = filed }
   var cursor = Cursor { rest: rest[full.size..] }
   add_to_ending(edit full.source, cursor.additions())
@@ -191,6 +191,23 @@ fn legislation(before: Str, rest: Str) -> Full? {
   }
 
   Full { source, pin, lead: source.heading().size + 1, size: rest.size - cursor.rest.size }
+}
+
+// A rule, at its number.
+fn rule(before: Str, rest: Str) -> Full? {
+  var cursor = Cursor { rest }
+  pin = try cursor.rules_and_place()
+  title = try names.rule_set(before)
+  var source = Source {
+    kind: :statute,
+    title,
+    start: section_of(pin),
+    ending: cursor.date() else "",
+  }
+
+  if not ends_clause(cursor) { return none }
+  add_to_ending(edit source, cursor.additions())
+  Full { source, pin, lead: title.size + 1, size: rest.size - cursor.rest.size }
 }
 
 // "18 U.S.C.", "U.S. Const.", "Cal. Penal Code" or "Del. Code Ann. tit. 8,".

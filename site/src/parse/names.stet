@@ -134,6 +134,28 @@ pub fn number_size(before: Str) -> Int {
   }
 }
 
+// The name of a set of rules, such as "Fed. R. Civ. P." or "9th Cir. R.". `before` ends with the
+// space before a rule's number, which is left out.
+pub fn rule_set(before: Str) -> Str? {
+  (head, some(subject)) = before.cut_last_text(" R. ") else return none
+  is_federal = last_word(head).trim_prefix("(") == "Fed."
+  is_subject = subject.count(" ") <= 3
+    and subject.words()
+      .list()
+      .all(it => words.is_capitalized(it) and (is_federal or it.ends_with(".")))
+  if not is_subject { return none }
+
+  // After an initial or a first name, "R." is another initial.
+  owner = if is_federal { "Fed." } else { party(head) }
+  is_owner = owner.has('.') or owner.contains("Rules") or words.is_government(owner)
+  if not is_owner or last_word(owner).size <= 2 { return none }
+
+  var start = head.size - owner.size
+  circuit = last_word(head[..start].trim_end())
+  if owner.starts_with("Cir.") and circuit.get(0) is some('0'..='9') { start -= circuit.size + 1 }
+  before[start..before.size - 1]
+}
+
 pub data Work { author: Str, title: Str }
 
 // Splits "Alan F. Westin, Privacy and Freedom", leaving out any prose before the author.

@@ -71,11 +71,11 @@ test "references to other notes" {
 
 test "a citation in no form that we know still counts as a source" {
   expect marked("Al Bo, Spies, N.Y. Times, May 2, 2018, at A1; see Fed. R. Evid. 702.")
-    == "<other Al Bo, Spies, N.Y. Times, May 2, 2018|A1>; see <statute Fed. R. Evid. 702|>."
+    == "<other Al Bo, Spies, N.Y. Times, May 2, 2018|A1>; see <statute Fed. R. Evid.|702>."
   expect marked("Id. See https://example.com/a.") == "<id >. See <other https://example.com/a|>."
   expect marked("It is barred by Fed. R. Evid. 702.")
-    == "It is barred by <statute Fed. R. Evid. 702|>."
-  expect marked("Fed. R. Evid. 7, at 4 n.2. So.") == "<statute Fed. R. Evid. 7|4 n.2>. So."
+    == "It is barred by <statute Fed. R. Evid.|702>."
+  expect marked("Fed. R. Evid. 7, at 4 n.2. So.") == "<statute Fed. R. Evid.|7, at 4 n.2>. So."
   expect marked("Donoghue v Stevenson [1932] AC 562.")
     == "<other Donoghue v Stevenson [1932] AC 562|>."
   expect marked("It is doubted in The Federalist No. 10, at 5 (James Madison).")

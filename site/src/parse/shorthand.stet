@@ -68,8 +68,16 @@ fn opens_sentence(text: Str) -> Bool {
 // A pinpoint that's missed would have the last one carried in its place.
 fn id_pin(edit cursor: Cursor) -> Text {
   cursor.skip_any([", slip op.", " slip op."])
-  pin = cursor.short_pin()
-  if pin.is_empty() { cursor.unusual_pin() } else { pin }
+  var as_rule = copy cursor
+  rule = as_rule.rule_pin()
+  usual = cursor.short_pin()
+  pin = if usual.is_empty() { cursor.unusual_pin() } else { usual }
+  if rule is some(longer) and as_rule.rest.size <= cursor.rest.size {
+    cursor.rest = as_rule.rest
+    return longer
+  }
+
+  pin
 }
 
 fn supra(before: Str, rest: Str, known: [Source]) -> Short? {

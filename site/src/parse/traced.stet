@@ -3,7 +3,7 @@
 import ../rules/chapter { Chapter, Note, Page, Reference, Target }
 import ../rules/library { is_one_authority, is_place_in, keeps_sources }
 import ../rules/reading { Entry }
-import ../rules/source { Cite, Source, majority }
+import ../rules/source { Cite, Source, majority, rule_label }
 import ./manuscript { PastedNote, PastedPage }
 import ./scan { Found, scan }
 
@@ -83,6 +83,7 @@ pub spec fn stands_for(target: Target, found: Found, followed: [Cite?], sources:
     }
 
     // An id. is resolved if all that it follows is resolved to one source, and is queried if not.
+    // So is one that names a rule where there's none.
     :short(:id(pin)) => {
       if followed.last() is some(some(last)) and followed.all(it => it?.source == last.source) {
         meant = Cite {
@@ -91,7 +92,11 @@ pub spec fn stands_for(target: Target, found: Found, followed: [Cite?], sources:
           opinion: found.opinion else last.opinion,
         }
 
-        target is :source(cite, _) and is_place_in(cite, meant, sources)
+        match target {
+          :source(cite, _) => is_place_in(cite, meant, sources)
+          :query(_) => pin.starts_with(rule_label)
+          else => false
+        }
       } else {
         target is :query(_)
       }

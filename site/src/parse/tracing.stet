@@ -270,12 +270,22 @@ fn Tracer.follow_short(
 
   // Shorthand of any kind means what a reader would follow it to, and is queried if she couldn't.
   claim match @follow(form, note, (old chapter).sources) {
-    some(meant) =>
+    some(meant) if (old chapter).sources[meant.source].could_have(form.pin()) =>
       result is :source(cite, _) and is_place_in(cite, meant.in_opinion(opinion), chapter.sources)
-    none => result is :query(_)
+    else => result is :query(_)
   }
 
   if @follow(form, note, chapter.sources) is some(cite) {
+    if not chapter.sources[cite.source].could_have(form.pin()) {
+      return :query(Query {
+        question: id,
+        doubt: :left_open,
+        pin: form.pin(),
+        choices: [],
+        opinion,
+      })
+    }
+
     @learn_name(edit chapter.sources[cite.source], form.name())
     origin = if form.pin().is_empty() and not cite.pin.is_empty() {
       Origin.carried

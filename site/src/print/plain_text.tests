@@ -70,7 +70,7 @@ const full_citations: List<Known> = [
   known("Al Bo, Lies, N.Y. Times, May 2, 2018|, at A1|", pin: "A1"),
   known("Stored Communications Act, 18 U.S.C. § 2703|(d)| (2018)", pin: "§ 2703(d)"),
   known("U.S. Const. amend. XIV|, § 1|", pin: "amend. XIV, § 1"),
-  known("Fed. R. Evid. 702"),
+  known("Fed. R. Evid. 702", pin: "702"),
   known("Smith v. Jones, No. 21-12, slip op.| at 5| (9th Cir. 2022)", pin: "5"),
   known("Loper v. Raimondo, 603 U.S. ___ (2024)"),
   known("Exec. Order No. 12,333, 46 Fed. Reg. 59,941 (1981)"),

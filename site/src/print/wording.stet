@@ -49,7 +49,7 @@ fn at(pin: Str) -> Text {
 
 pub fn in_full(source: Source, pin: Str = "") -> List<Run> {
   if source.has_sections() {
-    return [roman("{source.heading()} {section(source, pin)}{source.ending}")]
+    return [roman("{source.heading()} {section(source, source.own_pin(pin))}{source.ending}")]
   }
 
   if source.is_filing() {

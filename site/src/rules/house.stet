@@ -85,6 +85,13 @@ pub fn choose_forms(entries: [Entry], sources: [Source], rules: HouseRules) -> L
     }
   }
 
+  // A rule is never given a page, since it's in full or a bare id.
+  claim every i, entry in entries {
+    if result[i] is some(choice) and entry.cite is some(cite) and sources[cite.source].is_rule() {
+      choice.form is :full(_) | :id("")
+    }
+  }
+
   var choices = List<Choice?>(), ids_running = 0
   for i, entry in entries {
     choice = choose_form(entry, entries[..i], ids_running, sources, rules)
@@ -115,19 +122,24 @@ fn choose_form(
     points_back(choice.form, cite.source, entry.note, earlier)
   }
 
+  claim if result is some(choice) and entry.cite is some(cite) and sources[cite.source].is_rule() {
+    choice.form is :full(_) | :id("")
+  }
+
   cite = try entry.cite
   first = earlier.first_where(other => other.cites(cite.source))
     else return in_full(cite, :first_appearance)
 
-  if allows_id(entry, earlier, ids_running, rules) {
-    id = Form.id(if earlier.last()?.cite?.pin == cite.pin { "" } else { cite.pin })
+  source = sources[cite.source]
+  is_bare = earlier.last()?.cite?.pin == cite.pin
+  if allows_id(entry, earlier, ids_running, rules) and (is_bare or not source.is_rule()) {
+    id = Form.id(if is_bare { "" } else { cite.pin })
     if follow(id, entry.note, earlier, sources) is some(reached) and reached.has_place_of(cite) {
       return Choice { form: id, reason: :follows_itself, implied: reached.opinion }
     }
   }
 
-  source = sources[cite.source]
-  if source.name().is_empty() { return in_full(cite, :has_no_short_form) }
+  if source.name().is_empty() or source.is_rule() { return in_full(cite, :has_no_short_form) }
   if source.kind == :case and rules.five_note_rule and is_far(entry.note, cite.source, earlier) {
     return in_full(cite, :five_note_rule)
   }

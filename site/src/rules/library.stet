@@ -231,10 +231,16 @@ fn fullness(source: Source) -> Int {
 
 fn without_links(source: Source) -> Text { source.ending.trim_suffix(source.links()) }
 
-// Each section is an authority of its own, so "§ 2703(d)" is a place in "§ 2703".
+// Each section is an authority of its own, so "§ 2703(d)" is a place in "§ 2703". So is each rule,
+// and a list of either is one authority.
 pub fn section_of(pin: Str) -> Str {
   sections = pin.cut_text(", at ").0.cut_text(" n").0.trim_suffix(" &")
-  if pin.starts_with("§§") { sections } else { sections.cut_in(ascii_set("([,")).0 }
+  lists_rules = sections.split_text(", ").count(part => part.get(0) is some('0'..='9')) > 1
+  if pin.starts_with("§§") or (lists_rules and pin[0].is_digit()) {
+    sections
+  } else {
+    sections.cut_in(ascii_set("([,")).0
+  }
 }
 
 // Whether `cite` is to what was `meant`, or to the section of that code which its pinpoint names.
@@ -242,26 +248,38 @@ pub spec fn is_place_in(cite: Cite, meant: Cite, sources: [Source]) -> Bool {
   (some(source), some(code)) =
     (sources.get(cite.source), sources.get(meant.source)) else return false
   if not code.has_sections() { return cite == meant }
-  cite.pin.ends_with(meant.pin)
+  pin = code.own_pin(meant.pin)
+  cite.pin.ends_with(pin)
     and cite.opinion == meant.opinion
-    and (cite.source == meant.source
-      or (source.volume.is_empty()
+    and if names_section(code, pin) {
+      source.volume.is_empty()
         and not source.is_filing()
         and title_key(source) == title_key(code)
-        and source.start == section_of(meant.pin)))
+        and source.start == section_of(pin)
+    } else {
+      cite.source == meant.source
+    }
 }
 
 // "Id. § 2701" after a citation of § 2703 means another section of the same code, and "id. § 5"
 // after an amendment means a section of that amendment. "Id. cl. 3" stays in the section of the
-// pinpoint `before` it.
-pub fn in_own_section(edit sources: List<Source>, cite: Cite, before: Str) -> Cite {
-  claim keeps_sources(old sources, sources) and is_place_in(result, cite, sources)
+// pinpoint `before` it. After a rule, "id. at 704" means another rule.
+pub fn in_own_section(edit sources: List<Source>, meant: Cite, before: Str) -> Cite {
+  claim keeps_sources(old sources, sources) and is_place_in(result, meant, sources)
 
-  source = copy sources[cite.source]
+  source = copy sources[meant.source]
+  cite = Cite { ..meant, pin: source.own_pin(meant.pin) }
   if not source.has_sections() { return cite }
   if cite.pin.is_empty() { return Cite { ..cite, pin: source.start } }
   if not names_section(source, cite.pin) {
-    unit = unit_of(cite.pin) else return cite
+    unit = unit_of(cite.pin) else {
+      return if source.is_rule() {
+        Cite { ..cite, pin: "{source.start}, at {cite.pin}" }
+      } else {
+        cite
+      }
+    }
+
     is_within = unit != "§" and names_section(source, before)
     outer = before.cut_text(", {unit}").0.cut_text(", at ").0
     return Cite { ..cite, pin: "{if is_within { outer } else { source.start[..] }}, {cite.pin}" }
@@ -269,13 +287,20 @@ pub fn in_own_section(edit sources: List<Source>, cite: Cite, before: Str) -> Ci
 
   start = section_of(cite.pin)
   if start == source.start { return cite }
-  sibling = Source { kind: source.kind, title: source.title, start, ending: without_links(source) }
+  sibling = Source {
+    kind: source.kind,
+    title: source.title,
+    start,
+    ending: edition(source) else "",
+  }
+
   Cite { ..cite, source: enter(edit sources, sibling) }
 }
 
-// Whether a pinpoint begins with a whole section of this code, or a whole part of this
-// constitution.
+// Whether a pinpoint begins with a whole section of this code, a whole part of this
+// constitution, or a rule of this set.
 pub fn names_section(source: Source, pin: Str) -> Bool {
+  if source.is_rule() { return pin.get(0) is some('0'..='9') }
   if source.start.starts_with("§") { return pin.starts_with("§") and not pin.starts_with("§ (") }
   ["amend.", "art.", source.start.cut(' ').0].any(unit => pin.starts_with(unit))
 }

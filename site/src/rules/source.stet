@@ -21,7 +21,7 @@ pub data Source {
   filed_in: Text = "",
   // "389 U.S." or "4 Harv. L. Rev.".
   volume: Text = "",
-  // The first page in that volume, or a code's section, such as "§ 2703".
+  // The first page in that volume, a code's section, such as "§ 2703", or a rule's number.
   start: Text = "",
   // What follows the pinpoint, such as " (1967)".
   ending: Text = "",
@@ -64,6 +64,24 @@ pub fn Source.is_filing(self) -> Bool { not @filed_in.is_empty() }
 
 pub fn Source.has_sections(self) -> Bool {
   @volume.is_empty() and not @start.is_empty() and not @is_filing()
+}
+
+// A set of rules is a code whose sections are bare numbers.
+pub fn Source.is_rule(self) -> Bool {
+  @is_legislation() and @has_sections() and @start[0].is_digit()
+}
+
+// How a pinpoint begins if it can only be to a rule, as in "Id. R. 704".
+pub const rule_label = "R. "
+
+// Whether the words of a pinpoint leave it open that it's in this source.
+pub fn Source.could_have(self, pin: Str) -> Bool { @is_rule() or not pin.starts_with(rule_label) }
+
+// A pinpoint from shorthand, as this source would have it. A rule's number takes no label.
+pub fn Source.own_pin(self, pin: Str) -> Text {
+  (label, rest) = pin.cut(' ')
+  is_labeled = label is "R." | "§" | "§§" and rest?.get(0) is some('0'..='9')
+  if @is_rule() and is_labeled { rest else pin } else { pin }
 }
 
 pub fn Source.ends_with_number(self) -> Bool { @title.bytes.last() is some('0'..='9') }
