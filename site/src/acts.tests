@@ -128,3 +128,15 @@ test "shorthand for an act means its own section and page, whether it's pasted o
     }
   }
 }
+
+test "a title of an act goes with its section, and is in full unless a bare id. will do" {
+  notes: List<Text> = [
+    "{act}, tit. II, § 201, 78 Stat. 241, 243.",
+    "{act}, tit. VII, § 703, 78 Stat. 241, 255.",
+    "Id.",
+    "Id. § 704.",
+  ]
+  expect printed(traced(notes)) == notes
+  expect indexed(traced(notes)) == ["{act}, 78 Stat. 241: 1, 2, 3, 4"]
+  expect printed(without(traced(notes), 2))[1] == notes[1]
+}

@@ -1,6 +1,6 @@
 // Reads the parts of a citation from left to right: numbers, pinpoints and dates. A method that
 // finds nothing leaves the cursor where it was.
-import ../rules/source { is_division, is_link, rule_label, units }
+import ../rules/source { is_division, is_gazette, is_link, rule_label, units }
 
 pub data Cursor { rest: Str }
 
@@ -208,8 +208,13 @@ fn Cursor.skip_rule(edit self) -> Bool {
 pub fn Cursor.rules_and_place(edit self) -> Text? {
   rules = try @rules()
   place = if @rest.starts_with(", ") { @short_pin() } else { "" }
-  if place.is_empty() { return rules }
-  "{rules}{if is_division(place) { ", " } else { ", at " }}{place}"
+  joined_pin(rules, place)
+}
+
+// One pinpoint for a division and a place in it. Either may be empty.
+pub fn joined_pin(division: Str, place: Str) -> Text {
+  if division.is_empty() or place.is_empty() { return division + place }
+  "{division}{if is_division(place) { ", " } else { ", at " }}{place}"
 }
 
 // A pinpoint after an id. that could be to a rule: " at 12(b)", " 56(a)" or " R. 704".
@@ -248,6 +253,25 @@ pub fn Cursor.short_pin(edit self) -> Text {
   if not (is_announced or is_division(pin) or is_set_off) { return "" }
   self = ahead
   pin
+}
+
+// The same, with the volume that an act has between its section and its page, as in
+// " § 706, 78 Stat. at 259". With a date, that would be a citation of its own.
+pub fn Cursor.short_pin_with_volume(edit self) -> Text {
+  section = @short_pin()
+  var ahead = self
+  if not section.starts_with("§") or section.contains(" at ") or not ahead.skip(", ") {
+    return section
+  }
+
+  volume = ahead.volume() else return section
+  has_at = ahead.skip(" at")
+  if not is_gazette(volume) or not ahead.skip(" ") { return section }
+  pages = ahead.pages() else return section
+  var dated = copy ahead
+  if not has_at and dated.date() is not none { return section }
+  self = ahead
+  "{section}, {volume} at {if has_at { pages[..] } else { pages.cut_text(", ").1 else pages }}"
 }
 
 // What can only be a pinpoint after an id., though it's in no usual form: " at ___", " at 5a",

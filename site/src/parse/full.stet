@@ -2,8 +2,8 @@
 // a section sign, or a date in parentheses. A finder is given the text on either side of a point,
 // checks whether that part begins there, and looks back for the names.
 import ../rules/library { section_of }
-import ../rules/source { Kind, Source, is_division }
-import ./cursor { Cursor, is_year }
+import ../rules/source { Kind, Source, is_division, is_gazette }
+import ./cursor { Cursor, is_year, joined_pin }
 import ./names
 import ./words
 
@@ -30,13 +30,14 @@ fn reported(before: Str, rest: Str) -> Full? {
   volume = try cursor.volume()
   if not cursor.skip(" ") { return none }
   start = try cursor.number()
-  pin = pin_after_start(edit cursor)
+  page = pin_after_start(edit cursor)
   parallels = parallel_reports(edit cursor)
   date = cursor.date()
 
-  named = before.strip_suffix(", ") else ""
+  whole = before.strip_suffix(", ") else ""
+  (named, section) = names.cut_section(whole, volume)
   var source = heading_source(named, volume)
-  name_size = source.heading().size
+  name_size = names.size_with_section(whole, named, source.heading())
 
   // With no date, it takes a name to make this a citation, and "Boston, 5 March 1990" isn't one.
   is_day = is_year(start) and not volume.has('.') and not volume.ends_with(" WL")
@@ -44,7 +45,7 @@ fn reported(before: Str, rest: Str) -> Full? {
 
   (source.volume, source.start, source.ending) = (volume, start, parallels + (date else ""))
   lead = if name_size == 0 { 0 } else { name_size + 2 }
-  Full { source, pin, lead, size: rest.size - cursor.rest.size }
+  Full { source, pin: joined_pin(section, page), lead, size: rest.size - cursor.rest.size }
 }
 
 fn pin_after_start(edit cursor: Cursor) -> Text {
@@ -91,8 +92,6 @@ fn heading_source(before: Str, volume: Str) -> Source {
 }
 
 pub fn is_case_reporter(volume: Str) -> Bool { not is_gazette(volume) and not is_journal(volume) }
-
-fn is_gazette(volume: Str) -> Bool { volume.ends_with(" Stat.") or volume.ends_with(" Fed. Reg.") }
 
 fn is_journal(volume: Str) -> Bool {
   volume.words().list().any(word => word is "Rev." | "J." | "L.J." | "J.L." | "Q." | "L.Q.")

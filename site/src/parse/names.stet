@@ -1,6 +1,8 @@
 // Looks back from the middle of a citation to find where it begins. Nothing marks that place, so
 // it goes by capitals, signals and the ends of sentences. Each function is given the text before
 // some point, and returns the end of that text.
+import ../rules/source { is_gazette }
+import ./cursor { Cursor }
 import ./words
 
 // The run of words at the end of `before` that all fit, back to the start of their clause.
@@ -131,6 +133,31 @@ pub fn number_size(before: Str) -> Int {
     0
   } else {
     number.size + 1
+  }
+}
+
+// Cuts off the section that an act has just before its `volume`, if it has one.
+pub fn cut_section(before: Str, volume: Str) -> (Str, Text) {
+  if not is_gazette(volume) { return (before, "") }
+  lead = before[..before.bytes.find_last_bytes("§") else before.size].trim_suffix("§")
+  var cursor = Cursor { rest: before[lead.size..] }
+  section = cursor.division_and_page() else return (before, "")
+  if not cursor.rest.is_empty() { return (before, "") }
+  named = lead.strip_suffix(", ") else lead.trim_suffix(" ")
+  if named.cut_last_text(", tit. ") is (act, some(title)) and not title.has(' ') {
+    return (act, "tit. {title}, {section}")
+  }
+
+  (named, section)
+}
+
+// How much of the end of `whole` is a name and its section, if `named` is what came before that.
+pub fn size_with_section(whole: Str, named: Str, name: Str) -> Int {
+  section = whole[named.size..]
+  if name.is_empty() {
+    section.trim_start_chars(ascii_set(", ")).size
+  } else {
+    name.size + section.size
   }
 }
 

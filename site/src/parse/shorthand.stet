@@ -2,7 +2,7 @@
 // full.stet, a finder is given the text on either side of a point.
 import ../rules/reading { Form }
 import ../rules/source { Source }
-import ./cursor { Cursor }
+import ./cursor { Cursor, joined_pin }
 import ./names
 import ./words
 
@@ -70,7 +70,7 @@ fn id_pin(edit cursor: Cursor) -> Text {
   cursor.skip_any([", slip op.", " slip op."])
   var as_rule = copy cursor
   rule = as_rule.rule_pin()
-  usual = cursor.short_pin()
+  usual = cursor.short_pin_with_volume()
   pin = if usual.is_empty() { cursor.unusual_pin() } else { usual }
   if rule is some(longer) and as_rule.rest.size <= cursor.rest.size {
     cursor.rest = as_rule.rest
@@ -94,7 +94,7 @@ fn supra(before: Str, rest: Str, known: [Source]) -> Short? {
   notes = if numbered.skip(" ") { note_numbers(edit numbered) } else { [] }
   if not notes.is_empty() { cursor.rest = numbered.rest }
   is_to_source = notes.size <= 1 and not is_to_text
-  name = if is_to_source { name_before(before, known) } else { "" }
+  name = if is_to_source { name_at_end(before.strip_suffix(", ") else "", known) } else { "" }
 
   // "Katz, supra, 389 U.S. at 351" is one reference.
   var reported = copy cursor
@@ -110,7 +110,7 @@ fn supra(before: Str, rest: Str, known: [Source]) -> Short? {
     }
   }
 
-  pin = if is_to_source { cursor.short_pin() } else { "" }
+  pin = if is_to_source { cursor.short_pin_with_volume() } else { "" }
   size = size_before(cursor.rest, rest)
 
   if name.is_empty() and notes.is_empty() { return none }
@@ -168,7 +168,8 @@ pub fn note_number(digits: Str) -> Int? {
   Int(try digits.parse_digits(10))
 }
 
-// "Katz, 389 U.S. at 351". Pinpoints to other reports of the case are dropped, as in full.stet.
+// "Katz, 389 U.S. at 351" or "§ 706, 78 Stat. at 259". Pinpoints to other reports of the case are
+// dropped, as in full.stet.
 fn short_case(before: Str, rest: Str, known: [Source]) -> Short? {
   var cursor = Cursor { rest }
   (volume, pin) = try volume_and_pin(edit cursor)
@@ -179,9 +180,12 @@ fn short_case(before: Str, rest: Str, known: [Source]) -> Short? {
     cursor = ahead
   }
 
-  name = name_before(before, known)
-  form = Form.reporter(name, volume, pin)
-  Short { shorthand: :form(form), lead: lead_of(name), size: rest.size - cursor.rest.size }
+  whole = before.strip_suffix(", ") else ""
+  (named, section) = names.cut_section(whole, volume)
+  name = name_at_end(named, known)
+  form = Form.reporter(name, volume, joined_pin(section, pin))
+  lead = lead_of(whole.last_bytes(names.size_with_section(whole, named, name)))
+  Short { shorthand: :form(form), lead, size: rest.size - cursor.rest.size }
 }
 
 fn volume_and_pin(edit cursor: Cursor) -> (Text, Text)? {
@@ -215,9 +219,8 @@ fn lead_of(name: Str) -> Int {
   if name.is_empty() { 0 } else { name.size + 2 }
 }
 
-// The longest name before the comma that a known source goes by, or else the likeliest one.
-fn name_before(before: Str, known: [Source]) -> Str {
-  named = before.strip_suffix(", ") else return ""
+// The longest name that ends `named` and that a known source goes by, or else the likeliest one.
+fn name_at_end(named: Str, known: [Source]) -> Str {
   var name = names.heading(named)
   while not name.is_empty() {
     if known.any(source => source.short_name == name) { return name }

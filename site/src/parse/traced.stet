@@ -3,7 +3,7 @@
 import ../rules/chapter { Chapter, Note, Page, Reference, Target }
 import ../rules/library { is_one_authority, is_place_in, keeps_sources }
 import ../rules/reading { Entry }
-import ../rules/source { Cite, Source, majority, rule_label }
+import ../rules/source { Cite, Source, majority, says_where }
 import ./manuscript { PastedNote, PastedPage }
 import ./scan { Found, scan }
 
@@ -83,7 +83,7 @@ pub spec fn stands_for(target: Target, found: Found, followed: [Cite?], sources:
     }
 
     // An id. is resolved if all that it follows is resolved to one source, and is queried if not.
-    // So is one that names a rule where there's none.
+    // So is one that names a rule or a volume that isn't that source's.
     :short(:id(pin)) => {
       if followed.last() is some(some(last)) and followed.all(it => it?.source == last.source) {
         meant = Cite {
@@ -94,7 +94,7 @@ pub spec fn stands_for(target: Target, found: Found, followed: [Cite?], sources:
 
         match target {
           :source(cite, _) => is_place_in(cite, meant, sources)
-          :query(_) => pin.starts_with(rule_label)
+          :query(_) => says_where(pin)
           else => false
         }
       } else {

@@ -17,11 +17,14 @@ pub fn word_form(form: Form, source: Source, id_word: IdWord, starts_sentence: B
   runs: List<Run> = match form {
     :full(cite) => in_full(source, cite.pin)
     :id(pin) => {
-      [italic(if starts_sentence { id_word.capital } else { id_word.lower }), roman(at(pin))]
+      [
+        italic(if starts_sentence { id_word.capital } else { id_word.lower }),
+        roman(at(with_volume(source, pin))),
+      ]
     }
     :supra(name, note, pin) => {
       number = if note is some(number) { " note {number}" } else { "" }
-      place = if pin.is_empty() { "" } else { ",{at(pin)}" }
+      place = if pin.is_empty() { "" } else { ",{at(with_volume(source, pin))}" }
       [
         Run { text: name, is_italic: source.kind == :case },
         roman(", "),
@@ -47,9 +50,17 @@ fn at(pin: Str) -> Text {
   if pin.is_empty() { "" } else if is_division(pin) { " {pin}" } else { " at {pin}" }
 }
 
-pub fn in_full(source: Source, pin: Str = "") -> List<Run> {
+// In shorthand, an act's volume goes between its section and its page.
+fn with_volume(source: Source, pin: Str) -> Text {
+  if has_act_section(source, pin) { pin.replace(", at ", ", {source.volume} at ") } else { pin }
+}
+
+fn has_act_section(source: Source, pin: Str) -> Bool { source.is_act() and (pin.starts_with("§") or pin.starts_with("tit. ")) }
+
+pub fn in_full(source: Source, written_pin: Str = "") -> List<Run> {
+  pin = source.own_pin(written_pin)
   if source.has_sections() {
-    return [roman("{source.heading()} {section(source, source.own_pin(pin))}{source.ending}")]
+    return [roman("{source.heading()} {section(source, pin)}{source.ending}")]
   }
 
   if source.is_filing() {
@@ -75,6 +86,15 @@ fn section(source: Source, pin: Str) -> Text {
 }
 
 fn report(source: Source, pin: Str) -> Text {
+  (division, page) = pin.cut_text(", at ")
+  if has_act_section(source, pin) {
+    "{division}, {start_and_pin(source, page else "")}"
+  } else {
+    start_and_pin(source, pin)
+  }
+}
+
+fn start_and_pin(source: Source, pin: Str) -> Text {
   lead = if pin.is_empty() { "" } else if pin.starts_with("*") { ", at " } else { ", " }
   "{source.volume} {source.start}{lead}{pin}"
 }

@@ -131,15 +131,18 @@ fn choose_form(
     else return in_full(cite, :first_appearance)
 
   source = sources[cite.source]
+
+  // In shorthand, a rule's number would read as a page, and "tit. VII" as another code's title.
+  is_hard_to_shorten = source.is_rule() or (source.is_act() and cite.pin.starts_with("tit. "))
   is_bare = earlier.last()?.cite?.pin == cite.pin
-  if allows_id(entry, earlier, ids_running, rules) and (is_bare or not source.is_rule()) {
+  if allows_id(entry, earlier, ids_running, rules) and (is_bare or not is_hard_to_shorten) {
     id = Form.id(if is_bare { "" } else { cite.pin })
     if follow(id, entry.note, earlier, sources) is some(reached) and reached.has_place_of(cite) {
       return Choice { form: id, reason: :follows_itself, implied: reached.opinion }
     }
   }
 
-  if source.name().is_empty() or source.is_rule() { return in_full(cite, :has_no_short_form) }
+  if source.name().is_empty() or is_hard_to_shorten { return in_full(cite, :has_no_short_form) }
   if source.kind == :case and rules.five_note_rule and is_far(entry.note, cite.source, earlier) {
     return in_full(cite, :five_note_rule)
   }

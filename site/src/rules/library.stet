@@ -159,6 +159,7 @@ fn is_same(a: Source, b: Source) -> Bool {
 
 fn names_agree(a: Source, b: Source) -> Bool {
   if a.is_filing() { return could_be_one_name(a.filed_in, b.filed_in) }
+  if a.is_act() != b.is_act() { return false }
   a.short_name == b.title or b.short_name == a.title or could_be_one_name(a.heading(), b.heading())
 }
 
@@ -247,8 +248,11 @@ pub fn section_of(pin: Str) -> Str {
 pub spec fn is_place_in(cite: Cite, meant: Cite, sources: [Source]) -> Bool {
   (some(source), some(code)) =
     (sources.get(cite.source), sources.get(meant.source)) else return false
-  if not code.has_sections() { return cite == meant }
   pin = code.own_pin(meant.pin)
+  if not code.has_sections() {
+    return cite.source == meant.source and cite.pin == pin and cite.opinion == meant.opinion
+  }
+
   cite.pin.ends_with(pin)
     and cite.opinion == meant.opinion
     and if names_section(code, pin) {

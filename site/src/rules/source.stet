@@ -74,11 +74,37 @@ pub fn Source.is_rule(self) -> Bool {
 // How a pinpoint begins if it can only be to a rule, as in "Id. R. 704".
 pub const rule_label = "R. "
 
-// Whether the words of a pinpoint leave it open that it's in this source.
-pub fn Source.could_have(self, pin: Str) -> Bool { @is_rule() or not pin.starts_with(rule_label) }
+// Whether this is a volume of acts or orders, such as "78 Stat." or "1990 N.Y. Laws".
+pub fn is_gazette(volume: Str) -> Bool {
+  is_yearly =
+    volume.cut(' ').0.size == 4 and (volume.ends_with(" Laws") or volume.ends_with(" Acts"))
+  is_yearly or volume.ends_with(" Stat.") or volume.ends_with(" Fed. Reg.")
+}
 
-// A pinpoint from shorthand, as this source would have it. A rule's number takes no label.
+// An act's pinpoint is like "§ 706, at 259", and its volume is written between the two. An older
+// page may have saved one with a section in its title, which is left as it was.
+pub fn Source.is_act(self) -> Bool { is_gazette(@volume) and not @title.contains("§") }
+
+// The volume in "§ 706, 78 Stat. at 259", and the pinpoint without it.
+fn volume_in(pin: Str) -> (Text, Text)? {
+  (lead, some(page)) = pin.cut_text(" at ") else return none
+  (section, some(volume)) = lead.cut_last_text(", ") else return none
+  if is_gazette(volume) { (volume, "{section}, at {page}") } else { none }
+}
+
+// Whether a pinpoint in shorthand says what it's in: a set of rules, or a volume.
+pub fn says_where(pin: Str) -> Bool { pin.starts_with(rule_label) or volume_in(pin) is not none }
+
+pub fn Source.could_have(self, pin: Str) -> Bool {
+  claim result or says_where(pin)
+
+  if volume_in(pin) is some((volume, _)) { return spelling_key(volume) == spelling_key(@volume) }
+  @is_rule() or not pin.starts_with(rule_label)
+}
+
+// A pinpoint in shorthand as this source would have it, with no volume and no label on a rule.
 pub fn Source.own_pin(self, pin: Str) -> Text {
+  if volume_in(pin) is some((_, bare)) { return bare }
   (label, rest) = pin.cut(' ')
   is_labeled = label is "R." | "§" | "§§" and rest?.get(0) is some('0'..='9')
   if @is_rule() and is_labeled { rest else pin } else { pin }
@@ -93,7 +119,9 @@ pub fn Source.has_date(self) -> Bool {
 
 // Whether this pinpoint is to a page that comes before the source's first.
 pub fn Source.begins_after(self, pin: Str) -> Bool {
-  first_page(pin) is some(page) and first_page(@start) is some(start) and page < start
+  first_page(pin.cut_text(", at ").1 else pin) is some(page)
+    and first_page(@start) is some(start)
+    and page < start
 }
 
 fn first_page(pages: Str) -> Int? {
