@@ -40,6 +40,14 @@ pub fn without(take chapter: Chapter, number: Int) -> Chapter {
   chapter
 }
 
+// The chapter with the passage whose note now has this number moved to its end.
+pub fn moved_to_end(take chapter: Chapter, number: Int) -> Chapter {
+  passage = chapter.passages().filter(it => it.note is not none)[number - 1].id
+  from = place_of(chapter, passage) else panic("it's in the chapter")
+  move(edit chapter, from, Place { page: chapter.pages.size - 1, index: chapter.passages().size })
+  chapter
+}
+
 // The chapter with new text typed into the note that now has this number.
 pub fn retyped(
   chapter: Chapter,

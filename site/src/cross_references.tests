@@ -1,5 +1,5 @@
 // References to other notes, and to the text that calls them.
-import ./chapters { Step, pick, printed, take_step, traced, without }
+import ./chapters { Step, moved_to_end, pick, printed, take_step, traced, without }
 
 test "a reference to the text accompanying a note follows the note" {
   chapter = traced([
@@ -98,4 +98,19 @@ test "whichever way an id. is written, it keeps its source" {
 
   prose = "Freud put the id at 5 removes, and the id at rest."
   expect printed(without(traced(["Al Bo, Lies (1990).", prose]), 1)) == [prose]
+}
+
+test "a note that's pointed to with no supra of its own is followed too" {
+  notes: List<Text> = [
+    "Katz v. United States, 389 U.S. 347, 351 (1967).",
+    "Terry v. Ohio, 392 U.S. 1, 21 (1968).",
+    "Mapp v. Ohio, 367 U.S. 643, 655 (1961).",
+    "See note 2.",
+    "See supra Part II and note 3.",
+    "See note 4 of the opinion.",
+  ]
+  expect printed(traced(notes)) == notes
+  chapter = without(traced(notes), 1)
+  expect printed(chapter)[2..] == ["See note 1.", "See supra Part II and note 2.", notes[5]]
+  expect printed(moved_to_end(chapter, 2))[2] == "See supra Part II and infra note 5."
 }
