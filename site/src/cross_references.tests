@@ -123,7 +123,7 @@ const bare_leads: List<(Text, Text)> = [
   ("See, e.g., ", ""),
   ("See generally ", ""),
   ("See supra Part II and ", "supra"),
-  ("Supra Parts II and III.A, and ", "supra"),
+  ("Supra Parts II and III.A.2.b, and ", "supra"),
   ("As said supra § 2 & ", "supra"),
   ("See infra Section 4 & ", "infra"),
 ]

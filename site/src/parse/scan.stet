@@ -7,7 +7,7 @@ import ./full { Pinned, add_to_ending, authored, find_full, split_pin }
 import ./history { history_end, with_history }
 import ./names
 import ./opinions { opinion_named }
-import ./shorthand { find_short }
+import ./shorthand { bare_notes, find_short }
 import ./unread { Span, unread_sources }
 import ./words
 
@@ -73,7 +73,7 @@ fn find(text: Str, done: Int, at: Int, known: [Source]) -> Found? {
     return Found { mention: :queried(pin), from: at, to: at + end + query_closing.size }
   }
 
-  if find_short(before, rest, known) is some(short) {
+  if (find_short(before, rest, known) else bare_notes(text[..at], rest)) is some(short) {
     mention: Mention = match short.shorthand {
       :form(form) => :short(form)
       :notes(numbers) => :notes(numbers)

@@ -4,6 +4,7 @@ import ../rules/reading { Form }
 import ../rules/source { Source }
 import ./cursor { Cursor, joined_pin }
 import ./names
+import ./pointers { pointer_before }
 import ./words
 
 // A short form, or the numbers of the notes that the reader is sent to. An id. is `elsewhere` if it
@@ -126,6 +127,24 @@ fn note_above(rest: Str) -> Short? {
   cursor.skip(",")
   if not cursor.skip_any([" above", " below", " supra", " infra"]) { return none }
   Short { shorthand: :notes(notes), lead: 0, size: rest.size - cursor.rest.size }
+}
+
+// "See note 2", or the last two words of "supra Part II and note 3". `before` is all of the note
+// that comes before it.
+pub fn bare_notes(before: Str, rest: Str) -> Short? {
+  if not rest.starts_with("note") and not rest.starts_with("Note") { return none }
+  var cursor = Cursor { rest }
+  notes = note_numbers(edit cursor)
+  is_of_another = cursor.rest.starts_with(" of ") or cursor.rest.starts_with(" in ")
+  if notes.is_empty() or is_of_another or pointer_before(before) is none { return none }
+  Short { shorthand: :notes(notes), lead: 0, size: rest.size - cursor.rest.size }
+}
+
+// The numbers in a reference to notes, if it has no word of its own for which way they lie.
+pub fn bare_numbers(written: Str) -> List<Int>? {
+  var cursor = Cursor { rest: written }
+  numbers = note_numbers(edit cursor)
+  if cursor.rest.is_empty() { numbers } else { none }
 }
 
 // Reads "note 4" or "notes 3–5, 9".

@@ -1,13 +1,15 @@
 // A chapter as it prints under the house rules, with its notes numbered and its shorthand written
 // afresh. Everything that the page shows or exports is read from this.
 import ../parse/opinions { opinion_named }
+import ../parse/pointers { pointer_before }
+import ../parse/shorthand { bare_numbers }
 import ../parse/words
 import ../rules/chapter { Chapter, Note, Origin, Prose, Query, Reference, notes_in, references_in }
 import ../rules/house { Choice, HouseRules, IdWord, choose_forms }
 import ../rules/reading { as_reader_knows, cited_in }
 import ../rules/source { Cite, Source }
 import ./faithful { are_set, is_set_passage }
-import ./wording { Run, plain, word_form, word_notes, word_opinion, word_query }
+import ./wording { Run, plain, word_bare_notes, word_form, word_notes, word_opinion, word_query }
 
 pub data Edition { pages: List<SetPage> }
 pub data SetPage { key number: Int, passages: List<SetPassage> }
@@ -40,8 +42,10 @@ pub fn Citation.needs_editor(self) -> Bool { @sense is :query(_) | :lost }
 // Whether it now reads differently from what the author wrote.
 pub fn Citation.is_rewritten(self) -> Bool { not @needs_editor() and @text() != @written }
 
-pub fn SetNote.text(self) -> Text {
-  @citations.map(citation => citation.lead + citation.text()).join("") + @ending
+pub fn SetNote.text(self) -> Text { text_of(@citations) + @ending }
+
+fn text_of(citations: [Citation]) -> Text {
+  citations.map(citation => citation.lead + citation.text()).join("")
 }
 
 pub fn SetPage.notes(self) -> List<SetNote> { @passages.filter_map(passage => passage.note) }
@@ -153,8 +157,7 @@ fn Setter.set_note(self, note: Note, number: Int, choices: [Choice?]) -> SetNote
 
     lead = prose_after(citations, prose)
     added_opinion = @opinion_to_add(sense, note.prose_after(i))
-    runs = @word(reference, sense, number, ends_with_sentence(prose, citations.is_empty()))
-      + word_opinion(added_opinion)
+    runs = @word(reference, sense, number, citations, prose) + word_opinion(added_opinion)
     citations.push(Citation {
       id: reference.id,
       note: number,
@@ -192,16 +195,23 @@ fn Setter.opinion_to_add(self, sense: Sense, prose: Str) -> Text? {
   if (opinion_named(prose) else choice.implied) == cite.opinion { none } else { cite.opinion }
 }
 
+// In its note, the reference comes after the `earlier` citations and then `prose`.
 fn Setter.word(
   self,
   reference: Reference,
   sense: Sense,
   note: Int,
-  starts_sentence: Bool,
+  earlier: [Citation],
+  prose: Str,
 ) -> List<Run> {
+  starts_sentence = ends_with_sentence(prose, earlier.is_empty())
   match sense {
     :source(cite, _, choice) => {
       word_form(choice.form, @sources[cite.source], @id_word, starts_sentence)
+    }
+    :notes(numbers) if bare_numbers(reference.written) is not none => {
+      pointer = pointer_before(text_of(earlier) + prose) else :signal
+      word_bare_notes(numbers, note, reference.written, pointer)
     }
     :notes(numbers) => word_notes(numbers, note, reference.written, starts_sentence)
     :query(_) | :lost => word_query(reference.written)

@@ -1,6 +1,7 @@
 // The words of each form of citation.
+import ../parse/pointers { Pointer }
 import ../parse/scan { query_closing, query_opening }
-import ../parse/shorthand { text_wordings }
+import ../parse/shorthand { bare_numbers, text_wordings }
 import ../rules/house { IdWord }
 import ../rules/library { case_of, names_section }
 import ../rules/reading { Form }
@@ -55,7 +56,9 @@ fn with_volume(source: Source, pin: Str) -> Text {
   if has_act_section(source, pin) { pin.replace(", at ", ", {source.volume} at ") } else { pin }
 }
 
-fn has_act_section(source: Source, pin: Str) -> Bool { source.is_act() and (pin.starts_with("§") or pin.starts_with("tit. ")) }
+fn has_act_section(source: Source, pin: Str) -> Bool {
+  source.is_act() and (pin.starts_with("§") or pin.starts_with("tit. "))
+}
 
 pub fn in_full(source: Source, written_pin: Str = "") -> List<Run> {
   pin = source.own_pin(written_pin)
@@ -130,6 +133,40 @@ pub fn word_notes(numbers: [Int], here: Int, written: Str, is_capitalized: Bool)
   }
 
   runs
+}
+
+// The same for a bare "note 2". It only says supra or infra where its `pointer` is the wrong one.
+pub fn word_bare_notes(numbers: [Int], here: Int, written: Str, pointer: Pointer) -> List<Run> {
+  if pointer == :signal { return [roman(renumbered(written, numbers))] }
+  (own, other) = (
+    numbers.filter(n => (n > here) == (pointer == :infra)),
+    numbers.filter(n => (n > here) != (pointer == :infra)),
+  )
+
+  var runs = List<Run>()
+  if not own.is_empty() { runs.push(roman(renumbered(written, own))) }
+  if other.is_empty() { return runs }
+  if not own.is_empty() { runs.push(roman(" and ")) }
+  runs.push(italic(if pointer == :infra { "supra" } else { "infra" }))
+  runs + [roman(" {renumbered(written, other)}")]
+}
+
+// Puts other numbers in "notes 2 through 4 and 9", and keeps as many of its words as they allow.
+fn renumbered(written: Str, numbers: [Int]) -> Text {
+  if bare_numbers(written) == numbers.list() { return written }
+  sorted = numbers.sorted()
+  parts = if [" through ", " to ", "–", "-", "—"].first_where(it => written.contains(it))
+      is some(dash) {
+    ranges(sorted).split_text(", ").map(part => part.replace("–", dash))
+  } else {
+    sorted.map(number => "{number}")
+  }
+
+  noun = "{written[..1]}ote{if sorted.size == 1 { "" } else { "s" }}"
+  if parts.size == 1 { return "{noun} {parts[0]}" }
+  joint = [", and ", " and ", " & "].first_where(it => written.contains(it)) else ", "
+  last_joint = if parts.size == 2 and joint == ", and " { " and " } else { joint }
+  "{noun} {parts[..parts.size - 1].join(", ")}{last_joint}{parts[parts.size - 1]}"
 }
 
 // Writes 3, 4, 5 and 9 as "3–5, 9".
