@@ -1,5 +1,5 @@
 // Which citations are of one source. The answers are by hand, and don't go by the page's rule.
-import ./chapters { pick, printed, traced }
+import ./chapters { answered, pick, printed, traced }
 
 // Each row is one authority, in the ways that it's cited. Neighbors are easily confused.
 const authorities: List<List<Text>> = [
@@ -64,7 +64,7 @@ test "a citation with no date doesn't make one source of a code's two editions" 
   (first, second) = ("18 U.S.C. § 2703 (1994).", "18 U.S.C. § 2703 (2018).")
   for bare in ["18 U.S.C. § 2703.", "Stored Communications Act, 18 U.S.C. § 2703."] {
     for notes in [[Text(bare), first, second], [first, Text(bare), second]] {
-      chapter = traced(notes)
+      chapter = answered(traced(notes), 0)
       expect chapter.references().filter_map(it => it.cite()?.source) == [0, 0, 1]
       expect printed(chapter)[0].ends_with(first) and printed(chapter)[2] == second
     }

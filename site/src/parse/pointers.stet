@@ -53,8 +53,8 @@ fn is_unit(word: Str) -> Bool {
 // units.
 fn is_in_list(word: Str, next: Str) -> Bool {
   label = word.cut_in(ascii_set(".(")).0
-  is_label =
-    label.get(0) is some('0'..='9') or (words.is_capitalized(label) and label == label.upper_ascii())
+  is_label = label.get(0) is some('0'..='9')
+    or (words.is_capitalized(label) and label == label.upper_ascii())
   (is_label and not word.ends_with(";"))
     or word is "and" | "&" | "through" | "to" | "above" | "below"
     or (word is "accompanying" | "at" and is_unit(next))

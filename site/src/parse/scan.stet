@@ -102,7 +102,7 @@ fn bracket_end(text: Str) -> Int? {
 fn pin_of(written: Str) -> Text {
   match scan(written, []).first()?.mention {
     some(:short(form)) => form.pin()
-    some(:queried(pin)) => pin
+    some(:queried(pin)) | some(:full(_, pin)) => pin
     else => ""
   }
 }

@@ -1,7 +1,8 @@
 // What it takes for a note to be rightly traced, given what was found in its text. Only claims use
 // this, and it doesn't go by the tracer's own list of entries.
 import ../rules/chapter { Chapter, Note, Page, Reference, Target }
-import ../rules/library { is_one_authority, is_place_in, keeps_sources }
+import ../rules/library { is_one_authority, keeps_sources }
+import ../rules/queries { leads_to }
 import ../rules/reading { Entry }
 import ../rules/source { Cite, Source, majority, says_where }
 import ./manuscript { PastedNote, PastedPage }
@@ -75,11 +76,15 @@ pub spec fn stand_for(
 pub spec fn stands_for(target: Target, found: Found, followed: [Cite?], sources: [Source]) -> Bool {
   match found.mention {
     :full(source, pin) => {
-      target is :source(cite, :in_full)
-        and cite.pin == pin
-        and cite.opinion == (found.opinion else majority)
-        and sources.get(cite.source) is some(entry)
-        and is_one_authority(entry, source)
+      opinion = found.opinion else majority
+      match target {
+        :source(cite, :in_full) => is_cite_of(cite, source, pin, opinion, sources)
+        :query(query) => {
+          query.choices.size > 1
+            and every choice in query.choices { is_cite_of(choice, source, pin, opinion, sources) }
+        }
+        else => false
+      }
     }
 
     // An id. is resolved if all that it follows is resolved to one source, and is queried if not.
@@ -92,11 +97,7 @@ pub spec fn stands_for(target: Target, found: Found, followed: [Cite?], sources:
           opinion: found.opinion else last.opinion,
         }
 
-        match target {
-          :source(cite, _) => is_place_in(cite, meant, sources)
-          :query(_) => says_where(pin)
-          else => false
-        }
+        leads_to(target, meant, sources) or (target is :query(_) and says_where(pin))
       } else {
         target is :query(_)
       }
@@ -109,6 +110,13 @@ pub spec fn stands_for(target: Target, found: Found, followed: [Cite?], sources:
     :notes(_) => target is :notes(_)
     :unread => target is :unread
   }
+}
+
+spec fn is_cite_of(cite: Cite, source: Source, pin: Str, opinion: Str, sources: [Source]) -> Bool {
+  cite.pin == pin
+    and cite.opinion == opinion
+    and sources.get(cite.source) is some(entry)
+    and is_one_authority(entry, source)
 }
 
 // Tracing may add and reword sources, and take ids. It doesn't touch the passages that are there.

@@ -5,9 +5,10 @@ import ../rules/chapter {
   Chapter, Note, Origin, Page, Passage, Query, Reference, Target, are_within, keeps_frame,
 }
 import ../rules/library {
-  correct, enter, give_name, in_own_section, is_place_in, is_short_form, keeps_sources,
+  best_fitting, correct, enter, give_name, in_own_section, is_short_form, keeps_sources,
+  other_section, unmistakable,
 }
-import ../rules/queries { query_for }
+import ../rules/queries { leads_to, one_of, query_for }
 import ../rules/reading { Entry, Form, antecedents, as_reader_knows, cited_in, follow }
 import ../rules/source { Cite, Source, SourceId, unit_of }
 import ./manuscript { Manuscript, PastedNote }
@@ -62,10 +63,8 @@ fn trace_notes(edit chapter: Chapter, pasted: [PastedNote]) -> Map<Int, Note> {
   claim every _, note in result { are_within(note.references, chapter.sources.size) }
 
   var tracer = Tracer {}
-  for note in pasted {
-    enter_sources(edit chapter, note.text)
-    tracer.note_ids[note.number] = chapter.new_id()
-  }
+  enter_sources(edit chapter, pasted)
+  for note in pasted { tracer.note_ids[note.number] = chapter.new_id() }
 
   var notes = Map<Int, Note>()
   for i, note in pasted {
@@ -119,10 +118,11 @@ pub fn trace_in_place(edit chapter: Chapter, place: Place, text: Str, settled: [
 
   entries = chapter.entries()
   var in_print = cited_in(entries)
-  for found in scan(text, [], settled: settled) {
+  cited = sources_in([scan(text, [], settled: settled)])
+  for source in unmistakable(cited, chapter.sources, in_print) {
     invariant keeps_text(old chapter, chapter)
 
-    if found.mention is :full(source, _) { in_print.add(correct(edit chapter.sources, source)) }
+    for id in correct(edit chapter.sources, source, in_print) { in_print.add(id) }
   }
 
   targets = above.flat_map(it => it.references().map(reference => reference.target))
@@ -138,12 +138,38 @@ pub fn trace_in_place(edit chapter: Chapter, place: Place, text: Str, settled: [
   Note { ..note, pasted_as: passage.note?.pasted_as }
 }
 
-fn enter_sources(edit chapter: Chapter, text: Str) {
+fn enter_sources(edit chapter: Chapter, pasted: [PastedNote]) {
   claim keeps_text(old chapter, chapter)
 
-  for found in scan(text, []) {
-    if found.mention is :full(source, _) { _ = enter(edit chapter.sources, source) }
+  cited = sources_in(pasted.map(note => scan(note.text, [])))
+  for source in unmistakable(cited, [], Set()) { _ = enter(edit chapter.sources, source) }
+}
+
+// The sources that these notes give in full. "Id. § 2703" after "18 U.S.C. § 2701 (2018)" is as
+// good as a full citation, and has to be known before one that leaves out its edition is traced.
+fn sources_in(notes: [List<Found>]) -> List<Source> {
+  var all = List<Source>(), followed = List<Source?>()
+  for note in notes {
+    var own = List<Source?>()
+    for found in note {
+      before = if own.is_empty() { followed } else { own }
+      source: Source? = match (found.mention, before.last()) {
+        (:full(given, _), _) => given
+        (:short(:id(pin)), some(some(code)))
+            if code.has_sections() and code.has_date() and before.all(it => it == code) => {
+          other_section(code, code.own_pin(pin)) else code
+        }
+        else => none
+      }
+
+      if source is some(known) { all.push(known) }
+      own.push(source)
+    }
+
+    followed = own
   }
+
+  all
 }
 
 // What's known on reaching a note: the references before it, and each note's id by its number.
@@ -231,16 +257,26 @@ fn Tracer.target_of(self, edit chapter: Chapter, id: Int, note: Int, found: Foun
   claim keeps_text(old chapter, chapter)
   claim if @is_within((old chapter).sources.size) { result.is_within(chapter.sources.size) }
 
+  // Where several sources fit a citation equally, the editor chooses among just those.
+  claim if found.mention is :full(source, _)
+      and best_fitting((old chapter).sources, source, @in_print) returns fits
+      and fits.size > 1 {
+    result is :query(query) and query.choices.map(choice => choice.source) == fits
+  }
+
   opinion = found.opinion
   match found.mention {
     :full(source, pin) => {
-      cite = Cite { source: enter(edit chapter.sources, source), pin }
-      edit entry = chapter.sources[cite.source]
-      if is_short_form(source, entry) { @learn_name(edit entry, source.title) }
-      :source(cite.in_opinion(opinion), :in_full)
+      fits = enter(edit chapter.sources, source, @in_print)
+      if fits is [only] and is_short_form(source, chapter.sources[only]) {
+        @learn_name(edit chapter.sources[only], source.title)
+      }
+
+      cites = fits.map(fit => Cite { source: fit, pin }.in_opinion(opinion))
+      one_of(cites, :in_full, Query { ..left_open(id, pin, opinion), cited: source })
     }
     :short(form) => @follow_short(edit chapter, id, note, form, opinion)
-    :queried(pin) => :query(Query { question: id, doubt: :left_open, pin, choices: [], opinion })
+    :queried(pin) => :query(left_open(id, pin, opinion))
     :unread => :unread
 
     // If one of the notes is missing, the numbers can't be trusted.
@@ -249,6 +285,10 @@ fn Tracer.target_of(self, edit chapter: Chapter, id: Int, note: Int, found: Foun
       :notes(if is_whole { numbers.map(number => @note_ids[number]) } else { [] })
     }
   }
+}
+
+fn left_open(question: Int, pin: Str, opinion: Text?) -> Query {
+  Query { question, doubt: :left_open, pin, choices: [], opinion }
 }
 
 fn Tracer.follow_short(
@@ -271,19 +311,13 @@ fn Tracer.follow_short(
   // Shorthand of any kind means what a reader would follow it to, and is queried if she couldn't.
   claim match @follow(form, note, (old chapter).sources) {
     some(meant) if (old chapter).sources[meant.source].could_have(form.pin()) =>
-      result is :source(cite, _) and is_place_in(cite, meant.in_opinion(opinion), chapter.sources)
+      leads_to(result, meant.in_opinion(opinion), chapter.sources)
     else => result is :query(_)
   }
 
   if @follow(form, note, chapter.sources) is some(cite) {
     if not chapter.sources[cite.source].could_have(form.pin()) {
-      return :query(Query {
-        question: id,
-        doubt: :left_open,
-        pin: form.pin(),
-        choices: [],
-        opinion,
-      })
+      return :query(left_open(id, form.pin(), opinion))
     }
 
     @learn_name(edit chapter.sources[cite.source], form.name())
@@ -294,7 +328,8 @@ fn Tracer.follow_short(
     }
 
     before = if form is :id(_) { @earlier.last()?.cite?.pin else "" } else { "" }
-    return :source(in_own_section(edit chapter.sources, cite.in_opinion(opinion), before), origin)
+    cites = in_own_section(edit chapter.sources, cite.in_opinion(opinion), before, @in_print)
+    return one_of(cites, origin, left_open(id, form.pin(), opinion))
   }
 
   query = @query(id, note, form, chapter.sources)
@@ -307,7 +342,7 @@ fn Tracer.query(self, id: Int, note: Int, form: Form, sources: [Source]) -> Quer
     if query.pin.is_empty() or unit_of(pin) == unit_of(query.pin) { return Query { ..query, pin } }
 
     // After "Id. art. I", "Id. § 8" depends on where that one leads, and not just on its answer.
-    return Query { ..query, question: id, doubt: :left_open, pin, choices: [] }
+    return left_open(id, pin, query.opinion)
   }
 
   query_for(id, form, note, @earlier, sources)

@@ -39,13 +39,15 @@ pub type Target = source(Cite, Origin) | notes(List<Int>) | query(Query) | unrea
 pub type Origin = in_full | traced | carried | answered
 
 // A run of id.s shares one question, which is the id of the first, so one answer settles them all.
-// A pinpoint or an opinion that it lacks is taken from the answer.
+// A pinpoint or an opinion that it lacks is taken from the answer. If it's about a full citation
+// that several sources fit, `cited` is what that says.
 pub data Query {
   question: Int,
   doubt: Doubt,
   pin: Text,
   choices: List<Cite>,
   opinion: Text? = none,
+  cited: Source? = none,
 }
 
 pub type Doubt = several_sources | nothing_before | unknown_name | ambiguous_name | left_open

@@ -1,5 +1,6 @@
 // Keeps one entry for each source, however many times and ways a chapter cites it in full.
 import ./likeness { could_be_one_name }
+import ./reading { ids_where }
 import ./source { Cite, Source, SourceId, spelling_key, unit_of }
 
 // Whether every source is still there under its id, and is still the same authority, however it's
@@ -43,19 +44,95 @@ spec fn title_key(source: Source) -> [u8] {
   }
 }
 
-// Returns the id of this source, adding it if it's new. The first wording is kept, unless a later
-// one has parts that it lacks.
-pub fn enter(edit sources: List<Source>, source: Source) -> SourceId {
-  claim result < sources.size and is_one_authority(sources[result], source)
-  claim keeps_sources(old sources, sources)
-  claim every id, other in old sources { id == result or sources[id] == other }
+// The sources that a citation could be of. If it's typed into a chapter that has been worked on,
+// `in_print` has those that are still cited, and it takes nothing from one that has been removed.
+fn fitting(sources: [Source], source: Source, in_print: Set<SourceId>?) -> List<SourceId> {
+  claim every id in result { id < sources.size and is_one_authority(sources[id], source) }
 
-  id = sources.find_where(other => is_same(other, source)) else {
-    sources.push(source)
-    return sources.size - 1
+  all = ids_where(sources, other => is_same(other, source))
+  cited = all.filter(id => in_print?.has(id) else true)
+  if cited.is_empty() { all.filter(id => not leaves_out(source, sources[id])) } else { cited }
+}
+
+// Of those, the ones that fit best. As in shorthand, a source's own short name comes before a
+// party's.
+pub fn best_fitting(sources: [Source], source: Source, in_print: Set<SourceId>?) -> List<SourceId> {
+  claim every id in result { id < sources.size and is_one_authority(sources[id], source) }
+
+  found = fitting(sources, source, in_print)
+  if found.size <= 1 { return found }
+  if found.first_where(id => says_as_much(sources[id], source)) is some(id) { return [id] }
+  if source.title.is_empty() or source.is_filing() { return found }
+  named = found.filter(id => sources[id].short_name == source.title)
+  if named.is_empty() { found } else { named }
+}
+
+fn says_as_much(a: Source, b: Source) -> Bool {
+  a.heading() == b.heading()
+    and a.filed_in == b.filed_in
+    and not leaves_out(a, b)
+    and not leaves_out(b, a)
+}
+
+fn leaves_out(source: Source, entry: Source) -> Bool {
+  (source.title.is_empty() and not entry.title.is_empty())
+    or (edition(source) is none and edition(entry) is not none)
+    or (entry.is_filing() and docket(source) is none and docket(entry) is not none)
+}
+
+// Those of these citations that only one source will fit once they've all been entered, in any
+// order. If the others were entered, they'd be taken for whichever came first.
+pub fn unmistakable(
+  cited: [Source],
+  take sources: List<Source>,
+  take in_print: Set<SourceId>,
+) -> List<Source> {
+  fullest_first = cited.sorted_by(source => {
+    (
+      edition(source) is none and docket(source) is none,
+      -source.heading().size - source.filed_in.size,
+    )
+  })
+
+  for source in fullest_first {
+    for id in enter(edit sources, source, in_print) { in_print.add(id) }
   }
 
-  edit entry = sources[id]
+  cited.filter(source => fitting(sources, source, in_print).size <= 1)
+}
+
+// Returns the id of this source, adding it if it's new. If several fit it equally, it returns them
+// all for the editor to choose from, and changes none.
+pub fn enter(
+  edit sources: List<Source>,
+  source: Source,
+  in_print: Set<SourceId>? = none,
+) -> List<SourceId> {
+  claim result.size > 0
+    and every id in result { id < sources.size and is_one_authority(sources[id], source) }
+
+  claim keeps_sources(old sources, sources)
+  claim every id, other in old sources { result == [id] or sources[id] == other }
+  claim if best_fitting(old sources, source, in_print) returns found and found.size > 0 {
+    result == found
+  }
+
+  found = best_fitting(sources, source, in_print)
+  if found.is_empty() {
+    sources.push(source)
+    return [sources.size - 1]
+  }
+
+  if found.size == 1 { merge(edit sources[found[0]], source) }
+  found
+}
+
+// Adds what another citation of this source has. The first wording is kept, unless the later one
+// has parts that it lacks.
+pub fn merge(edit entry: Source, source: Source) {
+  claim is_still(old entry, entry)
+
+  if not is_same(entry, source) { return }
   history = both_histories(entry.history, source.history)
   gains_link = entry.links().is_empty() and not source.links().is_empty()
   if fullness(source) > fullness(entry) or (gains_link and fullness(source) == fullness(entry)) {
@@ -65,7 +142,6 @@ pub fn enter(edit sources: List<Source>, source: Source) -> SourceId {
   }
 
   entry.history = history
-  id
 }
 
 fn both_histories(first: Str, second: Str) -> Text {
@@ -75,17 +151,22 @@ fn both_histories(first: Str, second: Str) -> Text {
 
 // Like `enter`, for a citation that the editor has typed. Her wording replaces the old, unless it
 // leaves parts out.
-pub fn correct(edit sources: List<Source>, source: Source) -> SourceId {
-  claim result < sources.size and is_one_authority(sources[result], source)
+pub fn correct(
+  edit sources: List<Source>,
+  source: Source,
+  in_print: Set<SourceId>? = none,
+) -> List<SourceId> {
+  claim every id in result { id < sources.size and is_one_authority(sources[id], source) }
   claim keeps_sources(old sources, sources)
-  claim every id, other in old sources { id == result or sources[id] == other }
+  claim every id, other in old sources { result == [id] or sources[id] == other }
 
-  id = enter(edit sources, source)
+  found = enter(edit sources, source, in_print)
+  [id] = found else return found
   if fullness(source) == fullness(sources[id]) and not is_short_form(source, sources[id]) {
     reword(edit sources[id], source)
   }
 
-  id
+  found
 }
 
 // Gives the source with this id the name that the editor has typed over its own, if she has left
@@ -268,37 +349,41 @@ pub spec fn is_place_in(cite: Cite, meant: Cite, sources: [Source]) -> Bool {
 // "Id. § 2701" after a citation of § 2703 means another section of the same code, and "id. § 5"
 // after an amendment means a section of that amendment. "Id. cl. 3" stays in the section of the
 // pinpoint `before` it. After a rule, "id. at 704" means another rule.
-pub fn in_own_section(edit sources: List<Source>, meant: Cite, before: Str) -> Cite {
-  claim keeps_sources(old sources, sources) and is_place_in(result, meant, sources)
+// There's more than one result if the chapter has several editions that it could mean.
+pub fn in_own_section(
+  edit sources: List<Source>,
+  meant: Cite,
+  before: Str,
+  in_print: Set<SourceId>?,
+) -> List<Cite> {
+  claim keeps_sources(old sources, sources)
+  claim result.size > 0 and every cite in result { is_place_in(cite, meant, sources) }
 
   source = copy sources[meant.source]
-  cite = Cite { ..meant, pin: source.own_pin(meant.pin) }
-  if not source.has_sections() { return cite }
-  if cite.pin.is_empty() { return Cite { ..cite, pin: source.start } }
-  if not names_section(source, cite.pin) {
-    unit = unit_of(cite.pin) else {
-      return if source.is_rule() {
-        Cite { ..cite, pin: "{source.start}, at {cite.pin}" }
-      } else {
-        cite
-      }
-    }
-
-    is_within = unit != "§" and names_section(source, before)
-    outer = before.cut_text(", {unit}").0.cut_text(", at ").0
-    return Cite { ..cite, pin: "{if is_within { outer } else { source.start[..] }}, {cite.pin}" }
+  pin = source.own_pin(meant.pin)
+  if other_section(source, pin) is some(section) {
+    return enter(edit sources, section, in_print).map(id => Cite { ..meant, source: id, pin })
   }
 
-  start = section_of(cite.pin)
-  if start == source.start { return cite }
-  sibling = Source {
-    kind: source.kind,
-    title: source.title,
-    start,
-    ending: edition(source) else "",
-  }
+  [Cite { ..meant, pin: whole_pin(source, pin, before) }]
+}
 
-  Cite { ..cite, source: enter(edit sources, sibling) }
+// The section of this code that a pinpoint names, in the same edition, unless that's this one.
+pub fn other_section(code: Source, pin: Str) -> Source? {
+  if not code.has_sections() or not names_section(code, pin) { return none }
+  start = section_of(pin)
+  if start == code.start { return none }
+  Source { kind: code.kind, title: code.title, start, ending: edition(code) else "" }
+}
+
+// A pinpoint with the section that it's in, if the source is one.
+fn whole_pin(source: Source, pin: Str, before: Str) -> Text {
+  if not source.has_sections() or names_section(source, pin) { return pin }
+  if pin.is_empty() { return source.start }
+  unit = unit_of(pin) else return if source.is_rule() { "{source.start}, at {pin}" } else { pin }
+  is_within = unit != "§" and names_section(source, before)
+  outer = before.cut_text(", {unit}").0.cut_text(", at ").0
+  "{if is_within { outer } else { source.start[..] }}, {pin}"
 }
 
 // Whether a pinpoint begins with a whole section of this code, a whole part of this

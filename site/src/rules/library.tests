@@ -1,4 +1,4 @@
-import ../chapters { indexed, printed, retyped, traced }
+import ../chapters { answered, indexed, printed, retyped, traced }
 
 test "two editions are two sources, whatever their dates begin with" {
   for opening in ["", "2d ed. ", "Oct. ", "Nov. ", "Nov. 5, ", "Norton ", "No. 5, "] {
@@ -21,7 +21,7 @@ test "a citation with no docket doesn't make one source of two briefs" {
   (first, second) = ("{brief} (No. 13-132).", "{brief} (No. 13-212).")
   for bare in undocketed {
     for notes in [["{bare}.", first, second], [first, "{bare}.", second]] {
-      chapter = traced(notes)
+      chapter = answered(traced(notes), 0)
       expect chapter.references().filter_map(it => it.cite()?.source) == [0, 0, 1]
       expect indexed(chapter)[0].starts_with("{brief} (No. 13-132)")
     }

@@ -1,7 +1,9 @@
 // The questions that are put to the editor when shorthand can't be followed, and her answers.
-import ./chapter { Chapter, Doubt, Note, Page, Passage, Query, Reference, keeps_frame }
-import ./library { in_own_section, is_place_in, keeps_sources }
-import ./reading { Entry, Form, antecedents, reported_sources, supra_sources }
+import ./chapter {
+  Chapter, Doubt, Note, Page, Passage, Origin, Query, Reference, Target, keeps_frame,
+}
+import ./library { in_own_section, is_place_in, keeps_sources, merge }
+import ./reading { Entry, Form, antecedents, cited_in, reported_sources, supra_sources }
 import ./source { Cite, Source, SourceId, majority }
 
 // Why `form` can't be followed, and what it might mean, with the likeliest first.
@@ -59,7 +61,26 @@ fn latest_cites(entries: [Entry]) -> List<Cite> {
   cites
 }
 
-// Settles every reference that waits on this question, and changes no other.
+// A reference that could mean just these cites is resolved if there's one, and is queried if not.
+pub fn one_of(cites: [Cite], origin: Origin, query: Query) -> Target {
+  if cites.size == 1 { return :source(cites[0], origin) }
+  :query(Query { ..query, doubt: :ambiguous_name, choices: cites })
+}
+
+// Whether a reference is resolved to the place that's meant, or is queried with several that it is.
+pub spec fn leads_to(target: Target, meant: Cite, sources: [Source]) -> Bool {
+  match target {
+    :source(cite, _) => is_place_in(cite, meant, sources)
+    :query(query) => {
+      query.choices.size > 1
+        and every choice in query.choices { is_place_in(choice, meant, sources) }
+    }
+    else => false
+  }
+}
+
+// Settles every reference that waits on this question, and changes no other. One that names a
+// section with several editions is left to ask which.
 pub fn answer(edit chapter: Chapter, question: Int, choice: Cite) {
   claim keeps_frame(old chapter, chapter) and keeps_sources(old chapter.sources, chapter.sources)
   claim if (old chapter).is_sound() { chapter.is_sound() }
@@ -67,27 +88,45 @@ pub fn answer(edit chapter: Chapter, question: Int, choice: Cite) {
     is_answered_page(page, chapter.pages[at], question, choice, chapter.sources)
   }
 
-  for edit page in chapter.pages { answer_on(edit page, question, choice, edit chapter.sources) }
+  in_print = cited_in(chapter.entries())
+  for edit page in chapter.pages {
+    answer_on(edit page, question, choice, edit chapter.sources, in_print)
+  }
 }
 
-fn answer_on(edit page: Page, question: Int, choice: Cite, edit sources: List<Source>) {
+fn answer_on(
+  edit page: Page,
+  question: Int,
+  choice: Cite,
+  edit sources: List<Source>,
+  in_print: Set<SourceId>,
+) {
   claim keeps_sources(old sources, sources)
     and is_answered_page(old page, page, question, choice, sources)
 
   for edit passage in page.passages {
-    if edit passage.note is some(note) { answer_in(edit note, question, choice, edit sources) }
+    if edit passage.note is some(note) {
+      answer_in(edit note, question, choice, edit sources, in_print)
+    }
   }
 }
 
-fn answer_in(edit note: Note, question: Int, choice: Cite, edit sources: List<Source>) {
+fn answer_in(
+  edit note: Note,
+  question: Int,
+  choice: Cite,
+  edit sources: List<Source>,
+  in_print: Set<SourceId>,
+) {
   claim keeps_sources(old sources, sources)
     and is_answered_note(old note, note, question, choice, sources)
 
   for edit reference in note.references {
     :query(query) = reference.target else continue
     if query.question != question { continue }
-    cite = in_own_section(edit sources, query.cite_for(choice), choice.pin)
-    reference.target = :source(cite, :answered)
+    if query.cited is some(source) { merge(edit sources[choice.source], source) }
+    cites = in_own_section(edit sources, query.cite_for(choice), choice.pin, in_print)
+    reference.target = one_of(cites, :answered, query)
   }
 }
 
@@ -139,8 +178,8 @@ spec fn is_answered(
     }
 
     now == Reference { ..was, target: now.target }
-      and now.target is :source(cite, :answered)
-      and is_place_in(cite, meant, sources)
+      and now.target is :source(_, :answered) | :query(_)
+      and leads_to(now.target, meant, sources)
   } else {
     now == was
   }

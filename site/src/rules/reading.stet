@@ -225,7 +225,7 @@ fn named(name: Str, among: [SourceId], sources: [Source]) -> List<SourceId> {
   if exact.is_empty() { among.filter(id => sources[id].answers_to(name)) } else { exact }
 }
 
-fn ids_where(sources: [Source], is_wanted: fn(Source) -> Bool) -> List<SourceId> {
+pub fn ids_where(sources: [Source], is_wanted: fn(Source) -> Bool) -> List<SourceId> {
   claim every id in result { id < sources.size and is_wanted(sources[id]) }
 
   var ids = List<SourceId>()
