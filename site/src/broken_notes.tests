@@ -58,13 +58,17 @@ test "wherever a note is broken, the next id. never passes over the rest of it" 
     for (below, joins_below) in breaks {
       // What's cut off on both sides is only text.
       if not joins_above and not joins_below { continue }
-      for rest in ["See *{terry}* (1968).", "Terry, 392 U.S. at 5.", "See 18 U.S.C. § 5."] {
+      for (rest, in_note) in [
+        ("See *{terry}* (1968).", "See {terry} (1968)."),
+        ("Terry, 392 U.S. at 5.", "{terry}, 5 (1968)."),
+        ("See 18 U.S.C. § 5.", "See 18 U.S.C. § 5."),
+      ] {
         manuscript = read_manuscript(
           "[page 1]\nA.[1] B.[2]\n1. {katz} (1967).{above}{rest}{below}2. See id. at 21.\n3. {terry} (1968)."
         )
         notes = printed(trace(manuscript))
         is_joined = joins_above and joins_below
-        expect notes[0].contains(rest.replace("*", "")) == is_joined
+        expect notes[0].contains(in_note) == is_joined
         expect notes[1] == "See [query: id. at 21]."
         expect manuscript.warnings.any(it => it.starts_with("A citation near")) != is_joined
       }

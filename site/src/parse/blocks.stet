@@ -1,11 +1,20 @@
 // Sorts the lines of a pasted chapter into pages, paragraphs and notes.
+import ./cursor { Cursor }
 import ./marks { NoteStyle, tidy }
 import ./words { ends_sentence }
 
 pub type Role = heading | paragraph | note(Int)
 
-// `page` is none above the first page mark, and `line` is where the block begins.
-pub data Block { role: Role, text: Text, page: Int?, line: Int }
+// `page` is none above the first page mark, and `line` is where the block begins. `marks_above`
+// counts the page marks before it, even those that repeat a number.
+pub data Block {
+  role: Role,
+  text: Text,
+  page: Int?,
+  line: Int,
+  marks_above: Int,
+  calls_note: Bool = false,
+}
 
 pub data Blocks { blocks: List<Block>, pages: List<Int> }
 
@@ -21,31 +30,74 @@ pub data Unreadable { message: Text }
 pub fn read_blocks(text: Str, style: NoteStyle) -> Blocks fails Unreadable {
   claim if succeeds { ascends(result.pages) }
 
-  var blocks = List<Block>(), pages = List<Int>(), is_open = false
+  var blocks = List<Block>(), pages = List<Int>(), is_open = false, marks_above = 0
   for index, raw in text.lines() {
     line = tidy(raw)
     if line.is_empty() {
       is_open = false
     } else if marks.page_mark(line) is some(page) {
       add_page(edit pages, page, index + 1)
+      marks_above += 1
       is_open = false
     } else {
       (role, words) = role_of(raw, style, if is_open { blocks.last() } else { none })
       if is_open and role == :paragraph {
         blocks[blocks.size - 1].text.add(" {words}")
       } else {
-        blocks.push(Block { role, text: words, page: pages.last(), line: index + 1 })
+        blocks.push(Block { role, text: words, page: pages.last(), line: index + 1, marks_above })
       }
 
       is_open = role != :heading
     }
   }
 
+  find_calls(edit blocks, style)
+  blocks = with_whole_notes(blocks)
   for edit block in blocks {
     if block.role is :note(_) { block.text = marks.without_emphasis(block.text) }
   }
 
   Blocks { blocks, pages }
+}
+
+// Only the first mark with a note's number calls it.
+fn find_calls(edit blocks: List<Block>, style: NoteStyle) {
+  var uncalled =
+    Set.of(blocks.filter_map(it => if it.role is :note(number) { number } else { none }))
+  for edit block in blocks {
+    if block.role is :note(_) { continue }
+    var cursor = Cursor { rest: block.text }, calls_note = false
+    while not cursor.rest.is_empty() {
+      if marks.call(edit cursor, style) is some(number) {
+        if uncalled.swap_remove(number) { calls_note = true }
+      } else {
+        _ = cursor.rest.next_char()
+      }
+    }
+
+    block.calls_note = calls_note
+  }
+}
+
+pub fn Block.could_be_of_note(self) -> Bool { @role == :paragraph and not @calls_note }
+
+// Paragraphs between two notes belong to the first, unless a page mark, a heading or a call is
+// among them.
+fn with_whole_notes(take blocks: List<Block>) -> List<Block> {
+  var kept = List<Block>()
+  for block in take blocks {
+    if block.role is :note(_)
+        and kept.find_last_where(it => not it.could_be_of_note()) is some(at)
+        and kept[at].role is :note(_)
+        and kept[at].marks_above == block.marks_above {
+      kept[at].text = kept[at..].map(it => it.text).filter(it => not it.is_empty()).join(" ")
+      kept.truncate(at + 1)
+    }
+
+    kept.push(block)
+  }
+
+  kept
 }
 
 fn add_page(edit pages: List<Int>, page: Int, line: Int) fails Unreadable {

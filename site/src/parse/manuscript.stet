@@ -7,7 +7,8 @@ import ./marks { NoteStyle }
 import ./scan { scan }
 import ./words
 
-pub data PastedNote { number: Int, text: Text }
+// A note `follows_stray` if it's the next below a citation that's left outside the notes.
+pub data PastedNote { number: Int, text: Text, follows_stray: Bool = false }
 pub data PastedPassage { prose: Prose, note: PastedNote? }
 pub data PastedPage { number: Int, passages: List<PastedPassage> = [] }
 
@@ -29,12 +30,18 @@ pub fn read_manuscript(text: Str) -> Manuscript fails Unreadable {
     fail Unreadable { message: "No notes were found. Begin each on a new line, as in “1. See …”." }
   }
 
+  strays = stray_citations(found.blocks)
+  for at in strays {
+    below = found.blocks[at..].first_where(block => block.role is :note(_))
+    if below?.role is some(:note(number)) { uncalled[number].note.follows_stray = true }
+  }
+
   var manuscript = blank_pages(found.pages, found.blocks)
   manuscript.warn_of_strays(found.blocks)
   for at, block in found.blocks {
     if block.role is :note(_) { continue }
     passages = split(block, style, edit uncalled, edit manuscript.warnings)
-    if passages.all(passage => passage.note is none) and could_be_of_note(found.blocks, at) {
+    if strays.has(at) and not is_only_shorthand(block.text) {
       manuscript.warn(
         "A citation near line {block.line} isn't in a note, so it won't be traced or indexed."
       )
@@ -57,15 +64,17 @@ pub fn read_manuscript(text: Str) -> Manuscript fails Unreadable {
 
 fn Manuscript.warn(edit self, warning: Str) { @warnings.push(warning) }
 
-fn notes_by_number(blocks: [Block]) -> Map<Int, Block> fails Unreadable {
-  var notes = Map<Int, Block>()
+data Uncalled { note: PastedNote, block: Block }
+
+fn notes_by_number(blocks: [Block]) -> Map<Int, Uncalled> fails Unreadable {
+  var notes = Map<Int, Uncalled>()
   for block in blocks {
     :note(number) = block.role else continue
-    if notes.get(number) is some(first) {
+    if notes.get(number)?.block is some(first) {
       fail Unreadable { message: "Lines {first.line} and {block.line} both begin a note {number}." }
     }
 
-    notes[number] = block
+    notes[number] = Uncalled { note: PastedNote { number, text: block.text }, block }
   }
 
   notes
@@ -99,12 +108,26 @@ fn Manuscript.warn_of_strays(edit self, blocks: [Block]) {
   }
 }
 
-// Whether this block stands next to a note and cites something, as the rest of a note does when a
-// blank line or a new page has broken it off.
-fn could_be_of_note(blocks: [Block], at: Int) -> Bool {
-  neighbors = blocks[max(at - 1, 0)..min(at + 2, blocks.size)]
-  neighbors.any(block => block.role is :note(_))
-    and scan(blocks[at].text, []).any(found => found.mention is :full(_, _))
+// The positions of the blocks that cite something and could be the rest of a note that's broken
+// off. They call no note, and only others like them on their page part them from one.
+fn stray_citations(blocks: [Block]) -> List<Int> {
+  var strays = List<Int>()
+  for at, block in blocks {
+    if block.role is :note(_) or block.calls_note { continue }
+    above = blocks[..at].last_where(it => not it.could_be_of_note() or it.page != block.page)
+    below = blocks[at + 1..].first_where(it => not it.could_be_of_note() or it.page != block.page)
+    if (above?.role is some(:note(_)) or below?.role is some(:note(_)))
+        and scan(block.text, []).any(found => found.mention is :full(_, _) | :short(_)) {
+      strays.push(at)
+    }
+  }
+
+  strays
+}
+
+// Shorthand has a warning of its own.
+fn is_only_shorthand(text: Str) -> Bool {
+  has_shorthand(text) and not scan(text, []).any(found => found.mention is :full(_, _))
 }
 
 fn has_shorthand(text: Str) -> Bool {
@@ -115,18 +138,17 @@ fn Manuscript.page_of(self, block: Block) -> edit PastedPage {
   @pages[@pages.find_where(page => page.number == block.page) else 0]
 }
 
-fn Manuscript.add_uncalled(edit self, number: Int, block: Block) {
-  edit passages = @page_of(block).passages
+fn Manuscript.add_uncalled(edit self, number: Int, waiting: Uncalled) {
+  edit passages = @page_of(waiting.block).passages
   at = passages.find_where(passage => passage.note is some(note) and note.number > number)
-  note = PastedNote { number, text: block.text }
-  passages.insert(at else passages.size, PastedPassage { prose: Prose {}, note })
+  passages.insert(at else passages.size, PastedPassage { prose: Prose {}, note: waiting.note })
 }
 
 // Cuts a paragraph after each call, and takes the notes that it calls out of `uncalled`.
 fn split(
   block: Block,
   style: NoteStyle,
-  edit uncalled: Map<Int, Block>,
+  edit uncalled: Map<Int, Uncalled>,
   edit warnings: List<Text>,
 ) -> List<PastedPassage> {
   var passages = List<PastedPassage>(), pending = "", cursor = Cursor { rest: block.text }
@@ -137,8 +159,8 @@ fn split(
       continue
     }
 
-    if uncalled.swap_remove(number) is some(note) {
-      add_passage(edit passages, pending, PastedNote { number, text: note.text })
+    if uncalled.swap_remove(number) is some(waiting) {
+      add_passage(edit passages, pending, waiting.note)
       pending.clear()
     } else {
       pending.add(cursor.since(start))

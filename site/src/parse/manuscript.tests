@@ -104,10 +104,10 @@ test "a star or an underscore that closes no italics is kept" {
   expect outline("1. See https://youtu.be/abc_.") == ["1: <1 See https://youtu.be/abc_.>"]
 }
 
-test "a note's second paragraph is reported if it cites anything" {
+test "a note's second paragraph is joined to it" {
   text = "[page 1]\nA.[1] B.[2]\n1. So.\n\nSee Mapp v. Ohio, 367 U.S. 643 (1961).\n\n2. Id."
-  expect read_manuscript(text).warnings
-    == ["A citation near line 5 isn't in a note, so it won't be traced or indexed."]
+  expect read_manuscript(text).warnings == []
+  expect note_texts(text) == ["So. See Mapp v. Ohio, 367 U.S. 643 (1961).", "Id."]
 }
 
 const long_notes: List<Text> = [
@@ -146,8 +146,8 @@ test "italics around any run of words are dropped, and nothing else is" {
 test "wherever a note is broken off, a citation that's left outside it is reported" {
   for citation in ["Mapp v. Ohio, 367 U.S. 643 (1961)", "18 U.S.C. § 5", "Al Bo, Lies 5 (1990)"] {
     for rest in [
-      "\n\n{citation}.\n\n",
-      "\n\n    {citation}.\n\n",
+      "\n\n{citation}.\n[page 2]\n",
+      "\n[page 2]\n    {citation}.\n\n",
       "\n[page 2]\nC.\n\n{citation}.\n",
     ] {
       warnings = read_manuscript("[page 1]\nA.[1] B.[2]\n1. See also{rest}2. So.").warnings

@@ -28,12 +28,14 @@ pub spec fn are_traced(notes: Map<Int, Note>, pasted: [PastedNote], sources: [So
   })
     and every note in pasted {
       notes.get(note.number) is some(traced)
-        and is_traced(traced.references, note.text, [], cites_before(notes, note.number), sources)
+        and is_traced(traced.references, note.text, [], cites_before(notes, note), sources)
     }
 }
 
-pub spec fn cites_before(notes: Map<Int, Note>, number: Int) -> [Cite?] {
-  if number > Int.min_value() and notes.get(number - 1) is some(note) {
+// Below a stray citation, nobody knows what an id. follows.
+pub spec fn cites_before(notes: Map<Int, Note>, pasted: PastedNote) -> [Cite?] {
+  number = pasted.number
+  if not pasted.follows_stray and number > Int.min_value() and notes.get(number - 1) is some(note) {
     cites_of(note.references)
   } else {
     []

@@ -78,15 +78,21 @@ fn trace_notes(edit chapter: Chapter, pasted: [PastedNote]) -> Map<Int, Note> {
 
     if notes.has(note.number) { panic("a manuscript has one note with each number") }
     spec (earlier, sources, done) = (tracer.earlier, chapter.sources, notes)
-    notes[note.number] =
-      tracer.trace_note(edit chapter, tracer.note_ids[note.number], note.number, note.text, [])
+    notes[note.number] = tracer.trace_note(
+      edit chapter,
+      tracer.note_ids[note.number],
+      note.number,
+      note.text,
+      [],
+      follows_stray: note.follows_stray,
+    )
     prove every number, it in notes {
       cites_in_note(tracer.earlier, number) == cites_of(it.references)
     } by {
       adds_one_note(earlier, notes[note.number].references, note.number, number)
     }
 
-    prove cites_in_note(earlier, note.number - 1) == cites_before(notes, note.number)
+    prove note.follows_stray or cites_in_note(earlier, note.number - 1) == cites_before(notes, note)
     proof stay_traced(pasted[..i], done, notes, note.number, sources, chapter.sources)
   }
 
@@ -194,13 +200,14 @@ fn Tracer.trace_note(
   number: Int,
   text: Str,
   settled: [Found],
+  follows_stray: Bool = false,
 ) -> Note {
   proved require every entry in @earlier { entry.note != number }
   claim is_traced(
     result.references,
     text,
     settled,
-    cites_in_note((old self).earlier, number - 1),
+    if follows_stray { [] } else { cites_in_note((old self).earlier, number - 1) },
     chapter.sources,
   )
   claim @earlier == old @earlier + entries_of(result.references, number)
@@ -211,7 +218,7 @@ fn Tracer.trace_note(
 
   var references = List<Reference>(), done = 0
   all = scan(text, chapter.sources, settled: settled)
-  spec before = cites_in_note(@earlier, number - 1)
+  spec before = if follows_stray { [] } else { cites_in_note(@earlier, number - 1) }
   for i, found in all {
     invariant @earlier == old @earlier + entries_of(references, number)
 
@@ -219,7 +226,13 @@ fn Tracer.trace_note(
 
     proof follows_own_note_or_last(@earlier, (old self).earlier, references, number)
     id = chapter.new_id()
-    target = @target_of(edit chapter, id, number, found)
+    target: Target = if follows_stray and i == 0 and found.mention is :short(:id(pin)) {
+      query = query_for(id, :id(pin), number, @earlier, chapter.sources)
+      :query(Query { ..query, doubt: :follows_stray, opinion: found.opinion })
+    } else {
+      @target_of(edit chapter, id, number, found)
+    }
+
     reference = Reference {
       id,
       lead: text[done..found.from],

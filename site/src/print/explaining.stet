@@ -33,5 +33,6 @@ pub table question(doubt: Doubt) -> Str {
   :nothing_before  => "As written, this followed no citation. Which source does it mean?"
   :unknown_name    => "No source in the chapter fits this. Which does it mean?"
   :ambiguous_name  => "More than one source fits this. Which does it mean?"
+  :follows_stray   => "As pasted, a citation above this wasn't in any note. Which source does it mean?"
   :left_open       => "Nothing says which source this means. Which is it?"
 }

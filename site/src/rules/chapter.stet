@@ -50,7 +50,13 @@ pub data Query {
   cited: Source? = none,
 }
 
-pub type Doubt = several_sources | nothing_before | unknown_name | ambiguous_name | left_open
+pub type Doubt =
+  | several_sources
+  | nothing_before
+  | unknown_name
+  | ambiguous_name
+  | left_open
+  | follows_stray
 
 // What a reference that's in doubt would mean, if this were the answer.
 pub fn Query.cite_for(self, choice: Cite) -> Cite {

@@ -41,9 +41,9 @@ proof fn stay_traced(
 
   claim every it in pasted {
     notes.get(it.number) is some(note)
-      and is_traced(note.references, it.text, [], cites_before(notes, it.number), now)
+      and is_traced(note.references, it.text, [], cites_before(notes, it), now)
   } by {
-    stays_traced(done[it.number].references, it.text, [], cites_before(done, it.number), was, now)
+    stays_traced(done[it.number].references, it.text, [], cites_before(done, it), was, now)
   }
 }
 
