@@ -35,3 +35,68 @@ test "a save that can't be read is reported, and can be downloaded" {
   tab.click("Dismiss this notice")
   expect not tab.is_visible(notice)
 }
+
+test "Escape asks just if some field is changed, and only a yes discards it" {
+  tab = open_tab("/")
+  for (field, typed) in [("Note", "Id. at 9."), ("Passage", "Words."), ("Set it as", "heading")] {
+    tab.click("Edit note 3")
+    was = tab.value(field)
+    tab.type(field, typed)
+
+    // Escape declines the question too, however often it's pressed.
+    for _ in 0..3 {
+      tab.press("escape")
+      expect tab.is_visible(question)
+      tab.press("escape")
+      expect not tab.is_visible(question) and tab.value(field) == typed
+    }
+
+    tab.press("escape")
+    tab.click("Discard")
+    expect tab.count(css("dialog")) == 0 and tab.is_disabled("Undo")
+
+    tab.click("Edit note 3")
+    expect tab.value(field) == was
+    tab.type(field, typed)
+    tab.type(field, was)
+    tab.press("escape")
+    expect tab.count(css("dialog")) == 0
+  }
+}
+
+test "whatever is wrong with a save, the notice and its text last until it's dismissed" {
+  tab = open_tab("/")
+  for (part, damaged_part) in [
+    (`"source":9`, `"source":99`),
+    (`"number":43`, `"number":42`),
+    (`"kind":"case"`, `"kind":"é\n  treaty"`),
+    (`{"chapter"`, ` “chapter”`),
+  ] {
+    expect not tab.is_visible(notice)
+    damaged = damage(tab, text => text.replace(part, damaged_part))
+
+    // It's heard first as another tab's save. Then it outlasts reloads, and work that's saved over
+    // it.
+    for step in 0..4 {
+      expect tab.is_visible(notice)
+      tab.click("Download it")
+      expect tab.downloads().last()?.text() == damaged
+      if step == 1 { tab.click("Remove note 2") } else { tab.reload() }
+    }
+
+    expect note(tab, 2) == "Id. at 205."
+    tab.click("Dismiss this notice")
+    tab.reload()
+    expect tab.stored(:local, "desk.unread") == damaged
+  }
+}
+
+test "the notice shows in every tab, and can be dismissed when the storage is full" {
+  (first, second) = (open_tab("/"), open_tab("/"))
+  _ = damage(first, _ => "")
+  second.reload()
+  expect first.is_visible(notice) and second.is_visible(notice)
+  first.set_storage_full(true)
+  first.click("Dismiss this notice")
+  expect not first.is_visible(notice)
+}
