@@ -13,6 +13,7 @@ import ./views/paste_dialog { PasteDialog }
 import ./views/sidebar { Sidebar }
 import ./views/stages { Stages }
 import ./views/tool { Tool }
+import ./views/unreadable_save { UnreadableSave }
 import ./views/workbench { Workbench }
 
 type Command = undo | redo
@@ -74,6 +75,7 @@ view Page() {
         }
       </tabs.Panel>
     </main>
+    <UnreadableSave/>
     if @is_pasting { <PasteDialog on.close={@is_pasting = false}/> }
     if attention.editing is some(id) and desk.edition.passage(id) is some(passage) {
       // If the note is reworded meanwhile, an id. in the draft would mean something else.

@@ -1,4 +1,6 @@
 // What's on the editor's desk, everything that follows from it, and the changes that she can make.
+import codec
+import sha256
 import storage
 import extra/undo
 import widgets/toasts
@@ -27,6 +29,33 @@ live stored = storage.slot(
 // This is apart from the slot, so that she can go on working if the browser's storage is full.
 var current = @stored.value
 var history = undo.History<Desk>.new(max_steps: 100)
+
+// The text of a save that couldn't be read, until the editor dismisses it.
+pub var unreadable_save: Text? = find_unreadable_save()
+
+// At the next save, the slot sets such a text aside as "desk.unread", "desk.unread.2" and so on.
+// Dismissing one leaves it there.
+fn find_unreadable_save() -> Text? {
+  var keys = Storage.keys(:local).filter(key => key.starts_with("desk.unread"))
+  keys.sort_by(key => key.size)
+  if @stored.is_unreadable { keys.push("desk") }
+  for _, key in reverse keys {
+    text = Storage.get(:local, key) else continue
+    if Storage.get(:local, dismissal_key(text)) is none { return text }
+  }
+
+  none
+}
+
+pub fn dismiss_unreadable_save() {
+  text = @unreadable_save else return
+  @unreadable_save = none
+
+  // If the storage is full, she's told again after a reload.
+  _ = Storage.set(:local, dismissal_key(text), "yes")
+}
+
+fn dismissal_key(text: Str) -> Text { "desk.dismissed.{codec.hex(sha256.sha256(text))}" }
 
 pub live chapter = @current.chapter
 pub live rules = @current.rules

@@ -1,5 +1,5 @@
 // The page never drops the editor's work without a word.
-import test_tabs { BrowserTab, css, open_tab }
+import test_tabs { BrowserTab, css, open_tab, wait }
 import ./helpers { figures, note }
 
 with test_tabs
@@ -74,9 +74,9 @@ test "whatever is wrong with a save, the notice and its text last until it's dis
   ] {
     expect not tab.is_visible(notice)
     damaged = damage(tab, text => text.replace(part, damaged_part))
+    tab.reload()
 
-    // It's heard first as another tab's save. Then it outlasts reloads, and work that's saved over
-    // it.
+    // It outlasts reloads, and work that's saved over it.
     for step in 0..4 {
       expect tab.is_visible(notice)
       tab.click("Download it")
@@ -87,16 +87,27 @@ test "whatever is wrong with a save, the notice and its text last until it's dis
     expect note(tab, 2) == "Id. at 205."
     tab.click("Dismiss this notice")
     tab.reload()
-    expect tab.stored(:local, "desk.unread") == damaged
   }
+
+  expect not tab.is_visible(notice) and tab.stored(:local, "desk.unread") is not none
 }
 
-test "the notice shows in every tab, and can be dismissed when the storage is full" {
-  (first, second) = (open_tab("/"), open_tab("/"))
-  _ = damage(first, _ => "")
-  second.reload()
-  expect first.is_visible(notice) and second.is_visible(notice)
-  first.set_storage_full(true)
-  first.click("Dismiss this notice")
-  expect not first.is_visible(notice)
+test "an empty save is reported too, and that can be dismissed when the storage is full" {
+  tab = open_tab("/")
+  _ = damage(tab, _ => "")
+  tab.reload()
+  expect tab.is_visible(notice)
+  tab.set_storage_full(true)
+  tab.click("Dismiss this notice")
+  expect not tab.is_visible(notice)
+}
+
+test "the notice is in sight, wherever the page was scrolled to" {
+  tab = open_tab("/")
+  tab.resize(1280, 800)
+  tab.click("Remove note 19")
+  tab.store(:local, "desk", "?")
+  tab.reload()
+  wait(2s)
+  expect 0.0 < tab.bounding_box(css(".unreadable")).y < 740.0
 }

@@ -27,6 +27,7 @@ test "saving without a change, or canceling, changes nothing" {
   tab.click("Edit note 2")
   tab.type("Note", terry)
   tab.press("escape")
+  tab.click("Discard")
   expect tab.is_disabled("Undo")
   tab.click("Edit note 2")
   expect tab.value("Note") == "Id."

@@ -10,13 +10,18 @@ import ./type { Runs }
 
 pub view EditDialog(passage: SetPassage, on.close) {
   var draft = Draft.of(passage)
+  var is_asking = false
 
   fn save() {
     desk.revise(passage.id, @draft)
     on.close()
   }
 
-  <dialog.AlertDialog class="edit" aria-label="Edit the passage" on.close={on.close()}>
+  fn escape() {
+    if @draft == Draft.of(passage) { on.close() } else { @is_asking = true }
+  }
+
+  <dialog.AlertDialog class="edit" aria-label="Edit the passage" on.close={escape()}>
     <h2>"Edit {passage_name(passage)}"</h2>
     <form on.submit={save()}>
       <label>"Passage" <textarea value={edit @draft.before}></textarea></label>
@@ -48,6 +53,25 @@ pub view EditDialog(passage: SetPassage, on.close) {
         <button class="primary" disabled={@draft.is_blank()}>"Save"</button>
       </footer>
     </form>
+  </dialog.AlertDialog>
+  if @is_asking {
+    <DiscardQuestion on.keep={@is_asking = false} on.discard={on.close()}/>
+  }
+}
+
+// This takes Escape for itself. With dialog.confirm, Chromium may give one press to both dialogs,
+// and the question is then asked again at once.
+view DiscardQuestion(on.keep, on.discard) {
+  <dialog.AlertDialog
+    aria-label="Discard your edit?"
+    on.close={on.keep()}
+    on.keydown.escape.prevent={on.keep()}
+  >
+    <h2>"Discard your edit?"</h2>
+    <footer>
+      <button type="button" autofocus on.click={on.keep()}>"Keep editing"</button>
+      <button type="button" class="danger" on.click={on.discard()}>"Discard"</button>
+    </footer>
   </dialog.AlertDialog>
 }
 
