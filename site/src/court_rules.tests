@@ -36,6 +36,7 @@ const places: List<(Text, Text)> = [
   ("704", "704"),
   ("12", "12(b)(6)"),
   ("12", "12(b)(1)–(3)"),
+  ("26", "26(a)(1)(A)(viii)"),
   ("23.1", "23.1(a)"),
   ("166a", "166a"),
   ("401–403", "401–403"),

@@ -118,3 +118,8 @@ test "an edit can correct a case's history, but leaving it out doesn't remove it
   expect printed(retyped(chapter, 1, corrected)) == [corrected]
   expect printed(retyped(chapter, 1, "See {doe("")}.")) == ["See {doe("")}{denied}."]
 }
+
+test "history that stayed after shorthand isn't printed twice when that's given in full" {
+  chapter = traced(["{doe("")}{denied}.", "Id. at 205{denied}."])
+  expect printed(without(chapter, 1)) == ["{doe(", 205")}{denied}."]
+}

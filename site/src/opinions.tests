@@ -73,6 +73,12 @@ test "an id. takes just the parentheses that name an opinion, after any form of 
   }
 }
 
+test "a stray comma or an archive link doesn't part a reference from its opinion" {
+  for between in [",", " [https://perma.cc/A-1]"] {
+    expect id_after("Id. at 5{between} {brandeis}.") == "{olmstead}, 9 (1928) {brandeis}."
+  }
+}
+
 test "only a case has opinions" {
   chapter = traced(["Al Bo, Lies 5 (1990) {brandeis}.", "Id.", "Bo, supra note 1, at 6."])
   expect printed(without(chapter, 1)) == ["Al Bo, Lies 5 (1990).", "Id. at 6."]

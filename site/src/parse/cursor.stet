@@ -192,10 +192,9 @@ fn Cursor.skip_rule(edit self) -> Bool {
 
   loop {
     var inner = copy ahead
-    if not (inner.skip("(") and 1 <= inner.run_of(word_bytes).size <= 3 and inner.skip(")")) {
-      break
-    }
-
+    label = if inner.skip("(") { inner.run_of(word_bytes) } else { "" }
+    is_label = label.trim_start_chars(roman_digits).is_empty() or label.size <= 3
+    if label.is_empty() or not is_label or not inner.skip(")") { break }
     ahead.rest = inner.rest
   }
 

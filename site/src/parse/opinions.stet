@@ -8,7 +8,7 @@ import ./words
 pub fn opinion_named(prose: Str) -> Text? {
   var cursor = Cursor { rest: prose }
   while cursor.skip_link() {}
-  if not cursor.skip(" (") { return none }
+  if not cursor.skip_any([" (", ", ("]) { return none }
   opinion = try first_phrase(cursor.rest)
   if opinion == majority or opinion == "plurality opinion" or has_judge(opinion) {
     opinion

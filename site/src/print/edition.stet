@@ -155,7 +155,7 @@ fn Setter.set_note(self, note: Note, number: Int, choices: [Choice?]) -> SetNote
       continue
     }
 
-    lead = prose_after(citations, prose)
+    lead = @prose_after(citations, prose)
     added_opinion = @opinion_to_add(sense, note.prose_after(i))
     runs = @word(reference, sense, number, citations, prose) + word_opinion(added_opinion)
     citations.push(Citation {
@@ -171,7 +171,7 @@ fn Setter.set_note(self, note: Note, number: Int, choices: [Choice?]) -> SetNote
     prose.clear()
   }
 
-  ending = prose_after(citations, prose + note.ending)
+  ending = @prose_after(citations, prose + note.ending)
   SetNote { number, pasted_as: note.pasted_as, citations, ending }
 }
 
@@ -225,8 +225,11 @@ fn ends_with_sentence(prose: Str, starts_note: Bool) -> Bool {
   words.ends_sentence(last_word) and not words.is_signal(last_word)
 }
 
-// "Id." needs no second period to end a sentence.
-fn prose_after(citations: [Citation], prose: Str) -> Text {
-  has_period = citations.last() is some(last) and last.text().ends_with(".")
-  if has_period { prose.trim_prefix(".") } else { prose }
+// "Id." needs no second period to end a sentence, nor a full citation its history again.
+fn Setter.prose_after(self, citations: [Citation], prose: Str) -> Text {
+  last = citations.last() else return prose
+  text = last.text()
+  history = if last.cite() is some(cite) { @sources[cite.source].history[..] } else { "" }
+  rest = if text.ends_with(history) { prose.trim_prefix(history) } else { prose }
+  if text.ends_with(".") { rest.trim_prefix(".") } else { rest }
 }
