@@ -14,6 +14,8 @@ const joints: List<Text> = [" ", ", ", " et al., ", " & ", ", in ", " at 5, ", "
 const endings: List<Text> = [
   "(1990)", "(May 1990)", "5 Yale L.J. 7 (1990)", "1 U.S. 2", "1 U.S. at 5", "§ 5", "Const. art. I",
   "supra note 1", "op. cit.", "http://a", "[http://a.b/c]", "(No. 1)", "]", "”",
+  "aff'd, 1 U.S. 2", "R. 5(a)", "§ 5, 7 Stat. 9", "§ 5, 7 Stat. at 9", "see note 1",
+  "(É, dissenting",
 ]
 
 fn expect_readable(note: Str) {

@@ -103,7 +103,8 @@ const fragments: List<Text> = [
   ".", ",", "See", "é", "—", "“É", "[query:", "]", "[hereinafter", "http://a", "&", "Jr.,", "in",
   "Rev.", "Act,", "”", "\"", "'", "‘", "’s", "with", "(See", "Brief", "for", "to", "¶", "No.",
   "(No. 1)", "(Al Bo)", "(May 1990)", "[http://a.b/c]", "[", "text accompanying", "In", "Judge",
-  "1990.", "Inc.,", "(Id.", "—id.",
+  "1990.", "Inc.,", "(Id.", "—id.", "aff'd,", "cert.", "denied,", "Fed.", "R.", "Cir.", "Stat.",
+  "tit.", "and", "Part", "(Bo,", "dissenting)", "dissenting opinion of",
 ]
 
 test "mentions are in order and never overlap, whatever the note says" (picks: List<u8>) {

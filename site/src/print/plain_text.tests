@@ -71,6 +71,16 @@ const full_citations: List<Known> = [
   known("Stored Communications Act, 18 U.S.C. § 2703|(d)| (2018)", pin: "§ 2703(d)"),
   known("U.S. Const. amend. XIV|, § 1|", pin: "amend. XIV, § 1"),
   known("Fed. R. Evid. 702", pin: "702"),
+  known("Fed. R. Civ. P. 12|(b)(6)|", pin: "12(b)(6)"),
+  known(
+    "Poe v. Moe, 910 F.2d 200|, 204| (9th Cir. 1990), cert. denied, 389 U.S. 500 (1991)",
+    pin: "204",
+  ),
+  Known {
+    written: "Civil Rights Act of 1964, Pub. L. No. 88-352, § 703, 78 Stat. 241, 255",
+    authority: "Civil Rights Act of 1964, Pub. L. No. 88-352, 78 Stat. 241",
+    pin: "§ 703, at 255",
+  },
   known("Smith v. Jones, No. 21-12, slip op.| at 5| (9th Cir. 2022)", pin: "5"),
   known("Loper v. Raimondo, 603 U.S. ___ (2024)"),
   known("Exec. Order No. 12,333, 46 Fed. Reg. 59,941 (1981)"),
@@ -103,6 +113,9 @@ const shorthand: List<Text> = [
   "Katz, 389 U.S. at 360",
   "Marbury at 170",
   "supra note 2",
+  "note 2",
+  "Katz, 389 U.S. at 361 (Harlan, J., concurring)",
+  "Poe v. Moe, 910 F.2d 200, 209 (9th Cir. 1990) (plurality opinion)",
 ]
 
 const citations: List<Text> = full_citations.map(it => it.written) + shorthand
@@ -133,6 +146,11 @@ fn meanings(chapter: Chapter) -> List<(Int, Text, Text)> {
   })
 }
 
+fn opinions(chapter: Chapter) -> List<Text> {
+  cites = chapter.entries().filter_map(entry => entry.cite)
+  cites.filter(cite => chapter.sources[cite.source].kind == :case).map(cite => cite.opinion)
+}
+
 // Reading back would hide a misreading that's the same both times, so these answers are by hand.
 test "each full citation is read as its own authority and pinpoint, whatever comes before it" {
   for first in full_citations {
@@ -159,7 +177,7 @@ test "after any rearranging, the printed text reads back with the same meanings"
 
   text = chapter_text(typeset(chapter, rules))
   read_back = trace(read_manuscript(text))
-  expect meanings(read_back) == meanings(chapter)
+  expect meanings(read_back) == meanings(chapter) and opinions(read_back) == opinions(chapter)
   expect chapter_text(typeset(read_back, rules)) == text
   expect table_text(table_of_authorities(read_back), read_back.sources)
     == table_text(table_of_authorities(chapter), chapter.sources)
@@ -182,6 +200,8 @@ test "after any rearranging, each source is first printed in full" (
     if seen.has(source) { continue }
     seen.add(source)
     expect citation.text().starts_with(chapter.sources[source].heading())
-    expect citation.text().ends_with(chapter.sources[source].ending)
+    added = if citation.added_opinion is some(opinion) { " ({opinion})" } else { "" }
+    expect citation.text()
+      .ends_with(chapter.sources[source].ending + chapter.sources[source].history + added)
   }
 }
