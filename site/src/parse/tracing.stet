@@ -125,7 +125,7 @@ pub fn trace_in_place(edit chapter: Chapter, place: Place, text: Str, settled: [
   entries = chapter.entries()
   var in_print = cited_in(entries)
   cited = sources_in([scan(text, [], settled: settled)])
-  for source in unmistakable(cited, chapter.sources, in_print) {
+  for source in unmistakable(cited, chapter.sources, copy in_print) {
     invariant keeps_text(old chapter, chapter)
 
     for id in correct(edit chapter.sources, source, in_print) { in_print.add(id) }
@@ -225,6 +225,7 @@ fn Tracer.trace_note(
     invariant stand_for(references, all[..i], before, chapter.sources)
 
     proof follows_own_note_or_last(@earlier, (old self).earlier, references, number)
+    spec sources = chapter.sources
     id = chapter.new_id()
     target: Target = if follows_stray and i == 0 and found.mention is :short(:id(pin)) {
       query = query_for(id, :id(pin), number, @earlier, chapter.sources)
@@ -233,6 +234,13 @@ fn Tracer.trace_note(
       @target_of(edit chapter, id, number, found)
     }
 
+    proof still_stand_for(references, all[..i], before, sources, chapter.sources)
+    prove stands_for(
+      target,
+      found,
+      if i == 0 { before } else { cites_of(references) },
+      chapter.sources,
+    )
     reference = Reference {
       id,
       lead: text[done..found.from],

@@ -8,7 +8,7 @@ import ../rules/chapter { Chapter, Note, Origin, Prose, Query, Reference, notes_
 import ../rules/house { Choice, HouseRules, IdWord, choose_forms }
 import ../rules/reading { as_reader_knows, cited_in }
 import ../rules/source { Cite, Source }
-import ./faithful { are_set, is_set_passage }
+import ./faithful { are_set, citations_in, is_set_at, is_set_passage }
 import ./wording { Run, plain, word_bare_notes, word_form, word_notes, word_opinion, word_query }
 
 pub data Edition { pages: List<SetPage> }
@@ -123,6 +123,7 @@ pub fn typeset(chapter: Chapter, rules: HouseRules) -> Edition {
       own = choices[done..done + passage.references().size]
       note = passage.note.map(note => setter.set_note(note, number, own))
       passages.push(SetPassage { id: passage.id, prose: passage.prose, note })
+      prove is_set_passage(passages[index], chapter, at, index, choices, rules)
       done += own.size
       if note is not none { number += 1 }
     }
@@ -149,6 +150,9 @@ fn Setter.set_note(self, note: Note, number: Int, choices: [Choice?]) -> SetNote
 
   var citations = List<Citation>(), prose = ""
   for i, reference in note.references {
+    invariant citations.size == citations_in(note.references[..i])
+    invariant every j in 0..i { is_set_at(citations, note, j, choices, @sources, @id_word) }
+
     prose.add(reference.lead)
     sense = @sense_of(reference, choices[i]) else {
       prose.add(reference.written)

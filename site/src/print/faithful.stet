@@ -76,7 +76,7 @@ pub spec fn is_set_passage(
 }
 
 // Unread words are set as prose, so they have no citation.
-spec fn citations_in(references: [Reference]) -> Int {
+pub spec fn citations_in(references: [Reference]) -> Int {
   references.count(it => it.target is not :unread)
 }
 
@@ -87,13 +87,24 @@ pub spec fn are_set(
   sources: [Source],
   id_word: IdWord,
 ) -> Bool {
-  references = note.references
-  citations.size == citations_in(references) and every i, reference in references {
-    reference.target is :unread
-      or (citations.get(citations_in(references[..i])) is some(citation)
-        and choices.get(i) is some(choice)
-        and is_set(citation, reference, note.prose_after(i), choice, sources, id_word))
+  citations.size == citations_in(note.references) and every i in 0..note.references.size {
+    is_set_at(citations, note, i, choices, sources, id_word)
   }
+}
+
+pub spec fn is_set_at(
+  citations: [Citation],
+  note: Note,
+  i: Int,
+  choices: [Choice?],
+  sources: [Source],
+  id_word: IdWord,
+) -> Bool {
+  reference = note.references[i]
+  reference.target is :unread
+    or (citations.get(citations_in(note.references[..i])) is some(citation)
+      and choices.get(i) is some(choice)
+      and is_set(citation, reference, note.prose_after(i), choice, sources, id_word))
 }
 
 spec fn is_set(

@@ -87,7 +87,9 @@ pub fn choose_forms(entries: [Entry], sources: [Source], rules: HouseRules) -> L
 
   // A rule is never given a page, since it's in full or a bare id.
   claim every i, entry in entries {
-    if result[i] is some(choice) and entry.cite is some(cite) and sources[cite.source].is_rule() {
+    if result[i] is some(choice)
+        and entry.cite is some(cite)
+        and sources.get(cite.source)?.is_rule() == true {
       choice.form is :full(_) | :id("")
     }
   }
@@ -122,7 +124,9 @@ fn choose_form(
     points_back(choice.form, cite.source, entry.note, earlier)
   }
 
-  claim if result is some(choice) and entry.cite is some(cite) and sources[cite.source].is_rule() {
+  claim if result is some(choice)
+      and entry.cite is some(cite)
+      and sources.get(cite.source)?.is_rule() == true {
     choice.form is :full(_) | :id("")
   }
 

@@ -46,8 +46,8 @@ spec fn title_key(source: Source) -> [u8] {
 
 // The sources that a citation could be of. If it's typed into a chapter that has been worked on,
 // `in_print` has those that are still cited, and it takes nothing from one that has been removed.
-fn fitting(sources: [Source], source: Source, in_print: Set<SourceId>?) -> List<SourceId> {
-  claim every id in result { id < sources.size and is_one_authority(sources[id], source) }
+fn fitting(sources: [Source], source: Source, in_print: read Set<SourceId>?) -> List<SourceId> {
+  claim every id in result { id < sources.size and is_same(sources[id], source) }
 
   all = ids_where(sources, other => is_same(other, source))
   cited = all.filter(id => in_print?.has(id) else true)
@@ -56,8 +56,17 @@ fn fitting(sources: [Source], source: Source, in_print: Set<SourceId>?) -> List<
 
 // Of those, the ones that fit best. As in shorthand, a source's own short name comes before a
 // party's.
-pub fn best_fitting(sources: [Source], source: Source, in_print: Set<SourceId>?) -> List<SourceId> {
+pub fn best_fitting(
+  sources: [Source],
+  source: Source,
+  in_print: read Set<SourceId>?,
+) -> List<SourceId> {
   claim every id in result { id < sources.size and is_one_authority(sources[id], source) }
+
+  // A citation that gives its edition is never taken for another.
+  claim every id in result {
+    if edition(source) is some(given) and edition(sources[id]) is some(own) { own == given }
+  }
 
   found = fitting(sources, source, in_print)
   if found.size <= 1 { return found }
@@ -106,7 +115,7 @@ pub fn unmistakable(
 pub fn enter(
   edit sources: List<Source>,
   source: Source,
-  in_print: Set<SourceId>? = none,
+  in_print: read Set<SourceId>? = none,
 ) -> List<SourceId> {
   claim result.size > 0
     and every id in result { id < sources.size and is_one_authority(sources[id], source) }
@@ -154,7 +163,7 @@ fn both_histories(first: Str, second: Str) -> Text {
 pub fn correct(
   edit sources: List<Source>,
   source: Source,
-  in_print: Set<SourceId>? = none,
+  in_print: read Set<SourceId>? = none,
 ) -> List<SourceId> {
   claim every id in result { id < sources.size and is_one_authority(sources[id], source) }
   claim keeps_sources(old sources, sources)
@@ -354,7 +363,7 @@ pub fn in_own_section(
   edit sources: List<Source>,
   meant: Cite,
   before: Str,
-  in_print: Set<SourceId>?,
+  in_print: read Set<SourceId>?,
 ) -> List<Cite> {
   claim keeps_sources(old sources, sources)
   claim result.size > 0 and every cite in result { is_place_in(cite, meant, sources) }

@@ -89,9 +89,50 @@ pub fn answer(edit chapter: Chapter, question: Int, choice: Cite) {
   }
 
   in_print = cited_in(chapter.entries())
-  for edit page in chapter.pages {
-    answer_on(edit page, question, choice, edit chapter.sources, in_print)
+  for at in 0..chapter.pages.size {
+    invariant keeps_frame(old chapter, chapter)
+      and keeps_sources(old chapter.sources, chapter.sources)
+    invariant every later in at..chapter.pages.size {
+      chapter.pages[later] == (old chapter).pages[later]
+    }
+
+    invariant every done in 0..at {
+      is_answered_page(
+        (old chapter).pages[done],
+        chapter.pages[done],
+        question,
+        choice,
+        chapter.sources,
+      )
+    }
+
+    spec (pages, sources) = (chapter.pages, chapter.sources)
+    answer_on(edit chapter.pages[at], question, choice, edit chapter.sources, in_print)
+    prove every done in 0..at {
+      is_answered_page((old chapter).pages[done], pages[done], question, choice, chapter.sources)
+    } by {
+      stays_answered(
+        (old chapter).pages[done],
+        pages[done],
+        question,
+        choice,
+        sources,
+        chapter.sources,
+      )
+    }
   }
+}
+
+proof fn stays_answered(
+  was: Page,
+  now: Page,
+  question: Int,
+  choice: Cite,
+  before: [Source],
+  after: [Source],
+) {
+  require is_answered_page(was, now, question, choice, before) and keeps_sources(before, after)
+  claim is_answered_page(was, now, question, choice, after)
 }
 
 fn answer_on(

@@ -11,6 +11,17 @@ proof fn follows_own_note_or_last(all: [Entry], earlier: [Entry], own: [Referenc
   prove all.filter(entry => entry.note == note) == entries_of(own, note)
 }
 
+proof fn still_stand_for(
+  references: [Reference],
+  found: [Found],
+  before: [Cite?],
+  was: [Source],
+  now: [Source],
+) {
+  require stand_for(references, found, before, was) and keeps_sources(was, now)
+  claim stand_for(references, found, before, now)
+}
+
 // A note that's rightly traced stays so as sources are added and reworded.
 proof fn stays_traced(
   references: [Reference],
