@@ -220,8 +220,8 @@ fn Tracer.trace_note(
   all = scan(text, chapter.sources, settled: settled)
   spec before = if follows_stray { [] } else { cites_in_note(@earlier, number - 1) }
   for i, found in all {
+    // The references so far are what a later id. follows, and each stands for what was found.
     invariant @earlier == old @earlier + entries_of(references, number)
-
     invariant stand_for(references, all[..i], before, chapter.sources)
 
     proof follows_own_note_or_last(@earlier, (old self).earlier, references, number)

@@ -7,7 +7,6 @@ proof fn follows_own_note_or_last(all: [Entry], earlier: [Entry], own: [Referenc
       == if own.size == 0 { cites_in_note(earlier, note - 1) } else { cites_of(own) }
   }
 
-  prove earlier.filter(entry => entry.note == note).size == 0
   prove all.filter(entry => entry.note == note) == entries_of(own, note)
 }
 
