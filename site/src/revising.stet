@@ -6,7 +6,7 @@ import ./parse/traced { cites_in_note, cites_of, is_traced }
 import ./parse/tracing { trace_in_place }
 import ./print/edition { Citation, Edition, SetPassage }
 import ./rules/arranging { passage_at, place_of }
-import ./rules/chapter { Chapter, Note, Prose, Reference, Setting, are_within, keeps_frame }
+import ./rules/chapter { Chapter, Note, Prose, Query, Reference, Setting, Target, keeps_frame }
 import ./rules/library { keeps_sources, rename }
 import ./rules/source { Source }
 import ./untouched { untouched }
@@ -111,10 +111,9 @@ fn tidy_after(text: Str) -> Text {
 // query if it has one. That takes the opinion that's named after it, if she has changed this.
 fn keep_untouched(edit note: Note, was: Note, printed: [Citation]) {
   claim cites_of(note.references) == cites_of((old note).references)
-  claim every count: Int {
-    if are_within((old note).references, count) and are_within(was.references, count) {
-      are_within(note.references, count)
-    }
+  claim every i, reference in note.references {
+    reference.target == (old note).references[i].target
+      or any it in was.references { is_kept(it.target, reference.target) }
   }
 
   var kept = Set<Int>()
@@ -132,5 +131,12 @@ fn keep_untouched(edit note: Note, was: Note, printed: [Citation]) {
     if edit reference.target is :query(query) and named != opinion_named(was.prose_after(at)) {
       query.opinion = named
     }
+  }
+}
+
+spec fn is_kept(was: Target, now: Target) -> Bool {
+  match (was, now) {
+    (:query(before), :query(after)) => after == Query { ..before, opinion: after.opinion }
+    else => now == was
   }
 }

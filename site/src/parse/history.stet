@@ -29,11 +29,10 @@ pub fn with_history(take full: Full, rest: Str) -> Full {
 // Where history that begins at this byte ends, if it's joined to what comes before. The last
 // reference ended at `done`.
 pub fn history_end(text: Str, done: Int, at: Int) -> Int? {
-  var cursor = Cursor { rest: text[at..] }
-  if not skip_history(edit cursor) { return none }
   lead = text[..at].trim_end_chars(ascii_set(" (")).trim_suffix(".")
   is_joined = lead.bytes.last() is some(',' | ';' | ')' | ']') or (done > 0 and lead.size <= done)
-  if is_joined { text.size - cursor.rest.size } else { none }
+  var cursor = Cursor { rest: text[at..] }
+  if is_joined and skip_history(edit cursor) { text.size - cursor.rest.size } else { none }
 }
 
 fn skip_history(edit cursor: Cursor) -> Bool {

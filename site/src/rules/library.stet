@@ -96,7 +96,7 @@ pub fn unmistakable(
   take sources: List<Source>,
   take in_print: Set<SourceId>,
 ) -> List<Source> {
-  fullest_first = cited.sorted_by(source => {
+  fullest_first = cited.filter(could_fit_several).sorted_by(source => {
     (
       edition(source) is none and docket(source) is none,
       -source.heading().size - source.filed_in.size,
@@ -107,7 +107,12 @@ pub fn unmistakable(
     for id in enter(edit sources, source, in_print) { in_print.add(id) }
   }
 
-  cited.filter(source => fitting(sources, source, in_print).size <= 1)
+  cited.filter(it => not could_fit_several(it) or fitting(sources, it, in_print).size <= 1)
+}
+
+// A book or a report is only ever taken for one with the same author, title and date.
+fn could_fit_several(source: Source) -> Bool {
+  not source.volume.is_empty() or source.is_legislation() or source.is_filing()
 }
 
 // Returns the id of this source, adding it if it's new. If several fit it equally, it returns them
