@@ -1,5 +1,7 @@
 // A reference to a case is to one of its opinions, wherever its note goes.
-import ./chapters { answered, indexed, printed, retyped, traced, without }
+import test_tabs { css, open_tab }
+import ./chapters { answered, indexed, one_to_a_page, printed, retyped, traced, without }
+import ./helpers { note, paste_chapter }
 import ./saved { read_desk }
 
 const olmstead = "Olmstead v. United States, 277 U.S. 438"
@@ -26,6 +28,17 @@ test "a dissent stays a dissent, and the Court's opinion the Court's" {
     chapter = without(chapter, 1)
     expect printed(chapter)[0] == first
   }
+}
+
+test "a parenthesis that's added shows as a repair, and is in the clean copy" with test_tabs {
+  tab = open_tab("/")
+  paste_chapter(tab, one_to_a_page(dissent_and_court))
+  expect tab.texts(css(".repairs ins")) == ["Id. at 466 (majority opinion)"]
+  tab.click("Remove note 1")
+  tab.reload()
+  expect note(tab, 1) == "{olmstead}, 478 (1928) {brandeis}."
+  tab.click("Clean copy")
+  expect tab.texts(css("#proof-4 .footnotes p")) == ["3. Id. at 466 (majority opinion)."]
 }
 
 const opinions: List<Text> = [
