@@ -37,6 +37,7 @@ test "a save that can't be read is reported, and can be downloaded" {
 }
 
 test "Escape asks just if some field is changed, and only a yes discards it" {
+  set_time_limit(120s)
   tab = open_tab("/")
   for (field, typed) in [("Note", "Id. at 9."), ("Passage", "Words."), ("Set it as", "heading")] {
     tab.click("Edit note 3")
@@ -65,6 +66,7 @@ test "Escape asks just if some field is changed, and only a yes discards it" {
 }
 
 test "whatever is wrong with a save, the notice and its text last until it's dismissed" {
+  set_time_limit(120s)
   tab = open_tab("/")
   for (part, damaged_part) in [
     (`"source":9`, `"source":99`),

@@ -55,6 +55,8 @@ pub spec fn is_set_passage(
   choices: [Choice?],
   rules: HouseRules,
 ) -> Bool {
+  opaque
+
   passage = chapter.pages[at].passages[index]
   start = chapter.position_at(at, index)
   set.id == passage.id and set.prose == passage.prose and match (set.note, passage.note) {
