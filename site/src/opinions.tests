@@ -92,6 +92,17 @@ test "a stray comma or an archive link doesn't part a reference from its opinion
   }
 }
 
+test "nor does en banc or per curiam" {
+  graham = "United States v. Graham, 824 F.3d 421"
+  wynn = "(Wynn, J., dissenting)"
+  for between in ["(en banc)", "(per curiam)", "(en banc) (per curiam)"] {
+    notes: List<Text> = ["{graham}, 441 (4th Cir. 2016) {between} {wynn}.", "Id. at 442."]
+    expect printed(traced(notes)) == notes
+    expect printed(without(traced(notes), 1)) == ["{graham}, 442 (4th Cir. 2016) {wynn}."]
+    expect id_after("Id. {between} (emphasis added) {wynn}.") == "{olmstead}, 9 (1928)."
+  }
+}
+
 test "only a case has opinions" {
   chapter = traced(["Al Bo, Lies 5 (1990) {brandeis}.", "Id.", "Bo, supra note 1, at 6."])
   expect printed(without(chapter, 1)) == ["Al Bo, Lies 5 (1990).", "Id. at 6."]

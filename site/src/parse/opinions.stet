@@ -4,10 +4,10 @@ import ./cursor { Cursor }
 import ./words
 
 // The opinion that's named at the start of `prose`, which follows a reference. An archive link may
-// come first, since that's part of a full citation.
+// come first, since that's part of a full citation, and so may a word on how the court sat.
 pub fn opinion_named(prose: Str) -> Text? {
   var cursor = Cursor { rest: prose }
-  while cursor.skip_link() {}
+  while cursor.skip_link() or cursor.skip_any([" (en banc)", " (per curiam)"]) {}
   if not cursor.skip_any([" (", ", ("]) { return none }
   opinion = try first_phrase(cursor.rest)
   if opinion == majority or opinion == "plurality opinion" or has_judge(opinion) {
