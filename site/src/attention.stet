@@ -37,3 +37,8 @@ pub fn go_to(citation: Citation) {
   Window.scroll_to("note-{citation.note}")
   Window.focus("mark-{citation.id}")
 }
+
+pub fn go_to_note(number: Int) {
+  Window.scroll_to("note-{number}")
+  Window.focus("note-{number}")
+}

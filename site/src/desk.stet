@@ -61,6 +61,7 @@ pub live chapter = @current.chapter
 pub live rules = @current.rules
 pub live edition = typeset(@chapter, @rules)
 pub live citations = @edition.citations()
+pub live unread = @chapter.unread()
 pub live counts = tally(@citations)
 pub live authorities = table_of_authorities(@chapter)
 pub live threads = weave(@edition)

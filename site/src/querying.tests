@@ -51,3 +51,13 @@ test "one answer settles a run of id.s, and the card says so" {
   tab.click(css("#note-2 .choice", text: "Al Bo, Lies 5 (1990)"))
   expect note(tab, 2) == "Bo, supra note 1, at 5." and note(tab, 3) == "Id. at 9."
 }
+
+test "unread words are listed beside the queries, and lead to their notes" {
+  tab = open_tab("/")
+  expect tab.is_visible("Nothing is unread.")
+  paste_chapter(tab, "7. See Magna Carta cl. 39.\n8. Aside.\n9. {smith}; U.N. Charter.")
+  tab.click("Move note 7 later")
+  expect tab.texts(css(".unread li")) == ["Note 8 Magna Carta cl. 39", "Note 9 U.N. Charter"]
+  tab.click("Note 9 U.N. Charter")
+  expect tab.is_focused(css("#note-9"))
+}

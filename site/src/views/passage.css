@@ -21,6 +21,7 @@
 .words[data-setting="heading"] { margin: 0; font-size: 1.5rem; font-weight: 600 }
 
 .note { display: flex; grid-area: note; gap: 0.3rem; scroll-margin-block: 35vh }
+.note:focus { border-radius: 3px; outline: 2px solid var(--rule); outline-offset: 2px }
 .note-body { flex: 1; min-width: 0 }
 .note-text { margin: 0; font: 0.98rem/1.6rem var(--serif); color: var(--muted-foreground) }
 .note-number { flex: none; min-width: 1.2rem; font: 600 0.78rem/1.6rem var(--font-sans) }

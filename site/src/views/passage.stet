@@ -59,7 +59,7 @@ view Tools(id: Int, name: Str) {
 }
 
 view NoteLine(note: SetNote, on.revise) {
-  <div class="note" id="note-{note.number}">
+  <div class="note" id="note-{note.number}" tabindex="-1">
     former = former_number(note)
     <span class="note-number" data-tip={former} tabindex={former.map(_ => 0)}>"{note.number}"</span>
     <div class="note-body">

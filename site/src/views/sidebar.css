@@ -36,7 +36,7 @@ h2 {
 .badge { letter-spacing: 0 }
 .quiet { margin: 0; color: var(--muted-foreground) }
 ul { margin: 0; padding: 0; list-style: none }
-.queries { max-height: 11.5rem; overflow: auto }
+.queries, .unread { max-height: 11.5rem; overflow: auto }
 li { margin: 0; border-top: 1px solid var(--rule) }
 
 .item {

@@ -1,7 +1,6 @@
 // Beside the workbench: what's left to settle, the house rules, and what has been rewritten.
 import ../attention
 import ../desk
-import ../print/edition { Citation }
 import ./house_rules { HouseRulesForm }
 import ./type { Runs, ink }
 
@@ -9,6 +8,7 @@ pub view Sidebar() {
   <div class="sidebar">
     <Legend/>
     <Queries/>
+    <UnreadWords/>
     <section aria-label="House rules">
       <h2>"House rules"</h2>
       <HouseRulesForm/>
@@ -38,7 +38,19 @@ view Queries() {
     if @open.is_empty() { <p class="quiet">"Nothing is in doubt."</p> }
     <ul class="queries">
       for citation in @open {
-        <Item citation={citation}><span class="doubt">"{citation.written}"</span></Item>
+        <Item note={citation.note} on.follow={attention.go_to(citation)}><span class="doubt">"{citation.written}"</span></Item>
+      }
+    </ul>
+  </section>
+}
+
+view UnreadWords() {
+  <section aria-label="Unread words">
+    <h2>"Unread words " <span class="badge">"{desk.unread.size}"</span></h2>
+    if desk.unread.is_empty() { <p class="quiet">"Nothing is unread."</p> }
+    <ul class="unread">
+      for unread in desk.unread {
+        <Item note={unread.note} on.follow={attention.go_to_note(unread.note)}>{unread.words}</Item>
       }
     </ul>
   </section>
@@ -54,7 +66,7 @@ view Repairs() {
     }
     <ul class="repairs">
       for citation in @rewritten {
-        <Item citation={citation}>
+        <Item note={citation.note} on.follow={attention.go_to(citation)}>
           <del>{citation.written}</del>
           " "
           <ins data-ink={citation.cite().map(cite => ink(cite.source))}>
@@ -66,10 +78,10 @@ view Repairs() {
   </section>
 }
 
-view Item(citation: Citation, children: view()) {
+view Item(note: Int, on.follow, children: view()) {
   <li>
-    <button class="plain item" on.click={attention.go_to(citation)}>
-      <span class="where">"Note {citation.note} "</span>
+    <button class="plain item" on.click={on.follow()}>
+      <span class="where">"Note {note} "</span>
       <span class="what">children()</span>
     </button>
   </li>
