@@ -11,6 +11,7 @@ import ./views/clean_copy { CleanCopy }
 import ./views/edit_dialog { EditDialog }
 import ./views/paste_dialog { PasteDialog }
 import ./views/sidebar { Sidebar }
+import ./views/source_dialog { SourceDialog }
 import ./views/stages { Stages }
 import ./views/tool { Tool }
 import ./views/unreadable_save { UnreadableSave }
@@ -83,6 +84,15 @@ view Page() {
         key="{id} {passage.note?.text() else ""}"
         passage={passage}
         on.close={attention.set_editing(none)}
+      />
+    }
+    if attention.amending is some(id) and desk.chapter.sources.get(id) is some(source) {
+      // Undo or another tab may give the id to something else.
+      <SourceDialog
+        key="{id} {source.heading()} {source.name()}"
+        id={id}
+        source={source}
+        on.close={attention.set_amending(none)}
       />
     }
     <toasts.ToastList/>

@@ -1,6 +1,7 @@
 // What the editor is looking at.
 import ./desk
 import ./print/edition { Citation }
+import ./rules/source { SourceId }
 
 pub table Screen | label: Str {
   notes          | "Notes"
@@ -19,6 +20,11 @@ pub live selected_source = desk.citations.first_where(it => it.id == @selected)?
 pub var editing: Int? = none
 
 pub fn set_editing(passage_id: Int?) { @editing = passage_id }
+
+// The source that's being named, refiled or merged.
+pub var amending: SourceId? = none
+
+pub fn set_amending(source: SourceId?) { @amending = source }
 
 pub fn open(screen: Screen) {
   @screen = screen

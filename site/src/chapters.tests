@@ -1,4 +1,5 @@
 // Pastes, rearranges and prints chapters, for tests that need no page.
+import ./amending/naming { Label, relabel }
 import ./parse/manuscript { read_manuscript }
 import ./parse/tracing { trace }
 import ./print/edition { typeset }
@@ -10,6 +11,7 @@ import ./rules/authorities { table_of_authorities }
 import ./rules/chapter { Chapter }
 import ./rules/house { HouseRules }
 import ./rules/queries { answer }
+import ./rules/source { Kind, SourceId }
 
 // Note 1 is called on page 1, note 2 on page 2, and so on.
 pub fn one_to_a_page(notes: [Text]) -> Text {
@@ -70,6 +72,24 @@ pub fn answered(take chapter: Chapter, choice: Int) -> Chapter {
   }
 
   panic("it has a query")
+}
+
+// The source whose row is the first to have these words.
+pub fn row_with(chapter: Chapter, words: Str) -> SourceId {
+  at = indexed(chapter).find_where(row => row.contains(words)) else panic("no row has {words}")
+  table_of_authorities(chapter)[at].source
+}
+
+pub fn named(take chapter: Chapter, row: Str, name: Str) -> Chapter {
+  id = row_with(chapter, row)
+  relabel(edit chapter, id, Label { kind: chapter.sources[id].filed_kind(), name })
+  chapter
+}
+
+pub fn refiled(take chapter: Chapter, row: Str, kind: Kind) -> Chapter {
+  id = row_with(chapter, row)
+  relabel(edit chapter, id, Label { kind, name: chapter.sources[id].editor_name })
+  chapter
 }
 
 pub type Step = move(passage: u8, page: u8, index: u8) | remove(passage: u8)

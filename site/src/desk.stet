@@ -4,6 +4,7 @@ import sha256
 import storage
 import extra/undo
 import widgets/toasts
+import ./amending/naming { Label }
 import ./parse/manuscript { Manuscript }
 import ./parse/tracing { trace }
 import ./print/edition { Citation, typeset }
@@ -163,6 +164,12 @@ pub fn answer(question: Int, choice: Cite) {
   var next = copy @chapter
   queries.answer(edit next, question, choice)
   commit(next, @rules, "Query answered.")
+}
+
+pub fn relabel(source: SourceId, label: Label) {
+  var next = copy @chapter
+  naming.relabel(edit next, source, label)
+  commit(next, @rules, "Source saved.")
 }
 
 pub fn set_rules(rules: HouseRules) { commit(@chapter, rules, "House rule changed.") }

@@ -227,7 +227,7 @@ fn name_at_page(before: Str, rest: Str, known: [Source]) -> Short? {
   named = try before.strip_suffix(" ")
   candidates = [names.whole_party(named), names.party(named)]
   name = try candidates.first_where(it => {
-    not it.is_empty() and known.any(source => source.short_name == it or source.given_name == it)
+    not it.is_empty() and known.any(source => source.is_called(it) or source.given_name == it)
   })
 
   size = rest.size - cursor.rest.size
@@ -240,16 +240,30 @@ fn lead_of(name: Str) -> Int {
 
 // The longest name that ends `named` and that a known source goes by, or else the likeliest one.
 fn name_at_end(named: Str, known: [Source]) -> Str {
+  own_size = editor_name_size(named, known)
   var name = names.heading(named)
-  while not name.is_empty() {
+  while name.size > own_size {
     if known.any(source => source.short_name == name) { return name }
     if known.any(source => source.answers_to(name)) { return name }
     name = after_break(name)
   }
 
+  if own_size > 0 and names.party(named).size <= own_size { return named.last_bytes(own_size) }
   guess = names.whole_party(named)
   if guess.cut(' ').0 is "Part" | "Section" | "Chapter" { return "" }
   names.with_number(named, guess)
+}
+
+// How much of the end of `named` is a name that the editor gave. Hers needn't have capitals.
+fn editor_name_size(named: Str, known: [Source]) -> Int {
+  var size = 0
+  for source in known {
+    if source.editor_name.size <= size { continue }
+    before = named.strip_suffix(source.editor_name) else continue
+    if before.bytes.last() is none | some(' ' | '(' | '[') { size = source.editor_name.size }
+  }
+
+  size
 }
 
 // What follows the first place where a name could begin, which is never in the middle of

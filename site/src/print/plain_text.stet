@@ -35,7 +35,7 @@ pub fn table_text(table: [Authority], sources: [Source]) -> Text {
 }
 
 pub fn by_kind(table: [Authority], sources: [Source]) -> Map<Kind, List<Authority>> {
-  table.group_by(row => sources[row.source].kind)
+  table.group_by(row => sources[row.source].filed_kind())
 }
 
 // Every page is named. A range or "passim" would hide which of them rely on the authority.

@@ -52,7 +52,7 @@ pub fn table_of_authorities(chapter: Chapter) -> List<Authority> {
   }
 
   keys = chapter.sources.map(filing_key)
-  rows.sort_by(row => (Int(chapter.sources[row.source].kind), keys[row.source][..]))
+  rows.sort_by(row => (Int(chapter.sources[row.source].filed_kind()), keys[row.source][..]))
   rows
 }
 

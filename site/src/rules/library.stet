@@ -72,7 +72,7 @@ pub fn best_fitting(
   if found.size <= 1 { return found }
   if found.first_where(id => says_as_much(sources[id], source)) is some(id) { return [id] }
   if source.title.is_empty() or source.is_filing() { return found }
-  named = found.filter(id => sources[id].short_name == source.title)
+  named = found.filter(id => sources[id].is_called(source.title))
   if named.is_empty() { found } else { named }
 }
 
@@ -198,13 +198,16 @@ fn reword(edit entry: Source, source: Source) {
   adopt(edit entry, completed(Source { ..source, given_name }, entry))
 }
 
-// Other references may point to `entry`, so it never takes a wording that's of something else.
+// Other references may point to `entry`, so it never takes a wording that's of something else. What
+// the editor has said of it stays.
 fn adopt(edit entry: Source, take wording: Source) {
   claim is_still(old entry, entry)
 
   loses_docket = entry.is_filing() and docket(entry) is not none and docket(wording) is none
   loses_edition = edition(entry) is not none and edition(wording) is none
-  if is_in_one_place(entry, wording) and not loses_docket and not loses_edition { entry = wording }
+  if is_in_one_place(entry, wording) and not loses_docket and not loses_edition {
+    entry = Source { ..wording, editor_name: entry.editor_name, filed_as: entry.filed_as }
+  }
 }
 
 // A wording of a source, with the docket, edition, history and links that only another wording has.
@@ -231,18 +234,18 @@ pub fn is_short_form(source: Source, entry: Source) -> Bool {
   source.title != entry.title and not source.title.contains(" v. ") and goes_by(entry, source.title)
 }
 
-// Only the first name counts. Legislation takes none, since it's cited in full or as id.
+// Only the first name counts, and the editor's isn't the author's.
 pub fn give_name(edit source: Source, name: Str) {
   claim is_still(old source, source)
 
-  if source.given_name.is_empty() and not source.is_legislation() and not source.has_sections() {
+  if source.given_name.is_empty() and source.takes_name() and name != source.editor_name {
     source.given_name = name
   }
 }
 
 // A case that was cited with no name goes by any.
 fn goes_by(source: Source, name: Str) -> Bool {
-  source.short_name == name or source.answers_to(name) or source.title.is_empty()
+  source.is_called(name) or source.answers_to(name) or source.title.is_empty()
 }
 
 // Several cases or notices may begin on one page, so their names have to agree too.
@@ -255,7 +258,7 @@ fn is_same(a: Source, b: Source) -> Bool {
 fn names_agree(a: Source, b: Source) -> Bool {
   if a.is_filing() { return could_be_one_name(a.filed_in, b.filed_in) }
   if a.is_act() != b.is_act() { return false }
-  a.short_name == b.title or b.short_name == a.title or could_be_one_name(a.heading(), b.heading())
+  a.is_called(b.title) or b.is_called(a.title) or could_be_one_name(a.heading(), b.heading())
 }
 
 // A book's date is compared, since its editions have different pages. So is a code's, if it has

@@ -57,7 +57,7 @@ pub fn as_reader_knows(sources: [Source], cited: Set<SourceId>) -> List<Source> 
 }
 
 spec fn has_name(source: Source, name: Str) -> Bool {
-  source.short_name == name or source.answers_to(name)
+  source.is_called(name) or source.answers_to(name)
 }
 
 spec fn stays_in_note(
@@ -221,7 +221,7 @@ fn named(name: Str, among: [SourceId], sources: [Source]) -> List<SourceId> {
     if sources.get(id) is some(source) and has_name(source, name) { result.size > 0 }
   }
 
-  exact = among.filter(id => sources[id].short_name == name)
+  exact = among.filter(id => sources[id].is_called(name))
   if exact.is_empty() { among.filter(id => sources[id].answers_to(name)) } else { exact }
 }
 

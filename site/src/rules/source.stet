@@ -10,6 +10,8 @@ pub table Kind | label: Str     | heading: Str {
   other        | "Other"        | "Other authorities"
 }
 
+pub fn Kind.is_legislation(self) -> Bool { self is :statute | :constitution }
+
 // A part that a source doesn't have is empty.
 pub data Source {
   kind: Kind,
@@ -32,6 +34,9 @@ pub data Source {
   short_name: Text = "",
   // The name that the author first gave it in shorthand.
   given_name: Text = "",
+  // The name that the editor gave it, and the kind that she filed it under.
+  editor_name: Text = "",
+  filed_as: Kind? = none,
 }
 
 // A source's position in its chapter's list of sources, which only ever grows.
@@ -58,7 +63,13 @@ pub fn unit_of(pin: Str) -> Text? { units.first_where(unit => pin.starts_with(un
 
 pub fn is_division(pin: Str) -> Bool { units.any(unit => pin.starts_with(unit)) }
 
-pub fn Source.is_legislation(self) -> Bool { @kind is :statute | :constitution }
+pub fn Source.is_legislation(self) -> Bool { @kind.is_legislation() }
+
+// Where the table lists it. Its own kind still decides how it's cited.
+pub fn Source.filed_kind(self) -> Kind { @filed_as else @kind }
+
+// Legislation is cited in full or as id.
+pub fn Source.takes_name(self) -> Bool { not @is_legislation() and not @has_sections() }
 
 pub fn Source.is_filing(self) -> Bool { not @filed_in.is_empty() }
 
@@ -154,7 +165,22 @@ pub fn is_link(word: Str) -> Bool {
 
 // What shorthand calls it. With no name, it's only cited in full or as id.
 pub fn Source.name(self) -> Str {
+  if not @editor_name.is_empty() { return @editor_name }
   if @has_hereinafter() or @given_name.is_empty() { @short_name } else { @given_name }
+}
+
+// Whether this is a short name of its own. It keeps the one that it had before the editor's, since
+// the author may have meant it by that.
+pub fn Source.is_called(self, name: Str) -> Bool {
+  @short_name == name or (@editor_name == name and not name.is_empty())
+}
+
+// What follows its pinpoint, with the editor's name in any "hereinafter".
+pub fn Source.tail(self) -> Text {
+  whole = @ending + @history
+  if @editor_name.is_empty() { return whole }
+  (before, some(rest)) = whole.cut_text("[hereinafter ") else return whole
+  "{before}[hereinafter {@editor_name}]{rest.cut(']').1 else ""}"
 }
 
 // Whether a writer could mean this source by `name`, as "Warren" means Warren and Brandeis. The

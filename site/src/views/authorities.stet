@@ -1,5 +1,6 @@
 // The table of authorities, to search and sort, with a way to each page that it lists.
 import fields
+import icons
 import extra/data_table
 import ../attention
 import ../desk
@@ -7,6 +8,7 @@ import ../print/plain_text { page_list }
 import ../print/wording { in_full, plain }
 import ../rules/authorities { Authority }
 import ../rules/source { SourceId }
+import ./tool { Tool }
 import ./type { Runs, ink }
 
 data Row { source: SourceId, authority: Text, kind: Text, references: Int, pages: Text }
@@ -17,7 +19,7 @@ fn row_for(authority: Authority) -> Row {
   Row {
     source: authority.source,
     authority: plain(in_full(source)),
-    kind: source.kind.label,
+    kind: source.filed_kind().label,
     references: desk.citations.count(citation => citation.cite()?.source == authority.source),
     pages: page_list(authority.pages),
   }
@@ -29,6 +31,7 @@ pub view Authorities() {
     data_table.column("kind", "Kind", width: 130),
     data_table.column("references", "References", width: 130, numeric: true, searchable: false),
     data_table.column("pages", "Pages", sortable: false, width: 280),
+    data_table.actions_column("Changes"),
   ]
   live rows = desk.authorities.map(authority => row_for(authority))
   live table = data_table.table(@rows, row => "{row.source}", @columns, is_paged: false)
@@ -47,6 +50,13 @@ pub view Authorities() {
         match field {
           "authority" => <Name source={row.source}/>
           "pages" => <Pages source={row.source}/>
+          "actions" => {
+            <Tool
+              icon={icons.pencil}
+              label="Name, refile or merge {row.authority}"
+              on.click={attention.set_amending(row.source)}
+            />
+          }
           else => "{@table.cell_text(row, field)}"
         }
       }

@@ -20,3 +20,5 @@ p { margin: 0 }
   background: var(--ink);
   color: var(--paper);
 }
+
+.amend { margin-top: 0.5rem }

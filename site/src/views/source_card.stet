@@ -32,6 +32,9 @@ pub view SourceCard(citation: Citation) {
         </button>
       }
     </p>
+    <button class="small amend" on.click={attention.set_amending(cite.source)}>
+      "Name, refile or merge…"
+    </button>
   </aside>
 }
 

@@ -1,0 +1,24 @@
+// The editor's own short name and kind for a source.
+import ../parse/marks { tidy }
+import ../rules/chapter { Chapter }
+import ../rules/source { Kind, Source, SourceId }
+
+// With a blank name, the source goes by the author's or the page's.
+pub data Label { kind: Kind, name: Text = "" }
+
+// One that's refiled as legislation keeps any name that it has, so that no note changes.
+pub fn may_name(source: Source, kind: Kind) -> Bool {
+  source.takes_name() and not kind.is_legislation()
+}
+
+pub fn labeled(source: Source, label: Label) -> Source {
+  Source {
+    ..source,
+    editor_name: if may_name(source, label.kind) { tidy(label.name) } else { source.editor_name },
+    filed_as: if label.kind == source.kind { none } else { label.kind },
+  }
+}
+
+pub fn relabel(edit chapter: Chapter, id: SourceId, label: Label) {
+  chapter.sources[id] = labeled(chapter.sources[id], label)
+}
