@@ -1,6 +1,8 @@
 // The editor names a source, and refiles it.
 import test_tabs { css, open_tab, role }
-import ./chapters { indexed, named, one_to_a_page, printed, refiled, retyped, traced }
+import ./chapters {
+  answered, indexed, moved_to_end, named, one_to_a_page, printed, refiled, retyped, traced, without,
+}
 import ./helpers { note, paste_chapter }
 import ./print/plain_text { table_text }
 import ./rules/authorities { table_of_authorities }
@@ -8,6 +10,7 @@ import ./rules/source { Kind }
 
 const sebelius = "Nat’l Fed’n of Indep. Bus. v. Sebelius, 567 U.S. 519"
 const posner = "Richard A. Posner, Economic Analysis of Law"
+const spies = "Al Bo, Spies (1991)"
 const record = "132 Cong. Rec. 14,600 (1986)"
 
 const notes: List<Text> = [
@@ -48,6 +51,44 @@ test "a source is named from its card and refiled from its row" with test_tabs {
   expect tab.texts(css(".table-page dt"))[2] == record
 }
 
+test "a name settles the query that uses it, and the id. after that" {
+  written = notes[..4] + ["Id. at 571 (Ginsburg, J., dissenting).", "Id."]
+  expect printed(traced(written))[3] == "[query: NFIB, 567 U.S. at 570]."
+  chapter = named(traced(written), "Sebelius", "NFIB")
+  expect printed(chapter) == written and indexed(chapter)[1] == "{sebelius} (2012): 1, 4, 5, 6"
+
+  // What's resolved isn't reopened when the name goes.
+  expect indexed(named(chapter, "Sebelius", "")) == indexed(chapter)
+}
+
+const namesakes: List<Text> = ["Al Bo, Lies (1990).", "{spies}.", "Bo, supra, at 5."]
+
+test "a name that several sources fit is only settled by giving it to one of them" {
+  expect printed(named(traced(namesakes), "Lies", "Lies"))[2] == "[query: Bo, supra, at 5]."
+  expect printed(named(without(traced(namesakes), 1), "Spies", "Spies"))[1].starts_with("[query")
+
+  written = namesakes[..2] + ["Al Bo, supra, at 5."]
+  expect indexed(named(traced(written), "Lies", "Al Bo"))[0] == "Al Bo, Lies (1990): 1, 3"
+}
+
+test "naming one source doesn't settle what an edit or an answer has changed for another" {
+  chapter = retyped(traced(namesakes + ["{record}."]), 1, "Al Bo, Lies (1990) [hereinafter Fibs].")
+  expect printed(named(chapter, record, "Record"))[2] == "[query: Bo, supra, at 5]."
+
+  listed = traced(["{spies}; U.S. Const. art. II.", "Id. art. I.", "Id. § 8."])
+  expect printed(named(answered(listed, 0), "Spies", "Spies"))[2] == "[query: Id. § 8]."
+  shortened = retyped(listed, 1, "{spies}.")
+  expect printed(named(shortened, "Spies", "Spies"))[1] == "[query: Id. art. I]."
+}
+
+test "a typed query is settled by what it followed when it was typed" {
+  chapter = retyped(traced(notes[..4] + ["Aside."]), 5, "See id. at 575.")
+  expect indexed(named(moved_to_end(chapter, 4), "Sebelius", "NFIB"))[1]
+    == "{sebelius} (2012): 1, 5"
+  expect printed(named(moved_to_end(chapter, 4), "Sebelius", "NFIB"))[3..]
+    == ["See NFIB, 567 U.S. at 575.", "Id. at 570."]
+}
+
 test "whatever a source is refiled as, only its row moves" {
   chapter = named(
     traced([
@@ -69,8 +110,6 @@ test "whatever a source is refiled as, only its row moves" {
     }
   }
 }
-
-const spies = "Al Bo, Spies (1991)"
 
 test "the editor's name outranks the others, through edits, until she clears it" {
   chapter =

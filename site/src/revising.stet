@@ -4,6 +4,7 @@ import ./parse/opinions { opinion_named }
 import ./parse/scan { scan }
 import ./parse/traced { cites_in_note, cites_of, is_traced }
 import ./parse/tracing { trace_in_place }
+import ./parse/writings { as_typed }
 import ./print/edition { Citation, Edition, SetPassage }
 import ./rules/arranging { passage_at, place_of }
 import ./rules/chapter { Chapter, Note, Prose, Query, Reference, Setting, Target, keeps_frame }
@@ -56,6 +57,7 @@ pub fn revised(take chapter: Chapter, edition: Edition, passage_id: Int, draft: 
     rename_retyped(edit chapter.sources, seen.note?.citations else [], text)
     var note = trace_in_place(edit chapter, place, text, settled)
     if passage.note is some(was) { keep_untouched(edit note, was, seen.note?.citations else []) }
+    chapter.writings.extend(as_typed(chapter, place, note))
     passage.note = note
   }
 

@@ -2,6 +2,7 @@
 import ../parse/marks { tidy }
 import ../rules/chapter { Chapter }
 import ../rules/source { Kind, Source, SourceId }
+import ./settling { settle }
 
 // With a blank name, the source goes by the author's or the page's.
 pub data Label { kind: Kind, name: Text = "" }
@@ -20,5 +21,8 @@ pub fn labeled(source: Source, label: Label) -> Source {
 }
 
 pub fn relabel(edit chapter: Chapter, id: SourceId, label: Label) {
-  chapter.sources[id] = labeled(chapter.sources[id], label)
+  source = labeled(chapter.sources[id], label)
+  is_renamed = source.editor_name != chapter.sources[id].editor_name
+  chapter.sources[id] = source
+  if is_renamed { settle(edit chapter, id) }
 }

@@ -18,6 +18,7 @@ import ./traced {
   stand_for, stands_for,
 }
 import ./unread { Span, unread_sources }
+import ./writings { as_pasted }
 
 part proofs/tracing
 
@@ -36,6 +37,7 @@ pub fn trace(manuscript: Manuscript, first_id: Int = 0) -> Chapter {
   var chapter = Chapter { first_note: pasted.first()?.number else 1, next_id: first_id }
   notes = trace_notes(edit chapter, pasted)
   prove are_traced(notes, manuscript.notes(), chapter.sources)
+  chapter.writings = as_pasted(notes, chapter.sources)
   spec sources = chapter.sources
   for at, page in manuscript.pages {
     invariant chapter.sources == sources
@@ -179,7 +181,7 @@ fn sources_in(notes: [List<Found>]) -> List<Source> {
 }
 
 // What's known on reaching a note: the references before it, and each note's id by its number.
-data Tracer {
+pub data Tracer {
   earlier: List<Entry> = [],
   targets: List<Target> = [],
   unread: List<Text> = [],
@@ -256,7 +258,7 @@ fn Tracer.trace_note(
   Note { id: note_id, pasted_as: number, references, ending: text[done..] }
 }
 
-fn Tracer.pass(edit self, note: Int, reference: Reference) {
+pub fn Tracer.pass(edit self, note: Int, reference: Reference) {
   // Pages play no part in following shorthand.
   @earlier.push(Entry { note, page: 0, cite: reference.cite() })
   @targets.push(reference.target)
@@ -337,27 +339,34 @@ fn Tracer.follow_short(
   }
 
   if @follow(form, note, chapter.sources) is some(cite) {
-    if not chapter.sources[cite.source].could_have(form.pin()) {
-      return :query(left_open(id, form.pin(), opinion))
-    }
-
-    @learn_name(edit chapter.sources[cite.source], form.name())
-    origin = if form.pin().is_empty() and not cite.pin.is_empty() {
-      Origin.carried
-    } else {
-      :traced
-    }
-
-    before = if form is :id(_) { @earlier.last()?.cite?.pin else "" } else { "" }
-    cites = in_own_section(edit chapter.sources, cite.in_opinion(opinion), before, @in_print)
-    return one_of(cites, origin, left_open(id, form.pin(), opinion))
+    return @traced_to(edit chapter.sources, id, form, cite, opinion)
   }
 
   query = @query(id, note, form, chapter.sources)
   :query(Query { ..query, opinion: opinion else query.opinion })
 }
 
-fn Tracer.query(self, id: Int, note: Int, form: Form, sources: [Source]) -> Query {
+// What shorthand stands for, once it has been followed to `cite`.
+pub fn Tracer.traced_to(
+  self,
+  edit sources: List<Source>,
+  id: Int,
+  form: Form,
+  cite: Cite,
+  opinion: Text?,
+) -> Target {
+  if not sources[cite.source].could_have(form.pin()) {
+    return :query(left_open(id, form.pin(), opinion))
+  }
+
+  @learn_name(edit sources[cite.source], form.name())
+  origin = if form.pin().is_empty() and not cite.pin.is_empty() { Origin.carried } else { :traced }
+  before = if form is :id(_) { @earlier.last()?.cite?.pin else "" } else { "" }
+  cites = in_own_section(edit sources, cite.in_opinion(opinion), before, @in_print)
+  one_of(cites, origin, left_open(id, form.pin(), opinion))
+}
+
+pub fn Tracer.query(self, id: Int, note: Int, form: Form, sources: [Source]) -> Query {
   if form is :id(pin) and @question_before(note) is some(query) {
     if pin.is_empty() { return query }
     if query.pin.is_empty() or unit_of(pin) == unit_of(query.pin) { return Query { ..query, pin } }
@@ -383,7 +392,7 @@ fn Tracer.follow(self, form: Form, note: Int, sources: [Source]) -> Cite? {
 }
 
 // Whether a supra was only followed by its name, and words that we can't read have that name too.
-fn Tracer.could_mean_unread(self, form: Form, note: Int, found: SourceId) -> Bool {
+pub fn Tracer.could_mean_unread(self, form: Form, note: Int, found: SourceId) -> Bool {
   :supra(name, target, _) = form else return false
   not @earlier.any(entry => entry.note == (target else note) and entry.cites(found))
     and @unread.any(words => Source { kind: :other, title: words }.answers_to(name))

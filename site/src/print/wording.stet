@@ -78,9 +78,7 @@ pub fn in_full(source: Source, written_pin: Str = "") -> List<Run> {
 
   author = if source.author.is_empty() { "" } else { "{source.author}, " }
   title = Run { text: source.title, is_italic: source.kind is :case | :book | :article }
-  [roman(author), title, roman(place + source.tail())].filter(
-    run => not run.text.is_empty()
-  )
+  [roman(author), title, roman(place + source.tail())].filter(run => not run.text.is_empty())
 }
 
 fn section(source: Source, pin: Str) -> Text {

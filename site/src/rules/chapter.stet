@@ -10,7 +10,14 @@ pub data Chapter {
   pages: List<Page> = [],
   // Passages, notes and references all take their ids from here.
   next_id: Int = 0,
+  // Where its queries were written, oldest first. An older page didn't keep these.
+  writings: List<Writing> = [],
 }
+
+// A paste or an edit that left the queries in `asked`. It keeps their notes and those that they
+// look back to, as they stood then, and the sources that were `known`.
+pub data Writing { asked: List<Int>, notes: List<Numbered>, known: List<SourceId> }
+pub data Numbered { number: Int, note: Note }
 
 pub data Page { key number: Int, passages: List<Passage> = [] }
 pub data Passage { key id: Int, prose: Prose, note: Note? }
@@ -57,6 +64,15 @@ pub type Doubt =
   | ambiguous_name
   | left_open
   | follows_stray
+
+// A reference that's resolved or in doubt, with the opinion that's named after it if there's one.
+pub fn Target.in_opinion(self, named: Text?) -> Target {
+  match self {
+    :source(cite, origin) => :source(cite.in_opinion(named), origin)
+    :query(query) => :query(Query { ..query, opinion: named else query.opinion })
+    :notes(_) | :unread => self
+  }
+}
 
 // What a reference that's in doubt would mean, if this were the answer.
 pub fn Query.cite_for(self, choice: Cite) -> Cite {

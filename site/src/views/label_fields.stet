@@ -23,7 +23,11 @@ pub view LabelFields(source: Source, label: Label, on.kind: Kind, on.name: Text)
         on.input={on.name(value)}
       />
       <small>
-        if is_nameable { "Optional. Yours outranks any other." } else { "Legislation takes no name." }
+        if is_nameable {
+          "Optional. Yours outranks any other."
+        } else {
+          "Legislation takes no name."
+        }
       </small>
     </label>
   </div>

@@ -38,7 +38,9 @@ view Queries() {
     if @open.is_empty() { <p class="quiet">"Nothing is in doubt."</p> }
     <ul class="queries">
       for citation in @open {
-        <Item note={citation.note} on.follow={attention.go_to(citation)}><span class="doubt">"{citation.written}"</span></Item>
+        <Item note={citation.note} on.follow={attention.go_to(citation)}>
+          <span class="doubt">"{citation.written}"</span>
+        </Item>
       }
     </ul>
   </section>
