@@ -1,4 +1,5 @@
 // Pastes, rearranges and prints chapters, for tests that need no page.
+import ./amending/merging { merge }
 import ./amending/naming { Label, relabel }
 import ./parse/manuscript { read_manuscript }
 import ./parse/tracing { trace }
@@ -90,6 +91,20 @@ pub fn refiled(take chapter: Chapter, row: Str, kind: Kind) -> Chapter {
   id = row_with(chapter, row)
   relabel(edit chapter, id, Label { kind, name: chapter.sources[id].editor_name })
   chapter
+}
+
+pub fn merged(take chapter: Chapter, kept: Str, other: Str, pins_carry: Bool = true) -> Chapter {
+  ids = (row_with(chapter, kept), row_with(chapter, other))
+  merge(edit chapter, ids.0, ids.1, pins_carry)
+  chapter
+}
+
+// The choices of each query, in full.
+pub fn offered(chapter: Chapter) -> List<Text> {
+  chapter.references().filter_map(reference => {
+    :query(query) = reference.target else return none
+    query.choices.map(it => plain(in_full(chapter.sources[it.source], it.pin))).join(" or ")
+  })
 }
 
 pub type Step = move(passage: u8, page: u8, index: u8) | remove(passage: u8)

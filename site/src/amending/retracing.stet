@@ -1,11 +1,13 @@
 // Traces the queries of one writing again, where they were written, with what the page now knows.
+// A writing keeps each merged source under its own id, since that decides what becomes of a pinpoint.
 import ../parse/opinions { opinion_named }
 import ../parse/tracing { Tracer }
 import ../parse/writings { form_of }
 import ../rules/chapter { Query, Reference, Target, Writing }
-import ../rules/library { best_fitting }
+import ../rules/library { best_fitting, merge }
+import ../rules/merges { collapsed, kept_for, sole_cite }
 import ../rules/queries { one_of, query_for }
-import ../rules/reading { Form, as_reader_knows, follow }
+import ../rules/reading { Form, antecedents, as_reader_knows, reported_sources, supra_sources }
 import ../rules/source { Cite, Source, SourceId }
 
 // `told` has the sources that the editor has just said something of, and `answers` the source that
@@ -28,7 +30,7 @@ pub fn Retracer.retrace(edit self, edit writing: Writing, edit sources: List<Sou
       if writing.asked.has(reference.id)
           and @target_of(reference, it.number, tracer, known, edit sources) is some(target)
           and target.in_opinion(named) != reference.target
-          and not @contradicts_answer(reference.id, target) {
+          and not @contradicts_answer(reference.id, target, sources) {
         @outcomes[reference.id] = target
       }
 
@@ -42,8 +44,10 @@ pub fn Retracer.retrace(edit self, edit writing: Writing, edit sources: List<Sou
 }
 
 // What follows a query that she has answered otherwise mustn't be traced through it.
-fn Retracer.contradicts_answer(self, id: Int, target: Target) -> Bool {
-  target is :source(cite, _) and @answers.get(id) is some(chosen) and cite.source != chosen
+fn Retracer.contradicts_answer(self, id: Int, target: Target, sources: [Source]) -> Bool {
+  target is :source(cite, _)
+    and @answers.get(id) is some(chosen)
+    and kept_for(cite.source, sources) != chosen
 }
 
 // What a query would now be traced to, if it's one that the page could ever follow.
@@ -56,11 +60,7 @@ fn Retracer.target_of(
   edit sources: List<Source>,
 ) -> Target? {
   :query(query) = reference.target else return none
-  if query.cited is some(source) {
-    fits = best_fitting(known, source, none).map(id => Cite { source: id, pin: query.pin })
-    if fits.is_empty() or (fits is [only] and not @told.has(only.source)) { return none }
-    return one_of(fits.map(fit => fit.in_opinion(query.opinion)), :in_full, query)
-  }
+  if query.cited is some(source) { return @fitted(query, source, known, edit sources) }
 
   form = try form_of(reference, known)
   is_first = tracer.earlier.last()?.note != note
@@ -69,15 +69,48 @@ fn Retracer.target_of(
     return :query(Query { ..asked, doubt: :follows_stray })
   }
 
-  cite = meant(form, note, tracer, known)
+  cite = meant(form, note, tracer, known, sources)
     else return :query(tracer.query(reference.id, note, form, known))
-
-  // An edit may since have taken a name from one of its choices, and that says nothing of another.
-  if form is not :id(_) and query.choices.size > 1 and not @told.has(cite.source) { return none }
-  tracer.traced_to(edit sources, reference.id, form, cite, none)
+  if form is not :id(_) and query.choices.size > 1 and not @is_told(cite, sources) { return none }
+  target = tracer.traced_to(edit sources, reference.id, form, cite, none)
+  collapsed(target, sources)
 }
 
-fn meant(form: Form, note: Int, tracer: Tracer, known: [Source]) -> Cite? {
-  cite = try follow(form, note, tracer.earlier, known)
-  if tracer.could_mean_unread(form, note, cite.source) { none } else { cite }
+// An edit may since have reworded one of a query's choices, and that says nothing for another.
+fn Retracer.is_told(self, cite: Cite, sources: [Source]) -> Bool {
+  @told.has(kept_for(cite.source, sources))
+}
+
+// What becomes of a full citation that several sources fitted.
+fn Retracer.fitted(
+  self,
+  query: Query,
+  cited: Source,
+  known: [Source],
+  edit sources: List<Source>,
+) -> Target? {
+  fits = best_fitting(known, cited, none).map(id => Cite { source: id, pin: query.pin })
+  if not fits.any(fit => @is_told(fit, sources)) { return none }
+  target = collapsed(one_of(fits.map(it => it.in_opinion(query.opinion)), :in_full, query), sources)
+  if target is :source(cite, _) { merge(edit sources[cite.source], cited) }
+  target
+}
+
+// What a reader would follow shorthand to, if she knew which wordings are of one source.
+fn meant(form: Form, note: Int, tracer: Tracer, known: [Source], sources: [Source]) -> Cite? {
+  pin = form.pin()
+  fits = match form {
+    :supra(name, target, _) => supra_sources(name, target, tracer.earlier, known)
+    :reporter(name, volume, _) => reported_sources(name, volume, pin, known)
+    else => {
+      followed = antecedents(note, tracer.earlier)
+      cites = followed.filter_map(entry => entry.cite)
+      if cites.size < followed.size or sole_cite(cites, sources) is none { return none }
+      last = cites[cites.size - 1]
+      return Cite { ..last, pin: if pin.is_empty() { last.pin } else { pin } }
+    }
+  }
+
+  cite = try sole_cite(fits.map(source => Cite { source, pin }), sources)
+  if fits.all(id => tracer.could_mean_unread(form, note, id)) { none } else { cite }
 }

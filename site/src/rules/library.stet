@@ -1,7 +1,7 @@
 // Keeps one entry for each source, however many times and ways a chapter cites it in full.
 import ./likeness { could_be_one_name }
 import ./reading { ids_where }
-import ./source { Cite, Source, SourceId, spelling_key, unit_of }
+import ./source { Cite, Source, SourceId, spelling_key, unit_of, without_hereinafter }
 
 // Whether every source is still there under its id, and is still the same authority, however it's
 // now worded. So a reference that's left alone means what it did.
@@ -158,6 +158,19 @@ pub fn merge(edit entry: Source, source: Source) {
   entry.history = history
 }
 
+// Adds the later history and the archive links of a source that the editor has merged into this one.
+pub fn take_over(edit entry: Source, other: Source) {
+  claim is_still(old entry, entry)
+
+  var wording = copy entry
+  wording.history = both_histories(entry.history, without_hereinafter(other.history))
+  for link in other.links().words() {
+    if not wording.links().contains(link) { wording.ending.add(" {link}") }
+  }
+
+  adopt(edit entry, wording)
+}
+
 fn both_histories(first: Str, second: Str) -> Text {
   if spelling_key(first).contains(spelling_key(second)) { return first }
   if spelling_key(second).contains(spelling_key(first)) { second } else { first + second }
@@ -206,7 +219,7 @@ fn adopt(edit entry: Source, take wording: Source) {
   loses_docket = entry.is_filing() and docket(entry) is not none and docket(wording) is none
   loses_edition = edition(entry) is not none and edition(wording) is none
   if is_in_one_place(entry, wording) and not loses_docket and not loses_edition {
-    entry = Source { ..wording, editor_name: entry.editor_name, filed_as: entry.filed_as }
+    entry = Source { ..wording, editor_name: entry.editor_name, filed_as: entry.filed_as, merged: entry.merged }
   }
 }
 

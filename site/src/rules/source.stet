@@ -37,7 +37,11 @@ pub data Source {
   // The name that the editor gave it, and the kind that she filed it under.
   editor_name: Text = "",
   filed_as: Kind? = none,
+  merged: Merged? = none,
 }
+
+// The source that the editor has made this one part of, and whether its pinpoints carry over.
+pub data Merged { into: SourceId, keeps_pins: Bool }
 
 // A source's position in its chapter's list of sources, which only ever grows.
 pub type SourceId = Size
@@ -75,6 +79,11 @@ pub fn Source.is_filing(self) -> Bool { not @filed_in.is_empty() }
 
 pub fn Source.has_sections(self) -> Bool {
   @volume.is_empty() and not @start.is_empty() and not @is_filing()
+}
+
+// The pinpoint that means all of it.
+pub fn Source.whole_pin(self) -> Text {
+  if @has_sections() { @start } else { "" }
 }
 
 // A set of rules is a code whose sections are bare numbers.
@@ -155,6 +164,18 @@ pub fn Source.links(self) -> Text {
     .filter(is_link)
     .map(link => " {link}")
     .join("")
+}
+
+// Its own words, with no archive link, "hereinafter" or later history.
+pub fn Source.bare(self) -> Source {
+  var ending = without_hereinafter(@ending)
+  for link in @links().words() { ending = ending.replace(", {link}", "").replace(" {link}", "") }
+  Source { ..self, ending, history: "" }
+}
+
+pub fn without_hereinafter(text: Str) -> Text {
+  (before, some(rest)) = text.cut_text(" [hereinafter ") else return text
+  before + (rest.cut(']').1 else "")
 }
 
 // An address in brackets, such as "[https://perma.cc/AB12-CD34]".

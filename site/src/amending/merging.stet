@@ -1,0 +1,67 @@
+// Makes two rows one.
+import ../print/wording { in_full, plain }
+import ../rules/chapter { Chapter }
+import ../rules/library { take_over }
+import ../rules/likeness { could_be_one_name }
+import ../rules/merges { follow_merges }
+import ../rules/source { Merged, Source, SourceId, spelling_key }
+import ./settling { settle }
+
+// A code's section or a rule merges only with the same one. We can't tell which code another name
+// such as "I.R.C." is for, so there the editor's word is taken.
+pub fn can_merge(a: Source, b: Source) -> Bool {
+  if not a.has_sections() and not b.has_sections() { return true }
+  is_one_code = could_be_one_name(a.title, b.title) or not a.is_legislation() or not b.is_legislation()
+  a.has_sections() and b.has_sections() and a.start == b.start and is_one_code
+}
+
+// Whether they differ in volume, first page or edition, so that a page of one may not be the other's.
+pub fn are_paged_apart(a: Source, b: Source) -> Bool {
+  spelling_key(a.volume) != spelling_key(b.volume)
+    or a.start != b.start
+    or printing(a) != printing(b)
+}
+
+// A work with no volume of its own is told by its numbers, as in "4 Blackstone", and by the
+// parentheses that give its date or edition. So is a filing, which has its case's volume.
+fn printing(source: Source) -> List<Text> {
+  if not source.volume.is_empty() and not source.is_filing() { return [] }
+  row = plain(in_full(source.bare())).cut_text(" http").0
+  numbers = row.words().list().filter(word => word[0].is_digit()).map(word => word.trim_suffix(","))
+  dates = row.split_text("(")[1..].map(part => part.cut(')').0).filter(part => {
+    part.bytes.any(byte => byte.is_digit()) or part.contains(" ed.")
+  })
+
+  (numbers + dates).map(spelling_key)
+}
+
+// `kept` gains the references of `other`, with their pinpoints if those carry over.
+pub fn merge(edit chapter: Chapter, kept: SourceId, other: SourceId, pins_carry: Bool) {
+  require kept != other and can_merge(chapter.sources[kept], chapter.sources[other])
+
+  join(edit chapter.sources, kept, other, pins_carry)
+  for edit page in chapter.pages {
+    for edit passage in page.passages {
+      if edit passage.note is some(note) { follow_merges(edit note, chapter.sources) }
+    }
+  }
+
+  settle(edit chapter, kept)
+}
+
+fn join(edit sources: List<Source>, kept: SourceId, other: SourceId, pins_carry: Bool) {
+  lost = copy sources[other]
+  take_over(edit sources[kept], lost)
+  if sources[kept].editor_name.is_empty() and sources[kept].takes_name() {
+    sources[kept].editor_name = lost.editor_name
+  }
+
+  // What was merged into the other goes along with it.
+  wording = copy sources[kept]
+  for id in 0..sources.size {
+    if id != other and sources[id].merged?.into != other { continue }
+    is_carried = pins_carry and (id == other or sources[id].merged?.keeps_pins == true)
+    keeps_pins = is_carried or not are_paged_apart(sources[id], wording)
+    sources[id].merged = Merged { into: kept, keeps_pins }
+  }
+}
