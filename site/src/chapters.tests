@@ -1,5 +1,5 @@
 // Pastes, rearranges and prints chapters, for tests that need no page.
-import ./amending/merging { merge }
+import ./amending/merging { answer, merge }
 import ./amending/naming { Label, relabel }
 import ./parse/manuscript { read_manuscript }
 import ./parse/tracing { trace }
@@ -11,7 +11,6 @@ import ./rules/arranging { Place, move, place_of, remove }
 import ./rules/authorities { table_of_authorities }
 import ./rules/chapter { Chapter }
 import ./rules/house { HouseRules }
-import ./rules/queries { answer }
 import ./rules/source { Kind, SourceId }
 
 // Note 1 is called on page 1, note 2 on page 2, and so on.

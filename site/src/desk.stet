@@ -4,6 +4,7 @@ import sha256
 import storage
 import extra/undo
 import widgets/toasts
+import ./amending/merging
 import ./amending/naming { Label }
 import ./parse/manuscript { Manuscript }
 import ./parse/tracing { trace }
@@ -15,7 +16,6 @@ import ./rules/arranging { Place, place_of }
 import ./rules/authorities { table_of_authorities }
 import ./rules/chapter { Chapter }
 import ./rules/house { HouseRules }
-import ./rules/queries
 import ./rules/source { Cite, SourceId }
 import ./sample { sample_chapter }
 import ./saved { Desk, read_desk }
@@ -162,7 +162,7 @@ pub fn revise(passage_id: Int, draft: Draft) {
 
 pub fn answer(question: Int, choice: Cite) {
   var next = copy @chapter
-  queries.answer(edit next, question, choice)
+  merging.answer(edit next, question, choice)
   commit(next, @rules, "Query answered.")
 }
 

@@ -1,6 +1,6 @@
 // The editor makes two rows one.
 import ./amending/merging { are_paged_apart, can_merge }
-import ./chapters { indexed, merged, named, offered, printed, traced, without }
+import ./chapters { answered, indexed, merged, named, offered, printed, retyped, traced, without }
 import ./rules/source { Source }
 
 const carpenter = "Carpenter v. United States, 585 U.S. 296"
@@ -140,4 +140,60 @@ test "a citation or a section that two editions fitted is settled when they're o
   one = merged(chapter, "2018", "1994", pins_carry: false)
   expect indexed(one)[1] == "18 U.S.C. § 2703 (2018) [https://perma.cc/A-1]: 1, 2, 3, 4, 6"
   expect printed(one)[2..4] == ["Id. § 2703(d).", "Id."] and printed(one)[5].contains("§ 2703(a)")
+}
+
+test "a citation that's typed in either wording is the merged source, in the wording that was kept" {
+  chapter = merged(traced(misspelled), carpenter, carpentar)
+  for typed in [
+    "{carpentar}, 312 (2018).",
+    "{carpenter}, 312 (2018).",
+    "Carpentar, 585 U.S. at 312.",
+    "Carpentar, supra note 1, at 312.",
+    "585 U.S. 296, 312 (2018).",
+    "585 U.S. at 312.",
+  ] {
+    edited = retyped(chapter, 2, typed)
+    expect indexed(edited) == ["{carpenter} (2018): 1, 2, 3, 4"]
+    expect printed(edited)[1..]
+      == ["Id. at 312.", "Id. at 325 (Kennedy, J., dissenting).", "Id. at 327."]
+  }
+
+  over_its_own = retyped(chapter, 1, "{carpentar}, 5 (2018) [https://perma.cc/A-1].")
+  expect printed(over_its_own)[0] == "{carpenter}, 5 (2018) [https://perma.cc/A-1]."
+  after_both = retyped(chapter, 2, "{carpentar} (2018); {carpenter} (2018); id. at 300.")
+  expect printed(after_both)[1] == "Carpenter, 585 U.S. 296; id.; id. at 300."
+}
+
+test "pinpoints that didn't carry over are dropped from what's typed later too" {
+  chapter = merged(traced(two_reporters), katz, unofficial, pins_carry: false)
+  for typed in ["{unofficial}, 512 (1967)", "Katz, 88 S. Ct. at 512"] {
+    edited = retyped(chapter, 4, "18 U.S.C. § 2701. {typed}. Katz, 389 U.S. at 352.")
+    expect edited.references().last_items(2).filter_map(it => it.cite()?.pin) == ["", "352"]
+    expect indexed(edited)[0] == "{katz} (1967): 1, 3, 4" and indexed(edited).size == 2
+  }
+}
+
+test "a wording that was merged follows its source into another" {
+  chapter = traced([
+    "{carpenter} (2018).",
+    "{carpentar} (2018).",
+    "Carpenter v. U.S., 138 S. Ct. 2206 (2018).",
+  ])
+  one = merged(merged(chapter, carpenter, carpentar), "S. Ct.", carpenter, pins_carry: false)
+  edited = retyped(one, 2, "{carpentar}, 300 (2018).")
+  expect printed(edited) == ["Carpenter v. U.S., 138 S. Ct. 2206 (2018).", "Id.", "Id."]
+}
+
+test "an id. that's answered or typed never brings back an edition that was merged" {
+  chapter = traced([
+    "18 U.S.C. § 2703 (1994).",
+    "18 U.S.C. § 2703 (2018).",
+    "{terry}; 18 U.S.C. § 2701 (1994).",
+    "Id. § 2703(a).",
+  ])
+  one = merged(chapter, "2703 (2018)", "2703 (1994)")
+  typed = retyped(one, 4, "18 U.S.C. § 2701 (1994); id. § 2703(a).")
+  for later in [answered(one, 0), typed] {
+    expect indexed(later)[2..] == ["18 U.S.C. § 2703 (2018): 1, 2, 4"]
+  }
 }

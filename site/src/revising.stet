@@ -1,4 +1,5 @@
 // Edits one passage. Only its own note is traced again, so every other reference keeps its source.
+import ./amending/settling { settle_typed }
 import ./parse/marks { tidy }
 import ./parse/opinions { opinion_named }
 import ./parse/scan { scan }
@@ -9,6 +10,7 @@ import ./print/edition { Citation, Edition, SetPassage }
 import ./rules/arranging { passage_at, place_of }
 import ./rules/chapter { Chapter, Note, Prose, Query, Reference, Setting, Target, keeps_frame }
 import ./rules/library { keeps_sources, rename }
+import ./rules/merges { has_merges }
 import ./rules/source { Source }
 import ./untouched { untouched }
 
@@ -53,11 +55,14 @@ pub fn revised(take chapter: Chapter, edition: Edition, passage_id: Int, draft: 
   if text.is_empty() {
     passage.note = none
   } else if text != seen.note?.text() {
-    settled = untouched(seen, text, chapter.sources)
+    before = copy chapter.sources
+    settled = untouched(seen, text, before)
     rename_retyped(edit chapter.sources, seen.note?.citations else [], text)
     var note = trace_in_place(edit chapter, place, text, settled)
     if passage.note is some(was) { keep_untouched(edit note, was, seen.note?.citations else []) }
-    chapter.writings.extend(as_typed(chapter, place, note))
+    var writings = as_typed(chapter, place, note)
+    if has_merges(before) { settle_typed(edit note, edit writings, edit chapter.sources, before) }
+    chapter.writings.extend(writings)
     passage.note = note
   }
 

@@ -3,8 +3,9 @@ import ../print/wording { in_full, plain }
 import ../rules/chapter { Chapter }
 import ../rules/library { take_over }
 import ../rules/likeness { could_be_one_name }
-import ../rules/merges { follow_merges }
-import ../rules/source { Merged, Source, SourceId, spelling_key }
+import ../rules/merges { follow_merges, has_merges }
+import ../rules/queries
+import ../rules/source { Cite, Merged, Source, SourceId, spelling_key }
 import ./settling { settle }
 
 // A code's section or a rule merges only with the same one. We can't tell which code another name
@@ -40,13 +41,22 @@ pub fn merge(edit chapter: Chapter, kept: SourceId, other: SourceId, pins_carry:
   require kept != other and can_merge(chapter.sources[kept], chapter.sources[other])
 
   join(edit chapter.sources, kept, other, pins_carry)
+  pass_on(edit chapter)
+  settle(edit chapter, kept)
+}
+
+// An answer may lead an id. to a section that has been merged.
+pub fn answer(edit chapter: Chapter, question: Int, choice: Cite) {
+  queries.answer(edit chapter, question, choice)
+  if has_merges(chapter.sources) { pass_on(edit chapter) }
+}
+
+fn pass_on(edit chapter: Chapter) {
   for edit page in chapter.pages {
     for edit passage in page.passages {
       if edit passage.note is some(note) { follow_merges(edit note, chapter.sources) }
     }
   }
-
-  settle(edit chapter, kept)
 }
 
 fn join(edit sources: List<Source>, kept: SourceId, other: SourceId, pins_carry: Bool) {

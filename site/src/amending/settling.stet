@@ -1,7 +1,8 @@
 // Brings the queries up to date, once the editor has marked, named or merged a source.
 import ../parse/opinions { opinion_named }
-import ../rules/chapter { Chapter, Note, Target }
-import ../rules/merges { merged_target }
+import ../rules/chapter { Chapter, Note, Target, Writing }
+import ../rules/library { take_over }
+import ../rules/merges { follow_merges, merged_target }
 import ../rules/source { Source, SourceId }
 import ./retracing { Retracer }
 
@@ -16,6 +17,24 @@ pub fn settle(edit chapter: Chapter, told: SourceId) {
     for edit passage in page.passages {
       if edit passage.note is some(note) { settle_in(edit note, retracer.outcomes, chapter.sources) }
     }
+  }
+}
+
+// Passes on to the kept sources whatever a note that's just been typed cites in a merged wording.
+// `writings` has its own, if it left any query, and `before` has the sources as they were.
+pub fn settle_typed(
+  edit note: Note,
+  edit writings: List<Writing>,
+  edit sources: List<Source>,
+  before: [Source],
+) {
+  var retracer = Retracer { told: sources.filter_map(source => source.merged?.into) }
+  for edit writing in writings { retracer.retrace(edit writing, edit sources) }
+  settle_in(edit note, retracer.outcomes, sources)
+  follow_merges(edit note, sources)
+  for id, was in before {
+    merged = was.merged else continue
+    if sources[id] != was { take_over(edit sources[merged.into], copy sources[id]) }
   }
 }
 

@@ -35,6 +35,7 @@ pub fn as_typed(chapter: Chapter, place: Place, note: Note) -> List<Writing> {
 
   var known = cited_in(chapter.entries())
   for id in note.references.flat_map(sources_of) { known.add(id) }
+  for id in ids_where(chapter.sources, source => source.merged is not none) { known.add(id) }
   [Writing { asked, notes: looked_back_to(numbered, asked, chapter.sources), known: known.keys() }]
 }
 

@@ -46,11 +46,12 @@ spec fn title_key(source: Source) -> [u8] {
 
 // The sources that a citation could be of. If it's typed into a chapter that has been worked on,
 // `in_print` has those that are still cited, and it takes nothing from one that has been removed.
+// One that has been merged wasn't removed.
 fn fitting(sources: [Source], source: Source, in_print: read Set<SourceId>?) -> List<SourceId> {
   claim every id in result { id < sources.size and is_same(sources[id], source) }
 
   all = ids_where(sources, other => is_same(other, source))
-  cited = all.filter(id => in_print?.has(id) else true)
+  cited = all.filter(id => sources[id].merged is not none or (in_print?.has(id) else true))
   if cited.is_empty() { all.filter(id => not leaves_out(source, sources[id])) } else { cited }
 }
 
@@ -70,6 +71,7 @@ pub fn best_fitting(
 
   found = fitting(sources, source, in_print)
   if found.size <= 1 { return found }
+  if found.first_where(id => sources[id] == source) is some(id) { return [id] }
   if found.first_where(id => says_as_much(sources[id], source)) is some(id) { return [id] }
   if source.title.is_empty() or source.is_filing() { return found }
   named = found.filter(id => sources[id].is_called(source.title))
