@@ -63,7 +63,7 @@ main [role="tabpanel"] { margin: 0; padding: 1rem 0 0 }
   font-family: var(--serif);
 }
 
-.source-menu [role="menuitem"] {
+.source-menu :is([role="menuitem"], [role="option"]) {
   height: auto;
   font: inherit;
   text-align: start;

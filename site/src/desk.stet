@@ -172,4 +172,10 @@ pub fn relabel(source: SourceId, label: Label) {
   commit(next, @rules, "Source saved.")
 }
 
+pub fn merge(kept: SourceId, other: SourceId, pins_carry: Bool) {
+  var next = copy @chapter
+  merging.merge(edit next, kept, other, pins_carry)
+  commit(next, @rules, "Sources merged.")
+}
+
 pub fn set_rules(rules: HouseRules) { commit(@chapter, rules, "House rule changed.") }

@@ -1,6 +1,10 @@
 // The editor makes two rows one.
+import test_tabs { BrowserTab, css, open_tab, role }
 import ./amending/merging { are_paged_apart, can_merge }
-import ./chapters { answered, indexed, merged, named, offered, printed, retyped, traced, without }
+import ./chapters {
+  answered, indexed, merged, named, offered, one_to_a_page, printed, retyped, traced, without,
+}
+import ./helpers { note, paste_chapter }
 import ./rules/source { Source }
 
 const carpenter = "Carpenter v. United States, 585 U.S. 296"
@@ -196,4 +200,60 @@ test "an id. that's answered or typed never brings back an edition that was merg
   for later in [answered(one, 0), typed] {
     expect indexed(later)[2..] == ["18 U.S.C. § 2703 (2018): 1, 2, 4"]
   }
+}
+
+const pins_question = "Do the other's pinpoints carry over?"
+
+fn begin_merge(tab: BrowserTab, number: Int, search: Str) {
+  tab.click(css("#note-{number} .mark"))
+  tab.click("Name, refile or merge…")
+  tab.type("Merge with", search)
+  tab.press("enter")
+}
+
+test "two spellings are merged with no question, and that outlasts a reload" with test_tabs {
+  tab = open_tab("/")
+  paste_chapter(tab, one_to_a_page(misspelled))
+  begin_merge(tab, 3, "carpenter")
+  expect not tab.is_visible(pins_question)
+  tab.click(role(:radio, "{carpenter} (2018)"))
+  tab.click(role(:button, "Merge"))
+  expect note(tab, 3) == "Carpenter, 585 U.S. at 325 (Kennedy, J., dissenting)."
+
+  tab.reload()
+  tab.click("Edit note 2")
+  tab.type("Note", "{carpentar}, 312 (2018).")
+  expect tab.texts(css(".preview li")) == ["{carpenter}, 312 (2018)"]
+  tab.click("Save")
+  expect tab.texts(css(".note-text"))[1..]
+    == ["Id. at 312.", "Id. at 325 (Kennedy, J., dissenting).", "Id. at 327."]
+  tab.click(role(:tab, "Clean copy"))
+  expect tab.texts(css(".table-page dt, .table-page dd")) == ["{carpenter} (2018)", "1, 2, 3, 4"]
+
+  // A fresh paste starts without it.
+  paste_chapter(tab, one_to_a_page(misspelled))
+  expect tab.texts(css(".note-text")) == misspelled
+}
+
+test "two reporters are merged once the editor says what becomes of the pinpoints" with test_tabs {
+  tab = open_tab("/")
+  paste_chapter(tab, one_to_a_page(two_reporters))
+  begin_merge(tab, 1, "S. Ct.")
+  expect tab.is_visible(pins_question) and tab.is_disabled(role(:button, "Merge"))
+  tab.click("No, drop them")
+  tab.click(role(:button, "Merge"))
+  expect note(tab, 1) == two_reporters[0] and note(tab, 3) == "Katz, 389 U.S. 347."
+  expect tab.texts(css(".repairs ins")) == ["Katz, 389 U.S. 347"]
+
+  tab.click("Undo")
+  expect tab.texts(css(".note-text")) == two_reporters
+  begin_merge(tab, 3, "389")
+  tab.click(role(:radio, "{katz} (1967)"))
+  tab.click("Yes, keep them")
+  tab.click(role(:button, "Merge"))
+  expect note(tab, 3) == "Katz, 389 U.S. at 511."
+
+  begin_merge(tab, 2, "2703")
+  expect tab.has_text(css("dialog"), "These can't be merged.")
+  expect tab.count(role(:button, "Merge")) == 0
 }

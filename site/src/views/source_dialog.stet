@@ -1,10 +1,11 @@
-// Names a source and refiles it.
+// Names a source, refiles it, or merges it with another.
 import widgets/dialog
 import ../amending/naming { Label }
 import ../desk
 import ../print/wording { in_full }
 import ../rules/source { Source, SourceId }
 import ./label_fields { LabelFields }
+import ./merge_form { MergeForm }
 import ./type { Runs }
 
 pub view SourceDialog(id: SourceId, source: Source, on.close) {
@@ -29,5 +30,6 @@ pub view SourceDialog(id: SourceId, source: Source, on.close) {
         <button class="primary">"Save"</button>
       </footer>
     </form>
+    <MergeForm id={id} on.close={on.close()}/>
   </dialog.AlertDialog>
 }
