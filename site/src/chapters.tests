@@ -1,8 +1,11 @@
 // Pastes, rearranges and prints chapters, for tests that need no page.
+import ./amending/marking { Pick, mark, plan }
 import ./amending/merging { answer, merge }
 import ./amending/naming { Label, relabel }
+import ./amending/picking { Sheet }
 import ./parse/manuscript { read_manuscript }
 import ./parse/tracing { trace }
+import ./parse/unread { Span }
 import ./print/edition { typeset }
 import ./print/plain_text { page_list }
 import ./print/wording { in_full, plain }
@@ -97,6 +100,34 @@ pub fn merged(take chapter: Chapter, kept: Str, other: Str, pins_carry: Bool = t
   merge(edit chapter, ids.0, ids.1, pins_carry)
   chapter
 }
+
+// The chapter with these words marked in the note that now has this number. The pinpoint is the
+// last place among them that has `pin`.
+pub fn marked(
+  take chapter: Chapter,
+  number: Int,
+  words: Str,
+  pin: Str,
+  kind: Kind,
+  name: Str = "",
+) -> Chapter {
+  note = chapter.passages().filter_map(it => it.note)[number - 1]
+  set = typeset(chapter, HouseRules {}).pages.flat_map(page => page.notes())[number - 1]
+  sheet = Sheet.of(note, set, chapter.sources)
+  from =
+    sheet.layout.text.bytes.find_last_bytes(words) else panic("“{sheet.layout.text}” lacks them")
+  at = from + (words.bytes.find_last_bytes(pin) else panic("the pinpoint is among the words"))
+  pick = Pick {
+    words: Span { from, to: from + words.size },
+    pin: if pin.is_empty() { none } else { Span { from: at, to: at + pin.size } },
+    label: Label { kind, name },
+  }
+
+  mark(edit chapter, plan(chapter, sheet, pick))
+  chapter
+}
+
+pub fn unread(chapter: Chapter) -> List<Text> { chapter.unread().map(it => it.words) }
 
 // The choices of each query, in full.
 pub fn offered(chapter: Chapter) -> List<Text> {

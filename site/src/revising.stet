@@ -61,7 +61,10 @@ pub fn revised(take chapter: Chapter, edition: Edition, passage_id: Int, draft: 
     var note = trace_in_place(edit chapter, place, text, settled)
     if passage.note is some(was) { keep_untouched(edit note, was, seen.note?.citations else []) }
     var writings = as_typed(chapter, place, note)
-    if has_merges(before) { settle_typed(edit note, edit writings, edit chapter.sources, before) }
+    if has_merges(before) {
+      settle_typed(edit note, edit writings, edit chapter.sources, before)
+    }
+
     chapter.writings.extend(writings)
     passage.note = note
   }

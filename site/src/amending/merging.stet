@@ -12,11 +12,13 @@ import ./settling { settle }
 // such as "I.R.C." is for, so there the editor's word is taken.
 pub fn can_merge(a: Source, b: Source) -> Bool {
   if not a.has_sections() and not b.has_sections() { return true }
-  is_one_code = could_be_one_name(a.title, b.title) or not a.is_legislation() or not b.is_legislation()
+  is_one_code =
+    could_be_one_name(a.title, b.title) or not a.is_legislation() or not b.is_legislation()
   a.has_sections() and b.has_sections() and a.start == b.start and is_one_code
 }
 
-// Whether they differ in volume, first page or edition, so that a page of one may not be the other's.
+// Whether they differ in volume, first page or edition, so that a page of one may not be the
+// other's.
 pub fn are_paged_apart(a: Source, b: Source) -> Bool {
   spelling_key(a.volume) != spelling_key(b.volume)
     or a.start != b.start

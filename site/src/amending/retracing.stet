@@ -1,5 +1,6 @@
 // Traces the queries of one writing again, where they were written, with what the page now knows.
-// A writing keeps each merged source under its own id, since that decides what becomes of a pinpoint.
+// A writing keeps each merged source under its own id, since that decides what becomes of a
+// pinpoint.
 import ../parse/opinions { opinion_named }
 import ../parse/tracing { Tracer }
 import ../parse/writings { form_of }

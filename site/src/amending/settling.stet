@@ -15,7 +15,9 @@ pub fn settle(edit chapter: Chapter, told: SourceId) {
   for edit writing in chapter.writings { retracer.retrace(edit writing, edit chapter.sources) }
   for edit page in chapter.pages {
     for edit passage in page.passages {
-      if edit passage.note is some(note) { settle_in(edit note, retracer.outcomes, chapter.sources) }
+      if edit passage.note is some(note) {
+        settle_in(edit note, retracer.outcomes, chapter.sources)
+      }
     }
   }
 }

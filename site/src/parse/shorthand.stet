@@ -53,14 +53,14 @@ fn id(before: Str, rest: Str) -> Short? {
 
 // How much of `text` is shorthand, if `after` follows that. The period of "Id." or "op. cit." may
 // end the sentence too, and then any other form will need it.
-fn size_before(after: Str, text: Str) -> Int {
+pub fn size_before(after: Str, text: Str) -> Int {
   size = text.size - after.size
   ends_sentence =
     after.is_empty() or (after.strip_prefix(" ") is some(next) and opens_sentence(next))
   if ends_sentence and text[size - 1] == '.' { size - 1 } else { size }
 }
 
-fn opens_sentence(text: Str) -> Bool {
+pub fn opens_sentence(text: Str) -> Bool {
   ["“", "\"", "‘", "'"].any(quote => text.starts_with(quote))
     or text.get(0) is some('0'..='9')
     or words.is_capitalized(text.trim_prefix("["))

@@ -29,7 +29,14 @@ pub fn unread_sources(text: Str, cited: [Span], histories: [Span]) -> List<Span>
 }
 
 fn Span.has(self, at: Int) -> Bool { @from <= at < @to }
-fn Span.of(self, text: Str) -> Str { text[@from..@to] }
+pub fn Span.of(self, text: Str) -> Str { text[@from..@to] }
+pub fn Span.holds(self, inner: Span) -> Bool { @from <= inner.from < inner.to <= @to }
+pub fn Span.overlaps(self, other: Span) -> Bool { @from < other.to and other.from < @to }
+
+// The same stretch, counted from the start of `outer`.
+pub fn Span.within(self, outer: Span) -> Span {
+  Span { from: @from - outer.from, to: @to - outer.from }
+}
 
 // The parts of `whole` between separators, leaving out those that are empty.
 fn split(text: Str, whole: Span, separator: Ascii) -> List<Span> {

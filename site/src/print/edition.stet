@@ -2,7 +2,7 @@
 // afresh. Everything that the page shows or exports is read from this.
 import ../parse/opinions { opinion_named }
 import ../parse/pointers { pointer_before }
-import ../parse/shorthand { bare_numbers }
+import ../parse/shorthand { bare_numbers, opens_sentence }
 import ../parse/words
 import ../rules/chapter { Chapter, Note, Origin, Prose, Query, Reference, notes_in, references_in }
 import ../rules/house { Choice, HouseRules, IdWord, choose_forms }
@@ -235,5 +235,10 @@ fn Setter.prose_after(self, citations: [Citation], prose: Str) -> Text {
   text = last.text()
   history = if last.cite() is some(cite) { @sources[cite.source].history[..] } else { "" }
   rest = if text.ends_with(history) { prose.trim_prefix(history) } else { prose }
-  if text.ends_with(".") { rest.trim_prefix(".") } else { rest }
+  if text.ends_with(".") { return rest.trim_prefix(".") }
+
+  // Marked words may have ended their sentence with an abbreviation, which other forms don't have.
+  had_period = last.sense is :source(_, :in_full, _) and last.written.ends_with(".")
+  ends_sentence = rest.is_empty() or (rest.strip_prefix(" ") is some(next) and opens_sentence(next))
+  if had_period and ends_sentence { ".{rest}" } else { rest }
 }

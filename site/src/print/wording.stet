@@ -61,6 +61,12 @@ fn has_act_section(source: Source, pin: Str) -> Bool {
 }
 
 pub fn in_full(source: Source, written_pin: Str = "") -> List<Run> {
+  if source.marked is some(:words(report, joint)) {
+    rest = report + marked_tail(source, joint, written_pin)
+    is_headless = source.title.is_empty() and report.is_empty()
+    return headed(source, if is_headless { rest.trim_start_chars(ascii_set(", ")) } else { rest })
+  }
+
   pin = source.own_pin(written_pin)
   if source.has_sections() {
     return [roman("{source.heading()} {section(source, pin)}{source.ending}")]
@@ -76,9 +82,22 @@ pub fn in_full(source: Source, written_pin: Str = "") -> List<Run> {
     "{if source.title.is_empty() { "" } else { ", " }}{report(source, pin)}"
   }
 
+  headed(source, place + source.tail())
+}
+
+fn headed(source: Source, rest: Str) -> List<Run> {
   author = if source.author.is_empty() { "" } else { "{source.author}, " }
   title = Run { text: source.title, is_italic: source.kind is :case | :book | :article }
-  [roman(author), title, roman(place + source.tail())].filter(run => not run.text.is_empty())
+  [roman(author), title, roman(rest)].filter(run => not run.text.is_empty())
+}
+
+// A pinpoint that has no place of its own still comes before any link, "hereinafter" or history.
+fn marked_tail(source: Source, joint: Text?, pin: Str) -> Text {
+  tail = source.tail()
+  if pin.is_empty() { return tail }
+  if joint is some(words) { return words + pin + tail }
+  dated = source.dated()
+  "{dated}{if is_division(pin) { "" } else { "," }}{at(pin)}{tail[dated.size..]}"
 }
 
 fn section(source: Source, pin: Str) -> Text {

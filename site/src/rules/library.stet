@@ -160,7 +160,8 @@ pub fn merge(edit entry: Source, source: Source) {
   entry.history = history
 }
 
-// Adds the later history and the archive links of a source that the editor has merged into this one.
+// Adds the later history and the archive links of a source that the editor has merged into this
+// one.
 pub fn take_over(edit entry: Source, other: Source) {
   claim is_still(old entry, entry)
 
@@ -221,7 +222,12 @@ fn adopt(edit entry: Source, take wording: Source) {
   loses_docket = entry.is_filing() and docket(entry) is not none and docket(wording) is none
   loses_edition = edition(entry) is not none and edition(wording) is none
   if is_in_one_place(entry, wording) and not loses_docket and not loses_edition {
-    entry = Source { ..wording, editor_name: entry.editor_name, filed_as: entry.filed_as, merged: entry.merged }
+    entry = Source {
+      ..wording,
+      editor_name: entry.editor_name,
+      filed_as: entry.filed_as,
+      merged: entry.merged,
+    }
   }
 }
 

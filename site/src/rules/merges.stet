@@ -17,7 +17,9 @@ pub fn merged_cite(cite: Cite, sources: [Source]) -> Cite {
 pub fn sole_cite(cites: [Cite], sources: [Source]) -> Cite? {
   kept = kept_for((try cites.first()).source, sources)
   if cites.any(cite => kept_for(cite.source, sources) != kept) { return none }
-  cites.min_by(cite => sources[cite.source].merged.map(it => if it.keeps_pins { 1 } else { 2 }) else 0)
+  cites.min_by(
+    cite => sources[cite.source].merged.map(it => if it.keeps_pins { 1 } else { 2 }) else 0
+  )
 }
 
 // A citation or a section that several sources fit is no longer in doubt once those are all one.

@@ -37,8 +37,13 @@ pub data Source {
   // The name that the editor gave it, and the kind that she filed it under.
   editor_name: Text = "",
   filed_as: Kind? = none,
+  marked: Marking? = none,
   merged: Merged? = none,
 }
+
+// A source that the editor has marked prints as her words: its heading, `report`, the pinpoint
+// after its `joint`, and the ending. With no joint, the pinpoint goes at the end.
+pub type Marking = words(report: Text, joint: Text?)
 
 // The source that the editor has made this one part of, and whether its pinpoints carry over.
 pub data Merged { into: SourceId, keeps_pins: Bool }
@@ -166,10 +171,18 @@ pub fn Source.links(self) -> Text {
     .join("")
 }
 
+// Its ending, as far as any link or "hereinafter".
+pub fn Source.dated(self) -> Str {
+  @ending[..@ending.find_bytes(" [") else @ending.size].trim_suffix(",")
+}
+
 // Its own words, with no archive link, "hereinafter" or later history.
 pub fn Source.bare(self) -> Source {
   var ending = without_hereinafter(@ending)
-  for link in @links().words() { ending = ending.replace(", {link}", "").replace(" {link}", "") }
+  for link in @links().words() {
+    ending = ending.replace(", {link}", "").replace(" {link}", "")
+  }
+
   Source { ..self, ending, history: "" }
 }
 

@@ -1,4 +1,5 @@
-// Chooses the row to merge a source with, the wording that stays, and what becomes of the pinpoints.
+// Chooses the row to merge a source with, the wording that stays, and what becomes of the
+// pinpoints.
 import widgets/combobox
 import ../amending/merging { are_paged_apart, can_merge }
 import ../desk
@@ -14,6 +15,7 @@ pub view MergeForm(id: SourceId, on.close) {
   live rows = desk.authorities.filter(it => it.source != id).map(it => {
     Row { source: it.source, text: plain(in_full(desk.chapter.sources[it.source])) }
   })
+
   live found = @rows.filter(row => row.text.lower_ascii().contains(@search.trim().lower_ascii()))
 
   var picked: Row? = none
@@ -46,6 +48,7 @@ view Terms(own: SourceId, other: SourceId, on.close) {
   var pins_carry: Bool? = none
 
   (some(a), some(b)) = (desk.chapter.sources.get(own), desk.chapter.sources.get(other)) else return
+
   if not can_merge(a, b) {
     <p class="danger" role="alert">
       "These can't be merged. A code's section or a rule merges only with the same section or rule."
@@ -54,11 +57,14 @@ view Terms(own: SourceId, other: SourceId, on.close) {
   }
 
   is_asked = are_paged_apart(a, b)
-  <form on.submit={
-    (kept, lost) = if @keeps_own { (own, other) } else { (other, own) }
-    desk.merge(kept, lost, pins_carry: not is_asked or @pins_carry == true)
-    on.close()
-  }>
+
+  <form
+    on.submit={
+      (kept, lost) = if @keeps_own { (own, other) } else { (other, own) }
+      desk.merge(kept, lost, pins_carry: not is_asked or @pins_carry == true)
+      on.close()
+    }
+  >
     <fieldset>
       <legend>"Whose wording stays?"</legend>
       for is_own in [true, false] {
@@ -69,7 +75,9 @@ view Terms(own: SourceId, other: SourceId, on.close) {
             checked={@keeps_own == is_own}
             on.change={(@keeps_own, @pins_carry) = (is_own, none)}
           />
-          <span class="wording"><Runs runs={in_full(if is_own { a } else { b })}/></span>
+          <span class="wording">
+            <Runs runs={in_full(if is_own { a } else { b })}/>
+          </span>
         </label>
       }
     </fieldset>
