@@ -152,3 +152,13 @@ test "words that cut a reference, or take in shorthand or several citations, are
   expect marked(chapter, 2, "Bracton", "Bracton", :book) fails Refusal.stray_pin
   expect marked(chapter, 2, ";", "", :book) fails Refusal.no_words
 }
+
+test "a query takes in all of the name that the marked source is known by" {
+  notes = commentaries[..1] + ["{terry}.", "Blackstone, Commentaries, supra note 1, at *5.", "Id."]
+  expect printed(with_blackstone(traced(notes), name: "")) == notes
+  expect printed(with_blackstone(traced(notes)))[2..] == ["Blackstone, supra note 1, at *5.", "Id."]
+
+  joined = commentaries[..1] + ["{terry}.", "See Laws and Customs, supra note 1, at *5.", "Id."]
+  chapter = with_blackstone(traced(joined), name: "Laws and Customs")
+  expect printed(chapter) == joined and unread(chapter) == []
+}

@@ -61,7 +61,7 @@ fn stands_at(text: Str, from: Int, words: Str, in_any_case: Bool) -> Bool {
     and not (text.get(from + words.size) is some(next) and (is_word_part(next) or next == '('))
 }
 
-fn is_word_part(byte: u8) -> Bool { byte is 'a'..='z' | 'A'..='Z' | '0'..='9' }
+pub fn is_word_part(byte: u8) -> Bool { byte is 'a'..='z' | 'A'..='Z' | '0'..='9' }
 
 // The words on either side of a stretch of text that are read as one citation with it.
 fn taken_in(text: Str, found: [Found], from: Int, to: Int) -> List<Text> {

@@ -7,8 +7,9 @@ import ../parse/names
 import ../parse/unread { Span }
 import ../rules/source { Kind, Source }
 
-// `pin` is where the pinpoint is among the words.
-pub fn marked_source(words: Str, pin: Span?, kind: Kind) -> Source {
+// `pin` is where the pinpoint is among the words, and `report` any volume and first page that the
+// page has already read in them.
+pub fn marked_source(words: Str, pin: Span?, kind: Kind, report: Str = "") -> Source {
   lead = words[..pin?.from else tail_start(words)]
   head = if pin is none { lead } else { without_joint(lead) }
   joint: Text? = if pin is none { none } else { lead[head.size..] }
@@ -16,7 +17,9 @@ pub fn marked_source(words: Str, pin: Span?, kind: Kind) -> Source {
   ending = tail[..history_start(tail)]
 
   var source = Source { kind, ending, history: tail[ending.size..] }
-  named = if kind is :case | :article { take_report(edit source, head) } else { head }
+  read_at = if report.is_blank() { none } else { head.find_bytes(report) }
+  has_report = read_at is not none or kind is :case | :article
+  named = if has_report { take_report(edit source, head, read_at else 0) } else { head }
   source.title = named
   if kind is :book | :article | :other
       and names.work(named) is some(work)
@@ -66,9 +69,10 @@ fn history_start(text: Str) -> Int {
   text.size
 }
 
-// Gives the source the first volume and page in `head`, and returns the words before those.
-fn take_report(edit source: Source, head: Str) -> Str {
-  for at in 0..head.size {
+// Gives the source the first volume and page in `head` from this byte on, and returns the words
+// before those.
+fn take_report(edit source: Source, head: Str, from: Int) -> Str {
+  for at in from..head.size {
     if at > 0 and head[at - 1] != ' ' { continue }
     var cursor = Cursor { rest: head[at..] }
     volume = cursor.volume() else continue

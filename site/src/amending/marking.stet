@@ -4,21 +4,25 @@ import ../print/wording { in_full, plain }
 import ../rules/chapter { Chapter }
 import ../rules/library { take_over }
 import ../rules/merges { kept_for }
+import ../rules/reading { ids_where }
 import ../rules/source { Cite, Source, SourceId }
+import ./correcting { keeps_form, place_of_pin, reworded, with_words_around }
 import ./layout { Placed }
 import ./marked { marked_source }
+import ./merging { can_merge, merge }
 import ./naming { Label, labeled }
 import ./picking { Sheet, opinion_start, trimmed }
-import ./rewriting { Change, Mark, rewrite }
+import ./rewriting { Change, Correction, LongerPin, Mark, rewrite }
 import ./settling { settle }
 
 // Both stretches are of a sheet's text.
 pub data Pick { words: Span, pin: Span?, label: Label }
 
-pub type Refusal = no_words | cuts(Text) | shorthand(Text) | several | stray_pin
+pub type Refusal = no_words | cuts(Text) | shorthand(Text) | several | stray_pin | other_pin(Text)
 
-// What marking will do: the source with this id, which may be the next, is given this wording.
-pub data Plan { id: SourceId, source: Source, pin: Text, change: Change }
+// What marking will do. The source with this id, which may be the next, is given this wording. If
+// that corrects it into the row of a `twin`, the two become one.
+pub data Plan { id: SourceId, source: Source, pin: Text, change: Change, twin: SourceId? = none }
 
 pub fn plan(chapter: Chapter, sheet: Sheet, pick: Pick) -> Plan fails Refusal {
   text = sheet.layout.text
@@ -26,24 +30,76 @@ pub fn plan(chapter: Chapter, sheet: Sheet, pick: Pick) -> Plan fails Refusal {
   var words = trimmed(text, pick.words)
   if words.from == words.to { fail Refusal.no_words }
   taken = taken_in(sheet, words)
-  if taken is not none { fail Refusal.several }
+  if pin is some(span) and (not words.holds(span) or span == words) { fail Refusal.stray_pin }
   if pick.label.kind == :case {
-    to = opinion_start(text, Span { from: pin?.to else words.from, to: words.to })
-    words = trimmed(text, Span { ..words, to })
+    from = max(pin?.to else words.from + 1, taken?.span.to else 0)
+    words = trimmed(text, Span { ..words, to: opinion_start(text, Span { ..words, from }) })
   }
 
-  if pin is some(span) and (not words.holds(span) or span == words) { fail Refusal.stray_pin }
-  own = words.of(text)
-  wording = marked_source(own, pin.map(span => span.within(words)), pick.label.kind)
-  (id, source) = match same_row(wording, chapter.sources) {
+  exact = Pick { words, pin, label: pick.label }
+  match taken {
+    some(placed) => plan_correction(chapter.sources, text, placed, exact)
+    none => plan_mark(chapter, sheet, exact)
+  }
+}
+
+fn plan_mark(chapter: Chapter, sheet: Sheet, pick: Pick) -> Plan {
+  words = pick.words.of(sheet.layout.text)
+  wording = marked_source(words, pick.pin.map(it => it.within(pick.words)), pick.label.kind)
+  (id, source) = match with_same_row(wording, chapter.sources).first() {
     some(id) => (id, joined(chapter.sources[id], wording))
     none => (chapter.sources.size, wording)
   }
 
-  cite = Cite { source: id, pin: pin?.of(text) else "" }
-  earlier = sheet.layout.places_of(own).count(place => place.from < words.from)
-  mark = Mark { id: chapter.next_id, note: sheet.note, words: own, earlier, cite }
+  cite = Cite { source: id, pin: pick.pin?.of(sheet.layout.text) else "" }
+  earlier = sheet.layout.places_of(words).count(place => place.from < pick.words.from)
+  mark = Mark { id: chapter.next_id, note: sheet.note, words, earlier, cite }
   Plan { id, source: with_label(source, pick.label), pin: cite.pin, change: :mark(mark) }
+}
+
+fn plan_correction(sources: [Source], text: Str, taken: Placed, pick: Pick) -> Plan fails Refusal {
+  cite = taken.reference.cite() else panic("what's in full is resolved")
+  was = sources[cite.source]
+  (before, after) = (text[pick.words.from..taken.span.from], text[taken.span.to..pick.words.to])
+  opening = taken.span.of(text).cut(' ').0
+  var correction = Correction {
+    id: taken.reference.id,
+    source: cite.source,
+    before,
+    after,
+    opening,
+    longer_pin: none,
+  }
+
+  var source = copy was
+  if keeps_form(was, has_picked_pin: pick.pin is not none) {
+    source = with_words_around(was, before, after)
+  } else if pick.words != taken.span or pick.pin is not none {
+    // The reference keeps its pinpoint, so that's in its place even if none was picked.
+    read = place_of_pin(was, cite.pin)
+      .map(it => Span { from: taken.span.from + it.from, to: taken.span.from + it.to })
+    if pick.pin is some(picked) and picked.of(text) != cite.pin {
+      if read is some(span) and not picked.holds(span) { fail Refusal.other_pin(cite.pin) }
+      correction.longer_pin = LongerPin {
+        was: cite.pin,
+        now: picked.of(text),
+        as_title: taken.span.holds(picked),
+      }
+    }
+
+    pin = if correction.longer_pin is none { read else pick.pin } else { pick.pin }
+    source =
+      reworded(was, pick.words.of(text), pin.map(it => it.within(pick.words)), pick.label.kind)
+  }
+
+  Plan {
+    id: cite.source,
+    source: with_label(source, pick.label),
+    pin: correction.longer_pin?.now else cite.pin,
+    change: :correct(correction),
+    twin: with_same_row(source, sources)
+      .first_where(id => id != cite.source and can_merge(source, sources[id])),
+  }
 }
 
 fn trimmed_pin(text: Str, picked: Span) -> Span {
@@ -66,10 +122,10 @@ fn taken_in(sheet: Sheet, words: Span) -> Placed? fails Refusal {
   touched.first()
 }
 
-// The source that already has this wording's row, or had it before a merge.
-fn same_row(wording: Source, sources: [Source]) -> SourceId? {
+// Any source that already has this wording's row, or had it before a merge.
+fn with_same_row(wording: Source, sources: [Source]) -> List<SourceId> {
   row = row_key(wording)
-  kept_for(try sources.find_where(source => row_key(source) == row), sources)
+  ids_where(sources, source => row_key(source) == row).map(id => kept_for(id, sources))
 }
 
 fn row_key(source: Source) -> Text { plain(in_full(source.bare())).lower_ascii() }
@@ -93,4 +149,9 @@ pub fn mark(edit chapter: Chapter, plan: Plan) {
   _ = chapter.new_id()
   rewrite(edit chapter, plan.change)
   settle(edit chapter, plan.id)
+  if plan.twin is some(twin) {
+    label = Label { kind: plan.source.filed_kind(), name: plan.source.editor_name }
+    chapter.sources[twin] = with_label(chapter.sources[twin], label)
+    merge(edit chapter, twin, plan.id, pins_carry: true)
+  }
 }

@@ -1,14 +1,32 @@
 // Makes words of a note's prose part of a reference, in the chapter and in its writings alike.
 import ../parse/opinions { opinion_named }
+import ../parse/scan { scan }
 import ../rules/chapter { Chapter, Note, Reference }
-import ../rules/source { Cite }
+import ../rules/source { Cite, Source, SourceId }
+import ../untouched { is_word_part }
 import ./layout { Layout, Placed, lay_out }
 
 // Words that become the reference with this id. `earlier` counts the places before them where the
 // prose of their note has the same words.
 pub data Mark { id: Int, note: Int, words: Text, earlier: Int, cite: Cite }
 
-pub type Change = mark(Mark)
+// The words that the reference with this id gains on either side. So does any other to its source
+// that has them there. `opening` is the word that the source's full form used to begin with.
+pub data Correction {
+  id: Int,
+  source: SourceId,
+  before: Text,
+  after: Text,
+  opening: Text,
+  longer_pin: LongerPin?,
+}
+
+// The page had read less of the pinpoint than the editor picked. If it had read the rest
+// `as_title`, then the references that repeat the citation meant those words too.
+pub data LongerPin { was: Text, now: Text, as_title: Bool }
+
+// With `name`, each query takes in as much of its name as this source is now known by.
+pub type Change = mark(Mark) | correct(Correction) | name(Source)
 
 pub fn rewrite(edit chapter: Chapter, change: Change) {
   for edit page in chapter.pages {
@@ -27,6 +45,8 @@ fn rewrite_note(edit note: Note, change: Change, edit next_id: Int) {
   var layout = copy was
   match change {
     :mark(mark) => if note.id == mark.note { add_mark(edit layout, mark) }
+    :correct(correction) => for i in 0..layout.placed.size { correct(edit layout, i, correction) }
+    :name(source) => for i in 0..layout.placed.size { take_name(edit layout, i, source) }
   }
 
   if layout != was { note = layout.note(note, edit next_id) }
@@ -39,4 +59,41 @@ fn add_mark(edit layout: Layout, mark: Mark) {
   cite = mark.cite.in_opinion(opinion_named(layout.text[span.to..layout.gap(index).to]))
   reference = Reference { id: mark.id, lead: "", written: "", target: :source(cite, :in_full) }
   layout.placed.insert(index, Placed { span, reference })
+}
+
+fn correct(edit layout: Layout, index: Int, correction: Correction) {
+  (before, after) = (layout.gap(index).of(layout.text), layout.gap(index + 1).of(layout.text))
+  edit placed = layout.placed[index]
+  :source(cite, origin) = placed.reference.target else return
+  if cite.source != correction.source { return }
+
+  (is_marked, written) = (placed.reference.id == correction.id, placed.reference.written)
+  if (is_marked or written.starts_with(correction.opening))
+      and before.ends_with(correction.before) {
+    placed.span.from -= correction.before.size
+  }
+
+  is_alike = origin == :in_full and correction.longer_pin?.as_title != false
+  if after.strip_prefix(correction.after) is some(rest)
+      and (is_marked or (is_alike and not (rest.get(0) is some(next) and is_word_part(next)))) {
+    placed.span.to += correction.after.size
+  }
+
+  longer = correction.longer_pin else return
+  repeats = origin == :in_full or written.lower_ascii() is "id." | "ibid."
+  if cite.pin == longer.was and (is_marked or (longer.as_title and repeats)) {
+    placed.reference.target = :source(Cite { ..cite, pin: longer.now }, origin)
+  }
+}
+
+// "Blackstone, Commentaries, supra" was read from "Commentaries" on, while no source had that name.
+fn take_name(edit layout: Layout, index: Int, source: Source) {
+  (from, span) = (layout.gap(index).from, layout.placed[index].span)
+  if layout.placed[index].reference.target is not :query(_) or from == span.from { return }
+  found = scan(layout.text[from..span.to], [source]).last() else return
+  :short(form) = found.mention else return
+  is_longer = from + found.from < span.from < from + found.to
+  if is_longer and (source.is_called(form.name()) or source.answers_to(form.name())) {
+    layout.placed[index].span.from = from + found.from
+  }
 }

@@ -5,8 +5,10 @@ import ../rules/library { take_over }
 import ../rules/merges { follow_merges, merged_target }
 import ../rules/source { Source, SourceId }
 import ./retracing { Retracer }
+import ./rewriting { rewrite }
 
 pub fn settle(edit chapter: Chapter, told: SourceId) {
+  rewrite(edit chapter, :name(copy chapter.sources[told]))
   var retracer = Retracer { told: [told] }
   for reference in chapter.references() {
     if reference.target is :source(cite, :answered) { retracer.answers[reference.id] = cite.source }

@@ -67,6 +67,12 @@ pub fn in_full(source: Source, written_pin: Str = "") -> List<Run> {
     return headed(source, if is_headless { rest.trim_start_chars(ascii_set(", ")) } else { rest })
   }
 
+  if source.marked is some(:around(before, after)) {
+    runs =
+      [roman(before)] + in_full(Source { ..source, marked: none }, written_pin) + [roman(after)]
+    return runs.filter(run => not run.text.is_empty())
+  }
+
   pin = source.own_pin(written_pin)
   if source.has_sections() {
     return [roman("{source.heading()} {section(source, pin)}{source.ending}")]

@@ -42,8 +42,13 @@ pub data Source {
 }
 
 // A source that the editor has marked prints as her words: its heading, `report`, the pinpoint
-// after its `joint`, and the ending. With no joint, the pinpoint goes at the end.
-pub type Marking = words(report: Text, joint: Text?)
+// after its `joint`, and the ending. With no joint, the pinpoint goes at the end. Legislation that
+// she has corrected keeps its own form, with her words `around` it.
+pub type Marking = words(report: Text, joint: Text?) | around(before: Text, after: Text)
+
+pub fn Source.words_around(self) -> (Text, Text) {
+  if @marked is some(:around(before, after)) { (before, after) } else { ("", "") }
+}
 
 // The source that the editor has made this one part of, and whether its pinpoints carry over.
 pub data Merged { into: SourceId, keeps_pins: Bool }
