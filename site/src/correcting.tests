@@ -1,6 +1,8 @@
 // Marked words that take in one full citation correct its source.
 import ./amending/marking { Refusal }
-import ./chapters { indexed, marked, moved_to_end, offered, printed, traced, unread, without }
+import ./chapters {
+  indexed, marked, moved_to_end, offered, printed, retyped, traced, unread, without,
+}
 import ./rules/chapter { Chapter }
 
 const parents = "Parents Involved in Cmty. Schs. v. Seattle Sch. Dist. No. 1, 551 U.S. 701"
@@ -108,4 +110,38 @@ test "a treatise that was taken for a code has one row once its sections are pic
   pasted = traced(["{torts} § 652B.", "{terry}; {torts} § 652D."])
   first = marked(pasted, 1, "{torts} § 652B", "§ 652B", :other)
   expect indexed(marked(first, 2, "{torts} § 652D", "§ 652D", :other))[1..] == ["{torts}: 1, 2"]
+}
+
+test "a correction outlasts edits, until its own name is typed over" {
+  chapter = corrected(traced(cut_short))
+  for typed in [
+    "See {parents}, 720 (2007).",
+    "{parents}, 721 (2008).",
+    "{parents} (2007) [www.a.b].",
+  ] {
+    expect printed(retyped(chapter, 1, typed)) == [typed] + cut_short[1..]
+  }
+
+  for typed in [
+    "{parents}, 729, 127 S. Ct. 2738 (2007).",
+    "Schs. v. Seattle, 551 U.S. 701, 729 (2007).",
+  ] {
+    expect printed(retyped(chapter, 3, typed)) == cut_short[..2] + ["Id. at 729.", "Id. at 730."]
+  }
+
+  respelled = "{parents.replace("Involved", "Concerned")}, 720 (2007)"
+  edited = retyped(chapter, 1, "{respelled}.")
+  expect printed(edited)[0] == "{respelled}."
+  expect printed(without(marked(edited, 1, respelled, "720", :case), 1))[0]
+    == "{respelled.replace("720", "748")}."
+
+  former = marked(
+    traced(["See former 18 U.S.C. § 5(a) (old)."]),
+    1,
+    "former 18 U.S.C. § 5(a) (old)",
+    "",
+    :statute,
+  )
+  expect printed(retyped(former, 1, "See former 18 U.S.C. § 5(b) (old)."))
+    == ["See former 18 U.S.C. § 5(b) (old)."]
 }

@@ -1,7 +1,8 @@
 // The editor marks words that the page couldn't read as a citation.
 import ./amending/marking { Refusal }
 import ./chapters {
-  answered, indexed, marked, moved_to_end, offered, printed, retyped, traced, unread, without,
+  answered, indexed, marked, merged, moved_to_end, offered, printed, retyped, traced, unread,
+  without,
 }
 import ./rules/arranging { Place, move }
 import ./rules/chapter { Chapter }
@@ -161,4 +162,51 @@ test "a query takes in all of the name that the marked source is known by" {
   joined = commentaries[..1] + ["{terry}.", "See Laws and Customs, supra note 1, at *5.", "Id."]
   chapter = with_blackstone(traced(joined), name: "Laws and Customs")
   expect printed(chapter) == joined and unread(chapter) == []
+}
+
+test "a marked citation outlasts an edit of its note, and of its pinpoint" {
+  chapter = without(with_blackstone(traced(commentaries)), 1)
+  for (typed, pin) in [
+    ("See {blackstone} *224.", "*224"),
+    ("{blackstone} *22.", "*22"),
+    ("{blackstone} *224–25 (so holding).", "*224–25"),
+    ("It is in {blackstone} bk. IV, ch. 5 and so on.", "bk. IV, ch. 5"),
+    ("So (see {blackstone} *3). Nobody doubts it.", "*3"),
+    ("{blackstone}.", ""),
+    ("{blackstone} *5 [https://perma.cc/A-1].", "*5"),
+  ] {
+    edited = retyped(chapter, 1, typed)
+    expect printed(edited) == [typed] + commentaries[2..] and unread(edited) == []
+    expect edited.references()[0].cite()?.pin == pin and indexed(edited).size == 2
+    expect indexed(edited)[1].starts_with(blackstone) and indexed(edited)[1].ends_with(": 2, 4, 5")
+  }
+}
+
+test "marked words are that source when they're typed in another note, unless they're only prose" {
+  words = "{restatement} § 652B cmt. a (Am. L. Inst. 1977)"
+  chapter =
+    marked(traced(["See {words}.", "Bracton.", "Aside."]), 1, words, "§ 652B cmt. a", :other)
+  typed = "See {restatement} § 652D cmt. b, illus. 2 (Am. L. Inst. 1977); id. § 5."
+  expect printed(retyped(chapter, 3, typed))[2] == typed
+  expect indexed(retyped(chapter, 3, typed)) == ["{restatement} (Am. L. Inst. 1977): 1, 3"]
+
+  named = marked(chapter, 2, "Bracton", "", :book)
+  for other in [
+    "So Bracton says.",
+    "So says Bracton.",
+    "See Bracton Society, Papers 5 (1990).",
+    "See Bractons.",
+  ] {
+    expect indexed(retyped(named, 3, other)).has("Bracton: 2")
+  }
+
+  expect indexed(retyped(named, 3, "See Bracton, at 5.")).has("Bracton: 2, 3")
+}
+
+test "a marked wording that has been merged is the merged source when it's typed" {
+  chapter =
+    with_blackstone(traced([commentaries[0], "4 William Blackstone, Laws 9 (1769).", "Aside."]))
+  edited = retyped(merged(chapter, "Laws", "Commentaries"), 3, "See {blackstone} *7.")
+  expect indexed(edited) == ["4 William Blackstone, Laws (1769): 1, 2, 3"]
+  expect printed(edited)[2] == "See id. at *7."
 }

@@ -12,7 +12,7 @@ import ./rules/chapter { Chapter, Note, Prose, Query, Reference, Setting, Target
 import ./rules/library { keeps_sources, rename }
 import ./rules/merges { has_merges }
 import ./rules/source { Source }
-import ./untouched { untouched }
+import ./untouched { recognized }
 
 // A passage as the editor types it. With a blank note, it has none.
 pub data Draft { before: Text, after: Text, note: Text, setting: Setting }
@@ -56,7 +56,7 @@ pub fn revised(take chapter: Chapter, edition: Edition, passage_id: Int, draft: 
     passage.note = none
   } else if text != seen.note?.text() {
     before = copy chapter.sources
-    settled = untouched(seen, text, before)
+    settled = recognized(seen, text, before)
     rename_retyped(edit chapter.sources, seen.note?.citations else [], text)
     var note = trace_in_place(edit chapter, place, text, settled)
     if passage.note is some(was) { keep_untouched(edit note, was, seen.note?.citations else []) }
@@ -89,7 +89,7 @@ spec fn is_retraced(
       and is_traced(
         traced,
         text,
-        untouched(seen, text, was.sources),
+        recognized(seen, text, was.sources),
         cites_in_note(was.entries(), was.number_at(at, index) - 1),
         now.sources,
       )

@@ -1,12 +1,38 @@
 // Tells which of a note's citations the editor has left alone. We worded those, so we know what
 // they say, even where their words would be misread in the sentence that they now stand in.
+import ./parse/marked_words { is_word_part, marked_in }
 import ./parse/scan { Found, Mention, scan }
 import ./print/edition { Citation, SetPassage }
 import ./print/wording { plain, word_opinion }
 import ./rules/source { Source }
 
+// The citations in `text` that aren't left to be read afresh: those that she has left alone, and
+// those that she has typed in words that she marked before.
+pub fn recognized(passage: SetPassage, text: Str, sources: [Source]) -> List<Found> {
+  var all = untouched(passage, text, sources)
+  printed = passage.note?.text() else ""
+  prose = passage.note.map(note => note.citations.map(it => it.lead) + [note.ending]) else []
+  for found in marked_in(text, sources) {
+    // Words that were there before stay what they were, until she marks them.
+    words = text[found.from..found.to]
+    touched = all.filter(it => it.from < found.to and found.from < it.to)
+    is_added_to = touched.all(it => {
+      found.from <= it.from
+        and it.to <= found.to
+        and it.to - it.from < words.size
+        and not printed.contains(words)
+    })
+
+    if not is_added_to or prose.any(it => it.contains(words)) { continue }
+    all.retain(it => not touched.has(it))
+    all.push(found)
+  }
+
+  all.sorted_by(it => it.from)
+}
+
 // Where the citations of a passage's note stand in `text`, which she has typed in its place.
-pub fn untouched(passage: SetPassage, text: Str, sources: [Source]) -> List<Found> {
+fn untouched(passage: SetPassage, text: Str, sources: [Source]) -> List<Found> {
   note = passage.note else return []
   printed = note.text()
   (was_read, is_read) = (scan(printed, sources), scan(text, sources))
@@ -57,11 +83,9 @@ fn mention_of(citation: Citation, sources: [Source]) -> Mention? {
 fn stands_at(text: Str, from: Int, words: Str, in_any_case: Bool) -> Bool {
   here = text.bytes[from..].first_items(words.size)
   (here == words.bytes or (in_any_case and here.equals_no_case_ascii(words)))
-    and (from == 0 or not is_word_part(text[from - 1]))
+    and not is_word_part(text.get(from - 1))
     and not (text.get(from + words.size) is some(next) and (is_word_part(next) or next == '('))
 }
-
-pub fn is_word_part(byte: u8) -> Bool { byte is 'a'..='z' | 'A'..='Z' | '0'..='9' }
 
 // The words on either side of a stretch of text that are read as one citation with it.
 fn taken_in(text: Str, found: [Found], from: Int, to: Int) -> List<Text> {

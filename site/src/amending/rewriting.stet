@@ -1,9 +1,9 @@
 // Makes words of a note's prose part of a reference, in the chapter and in its writings alike.
+import ../parse/marked_words { is_word_part }
 import ../parse/opinions { opinion_named }
 import ../parse/scan { scan }
 import ../rules/chapter { Chapter, Note, Reference }
 import ../rules/source { Cite, Source, SourceId }
-import ../untouched { is_word_part }
 import ./layout { Layout, Placed, lay_out }
 
 // Words that become the reference with this id. `earlier` counts the places before them where the
@@ -75,7 +75,7 @@ fn correct(edit layout: Layout, index: Int, correction: Correction) {
 
   is_alike = origin == :in_full and correction.longer_pin?.as_title != false
   if after.strip_prefix(correction.after) is some(rest)
-      and (is_marked or (is_alike and not (rest.get(0) is some(next) and is_word_part(next)))) {
+      and (is_marked or (is_alike and not is_word_part(rest.get(0)))) {
     placed.span.to += correction.after.size
   }
 

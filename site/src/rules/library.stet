@@ -151,13 +151,20 @@ pub fn merge(edit entry: Source, source: Source) {
   if not is_same(entry, source) { return }
   history = both_histories(entry.history, source.history)
   gains_link = entry.links().is_empty() and not source.links().is_empty()
-  if fullness(source) > fullness(entry) or (gains_link and fullness(source) == fullness(entry)) {
+  is_fuller =
+    fullness(source) > fullness(entry) or (gains_link and fullness(source) == fullness(entry))
+  if is_fuller and not outranks(entry, source) {
     reword(edit entry, source)
   } else {
     adopt(edit entry, completed(copy entry, source))
   }
 
   entry.history = history
+}
+
+// Words that the editor has marked outrank whatever the page reads by itself.
+fn outranks(entry: Source, source: Source) -> Bool {
+  entry.marked is not none and source.marked is none
 }
 
 // Adds the later history and the archive links of a source that the editor has merged into this
@@ -192,6 +199,7 @@ pub fn correct(
 
   found = enter(edit sources, source, in_print)
   [id] = found else return found
+  if outranks(sources[id], source) { return found }
   if fullness(source) == fullness(sources[id]) and not is_short_form(source, sources[id]) {
     reword(edit sources[id], source)
   }
@@ -201,11 +209,14 @@ pub fn correct(
 
 // Gives the source with this id the name that the editor has typed over its own, if she has left
 // where it's printed alone. A name that's already another source's is a citation of that one.
+// It replaces any words that she had marked, or she could never mend those.
 pub fn rename(edit sources: List<Source>, id: SourceId, typed: Source) {
   claim keeps_sources(old sources, sources) and sources.size == old sources.size
 
-  if typed.volume.is_empty() or sources.any(other => is_same(other, typed)) { return }
-  if fullness(typed) >= fullness(sources[id]) { reword(edit sources[id], typed) }
+  is_marked = sources[id].marked is some(:words(_, _)) and not is_short_form(typed, sources[id])
+  fits = ids_where(sources, other => is_same(other, typed))
+  if typed.volume.is_empty() or fits.any(fit => fit != id or not is_marked) { return }
+  if is_marked or fullness(typed) >= fullness(sources[id]) { reword(edit sources[id], typed) }
 }
 
 // The author's name for a source outlasts its wording, if that still fits.
