@@ -9,6 +9,7 @@ import ./views/authorities { Authorities }
 import ./views/caution { OpenQueries }
 import ./views/clean_copy { CleanCopy }
 import ./views/edit_dialog { EditDialog }
+import ./views/mark_dialog { MarkDialog }
 import ./views/paste_dialog { PasteDialog }
 import ./views/sidebar { Sidebar }
 import ./views/source_dialog { SourceDialog }
@@ -84,6 +85,18 @@ view Page() {
         key="{id} {passage.note?.text() else ""}"
         passage={passage}
         on.close={attention.set_editing(none)}
+      />
+    }
+    if attention.marking is some(marking)
+        and desk.edition.passage(marking.passage)?.note is some(note)
+        and desk.sheet_of(marking.passage) is some(sheet) {
+      // What's picked is a stretch of these very words.
+      <MarkDialog
+        key="{marking.passage} {sheet.layout.text}"
+        number={note.number}
+        sheet={sheet}
+        unread={marking.unread}
+        on.close={attention.set_marking(none)}
       />
     }
     if attention.amending is some(id) and desk.chapter.sources.get(id) is some(source) {

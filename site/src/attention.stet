@@ -21,6 +21,13 @@ pub var editing: Int? = none
 
 pub fn set_editing(passage_id: Int?) { @editing = passage_id }
 
+// The passage whose note is being marked, and which of its unread words to begin with.
+pub data Marking { passage: Int, unread: Size = 0 }
+
+pub var marking: Marking? = none
+
+pub fn set_marking(marking: Marking?) { @marking = marking }
+
 // The source that's being named, refiled or merged.
 pub var amending: SourceId? = none
 

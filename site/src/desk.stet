@@ -4,8 +4,10 @@ import sha256
 import storage
 import extra/undo
 import widgets/toasts
+import ./amending/marking { Plan }
 import ./amending/merging
 import ./amending/naming { Label }
+import ./amending/picking { Sheet }
 import ./parse/manuscript { Manuscript }
 import ./parse/tracing { trace }
 import ./print/edition { Citation, typeset }
@@ -164,6 +166,18 @@ pub fn answer(question: Int, choice: Cite) {
   var next = copy @chapter
   merging.answer(edit next, question, choice)
   commit(next, @rules, "Query answered.")
+}
+
+// The words of a passage's note, to pick a citation among.
+pub fn sheet_of(passage_id: Int) -> Sheet? {
+  note = try arranging.passage_at(@chapter, try place_of(@chapter, passage_id)).note
+  Sheet.of(note, try @edition.passage(passage_id)?.note, @chapter.sources)
+}
+
+pub fn mark(plan: Plan) {
+  var next = copy @chapter
+  marking.mark(edit next, plan)
+  commit(next, @rules, "Citation marked.")
 }
 
 pub fn relabel(source: SourceId, label: Label) {

@@ -150,15 +150,21 @@ pub fn Chapter.note_numbers(self) -> Map<Int, Int> {
   numbers
 }
 
-// Words that can't be read, with the id of their passage and the number of their note.
-pub data Unread { key id: Int, passage: Int, note: Int, words: Text }
+// Words that can't be read, with the id of their passage, the number of their note, and their
+// position among its unread words.
+pub data Unread { key id: Int, passage: Int, note: Int, index: Size, words: Text }
 
 pub fn Chapter.unread(self) -> List<Unread> {
   var all = List<Unread>()
   for i, passage in @passages().filter(it => it.note is not none) {
-    for it in passage.references() {
-      if it.target is not :unread { continue }
-      all.push(Unread { id: it.id, passage: passage.id, note: @first_note + i, words: it.written })
+    for index, it in passage.references().filter(it => it.target is :unread) {
+      all.push(Unread {
+        id: it.id,
+        passage: passage.id,
+        note: @first_note + i,
+        index,
+        words: it.written,
+      })
     }
   }
 

@@ -1,6 +1,6 @@
 // One passage on the workbench: its words, and its note with each reference marked.
 import icons { Icon }
-import ../attention
+import ../attention { Marking }
 import ../desk
 import ../print/edition { Citation, SetNote, SetPassage }
 import ./margin { Margin }
@@ -29,7 +29,7 @@ pub view PassageRow(passage: SetPassage) {
     if passage.note is some(note) {
       <NoteLine note={note} on.revise={attention.set_editing(passage.id)}/>
     }
-    <Tools id={passage.id} name={passage_name(passage)}/>
+    <Tools id={passage.id} name={passage_name(passage)} has_note={passage.note is not none}/>
   </div>
 }
 
@@ -39,7 +39,7 @@ fn step(passage_id: Int, is_later: Bool) {
   Window.focus("{if is_later { "later" } else { "earlier" }}-{passage_id}")
 }
 
-view Tools(id: Int, name: Str) {
+view Tools(id: Int, name: Str, has_note: Bool) {
   <div class="tools">
     <Tool
       icon={icons.arrow_up}
@@ -52,6 +52,12 @@ view Tools(id: Int, name: Str) {
       label="Move {name} later"
       id="later-{id}"
       on.click={step(id, is_later: true)}
+    />
+    <Tool
+      icon={icons.highlighter}
+      label="Mark a citation in {name}"
+      disabled={not has_note}
+      on.click={attention.set_marking(Marking { passage: id })}
     />
     <Tool icon={icons.pencil} label="Edit {name}" on.click={attention.set_editing(id)}/>
     <Tool icon={icons.trash_2} label="Remove {name}" on.click={desk.remove(id)}/>

@@ -37,14 +37,15 @@ h2 {
 .quiet { margin: 0; color: var(--muted-foreground) }
 ul { margin: 0; padding: 0; list-style: none }
 .queries, .unread { max-height: 11.5rem; overflow: auto }
-li { margin: 0; border-top: 1px solid var(--rule) }
+li { display: flex; align-items: center; margin: 0; border-top: 1px solid var(--rule) }
 
 .item {
   display: flex;
   justify-content: start;
   align-items: baseline;
   gap: 0.5rem;
-  width: 100%;
+  flex: 1;
+  min-width: 0;
   padding: 0.4rem 0.2rem;
   text-align: start;
 }

@@ -1,7 +1,9 @@
 // Beside the workbench: what's left to settle, the house rules, and what has been rewritten.
-import ../attention
+import icons
+import ../attention { Marking }
 import ../desk
 import ./house_rules { HouseRulesForm }
+import ./tool { Tool }
 import ./type { Runs, ink }
 
 pub view Sidebar() {
@@ -38,9 +40,11 @@ view Queries() {
     if @open.is_empty() { <p class="quiet">"Nothing is in doubt."</p> }
     <ul class="queries">
       for citation in @open {
-        <Item note={citation.note} on.follow={attention.go_to(citation)}>
-          <span class="doubt">"{citation.written}"</span>
-        </Item>
+        <li>
+          <Item note={citation.note} on.follow={attention.go_to(citation)}>
+            <span class="doubt">"{citation.written}"</span>
+          </Item>
+        </li>
       }
     </ul>
   </section>
@@ -52,7 +56,19 @@ view UnreadWords() {
     if desk.unread.is_empty() { <p class="quiet">"Nothing is unread."</p> }
     <ul class="unread">
       for unread in desk.unread {
-        <Item note={unread.note} on.follow={attention.go_to_note(unread.note)}>{unread.words}</Item>
+        <li>
+          <Item note={unread.note} on.follow={attention.go_to_note(unread.note)}>
+            {unread.words}
+          </Item>
+          <Tool
+            icon={icons.highlighter}
+            label="Mark “{unread.words}” in note {unread.note}"
+            on.click={attention.set_marking(Marking {
+              passage: unread.passage,
+              unread: unread.index,
+            })}
+          />
+        </li>
       }
     </ul>
   </section>
@@ -68,23 +84,23 @@ view Repairs() {
     }
     <ul class="repairs">
       for citation in @rewritten {
-        <Item note={citation.note} on.follow={attention.go_to(citation)}>
-          <del>{citation.written}</del>
-          " "
-          <ins data-ink={citation.cite().map(cite => ink(cite.source))}>
-            <Runs runs={citation.runs}/>
-          </ins>
-        </Item>
+        <li>
+          <Item note={citation.note} on.follow={attention.go_to(citation)}>
+            <del>{citation.written}</del>
+            " "
+            <ins data-ink={citation.cite().map(cite => ink(cite.source))}>
+              <Runs runs={citation.runs}/>
+            </ins>
+          </Item>
+        </li>
       }
     </ul>
   </section>
 }
 
 view Item(note: Int, on.follow, children: view()) {
-  <li>
-    <button class="plain item" on.click={on.follow()}>
-      <span class="where">"Note {note} "</span>
-      <span class="what">children()</span>
-    </button>
-  </li>
+  <button class="plain item" on.click={on.follow()}>
+    <span class="where">"Note {note} "</span>
+    <span class="what">children()</span>
+  </button>
 }
