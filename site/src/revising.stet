@@ -4,14 +4,14 @@ import ./parse/marks { tidy }
 import ./parse/opinions { opinion_named }
 import ./parse/scan { scan }
 import ./parse/traced { cites_in_note, cites_of, is_traced }
-import ./parse/tracing { trace_in_place }
+import ./parse/tracing { stays_traced, trace_in_place }
 import ./parse/writings { as_typed }
 import ./print/edition { Citation, Edition, SetPassage }
 import ./rules/arranging { passage_at, place_of }
 import ./rules/chapter { Chapter, Note, Prose, Query, Reference, Setting, Target, keeps_frame }
 import ./rules/library { keeps_sources, rename }
-import ./rules/merges { has_merges }
-import ./rules/source { Source }
+import ./rules/merges { has_merges, is_passed_on }
+import ./rules/source { Cite, Source }
 import ./untouched { recognized }
 
 // A passage as the editor types it. With a blank note, it has none.
@@ -59,13 +59,23 @@ pub fn revised(take chapter: Chapter, edition: Edition, passage_id: Int, draft: 
     settled = recognized(seen, text, before)
     rename_retyped(edit chapter.sources, seen.note?.citations else [], text)
     var note = trace_in_place(edit chapter, place, text, settled)
+    spec (traced, sources) = (note.references, chapter.sources)
     if passage.note is some(was) { keep_untouched(edit note, was, seen.note?.citations else []) }
     var writings = as_typed(chapter, place, note)
-    if has_merges(before) {
+    if has_merges(chapter.sources) {
       settle_typed(edit note, edit writings, edit chapter.sources, before)
     }
 
     chapter.writings.extend(writings)
+    prove are_merged(cites_of(traced), cites_of(note.references), chapter.sources)
+    proof stays_traced(
+      traced,
+      text,
+      settled,
+      cites_in_note((old chapter).entries(), (old chapter).number_at(place.page, place.index) - 1),
+      sources,
+      chapter.sources,
+    )
     passage.note = note
   }
 
@@ -85,7 +95,7 @@ spec fn is_retraced(
   if now.pages[at].passages[index].note == was.pages[at].passages[index].note { return true }
   note = now.pages[at].passages[index].note else return text.is_empty()
   any traced: List<Reference> {
-    cites_of(note.references) == cites_of(traced)
+    are_merged(cites_of(traced), cites_of(note.references), now.sources)
       and is_traced(
         traced,
         text,
@@ -93,6 +103,16 @@ spec fn is_retraced(
         cites_in_note(was.entries(), was.number_at(at, index) - 1),
         now.sources,
       )
+  }
+}
+
+// With no merges, these are the same. A merge passes a cite on, and may settle what was in doubt.
+spec fn are_merged(traced: [Cite?], cites: [Cite?], sources: [Source]) -> Bool {
+  cites.size == traced.size and every i, it in traced {
+    match it {
+      some(cite) => cites[i] is some(now) and is_passed_on(cite, now, sources)
+      none => cites[i] is none or has_merges(sources)
+    }
   }
 }
 

@@ -11,6 +11,11 @@ pub data Layout { text: Text, placed: List<Placed>, unread: List<Span> }
 
 // `worded` gives the words of the reference at each position.
 pub fn lay_out(note: Note, worded: fn(Int) -> Text) -> Layout {
+  claim every it in result.placed { note.references.has(it.reference) }
+  claim every reference in note.references {
+    reference.target is :unread or any it in result.placed { it.reference == reference }
+  }
+
   var layout = Layout { text: "", placed: [], unread: [] }
   for i, reference in note.references {
     layout.text.add(reference.lead)
@@ -51,9 +56,20 @@ pub fn Layout.places_of(self, words: Str) -> List<Span> {
 
 // The note that this lays out. Its unread words are counted afresh, since they go by what's cited.
 pub fn Layout.note(self, was: Note, edit next_id: Int) -> Note {
+  claim every it in @placed {
+    any reference in result.references { is_same(reference, it.reference) }
+  }
+
+  claim every reference in result.references {
+    reference.target is :unread or any it in @placed { is_same(reference, it.reference) }
+  }
+
   var all = copy @placed
   settled = @placed.map(it => Found { mention: :queried(""), from: it.span.from, to: it.span.to })
   for found in scan(@text, [], settled: settled) {
+    invariant every it in @placed { all.has(it) }
+    invariant every it in all { it.reference.target is :unread or @placed.has(it) }
+
     if settled.any(it => it.from == found.from) { continue }
     reference = Reference { id: next_id, lead: "", written: "", target: :unread }
     all.push(Placed { span: Span { from: found.from, to: found.to }, reference })
@@ -61,7 +77,11 @@ pub fn Layout.note(self, was: Note, edit next_id: Int) -> Note {
   }
 
   var references = List<Reference>(), done = 0
-  for Placed { span, reference } in all.sorted_by(it => it.span.from) {
+  all.sort_by(it => it.span.from)
+  for i, placed in all {
+    invariant references.size == i and every j in 0..i { is_same(references[j], all[j].reference) }
+
+    Placed { span, reference } = placed
     references.push(Reference {
       ..reference,
       lead: @text[done..span.from],
@@ -73,3 +93,5 @@ pub fn Layout.note(self, was: Note, edit next_id: Int) -> Note {
 
   Note { ..was, references, ending: @text[done..] }
 }
+
+spec fn is_same(a: Reference, b: Reference) -> Bool { a.id == b.id and a.target == b.target }

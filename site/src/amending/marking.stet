@@ -6,6 +6,7 @@ import ../rules/library { take_over }
 import ../rules/merges { kept_for }
 import ../rules/reading { ids_where }
 import ../rules/source { Cite, Source, SourceId }
+import ./amended { keeps_meanings }
 import ./correcting { keeps_form, place_of_pin, reworded, with_words_around }
 import ./layout { Placed }
 import ./marked { marked_source }
@@ -28,19 +29,22 @@ pub fn plan(chapter: Chapter, sheet: Sheet, pick: Pick) -> Plan fails Refusal {
   text = sheet.layout.text
   pin = pick.pin.map(span => trimmed_pin(text, span))
   var words = trimmed(text, pick.words)
-  if words.from == words.to { fail Refusal.no_words }
-  taken = taken_in(sheet, words)
-  if pin is some(span) and (not words.holds(span) or span == words) { fail Refusal.stray_pin }
   if pick.label.kind == :case {
-    from = max(pin?.to else words.from + 1, taken?.span.to else 0)
+    from = max(pin?.to else words.from + 1, taken_in(sheet, words)?.span.to else 0)
     words = trimmed(text, Span { ..words, to: opinion_start(text, Span { ..words, from }) })
   }
 
+  if words.from == words.to { fail Refusal.no_words }
+  taken = taken_in(sheet, words)
+  if pin is some(span) and not words.holds(span) { fail Refusal.stray_pin }
   exact = Pick { words, pin, label: pick.label }
-  match taken {
+  planned = match taken {
     some(placed) => plan_correction(chapter.sources, text, placed, exact)
     none => plan_mark(chapter, sheet, exact)
   }
+
+  if row_key(planned.source).is_blank() { fail Refusal.stray_pin }
+  planned
 }
 
 fn plan_mark(chapter: Chapter, sheet: Sheet, pick: Pick) -> Plan {
@@ -109,6 +113,14 @@ fn trimmed_pin(text: Str, picked: Span) -> Span {
 
 // The one full citation that these words take in, if they touch any reference.
 fn taken_in(sheet: Sheet, words: Span) -> Placed? fails Refusal {
+  // Words are taken just if they touch no reference, or take in all of one that's in full.
+  spec is_clear = sheet.layout.placed.count(it => it.span.overlaps(words)) <= 1
+    and every it in sheet.layout.placed {
+      if it.span.overlaps(words) { words.holds(it.span) and sheet.in_full.has(it.reference.id) }
+    }
+
+  claim succeeds == is_clear
+
   touched = sheet.layout.placed.filter(it => it.span.overlaps(words))
   if touched.first_where(it => not words.holds(it.span)) is some(cut) {
     fail Refusal.cuts(cut.span.of(sheet.layout.text))
@@ -144,6 +156,9 @@ fn with_label(source: Source, label: Label) -> Source {
 }
 
 pub fn mark(edit chapter: Chapter, plan: Plan) {
+  claim if (old chapter).is_sound() { chapter.is_sound() }
+  claim if plan.twin is none { keeps_meanings(old chapter, chapter, plan.change.effect()) }
+
   if plan.id == chapter.sources.size { chapter.sources.push(plan.source) }
   chapter.sources[plan.id] = plan.source
   _ = chapter.new_id()

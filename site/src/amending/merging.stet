@@ -1,11 +1,12 @@
 // Makes two rows one.
 import ../print/wording { in_full, plain }
-import ../rules/chapter { Chapter }
+import ../rules/chapter { Chapter, Page }
 import ../rules/library { take_over }
 import ../rules/likeness { could_be_one_name }
 import ../rules/merges { follow_merges, has_merges }
 import ../rules/queries
 import ../rules/source { Cite, Merged, Source, SourceId, spelling_key }
+import ./amended { is_page_within, keeps_meanings, keeps_page }
 import ./settling { settle }
 
 // A code's section or a rule merges only with the same one. We can't tell which code another name
@@ -41,35 +42,70 @@ fn printing(source: Source) -> List<Text> {
 // `kept` gains the references of `other`, with their pinpoints if those carry over.
 pub fn merge(edit chapter: Chapter, kept: SourceId, other: SourceId, pins_carry: Bool) {
   require kept != other and can_merge(chapter.sources[kept], chapter.sources[other])
+  claim if (old chapter).is_sound() { chapter.is_sound() }
+  claim any sources: List<Source> {
+    is_joined(old chapter.sources, sources, kept, other, pins_carry)
+      and keeps_meanings(old chapter, chapter, :merges(sources))
+  }
 
   join(edit chapter.sources, kept, other, pins_carry)
   pass_on(edit chapter)
   settle(edit chapter, kept)
 }
 
+// Whether `other` now leads to `kept`, and no source that stood by itself leads anywhere. Pinpoints
+// are only dropped if the editor said so, and then they are wherever the two are paged apart.
+spec fn is_joined(
+  was: [Source],
+  now: [Source],
+  kept: SourceId,
+  other: SourceId,
+  pins_carry: Bool,
+) -> Bool {
+  now.size == was.size
+    and now[other].merged is some(merged)
+    and merged.into == kept
+    and merged.keeps_pins == (pins_carry or not are_paged_apart(was[other], was[kept]))
+    and every id, source in was {
+      id == other or source.merged is not none or now[id].merged is none
+    }
+}
+
 // An answer may lead an id. to a section that has been merged.
 pub fn answer(edit chapter: Chapter, question: Int, choice: Cite) {
+  claim if (old chapter).is_sound() { chapter.is_sound() }
+
   queries.answer(edit chapter, question, choice)
   if has_merges(chapter.sources) { pass_on(edit chapter) }
 }
 
 fn pass_on(edit chapter: Chapter) {
-  for edit page in chapter.pages {
-    for edit passage in page.passages {
-      if edit passage.note is some(note) { follow_merges(edit note, chapter.sources) }
-    }
+  claim keeps_meanings(old chapter, chapter, :merges(chapter.sources))
+  claim chapter.sources == old chapter.sources
+    and if (old chapter).is_sound() { chapter.is_sound() }
+
+  for edit page in chapter.pages { pass_on_in(edit page, chapter.sources) }
+}
+
+fn pass_on_in(edit page: Page, sources: List<Source>) {
+  claim keeps_page(old page, page, :merges(sources)) and is_page_within(page, sources.size)
+
+  for edit passage in page.passages {
+    if edit passage.note is some(note) { follow_merges(edit note, sources) }
   }
 }
 
 fn join(edit sources: List<Source>, kept: SourceId, other: SourceId, pins_carry: Bool) {
-  lost = copy sources[other]
+  proved require kept != other
+  claim is_joined(old sources, sources, kept, other, pins_carry)
+
+  (wording, lost) = (copy sources[kept], copy sources[other])
   take_over(edit sources[kept], lost)
   if sources[kept].editor_name.is_empty() and sources[kept].takes_name() {
     sources[kept].editor_name = lost.editor_name
   }
 
   // What was merged into the other goes along with it.
-  wording = copy sources[kept]
   for id in 0..sources.size {
     if id != other and sources[id].merged?.into != other { continue }
     is_carried = pins_carry and (id == other or sources[id].merged?.keeps_pins == true)

@@ -5,7 +5,7 @@ import ../parse/opinions { opinion_named }
 import ../parse/tracing { Tracer }
 import ../parse/writings { form_of }
 import ../rules/chapter { Query, Reference, Target, Writing }
-import ../rules/library { best_fitting, merge }
+import ../rules/library { best_fitting, keeps_sources, merge }
 import ../rules/merges { collapsed, kept_for, sole_cite }
 import ../rules/queries { one_of, query_for }
 import ../rules/reading { Form, antecedents, as_reader_knows, reported_sources, supra_sources }
@@ -20,7 +20,15 @@ pub data Retracer {
   outcomes: Map<Int, Target> = Map(),
 }
 
-pub fn Retracer.retrace(edit self, edit writing: Writing, edit sources: List<Source>) {
+pub fn Retracer.retrace_all(edit self, edit writings: List<Writing>, edit sources: List<Source>) {
+  claim keeps_sources(old sources, sources)
+
+  for edit writing in writings { @retrace(edit writing, edit sources) }
+}
+
+fn Retracer.retrace(edit self, edit writing: Writing, edit sources: List<Source>) {
+  claim keeps_sources(old sources, sources)
+
   writing.known.extend(@told.filter(id => not writing.known.has(id)))
   cited = Set.of(writing.known)
   var tracer = Tracer { in_print: cited }, known = as_reader_knows(sources, cited)
@@ -60,6 +68,8 @@ fn Retracer.target_of(
   known: [Source],
   edit sources: List<Source>,
 ) -> Target? {
+  claim keeps_sources(old sources, sources)
+
   :query(query) = reference.target else return none
   if query.cited is some(source) { return @fitted(query, source, known, edit sources) }
 
@@ -90,6 +100,8 @@ fn Retracer.fitted(
   known: [Source],
   edit sources: List<Source>,
 ) -> Target? {
+  claim keeps_sources(old sources, sources)
+
   fits = best_fitting(known, cited, none).map(id => Cite { source: id, pin: query.pin })
   if not fits.any(fit => @is_told(fit, sources)) { return none }
   target = collapsed(one_of(fits.map(it => it.in_opinion(query.opinion)), :in_full, query), sources)

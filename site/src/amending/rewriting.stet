@@ -2,8 +2,9 @@
 import ../parse/marked_words { is_word_part }
 import ../parse/opinions { opinion_named }
 import ../parse/scan { scan }
-import ../rules/chapter { Chapter, Note, Reference }
+import ../rules/chapter { Chapter, Note, Page, Reference, are_within }
 import ../rules/source { Cite, Source, SourceId }
+import ./amended { Effect, is_page_within, keeps_meanings, keeps_page, stay_resolved }
 import ./layout { Layout, Placed, lay_out }
 
 // Words that become the reference with this id. `earlier` counts the places before them where the
@@ -28,28 +29,91 @@ pub data LongerPin { was: Text, now: Text, as_title: Bool }
 // With `name`, each query takes in as much of its name as this source is now known by.
 pub type Change = mark(Mark) | correct(Correction) | name(Source)
 
-pub fn rewrite(edit chapter: Chapter, change: Change) {
-  for edit page in chapter.pages {
-    for edit passage in page.passages {
-      if edit passage.note is some(note) { rewrite_note(edit note, change, edit chapter.next_id) }
-    }
+pub spec fn Change.effect(self) -> Effect {
+  if self is :correct(correction) and correction.longer_pin is some(longer) {
+    :lengthens(correction.source, longer.was, longer.now)
+  } else {
+    :nothing
   }
+}
 
+fn Change.is_within(self, source_count: Int) -> Bool {
+  self is not :mark(_) or (self is :mark(mark) and mark.cite.source < source_count)
+}
+
+pub fn rewrite(edit chapter: Chapter, change: Change) {
+  require change.is_within(chapter.sources.size)
+  claim keeps_meanings(old chapter, chapter, change.effect())
+    and chapter.sources == old chapter.sources
+  claim if (old chapter).is_sound() { chapter.is_sound() }
+
+  for edit page in chapter.pages { rewrite_on(edit page, change, edit chapter.next_id) }
   for edit writing in chapter.writings {
     for edit it in writing.notes { rewrite_note(edit it.note, change, edit chapter.next_id) }
   }
 }
 
-fn rewrite_note(edit note: Note, change: Change, edit next_id: Int) {
-  was = lay_out(note, i => note.references[i].written)
-  var layout = copy was
-  match change {
-    :mark(mark) => if note.id == mark.note { add_mark(edit layout, mark) }
-    :correct(correction) => for i in 0..layout.placed.size { correct(edit layout, i, correction) }
-    :name(source) => for i in 0..layout.placed.size { take_name(edit layout, i, source) }
+fn rewrite_on(edit page: Page, change: Change, edit next_id: Int) {
+  claim keeps_page(old page, page, change.effect())
+  claim every count: Int {
+    if change.is_within(count) and is_page_within(old page, count) { is_page_within(page, count) }
   }
 
+  for edit passage in page.passages {
+    if edit passage.note is some(note) { rewrite_note(edit note, change, edit next_id) }
+  }
+}
+
+fn rewrite_note(edit note: Note, change: Change, edit next_id: Int) {
+  claim stay_resolved((old note).references, note.references, change.effect())
+  claim every count: Int {
+    if change.is_within(count) and are_within((old note).references, count) {
+      are_within(note.references, count)
+    }
+  }
+
+  was = lay_out(note, i => note.references[i].written)
+  var layout = copy was
+  change_layout(edit layout, change, note.id)
   if layout != was { note = layout.note(note, edit next_id) }
+}
+
+// Whether a reference is the same one, and stands for the same apart from this effect.
+spec fn is_kept(was: Reference, now: Reference, effect: Effect) -> Bool {
+  now.id == was.id and match (was.target, now.target) {
+    (:source(cite, _), :source(meant, _)) =>
+      effect.allows(cite, meant) and meant.source == cite.source
+    else => now.target == was.target
+  }
+}
+
+fn change_layout(edit layout: Layout, change: Change, note: Int) {
+  claim every was in (old layout).placed {
+    any it in layout.placed { is_kept(was.reference, it.reference, change.effect()) }
+  }
+
+  claim every it in layout.placed {
+    (change is :mark(mark) and it.reference.cite()?.source == mark.cite.source)
+      or any was in (old layout).placed { is_kept(was.reference, it.reference, change.effect()) }
+  }
+
+  if change is :mark(mark) {
+    if note == mark.note { add_mark(edit layout, mark) }
+    return
+  }
+
+  for i in 0..layout.placed.size {
+    invariant layout.placed.size == old layout.placed.size and every j, was in (old layout).placed {
+      if j < i {
+        is_kept(was.reference, layout.placed[j].reference, change.effect())
+      } else {
+        layout.placed[j] == was
+      }
+    }
+
+    if change is :correct(correction) { correct(edit layout, i, correction) }
+    if change is :name(source) { take_name(edit layout, i, source) }
+  }
 }
 
 // As a query knew it, the note may not have had these words.

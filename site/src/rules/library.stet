@@ -11,6 +11,7 @@ pub spec fn keeps_sources(was: [Source], now: [Source]) -> Bool {
 
 spec fn is_still(was: Source, now: Source) -> Bool {
   is_one_authority(was, now)
+    and now.merged == was.merged
     and (not was.is_filing() or docket(was) is none or docket(now) == docket(was))
     and (edition(was) is none or edition(now) == edition(was))
 }

@@ -1,13 +1,27 @@
 // A source that has been merged into another stays in the list, so that its wording is still known.
 // Whatever is traced to it is passed on to the one that was kept.
-import ./chapter { Note, Query, Target }
+import ./chapter { Note, Query, Target, are_within }
 import ./source { Cite, Source, SourceId }
 
 pub fn kept_for(id: SourceId, sources: [Source]) -> SourceId { sources[id].merged?.into else id }
 
 pub fn has_merges(sources: [Source]) -> Bool { sources.any(source => source.merged is not none) }
 
+// Whether `now` is the same cite, or else is what a merge of its source makes of it.
+pub spec fn is_passed_on(was: Cite, now: Cite, sources: [Source]) -> Bool {
+  match sources.get(was.source)?.merged {
+    none => now == was
+    some(merged) => {
+      now.source == merged.into
+        and now.opinion == was.opinion
+        and if merged.keeps_pins { now.pin == was.pin }
+    }
+  }
+}
+
 pub fn merged_cite(cite: Cite, sources: [Source]) -> Cite {
+  claim result.source < sources.size and is_passed_on(cite, result, sources)
+
   merged = sources[cite.source].merged else return cite
   whole = sources[merged.into].whole_pin()
   Cite { ..cite, source: merged.into, pin: if merged.keeps_pins { cite.pin } else { whole } }
@@ -36,6 +50,18 @@ pub fn collapsed(target: Target, sources: [Source]) -> Target {
 }
 
 pub fn merged_target(target: Target, sources: [Source]) -> Target {
+  claim result.is_within(sources.size)
+  claim match target {
+    :source(cite, _) => {
+      cite.source < sources.size
+        and result is :source(merged, _)
+        and merged == merged_cite(cite, sources)
+        and is_passed_on(cite, merged, sources)
+    }
+    :query(_) => result is :query(_) | :source(_, _)
+    else => result == target
+  }
+
   match collapsed(target, sources) {
     :source(cite, origin) => {
       merged = merged_cite(cite, sources)
@@ -48,6 +74,14 @@ pub fn merged_target(target: Target, sources: [Source]) -> Target {
 
 // A source is offered once, where the likeliest of its wordings was.
 fn merged_choices(choices: [Cite], sources: [Source]) -> List<Cite> {
+  claim every i, cite in result {
+    cite.source < sources.size and every j in 0..i { result[j].source != cite.source }
+  }
+
+  claim every choice in choices {
+    result.any(it => it.source == kept_for(choice.source, sources))
+  }
+
   var merged = List<Cite>()
   for choice in choices {
     cite = merged_cite(choice, sources)
@@ -58,6 +92,21 @@ fn merged_choices(choices: [Cite], sources: [Source]) -> List<Cite> {
 }
 
 pub fn follow_merges(edit note: Note, sources: [Source]) {
+  claim are_within(note.references, sources.size)
+    and note.references.size == old note.references.size
+  claim every i, was in (old note).references {
+    note.references[i].id == was.id
+      and if was.cite() is some(cite) { note.references[i].cite() == merged_cite(cite, sources) }
+  }
+
+  claim every i, was in (old note).references {
+    if was.cite() is some(cite) {
+      cite.source < sources.size
+        and note.references[i].cite() is some(now)
+        and is_passed_on(cite, now, sources)
+    }
+  }
+
   for edit reference in note.references {
     reference.target = merged_target(reference.target, sources)
   }

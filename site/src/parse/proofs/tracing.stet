@@ -22,7 +22,7 @@ proof fn still_stand_for(
 }
 
 // A note that's rightly traced stays so as sources are added and reworded.
-proof fn stays_traced(
+pub proof fn stays_traced(
   references: [Reference],
   text: Str,
   settled: [Found],
