@@ -1,6 +1,7 @@
 // Pastes, rearranges and prints chapters, for tests that need no page.
+import ./amending/answering { answer }
 import ./amending/marking { Pick, mark, plan }
-import ./amending/merging { answer, merge }
+import ./amending/merging { merge }
 import ./amending/naming { Label, relabel }
 import ./amending/picking { Sheet }
 import ./parse/manuscript { read_manuscript }
@@ -12,7 +13,7 @@ import ./print/wording { in_full, plain }
 import ./revising { Draft, revised }
 import ./rules/arranging { Place, move, place_of, remove }
 import ./rules/authorities { table_of_authorities }
-import ./rules/chapter { Chapter }
+import ./rules/chapter { Chapter, Unread }
 import ./rules/house { HouseRules }
 import ./rules/source { Kind, SourceId }
 
@@ -111,9 +112,7 @@ pub fn marked(
   kind: Kind,
   name: Str = "",
 ) -> Chapter {
-  note = chapter.passages().filter_map(it => it.note)[number - 1]
-  set = typeset(chapter, HouseRules {}).pages.flat_map(page => page.notes())[number - 1]
-  sheet = Sheet.of(note, set, chapter.sources)
+  sheet = sheet_of(chapter, chapter.passages().filter(it => it.note is not none)[number - 1].id)
   from =
     sheet.layout.text.bytes.find_last_bytes(words) else panic("“{sheet.layout.text}” lacks them")
   at = from + (words.bytes.find_last_bytes(pin) else panic("the pinpoint is among the words"))
@@ -127,7 +126,22 @@ pub fn marked(
   chapter
 }
 
-pub fn unread(chapter: Chapter) -> List<Text> { chapter.unread().map(it => it.words) }
+pub fn sheet_of(chapter: Chapter, passage: Int) -> Sheet {
+  note = chapter.passages().first_where(it => it.id == passage)?.note else panic("it has one")
+  set = typeset(chapter, HouseRules {}).passage(passage)?.note else panic("it has one")
+  Sheet.of(note, set, chapter.sources)
+}
+
+// The chapter with all of these unread words marked. They end with their pinpoint.
+pub fn marked_unread(take chapter: Chapter, unread: Unread, pin: Str, kind: Kind) -> Chapter {
+  sheet = sheet_of(chapter, unread.passage)
+  words = sheet.layout.unread[unread.index]
+  pick = Pick { words, pin: Span { ..words, from: words.to - pin.size }, label: Label { kind } }
+  mark(edit chapter, plan(chapter, sheet, pick))
+  chapter
+}
+
+pub fn unread_words(chapter: Chapter) -> List<Text> { chapter.unread().map(it => it.words) }
 
 // The choices of each query, in full.
 pub fn offered(chapter: Chapter) -> List<Text> {

@@ -1,7 +1,7 @@
 // Marked words that take in one full citation correct its source.
 import ./amending/marking { Refusal }
 import ./chapters {
-  indexed, marked, moved_to_end, offered, printed, retyped, traced, unread, without,
+  indexed, marked, merged, moved_to_end, offered, printed, retyped, traced, unread_words, without,
 }
 import ./rules/chapter { Chapter }
 
@@ -27,7 +27,7 @@ test "a case whose name was cut short is corrected, and its queries are settled"
   // The reference keeps its pinpoint, whether or not that's picked.
   expect corrected(pasted, pin: "701") fails Refusal.other_pin("720")
   for chapter in [corrected(pasted), corrected(pasted, pin: "")] {
-    expect printed(chapter) == cut_short and unread(chapter) == []
+    expect printed(chapter) == cut_short and unread_words(chapter) == []
     expect indexed(chapter) == ["{parents} (2007): 1, 2, 4", "{terry} (1968): 3"]
     expect printed(without(chapter, 1))[0] == "{parents}, 748 (2007)."
   }
@@ -77,6 +77,13 @@ test "a pinpoint that was read as part of the title can be picked out, and the r
   both = marked(first, 3, "Al Bo, Lies Part Six (1990)", "Part Six", :book)
   expect indexed(both)[1..] == ["Al Bo, Lies (1990): 1, 2, 3, 4"]
   expect printed(both) == printed(pasted)[..2] + ["Id. at Part Six."] + printed(pasted)[3..]
+}
+
+test "a correction into a wording that has been merged leads to the row that was kept" {
+  pasted = traced(["Al Bo, Lies (1990).", "Al Bo, Fibs (1990).", "Al Bo, Fibs Part Six (1990)."])
+  chapter = merged(pasted, "Lies", "Fibs (1990)")
+  expect indexed(marked(chapter, 3, "Al Bo, Fibs Part Six (1990)", "Part Six", :book))
+    == ["Al Bo, Lies (1990): 1, 2, 3"]
 }
 
 test "legislation keeps its section, with the marked words around it" {

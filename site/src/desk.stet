@@ -4,6 +4,7 @@ import sha256
 import storage
 import extra/undo
 import widgets/toasts
+import ./amending/answering
 import ./amending/marking { Plan }
 import ./amending/merging
 import ./amending/naming { Label }
@@ -164,7 +165,7 @@ pub fn revise(passage_id: Int, draft: Draft) {
 
 pub fn answer(question: Int, choice: Cite) {
   var next = copy @chapter
-  merging.answer(edit next, question, choice)
+  answering.answer(edit next, question, choice)
   commit(next, @rules, "Query answered.")
 }
 

@@ -1,8 +1,8 @@
 // The editor marks words that the page couldn't read as a citation.
 import ./amending/marking { Refusal }
 import ./chapters {
-  answered, indexed, marked, merged, moved_to_end, offered, printed, retyped, traced, unread,
-  without,
+  answered, indexed, marked, merged, moved_to_end, named, offered, printed, retyped, traced,
+  unread_words, without,
 }
 import ./rules/arranging { Place, move }
 import ./rules/chapter { Chapter }
@@ -26,12 +26,12 @@ fn with_blackstone(chapter: Chapter, number: Int = 1, name: Str = "Blackstone") 
 
 test "a marked book settles its queries, has one row, and is in full wherever it's first" {
   pasted = traced(commentaries)
-  expect offered(pasted).size == 3 and unread(pasted) == ["{blackstone} *223"]
+  expect offered(pasted).size == 3 and unread_words(pasted) == ["{blackstone} *223"]
 
   // With no name from the editor, it takes the author's.
   for name in ["Blackstone", ""] {
     chapter = with_blackstone(pasted, name: name)
-    expect printed(chapter) == commentaries and unread(chapter) == []
+    expect printed(chapter) == commentaries and unread_words(chapter) == []
     expect indexed(chapter)[1..] == ["{blackstone}: 1, 2, 4, 5"]
     expect printed(without(chapter, 1)) == ["{blackstone} *224."] + commentaries[2..]
   }
@@ -54,6 +54,12 @@ test "nor does it count that the note before was edited, unless these words are 
 
   replaced = retyped(traced(["Magna Carta cl. 39.", "Id. at 5."]), 1, commentaries[0])
   expect printed(with_blackstone(replaced))[1] == "[query: Id. at 5]."
+}
+
+test "no id. is traced through a query that was answered otherwise, even once that's gone" {
+  pasted = traced(["{terry}.", "{blackstone} *223; id.", "Id. at 5.", commentaries[0]])
+  chapter = with_blackstone(answered(pasted, 0), 2)
+  expect printed(named(without(chapter, 2), "Terry", "T"))[1] == "[query: Id. at 5]."
 }
 
 const restatement = "Restatement (Second) of Torts"
@@ -161,7 +167,7 @@ test "a query takes in all of the name that the marked source is known by" {
 
   joined = commentaries[..1] + ["{terry}.", "See Laws and Customs, supra note 1, at *5.", "Id."]
   chapter = with_blackstone(traced(joined), name: "Laws and Customs")
-  expect printed(chapter) == joined and unread(chapter) == []
+  expect printed(chapter) == joined and unread_words(chapter) == []
 }
 
 test "a marked citation outlasts an edit of its note, and of its pinpoint" {
@@ -176,7 +182,7 @@ test "a marked citation outlasts an edit of its note, and of its pinpoint" {
     ("{blackstone} *5 [https://perma.cc/A-1].", "*5"),
   ] {
     edited = retyped(chapter, 1, typed)
-    expect printed(edited) == [typed] + commentaries[2..] and unread(edited) == []
+    expect printed(edited) == [typed] + commentaries[2..] and unread_words(edited) == []
     expect edited.references()[0].cite()?.pin == pin and indexed(edited).size == 2
     expect indexed(edited)[1].starts_with(blackstone) and indexed(edited)[1].ends_with(": 2, 4, 5")
   }
@@ -190,17 +196,17 @@ test "marked words are that source when they're typed in another note, unless th
   expect printed(retyped(chapter, 3, typed))[2] == typed
   expect indexed(retyped(chapter, 3, typed)) == ["{restatement} (Am. L. Inst. 1977): 1, 3"]
 
-  named = marked(chapter, 2, "Bracton", "", :book)
+  with_bracton = marked(chapter, 2, "Bracton", "", :book)
   for other in [
     "So Bracton says.",
     "So says Bracton.",
     "See Bracton Society, Papers 5 (1990).",
     "See Bractons.",
   ] {
-    expect indexed(retyped(named, 3, other)).has("Bracton: 2")
+    expect indexed(retyped(with_bracton, 3, other)).has("Bracton: 2")
   }
 
-  expect indexed(retyped(named, 3, "See Bracton, at 5.")).has("Bracton: 2, 3")
+  expect indexed(retyped(with_bracton, 3, "See Bracton, at 5.")).has("Bracton: 2, 3")
 }
 
 test "a marked wording that has been merged is the merged source when it's typed" {
@@ -209,4 +215,25 @@ test "a marked wording that has been merged is the merged source when it's typed
   edited = retyped(merged(chapter, "Laws", "Commentaries"), 3, "See {blackstone} *7.")
   expect indexed(edited) == ["4 William Blackstone, Laws (1769): 1, 2, 3"]
   expect printed(edited)[2] == "See id. at *7."
+}
+
+test "an id. keeps a pinpoint that only the editor could read, when its note is edited" {
+  words = "{restatement} § 652B cmt. a (Am. L. Inst. 1977)"
+  chapter = marked(traced(["See {words}.", "Id. § 5."]), 1, words, "§ 652B cmt. a", :other)
+  edited = retyped(moved_to_end(chapter, 1), 2, "Cf. id. § 652B cmt. a.")
+  expect printed(without(edited, 1)) == ["Cf. {words}."]
+}
+
+test "so does one after a number that was left out of the marked words" {
+  words = "William Blackstone, Commentaries *223"
+  chapter = moved_to_end(marked(traced(["4 {words}.", "Id."]), 1, words, "*223", :book), 1)
+  expect printed(retyped(chapter, 2, "See 4 id.")) == ["{words}.", "See 4 id."]
+}
+
+test "an edit doesn't take the same words in the prose for the marked ones" {
+  chapter = marked(traced(["Bracton wrote. See Bracton.", "Id. at 5."]), 1, "Bracton", "", :book)
+  edited = retyped(chapter, 1, "So Bracton says. Bracton wrote. See Bracton.")
+  expect printed(moved_to_end(edited, 1))[1] == "So Bracton says. Bracton wrote. See Bracton."
+  expect printed(moved_to_end(named(edited, "Bracton", "B"), 1))[1]
+    == "So Bracton says. Bracton wrote. See B, supra note 1."
 }

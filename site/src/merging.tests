@@ -125,6 +125,12 @@ test "an id. after both wordings is settled, even once their note is gone" {
     == "{carpenter}, 300 (2018)."
 }
 
+test "an id. that was typed after an answer follows the answer" {
+  chapter = answered(traced(["{katz}, 351 (1967); {unofficial} (1967); id.", "Aside."]), 1)
+  one = merged(retyped(chapter, 2, "Id. at 352."), katz, unofficial, pins_carry: false)
+  expect printed(one)[1] == "Id. at 352."
+}
+
 test "a query that's still in doubt offers the merged source once" {
   chapter = traced(["{katz}, 351 (1967); {terry}; {unofficial}, 511 (1967).", "Id."])
   expect offered(merged(chapter, katz, unofficial)) == ["{katz}, 511 (1967) or {terry}"]
@@ -144,6 +150,12 @@ test "a citation or a section that two editions fitted is settled when they're o
   one = merged(chapter, "2018", "1994", pins_carry: false)
   expect indexed(one)[1] == "18 U.S.C. § 2703 (2018) [https://perma.cc/A-1]: 1, 2, 3, 4, 6"
   expect printed(one)[2..4] == ["Id. § 2703(d).", "Id."] and printed(one)[5].contains("§ 2703(a)")
+}
+
+test "an id. that waited on such a citation keeps its own section" {
+  editions = "18 U.S.C. § 2703 (1994); 18 U.S.C. § 2703 (2018)."
+  chapter = traced([editions, "18 U.S.C. § 2703(d).", "Id. § 2705."])
+  expect indexed(merged(chapter, "2018", "1994"))[1] == "18 U.S.C. § 2705 (2018): 3"
 }
 
 test "a citation that's typed in either wording is the merged source, in the wording that was kept" {

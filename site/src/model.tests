@@ -31,7 +31,13 @@ fn rule(number: Str) -> Work {
 
 // These are in the table's order. Two cases share a name and a volume, and two books an author.
 pub const works: List<Work> = [
-  Work { kind: "Cases", head: "12 F.3d 45", tail: " (2d Cir. 1993)" },
+  Work {
+    kind: "Cases",
+    head: "12 F.3d 45",
+    tail: " (2d Cir. 1993)",
+    volume: "12 F.3d",
+    start: "45",
+  },
   case("Katz v. United States", "389 U.S.", "347", " (1967)", "Katz"),
   case("Marbury v. Madison", "1 Cranch", "137", " (1803)", "Marbury"),
   case("Ohio v. Katz", "389 U.S.", "500", " (1968)", "Katz"),
@@ -46,6 +52,7 @@ pub const works: List<Work> = [
   rule("9"),
   rule("12–14"),
   rule("702"),
+  Work { kind: "Statutes and rules", head: "Magna Carta", to_page: " " },
   book("Al Bo, Lies", " (1990)", "Bo"),
   book("Al Bo, Spies", " (1991)", "Bo"),
   book("Cy Do, Ties", " (1992) [hereinafter Old Ties]", "Old Ties"),
@@ -63,6 +70,9 @@ pub const works: List<Work> = [
     name: "Brief for Petitioner",
   },
 ]
+
+// The page can't read this one until the editor has marked it.
+pub const magna_carta = works.find_where(it => it.head == "Magna Carta") else panic("it's a work")
 
 const court = "majority opinion"
 
@@ -82,19 +92,35 @@ pub type Mention = full(Meant) | short(Meant) | id(page: Text) | unread
 pub type Item =
   | cite(Meant)
   | doubt(question: Int, written: Text, page: Text, opinion: Text?)
-  | unread
+  | unread(clause: Text)
 
 // A passage with no items has no note. `named` has the opinion, if any, that the writer put in a
-// parenthesis after each item, and `comment` is prose that ends the note.
+// parenthesis after each item, `signaled` whether "see" is before it, and `comment` is prose that
+// ends the note.
 pub data Part {
   page: Int,
   words: Text,
   items: List<Item> = [],
   named: List<Text?> = [],
+  signaled: List<Bool> = [],
   comment: Text = "",
 }
 
-pub data Model { first_note: Int, pages: List<Int>, parts: List<Part> = [], questions: Int = 0 }
+pub data Model {
+  first_note: Int,
+  pages: List<Int>,
+  parts: List<Part> = [],
+  questions: Int = 0,
+  clauses: Int = 100,
+  // What each question followed when it was written, and the work that it was answered with.
+  asked: Map<Int, List<Item>> = Map(),
+  answers: Map<Int, Int> = Map(),
+  // What the editor has told the page. A merged work has the one that was kept, and whether its
+  // pages carry over.
+  is_marked: Bool = false,
+  names: Map<Int, Text> = Map(),
+  merged: Map<Int, (Int, Bool)> = Map(),
+}
 
 data Placed { note: Int, page: Int, item: Item }
 
@@ -137,12 +163,19 @@ pub fn Model.write(
   for i, mention in mentions {
     is_first = items.is_empty()
     (item, clause): (Item, Text) = match mention {
-      :full(given) => (:cite(paged(given)), in_full(paged(given)))
+      :full(given) => (:cite(paged(given)), @in_full(paged(given)))
       :short(given) => {
         meant = paged(given)
-        (:cite(meant), shortened(meant, note, earlier, _ => true, rules) else in_full(meant))
+        (:cite(meant), @shortened(meant, note, earlier, _ => true, rules) else @in_full(meant))
       }
-      :unread => (:unread, unread(is_first))
+      :unread => {
+        @clauses += 1
+        meant = Meant { work: magna_carta, page: "cl. {@clauses}" }
+        (
+          if @is_marked { :cite(meant) } else { :unread(meant.page) },
+          signal(is_first) + @in_full(meant),
+        )
+      }
       :id(pin) => {
         written = "{if is_first { "Id." } else { "id." }}{at(pin)}"
         (@follow_id(written, pin, followed(note, earlier)), written)
@@ -154,7 +187,9 @@ pub fn Model.write(
     clauses.push(clause + parenthesis(named[i]))
   }
 
-  @parts[index] = Part { ..@parts[index], items, named, comment: "" }
+  signaled = mentions.map(mention => mention == :unread)
+  @parts[index] = Part { ..@parts[index], items, named, signaled, comment: "" }
+  @settle()
   sentence(clauses)
 }
 
@@ -181,6 +216,7 @@ fn Model.follow_id(edit self, written: Str, pin: Str, before: [Item]) -> Item {
     }
     else => {
       @questions += 1
+      @asked[@questions] = before
       :doubt(@questions, written, pin, none)
     }
   }
@@ -189,14 +225,66 @@ fn Model.follow_id(edit self, written: Str, pin: Str, before: [Item]) -> Item {
 fn Item.waits_on(self, question: Int) -> Bool { self is :doubt(it, _, _, _) and it == question }
 
 pub fn Model.answer(edit self, question: Int, choice: Meant) {
+  @answers[question] = choice.work
   for edit part in @parts {
-    part.items = part.items.map(item => match item {
-      :doubt(it, _, page, opinion) if it == question => {
-        Item.cite(if page.is_empty() { choice } else { paged(Meant { ..choice, page }) })
-          .with_opinion(opinion)
-      }
-      else => item
-    })
+    part.items = part.items.map(item => item.answered(question, choice))
+  }
+}
+
+fn Item.answered(self, question: Int, choice: Meant) -> Item {
+  :doubt(it, _, page, opinion) = self else return self
+  if it != question { return self }
+  Item.cite(if page.is_empty() { choice } else { paged(Meant { ..choice, page }) })
+    .with_opinion(opinion)
+}
+
+// Changes every item, in the notes and in what the questions followed.
+fn Model.change(edit self, changed: fn(Item) -> Item) {
+  for edit part in @parts { part.items = part.items.map(changed) }
+  for _, edit followed in @asked { followed = followed.map(changed) }
+}
+
+pub fn Model.mark(edit self, clause: Str) {
+  @is_marked = true
+  @change(item => if item == :unread(clause) {
+    :cite(Meant { work: magna_carta, page: clause })
+  } else {
+    item
+  })
+
+  @settle()
+}
+
+pub fn Model.merge(edit self, kept: Int, other: Int, pages_carry: Bool) {
+  for _, edit it in @merged {
+    if it.0 == other { it = (kept, it.1 and pages_carry) }
+  }
+
+  @merged[other] = (kept, pages_carry)
+  if not @names.has(kept) and @names.get(other) is some(name) { @names[kept] = name }
+  @settle()
+}
+
+fn Model.kept(self, work: Int) -> Int { @merged.get(work)?.0 else work }
+
+// An id. would have been traced if all that it followed is now known to be one work.
+fn Model.settle(edit self) {
+  for question in @asked.keys() {
+    followed = copy @asked[question]
+    :cite(last) = followed.last() else continue
+    work = @kept(last.work)
+    if followed.any(item => item.work().map(it => @kept(it)) != work) { continue }
+    if @answers.get(question) is some(chosen) and @kept(chosen) != work { continue }
+    @change(item => item.answered(question, last))
+  }
+
+  merged = copy @merged
+  for edit part in @parts {
+    for edit item in part.items {
+      :cite(meant) = item else continue
+      (work, pages_carry) = merged.get(meant.work) else continue
+      item = :cite(Meant { ..meant, work, page: if pages_carry { meant.page } else { "" } })
+    }
   }
 }
 
@@ -210,19 +298,25 @@ pub fn Model.notes(self, rules: HouseRules) -> List<Text> {
       here = Placed { note: @number(i), page: part.page, item }
       after_id = id_pin(here, earlier, running, rules)
       running = if after_id is none { 0 } else { running + 1 }
-      word = if clauses.is_empty() { rules.id_word.capital } else { rules.id_word.lower }
+      lead = if part.signaled[position] { signal(clauses.is_empty()) } else { "" }
+      word = if clauses.is_empty() and lead.is_empty() {
+        rules.id_word.capital
+      } else {
+        rules.id_word.lower
+      }
+
       clause = match (item, after_id) {
-        (:unread, _) => unread(clauses.is_empty())
+        (:unread(page), _) => @in_full(Meant { work: magna_carta, page })
         (:doubt(_, written, _, _), _) => "[query: {written}]"
         (:cite(_), some(pin)) => "{word}{pin}"
         (:cite(meant), none) => {
-          shortened(meant, here.note, earlier, work => all.any(it => it.work() == work), rules)
-            else in_full(meant)
+          @shortened(meant, here.note, earlier, work => all.any(it => it.work() == work), rules)
+            else @in_full(meant)
         }
       }
 
       needed = opinion_to_name(item, if after_id is none { none } else { earlier.last()?.item })
-      clauses.push(clause + parenthesis(part.named[position] else needed))
+      clauses.push(lead + clause + parenthesis(part.named[position] else needed))
       earlier.push(here)
     }
 
@@ -258,20 +352,21 @@ fn id_pin(here: Placed, earlier: [Placed], running: Int, rules: HouseRules) -> T
   if section.is_empty() { none } else { " {section}" }
 }
 
-fn shortened(
+fn Model.shortened(
+  self,
   meant: Meant,
   note: Int,
   earlier: [Placed],
   is_cited: fn(Int) -> Bool,
   rules: HouseRules,
 ) -> Text? {
-  work = works[meant.work]
+  work = @work(meant.work)
   notes = earlier.filter(it => it.item.work() == meant.work).map(it => it.note)
   (first, last) = (try notes.first(), try notes.last())
   is_far = work.kind == "Cases" and rules.five_note_rule and note - last > 5
   if work.name.is_empty() or is_far { return none }
 
-  namesake = works.find_where(other => other.name == work.name and other != work)
+  namesake = works.find_where(other => other.name == work.name and other.head != work.head)
   is_shared = namesake is some(other) and is_cited(other)
   if not work.volume.is_empty() and rules.case_form == :reporter {
     place = if meant.page.is_empty() { " {work.start}" } else { at(meant.page) }
@@ -290,16 +385,25 @@ fn shortened(
   "{work.name}, supra note {first}{pin}"
 }
 
-fn in_full(meant: Meant) -> Text {
-  work = works[meant.work]
+// A work with the editor's name for it. Its old name is still one that a reader could take it by.
+fn Model.work(self, index: Int) -> Work {
+  work = works[index]
+  name = @names.get(index) else return work
+  Work { ..work, name, tail: work.tail.replace("hereinafter {work.name}", "hereinafter {name}") }
+}
+
+fn Model.in_full(self, meant: Meant) -> Text {
+  work = @work(meant.work)
   "{work.head}{if meant.page.is_empty() { "" } else { work.to_page + meant.page }}{work.tail}"
 }
 
 fn at(page: Str) -> Text {
-  if page.is_empty() { "" } else { " at {page}" }
+  if page.is_empty() { "" } else if page.starts_with("cl.") { " {page}" } else { " at {page}" }
 }
 
-fn unread(is_first: Bool) -> Text { "{if is_first { "See" } else { "see" }} Magna Carta cl. 39" }
+fn signal(is_first: Bool) -> Text {
+  if is_first { "See " } else { "see " }
+}
 
 fn sentence(clauses: [Text]) -> Text { "{clauses.join("; ").trim_suffix(".")}." }
 
@@ -329,7 +433,9 @@ pub fn Model.table(self) -> Text {
 
     if pages.is_empty() { continue }
     if not text.contains("\n{work.kind}\n") { text.add("\n{work.kind}\n") }
-    text.add("{work.head}{work.tail}\t{pages.map(page => "{page}").join(", ")}\n")
+    text.add(
+      "{@in_full(Meant { work: index, page: "" })}\t{pages.map(page => "{page}").join(", ")}\n"
+    )
   }
 
   text

@@ -1,7 +1,11 @@
 // An editor works at random, and the page has to print what the model does, to the letter.
 import json
 import random { Rng }
-import ./model { Meant, Mention, Model, Part, works }
+import ./amending/answering { answer }
+import ./amending/merging { merge }
+import ./amending/naming { Label, relabel }
+import ./chapters { marked_unread }
+import ./model { Meant, Mention, Model, Part, magna_carta, works }
 import ./parse/manuscript { read_manuscript }
 import ./parse/tracing { trace }
 import ./print/edition { typeset }
@@ -11,7 +15,7 @@ import ./rules/arranging { Place, move, place_of, remove }
 import ./rules/authorities { table_of_authorities }
 import ./rules/chapter { Chapter }
 import ./rules/house { HouseRules }
-import ./rules/queries { answer }
+import ./rules/source { SourceId }
 import ./saved { Desk, read_desk }
 
 // `shelf` has the few works that this chapter cites, so that they're often cited again.
@@ -22,8 +26,9 @@ const opinions: List<Text> = ["Harlan, J., concurring", "plurality opinion", "ma
 
 fn Session.new(seed: Int, rules: HouseRules) -> Session {
   var rng = random.new(seed)
-  first = rng.below(works.size)
-  shelf = List.filled_by(1 + rng.below(4), i => (first + i) % works.size)
+  readable = List.filled_by(works.size, i => i).filter(work => work != magna_carta)
+  first = rng.below(readable.size)
+  shelf = List.filled_by(1 + rng.below(4), i => readable[(first + i) % readable.size])
   model = Model { first_note: 1 + rng.below(2) * 6, pages: [8, 9, 10, 12] }
   var session = Session { chapter: Chapter {}, model, rules, shelf, rng }
   session.paste()
@@ -95,6 +100,40 @@ fn Session.answer(edit self) {
   @model.answer(question, meant)
 }
 
+// Marks one of the unread clauses of Magna Carta.
+fn Session.mark(edit self) {
+  all = @chapter.unread()
+  unread = all.get(@rng.below(all.size + 1)) else return
+  clause = unread.words.trim_prefix("Magna Carta ")
+  @chapter = marked_unread(@chapter, unread, clause, :statute)
+  @model.mark(clause)
+}
+
+// The work that some reference cites, and its source, unless it's legislation.
+fn Session.some_work(edit self) -> (Int, SourceId)? {
+  items = @model.items()
+  at = @rng.below(items.size + 1)
+  :cite(meant) = try items.get(at) else return none
+  cite = @chapter.references()[at].cite() else panic("it should be a cite")
+  if works[meant.work].kind == "Statutes and rules" { none } else { (meant.work, cite.source) }
+}
+
+fn Session.name(edit self) {
+  (work, source) = @some_work() else return
+  name = "Name{work}x{@rng.below(2)}"
+  relabel(edit @chapter, source, Label { kind: @chapter.sources[source].kind, name })
+  @model.names[work] = name
+}
+
+// Any two of the works differ in volume, first page or edition.
+fn Session.merge(edit self) {
+  (kept, other) = (@some_work() else return, @some_work() else return)
+  if kept == other or works[kept.0].kind != works[other.0].kind { return }
+  pins_carry = @rng.below(2) == 0
+  merge(edit @chapter, kept.1, other.1, pins_carry)
+  @model.merge(kept.0, other.0, pins_carry)
+}
+
 fn Session.retype(edit self, index: Int, note: Str) {
   (edition, id) = (typeset(@chapter, @rules), @chapter.passages()[index].id)
   draft = Draft { ..Draft.of(edition.passage(id) else panic("it's in the chapter")), note }
@@ -120,7 +159,7 @@ fn Session.reload(edit self) {
 
 fn Session.step(edit self) {
   index = @rng.below(@model.parts.size)
-  match @rng.below(7) {
+  match @rng.below(12) {
     0 | 1 => @move(index)
     2 => @remove(index)
     3 => @answer()
@@ -131,6 +170,9 @@ fn Session.step(edit self) {
       note = @write(index, [judge])
       @retype(index, note)
     }
+    6 | 7 => @mark()
+    8 => @name()
+    9 | 10 => @merge()
     else => @reload()
   }
 }
@@ -154,7 +196,7 @@ test "whatever the editor does, the chapter and its table print as the model's d
   set_time_limit(120s)
   var session = Session(seed, rules)
   session.compare()
-  for _ in 0..16 {
+  for _ in 0..28 {
     if session.model.parts.is_empty() { return }
     session.step()
     session.compare()

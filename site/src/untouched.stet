@@ -2,6 +2,7 @@
 // they say, even where their words would be misread in the sentence that they now stand in.
 import ./parse/marked_words { is_word_part, marked_in }
 import ./parse/scan { Found, Mention, scan }
+import ./parse/shorthand { size_before }
 import ./print/edition { Citation, SetPassage }
 import ./print/wording { plain, word_opinion }
 import ./rules/source { Source }
@@ -45,17 +46,27 @@ fn untouched(passage: SetPassage, text: Str, sources: [Source]) -> List<Found> {
     mention = mention_of(citation, sources) else continue
     was_taken = taken_in(printed, was_read, start, start + words.size)
     is_id = mention is :short(:id(_))
+    is_readable = was_read.any(it => it.from == start and reads_back(citation, it, sources))
+    var places = List<Int>()
     for from in (kept.last()?.to else 0)..text.size {
-      if not stands_at(text, from, words, in_any_case: is_id) { continue }
+      if stands_at(text, from, words, in_any_case: is_id) { places.push(from) }
+    }
 
+    // What we couldn't read for ourselves may have a double, so it's told by what's around it.
+    if (mention is :full(source, _) and source.marked is not none) or (is_id and not is_readable) {
+      places.sort_by(from => -likeness(printed, start, text, from))
+    }
+
+    for from in places {
       // A parenthesis that we added is still ours if she has left it.
       to = from + words.size
       found = if not added.is_empty() and text[to..].starts_with(added) {
         Found { mention, from, to: to + added.size, opinion: citation.added_opinion }
       } else {
-        // An id. reads the same in any sentence.
-        if is_id { continue }
-        Found { mention, from, to }
+        // An id. reads the same in any sentence, unless marking has left it with a pinpoint that we
+        // can't read, or after a number.
+        if is_id and is_readable { continue }
+        Found { mention, from, to: if is_id { size_before(text[to..], text) } else { to } }
       }
 
       // If it now reads as part of something longer, she has added to it.
@@ -68,6 +79,21 @@ fn untouched(passage: SetPassage, text: Str, sources: [Source]) -> List<Found> {
   }
 
   kept
+}
+
+// How many bytes in a row two texts share, on either side of a point in each.
+fn likeness(a: Str, at_a: Int, b: Str, at_b: Int) -> Int {
+  var before = 0, after = 0
+  while before < min(at_a, at_b) and a[at_a - before - 1] == b[at_b - before - 1] { before += 1 }
+  while at_a + after < a.size and a.get(at_a + after) == b.get(at_b + after) { after += 1 }
+  before + after
+}
+
+// Whether an id. that we worded is read as one, with the pinpoint that we gave it.
+fn reads_back(citation: Citation, found: Found, sources: [Source]) -> Bool {
+  citation.sense is :source(cite, _, choice)
+    and found.mention is :short(:id(pin))
+    and sources[cite.source].own_pin(pin) == choice.form.pin()
 }
 
 // A query reads the same in any sentence.

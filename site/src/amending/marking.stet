@@ -25,6 +25,12 @@ pub type Refusal = no_words | cuts(Text) | shorthand(Text) | several | stray_pin
 // that corrects it into the row of a `twin`, the two become one.
 pub data Plan { id: SourceId, source: Source, pin: Text, change: Change, twin: SourceId? = none }
 
+// The source as its row will have it.
+pub fn Plan.row(self, sources: [Source]) -> Source {
+  twin = @twin else return @source
+  with_label(sources[twin], Label { kind: @source.filed_kind(), name: @source.editor_name })
+}
+
 pub fn plan(chapter: Chapter, sheet: Sheet, pick: Pick) -> Plan fails Refusal {
   text = sheet.layout.text
   pin = pick.pin.map(span => trimmed_pin(text, span))
@@ -165,8 +171,7 @@ pub fn mark(edit chapter: Chapter, plan: Plan) {
   rewrite(edit chapter, plan.change)
   settle(edit chapter, plan.id)
   if plan.twin is some(twin) {
-    label = Label { kind: plan.source.filed_kind(), name: plan.source.editor_name }
-    chapter.sources[twin] = with_label(chapter.sources[twin], label)
+    chapter.sources[twin] = plan.row(chapter.sources)
     merge(edit chapter, twin, plan.id, pins_carry: true)
   }
 }

@@ -3,9 +3,8 @@ import ../print/wording { in_full, plain }
 import ../rules/chapter { Chapter, Page }
 import ../rules/library { take_over }
 import ../rules/likeness { could_be_one_name }
-import ../rules/merges { follow_merges, has_merges }
-import ../rules/queries
-import ../rules/source { Cite, Merged, Source, SourceId, spelling_key }
+import ../rules/merges { follow_merges }
+import ../rules/source { Merged, Source, SourceId, spelling_key }
 import ./amended { is_page_within, keeps_meanings, keeps_page }
 import ./settling { settle }
 
@@ -71,15 +70,7 @@ spec fn is_joined(
     }
 }
 
-// An answer may lead an id. to a section that has been merged.
-pub fn answer(edit chapter: Chapter, question: Int, choice: Cite) {
-  claim if (old chapter).is_sound() { chapter.is_sound() }
-
-  queries.answer(edit chapter, question, choice)
-  if has_merges(chapter.sources) { pass_on(edit chapter) }
-}
-
-fn pass_on(edit chapter: Chapter) {
+pub fn pass_on(edit chapter: Chapter) {
   claim keeps_meanings(old chapter, chapter, :merges(chapter.sources))
   claim chapter.sources == old chapter.sources
     and if (old chapter).is_sound() { chapter.is_sound() }

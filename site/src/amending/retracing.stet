@@ -43,7 +43,10 @@ fn Retracer.retrace(edit self, edit writing: Writing, edit sources: List<Source>
         @outcomes[reference.id] = target
       }
 
-      if @outcomes.get(reference.id) is some(target) { reference.target = target.in_opinion(named) }
+      if reference.target is :query(_) and @outcomes.get(reference.id) is some(target) {
+        reference.target = target.in_opinion(named)
+      }
+
       tracer.pass(it.number, reference)
 
       // An id. may have led to a new section.
@@ -56,7 +59,7 @@ fn Retracer.retrace(edit self, edit writing: Writing, edit sources: List<Source>
 fn Retracer.contradicts_answer(self, id: Int, target: Target, sources: [Source]) -> Bool {
   target is :source(cite, _)
     and @answers.get(id) is some(chosen)
-    and kept_for(cite.source, sources) != chosen
+    and kept_for(cite.source, sources) != kept_for(chosen, sources)
 }
 
 // What a query would now be traced to, if it's one that the page could ever follow.
@@ -71,7 +74,9 @@ fn Retracer.target_of(
   claim keeps_sources(old sources, sources)
 
   :query(query) = reference.target else return none
-  if query.cited is some(source) { return @fitted(query, source, known, edit sources) }
+  if query.question == reference.id and query.cited is some(source) {
+    return @fitted(query, source, known, edit sources)
+  }
 
   form = try form_of(reference, known)
   is_first = tracer.earlier.last()?.note != note
@@ -84,7 +89,7 @@ fn Retracer.target_of(
     else return :query(tracer.query(reference.id, note, form, known))
   if form is not :id(_) and query.choices.size > 1 and not @is_told(cite, sources) { return none }
   target = tracer.traced_to(edit sources, reference.id, form, cite, none)
-  collapsed(target, sources)
+  collapsed(reference.id, target, sources)
 }
 
 // An edit may since have reworded one of a query's choices, and that says nothing for another.
@@ -104,7 +109,8 @@ fn Retracer.fitted(
 
   fits = best_fitting(known, cited, none).map(id => Cite { source: id, pin: query.pin })
   if not fits.any(fit => @is_told(fit, sources)) { return none }
-  target = collapsed(one_of(fits.map(it => it.in_opinion(query.opinion)), :in_full, query), sources)
+  cites = fits.map(fit => fit.in_opinion(query.opinion))
+  target = collapsed(query.question, one_of(cites, :in_full, query), sources)
   if target is :source(cite, _) { merge(edit sources[cite.source], cited) }
   target
 }

@@ -14,11 +14,8 @@ pub fn settle(edit chapter: Chapter, told: SourceId) {
   claim if (old chapter).is_sound() { chapter.is_sound() }
 
   rewrite(edit chapter, :name(copy chapter.sources[told]))
-  var retracer = Retracer { told: [told] }
-  for reference in chapter.references() {
-    if reference.target is :source(cite, :answered) { retracer.answers[reference.id] = cite.source }
-  }
-
+  answers = Map.of(chapter.answers, it => (it.reference, it.source))
+  var retracer = Retracer { told: [told], answers }
   retracer.retrace_all(edit chapter.writings, edit chapter.sources)
   for edit page in chapter.pages { settle_on(edit page, retracer.outcomes, chapter.sources) }
 }
@@ -71,7 +68,7 @@ fn settle_in(edit note: Note, outcomes: Map<Int, Target>, sources: [Source]) {
     named = opinion_named(note.prose_after(i))
     edit reference = note.references[i]
     if reference.target is :query(_) and outcomes.get(reference.id) is some(target) {
-      reference.target = merged_target(target.in_opinion(named), sources)
+      reference.target = merged_target(reference.id, target.in_opinion(named), sources)
     }
   }
 }

@@ -12,7 +12,11 @@ pub data Chapter {
   next_id: Int = 0,
   // Where its queries were written, oldest first. An older page didn't keep these.
   writings: List<Writing> = [],
+  // The source that each of those queries was answered with, even if its note has gone since.
+  answers: List<Answer> = [],
 }
+
+pub data Answer { reference: Int, source: SourceId }
 
 // A paste or an edit that left the queries in `asked`. It keeps their notes and those that they
 // look back to, as they stood then, and the sources that were `known`.

@@ -37,9 +37,13 @@ pub fn sole_cite(cites: [Cite], sources: [Source]) -> Cite? {
 }
 
 // A citation or a section that several sources fit is no longer in doubt once those are all one.
-pub fn collapsed(target: Target, sources: [Source]) -> Target {
+// `id` is the reference's, since an id. that waits on the same question has a place of its own.
+pub fn collapsed(id: Int, target: Target, sources: [Source]) -> Target {
   :query(query) = target else return target
-  if query.doubt != :ambiguous_name or query.choices.size < 2 { return target }
+  if query.question != id or query.doubt != :ambiguous_name or query.choices.size < 2 {
+    return target
+  }
+
   choice = sole_cite(query.choices, sources) else return target
   if query.cited is not none { return :source(choice.in_opinion(query.opinion), :in_full) }
   if sources[choice.source].has_sections() and not choice.pin.is_empty() {
@@ -49,7 +53,7 @@ pub fn collapsed(target: Target, sources: [Source]) -> Target {
   }
 }
 
-pub fn merged_target(target: Target, sources: [Source]) -> Target {
+pub fn merged_target(id: Int, target: Target, sources: [Source]) -> Target {
   claim result.is_within(sources.size)
   claim match target {
     :source(cite, _) => {
@@ -62,7 +66,7 @@ pub fn merged_target(target: Target, sources: [Source]) -> Target {
     else => result == target
   }
 
-  match collapsed(target, sources) {
+  match collapsed(id, target, sources) {
     :source(cite, origin) => {
       merged = merged_cite(cite, sources)
       :source(merged, if origin == :carried and merged.pin != cite.pin { :traced } else { origin })
@@ -108,6 +112,6 @@ pub fn follow_merges(edit note: Note, sources: [Source]) {
   }
 
   for edit reference in note.references {
-    reference.target = merged_target(reference.target, sources)
+    reference.target = merged_target(reference.id, reference.target, sources)
   }
 }

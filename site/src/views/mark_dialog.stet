@@ -116,8 +116,9 @@ view Preview(outlook: Outlook) {
     match outlook {
       :refused(refusal) => <p class.danger={refusal != :no_words}>{why(refusal)}</p>
       :ready(planned) => {
-        <h3>"Its row, under {planned.source.filed_kind().heading}"</h3>
-        <p class="authority"><Runs runs={in_full(planned.source)}/></p>
+        row = planned.row(desk.chapter.sources)
+        <h3>"Its row, under {row.filed_kind().heading}"</h3>
+        <p class="authority"><Runs runs={in_full(row)}/></p>
         <p class="remarks">
           if planned.pin.is_empty() { "No pinpoint. " } else { "Its pinpoint is “{planned.pin}”. " }
           if planned.change is :correct(_) { "This corrects the source in every note. " }
