@@ -99,7 +99,9 @@ view Page() {
         on.close={attention.set_marking(none)}
       />
     }
-    if attention.amending is some(id) and desk.chapter.sources.get(id) is some(source) {
+    if attention.amending is some(id)
+        and desk.authorities.any(row => row.source == id)
+        and desk.chapter.sources.get(id) is some(source) {
       // Undo or another tab may give the id to something else.
       <SourceDialog
         key="{id} {source.heading()} {source.name()}"

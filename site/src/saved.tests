@@ -1,4 +1,4 @@
-import test_tabs { css, open_tab }
+import test_tabs { css, open_tab, role }
 import ./helpers { figures, note }
 
 with test_tabs
@@ -79,4 +79,37 @@ test "a saved chapter whose pages are out of order is set aside" {
   tab.store(:local, "desk", text.replace(`"number":43`, `"number":42`))
   tab.reload()
   expect figures(tab) == "11 11 1 1 10"
+}
+
+test "an older chapter can be marked and merged, though its queries stay open" {
+  tab = open_tab("/")
+  tab.store(:local, "desk", older_desk)
+  tab.reload()
+  tab.click("Mark “Magna Carta cl. 39” in note 1")
+  tab.click("Mark it")
+  tab.click(css("#note-4 .mark"))
+  tab.click("Name, refile or merge…")
+  tab.type("Merge with", "Terry")
+  tab.press("enter")
+  tab.click("No, drop them")
+  tab.click(role(:button, "Merge"))
+  tab.reload()
+  expect note(tab, 1) == "Mapp v. Ohio, 367 U.S. 643 (1961); Magna Carta cl. 39."
+  expect tab.texts(css("#note-2 .choice")) == ["Mapp v. Ohio, 367 U.S. 643, 5 (1961)"]
+  expect tab.texts(css(".unread li")) == ["Note 4 U.N. Charter"]
+}
+
+test "a source's dialog closes if another tab merges it away" {
+  (first, second) = (open_tab("/"), open_tab("/"))
+  for (tab, number) in [(first, 1), (second, 7)] {
+    tab.click(css("#note-{number} .mark[role=button]"))
+    tab.click("Name, refile or merge…")
+  }
+
+  second.type("Merge with", "Warren")
+  second.press("enter")
+  second.click("No, drop them")
+  expect first.count(css("dialog")) == 1
+  second.click(role(:button, "Merge"))
+  expect first.count(css("dialog")) == 0 and note(first, 1).starts_with("Katz")
 }
