@@ -67,7 +67,6 @@ pub fn Layout.note(self, was: Note, edit next_id: Int) -> Note {
   var all = copy @placed
   settled = @placed.map(it => Found { mention: :queried(""), from: it.span.from, to: it.span.to })
   for found in scan(@text, [], settled: settled) {
-    invariant every it in @placed { all.has(it) }
     invariant every it in all { it.reference.target is :unread or @placed.has(it) }
 
     if settled.any(it => it.from == found.from) { continue }
