@@ -56,6 +56,17 @@ test "nor does it count that the note before was edited, unless these words are 
   expect printed(with_blackstone(replaced))[1] == "[query: Id. at 5]."
 }
 
+test "a query is settled though the words that it followed have another pinpoint now, or are gone" {
+  pasted = traced(["{blackstone} *5.", "Id.", "{terry}.", commentaries[0]])
+  for changed in [retyped(pasted, 1, "See {blackstone} *6."), without(pasted, 1)] {
+    chapter = with_blackstone(changed, printed(changed).size)
+    expect offered(chapter) == [] and printed(chapter).has("{blackstone} *5.")
+  }
+
+  // While they're still there, they're hers to mark.
+  expect printed(with_blackstone(pasted, 4))[1] == "[query: Id.]."
+}
+
 test "no id. is traced through a query that was answered otherwise, even once that's gone" {
   pasted = traced(["{terry}.", "{blackstone} *223; id.", "Id. at 5.", commentaries[0]])
   chapter = with_blackstone(answered(pasted, 0), 2)

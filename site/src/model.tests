@@ -244,12 +244,14 @@ fn Model.change(edit self, changed: fn(Item) -> Item) {
   for _, edit followed in @asked { followed = followed.map(changed) }
 }
 
+// A clause that's no longer in any note can't be marked, and counts as soon as another is.
 pub fn Model.mark(edit self, clause: Str) {
   @is_marked = true
-  @change(item => if item == :unread(clause) {
-    :cite(Meant { work: magna_carta, page: clause })
-  } else {
-    item
+  in_notes = @items()
+  @change(item => match item {
+    :unread(page) if page == clause or not in_notes.has(item) =>
+      :cite(Meant { work: magna_carta, page })
+    else => item
   })
 
   @settle()

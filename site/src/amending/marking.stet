@@ -13,7 +13,7 @@ import ./marked { marked_source }
 import ./merging { can_merge, merge }
 import ./naming { Label, labeled }
 import ./picking { Sheet, opinion_start, trimmed }
-import ./rewriting { Change, Correction, LongerPin, Mark, rewrite }
+import ./rewriting { Change, Correction, LongerPin, Mark, mark_lost_words, rewrite }
 import ./settling { settle }
 
 // Both stretches are of a sheet's text.
@@ -169,6 +169,7 @@ pub fn mark(edit chapter: Chapter, plan: Plan) {
   chapter.sources[plan.id] = plan.source
   _ = chapter.new_id()
   rewrite(edit chapter, plan.change)
+  mark_lost_words(edit chapter, plan.id)
   settle(edit chapter, plan.id)
   if plan.twin is some(twin) {
     chapter.sources[twin] = plan.row(chapter.sources)

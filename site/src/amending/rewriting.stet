@@ -1,7 +1,8 @@
 // Makes words of a note's prose part of a reference, in the chapter and in its writings alike.
-import ../parse/marked_words { is_word_part }
+import ../parse/marked_words { is_word_part, marked_in }
 import ../parse/opinions { opinion_named }
 import ../parse/scan { scan }
+import ../parse/unread { Span }
 import ../rules/chapter { Chapter, Note, Page, Reference, are_within }
 import ../rules/source { Cite, Source, SourceId }
 import ./amended { Effect, is_page_within, keeps_meanings, keeps_page, stay_resolved }
@@ -119,10 +120,41 @@ fn change_layout(edit layout: Layout, change: Change, note: Int) {
 // As a query knew it, the note may not have had these words.
 fn add_mark(edit layout: Layout, mark: Mark) {
   span = layout.places_of(mark.words).get(mark.earlier) else return
+  place(edit layout, span, mark.id, mark.cite)
+}
+
+fn place(edit layout: Layout, span: Span, id: Int, meant: Cite) {
   index = layout.placed.count(it => it.span.from < span.from)
-  cite = mark.cite.in_opinion(opinion_named(layout.text[span.to..layout.gap(index).to]))
-  reference = Reference { id: mark.id, lead: "", written: "", target: :source(cite, :in_full) }
+  cite = meant.in_opinion(opinion_named(layout.text[span.to..layout.gap(index).to]))
+  reference = Reference { id, lead: "", written: "", target: :source(cite, :in_full) }
   layout.placed.insert(index, Placed { span, reference })
+}
+
+// Unread words that a query followed may since have been removed or retyped, and then can't be
+// marked themselves. They're taken for this source if they would be when typed.
+pub fn mark_lost_words(edit chapter: Chapter, id: SourceId) {
+  claim chapter.pages == old chapter.pages and chapter.sources == old chapter.sources
+  claim chapter.first_note == old chapter.first_note
+
+  notes = Map.of(chapter.passages().filter_map(passage => passage.note), note => (note.id, note))
+  for edit writing in chapter.writings {
+    for edit it in writing.notes {
+      still = notes.get(it.note.id)?.references.map(now => now.written) else []
+      var layout = lay_out(it.note, i => it.note.references[i].written)
+      lost = layout.unread.filter(span => not still.has(span.of(layout.text)))
+      if lost.is_empty() { continue }
+      for found in marked_in(layout.text, [chapter.sources[id]]) {
+        span = Span { from: found.from, to: found.to }
+        :full(_, pin) = found.mention else continue
+        if lost.any(own => own.overlaps(span))
+            and not layout.placed.any(own => own.span.overlaps(span)) {
+          place(edit layout, span, chapter.next_id, Cite { source: id, pin })
+          chapter.next_id += 1
+          it.note = layout.note(it.note, edit chapter.next_id)
+        }
+      }
+    }
+  }
 }
 
 fn correct(edit layout: Layout, index: Int, correction: Correction) {
