@@ -4,10 +4,11 @@ import ./amending/marking { Pick, mark, plan }
 import ./amending/merging { merge }
 import ./amending/naming { Label, relabel }
 import ./amending/picking { Sheet }
+import ./keeping { form_to_keep, set_kept }
 import ./parse/manuscript { read_manuscript }
 import ./parse/tracing { trace }
 import ./parse/unread { Span }
-import ./print/edition { typeset }
+import ./print/edition { Citation, typeset }
 import ./print/plain_text { page_list }
 import ./print/wording { in_full, plain }
 import ./revising { Draft, revised }
@@ -65,6 +66,22 @@ pub fn retyped(
   passage =
     edition.pages.flat_map(page => page.passages).filter(it => it.note is not none)[number - 1]
   revised(chapter, edition, passage.id, Draft { ..Draft.of(passage), note })
+}
+
+// The last citation in the note that now has this number.
+pub fn citation_in(chapter: Chapter, number: Int, rules: HouseRules = HouseRules {}) -> Citation {
+  typeset(chapter, rules).citations().last_where(it => it.note == number) else panic("it has one")
+}
+
+// The chapter with that citation kept in the author's form.
+pub fn kept(chapter: Chapter, number: Int, rules: HouseRules = HouseRules {}) -> Chapter {
+  citation = citation_in(chapter, number, rules)
+  shape = form_to_keep(citation, chapter.sources) else panic("“{citation.text()}” has no button")
+  set_kept(chapter, citation.id, shape)
+}
+
+pub fn let_go(chapter: Chapter, number: Int) -> Chapter {
+  set_kept(chapter, citation_in(chapter, number).id, none)
 }
 
 // The chapter with its first query answered by the choice at this position.

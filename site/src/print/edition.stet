@@ -6,7 +6,7 @@ import ../parse/shorthand { bare_numbers, opens_sentence }
 import ../parse/words
 import ../rules/chapter { Chapter, Note, Origin, Prose, Query, Reference, notes_in, references_in }
 import ../rules/house { Choice, HouseRules, IdWord, choose_forms }
-import ../rules/reading { as_reader_knows, cited_in }
+import ../rules/reading { Shape, as_reader_knows, cited_in }
 import ../rules/source { Cite, Source }
 import ./faithful { are_set, citations_in, is_set_at, is_set_passage }
 import ./wording { Run, plain, word_bare_notes, word_form, word_notes, word_opinion, word_query }
@@ -26,6 +26,8 @@ pub data Citation {
   written: Text,
   sense: Sense,
   added_opinion: Text?,
+  // The form that the editor has kept, which it has unless that would mislead here.
+  kept: Shape?,
 }
 
 // A reference is `lost` if it pointed to notes, and none of them is there.
@@ -170,6 +172,7 @@ fn Setter.set_note(self, note: Note, number: Int, choices: [Choice?]) -> SetNote
       written: reference.written,
       sense,
       added_opinion,
+      kept: reference.kept,
     })
 
     prose.clear()

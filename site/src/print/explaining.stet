@@ -10,6 +10,7 @@ pub fn why_this_form(choice: Choice) -> Text {
     :five_note_rule => "In full again, as five notes have gone by without it."
     :has_no_short_form => "In full again, as it has no name to shorten it to."
     :would_be_ambiguous => "In full again, as its short name could mean another source."
+    :kept => "In the author's form, as you've kept that."
     :cited_before => if choice.form is :supra(_, some(note), _) {
       "Shortened, as it's given in full in note {note}."
     } else {

@@ -15,6 +15,8 @@ fn roman(text: Str) -> Run { Run { text } }
 fn italic(text: Str) -> Run { Run { text, is_italic: true } }
 
 pub fn word_form(form: Form, source: Source, id_word: IdWord, starts_sentence: Bool) -> List<Run> {
+  // Only a form that the editor has kept may be without a name.
+  comma = if form.name().is_empty() { "" } else { ", " }
   runs: List<Run> = match form {
     :full(cite) => in_full(source, cite.pin)
     :id(pin) => {
@@ -28,15 +30,16 @@ pub fn word_form(form: Form, source: Source, id_word: IdWord, starts_sentence: B
       place = if pin.is_empty() { "" } else { ",{at(with_volume(source, pin))}" }
       [
         Run { text: name, is_italic: source.kind == :case },
-        roman(", "),
-        italic("supra"),
+        roman(comma),
+        italic(if name.is_empty() and starts_sentence { "Supra" } else { "supra" }),
         roman(number + place),
       ]
     }
     :reporter(name, volume, pin) => {
-      // A database's year isn't a volume, so its cases keep their numbers.
-      is_page = pin.get(0) is some('0'..='9') and not volume.ends_with(" WL")
-      [italic(name), roman(if is_page { ", {volume}{at(pin)}" } else { ", {report(source, pin)}" })]
+      [
+        Run { text: name, is_italic: source.kind == :case },
+        roman(comma + short_report(source, volume, pin)),
+      ]
     }
   }
 
@@ -45,6 +48,15 @@ pub fn word_form(form: Form, source: Source, id_word: IdWord, starts_sentence: B
 
 pub fn word_opinion(opinion: Text?) -> List<Run> {
   if opinion is some(words) { [roman(" ({words})")] } else { [] }
+}
+
+fn short_report(source: Source, volume: Str, pin: Str) -> Text {
+  is_in_act = source.kind != :case and has_act_section(source, pin)
+  if is_in_act and pin.contains(", at ") { return with_volume(source, pin) }
+
+  // A database's year isn't a volume, so its cases keep their numbers.
+  is_page = pin.get(0) is some('0'..='9') and not volume.ends_with(" WL")
+  if is_page { "{volume}{at(pin)}" } else { report(source, pin) }
 }
 
 fn at(pin: Str) -> Text {

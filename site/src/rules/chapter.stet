@@ -1,6 +1,6 @@
 // A chapter as the editor has it. A reference holds what it means and not how it's worded, so it
 // means the same wherever its passage goes. The wording is worked out afresh after each change.
-import ./reading { Entry }
+import ./reading { Entry, Shape }
 import ./source { Cite, Source, SourceId }
 
 pub data Chapter {
@@ -38,8 +38,9 @@ pub data Prose { setting: Setting = :run_on, before: Text = "", after: Text = ""
 // `ending` is the prose after the last reference. A note that wasn't pasted has no `pasted_as`.
 pub data Note { id: Int, pasted_as: Int?, references: List<Reference> = [], ending: Text = "" }
 
-// `lead` is the prose before the reference, and `written` is its wording as the author had it.
-pub data Reference { key id: Int, lead: Text, written: Text, target: Target }
+// `lead` is the prose before the reference, and `written` is its wording as the author had it. If
+// the editor has turned down a repair, `kept` is the author's form.
+pub data Reference { key id: Int, lead: Text, written: Text, target: Target, kept: Shape? = none }
 
 // A reference points to a source, or to the notes with these ids, or is in doubt. Words that
 // stand where a source would, in a form that we can't read, are `unread`. No id. reaches past them.
@@ -231,7 +232,7 @@ pub fn Chapter.entries(self) -> List<Entry> {
       invariant number == @number_at(at, index) and entries.size == @position_at(at, index)
 
       entries.extend(passage.references().map(reference => {
-        Entry { note: number, page: page.number, cite: reference.cite() }
+        Entry { note: number, page: page.number, cite: reference.cite(), kept: reference.kept }
       }))
 
       if passage.note is not none { number += 1 }

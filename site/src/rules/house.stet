@@ -1,6 +1,7 @@
 // House rules, and the form that each reference takes under them. The rules only propose. A
 // proposal is used if a reader would follow it to the right place, and a full citation always is.
-import ./reading { Entry, Form, antecedents, follow }
+// A form that the editor has kept is proposed before any of theirs, and is held to the same test.
+import ./reading { Entry, Form, Shape, antecedents, follow }
 import ./source { Cite, Source, SourceId, majority }
 
 pub table IdWord | capital: Str | lower: Str {
@@ -37,6 +38,7 @@ pub type Reason =
   | five_note_rule
   | has_no_short_form
   | would_be_ambiguous
+  | kept
 
 // `implied` is the opinion that a reader would take the form for, with no parenthesis after it.
 pub data Choice { form: Form, reason: Reason, implied: Text = majority }
@@ -135,29 +137,71 @@ fn choose_form(
     else return in_full(cite, :first_appearance)
 
   source = sources[cite.source]
-
-  // In shorthand, a rule's number would read as a page, and "tit. VII" as another code's title.
-  is_hard_to_shorten = source.is_rule() or (source.is_act() and cite.pin.starts_with("tit. "))
-  is_bare = earlier.last()?.cite?.pin == cite.pin
-  if allows_id(entry, earlier, ids_running, rules) and (is_bare or not is_hard_to_shorten) {
-    id = Form.id(if is_bare { "" } else { cite.pin })
-    if follow(id, entry.note, earlier, sources) is some(reached) and reached.has_place_of(cite) {
-      return Choice { form: id, reason: :follows_itself, implied: reached.opinion }
-    }
+  first_note: Int? = if first.note == entry.note { none } else { first.note }
+  if entry.kept is some(shape)
+      and in_shape(shape, cite, entry.note, first_note, earlier, sources) is some(choice) {
+    return Choice { ..choice, reason: :kept }
   }
 
-  if source.name().is_empty() or is_hard_to_shorten { return in_full(cite, :has_no_short_form) }
+  if allows_id(entry, earlier, ids_running, rules)
+      and as_id(cite, entry.note, earlier, sources) is some(choice) {
+    return choice
+  }
+
+  if source.name().is_empty() or is_hard_to_shorten(source, cite.pin) {
+    return in_full(cite, :has_no_short_form)
+  }
+
   if source.kind == :case and rules.five_note_rule and is_far(entry.note, cite.source, earlier) {
     return in_full(cite, :five_note_rule)
   }
 
-  short =
-    short_form(source, cite.pin, if first.note == entry.note { none } else { first.note }, rules)
-  if follow(short, entry.note, earlier, sources) != cite.in_opinion(majority) {
-    return in_full(cite, :would_be_ambiguous)
+  in_shape(short_shape(source, rules), cite, entry.note, first_note, earlier, sources)
+    else in_full(cite, :would_be_ambiguous)
+}
+
+// A source that has been cited before, in this shape, if that would lead a reader to it.
+fn in_shape(
+  shape: Shape,
+  cite: Cite,
+  note: Int,
+  first_note: Int?,
+  earlier: [Entry],
+  sources: [Source],
+) -> Choice? {
+  source = sources[cite.source]
+  short: Form = match shape {
+    :full => return in_full(cite, :cited_before)
+    :id => return as_id(cite, note, earlier, sources)
+    :supra => :supra(source.name(), first_note, cite.pin)
+    :reporter => :reporter(source.name(), source.volume, cite.pin)
   }
 
+  if not can_word(shape, source, cite.pin) { return none }
+  if follow(short, note, earlier, sources) != cite.in_opinion(majority) { return none }
   Choice { form: short, reason: :cited_before }
+}
+
+fn can_word(shape: Shape, source: Source, pin: Str) -> Bool {
+  if is_hard_to_shorten(source, pin) { return false }
+  if shape == :reporter { return not source.volume.is_empty() }
+
+  // With no name and no pinpoint, a supra would point to a note and not to a source.
+  not source.name().is_empty() or (source.takes_name() and not pin.is_empty())
+}
+
+fn as_id(cite: Cite, note: Int, earlier: [Entry], sources: [Source]) -> Choice? {
+  is_bare = earlier.last()?.cite?.pin == cite.pin
+  if not is_bare and is_hard_to_shorten(sources[cite.source], cite.pin) { return none }
+  id = Form.id(if is_bare { "" } else { cite.pin })
+  reached = try follow(id, note, earlier, sources)
+  if not reached.has_place_of(cite) { return none }
+  Choice { form: id, reason: :follows_itself, implied: reached.opinion }
+}
+
+// In shorthand, a rule's number would read as a page, and "tit. VII" as another code's title.
+fn is_hard_to_shorten(source: Source, pin: Str) -> Bool {
+  source.is_rule() or (source.is_act() and pin.starts_with("tit. "))
 }
 
 fn in_full(cite: Cite, reason: Reason) -> Choice { Choice { form: :full(cite), reason } }
@@ -176,10 +220,6 @@ fn is_far(note: Int, source: SourceId, earlier: [Entry]) -> Bool {
   not earlier.any(other => other.note >= note - 5 and other.cites(source))
 }
 
-fn short_form(source: Source, pin: Str, first_note: Int?, rules: HouseRules) -> Form {
-  if source.kind == :case and rules.case_form == :reporter and not source.volume.is_empty() {
-    :reporter(source.name(), source.volume, pin)
-  } else {
-    :supra(source.name(), first_note, pin)
-  }
+fn short_shape(source: Source, rules: HouseRules) -> Shape {
+  if source.has_report() and rules.case_form == :reporter { :reporter } else { :supra }
 }

@@ -9,6 +9,18 @@ pub type Form =
   | supra(name: Text, note: Int?, pin: Text)
   | reporter(name: Text, volume: Text, pin: Text)
 
+// Which of the four forms a citation has, whatever its words are.
+pub type Shape = full | id | supra | reporter
+
+pub fn Form.shape(self) -> Shape {
+  match self {
+    :full(_) => :full
+    :id(_) => :id
+    :supra(_, _, _) => :supra
+    :reporter(_, _, _) => :reporter
+  }
+}
+
 pub fn Form.pin(self) -> Text {
   match self {
     :full(cite) => cite.pin
@@ -24,8 +36,8 @@ pub fn Form.name(self) -> Text {
 }
 
 // One reference, with where it stands. It has no cite if it's in doubt, if it can't be read, or if
-// it points to a note and not to a source.
-pub data Entry { note: Int, page: Int, cite: Cite? }
+// it points to a note and not to a source. `kept` is the form that the editor has kept for it.
+pub data Entry { note: Int, page: Int, cite: Cite?, kept: Shape? = none }
 
 pub fn Entry.cites(self, source: SourceId) -> Bool { @cite is some(cite) and cite.source == source }
 

@@ -87,6 +87,9 @@ pub fn Source.takes_name(self) -> Bool { not @is_legislation() and not @has_sect
 
 pub fn Source.is_filing(self) -> Bool { not @filed_in.is_empty() }
 
+// Whether it's a case with a volume, and so has a case's short form.
+pub fn Source.has_report(self) -> Bool { @kind == :case and not @volume.is_empty() }
+
 pub fn Source.has_sections(self) -> Bool {
   @volume.is_empty() and not @start.is_empty() and not @is_filing()
 }

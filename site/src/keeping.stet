@@ -1,0 +1,53 @@
+// The editor turns down a repair, and keeps the form that the author gave a citation.
+import ./parse/scan { query_closing, query_opening, scan }
+import ./print/edition { Citation }
+import ./rules/chapter { Chapter, Origin, Page }
+import ./rules/library { is_short_form }
+import ./rules/reading { Shape }
+import ./rules/source { Source, SourceId }
+
+// The author's form, if a repair has changed it and it isn't kept yet.
+pub fn form_to_keep(citation: Citation, sources: [Source]) -> Shape? {
+  :source(cite, origin, choice) = citation.sense else return none
+  if citation.kept is not none or not citation.is_rewritten() { return none }
+  shape = try shape_of(citation.written, origin, cite.source, sources)
+  if shape == choice.form.shape() { none } else { shape }
+}
+
+// The form of the words that were pasted or typed for a citation of this source.
+fn shape_of(written: Str, origin: Origin, id: SourceId, sources: [Source]) -> Shape? {
+  words = written.strip_prefix(query_opening)?.trim_suffix(query_closing) else written
+  source = sources[id]
+  wordings = [source] + sources.filter(it => it.merged?.into == id)
+  match scan(words, wordings).first_where(it => it.mention is not :unread)?.mention {
+    some(:full(cited, _)) if wordings.any(it => is_short_form(cited, it)) => :reporter
+
+    // Marked words are in full, whatever we'd read in them.
+    _ if origin == :in_full => :full
+    some(:full(_, _)) => :full
+
+    // "Katz at 351" is followed as a supra is, but only lacks its volume.
+    some(:short(:supra(name, _, _))) if words.starts_with("{name} at ") and source.has_report() =>
+      :reporter
+    some(:short(form)) => form.shape()
+
+    // It may use a name that the editor has since changed.
+    else => if words.contains("supra") { :supra } else { none }
+  }
+}
+
+// The chapter with this form kept for the reference with this id. With none, that's let go.
+pub fn set_kept(take chapter: Chapter, id: Int, shape: Shape?) -> Chapter {
+  for edit page in chapter.pages { set_kept_on(edit page, id, shape) }
+  chapter
+}
+
+fn set_kept_on(edit page: Page, id: Int, shape: Shape?) {
+  for edit passage in page.passages {
+    if edit passage.note is some(note) {
+      for edit reference in note.references {
+        if reference.id == id { reference.kept = shape }
+      }
+    }
+  }
+}
