@@ -184,3 +184,70 @@ test "a kept short form gives way if it fits two sources, or there's nothing to 
   nameless = kept(traced(["12 F.3d 45 (1993).", "13 F.3d 7 (1993).", "Supra note 2, at 9."]), 3)
   expect printed(merged(nameless, "12 F.3d", "13 F.3d", pins_carry: false))[2] == "Id."
 }
+
+// Whether each citation in the note with this number is kept.
+fn kept_in(chapter: Chapter, number: Int) -> List<Bool> {
+  chapter.entries().filter(it => it.note == number).map(it => it.kept is not none)
+}
+
+test "an edit around a kept citation keeps it, and retyping it doesn't" {
+  chapter =
+    kept(traced([reich, terry, "Reich, supra note 2, at 741.", "Terry, supra note 2, at 22."]), 4)
+  edited = retyped(chapter, 4, "See Terry, supra note 2, at 22.")
+  expect printed(edited)[3] == "See Terry, supra note 2, at 22."
+  again = retyped(edited, 4, "See Terry, supra note 2, at 23.")
+  expect printed(again)[3] == "See Terry, 392 U.S. at 23." and kept_in(again, 4) == [false]
+  expect offer(again, 4) == Shape.supra
+
+  expect kept_in(retyped(chapter, 4, "Terry, supra note 2, at 22–23."), 4) == [false]
+  expect kept_in(retyped(chapter, 4, "Terry, supra, at 22."), 4) == [false]
+  expect kept_in(retyped(chapter, 4, "{katz} (1967); Terry, supra note 2, at 22."), 4)
+    == [false, true]
+}
+
+test "a kept id. may lose its capital, or follow another pinpoint, but not another source" {
+  chapter = kept(traced([terry, "Id. at 22."]), 2, no_ids)
+  for note in ["See id. at 22.", "Id. at 22 (Harlan, J., concurring)."] {
+    expect printed(retyped(chapter, 2, note, no_ids), no_ids)[1] == note
+  }
+
+  expect kept_in(retyped(chapter, 2, "{reich} Id. at 22.", no_ids), 2) == [false, false]
+  bare = kept(traced([terry, "Id."]), 2, no_ids)
+  expect printed(retyped(bare, 2, "Terry, 392 U.S. at 30. Id.", no_ids), no_ids)[1]
+    == "Terry, 392 U.S. at 30. Id."
+}
+
+test "a kept form outlasts an edit that's made while it has given way" {
+  chapter = moved_to_end(kept(traced([reich, "Reich, supra note 1, at 741."]), 2), 1)
+  edited = retyped(chapter, 1, "See {printed(chapter)[0]}")
+  expect printed(moved_to_end(edited, 1))[1] == "See Reich, supra note 1, at 741."
+}
+
+test "a kept form outlasts a change to the opinion that the page added" {
+  chapter = kept(traced([terry, "Id. at 31 (Harlan, J., concurring).", "Id. at 32."]), 3, no_ids)
+  shown = without(chapter, 2)
+  expect printed(shown, no_ids)[1] == "Id. at 32 (Harlan, J., concurring)."
+  for note in [
+    "Id. at 32 (Harlan, J., concurring). So.",
+    "Id. at 32 (White, J., concurring).",
+    "Id. at 32.",
+  ] {
+    expect printed(retyped(shown, 2, note, no_ids), no_ids)[1] == note
+  }
+}
+
+test "of two citations that read alike, the choice stays with its own" {
+  supra = "Ely, supra note 1, at 13"
+  chapter = kept(traced(["{ely} 12 (1980).", terry, "See {supra}. It is so. But see {supra}."]), 3)
+  for (note, is_kept) in [
+    ("Cf. {supra} (dictum). See also {supra}.", [false, true].list()),
+    ("But see {supra}.", [true].list()),
+    ("See {supra}. It is so.", [false].list()),
+    ("See {supra}. It is so. But see Ely, supra note 1, at 14.", [false, false].list()),
+    ("See Ely, supra note 1, at 14. It is so. But see {supra}.", [false, true].list()),
+    ("Cf. {supra}. See {supra}. It is so. But see {supra}.", [false, false, true].list()),
+    ("See {supra}. It is so. But see {supra}. Cf. {supra}.", [false, true, false].list()),
+  ] {
+    expect kept_in(retyped(chapter, 3, note), 3) == is_kept
+  }
+}

@@ -12,7 +12,7 @@ import ./rules/chapter { Chapter, Note, Prose, Query, Reference, Setting, Target
 import ./rules/library { keeps_sources, rename }
 import ./rules/merges { has_merges, is_passed_on }
 import ./rules/source { Cite, Source }
-import ./untouched { recognized }
+import ./untouched { recognized, still_kept }
 
 // A passage as the editor types it. With a blank note, it has none.
 pub data Draft { before: Text, after: Text, note: Text, setting: Setting }
@@ -139,6 +139,7 @@ fn tidy_after(text: Str) -> Text {
 
 // A reference that reads and means as it did keeps its history: how the author wrote it, and its
 // query if it has one. That takes the opinion that's named after it, if she has changed this.
+// A kept form lasts even where an id.'s capital or the opinion has changed.
 fn keep_untouched(edit note: Note, was: Note, printed: [Citation]) {
   claim cites_of(note.references) == cites_of((old note).references)
   claim every i, reference in note.references {
@@ -146,12 +147,16 @@ fn keep_untouched(edit note: Note, was: Note, printed: [Citation]) {
       or any it in was.references { is_kept(it.target, reference.target) }
   }
 
+  with_form = still_kept(was, printed, note)
   var kept = Set<Int>()
   for i in 0..note.references.size {
     named = opinion_named(note.prose_after(i))
     edit reference = note.references[i]
+    own: read Citation? = with_form.get(reference.id)
+    reference.kept = own?.kept
     at = was.references.find_where(it => {
       not kept.has(it.id)
+        and (if own is some(citation) { it.id == citation.id } else { it.kept is none })
         and it.cite() == reference.cite()
         and printed.any(citation => citation.id == it.id and citation.text() == reference.written)
     }) else continue
