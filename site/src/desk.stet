@@ -9,6 +9,7 @@ import ./amending/marking { Plan }
 import ./amending/merging
 import ./amending/naming { Label }
 import ./amending/picking { Sheet }
+import ./keeping { form_to_keep, set_kept }
 import ./parse/manuscript { Manuscript }
 import ./parse/tracing { trace }
 import ./print/edition { Citation, typeset }
@@ -191,6 +192,18 @@ pub fn merge(kept: SourceId, other: SourceId, pins_carry: Bool) {
   var next = copy @chapter
   merging.merge(edit next, kept, other, pins_carry)
   commit(next, @rules, "Sources merged.")
+}
+
+pub fn keep_form(citation: Citation) {
+  shape = form_to_keep(citation, @chapter.sources) else return
+  next = set_kept(@chapter, citation.id, shape)
+  is_held_back =
+    typeset(next, @rules).citations().any(it => it.id == citation.id and it.has_given_way())
+  commit(next, @rules, if is_held_back { "Kept, but it can't be used here." } else { "Form kept." })
+}
+
+pub fn let_go(citation: Citation) {
+  commit(set_kept(@chapter, citation.id, none), @rules, "It follows the house rules again.")
 }
 
 pub fn set_rules(rules: HouseRules) { commit(@chapter, rules, "House rule changed.") }

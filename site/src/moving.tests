@@ -68,13 +68,13 @@ test "the repairs are the citations that no longer read as the author wrote them
   tab = open_tab("/")
   expect tab.texts(css(".repairs li")) == [
     "Note 14 Westin, supra note 7, at 7 Westin, supra note 9, at 7",
-    "Note 16 Carpenter, 585 U.S. at 316 Id. at 316",
-    "Note 17 Olmstead, 277 U.S. at 474 Olmstead v. United States, 277 U.S. 438, 474 (1928)",
+    "Note 16 Carpenter, 585 U.S. at 316 Id. at 316 Keep the author's form",
+    "Note 17 Olmstead, 277 U.S. at 474 Olmstead v. United States, 277 U.S. 438, 474 (1928) Keep the author's form",
   ]
   tab.click("Move note 3 later")
   expect tab.texts(css(".repairs del"))[0] == "Id. at 205"
   expect tab.texts(css(".repairs ins"))[0] == "Warren & Brandeis, supra note 1, at 205"
-  tab.click(css(".repairs li:first-child button"))
+  tab.click(css(".repairs li:first-child .item"))
   expect tab.count(css("#note-4 .source-card")) == 1
 }
 

@@ -44,6 +44,11 @@ pub fn Citation.needs_editor(self) -> Bool { @sense is :query(_) | :lost }
 // Whether it now reads differently from what the author wrote.
 pub fn Citation.is_rewritten(self) -> Bool { not @needs_editor() and @text() != @written }
 
+// Whether it's kept in a form that can't be used where it now stands.
+pub fn Citation.has_given_way(self) -> Bool {
+  @kept is not none and @sense is :source(_, _, choice) and choice.reason != :kept
+}
+
 pub fn SetNote.text(self) -> Text { text_of(@citations) + @ending }
 
 fn text_of(citations: [Citation]) -> Text {

@@ -2,6 +2,7 @@
 import ../rules/chapter { Doubt, Origin }
 import ../rules/house { Choice }
 import ../rules/source { Cite }
+import ./edition { Citation }
 
 pub fn why_this_form(choice: Choice) -> Text {
   match choice.reason {
@@ -17,6 +18,20 @@ pub fn why_this_form(choice: Choice) -> Text {
       "Shortened, as it's given in full above."
     }
   }
+}
+
+pub fn why_given_way(citation: Citation) -> Text? {
+  :source(_, _, choice) = citation.sense else return none
+  if not citation.has_given_way() { return none }
+  reason = if choice.reason == :first_appearance {
+    "a source's first appearance is always in full"
+  } else if citation.kept == :id {
+    "an id. wouldn't be sure to lead to this source and pinpoint"
+  } else {
+    "that short form wouldn't be sure to lead to this source"
+  }
+
+  "The author's form is kept, but can't be used here, as {reason}."
 }
 
 pub fn how_traced(cite: Cite, origin: Origin) -> Text {

@@ -68,7 +68,15 @@ del {
   text-decoration-color: color-mix(in srgb, currentColor 55%, transparent);
 }
 
-ins { color: var(--ink, var(--foreground)); text-decoration: none }
+ins { text-decoration: none }
+.printed { color: var(--ink, var(--foreground)) }
+
+.kept { max-height: 17rem; overflow: auto }
+.kept small { display: block; font: 0.78rem/1.4 var(--font-sans); color: var(--amber) }
+:is(.kept, .repairs) li { flex-wrap: wrap }
+:is(.kept, .repairs) .item { flex-basis: 100% }
+.choose { margin: 0 0 0.5rem; margin-inline-start: 4.1rem; border: 1px solid var(--rule) }
+.choose:not(:hover) { background: var(--paper) }
 
 @media (min-width: 62rem) {
   .sidebar {

@@ -1,7 +1,10 @@
-// Beside the workbench: what's left to settle, the house rules, and what has been rewritten.
+// Beside the workbench: what's left to settle, the house rules, and what's kept or rewritten.
 import icons
 import ../attention { Marking }
 import ../desk
+import ../keeping { form_to_keep }
+import ../print/edition { Citation }
+import ../print/explaining { why_given_way }
 import ./house_rules { HouseRulesForm }
 import ./tool { Tool }
 import ./type { Runs, ink }
@@ -15,6 +18,7 @@ pub view Sidebar() {
       <h2>"House rules"</h2>
       <HouseRulesForm/>
     </section>
+    <Kept/>
     <Repairs/>
   </div>
 }
@@ -74,32 +78,88 @@ view UnreadWords() {
   </section>
 }
 
-view Repairs() {
-  live rewritten = desk.citations.filter(citation => citation.is_rewritten())
+view Kept() {
+  live kept = desk.citations.filter(citation => citation.kept is not none)
 
-  <section aria-label="Repairs">
-    <h2>"Repairs " <span class="badge">"{@rewritten.size}"</span></h2>
-    if @rewritten.is_empty() {
-      <p class="quiet">"Every citation reads as the author wrote it."</p>
-    }
-    <ul class="repairs">
-      for citation in @rewritten {
+  fn let_go(citation: Citation, row: Int) {
+    desk.let_go(citation)
+    focus_near("kept", row, @kept)
+  }
+
+  <section id="kept" aria-label="Kept citations" tabindex="-1">
+    <h2>"Kept " <span class="badge">"{@kept.size}"</span></h2>
+    if @kept.is_empty() { <p class="quiet">"No repair has been turned down."</p> }
+    <ul class="kept">
+      for row, citation in @kept {
         <li>
-          <Item note={citation.note} on.follow={attention.go_to(citation)}>
-            <del>{citation.written}</del>
-            " "
-            <ins data-ink={citation.cite().map(cite => ink(cite.source))}>
-              <Runs runs={citation.runs}/>
-            </ins>
+          <Item id="kept-{citation.id}" note={citation.note} on.follow={attention.go_to(citation)}>
+            <Printed citation={citation}/>
+            if why_given_way(citation) is some(words) { " " <small>{words}</small> }
           </Item>
+          <button
+            class="small choose"
+            aria-label="Follow the house rules in note {citation.note}"
+            aria-describedby="kept-{citation.id}"
+            on.click={let_go(citation, row)}
+          >
+            "Follow the house rules"
+          </button>
         </li>
       }
     </ul>
   </section>
 }
 
-view Item(note: Int, on.follow, children: view()) {
-  <button class="plain item" on.click={on.follow()}>
+view Repairs() {
+  live rewritten = desk.citations.filter(citation => citation.is_rewritten())
+
+  fn keep_form(citation: Citation, row: Int) {
+    desk.keep_form(citation)
+    focus_near("repair", row, @rewritten)
+  }
+
+  <section id="repair" aria-label="Repairs" tabindex="-1">
+    <h2>"Repairs " <span class="badge">"{@rewritten.size}"</span></h2>
+    if @rewritten.is_empty() {
+      <p class="quiet">"Every citation reads as the author wrote it."</p>
+    }
+    <ul class="repairs">
+      for row, citation in @rewritten {
+        <li>
+          <Item id="repair-{citation.id}" note={citation.note} on.follow={attention.go_to(citation)}>
+            <del>{citation.written}</del>
+            " "
+            <ins><Printed citation={citation}/></ins>
+          </Item>
+          if form_to_keep(citation, desk.chapter.sources) is not none {
+            <button
+              class="small choose"
+              aria-label="Keep the author's form in note {citation.note}"
+              aria-describedby="repair-{citation.id}"
+              on.click={keep_form(citation, row)}
+            >
+              "Keep the author's form"
+            </button>
+          }
+        </li>
+      }
+    </ul>
+  </section>
+}
+
+// The button that was pressed has gone, so the focus keeps her place in its list.
+fn focus_near(list: Str, row: Int, rows: [Citation]) {
+  Window.focus(if (rows.get(row) else rows.last()) is some(it) { "{list}-{it.id}" } else { list })
+}
+
+view Printed(citation: Citation) {
+  <span class="printed" data-ink={citation.cite().map(cite => ink(cite.source))}>
+    <Runs runs={citation.runs}/>
+  </span>
+}
+
+view Item(note: Int, on.follow, children: view(), ...button) {
+  <button class="plain item" on.click={on.follow()} ...>
     <span class="where">"Note {note} "</span>
     <span class="what">children()</span>
   </button>

@@ -10,6 +10,7 @@
 header { display: flex; align-items: start; justify-content: space-between; gap: 0.5rem }
 p { margin: 0 }
 .authority { margin-bottom: 0.25rem; font: 1.05rem/1.4 var(--serif); color: var(--ink) }
+.given-way { color: var(--amber) }
 .how { color: var(--muted-foreground) }
 
 .trail { display: flex; flex-wrap: wrap; align-items: center; gap: 0.3rem; margin-top: 0.5rem }
@@ -21,4 +22,4 @@ p { margin: 0 }
   color: var(--paper);
 }
 
-.amend { margin-top: 0.5rem }
+.actions { display: flex; flex-wrap: wrap; gap: 0.4rem; margin-top: 0.5rem }

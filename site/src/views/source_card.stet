@@ -2,8 +2,9 @@
 import icons
 import ../attention
 import ../desk
+import ../keeping { form_to_keep }
 import ../print/edition { Citation }
-import ../print/explaining { how_traced, why_this_form }
+import ../print/explaining { how_traced, why_given_way, why_this_form }
 import ../print/wording { in_full }
 import ./tool { Tool }
 import ./type { Runs, ink }
@@ -18,6 +19,7 @@ pub view SourceCard(citation: Citation) {
       <Tool icon={icons.x} label="Close the source" on.click={close(citation.id)}/>
     </header>
     <p class="why">{why_this_form(choice)}</p>
+    if why_given_way(citation) is some(words) { <p class="given-way">{words}</p> }
     <p class="how">"{how_traced(cite, origin)}: “{citation.written}”"</p>
     <p class="trail">
       "Cited in notes "
@@ -32,10 +34,27 @@ pub view SourceCard(citation: Citation) {
         </button>
       }
     </p>
-    <button class="small amend" on.click={attention.set_amending(cite.source)}>
-      "Name, refile or merge…"
-    </button>
+    <div class="actions">
+      is_kept = citation.kept is not none
+      if is_kept or form_to_keep(citation, desk.chapter.sources) is not none {
+        <button class="small" on.click={toggle_kept(citation)}>
+          if is_kept { "Follow the house rules" } else { "Keep the author's form" }
+        </button>
+      }
+      <button class="small" on.click={attention.set_amending(cite.source)}>
+        "Name, refile or merge…"
+      </button>
+    </div>
   </aside>
+}
+
+// If letting go leaves no repair to turn down, the button goes, and the citation takes the focus.
+fn toggle_kept(citation: Citation) {
+  id = citation.id
+  if citation.kept is none { return desk.keep_form(citation) }
+  desk.let_go(citation)
+  now = desk.citations.first_where(it => it.id == id) else return
+  if form_to_keep(now, desk.chapter.sources) is none { Window.focus("mark-{id}") }
 }
 
 fn close(citation_id: Int) {
