@@ -4,12 +4,15 @@ import ./amending/marking { Pick, mark, plan }
 import ./amending/merging { can_merge, merge }
 import ./amending/naming { Label, relabel }
 import ./amending/picking { words_in }
-import ./chapters { indexed, offered, printed, retyped, sheet_of, traced, unread_words }
+import ./chapters { all_kept, indexed, offered, printed, retyped, sheet_of, traced, unread_words }
+import ./keeping { set_kept }
 import ./parse/unread { Span }
 import ./print/wording { in_full, plain }
 import ./rules/arranging { Place, move, place_of }
 import ./rules/authorities { table_of_authorities }
 import ./rules/chapter { Chapter }
+import ./rules/house { HouseRules }
+import ./rules/reading { Shape }
 import ./rules/source { Cite, Kind, SourceId }
 
 const clauses: List<Text> = [
@@ -163,5 +166,37 @@ test "what she has told the page outlasts an edit of the prose in any note" (see
   for i, note in printed(chapter) {
     edited = retyped(chapter, i + 1, "It is so. {note}")
     expect cites(edited) == cites(chapter) and indexed(edited) == indexed(chapter)
+  }
+}
+
+fn kept_shapes(chapter: Chapter) -> List<Shape> { chapter.references().filter_map(it => it.kept) }
+
+fn none_kept(take chapter: Chapter) -> Chapter {
+  for id in chapter.references().map(it => it.id) { chapter = set_kept(chapter, id, none) }
+  chapter
+}
+
+test "kept forms outlast all that, and letting them go leaves no trace" (
+  seed: Int,
+  rules: HouseRules,
+) {
+  set_time_limit(120s)
+  var rng = random.new(seed)
+  var chapter = drawn_chapter(edit rng)
+  for _ in 0..4 {
+    chapter = all_kept(chapter, rules)
+    next = after(chapter, drawn_act(edit rng, chapter)) else continue
+    expect kept_shapes(next) == kept_shapes(chapter)
+    chapter = next
+  }
+
+  bare = none_kept(shuffled(chapter, seed))
+  expect none_kept(all_kept(bare, rules)) == bare
+
+  chapter = all_kept(shuffled(chapter, seed), rules)
+  for i, note in printed(chapter, rules) {
+    edited = retyped(chapter, i + 1, "It is so. {note}", rules)
+    expect kept_shapes(edited) == kept_shapes(chapter)
+    expect cites(edited) == cites(chapter) and indexed(edited) == indexed(bare)
   }
 }

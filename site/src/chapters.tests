@@ -80,6 +80,16 @@ pub fn kept(chapter: Chapter, number: Int, rules: HouseRules = HouseRules {}) ->
   set_kept(chapter, citation.id, shape)
 }
 
+// The chapter with every repair turned down that can be, including those that this brings.
+pub fn all_kept(take chapter: Chapter, rules: HouseRules = HouseRules {}) -> Chapter {
+  loop {
+    (id, shape) = typeset(chapter, rules).citations()
+      .filter_map(it => form_to_keep(it, chapter.sources).map(shape => (it.id, shape)))
+      .first() else return chapter
+    chapter = set_kept(chapter, id, shape)
+  }
+}
+
 pub fn let_go(chapter: Chapter, number: Int) -> Chapter {
   set_kept(chapter, citation_in(chapter, number).id, none)
 }

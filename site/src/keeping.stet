@@ -2,7 +2,6 @@
 import ./parse/scan { query_closing, query_opening, scan }
 import ./print/edition { Citation }
 import ./rules/chapter { Chapter, Origin, Page }
-import ./rules/library { is_short_form }
 import ./rules/reading { Shape }
 import ./rules/source { Source, SourceId }
 
@@ -19,8 +18,9 @@ fn shape_of(written: Str, origin: Origin, id: SourceId, sources: [Source]) -> Sh
   words = written.strip_prefix(query_opening)?.trim_suffix(query_closing) else written
   source = sources[id]
   wordings = [source] + sources.filter(it => it.merged?.into == id)
-  match scan(words, wordings).first_where(it => it.mention is not :unread)?.mention {
-    some(:full(cited, _)) if wordings.any(it => is_short_form(cited, it)) => :reporter
+  found = scan(words, wordings).filter(it => it.mention is not :unread)
+  match found.first()?.mention {
+    some(:full(cited, _)) if found[0].from == 0 and is_shortened(cited, wordings) => :reporter
 
     // Marked words are in full, whatever we'd read in them.
     _ if origin == :in_full => :full
@@ -34,6 +34,17 @@ fn shape_of(written: Str, origin: Origin, id: SourceId, sources: [Source]) -> Sh
     // It may use a name that the editor has since changed.
     else => if words.contains("supra") { :supra } else { none }
   }
+}
+
+// "Katz, 389 U.S. 347" is read as a source, but is shorthand. Its name needn't still be in use.
+fn is_shortened(cited: Source, wordings: [Source]) -> Bool {
+  if cited.volume.is_empty() or not cited.ending.is_empty() or cited.is_legislation() {
+    return false
+  }
+
+  not cited.title.is_empty()
+    and not cited.title.contains(" v. ")
+    and wordings.all(it => it.title != cited.title)
 }
 
 // The chapter with this form kept for the reference with this id. With none, that's let go.

@@ -144,6 +144,10 @@ test "the author's form is still known after marking, naming and merging" {
   renamed = named(retyped(tract, 2, "See the tract, supra, at 5."), "Ely", "Distrust")
   expect printed(kept(renamed, 2))[1] == "See Distrust, supra note 1, at 5."
 
+  by_volume =
+    retyped(named(traced([terry, "Aside."]), "Terry", "Frisk"), 2, "Frisk, 392 U.S. 1, 5.")
+  expect printed(kept(named(by_volume, "Terry", "Stop"), 2))[1] == "Stop, 392 U.S. at 5."
+
   reports = traced([
     "Marbury v. Madison, 5 U.S. 137 (1803).",
     "Marbury v. Madison, 1 Cranch 137, 177 (1803).",

@@ -89,6 +89,8 @@ fn paged(meant: Meant) -> Meant {
 // What a writer puts in a note, and what that then stands for.
 pub type Mention = full(Meant) | short(Meant) | id(page: Text) | unread
 
+pub type Shape = full | id | supra | reporter
+
 pub type Item =
   | cite(Meant)
   | doubt(question: Int, written: Text, page: Text, opinion: Text?)
@@ -96,13 +98,15 @@ pub type Item =
 
 // A passage with no items has no note. `named` has the opinion, if any, that the writer put in a
 // parenthesis after each item, `signaled` whether "see" is before it, and `comment` is prose that
-// ends the note.
+// ends the note. `shapes` has the form that she gave each, and `kept` whether the editor keeps that.
 pub data Part {
   page: Int,
   words: Text,
   items: List<Item> = [],
   named: List<Text?> = [],
   signaled: List<Bool> = [],
+  shapes: List<Shape?> = [],
+  kept: List<Bool> = [],
   comment: Text = "",
 }
 
@@ -159,7 +163,7 @@ pub fn Model.write(
   rules: HouseRules,
 ) -> Text {
   (note, page) = (@number(index), @parts[index].page)
-  var earlier = @above(index), items = List<Item>(), clauses = List<Text>()
+  var earlier = @above(index), items = List<Item>(), clauses = List<Text>(), shapes = List<Shape?>()
   for i, mention in mentions {
     is_first = items.is_empty()
     (item, clause): (Item, Text) = match mention {
@@ -182,13 +186,21 @@ pub fn Model.write(
       }
     }
 
+    shapes.push(match (mention, item) {
+      (:id(_), _) => Shape.id
+      (_, :cite(meant)) if mention is :short(_) and clause != @in_full(meant) =>
+        short_shape(works[meant.work], rules)
+      else => Shape.full
+    })
+
     items.push(item.with_opinion(named[i]))
     earlier.push(Placed { note, page, item: items[i] })
     clauses.push(clause + parenthesis(named[i]))
   }
 
   signaled = mentions.map(mention => mention == :unread)
-  @parts[index] = Part { ..@parts[index], items, named, signaled, comment: "" }
+  kept = List.filled(items.size, false)
+  @parts[index] = Part { ..@parts[index], items, named, signaled, shapes, kept, comment: "" }
   @settle()
   sentence(clauses)
 }
@@ -298,7 +310,14 @@ pub fn Model.notes(self, rules: HouseRules) -> List<Text> {
     var earlier = @above(i), clauses = List<Text>()
     for position, item in part.items {
       here = Placed { note: @number(i), page: part.page, item }
-      after_id = id_pin(here, earlier, running, rules)
+      shape = if part.kept[position] { part.shapes[position] } else { none }
+      as_kept = @as_kept(shape, here, earlier, work => all.any(it => it.work() == work))
+      after_id = match (shape, as_kept) {
+        (_, none) => id_pin(here, earlier, running, rules)
+        (some(:id), _) => as_kept
+        else => none
+      }
+
       running = if after_id is none { 0 } else { running + 1 }
       lead = if part.signaled[position] { signal(clauses.is_empty()) } else { "" }
       word = if clauses.is_empty() and lead.is_empty() {
@@ -312,7 +331,8 @@ pub fn Model.notes(self, rules: HouseRules) -> List<Text> {
         (:doubt(_, written, _, _), _) => "[query: {written}]"
         (:cite(_), some(pin)) => "{word}{pin}"
         (:cite(meant), none) => {
-          @shortened(meant, here.note, earlier, work => all.any(it => it.work() == work), rules)
+          as_kept
+            else @shortened(meant, here.note, earlier, work => all.any(it => it.work() == work), rules)
             else @in_full(meant)
         }
       }
@@ -326,6 +346,39 @@ pub fn Model.notes(self, rules: HouseRules) -> List<Text> {
   }
 
   notes
+}
+
+// An item in its kept form, or what follows the word for an id., unless that would mislead.
+fn Model.as_kept(
+  self,
+  shape: Shape?,
+  here: Placed,
+  earlier: [Placed],
+  is_cited: fn(Int) -> Bool,
+) -> Text? {
+  :cite(meant) = here.item else return none
+  first = (try earlier.first_where(it => it.item.work() == meant.work)).note
+  work = @work(meant.work)
+  lax = HouseRules { five_note_rule: false }
+  match try shape {
+    :full => @in_full(meant)
+    :id => id_pin(here, earlier, 0, lax)
+    :reporter if work.volume.is_empty() => none
+
+    // Every pinpoint here is before the first page of the case that has no name.
+    :reporter if work.name.is_empty() => if meant.page.is_empty() { work.head } else { none }
+    :reporter => @shortened(meant, here.note, earlier, is_cited, lax)
+    :supra if work.name.is_empty() => {
+      is_alone = earlier.all(it => it.note != first or it.item.work() == meant.work)
+      if not is_alone or first == here.note or meant.page.is_empty() { return none }
+      "{if earlier.last()?.note == here.note { "s" } else { "S" }}upra note {first},{at(meant.page)}"
+    }
+    :supra => @shortened(meant, here.note, earlier, is_cited, HouseRules { ..lax, case_form: :supra })
+  }
+}
+
+fn short_shape(work: Work, rules: HouseRules) -> Shape {
+  if not work.volume.is_empty() and rules.case_form == :reporter { :reporter } else { :supra }
 }
 
 // The item's opinion, unless a reader would take that one anyway. She takes an id. for the opinion
@@ -342,7 +395,7 @@ fn id_pin(here: Placed, earlier: [Placed], running: Int, rules: HouseRules) -> T
   before = followed(here.note, earlier)
   :cite(last) = try before.last() else return none
   if before.any(item => item.work() != meant.work) { return none }
-  if rules.id_use == :not_at_all or (rules.id_use == :three_running and running == 3) {
+  if rules.id_use == :not_at_all or (rules.id_use == :three_running and running >= 3) {
     return none
   }
 
@@ -370,7 +423,7 @@ fn Model.shortened(
 
   namesake = works.find_where(other => other.name == work.name and other.head != work.head)
   is_shared = namesake is some(other) and is_cited(other)
-  if not work.volume.is_empty() and rules.case_form == :reporter {
+  if short_shape(work, rules) == :reporter {
     place = if meant.page.is_empty() { " {work.start}" } else { at(meant.page) }
     return if is_shared { none } else { "{work.name}, {work.volume}{place}" }
   }

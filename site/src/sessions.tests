@@ -5,6 +5,7 @@ import ./amending/answering { answer }
 import ./amending/merging { merge }
 import ./amending/naming { Label, relabel }
 import ./chapters { marked_unread }
+import ./keeping { form_to_keep, set_kept }
 import ./model { Meant, Mention, Model, Part, magna_carta, works }
 import ./parse/manuscript { read_manuscript }
 import ./parse/tracing { trace }
@@ -14,7 +15,7 @@ import ./revising { Draft, revised }
 import ./rules/arranging { Place, move, place_of, remove }
 import ./rules/authorities { table_of_authorities }
 import ./rules/chapter { Chapter }
-import ./rules/house { HouseRules }
+import ./rules/house { CaseForm, HouseRules, IdUse }
 import ./rules/source { SourceId }
 import ./saved { Desk, read_desk }
 
@@ -144,7 +145,59 @@ fn Session.retype(edit self, index: Int, note: Str) {
 fn Session.comment(edit self, index: Int) {
   if @model.parts[index].items.is_empty() { return }
   @model.parts[index].comment.add(" Nobody doubts it.")
+  before = copy @chapter.passages()[index].references().list()
   @retype(index, @model.notes(@rules)[index])
+  for i, now in @chapter.passages()[index].references() {
+    expect now.kept == before[i].kept
+
+    // Only a case prints its opinion. Anything else may take another here, and then counts as
+    // typed.
+    if now.cite()?.opinion != before[i].cite()?.opinion { @forget_shape(index, i) }
+  }
+}
+
+// Lets go of a citation whose written form the model can't know, and never keeps it again.
+fn Session.forget_shape(edit self, index: Int, at: Int) {
+  (@model.parts[index].shapes[at], @model.parts[index].kept[at]) = (none, false)
+  @chapter = set_kept(@chapter, @chapter.passages()[index].references()[at].id, none)
+}
+
+// A citation that's typed just as it printed is taken for one that was left alone.
+fn Session.rewrite(edit self, index: Int) {
+  was = @model.notes(@rules)[index].lower_ascii()
+
+  // The judge is a new one, so that what's typed is never a parenthesis that the page added.
+  judge = "Judge No{@chapter.next_id}, dissenting"
+  note = @write(index, [judge])
+  clauses = note.replace(" ({judge})", "").lower_ascii().split_text("; ")
+  @retype(index, note)
+  for i, clause in clauses {
+    if was.contains(clause.trim_prefix("see ").trim_suffix(".")) { @forget_shape(index, i) }
+  }
+}
+
+// Keeps or lets go of some of a note's citations. A form is offered just where it was changed.
+fn Session.keep(edit self, index: Int) {
+  citations = typeset(@chapter, @rules).citations()
+  for i, reference in @chapter.passages()[index].references() {
+    citation = citations.first_where(it => it.id == reference.id) else continue
+    :source(_, _, choice) = citation.sense else continue
+    written = @model.parts[index].shapes[i] else continue
+    is_offered = not @model.parts[index].kept[i] and written.name != choice.form.shape().name
+    offer = form_to_keep(citation, @chapter.sources)
+    expect offer?.name == if is_offered { written.name } else { none }
+    if @rng.below(4) == 0 { continue }
+    @chapter = set_kept(@chapter, reference.id, offer)
+    @model.parts[index].kept[i] = is_offered
+  }
+}
+
+fn Session.change_rules(edit self) {
+  @rules = HouseRules {
+    ..@rules,
+    id_use: IdUse.all[@rng.below(3)],
+    case_form: CaseForm.all[@rng.below(2)],
+  }
 }
 
 fn Session.reload(edit self) {
@@ -159,20 +212,17 @@ fn Session.reload(edit self) {
 
 fn Session.step(edit self) {
   index = @rng.below(@model.parts.size)
-  match @rng.below(12) {
+  match @rng.below(18) {
     0 | 1 => @move(index)
     2 => @remove(index)
     3 => @answer()
     4 => @comment(index)
-    5 => {
-      // The judge is a new one, so that what's typed is never a parenthesis that the page added.
-      judge = "Judge No{@chapter.next_id}, dissenting"
-      note = @write(index, [judge])
-      @retype(index, note)
-    }
+    5 => @rewrite(index)
     6 | 7 => @mark()
     8 => @name()
     9 | 10 => @merge()
+    11..=15 => @keep(index)
+    16 => @change_rules()
     else => @reload()
   }
 }
@@ -196,7 +246,7 @@ test "whatever the editor does, the chapter and its table print as the model's d
   set_time_limit(120s)
   var session = Session(seed, rules)
   session.compare()
-  for _ in 0..28 {
+  for _ in 0..42 {
     if session.model.parts.is_empty() { return }
     session.step()
     session.compare()

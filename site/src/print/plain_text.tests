@@ -1,4 +1,4 @@
-import ../chapters { Step, pick, take_step }
+import ../chapters { Step, all_kept, pick, take_step }
 import ../parse/manuscript { read_manuscript }
 import ../parse/tracing { trace }
 import ../rules/authorities { table_of_authorities }
@@ -181,6 +181,20 @@ test "after any rearranging, the printed text reads back with the same meanings"
   expect chapter_text(typeset(read_back, rules)) == text
   expect table_text(table_of_authorities(read_back), read_back.sources)
     == table_text(table_of_authorities(chapter), chapter.sources)
+}
+
+test "with the author's forms kept, the printed text still reads back with the same meanings" (
+  drafts: List<Draft>,
+  steps: List<Step>,
+  rules: HouseRules,
+) {
+  set_time_limit(120s)
+  var chapter = all_kept(trace(read_manuscript(pasted(drafts.first_items(12)))), rules)
+  for step in steps { take_step(edit chapter, step) }
+  if chapter.note_numbers().is_empty() { return }
+
+  read_back = trace(read_manuscript(chapter_text(typeset(all_kept(chapter, rules), rules))))
+  expect meanings(read_back) == meanings(chapter) and opinions(read_back) == opinions(chapter)
 }
 
 test "after any rearranging, each source is first printed in full" (
