@@ -83,9 +83,11 @@ pub fn kept(chapter: Chapter, number: Int, rules: HouseRules = HouseRules {}) ->
 // The chapter with every repair turned down that can be, including those that this brings.
 pub fn all_kept(take chapter: Chapter, rules: HouseRules = HouseRules {}) -> Chapter {
   loop {
-    (id, shape) = typeset(chapter, rules).citations()
-      .filter_map(it => form_to_keep(it, chapter.sources).map(shape => (it.id, shape)))
-      .first() else return chapter
+    (id, shape) = typeset(chapter, rules)
+        .citations()
+        .filter_map(it => form_to_keep(it, chapter.sources).map(shape => (it.id, shape)))
+        .first()
+      else return chapter
     chapter = set_kept(chapter, id, shape)
   }
 }

@@ -161,6 +161,7 @@ test "keeping and letting go work by keyboard, and never drop the focus" {
 
   // As a first appearance, it's in full either way.
   tab.click("Remove note 1")
+  expect kept(tab) == ["Note 2 {katz}, 353 (1967)"] and tab.count(css(".given-way")) == 0
   tab.press_in(css(".source-card button", text: "Follow the house rules"), "enter")
   expect kept(tab).is_empty() and tab.is_focused(css("#note-2 .mark"))
 }

@@ -98,7 +98,8 @@ pub type Item =
 
 // A passage with no items has no note. `named` has the opinion, if any, that the writer put in a
 // parenthesis after each item, `signaled` whether "see" is before it, and `comment` is prose that
-// ends the note. `shapes` has the form that she gave each, and `kept` whether the editor keeps that.
+// ends the note. `shapes` has the form that she gave each, and `kept` whether the editor keeps
+// that.
 pub data Part {
   page: Int,
   words: Text,
@@ -332,7 +333,13 @@ pub fn Model.notes(self, rules: HouseRules) -> List<Text> {
         (:cite(_), some(pin)) => "{word}{pin}"
         (:cite(meant), none) => {
           as_kept
-            else @shortened(meant, here.note, earlier, work => all.any(it => it.work() == work), rules)
+            else @shortened(
+              meant,
+              here.note,
+              earlier,
+              work => all.any(it => it.work() == work),
+              rules,
+            )
             else @in_full(meant)
         }
       }
@@ -373,7 +380,8 @@ fn Model.as_kept(
       if not is_alone or first == here.note or meant.page.is_empty() { return none }
       "{if earlier.last()?.note == here.note { "s" } else { "S" }}upra note {first},{at(meant.page)}"
     }
-    :supra => @shortened(meant, here.note, earlier, is_cited, HouseRules { ..lax, case_form: :supra })
+    :supra =>
+      @shortened(meant, here.note, earlier, is_cited, HouseRules { ..lax, case_form: :supra })
   }
 }
 

@@ -46,7 +46,7 @@ pub fn Citation.is_rewritten(self) -> Bool { not @needs_editor() and @text() != 
 
 // Whether it's kept in a form that can't be used where it now stands.
 pub fn Citation.has_given_way(self) -> Bool {
-  @kept is not none and @sense is :source(_, _, choice) and choice.reason != :kept
+  @kept is some(shape) and @sense is :source(_, _, choice) and choice.form.shape() != shape
 }
 
 pub fn SetNote.text(self) -> Text { text_of(@citations) + @ending }

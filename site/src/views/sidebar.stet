@@ -126,7 +126,11 @@ view Repairs() {
     <ul class="repairs">
       for row, citation in @rewritten {
         <li>
-          <Item id="repair-{citation.id}" note={citation.note} on.follow={attention.go_to(citation)}>
+          <Item
+            id="repair-{citation.id}"
+            note={citation.note}
+            on.follow={attention.go_to(citation)}
+          >
             <del>{citation.written}</del>
             " "
             <ins><Printed citation={citation}/></ins>
@@ -149,7 +153,7 @@ view Repairs() {
 
 // The button that was pressed has gone, so the focus keeps her place in its list.
 fn focus_near(list: Str, row: Int, rows: [Citation]) {
-  Window.focus(if (rows.get(row) else rows.last()) is some(it) { "{list}-{it.id}" } else { list })
+  Window.focus(if rows.is_empty() { list } else { "{list}-{rows[min(row, rows.size - 1)].id}" })
 }
 
 view Printed(citation: Citation) {
