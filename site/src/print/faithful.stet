@@ -1,7 +1,7 @@
 // What it takes for an edition to be true to its chapter. Only claims use this.
 import ../parse/opinions { opinion_named }
 import ../rules/chapter { Chapter, Note, Reference }
-import ../rules/house { Choice, HouseRules, IdWord, points_back }
+import ../rules/house { Choice, HouseRules, IdWord, honors, points_back }
 import ../rules/reading { Form, as_reader_knows, cited_in, follow }
 import ../rules/source { Cite, Source }
 import ./edition { Citation, SetPassage, typeset }
@@ -25,6 +25,7 @@ pub proof fn prints_what_is_meant(
   spec position = citations_in(chapter.pages[at].passages[index].references()[..i])
   spec entries = chapter.entries()
   spec earlier = entries[..chapter.position_at(at, index) + i]
+  spec entry = entries[chapter.position_at(at, index) + i]
   spec known = as_reader_knows(chapter.sources, cited_in(entries))
   claim if typeset(chapter, rules) returns edition {
     edition.pages[at].passages[index].note is some(note)
@@ -35,7 +36,9 @@ pub proof fn prints_what_is_meant(
       and (chapter.sources[cite.source].kind != :case
         or opinion_taken(note.citations[position], prose, reached.opinion) == cite.opinion)
       and points_back(choice.form, cite.source, note.number, earlier)
-      and (earlier.any(entry => entry.cites(cite.source)) or choice.form == Form.full(cite))
+      and (earlier.any(it => it.cites(cite.source)) or choice.form == Form.full(cite))
+      and entry.kept == chapter.pages[at].passages[index].references()[i].kept
+      and honors(choice, entry, earlier, known)
   }
 
   prove chapter.is_entered(at, index, entries)

@@ -203,6 +203,7 @@ pub spec fn Chapter.is_entered(self, page: Int, index: Int, entries: [Entry]) ->
     entries[start + i].note == @number_at(page, index)
       and entries[start + i].page == @pages[page].number
       and entries[start + i].cite == reference.cite()
+      and entries[start + i].kept == reference.kept
   }
 }
 

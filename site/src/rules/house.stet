@@ -60,6 +60,38 @@ pub spec fn points_back(form: Form, source: SourceId, note: Int, earlier: [Entry
   }
 }
 
+// Whether a reader would follow this shape of a citation to its source and pinpoint. This leaves
+// out shorthand for legislation, and a supra or a volume with no name.
+spec fn is_clear(shape: Shape, cite: Cite, note: Int, earlier: [Entry], sources: [Source]) -> Bool {
+  first = earlier.first_where(it => it.cites(cite.source)) else return shape == :full
+  if shape == :full { return true }
+  source = sources.get(cite.source) else return false
+  if source.is_legislation() or source.is_act() { return false }
+  if shape == :id {
+    return earlier.last()?.cite is some(last)
+      and antecedents(note, earlier).last()?.cite == last
+      and antecedents(note, earlier).all(it => it.cites(cite.source))
+      and (last.pin == cite.pin or not cite.pin.is_empty())
+  }
+
+  form: Form = if shape == :supra {
+    :supra(source.name(), if first.note == note { none } else { first.note }, cite.pin)
+  } else {
+    :reporter(source.name(), source.volume, cite.pin)
+  }
+
+  not source.name().is_empty()
+    and (shape == :supra or not source.volume.is_empty())
+    and follow(form, note, earlier, sources) == cite.in_opinion(majority)
+}
+
+// Whether a kept form is used if it's clear.
+pub spec fn honors(choice: Choice, entry: Entry, earlier: [Entry], sources: [Source]) -> Bool {
+  if entry.kept is some(shape) and entry.cite is some(cite) {
+    choice.form.shape() == shape or not is_clear(shape, cite, entry.note, earlier, sources)
+  }
+}
+
 // The form of each entry. One that has no cite gets none.
 pub fn choose_forms(entries: [Entry], sources: [Source], rules: HouseRules) -> List<Choice?> {
   claim result.size == entries.size
@@ -94,6 +126,11 @@ pub fn choose_forms(entries: [Entry], sources: [Source], rules: HouseRules) -> L
         and sources.get(cite.source)?.is_rule() == true {
       choice.form is :full(_) | :id("")
     }
+  }
+
+  // A kept form outranks the house rules, whatever they are.
+  claim every i, entry in entries {
+    if result[i] is some(choice) { honors(choice, entry, entries[..i], sources) }
   }
 
   var choices = List<Choice?>(), ids_running = 0
@@ -131,6 +168,8 @@ fn choose_form(
       and sources.get(cite.source)?.is_rule() == true {
     choice.form is :full(_) | :id("")
   }
+
+  claim if result is some(choice) { honors(choice, entry, earlier, sources) }
 
   cite = try entry.cite
   first = earlier.first_where(other => other.cites(cite.source))
