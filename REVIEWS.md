@@ -117,3 +117,138 @@ README.md names each of these gaps, and each can hurt. Unless it says otherwise,
   § 2701(a)" has the button, but stays in full, though the page itself traced it.
 - **A fresh paste and then a reload lose the old chapter for good.** The paste says that it replaces the
   chapter, and Undo works until the reload.
+
+## 2027-01-09, at f76df72
+
+A second look at the same code, where the review above didn't go. I tried about 230 small chapters: real
+names of cases and books, acts and codes, the layout of a paste, edits to a full citation, answers,
+marks and merges. On the built page in Chromium I tried double clicks, printing in dark mode, pasting
+the clean copy back, and a chapter of 2,000 notes, which took 2 s to trace and 0.4 s for a move. I
+looked at the table and the marking dialog at a phone's width. I didn't try touch, and had nothing to
+open the Word download with.
+
+No proved rule failed, and nothing panicked. Each bug below was seen on the built page, under the
+default house rules, with note 1 on page 1 and so on. None brings a query or is listed as unread.
+
+### Bugs, worst first
+
+**1. An id. to an act's section becomes a different law.**
+
+    1. Clean Air Act § 111(d), 42 U.S.C. § 7411(d) (2018).
+    2. Id. § 112(b), 42 U.S.C. § 7412(b).
+
+Note 2 cites § 112 of the act, which is § 7412 of the code, as it says. With no move, it prints "42
+U.S.C. § 112(b) (2018), 42 U.S.C. § 7412(b)." The table gains a row for "42 U.S.C. § 112 (2018)", which
+the author never cited. With only "Id. § 112(b)." as note 2, which should be the act's or be queried,
+it prints "42 U.S.C. § 112(b) (2018)." and nothing is left to show the mistake.
+
+**2. A number that ends a title is taken for a page, and the title loses it.**
+
+    1. Morton J. Horwitz, The Transformation of American Law, 1780–1860 (1977).
+    2. Id. at 12.
+
+The years are part of the title. Note 1 loses its comma at once, and the row is "… The Transformation
+of American Law (1977)". Remove note 1, and the next prints "… American Law 12 (1977)." "George Orwell,
+1984 (1949)" is indexed as "George Orwell (1949)", and its id. then prints "George Orwell 12 (1949)."
+Marking all of those words doesn't mend it, since "1984" stays the pinpoint.
+
+**3. Part of a name is missing from the table, and from a later first appearance.** Each of these is
+note 1, and should be whole in its row. An id. in note 2 takes the row's wording once note 1 is removed.
+README.md warns that capitals can mislead, but these have their usual ones.
+
+| Pasted | Its row |
+|-|-|
+| Safford Unified School District No. 1 v. Redding, 557 U.S. 364, 370 (2009). | v. Redding, 557 U.S. 364 (2009) |
+| Samuel D. Warren and Louis D. Brandeis, The Right to Privacy, 4 Harv. L. Rev. 193, 195 (1890). | Louis D. Brandeis, The Right to Privacy, … |
+| Youngstown Sheet and Tube Co. v. Sawyer, 343 U.S. 579, 585 (1952). | Tube Co. v. Sawyer, … |
+| Merrill Lynch, Pierce, Fenner & Smith Inc. v. Dabit, 547 U.S. 71, 78 (2006). | Fenner & Smith Inc. v. Dabit, … |
+
+**4. A case in California's style loses its reporter.**
+
+    1. People v. Smith (1990) 50 Cal.3d 100, 105.
+    2. Id. at p. 106.
+
+It should be read whole, or be listed as unread. The row is "People v. Smith (1990)". Remove note 1,
+and the first appearance is "People v. Smith 106 (1990).", which isn't in full and can't be looked up.
+
+**5. A double click on "Remove note 2" deletes the author's sentence too.** On the sample, double-click
+that button. Only the note should go. The passage's words go with it, since the button under the
+pointer has become the one that removes those. The toast only says "Passage removed. No citation had
+to change." Pressing Enter twice does the same in the simulated browser. Undo works until a reload.
+
+**6. A citation of a code is given another's edition, or another act's name.**
+
+    1. 18 U.S.C. § 2703(a), (d) (2018).
+    2. Terry v. Ohio, 392 U.S. 1, 21 (1968).
+    3. 18 U.S.C. § 2703(b) (2012).
+
+README.md says that each edition is an authority, and that no other's is printed. Note 1 prints "18
+U.S.C. § 2703(a) (2012), (d) (2018).", and the only row is the 2012 edition's, with pages 1 and 3.
+
+With "Wiretap Act, 18 U.S.C. § 2510 (2018)." as note 1, and "Electronic Communications Privacy Act of
+1986, 18 U.S.C. § 2510(4) (2018)." as note 3, note 3 prints "Wiretap Act, 18 U.S.C. § 2510(4) (2018)."
+It still does once note 1 is removed, when no note that the author wrote names that act.
+
+**7. An id. to another amendment is indexed under the one before.**
+
+    1. U.S. Const. amend. IV.
+    2. Id. Amend. V.
+
+Page 2 relies on the Fifth Amendment. With that capital A, the table lists it under the Fourth, and has
+no row for the Fifth. No repair is listed. Remove note 1, and it prints "U.S. Const. amend. IV. Amend.
+V." Likewise "Id. at (d)." after "18 U.S.C. § 2703(c)(1) (2018)." comes to print "18 U.S.C. § 2703(c)(1)
+(2018) at (d)." These are akin to bug 3 of the first review.
+
+**8. A page's first note is taken for text, if no blank line is above it.**
+
+    [page 41]
+    One.¹
+    1. Katz v. United States, 389 U.S. 347, 351 (1967).
+    [page 42]
+    Two.²
+    2. Terry v. Ohio, 392 U.S. 1, 21 (1968).
+
+This follows the dialog's guide, and both notes should be read. Note 1 is, but page 42's text becomes
+"Two.² 2. Terry v. Ohio, …", and Terry isn't indexed. The same happens with "[2]" if the page's text
+ends in the middle of a sentence. The dialog does warn, but says that the call "has no note".
+
+**9. A range of pages that's broken over two lines is cut in two.** Text from a printed page often is.
+
+    1. Terry v. Ohio, 392 U.S. 1, 21–
+    22 (1968).
+
+It should be pages 21–22. It prints "21– 22", and the row has no date. After Katz, an "Id. at 352–" with
+"53." on the next line prints "… 347, 352 (1967)– 53." once Katz's note is removed. There's no warning.
+
+**10. Shorthand with no comma gets its name twice.** After Reich's article in note 1 and Terry in note 2,
+"See Reich supra note 1, at 741." prints "See Reich Reich, supra note 1, at 741." So "See Katz 389 U.S.
+at 352." prints "See Katz Katz, 389 U.S. at 352." Each should have the name once. The list of repairs
+leaves out the first name, so the repair looks right there, and it has no button to turn it down.
+
+**11. An edit that deletes a "hereinafter" or an act's name is undone.** Paste "Alan Westin, Privacy and
+Freedom 7 (1967) [hereinafter Freedom].", delete the bracket, and save. The toast says "Passage saved",
+and the bracket is still there, now as a repair. So is "Wiretap Act, " if it's deleted from the note in
+bug 6. README.md says this of a link, an edition and a docket, but not of these.
+
+### For the owner to decide
+
+README.md names or implies each of these, and each can hurt.
+
+- **An overruled case comes to look like good law.** Note 1 is "Roe v. Wade, 410 U.S. 113, 153 (1973),
+  overruled by Dobbs v. Jackson Women's Health Org., 597 U.S. 215 (2022).", and note 3 is "Roe, 410 U.S.
+  at 154." History that has a name isn't the case's. So the row never has it, and once note 1 is removed,
+  Roe is given in full with none. So it is with "rev'd sub nom."
+- **A supra to a note outside the chapter goes to any source of that name.** With "Smith v. Maryland,
+  442 U.S. 735, 740 (1979)" in note 1 of three, "Smith, supra note 40, at 13" prints "Smith, 442 U.S. at
+  13" and is indexed, with no query. There's no note 40, and the case begins at 735.
+- **Mending a typo in a book's title makes the typo print again.** Correct "Privacy and Fredom" in note
+  1, and the "Id. at 9." after it becomes "Alan Westin, Privacy and Fredom 9 (1967).", with its own row.
+- **Later history can't be deleted.** Take ", cert. denied, 520 U.S. 10 (1997)" out of the only note that
+  has it, and it's put back.
+- **A note that runs over to the next page is cut.** Its second half becomes a paragraph of the
+  chapter's text. If that half cites nothing, there's no warning.
+- **A bracketed number in a quotation takes a note.** “It must show [2] breach” on page 41 loses its "[2]"
+  and takes note 2 from page 42, so that note's sources are indexed on 41. The only warning is that the
+  real call has no note. This is akin to "m²", above.
+- **"[Page 42]" at the start of a paragraph is ignored with no warning,** though "[page 42]" there brings
+  one. That page's sources are indexed on page 41.
