@@ -58,7 +58,8 @@ pub fn revised(take chapter: Chapter, edition: Edition, passage_id: Int, draft: 
     before = copy chapter.sources
     settled = recognized(seen, text, before)
     rename_retyped(edit chapter.sources, seen.note?.citations else [], text)
-    var note = trace_in_place(edit chapter, place, text, settled)
+    printed = Map.of(edition.citations(), it => (it.id, it.text()))
+    var note = trace_in_place(edit chapter, place, text, settled, printed)
     spec (traced, sources) = (note.references, chapter.sources)
     if passage.note is some(was) { keep_untouched(edit note, was, seen.note?.citations else []) }
     var writings = as_typed(chapter, place, note)

@@ -7,7 +7,7 @@ import ../parse/writings { form_of }
 import ../rules/chapter { Query, Reference, Target, Writing }
 import ../rules/library { best_fitting, keeps_sources, merge }
 import ../rules/merges { collapsed, kept_for, sole_cite }
-import ../rules/queries { one_of, query_for }
+import ../rules/queries { one_of, one_of_each, query_for }
 import ../rules/reading { Form, antecedents, as_reader_knows, reported_sources, supra_sources }
 import ../rules/source { Cite, Source, SourceId }
 
@@ -85,6 +85,12 @@ fn Retracer.target_of(
     return :query(Query { ..asked, doubt: :follows_stray })
   }
 
+  // Nothing that she tells the page says whose numbers those were, but it may add a choice.
+  if query.doubt == :act_section and query.question == reference.id {
+    more = tracer.query(reference.id, note, form, known).choices
+    return :query(Query { ..query, choices: one_of_each(query.choices + more) })
+  }
+
   cite = meant(form, note, tracer, known, sources)
     else return :query(tracer.query(reference.id, note, form, known))
   if form is not :id(_) and query.choices.size > 1 and not @is_told(cite, sources) { return none }
@@ -125,6 +131,7 @@ fn meant(form: Form, note: Int, tracer: Tracer, known: [Source], sources: [Sourc
       followed = antecedents(note, tracer.earlier)
       cites = followed.filter_map(entry => entry.cite)
       if cites.size < followed.size or sole_cite(cites, sources) is none { return none }
+      if tracer.could_mean_act(form, note, sources) { return none }
       last = cites[cites.size - 1]
       return Cite { ..last, pin: if pin.is_empty() { last.pin } else { pin } }
     }

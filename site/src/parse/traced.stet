@@ -90,7 +90,8 @@ pub spec fn stands_for(target: Target, found: Found, followed: [Cite?], sources:
     }
 
     // An id. is resolved if all that it follows is resolved to one source, and is queried if not.
-    // So is one that names a rule or a volume that isn't that source's.
+    // So is one that names a rule or a volume that isn't that source's, or what may be an act's
+    // section.
     :short(:id(pin)) => {
       if followed.last() is some(some(last)) and followed.all(it => it?.source == last.source) {
         meant = Cite {
@@ -99,7 +100,9 @@ pub spec fn stands_for(target: Target, found: Found, followed: [Cite?], sources:
           opinion: found.opinion else last.opinion,
         }
 
-        leads_to(target, meant, sources) or (target is :query(_) and says_where(pin))
+        leads_to(target, meant, sources)
+          or (target is :query(query)
+            and (says_where(pin) or (query.doubt == :act_section and not pin.is_empty())))
       } else {
         target is :query(_)
       }

@@ -8,9 +8,10 @@ import ../rules/library {
   best_fitting, correct, enter, give_name, in_own_section, is_short_form, keeps_sources,
   other_section, unmistakable,
 }
-import ../rules/queries { leads_to, one_of, query_for }
+import ../rules/queries { leads_to, one_of, one_of_each, query_for }
 import ../rules/reading { Entry, Form, antecedents, as_reader_knows, cited_in, follow }
 import ../rules/source { Cite, Source, SourceId, unit_of }
+import ./act_sections { is_paired, paired_codes, stays_in_section }
 import ./manuscript { Manuscript, PastedNote }
 import ./scan { Found, scan }
 import ./traced {
@@ -102,8 +103,15 @@ fn trace_notes(edit chapter: Chapter, pasted: [PastedNote]) -> Map<Int, Note> {
 }
 
 // Traces a note that's typed into a passage, as a reader of the chapter would now follow it.
-// The citations in it that are `settled` aren't read again.
-pub fn trace_in_place(edit chapter: Chapter, place: Place, text: Str, settled: [Found]) -> Note {
+// The citations in it that are `settled` aren't read again. `printed` has the words that each of
+// the chapter's citations now has, by its id.
+pub fn trace_in_place(
+  edit chapter: Chapter,
+  place: Place,
+  text: Str,
+  settled: [Found],
+  printed: Map<Int, Text>,
+) -> Note {
   require has_place(chapter, place)
   claim if (old chapter).is_sound() { are_within(result.references, chapter.sources.size) }
   claim keeps_text(old chapter, chapter)
@@ -126,17 +134,19 @@ pub fn trace_in_place(edit chapter: Chapter, place: Place, text: Str, settled: [
 
   entries = chapter.entries()
   var in_print = cited_in(entries)
-  cited = sources_in([scan(text, [], settled: settled)])
+  cited = sources_in([text], settled)
   for source in unmistakable(cited, chapter.sources, copy in_print) {
     invariant keeps_text(old chapter, chapter)
 
     for id in correct(edit chapter.sources, source, in_print) { in_print.add(id) }
   }
 
-  targets = above.flat_map(it => it.references().map(reference => reference.target))
+  references = above
+    .flat_map(it => it.references().list())
+    .map(it => Reference { ..it, written: printed.get(it.id) else it.written })
   unread = above.flat_map(it => it.references().filter_map(unread_words))
   earlier = entries.filter(entry => entry.note < number)
-  var tracer = Tracer { earlier, targets, unread, in_print }
+  var tracer = Tracer { earlier, references, unread, in_print }
   proof ignores_later_notes(entries, number)
   prove if (old chapter).is_sound() { tracer.is_within(chapter.sources.size) }
   for id, shown in chapter.note_numbers() { tracer.note_ids[shown] = id }
@@ -149,20 +159,23 @@ pub fn trace_in_place(edit chapter: Chapter, place: Place, text: Str, settled: [
 fn enter_sources(edit chapter: Chapter, pasted: [PastedNote]) {
   claim keeps_text(old chapter, chapter)
 
-  cited = sources_in(pasted.map(note => scan(note.text, [])))
+  cited = sources_in(pasted.map(note => note.text), [])
   for source in unmistakable(cited, [], Set()) { _ = enter(edit chapter.sources, source) }
 }
 
 // The sources that these notes give in full. "Id. § 2703" after "18 U.S.C. § 2701 (2018)" is as
 // good as a full citation, and has to be known before one that leaves out its edition is traced.
-fn sources_in(notes: [List<Found>]) -> List<Source> {
-  var all = List<Source>(), followed = List<Source?>()
-  for note in notes {
+// That isn't so where the section may be an act's.
+fn sources_in(notes: [Text], settled: [Found]) -> List<Source> {
+  var all = List<Source>(), followed = List<Source?>(), may_be_acts = false
+  for text in notes {
     var own = List<Source?>()
-    for found in note {
+    for found in scan(text, [], settled: settled) {
       before = if own.is_empty() { followed } else { own }
       source: Source? = match (found.mention, before.last()) {
         (:full(given, _), _) => given
+        (:short(:id(pin)), some(some(code))) if may_be_acts and not stays_in_section(code, pin) =>
+          none
         (:short(:id(pin)), some(some(code)))
             if code.has_sections() and code.has_date() and before.all(it => it == code) => {
           other_section(code, code.own_pin(pin)) else code
@@ -172,6 +185,8 @@ fn sources_in(notes: [List<Found>]) -> List<Source> {
 
       if source is some(known) { all.push(known) }
       own.push(source)
+      may_be_acts = (may_be_acts and found.mention is :short(:id("")))
+        or is_paired(text[..found.from], text[found.from..found.to])
     }
 
     followed = own
@@ -183,7 +198,7 @@ fn sources_in(notes: [List<Found>]) -> List<Source> {
 // What's known on reaching a note: the references before it, and each note's id by its number.
 pub data Tracer {
   earlier: List<Entry> = [],
-  targets: List<Target> = [],
+  references: List<Reference> = [],
   unread: List<Text> = [],
   note_ids: Map<Int, Int> = Map(),
   // For a note that's being edited, the sources that the chapter still cites.
@@ -192,7 +207,7 @@ pub data Tracer {
 
 spec fn Tracer.is_within(self, source_count: Int) -> Bool {
   (every entry in @earlier { entry.is_within(source_count) })
-    and every target in @targets { target.is_within(source_count) }
+    and are_within(@references, source_count)
 }
 
 fn Tracer.trace_note(
@@ -261,7 +276,7 @@ fn Tracer.trace_note(
 pub fn Tracer.pass(edit self, note: Int, reference: Reference) {
   // Pages play no part in following shorthand.
   @earlier.push(Entry { note, page: 0, cite: reference.cite() })
-  @targets.push(reference.target)
+  @references.push(reference)
   if unread_words(reference) is some(words) { @unread.push(words) }
 }
 
@@ -367,6 +382,20 @@ pub fn Tracer.traced_to(
 }
 
 pub fn Tracer.query(self, id: Int, note: Int, form: Form, sources: [Source]) -> Query {
+  // This is a question of its own, which no answer for a bare id. above it settles.
+  if @could_mean_act(form, note, sources) {
+    others =
+      @question_before(note)?.choices else query_for(id, form, note, @earlier, sources).choices
+    codes =
+      paired_codes(note, @earlier, @references, sources).map(it => Cite { ..it, pin: form.pin() })
+    return Query {
+      question: id,
+      doubt: :act_section,
+      pin: form.pin(),
+      choices: one_of_each(codes + others),
+    }
+  }
+
   if form is :id(pin) and @question_before(note) is some(query) {
     if pin.is_empty() { return query }
     if query.pin.is_empty() or unit_of(pin) == unit_of(query.pin) { return Query { ..query, pin } }
@@ -388,7 +417,16 @@ fn Tracer.follow(self, form: Form, note: Int, sources: [Source]) -> Cite? {
   }
 
   cite = try (among_cited else follow(form, note, @earlier, sources))
-  if @could_mean_unread(form, note, cite.source) { none } else { cite }
+  is_in_doubt = @could_mean_unread(form, note, cite.source) or @could_mean_act(form, note, sources)
+  if is_in_doubt { none } else { cite }
+}
+
+// Whether this is an id. whose pinpoint may be in an act's numbers, and not in its code's.
+pub fn Tracer.could_mean_act(self, form: Form, note: Int, sources: [Source]) -> Bool {
+  form is :id(pin)
+    and not pin.is_empty()
+    and paired_codes(note, @earlier, @references, sources)
+      .any(it => not stays_in_section(sources[it.source], pin))
 }
 
 // Whether a supra was only followed by its name, and words that we can't read have that name too.
@@ -405,10 +443,9 @@ fn Tracer.learn_name(self, edit source: Source, name: Str) {
 
 // If all that an id. follows waits on one question, the id. waits on it too.
 fn Tracer.question_before(self, note: Int) -> Query? {
-  before = @targets.last_items(antecedents(note, @earlier).size)
-  :query(last) = try before.last() else return none
-  is_one_question =
-    before.all(target => target is :query(query) and query.question == last.question)
+  before = @references.last_items(antecedents(note, @earlier).size)
+  :query(last) = (try before.last()).target else return none
+  is_one_question = before.all(it => it.target is :query(query) and query.question == last.question)
   if is_one_question { last } else { none }
 }
 

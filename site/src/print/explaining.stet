@@ -50,5 +50,6 @@ pub table question(doubt: Doubt) -> Str {
   :unknown_name    => "No source in the chapter fits this. Which does it mean?"
   :ambiguous_name  => "More than one source fits this. Which does it mean?"
   :follows_stray   => "As pasted, a citation above this wasn't in any note. Which source does it mean?"
+  :act_section     => "As written, this followed a section that has an act's number as well as a code's. If it means the act's, type that in."
   :left_open       => "Nothing says which source this means. Which is it?"
 }

@@ -69,6 +69,7 @@ pub type Doubt =
   | ambiguous_name
   | left_open
   | follows_stray
+  | act_section
 
 // A reference that's resolved or in doubt, with the opinion that's named after it if there's one.
 pub fn Target.in_opinion(self, named: Text?) -> Target {

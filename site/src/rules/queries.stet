@@ -52,13 +52,19 @@ fn latest_cites(entries: [Entry]) -> List<Cite> {
     any entry in entries { entry.cite == cite }
   }
 
-  var cites = List<Cite>()
-  for _, entry in reverse entries {
-    cite = entry.cite else continue
-    if not cites.any(other => other.source == cite.source) { cites.push(cite) }
+  one_of_each(entries.reversed().filter_map(entry => entry.cite))
+}
+
+// The first cite of each source.
+pub fn one_of_each(cites: [Cite]) -> List<Cite> {
+  claim every cite in result { cites.has(cite) }
+
+  var firsts = List<Cite>()
+  for cite in cites {
+    if not firsts.any(other => other.source == cite.source) { firsts.push(cite) }
   }
 
-  cites
+  firsts
 }
 
 // A reference that could mean just these cites is resolved if there's one, and is queried if not.
