@@ -14,6 +14,7 @@ spec fn is_still(was: Source, now: Source) -> Bool {
     and now.merged == was.merged
     and (not was.is_filing() or docket(was) is none or docket(now) == docket(was))
     and (edition(was) is none or edition(now) == edition(was))
+    and (was.address() is none or now.address() == was.address())
 }
 
 pub spec fn is_one_authority(a: Source, b: Source) -> Bool {
@@ -68,6 +69,11 @@ pub fn best_fitting(
   // A citation that gives its edition is never taken for another.
   claim every id in result {
     if edition(source) is some(given) and edition(sources[id]) is some(own) { own == given }
+  }
+
+  // Nor is one that gives its address.
+  claim every id in result {
+    if source.address() is some(given) and sources[id].address() is some(own) { own == given }
   }
 
   found = fitting(sources, source, in_print)

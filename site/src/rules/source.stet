@@ -205,6 +205,23 @@ pub fn is_link(word: Str) -> Bool {
   is_address and word.starts_with("[") and word.ends_with("]") and not word.has(' ')
 }
 
+// The web address that tells it from others, if it has no volume. An archive link isn't one.
+pub fn Source.address(self) -> Text? {
+  if not @volume.is_empty() { return none }
+  addresses_in(@title).first() else addresses_in(@ending).first()
+}
+
+pub fn addresses_in(text: Str) -> List<Text> {
+  if not text.contains("://") and not text.contains("www.") { return [] }
+  text.words().list().filter_map(address_of)
+}
+
+// This word without its sentence's punctuation, if it's a web address.
+pub fn address_of(word: Str) -> Text? {
+  is_address = ["http://", "https://", "www."].any(it => word.trim_prefix("<").starts_with(it))
+  if is_address { word.trim_end_chars(ascii_set(".,;)")).trim_chars(ascii_set("<>")) } else { none }
+}
+
 // What shorthand calls it. With no name, it's only cited in full or as id.
 pub fn Source.name(self) -> Str {
   if not @editor_name.is_empty() { return @editor_name }
