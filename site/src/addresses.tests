@@ -1,7 +1,7 @@
 // A work with no volume is told from another by its web address.
 import ./chapters {
   Step, answered, indexed, marked, merged, offered, pick, printed, retyped, take_step, traced,
-  without,
+  unread_words, without,
 }
 import ./rules/chapter { Chapter }
 
@@ -23,6 +23,9 @@ test "an address that's typed over one post's own corrects that post alone" {
   expect printed(without(chapter, 2))[1] == "{status}333."
 }
 
+// With no address, this is only unread words.
+const timed = "Jane Doe (@jdoe), Twitter (Jan. 5, 2020, 3:45 PM)"
+
 // Works with no volume, each of which has an address in place of the bar.
 const works: List<Text> = [
   "{post}, |",
@@ -30,7 +33,7 @@ const works: List<Text> = [
   "{post}, available at |",
   "{post}, at |",
   "{post}, <|>",
-  "Jane Doe (@jdoe), Twitter (Jan. 5, 2020, 3:45 PM), |",
+  "{timed}, |",
   "Al Bo, Lies, N.Y. Times, May 2, 2018, |",
   "Al Bo, Lies, N.Y. Times, May 2, 2018, at A1, |",
   "Court Rules on Phones, N.Y. Times (June 22, 2018), |",
@@ -87,7 +90,8 @@ test "each citation is of the work at its own address, whatever its archive link
 
 test "a citation with no address is taken for a lone work, and queried if there are two" {
   (first, second) = (addresses[0], addresses[1])
-  for work in works {
+  expect unread_words(traced([cited("{timed}, |", first), "{timed}."])) == [timed]
+  for work in works.filter(it => not it.starts_with(timed)) {
     for at in 0..3 {
       var notes: List<Text> = [cited(work, first), cited(work, second)]
       var expected: List<Text> = [first, second]

@@ -7,10 +7,12 @@ import ./parse/traced { cites_in_note, cites_of, is_traced }
 import ./parse/tracing { stays_traced, trace_in_place }
 import ./parse/writings { as_typed }
 import ./print/edition { Citation, Edition, SetPassage }
+import ./readdressing { readdressed }
 import ./rules/arranging { passage_at, place_of }
 import ./rules/chapter { Chapter, Note, Prose, Query, Reference, Setting, Target, keeps_frame }
 import ./rules/library { keeps_sources, rename }
 import ./rules/merges { has_merges, is_passed_on }
+import ./rules/reading { cited_in }
 import ./rules/source { Cite, Source }
 import ./untouched { recognized, still_kept }
 
@@ -30,8 +32,12 @@ pub fn Draft.is_blank(self) -> Bool { tidy(@before + @after + @note).is_empty() 
 
 // `edition` is the chapter as the editor saw it while she typed.
 pub fn revised(take chapter: Chapter, edition: Edition, passage_id: Int, draft: Draft) -> Chapter {
-  // Every other passage is as it was and where it was, and its sources are the same authorities.
-  claim keeps_frame(old chapter, result) and keeps_sources(old chapter.sources, result.sources)
+  // Every other passage is as it was and where it was, and its sources are the same authorities,
+  // apart from any address that she has typed over.
+  claim keeps_frame(old chapter, result)
+  claim keeps_sources(old chapter.sources, result.sources)
+    or (edition.passage(passage_id) is some(shown)
+      and keeps_sources(with_typed_addresses(old chapter, shown, tidy(draft.note)), result.sources))
   claim if (old chapter).is_sound() { result.is_sound() }
   claim every at, page in (old chapter).pages {
     result.pages[at].passages.size == page.passages.size and every index, passage in page.passages {
@@ -55,7 +61,8 @@ pub fn revised(take chapter: Chapter, edition: Edition, passage_id: Int, draft: 
   if text.is_empty() {
     passage.note = none
   } else if text != seen.note?.text() {
-    before = copy chapter.sources
+    before = with_typed_addresses(chapter, seen, text)
+    chapter.sources = before
     settled = recognized(seen, text, before)
     rename_retyped(edit chapter.sources, seen.note?.citations else [], text)
     printed = Map.of(edition.citations(), it => (it.id, it.text()))
@@ -100,7 +107,7 @@ spec fn is_retraced(
       and is_traced(
         traced,
         text,
-        recognized(seen, text, was.sources),
+        recognized(seen, text, with_typed_addresses(was, seen, text)),
         cites_in_note(was.entries(), was.number_at(at, index) - 1),
         now.sources,
       )
@@ -115,6 +122,11 @@ spec fn are_merged(traced: [Cite?], cites: [Cite?], sources: [Source]) -> Bool {
       none => cites[i] is none or has_merges(sources)
     }
   }
+}
+
+fn with_typed_addresses(chapter: Chapter, seen: SetPassage, text: Str) -> List<Source> {
+  note = seen.note else return chapter.sources
+  readdressed(chapter.sources, cited_in(chapter.entries()), note, text)
 }
 
 // Typing another name over a source's own, where it's printed in full, corrects it in every note.

@@ -146,7 +146,10 @@ fn with_same_row(wording: Source, sources: [Source]) -> List<SourceId> {
   ids_where(sources, source => row_key(source) == row).map(id => kept_for(id, sources))
 }
 
-fn row_key(source: Source) -> Text { plain(in_full(source.bare())).lower_ascii() }
+// Capitals only count in an address.
+fn row_key(source: Source) -> Text {
+  plain(in_full(source.bare())).lower_ascii() + (source.address() else "")
+}
 
 fn joined(take source: Source, wording: Source) -> Source {
   take_over(edit source, wording)

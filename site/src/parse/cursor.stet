@@ -1,6 +1,8 @@
 // Reads the parts of a citation from left to right: numbers, pinpoints and dates. A method that
 // finds nothing leaves the cursor where it was.
-import ../rules/source { is_division, is_gazette, is_link, rule_label, units }
+import ../rules/source {
+  address_joints, is_address, is_division, is_gazette, is_link, rule_label, units,
+}
 
 pub data Cursor { rest: Str }
 
@@ -331,15 +333,21 @@ pub fn Cursor.docket(edit self) -> Text? {
 }
 
 // What may follow a full citation as part of it, in any order: a web address, archive links, and a
-// short name that the author has chosen.
-pub fn Cursor.additions(edit self) -> Text {
+// short name that the author has chosen. A work that `goes_by_address` takes one in any style.
+pub fn Cursor.additions(edit self, goes_by_address: Bool = false) -> Text {
   start = self
-  while @skip_address() or @skip_link() or @skip_hereinafter() {}
+  while @skip_address(goes_by_address) or @skip_link() or @skip_hereinafter() {}
   @since(start)
 }
 
-fn Cursor.skip_address(edit self) -> Bool {
-  if not @skip_any([", http", ", available at http"]) { return false }
+fn Cursor.skip_address(edit self, in_any_style: Bool) -> Bool {
+  var ahead = self
+  if in_any_style and ahead.skip_any(address_joints) and is_address(ahead.rest) {
+    self = ahead
+  } else if not @skip_any([", http", ", available at http"]) {
+    return false
+  }
+
   @skip(@rest.cut(' ').0.trim_end_chars(ascii_set(".,;)")))
 }
 

@@ -2,7 +2,7 @@
 // a section sign, or a date in parentheses. A finder is given the text on either side of a point,
 // checks whether that part begins there, and looks back for the names.
 import ../rules/library { section_of }
-import ../rules/source { Kind, Source, is_division, is_gazette }
+import ../rules/source { Kind, Source, addresses_in, is_division, is_gazette }
 import ./cursor { Cursor, is_year, joined_pin }
 import ./names
 import ./words
@@ -14,8 +14,9 @@ pub fn find_full(before: Str, rest: Str) -> Full? {
   var full = published(before, rest) else return legislation(before, rest) else rule(before, rest)
   if full.source.kind != :article and filing(before, rest) is some(filed) { full = filed }
   var cursor = Cursor { rest: rest[full.size..] }
-  add_to_ending(edit full.source, cursor.additions())
-  if full.source.volume.is_empty() and full.source.ending.contains(" http") {
+  goes_by_address = full.source.volume.is_empty()
+  add_to_ending(edit full.source, cursor.additions(goes_by_address))
+  if goes_by_address and not addresses_in(full.source.ending).is_empty() {
     full.source.kind = :other
   }
 
@@ -205,7 +206,7 @@ fn rule(before: Str, rest: Str) -> Full? {
   }
 
   if not ends_clause(cursor) { return none }
-  add_to_ending(edit source, cursor.additions())
+  add_to_ending(edit source, cursor.additions(goes_by_address: true))
   Full { source, pin, lead: title.size + 1, size: rest.size - cursor.rest.size }
 }
 
@@ -298,7 +299,7 @@ fn unreported_case(heading: Str) -> Str? {
 
 // Whether the citation ends its clause here, so that nothing before it can be a sentence's opening.
 fn ends_clause(take cursor: Cursor) -> Bool {
-  _ = cursor.additions()
+  _ = cursor.additions(goes_by_address: true)
   cursor.rest.get(0) is none | some('.' | ';') or cursor.rest.starts_with(" (")
 }
 

@@ -1,7 +1,7 @@
 // Finds the citations in typed text that are in words that the editor has marked before. The page
 // couldn't read those by itself, or read only part of them.
 import ../rules/library { best_fitting }
-import ../rules/source { Source, unit_of }
+import ../rules/source { Source, is_address, unit_of }
 import ./cursor { Cursor }
 import ./full { add_to_ending }
 import ./scan { Found, scan }
@@ -89,7 +89,7 @@ fn take_pin(edit cursor: Cursor) -> Text {
   for word in ahead.rest.split(' ') {
     bare = word.trim_end_chars(ascii_set(".,;:"))
     own = if bare.has('(') { bare } else { bare.trim_end_chars(ascii_set(").")) }
-    if word.get(0) is none | some('(' | '[') { break }
+    if word.get(0) is none | some('(' | '[') or is_address(word) { break }
     if own.bytes.any(byte => byte.is_digit()) or (is_labeled and is_numeral(own)) {
       (size, is_labeled) = (at + own.size, false)
       if word != own and word != "{own}," { break }

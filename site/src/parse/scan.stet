@@ -158,14 +158,14 @@ fn loose_mention(clause: Str, is_whole: Bool) -> Mention? {
   :full(source, pin)
 }
 
-// A web address may be all that sets a source apart, so it stays in the title unless a pinpoint has
-// ended that.
+// A web address may be all that a source has, so it stays in the title unless a pinpoint has ended
+// that.
 fn additions_start(clause: Str) -> Int {
   for at, byte in clause.bytes {
     if byte != ' ' and byte != ',' { continue }
     var cursor = Cursor { rest: clause[at..] }
     is_bracket = cursor.rest.trim_prefix(",").starts_with(" [")
-    if cursor.additions().is_empty() or not cursor.rest.is_empty() { continue }
+    if cursor.additions(goes_by_address: true).is_empty() or not cursor.rest.is_empty() { continue }
     if is_bracket or not split_pin(clause[..at], is_dated: false).pin.is_empty() { return at }
   }
 

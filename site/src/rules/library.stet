@@ -1,7 +1,7 @@
 // Keeps one entry for each source, however many times and ways a chapter cites it in full.
 import ./likeness { could_be_one_name }
 import ./reading { ids_where }
-import ./source { Cite, Source, SourceId, spelling_key, unit_of, without_hereinafter }
+import ./source { Cite, Source, SourceId, cut_address, spelling_key, unit_of, without_hereinafter }
 
 // Whether every source is still there under its id, and is still the same authority, however it's
 // now worded. So a reference that's left alone means what it did.
@@ -35,14 +35,14 @@ spec fn is_one_work(a: Source, b: Source) -> Bool {
   title_key(a) == title_key(b)
     and (a.is_legislation()
       or (spelling_key(a.author) == spelling_key(b.author)
-        and (a.title + date(a)).lower_ascii() == (b.title + date(b)).lower_ascii()))
+        and (own_title(a) + date(a)).lower_ascii() == (own_title(b) + date(b)).lower_ascii()))
 }
 
 spec fn title_key(source: Source) -> [u8] {
   if source.is_legislation() {
     spelling_key(source.title)
   } else {
-    source.title.cut('(').0.trim_end().lower_ascii()
+    own_title(source).cut('(').0.trim_end().lower_ascii()
   }
 }
 
@@ -96,6 +96,7 @@ fn leaves_out(source: Source, entry: Source) -> Bool {
   (source.title.is_empty() and not entry.title.is_empty())
     or (edition(source) is none and edition(entry) is not none)
     or (entry.is_filing() and docket(source) is none and docket(entry) is not none)
+    or (source.address() is none and entry.address() is not none)
 }
 
 // Those of these citations that only one source will fit once they've all been entered, in any
@@ -105,9 +106,11 @@ pub fn unmistakable(
   take sources: List<Source>,
   take in_print: Set<SourceId>,
 ) -> List<Source> {
-  fullest_first = cited.filter(could_fit_several).sorted_by(source => {
+  has_addresses = (cited + sources).any(source => source.address() is not none)
+  fullest_first = cited.filter(it => could_fit_several(it, has_addresses)).sorted_by(source => {
     (
       edition(source) is none and docket(source) is none,
+      source.address() is none,
       -source.heading().size - source.filed_in.size,
     )
   })
@@ -116,12 +119,14 @@ pub fn unmistakable(
     for id in enter(edit sources, source, in_print) { in_print.add(id) }
   }
 
-  cited.filter(it => not could_fit_several(it) or fitting(sources, it, in_print).size <= 1)
+  cited.filter(
+    it => not could_fit_several(it, has_addresses) or fitting(sources, it, in_print).size <= 1
+  )
 }
 
-// A book or a report is only ever taken for one with the same author, title and date.
-fn could_fit_several(source: Source) -> Bool {
-  not source.volume.is_empty() or source.is_legislation() or source.is_filing()
+// Only their addresses can tell apart two books or reports with the same author, title and date.
+fn could_fit_several(source: Source, has_addresses: Bool) -> Bool {
+  has_addresses or not source.volume.is_empty() or source.is_legislation() or source.is_filing()
 }
 
 // Returns the id of this source, adding it if it's new. If several fit it equally, it returns them
@@ -239,7 +244,11 @@ fn adopt(edit entry: Source, take wording: Source) {
 
   loses_docket = entry.is_filing() and docket(entry) is not none and docket(wording) is none
   loses_edition = edition(entry) is not none and edition(wording) is none
-  if is_in_one_place(entry, wording) and not loses_docket and not loses_edition {
+  loses_address = entry.address() is not none and wording.address() is none
+  if is_in_one_place(entry, wording)
+      and not loses_docket
+      and not loses_edition
+      and not loses_address {
     entry = Source {
       ..wording,
       editor_name: entry.editor_name,
@@ -249,21 +258,34 @@ fn adopt(edit entry: Source, take wording: Source) {
   }
 }
 
-// A wording of a source, with the docket, edition, history and links that only another wording has.
+// A wording of a source, with the docket, edition, address, history and links that only another
+// wording has.
 fn completed(take wording: Source, other: Source) -> Source {
   if edition(wording) is none and edition(other) is some(year) {
     wording.ending = "{year}{wording.ending}"
   }
 
   if wording.is_filing() and docket(wording) is none and docket(other) is some(number) {
-    dated = wording.ending.cut_text(" [").0.cut_text(", http").0
+    dated = cut_address(wording.ending.cut_text(" [").0).0.cut_text(", http").0
     at = (dated.bytes.find(')') else dated.size - 1) + 1
     wording.ending = "{wording.ending[..at]}{number}{wording.ending[at..]}"
+  }
+
+  if wording.address() is none and other.address() is some(address) {
+    at = wording.dated().size
+    wording.ending = "{wording.ending[..at]}{as_given(address, other)}{wording.ending[at..]}"
+    if wording.kind == :book and wording.marked is none { wording.kind = :other }
   }
 
   if wording.history.is_empty() { wording.history = other.history }
   if wording.links().is_empty() { wording.ending.add(other.links()) }
   wording
+}
+
+// A source's address, with the words that lead up to it.
+fn as_given(address: Str, source: Source) -> Text {
+  given = cut_address(source.title + source.bare().ending).1
+  if given.contains(address) { given } else { ", {address}" }
 }
 
 // Whether a citation such as "Iqbal, 556 U.S. 662" is shorthand for `entry`, though it's complete
@@ -288,7 +310,7 @@ fn goes_by(source: Source, name: Str) -> Bool {
 }
 
 // Several cases or notices may begin on one page, so their names have to agree too.
-fn is_same(a: Source, b: Source) -> Bool {
+pub fn is_same(a: Source, b: Source) -> Bool {
   claim if result { is_one_authority(a, b) }
 
   is_in_one_place(a, b) and (a.volume.is_empty() or names_agree(a, b))
@@ -301,14 +323,15 @@ fn names_agree(a: Source, b: Source) -> Bool {
 }
 
 // A book's date is compared, since its editions have different pages. So is a code's, if it has
-// one.
+// one. An address is compared to the letter, since capitals count there.
 fn is_in_one_place(a: Source, b: Source) -> Bool {
   claim if result { is_one_authority(a, b) }
 
   if a.start != b.start or a.is_legislation() != b.is_legislation() { return false }
   if edition(a) is some(year) and edition(b) is some(other) and year != other { return false }
   if a.is_filing() != b.is_filing() { return false }
-  if a.is_filing() { is_same_filing(a, b) } else { is_same_work(a, b) }
+  is_alike = if a.is_filing() { is_same_filing(a, b) } else { is_same_work(a, b) }
+  is_alike and (a.address() == b.address() or a.address() is none or b.address() is none)
 }
 
 fn is_same_work(a: Source, b: Source) -> Bool {
@@ -317,10 +340,14 @@ fn is_same_work(a: Source, b: Source) -> Bool {
   if a.is_legislation() { return spelling_key(a.title) == spelling_key(b.title) }
 
   // A parenthesis after the title is in the ending, unless the pinpoint was written after it.
-  a.title.cut('(').0.trim_end().equals_no_case_ascii(b.title.cut('(').0.trim_end())
+  (first, second) = (own_title(a), own_title(b))
+  first.cut('(').0.trim_end().equals_no_case_ascii(second.cut('(').0.trim_end())
     and spelling_key(a.author) == spelling_key(b.author)
-    and (a.title + date(a)).equals_no_case_ascii(b.title + date(b))
+    and (first + date(a)).equals_no_case_ascii(second + date(b))
 }
+
+// With no date or pinpoint to end a title, its address was read as part of it.
+fn own_title(source: Source) -> Str { cut_address(source.title).0 }
 
 // Cases that were decided together share a report, but not a docket.
 fn is_same_filing(a: Source, b: Source) -> Bool {
@@ -359,7 +386,7 @@ fn edition(source: Source) -> Text? {
 
 // The parentheses that begin the ending, without any address or short name after them.
 fn date(source: Source) -> Str {
-  source.ending.cut_text(" [").0.cut_text("), ").0.trim_suffix(")")
+  cut_address(source.ending.cut_text(" [").0.trim_suffix(",")).0.cut_text("), ").0.trim_suffix(")")
 }
 
 fn fullness(source: Source) -> Int {

@@ -201,8 +201,8 @@ pub fn without_hereinafter(text: Str) -> Text {
 
 // An address in brackets, such as "[https://perma.cc/AB12-CD34]".
 pub fn is_link(word: Str) -> Bool {
-  is_address = word.starts_with("[www.") or (word.has('.') and word.has('/'))
-  is_address and word.starts_with("[") and word.ends_with("]") and not word.has(' ')
+  is_on_web = word.starts_with("[www.") or (word.has('.') and word.has('/'))
+  is_on_web and word.starts_with("[") and word.ends_with("]") and not word.has(' ')
 }
 
 // The web address that tells it from others, if it has no volume. An archive link isn't one.
@@ -211,15 +211,52 @@ pub fn Source.address(self) -> Text? {
   addresses_in(@title).first() else addresses_in(@ending).first()
 }
 
+// It with this address in place of its own.
+pub fn Source.at_address(self, typed: Str) -> Source {
+  own = @address() else return self
+  Source {
+    ..self,
+    title: with_address(@title, own, typed),
+    ending: with_address(@ending, own, typed),
+    short_name: with_address(@short_name, own, typed),
+  }
+}
+
+// An archive link may have the old address inside it, and stays as it is.
+fn with_address(text: Str, own: Str, typed: Str) -> Text {
+  text.split_text(" ")
+    .map(word => if address_of(word) == own { word.replace(own, typed) } else { Text(word) })
+    .join(" ")
+}
+
+// What may lead up to an address. Each comes before any that it ends or begins with.
+pub const address_joints: List<Text> = [", available at ", ", at ", ", ", " "]
+
+// The text before an address that ends this one, and the address with what leads up to it.
+pub fn cut_address(text: Str) -> (Str, Str) {
+  (_, some(last)) = text.cut_last(' ') else return (text, "")
+  if not is_address(last) { return (text, "") }
+  lead = text[..text.size - last.size]
+  joint = address_joints.first_where(it => lead.ends_with(it)) else panic("it ends with a space")
+  (text[..lead.size - joint.size], text[lead.size - joint.size..])
+}
+
 pub fn addresses_in(text: Str) -> List<Text> {
   if not text.contains("://") and not text.contains("www.") { return [] }
   text.words().list().filter_map(address_of)
 }
 
+pub fn is_address(word: Str) -> Bool {
+  ["http://", "https://", "www."].any(it => word.trim_prefix("<").starts_with(it))
+}
+
 // This word without its sentence's punctuation, if it's a web address.
-pub fn address_of(word: Str) -> Text? {
-  is_address = ["http://", "https://", "www."].any(it => word.trim_prefix("<").starts_with(it))
-  if is_address { word.trim_end_chars(ascii_set(".,;)")).trim_chars(ascii_set("<>")) } else { none }
+fn address_of(word: Str) -> Text? {
+  if is_address(word) {
+    word.trim_end_chars(ascii_set(".,;)")).trim_chars(ascii_set("<>"))
+  } else {
+    none
+  }
 }
 
 // What shorthand calls it. With no name, it's only cited in full or as id.
