@@ -161,3 +161,32 @@ test "an older chapter opens with the opinions that its author meant" {
   expect printed(without(answered(chapter, 0), 5))[4]
     == "Katz, 389 U.S. at 362 (Harlan, J., concurring)."
 }
+
+const roe = "Roe v. Wade, 410 U.S. 113"
+
+test "the opinion of the Court isn't the dissent before it" {
+  notes: List<Text> = [
+    "{roe}, 171 (1973) (Rehnquist, J., dissenting).",
+    "Id. at 153 (opinion of the Court).",
+    "Id. at 154.",
+  ]
+  chapter = traced(notes)
+  expect printed(chapter) == notes
+  expect printed(without(chapter, 1))[0] == "{roe}, 153 (1973) (opinion of the Court)."
+  expect printed(without(without(chapter, 1), 1)) == ["{roe}, 154 (1973)."]
+}
+
+test "the opinion of a judge isn't the Court's" {
+  roberts = "(opinion of Roberts, C.J.)"
+  notes: List<Text> = [
+    "NFIB v. Sebelius, 567 U.S. 519, 650 (2012) (Scalia, J., dissenting).",
+    "NFIB, 567 U.S. at 561 {roberts}.",
+    "Id. at 562.",
+    "Id. at 563 (criticizing the opinion of the Court).",
+  ]
+  chapter = traced(notes)
+  expect printed(chapter) == [notes[0], "Id. at 561 {roberts}.", notes[2], notes[3]]
+  expect printed(without(chapter, 2))[1..] == ["Id. at 562 {roberts}.", notes[3]]
+  expect printed(without(without(chapter, 2), 2))[1]
+    == "Id. at 563 {roberts} (criticizing the opinion of the Court)."
+}
