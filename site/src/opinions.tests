@@ -1,7 +1,10 @@
 // A reference to a case is to one of its opinions, wherever its note goes.
 import test_tabs { css, open_tab }
-import ./chapters { answered, indexed, one_to_a_page, printed, retyped, traced, without }
+import ./chapters {
+  Step, answered, indexed, one_to_a_page, pick, printed, retyped, take_step, traced, without,
+}
 import ./helpers { note, paste_chapter }
+import ./rules/house { HouseRules }
 import ./saved { read_desk }
 
 const olmstead = "Olmstead v. United States, 277 U.S. 438"
@@ -54,6 +57,23 @@ const opinions: List<Text> = [
   "Justice O’Connor, dissenting",
   "dissenting opinion of Holmes, J.",
   "plurality opinion",
+  "opinion of Roberts, C.J.",
+  "opinion of Roberts, C. J.",
+  "opinion of Holmes",
+  "opinion of Justice Powell",
+  "opinion of the Chief Justice",
+  "opinion of Stewart, Powell & Stevens, JJ.",
+  "opinion of Breyer, J., joined by Kagan, J.",
+  "opinion of Stevens, J. respecting denial of certiorari",
+  "opinion of the Court by Roberts, C.J.",
+  "joint opinion of O’Connor, Kennedy, and Souter, JJ.",
+]
+
+const courts_own: List<Text> = [
+  "majority opinion",
+  "opinion of the Court",
+  "opinion of the court",
+  "Opinion of the Court",
 ]
 
 const other_parentheses: List<Text> = [
@@ -64,6 +84,13 @@ const other_parentheses: List<Text> = [
   "(Two judges were dissenting)",
   "(“Holmes, dissenting, said so”)",
   "(discussing the plurality opinion)",
+  "(criticizing the opinion of the Court)",
+  "(quoting the opinion of Roberts, C.J.)",
+  "(opinion of counsel)",
+  "(opinion of the Court of Appeals)",
+  "(opinion of the Attorney General)",
+  "(opinion of the Department of Justice)",
+  "(opinion of May 2, 1990)",
   "(emphasis added) (Harlan, J., concurring)",
 ]
 
@@ -80,7 +107,7 @@ test "an id. takes just the parentheses that name an opinion, after any form of 
       }
     }
 
-    for other in other_parentheses + ["(majority opinion)"] {
+    for other in other_parentheses + courts_own.map(it => "({it})") {
       expect (other, id_after("{reference} {other}.")) == (other, "{olmstead}, 9 (1928).")
     }
   }
@@ -189,4 +216,33 @@ test "the opinion of a judge isn't the Court's" {
   expect printed(without(chapter, 2))[1..] == ["Id. at 562 {roberts}.", notes[3]]
   expect printed(without(without(chapter, 2), 2))[1]
     == "Id. at 563 {roberts} (criticizing the opinion of the Court)."
+}
+
+// What a reader takes the opinion in this note for, if it's an id. after `last`.
+fn taken_for(note: Str, last: Str) -> Text {
+  named = (opinions + courts_own).filter(it => note.contains("({it})"))
+  expect named.size <= 1
+  opinion = named.first() else return if note.starts_with("I") { last } else { courts_own[0] }
+  if courts_own.has(opinion) { courts_own[0] } else { opinion }
+}
+
+test "however notes are rearranged, each names one opinion at most, and reads as it did" (
+  drawn: List<(Bool, u8?)>,
+  steps: List<Step>,
+  rules: HouseRules,
+) {
+  var notes: List<Text> = ["{roe} (1973)."], meant: List<Text> = [courts_own[0]]
+  for (is_id, choice) in drawn.first_items(6) {
+    named = choice.map(it => " ({pick(opinions + courts_own + courts_own, it)})") else ""
+    notes.push("{if is_id { "Id." } else { "Roe, 410 U.S." }} at 15{notes.size}{named}.")
+    meant.push(taken_for(notes[notes.size - 1], meant[meant.size - 1]))
+  }
+
+  var chapter = traced(notes), last = ""
+  for step in steps { take_step(edit chapter, step) }
+  numbers = chapter.passages().filter_map(passage => passage.note?.pasted_as)
+  for i, note in printed(chapter, rules) {
+    last = taken_for(note, last)
+    expect (note, last) == (note, meant[numbers[i] - 1])
+  }
 }
