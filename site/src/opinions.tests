@@ -246,3 +246,31 @@ test "however notes are rearranged, each names one opinion at most, and reads as
     expect (note, last) == (note, meant[numbers[i] - 1])
   }
 }
+
+// The page that saved this read none of the acts, addresses, opinions or quotations in it rightly.
+const misread_desk: Str = embed "desk_with_misreadings.json"
+
+test "a saved chapter opens as it was, and an edit reads only what's retyped" {
+  chapter = (read_desk(misread_desk) else panic("it can be read")).chapter
+  notes: List<Text> = [
+    "Clean Air Act § 111(d), 42 U.S.C. § 7411(d) (2018).",
+    "42 U.S.C. § 112(b) (2018).",
+    "Jane Doe, Post (Jan. 5, 2020), https://a.org/1.",
+    "Id.",
+    "{roe}, 171 (1973) (Rehnquist, J., dissenting).",
+    "Id. at 153 (opinion of the Court).",
+    "Id. at 167 (majority opinion) (opinion of Stewart, J.).",
+    "Terry v. Ohio, 392 U.S. 1, 9 (1968) (“See Roe, 410 U.S. at 154. So.”).",
+    `Terry, 392 U.S. at 11 ("That is settled. Id. at 353.").`,
+    "Al Bo, “Lies,” 7 Yale L.J. 5 (1990). Restatement of Torts § 6 cmt. c (1977).",
+    "Id.",
+  ]
+  expect printed(chapter) == notes
+  for i, note in notes {
+    edited = retyped(chapter, i + 1, "It is so. {note}")
+    expect printed(edited)[i] == "It is so. {note}" and indexed(edited) == indexed(chapter)
+  }
+
+  mended = retyped(chapter, 7, "Id. at 167 (opinion of Stewart, J.).")
+  expect printed(mended)[6] == "Id. at 167 (opinion of Stewart, J.)."
+}

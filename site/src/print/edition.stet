@@ -1,6 +1,6 @@
 // A chapter as it prints under the house rules, with its notes numbered and its shorthand written
 // afresh. Everything that the page shows or exports is read from this.
-import ../parse/opinions { opinion_named }
+import ../parse/opinions { opinion_beside }
 import ../parse/pointers { pointer_before }
 import ../parse/shorthand { bare_numbers, opens_sentence }
 import ../parse/words
@@ -204,7 +204,7 @@ fn Setter.sense_of(self, reference: Reference, choice: Choice?) -> Sense? {
 fn Setter.opinion_to_add(self, sense: Sense, prose: Str) -> Text? {
   :source(cite, _, choice) = sense else return none
   if @sources[cite.source].kind != :case { return none }
-  if (opinion_named(prose) else choice.implied) == cite.opinion { none } else { cite.opinion }
+  if (opinion_beside(prose, cite.opinion) else choice.implied) == cite.opinion { none } else { cite.opinion }
 }
 
 // In its note, the reference comes after the `earlier` citations and then `prose`.

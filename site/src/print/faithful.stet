@@ -1,5 +1,5 @@
 // What it takes for an edition to be true to its chapter. Only claims use this.
-import ../parse/opinions { opinion_named }
+import ../parse/opinions { opinion_beside }
 import ../rules/chapter { Chapter, Note, Reference }
 import ../rules/house { Choice, HouseRules, IdWord, honors, points_back }
 import ../rules/reading { Form, as_reader_knows, cited_in, follow }
@@ -34,7 +34,7 @@ pub proof fn prints_what_is_meant(
       and follow(choice.form, note.number, earlier, known) is some(reached)
       and reached.has_place_of(cite)
       and (chapter.sources[cite.source].kind != :case
-        or opinion_taken(note.citations[position], prose, reached.opinion) == cite.opinion)
+        or gives_opinion(note.citations[position], prose, reached.opinion, cite.opinion))
       and points_back(choice.form, cite.source, note.number, earlier)
       and (earlier.any(it => it.cites(cite.source)) or choice.form == Form.full(cite))
       and entry.kept == chapter.pages[at].passages[index].references()[i].kept
@@ -45,8 +45,8 @@ pub proof fn prints_what_is_meant(
 }
 
 // A reader goes by the parenthesis directly after a citation, or else by what its form implies.
-spec fn opinion_taken(citation: Citation, prose: Str, implied: Text) -> Text {
-  citation.added_opinion else opinion_named(prose) else implied
+spec fn gives_opinion(citation: Citation, prose: Str, implied: Text, meant: Text) -> Bool {
+  (citation.added_opinion else opinion_beside(prose, meant) else implied) == meant
 }
 
 // Whether `set` is the passage at this place. `choices` has one for each reference in the chapter.
@@ -125,7 +125,7 @@ spec fn is_set(
       choice is some(own)
         and citation.sense == :source(cite, origin, own)
         and sources.get(cite.source) is some(source)
-        and (source.kind != :case or opinion_taken(citation, prose, own.implied) == cite.opinion)
+        and (source.kind != :case or gives_opinion(citation, prose, own.implied, cite.opinion))
         and any starts_sentence: Bool {
           citation.runs
             == word_form(own.form, source, id_word, starts_sentence)
