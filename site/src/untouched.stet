@@ -2,8 +2,10 @@
 // they say, even where their words would be misread in the sentence that they now stand in.
 import ./amending/layout { Layout, Placed, lay_out }
 import ./parse/marked_words { is_word_part, marked_in }
+import ./parse/quotations { is_quoted, quotations_in }
 import ./parse/scan { Found, Mention, scan }
 import ./parse/shorthand { size_before }
+import ./parse/unread { Span }
 import ./print/edition { Citation, SetPassage }
 import ./print/wording { plain, word_opinion }
 import ./rules/chapter { Note }
@@ -39,6 +41,7 @@ fn untouched(passage: SetPassage, text: Str, sources: [Source]) -> List<Found> {
   note = passage.note else return []
   printed = note.text()
   (was_read, is_read) = (scan(printed, sources), scan(text, sources))
+  (were_quoted, quotations) = (quotations_in(printed), quotations_in(text))
   var kept = List<Found>(), done = 0
   for citation in note.citations {
     added = plain(word_opinion(citation.added_opinion))
@@ -54,8 +57,15 @@ fn untouched(passage: SetPassage, text: Str, sources: [Source]) -> List<Found> {
       if stands_at(text, from, words, in_any_case: is_id) { places.push(from) }
     }
 
+    // The same words in a quotation are the quoted writer's, unless that's where she marked them.
+    was_quoted = is_quoted(Span { from: start, to: start + words.size }, were_quoted)
+    places.retain(
+      from => was_quoted or not is_quoted(Span { from, to: from + words.size }, quotations)
+    )
+
     // What we couldn't read for ourselves may have a double, so it's told by what's around it.
-    if (mention is :full(source, _) and source.marked is not none) or (is_id and not is_readable) {
+    is_marked = was_quoted or (mention is :full(source, _) and source.marked is not none)
+    if is_marked or (is_id and not is_readable) {
       places.sort_by(from => -likeness(printed, start, text, from))
     }
 

@@ -4,7 +4,7 @@ import ../rules/chapter { Prose, Setting }
 import ./blocks { Block, Unreadable, ascends, read_blocks }
 import ./cursor { Cursor }
 import ./marks { NoteStyle }
-import ./scan { scan }
+import ./scan { citations_in }
 import ./words
 
 // A note `follows_stray` if it's the next below a citation that's left outside the notes.
@@ -117,7 +117,7 @@ fn stray_citations(blocks: [Block]) -> List<Int> {
     above = blocks[..at].last_where(it => not it.could_be_of_note() or it.page != block.page)
     below = blocks[at + 1..].first_where(it => not it.could_be_of_note() or it.page != block.page)
     if (above?.role is some(:note(_)) or below?.role is some(:note(_)))
-        and scan(block.text, []).any(found => found.mention is :full(_, _) | :short(_)) {
+        and citations_in(block.text).any(found => found.mention is :full(_, _) | :short(_)) {
       strays.push(at)
     }
   }
@@ -127,7 +127,7 @@ fn stray_citations(blocks: [Block]) -> List<Int> {
 
 // Shorthand has a warning of its own.
 fn is_only_shorthand(text: Str) -> Bool {
-  has_shorthand(text) and not scan(text, []).any(found => found.mention is :full(_, _))
+  has_shorthand(text) and not citations_in(text).any(found => found.mention is :full(_, _))
 }
 
 fn has_shorthand(text: Str) -> Bool {

@@ -4,10 +4,11 @@ import ../rules/library { best_fitting }
 import ../rules/source { Source, is_address, unit_of }
 import ./cursor { Cursor }
 import ./full { add_to_ending }
+import ./quotations { quotations_in }
 import ./scan { Found, scan }
 import ./words
 
-// The longest come first.
+// The longest come first. What's in a quotation is the quoted writer's, even in those words.
 pub fn marked_in(text: Str, sources: [Source]) -> List<Found> {
   if sources.all(source => source.marked is none) { return [] }
   read = scan(text, sources)
@@ -23,6 +24,12 @@ pub fn marked_in(text: Str, sources: [Source]) -> List<Found> {
   }
 
   all.extend(read.filter_map(found => with_marked_words(found, text, sources)))
+  quotations = quotations_in(text)
+  all.retain(
+    found => quotations.all(
+      it => found.span().holds(it.whole) or not found.span().overlaps(it.whole)
+    )
+  )
   all.sorted_by(found => found.from - found.to)
 }
 

@@ -16,6 +16,12 @@ fn run(before: Str, fits: fn(Str) -> Bool) -> Str {
     may_end = end < before.size and not words.is_joiner(first_word(before[start..]))
     if may_end and words.ends_sentence(word) { sentence_start = start }
 
+    // A quotation mark that isn't closed by the end is no part of a name.
+    if (word.strip_prefix("“") else word.strip_prefix("\"")) is some(bare) and fits(bare) {
+      rest = before[end - bare.size..]
+      if not rest.contains("”") and not rest.has('"') { return rest }
+    }
+
     // A period among capitals may be an abbreviation that we don't know, so it only counts as the
     // end of a sentence if there's prose before it.
     if not fits(word.trim_prefix("(")) { return before[sentence_start else start..] }
@@ -36,6 +42,7 @@ fn ends_clause(word: Str) -> Bool {
     or word.ends_with(";")
     or word.ends_with(").")
     or word.ends_with(".”")
+    or word.ends_with(".\"")
     or words.is_signal(word)
 }
 

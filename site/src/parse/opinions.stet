@@ -17,8 +17,8 @@ pub fn opinion_beside(prose: Str, meant: Str) -> Text? {
   if named == meant or says_which_side(try opening_phrase(prose)) { named } else { none }
 }
 
-// The start of the parenthesis that opens `prose`. An archive link may come first, since that's part
-// of a full citation, and so may a word on how the court sat.
+// The start of the parenthesis that opens `prose`. An archive link may come first, since that's
+// part of a full citation, and so may a word on how the court sat.
 fn opening_phrase(prose: Str) -> Str? {
   var cursor = Cursor { rest: prose }
   while cursor.skip_link() or cursor.skip_any([" (en banc)", " (per curiam)"]) {}
@@ -37,7 +37,12 @@ fn says_whose(phrase: Str) -> Bool {
   parts = rest.words().list().map(word => word.trim_suffix(","))
   names = parts[..parts.find_where(word => not fits_judges(word)) else parts.size]
   if names.find_where(is_judges_title) is some(at) { return names.get(at - 1) != "of" }
-  rest.replace(", and ", ", ").replace(" and ", ", ").replace(" & ", ", ").split_text(", ").all(name => words.is_capitalized(name) and not name.has(' '))
+  rest
+    .replace(", and ", ", ")
+    .replace(" and ", ", ")
+    .replace(" & ", ", ")
+    .split_text(", ")
+    .all(name => words.is_capitalized(name) and not name.has(' '))
 }
 
 fn is_judges_title(word: Str) -> Bool {

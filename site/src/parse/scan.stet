@@ -7,6 +7,7 @@ import ./full { Pinned, add_to_ending, authored, find_full, split_pin }
 import ./history { history_end, with_history }
 import ./names
 import ./opinions { opinion_named }
+import ./quotations { Quotation, is_quoted, quotations_in }
 import ./shorthand { bare_notes, find_short }
 import ./unread { Span, unread_sources }
 import ./words
@@ -25,33 +26,35 @@ pub type Mention =
 // A mention, the bytes of the note that it takes up, and the opinion that's named for it.
 pub data Found { mention: Mention, from: Int, to: Int, opinion: Text? = none }
 
+pub fn Found.span(self) -> Span { Span { from: @from, to: @to } }
+
 // What's `settled` is in order, and is taken as it's given. Only the text between is read.
 pub fn scan(text: Str, known: [Source], settled: [Found] = []) -> List<Found> {
-  var all = List<Found>(), histories = List<Span>(), done = 0, ahead = settled
-  for at in 0..text.size {
-    end = ahead.first()?.from else text.size
-    if at < done or not (at == end or starts_word(text, at)) { continue }
+  quotations = quotations_in(text)
+  (cited, histories) = read_citations(text, quotations, known, settled)
 
-    // History that's no part of a full citation stays where it is, as prose.
-    if history_end(text[..end], done, at) is some(to) {
-      all.extend(loose_citations(text, done, at))
-      joint = text[..at].trim_end_chars(ascii_set(" ,;")).size
-      histories.push(Span { from: max(done, joint), to })
-      done = to
-      continue
+  // What's in a quotation is the quoted writer's, unless the editor has marked it or we've flagged
+  // it.
+  var all = List<Found>(), quoted = List<Span>()
+  for found in cited {
+    is_ours =
+      settled.any(it => it.from == found.from) or text[found.from..].starts_with(query_opening)
+    if is_ours or not is_quoted(found.span(), quotations) {
+      all.push(found)
+    } else {
+      size = with_period(found.span().of(text)).size
+      quoted.push(Span {
+        from: found.from,
+        to: if text[found.to] == '.' { found.from + size } else { found.to },
+      })
     }
-
-    found = if at == end { ahead[0] } else { find(text[..end], done, at, known) else continue }
-    if at == end { ahead = ahead[1..] }
-    all.extend(loose_citations(text, done, found.from))
-    all.push(found)
-    done = found.to
   }
 
-  all.extend(loose_citations(text, done, text.size))
-  unread =
-    unread_sources(text, all.map(found => Span { from: found.from, to: found.to }), histories)
-  all.extend(unread.map(span => Found { mention: :unread, from: span.from, to: span.to }))
+  unread = unread_sources(text, all.map(found => found.span()), histories)
+  for span in unread + quoted.filter(span => not unread.any(it => it.overlaps(span))) {
+    all.push(Found { mention: :unread, from: span.from, to: span.to })
+  }
+
   all.sort_by(found => found.from)
   for i in 0..all.size {
     prose = text[all[i].to..all.get(i + 1)?.from else text.size]
@@ -61,8 +64,100 @@ pub fn scan(text: Str, known: [Source], settled: [Found] = []) -> List<Found> {
   all
 }
 
+// Bare shorthand leaves its period to the sentence, but doesn't read well without one.
+pub fn with_period(written: Str) -> Text {
+  if last_word(written) is "Id" | "id" | "Ibid" | "ibid" | "cit" { "{written}." } else { written }
+}
+
+// Every citation and all the shorthand in this text, quoted or not.
+pub fn citations_in(text: Str) -> List<Found> {
+  read_citations(text, quotations_in(text), [], []).0
+}
+
+// The same, with the later histories that are no part of any.
+fn read_citations(
+  text: Str,
+  quotations: [Quotation],
+  known: [Source],
+  settled: [Found],
+) -> (List<Found>, List<Span>) {
+  var all = List<Found>(), histories = List<Span>(), done = 0, ahead = settled
+  for at in 0..text.size {
+    end = ahead.first()?.from else text.size
+    if at < done or not (at == end or starts_word(text, at)) { continue }
+
+    // History that's no part of a full citation stays where it is, as prose.
+    if history_end(text[..end], done, at) is some(to) {
+      all.extend(loose_citations(text, done, at, quotations))
+      joint = text[..at].trim_end_chars(ascii_set(" ,;")).size
+      histories.push(Span { from: max(done, joint), to })
+      done = to
+      continue
+    }
+
+    found = if at == end {
+      ahead[0]
+    } else {
+      minding_quotations(
+        text,
+        quotations,
+        Span { from: done, to: end },
+        at,
+        reach => find(text[..reach.to], reach.from, at, known),
+      ) else continue
+    }
+
+    if at == end { ahead = ahead[1..] }
+    all.extend(loose_citations(text, done, found.from, quotations))
+    all.push(found)
+    done = found.to
+  }
+
+  (all + loose_citations(text, done, text.size, quotations), histories)
+}
+
 fn starts_word(text: Str, at: Int) -> Bool {
-  at == 0 or text[at - 1] is ' ' | '(' | '[' or (text.is_boundary(at) and text[..at].ends_with("—"))
+  if at == 0 or text[at - 1] is ' ' | '(' | '[' | '"' { return true }
+  text.is_boundary(at) and (text[..at].ends_with("—") or text[..at].ends_with("“"))
+}
+
+// What's found at this byte, within as much of the `limits` as the quotations leave it. A citation
+// is inside one, or has one in its title, or else takes none of its words.
+fn minding_quotations(
+  text: Str,
+  quotations: [Quotation],
+  limits: Span,
+  at: Int,
+  find_within: fn(Span) -> Found?,
+) -> Found? {
+  var reach = limits
+  if quotation_at(at, quotations)?.inside is some(inside) {
+    return find_within(Span { from: max(reach.from, inside.from), to: min(reach.to, inside.to) })
+  }
+
+  loop {
+    found = try find_within(reach)
+    taken = quotations.first_where(
+      it => it.whole.overlaps(found.span()) and not is_in_title(it.whole, found, text)
+    ) else return found
+    if taken.whole.to <= at { reach.from = taken.whole.to } else { reach.to = taken.whole.from }
+  }
+}
+
+fn quotation_at(at: Int, quotations: [Quotation]) -> Quotation? {
+  quotations.first_where(it => it.inside.from <= at <= it.inside.to)
+}
+
+// A quotation isn't part of a citation if it's all there is, or a last parenthesis, or if it only
+// leads up to a name.
+fn is_in_title(quoted: Span, found: Found, text: Str) -> Bool {
+  if not found.span().holds(quoted) { return false }
+  rest = text[quoted.to..found.to]
+  if rest == ")" and text[..quoted.from].ends_with("(") { return false }
+  if quoted.from > found.from { return true }
+  is_unsigned =
+    found.mention is :full(source, _) and source.kind != :case and source.author.is_empty()
+  not rest.is_empty() and (is_unsigned or not words.is_capitalized(rest.trim_prefix(" ")))
 }
 
 // The reference whose telltale part is at `at`. It doesn't reach back past `done`.
@@ -109,20 +204,31 @@ fn pin_of(written: Str) -> Text {
 
 // Whole clauses between the other references that read as citations, in no form that we know. A
 // newspaper is one. They count as sources, or an id. after one would be traced to something else.
-fn loose_citations(text: Str, from: Int, to: Int) -> List<Found> {
+fn loose_citations(text: Str, from: Int, to: Int, quotations: [Quotation]) -> List<Found> {
   var all = List<Found>(), done = from + (if from == 0 { 0 } else { links_size(text[from..to]) })
   for end in copy done..=to {
-    if not ends_clause(text, end) { continue }
-    before = text[done..end]
-    clause = names.heading(before)
-    lead = before[..before.size - clause.size]
-    if lead.ends_with(", ") and not words.is_signal(last_word(lead.trim_end())) { continue }
-    mention = loose_mention(clause, is_whole: clause == names.clause(before)) else continue
-    all.push(Found { mention, from: end - clause.size, to: end })
+    quoted = quotation_at(end, quotations)?.inside
+    if not ends_clause(text[..quoted?.to else text.size], end) { continue }
+    all.push(
+      minding_quotations(text, quotations, Span { from: done, to: end }, end, reach => {
+        // A phrase that's quoted by itself, such as “Privacy Act of 1974”, is no sentence.
+        is_phrase = quoted is some(it) and it.from == reach.from and it.to <= end + 1
+        loose_citation(reach.of(text), end, is_phrase)
+      }) else continue
+    )
     done = end
   }
 
   all
+}
+
+// The citation that ends `before`, which ends at this byte.
+fn loose_citation(before: Str, end: Int, is_phrase: Bool) -> Found? {
+  clause = names.heading(before)
+  lead = before[..before.size - clause.size]
+  if lead.ends_with(", ") and not words.is_signal(last_word(lead.trim_end())) { return none }
+  is_whole = clause == names.clause(before) and not (is_phrase and clause == before)
+  Found { mention: try loose_mention(clause, is_whole), from: end - clause.size, to: end }
 }
 
 // How much of the text after a citation is archive links, and any parentheses before them.

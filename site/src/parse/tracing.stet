@@ -13,7 +13,7 @@ import ../rules/reading { Entry, Form, antecedents, as_reader_knows, cited_in, f
 import ../rules/source { Cite, Source, SourceId, unit_of }
 import ./act_sections { is_paired, paired_codes, stays_in_section }
 import ./manuscript { Manuscript, PastedNote }
-import ./scan { Found, scan }
+import ./scan { Found, scan, with_period }
 import ./traced {
   are_traced, cites_before, cites_in_note, cites_of, entries_of, is_laid_out, is_traced, keeps_text,
   stand_for, stands_for,
@@ -186,7 +186,7 @@ fn sources_in(notes: [Text], settled: [Found]) -> List<Source> {
       if source is some(known) { all.push(known) }
       own.push(source)
       may_be_acts = (may_be_acts and found.mention is :short(:id("")))
-        or is_paired(text[..found.from], text[found.from..found.to])
+        or is_paired(text[..found.from], found.span().of(text))
     }
 
     followed = own
@@ -258,10 +258,11 @@ fn Tracer.trace_note(
       if i == 0 { before } else { cites_of(references) },
       chapter.sources,
     )
+    words = found.span().of(text)
     reference = Reference {
       id,
       lead: text[done..found.from],
-      written: with_period(text[found.from..found.to]),
+      written: if found.mention is :unread { words } else { with_period(words) },
       target,
     }
 
@@ -282,12 +283,6 @@ pub fn Tracer.pass(edit self, note: Int, reference: Reference) {
 
 fn unread_words(reference: Reference) -> Text? {
   if reference.target is :unread { reference.written } else { none }
-}
-
-// Bare shorthand leaves its period to the sentence, but doesn't read well without one.
-fn with_period(written: Str) -> Text {
-  last_word = written.cut_last(' ').1 else written
-  if last_word is "Id" | "id" | "Ibid" | "ibid" | "cit" { "{written}." } else { written }
 }
 
 fn Tracer.target_of(self, edit chapter: Chapter, id: Int, note: Int, found: Found) -> Target {

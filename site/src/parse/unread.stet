@@ -1,6 +1,7 @@
 // Finds the words in a note that count as a source, though we can't read them. It goes by where
 // they stand: a semicolon joins them to a citation, or they follow a signal that opens a sentence,
 // or they're a whole sentence of names and numbers.
+import ./quotations { quotations_in }
 import ./words
 
 pub data Span { from: Int, to: Int }
@@ -58,12 +59,15 @@ fn outline_of(text: Str, cited: [Span], histories: [Span]) -> Text {
   var bytes = text.bytes.list()
   for span in cited { bytes[span.from..span.to].fill(in_citation) }
   for span in histories { bytes[span.from..span.to].fill(in_aside) }
-  for (opening, closing) in [("“", "”"), ("\"", "\""), ("‘", "’"), ("'", "'")] {
+  for it in quotations_in(text) {
+    if not cited.any(span => span.holds(it.whole)) {
+      blot_quotation(edit bytes, it.whole, it.inside.to)
+    }
+  }
+
+  for (opening, closing) in [("‘", "’"), ("'", "'")] {
     for span in enclosed(bytes, opening, closing) {
-      // A sentence's period goes inside the quotation that ends it.
-      last = bytes[span.to - closing.size - 1]
-      bytes[span.from..span.to].fill(in_aside)
-      if last is '.' | '?' | '!' { bytes[span.to - 1] = last }
+      blot_quotation(edit bytes, span, span.to - closing.size)
     }
   }
 
@@ -74,6 +78,13 @@ fn outline_of(text: Str, cited: [Span], histories: [Span]) -> Text {
   }
 
   bytes.utf8() else panic("only whole characters are blotted out")
+}
+
+// A sentence's period goes inside the quotation that ends it, just before the `closing` mark.
+fn blot_quotation(edit bytes: List<u8>, span: Span, closing: Int) {
+  last = bytes[closing - 1]
+  bytes[span.from..span.to].fill(in_aside)
+  if last is '.' | '?' | '!' { bytes[span.to - 1] = last }
 }
 
 // Each pair of these marks, with inner ones first. A mark that's never closed encloses nothing.
