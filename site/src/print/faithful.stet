@@ -39,6 +39,8 @@ pub proof fn prints_what_is_meant(
       and (earlier.any(it => it.cites(cite.source)) or choice.form == Form.full(cite))
       and entry.kept == chapter.pages[at].passages[index].references()[i].kept
       and honors(choice, entry, earlier, known)
+      and entry.follows_in == chapter.pages[at].passages[index].references()[i].follows_in()
+      and (not entry.follows_in or choice.form is not :id(_) or entry.kept == :id)
   }
 
   prove chapter.is_entered(at, index, entries)

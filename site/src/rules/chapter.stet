@@ -89,6 +89,13 @@ pub fn Reference.cite(self) -> Cite? {
   if @target is :source(cite, _) { cite } else { none }
 }
 
+// Whether it comes directly after an "In" that opens a sentence. The capital says that it does,
+// even after an abbreviation, unless a word or a clause runs into it.
+pub fn Reference.follows_in(self) -> Bool {
+  before = @lead.strip_suffix("In ") else return false
+  before.trim_end_chars(ascii_set(" ([")).bytes.last() is not some('a'..='z' | 'A'..='Z' | '0'..='9' | ',' | ';' | '-')
+}
+
 // The prose that comes directly after the reference at this position.
 pub fn Note.prose_after(self, index: Int) -> Str {
   if @references.get(index + 1) is some(next) { next.lead } else { @ending }
@@ -205,6 +212,7 @@ pub spec fn Chapter.is_entered(self, page: Int, index: Int, entries: [Entry]) ->
       and entries[start + i].page == @pages[page].number
       and entries[start + i].cite == reference.cite()
       and entries[start + i].kept == reference.kept
+      and entries[start + i].follows_in == reference.follows_in()
   }
 }
 
@@ -234,7 +242,7 @@ pub fn Chapter.entries(self) -> List<Entry> {
       invariant number == @number_at(at, index) and entries.size == @position_at(at, index)
 
       entries.extend(passage.references().map(reference => {
-        Entry { note: number, page: page.number, cite: reference.cite(), kept: reference.kept }
+        Entry { note: number, page: page.number, cite: reference.cite(), kept: reference.kept, follows_in: reference.follows_in() }
       }))
 
       if passage.note is not none { number += 1 }

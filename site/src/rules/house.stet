@@ -133,6 +133,11 @@ pub fn choose_forms(entries: [Entry], sources: [Source], rules: HouseRules) -> L
     if result[i] is some(choice) { honors(choice, entry, entries[..i], sources) }
   }
 
+  // No sentence is made to begin "In id.", unless the editor has kept that.
+  claim every i, entry in entries {
+    if entry.follows_in and result[i]?.form is some(:id(_)) { entry.kept == :id }
+  }
+
   var choices = List<Choice?>(), ids_running = 0
   for i, entry in entries {
     choice = choose_form(entry, entries[..i], ids_running, sources, rules)
@@ -170,6 +175,7 @@ fn choose_form(
   }
 
   claim if result is some(choice) { honors(choice, entry, earlier, sources) }
+  claim if entry.follows_in and result?.form is some(:id(_)) { entry.kept == :id }
 
   cite = try entry.cite
   first = earlier.first_where(other => other.cites(cite.source))

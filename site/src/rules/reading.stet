@@ -37,7 +37,8 @@ pub fn Form.name(self) -> Text {
 
 // One reference, with where it stands. It has no cite if it's in doubt, if it can't be read, or if
 // it points to a note and not to a source. `kept` is the form that the editor has kept for it.
-pub data Entry { note: Int, page: Int, cite: Cite?, kept: Shape? = none }
+// It `follows_in` if it comes directly after an "In" that opens a sentence.
+pub data Entry { note: Int, page: Int, cite: Cite?, kept: Shape? = none, follows_in: Bool = false }
 
 pub fn Entry.cites(self, source: SourceId) -> Bool { @cite is some(cite) and cite.source == source }
 
