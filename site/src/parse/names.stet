@@ -14,7 +14,8 @@ fn run(before: Str, fits: fn(Str) -> Bool) -> Str {
     word = before[from..end]
     if ends_clause(word) { break }
     may_end = end < before.size and not words.is_joiner(first_word(before[start..]))
-    if may_end and words.ends_sentence(word) { sentence_start = start }
+    opens_with_in = word.ends_with(".") and before[start..].starts_with("In ")
+    if may_end and (words.ends_sentence(word) or opens_with_in) { sentence_start = start }
 
     // A quotation mark that isn't closed by the end is no part of a name.
     if (word.strip_prefix("“") else word.strip_prefix("\"")) is some(bare) and fits(bare) {

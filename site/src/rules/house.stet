@@ -252,6 +252,7 @@ fn is_hard_to_shorten(source: Source, pin: Str) -> Bool {
 fn in_full(cite: Cite, reason: Reason) -> Choice { Choice { form: :full(cite), reason } }
 
 fn allows_id(entry: Entry, earlier: [Entry], ids_running: Int, rules: HouseRules) -> Bool {
+  if entry.follows_in { return false }
   if not rules.id_crosses_pages and earlier.last()?.page != entry.page { return false }
 
   match rules.id_use {
