@@ -87,6 +87,7 @@ fn show(next: Desk) -> Text {
   before = Map.of(@citations, citation => (citation.id, citation.text()))
   @stored.set(next)
   @current = next
+  @last_removal = none
   changed = @citations.filter(it => before.get(it.id) is some(text) and text != it.text())
   @reworded = Set.of(changed.map(citation => citation.id))
   if not @citations.any(citation => before.has(citation.id)) { return "" }
@@ -152,12 +153,30 @@ pub fn move_later(passage_id: Int) {
   move(passage_id, arranging.step_on(@chapter, from) else return)
 }
 
-pub fn remove(passage_id: Int) {
+// If the last change was a removal, its passage and the time stamp of its press.
+data Removal { passage: Int, at: F64 }
+
+var last_removal: Removal? = none
+
+const double_press_ms = 500.0
+
+// After one press, another Remove button is under the pointer or has the focus. A mouse counts its
+// own clicks, but a key doesn't, and a finger may not.
+fn is_second_press(passage_id: Int, press: PointerEvent) -> Bool {
+  if press.click_count > 1 { return true }
+  last = @last_removal else return false
+  is_aimed_afresh = press.click_count == 1 and not press.touch and passage_id != last.passage
+  press.time_stamp - last.at <= double_press_ms and not is_aimed_afresh
+}
+
+pub fn remove(passage_id: Int, press: PointerEvent) {
+  if is_second_press(passage_id, press) { return }
   place = place_of(@chapter, passage_id) else return
   has_note = arranging.passage_at(@chapter, place).note is not none
   var next = copy @chapter
   arranging.remove(edit next, place)
   commit(next, @rules, if has_note { "Note removed." } else { "Passage removed." })
+  @last_removal = Removal { passage: passage_id, at: press.time_stamp }
 }
 
 pub fn revise(passage_id: Int, draft: Draft) {

@@ -89,8 +89,9 @@ fn press_twice(tab: BrowserTab, button: Str, how: Twice) {
   tab.press(key)
 }
 
-test "any Remove button that's pressed twice removes one thing, in one step" (how: Twice) {
+test "any Remove button that's pressed twice removes one thing, in one step" {
   set_time_limit(120s)
+  how = each(Twice.click, Twice.enter, Twice.slow_enter, Twice.space, Twice.held_enter)
   tab = open_tab("/")
   paste_chapter(tab, mixed)
   all = things(tab)
@@ -103,7 +104,8 @@ test "any Remove button that's pressed twice removes one thing, in one step" (ho
   }
 }
 
-test "the words can be removed afterwards, by pointer or keyboard" (is_by_key: Bool) {
+test "the words can be removed afterwards, by pointer or keyboard" {
+  is_by_key = each(false, true)
   tab = opened()
   for label in ["Remove note 2", "Remove “Second words.”"] {
     button = role(:button, label)
