@@ -6,7 +6,7 @@ const openings: List<Text> = ["", "See ", "(", "“É ", "[query: ", "In ", "2 "
 
 const names: List<Text> = [
   "", "Al Bo", "Bo", "Katz v. Ohio", "v.", "In re", "Co.", "Inc.", "Jr.", "Note", "&", "Éa",
-  "Brief", "U.S.", "Act", "Id.", "Code",
+  "Brief", "U.S.", "Act", "Id.", "Code", "“É,”", "\"Lies,\"", "‘É?’", "“", "\"", "https://a.b/É",
 ]
 
 const joints: List<Text> = [" ", ", ", " et al., ", " & ", ", in ", " at 5, ", "; ", ") "]

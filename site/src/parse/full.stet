@@ -5,6 +5,7 @@ import ../rules/library { section_of }
 import ../rules/source { Kind, Source, addresses_in, is_division, is_gazette }
 import ./cursor { Cursor, is_year, joined_pin }
 import ./names
+import ./quotations { quotation_ending }
 import ./words
 
 // A full citation, which begins `lead` bytes before the point and ends `size` bytes after it.
@@ -35,9 +36,10 @@ fn reported(before: Str, rest: Str) -> Full? {
   parallels = parallel_reports(edit cursor)
   date = cursor.date()
 
-  whole = before.strip_suffix(", ") else ""
+  quoted = quoted_article(before, volume)
+  whole = before.strip_suffix(quoted?.after_title else ", ") else ""
   (named, section) = names.cut_section(whole, volume)
-  var source = heading_source(named, volume)
+  var source = quoted else heading_source(named, volume)
   name_size = names.size_with_section(whole, named, source.heading())
 
   // With no date, it takes a name to make this a citation, and "Boston, 5 March 1990" isn't one.
@@ -45,7 +47,7 @@ fn reported(before: Str, rest: Str) -> Full? {
   if date is none and (name_size == 0 or is_day) { return none }
 
   (source.volume, source.start, source.ending) = (volume, start, parallels + (date else ""))
-  lead = if name_size == 0 { 0 } else { name_size + 2 }
+  lead = if name_size == 0 { 0 } else { name_size + source.after_title.size }
   Full { source, pin: joined_pin(section, page), lead, size: rest.size - cursor.rest.size }
 }
 
@@ -90,6 +92,31 @@ fn heading_source(before: Str, volume: Str) -> Source {
   is_collection = title.is_empty() and not volume.has('.') and volume.count(" ") > 2
   if is_collection { return Source { kind: :book } }
   Source { kind: :case, title, short_name: names.party_to_cite(title) }
+}
+
+// An article whose title is in quotation marks, which ends `before`. The title is taken as one
+// word, whatever it has in it.
+fn quoted_article(before: Str, volume: Str) -> Source? {
+  after_title = if before.ends_with(", ") { ", " } else { " " }
+  named = try before.strip_suffix(after_title)
+  quoted = try quotation_ending(named)
+  (title, stand_in) = (quoted.whole.of(named), "Q".repeat(named.size - quoted.whole.from))
+  masked = named[..quoted.whole.from] + stand_in
+  var source = heading_source(masked, volume)
+  if source.kind != :article or not source.title.ends_with(stand_in) { return none }
+
+  // Words that are quoted from it come after prose, or have few capitals.
+  parts = quoted.inside.of(named).words().list()
+  starts_clause = source.heading() == names.clause(masked)
+  is_title = if parts.all(words.fits_title) {
+    starts_clause or not source.author.is_empty()
+  } else {
+    starts_clause and source.author.has(' ') and words.fits_title(parts[0]) and is_journal(volume)
+  }
+
+  if not is_title { return none }
+  source.title = source.title.replace(stand_in, title)
+  Source { ..source, after_title, short_name: source.short_name.replace(stand_in, title) }
 }
 
 pub fn is_case_reporter(volume: Str) -> Bool { not is_gazette(volume) and not is_journal(volume) }

@@ -52,3 +52,18 @@ fn opens(before: Str, after: Str, is_open: Bool) -> Bool {
 pub fn is_quoted(span: Span, quotations: [Quotation]) -> Bool {
   quotations.any(it => it.inside.holds(span))
 }
+
+// The quotation that ends this text. A title may be in single marks too.
+pub fn quotation_ending(text: Str) -> Quotation? {
+  if text.ends_with("”") or text.ends_with("\"") {
+    return quotations_in(text).last_where(it => it.whole.to == text.size)
+  }
+
+  (opening, closing) = if text.ends_with("’") { ("‘", "’") } else { ("'", "'") }
+  body = try text.strip_suffix(closing)
+  from = try " {body}".bytes.find_last_bytes(" {opening}")
+  Quotation {
+    whole: Span { from, to: text.size },
+    inside: Span { from: from + opening.size, to: body.size },
+  }
+}

@@ -107,7 +107,13 @@ fn read_citations(
       ) else continue
     }
 
-    if at == end { ahead = ahead[1..] }
+    if at == end {
+      ahead = ahead[1..]
+    } else if quotation_at(at, quotations) is some(it)
+        and is_articles_title(it.whole, text[..end], done) {
+      continue
+    }
+
     all.extend(loose_citations(text, done, found.from, quotations))
     all.push(found)
     done = found.to
@@ -146,6 +152,16 @@ fn minding_quotations(
 
 fn quotation_at(at: Int, quotations: [Quotation]) -> Quotation? {
   quotations.first_where(it => it.inside.from <= at <= it.inside.to)
+}
+
+// What an article's title cites is only part of that title.
+fn is_articles_title(quoted: Span, text: Str, done: Int) -> Bool {
+  if quoted.from < done or quoted.to > text.size { return false }
+  at = text.size - text[quoted.to..].trim_prefix(",").trim_prefix(" ").size
+  find(text, done, at, []) is some(found)
+    and found.mention is :full(source, _)
+    and source.kind == :article
+    and found.span().holds(quoted)
 }
 
 // A quotation isn't part of a citation if it's all there is, or a last parenthesis, or if it only

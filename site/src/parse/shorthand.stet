@@ -1,7 +1,7 @@
 // Recognizes shorthand: id., supra, short case citations and references to other notes. As in
 // full.stet, a finder is given the text on either side of a point.
 import ../rules/reading { Form }
-import ../rules/source { Source }
+import ../rules/source { Source, comma_after }
 import ./cursor { Cursor, joined_pin }
 import ./names
 import ./pointers { pointer_before }
@@ -95,7 +95,7 @@ fn supra(before: Str, rest: Str, known: [Source]) -> Short? {
   notes = if numbered.skip(" ") { note_numbers(edit numbered) } else { [] }
   if not notes.is_empty() { cursor.rest = numbered.rest }
   is_to_source = notes.size <= 1 and not is_to_text
-  name = if is_to_source { name_at_end(before.strip_suffix(", ") else "", known) } else { "" }
+  name = if is_to_source { name_before(before, known) } else { "" }
 
   // "Katz, supra, 389 U.S. at 351" is one reference.
   var reported = copy cursor
@@ -106,7 +106,7 @@ fn supra(before: Str, rest: Str, known: [Source]) -> Short? {
     form = Form.reporter(name, volume, page)
     return Short {
       shorthand: :form(form),
-      lead: lead_of(name),
+      lead: lead_of(name, before),
       size: rest.size - reported.rest.size,
     }
   }
@@ -116,7 +116,7 @@ fn supra(before: Str, rest: Str, known: [Source]) -> Short? {
 
   if name.is_empty() and notes.is_empty() { return none }
   if name.is_empty() and pin.is_empty() { return Short { shorthand: :notes(notes), lead: 0, size } }
-  Short { shorthand: :form(:supra(name, notes.first(), pin)), lead: lead_of(name), size }
+  Short { shorthand: :form(:supra(name, notes.first(), pin)), lead: lead_of(name, before), size }
 }
 
 // The older way to send the reader to a note: "note 4 above", or "note 4, supra".
@@ -203,7 +203,7 @@ fn short_case(before: Str, rest: Str, known: [Source]) -> Short? {
   (named, section) = names.cut_section(whole, volume)
   name = name_at_end(named, known)
   form = Form.reporter(name, volume, joined_pin(section, pin))
-  lead = lead_of(whole.last_bytes(names.size_with_section(whole, named, name)))
+  lead = lead_of(whole.last_bytes(names.size_with_section(whole, named, name)), before)
   Short { shorthand: :form(form), lead, size: rest.size - cursor.rest.size }
 }
 
@@ -234,8 +234,23 @@ fn name_at_page(before: Str, rest: Str, known: [Source]) -> Short? {
   Short { shorthand: :form(:supra(name, none, pin)), lead: name.size + 1, size }
 }
 
-fn lead_of(name: Str) -> Int {
-  if name.is_empty() { 0 } else { name.size + 2 }
+// How much of the end of `before` is this name and what parts it from the rest of its shorthand.
+fn lead_of(name: Str, before: Str) -> Int {
+  if name.is_empty() {
+    0
+  } else {
+    name.size + (if before.ends_with(", ") { 2 } else { 1 })
+  }
+}
+
+// The name that ends `before`, with its comma. If that's inside a closing quotation mark, the words
+// are only a name if a source goes by them.
+fn name_before(before: Str, known: [Source]) -> Str {
+  if before.strip_suffix(", ") is some(named) { return name_at_end(named, known) }
+  quoted = before.strip_suffix(" ") else return ""
+  if comma_after(quoted) != " " { return "" }
+  name = name_at_end(quoted, known)
+  if known.any(source => source.is_called(name) or source.answers_to(name)) { name } else { "" }
 }
 
 // The longest name that ends `named` and that a known source goes by, or else the likeliest one.

@@ -204,7 +204,11 @@ fn Setter.sense_of(self, reference: Reference, choice: Choice?) -> Sense? {
 fn Setter.opinion_to_add(self, sense: Sense, prose: Str) -> Text? {
   :source(cite, _, choice) = sense else return none
   if @sources[cite.source].kind != :case { return none }
-  if (opinion_beside(prose, cite.opinion) else choice.implied) == cite.opinion { none } else { cite.opinion }
+  if (opinion_beside(prose, cite.opinion) else choice.implied) == cite.opinion {
+    none
+  } else {
+    cite.opinion
+  }
 }
 
 // In its note, the reference comes after the `earlier` citations and then `prose`.

@@ -5,7 +5,7 @@ import ../parse/shorthand { bare_numbers, text_wordings }
 import ../rules/house { IdWord }
 import ../rules/library { case_of, names_section }
 import ../rules/reading { Form }
-import ../rules/source { Source, is_division }
+import ../rules/source { Source, comma_after, is_division }
 
 pub data Run { text: Text, is_italic: Bool = false }
 
@@ -16,7 +16,7 @@ fn italic(text: Str) -> Run { Run { text, is_italic: true } }
 
 pub fn word_form(form: Form, source: Source, id_word: IdWord, starts_sentence: Bool) -> List<Run> {
   // Only a form that the editor has kept may be without a name.
-  comma = if form.name().is_empty() { "" } else { ", " }
+  comma = comma_after(form.name())
   runs: List<Run> = match form {
     :full(cite) => in_full(source, cite.pin)
     :id(pin) => {
@@ -97,7 +97,7 @@ pub fn in_full(source: Source, written_pin: Str = "") -> List<Run> {
   place = if source.volume.is_empty() {
     pin_after_title(source, pin)
   } else {
-    "{if source.title.is_empty() { "" } else { ", " }}{report(source, pin)}"
+    "{if source.title.is_empty() { "" } else { source.after_title }}{report(source, pin)}"
   }
 
   headed(source, place + source.tail())

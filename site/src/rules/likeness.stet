@@ -1,5 +1,6 @@
 // Whether two names could be one, which writers cut short and abbreviate in different ways.
 import unicode
+import ./source { without_marks }
 
 // "Twombly" and "Bell Atl. Corp. v. Twombly" could both be "Bell Atlantic Corporation v. Twombly".
 pub fn could_be_one_name(a: Str, b: Str) -> Bool {
@@ -17,7 +18,7 @@ const punctuation = ascii_set(".,:;'\"()[]")
 fn words_of(name: Str) -> List<Word> {
   is_all_capitals = name == name.upper_ascii() and name.has(' ')
   var words = List<Word>()
-  for word in name.replace("’", "'").words() {
+  for word in without_marks(name).replace("‘", "'").replace("’", "'").words() {
     letters = word.bytes.filter(byte => not punctuation.has(byte)).utf8_lossy()
     if letters is "" | "&" | "and" | "et" | "al" { continue }
     if letters is "v" | "V" | "vs" {

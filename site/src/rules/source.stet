@@ -19,6 +19,8 @@ pub data Source {
   author: Text = "",
   // "Katz v. United States", "Privacy and Freedom", or a code such as "18 U.S.C.".
   title: Text = "",
+  // What parts it from a volume. A title in quotation marks may have its own comma inside them.
+  after_title: Text = ", ",
   // The case that a brief or a transcript is from. The next three parts are then that case's.
   filed_in: Text = "",
   // "389 U.S." or "4 Harv. L. Rev.".
@@ -294,13 +296,22 @@ pub fn Source.answers_to(self, name: Str) -> Bool {
 fn name_words(name: Str) -> List<Text> {
   fillers: List<Text> = ["&", "and", "et", "al"]
 
-  name.lower_ascii()
+  without_marks(name).lower_ascii()
     .replace(",", "")
     .replace(".", "")
     .words()
     .list()
     .map(word => Text(word))
     .filter(word => not fillers.has(word))
+}
+
+// A title is the same with or without its double quotation marks.
+pub fn without_marks(title: Str) -> Text { title.replace("“", "").replace("”", "").replace("\"", "") }
+
+// What parts a name from the rest of its shorthand.
+pub fn comma_after(name: Str) -> Str {
+  if name.is_empty() { return "" }
+  if [",”", ",\"", ",’", ",'"].any(it => name.ends_with(it)) { " " } else { ", " }
 }
 
 // Spaces and periods vary from one writer to the next, so "S. Ct." is the same as "S.Ct.".
