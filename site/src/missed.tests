@@ -105,3 +105,10 @@ test "a quotation from an article or a case isn't taken for its title" {
     }
   }
 }
+
+test "a sentence that only cites a comment is listed, and the id. after it is queried" {
+  chapter = traced(both)
+  expect printed(chapter) == both[..3] + ["[query: Id.].", both[4]]
+  expect unread_words(chapter) == [comment] and offered(chapter).size == 1
+  expect indexed(chapter)[0] == "{terry} (1968): 3"
+}
