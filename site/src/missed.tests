@@ -128,6 +128,7 @@ const subdivisions: List<Text> = [
   "cmts. a, c",
   "cmts. b & c",
   "comment b",
+  "Comment f",
   "cmt. c, illus. 3",
   "cmt. b, reporter's note",
   "cmt. e & reporters’ note 2",

@@ -109,15 +109,18 @@ fn enclosed(bytes: [u8], opening: Str, closing: Str) -> List<Span> {
 fn is_letter(byte: u8?) -> Bool { byte is some('a'..='z' | 'A'..='Z') }
 
 fn sentences(outline: Str) -> List<Span> {
-  var all = List<Span>(), previous = ""
+  var all = List<Span>(), previous = "", is_lettered = false
   for word in split(outline, Span { from: 0, to: outline.size }, ' ') {
-    if edit all.last() is some(last) and not starts_sentence(previous, outline[word.from..]) {
+    // A comment's letter is no initial, so its period ends the sentence.
+    ends_in_letter = is_lettered and previous.ends_with(".") and not is_comment_label(previous)
+    if edit all.last() is some(last) and not ends_in_letter and not starts_sentence(previous, outline[word.from..]) {
       last.to = word.to
     } else {
       all.push(word)
     }
 
     previous = word.of(outline)
+    is_lettered = is_of_comment(previous, follows_comment: is_lettered and not ends_in_letter)
   }
 
   all
@@ -128,7 +131,7 @@ fn starts_sentence(previous: Str, rest: Str) -> Bool {
   if previous.ends_with(";") { return false }
   is_lower = rest.get(0) is some('a'..='z')
   if opens_with_signal(rest) and not is_lower { return not is_letter(previous.bytes.last()) }
-  is_subdivision = previous is "amend." | "app." | "art." | "fig." | "para." | "sec." | "vol."
+  is_subdivision = previous is "amend." | "app." | "art." | "fig." | "illus." | "para." | "sec." | "vol."
   words.ends_sentence(previous) and not is_subdivision and (opens_with_signal(rest) or not is_lower)
 }
 
@@ -139,12 +142,30 @@ fn opens_with_signal(sentence: Str) -> Bool {
 // Prose has a verb, which would have no capital and wouldn't be the unit of a number.
 fn is_names_and_numbers(sentence: Str) -> Bool {
   parts = sentence.words().list()
+  var is_lettered = false
   for i, word in parts {
     is_unit = parts.get(i + 1) is some(next) and next[0].is_digit()
-    if not words.fits_title(word) and not is_unit { return false }
+    is_lettered = is_of_comment(word, follows_comment: is_lettered)
+    if not words.fits_title(word) and not is_unit and not is_lettered { return false }
   }
 
   not sentence.has(in_citation) and parts.count(is_name) >= 2
+}
+
+// Whether a word is in a pinpoint such as "cmts. b & c, reporter's note", which has no numbers.
+fn is_of_comment(word: Str, follows_comment: Bool) -> Bool {
+  if is_comment_label(word) { return true }
+  bare = word.trim_end_chars(ascii_set(".,;")).replace("’", "'")
+  is_note = bare is "&" | "and" | "reporter's" | "reporters'" | "note" | "notes"
+  follows_comment and (is_note or bare.replace("–", "-").split_text("-").all(is_comment_letter))
+}
+
+fn is_comment_label(word: Str) -> Bool { word.lower_ascii() is "cmt." | "cmts." | "comment" | "comments" }
+
+// After "z" comes "aa". The outline has blotted out any "(1)" that follows.
+fn is_comment_letter(word: Str) -> Bool {
+  letters = word.bytes.filter(byte => byte != in_aside)
+  letters.first() is some('a'..='z') and letters.all(byte => byte == letters[0])
 }
 
 // The words that stand for a source, in a part of a clause that has no citation. If the clause has
