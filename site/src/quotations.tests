@@ -139,6 +139,11 @@ test "a citation takes none of the quoted words beside it" {
     .starts_with("“We follow Katz v. United States”, ")
 }
 
+test "words that a semicolon joins to a quoted citation are still listed" {
+  expect unread_words(traced(["“See {katz} (1967)”; Magna Carta cl. 39."]))
+    == ["“See {katz} (1967)”", "Magna Carta cl. 39"]
+}
+
 test "a mark that isn't closed in its note quotes nothing" {
   for lead in ["“", `"`, "“It is so. ", `"It is "so." `, "It is so.” ", `A 12" pipe. `] {
     chapter = traced(["{lead}{katz}, 351 (1967).", "Id. at 5 (so”)."])

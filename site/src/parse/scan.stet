@@ -50,11 +50,8 @@ pub fn scan(text: Str, known: [Source], settled: [Found] = []) -> List<Found> {
     }
   }
 
-  unread = unread_sources(text, all.map(found => found.span()), histories)
-  for span in unread + quoted.filter(span => not unread.any(it => it.overlaps(span))) {
-    all.push(Found { mention: :unread, from: span.from, to: span.to })
-  }
-
+  unread = unread_sources(text, all.map(found => found.span()), histories, quoted: quoted)
+  all.extend(unread.map(span => Found { mention: :unread, from: span.from, to: span.to }))
   all.sort_by(found => found.from)
   for i in 0..all.size {
     prose = text[all[i].to..all.get(i + 1)?.from else text.size]

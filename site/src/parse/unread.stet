@@ -7,15 +7,16 @@ import ./words
 pub data Span { from: Int, to: Int }
 
 // `cited` has the note's citations, in order. What's returned is in order too, and overlaps none.
-// The later `histories` of cases count for no more than a parenthesis does.
-pub fn unread_sources(text: Str, cited: [Span], histories: [Span]) -> List<Span> {
+// The later `histories` of cases count for no more than a parenthesis does. The `quoted` citations
+// are unread themselves, alone or with the words around them.
+pub fn unread_sources(text: Str, cited: [Span], histories: [Span], quoted: [Span] = []) -> List<Span> {
   outline = outline_of(text, cited, histories)
   var found = List<Span>()
   for sentence in sentences(outline) {
     is_signaled =
       opens_with_signal(outline[sentence.from..]) or is_names_and_numbers(sentence.of(outline))
     for clause in split(outline, sentence, ';') {
-      is_joined = cited.any(it => sentence.has(it.from) and not clause.has(it.from))
+      is_joined = (cited + quoted).any(it => sentence.has(it.from) and not clause.has(it.from))
       if not is_signaled and not is_joined { continue }
       for gap in split(outline, clause, in_citation) {
         // The prose that opens a sentence, as "The Court in" does, isn't joined to anything.
@@ -26,7 +27,7 @@ pub fn unread_sources(text: Str, cited: [Span], histories: [Span]) -> List<Span>
     }
   }
 
-  found
+  (found + quoted.filter(span => not found.any(it => it.overlaps(span)))).sorted_by(it => it.from)
 }
 
 fn Span.has(self, at: Int) -> Bool { @from <= at < @to }
