@@ -58,6 +58,12 @@ pub const works: List<Work> = [
   book("Cy Do, Ties", " (1992) [hereinafter Old Ties]", "Old Ties"),
   Work {
     kind: "Articles",
+    head: "Charles A. Reich, “The New Property,” 73 Yale L.J. 733",
+    tail: " (1964)",
+    name: "Reich",
+  },
+  Work {
+    kind: "Articles",
     head: "Samuel D. Warren & Louis D. Brandeis, The Right to Privacy, 4 Harv. L. Rev. 193",
     tail: " (1890)",
     name: "Warren & Brandeis",
@@ -69,12 +75,22 @@ pub const works: List<Work> = [
     tail: ", Katz v. United States, 389 U.S. 347 (1967) (No. 35)",
     name: "Brief for Petitioner",
   },
+  Work {
+    kind: "Other authorities",
+    head: "Jane Doe, Post",
+    to_page: " ",
+    tail: " (2020), https://a.org/1",
+    name: "Doe",
+  },
 ]
 
 // The page can't read this one until the editor has marked it.
 pub const magna_carta = works.find_where(it => it.head == "Magna Carta") else panic("it's a work")
 
 const court = "majority opinion"
+
+// The citation in this is the quoted writer's.
+const quotation = "“see Katz v. United States, 389 U.S. 347, 351 (1967)”"
 
 pub data Meant { work: Int, page: Text, opinion: Text = court }
 
@@ -87,7 +103,7 @@ fn paged(meant: Meant) -> Meant {
 }
 
 // What a writer puts in a note, and what that then stands for.
-pub type Mention = full(Meant) | short(Meant) | id(page: Text) | unread
+pub type Mention = full(Meant) | short(Meant) | id(page: Text) | unread | quoted
 
 pub type Shape = full | id | supra | reporter
 
@@ -95,11 +111,12 @@ pub type Item =
   | cite(Meant)
   | doubt(question: Int, written: Text, page: Text, opinion: Text?)
   | unread(clause: Text)
+  | quoted
 
 // A passage with no items has no note. `named` has the opinion, if any, that the writer put in a
 // parenthesis after each item, `signaled` whether "see" is before it, and `comment` is prose that
 // ends the note. `shapes` has the form that she gave each, and `kept` whether the editor keeps
-// that.
+// that. A note that `opens_with_in` has that word before its first item.
 pub data Part {
   page: Int,
   words: Text,
@@ -109,6 +126,7 @@ pub data Part {
   shapes: List<Shape?> = [],
   kept: List<Bool> = [],
   comment: Text = "",
+  opens_with_in: Bool = false,
 }
 
 pub data Model {
@@ -161,12 +179,13 @@ pub fn Model.write(
   index: Int,
   mentions: [Mention],
   named: [Text?],
+  opens_with_in: Bool,
   rules: HouseRules,
 ) -> Text {
   (note, page) = (@number(index), @parts[index].page)
   var earlier = @above(index), items = List<Item>(), clauses = List<Text>(), shapes = List<Shape?>()
   for i, mention in mentions {
-    is_first = items.is_empty()
+    is_first = items.is_empty() and not opens_with_in
     (item, clause): (Item, Text) = match mention {
       :full(given) => (:cite(paged(given)), @in_full(paged(given)))
       :short(given) => {
@@ -181,6 +200,7 @@ pub fn Model.write(
           signal(is_first) + @in_full(meant),
         )
       }
+      :quoted => (:quoted, quotation)
       :id(pin) => {
         written = "{if is_first { "Id." } else { "id." }}{at(pin)}"
         (@follow_id(written, pin, followed(note, earlier)), written)
@@ -201,13 +221,14 @@ pub fn Model.write(
 
   signaled = mentions.map(mention => mention == :unread)
   kept = List.filled(items.size, false)
-  @parts[index] = Part { ..@parts[index], items, named, signaled, shapes, kept, comment: "" }
+  @parts[index] = Part { ..@parts[index], items, named, signaled, shapes, kept, comment: "", opens_with_in }
   @settle()
-  sentence(clauses)
+  sentence(clauses, opens_with_in)
 }
 
 fn Item.with_opinion(self, named: Text?) -> Item {
-  opinion = named else return self
+  words = named else return self
+  opinion = if words == "opinion of the Court" { court } else { words }
   match self {
     :cite(meant) if works[meant.work].kind == "Cases" => :cite(Meant { ..meant, opinion })
     :doubt(question, written, page, _) => :doubt(question, written, page, opinion)
@@ -312,16 +333,18 @@ pub fn Model.notes(self, rules: HouseRules) -> List<Text> {
     for position, item in part.items {
       here = Placed { note: @number(i), page: part.page, item }
       shape = if part.kept[position] { part.shapes[position] } else { none }
-      as_kept = @as_kept(shape, here, earlier, work => all.any(it => it.work() == work))
+      follows_in = part.opens_with_in and position == 0
+      is_first = position == 0 and not follows_in
+      as_kept = @as_kept(shape, here, is_first, earlier, work => all.any(it => it.work() == work))
       after_id = match (shape, as_kept) {
-        (_, none) => id_pin(here, earlier, running, rules)
+        (_, none) if not follows_in => id_pin(here, earlier, running, rules)
         (some(:id), _) => as_kept
         else => none
       }
 
       running = if after_id is none { 0 } else { running + 1 }
-      lead = if part.signaled[position] { signal(clauses.is_empty()) } else { "" }
-      word = if clauses.is_empty() and lead.is_empty() {
+      lead = if part.signaled[position] { signal(is_first) } else { "" }
+      word = if is_first and lead.is_empty() {
         rules.id_word.capital
       } else {
         rules.id_word.lower
@@ -329,6 +352,7 @@ pub fn Model.notes(self, rules: HouseRules) -> List<Text> {
 
       clause = match (item, after_id) {
         (:unread(page), _) => @in_full(Meant { work: magna_carta, page })
+        (:quoted, _) => quotation
         (:doubt(_, written, _, _), _) => "[query: {written}]"
         (:cite(_), some(pin)) => "{word}{pin}"
         (:cite(meant), none) => {
@@ -349,7 +373,7 @@ pub fn Model.notes(self, rules: HouseRules) -> List<Text> {
       earlier.push(here)
     }
 
-    notes.push(if clauses.is_empty() { "" } else { sentence(clauses) + part.comment })
+    notes.push(if clauses.is_empty() { "" } else { sentence(clauses, part.opens_with_in) + part.comment })
   }
 
   notes
@@ -360,6 +384,7 @@ fn Model.as_kept(
   self,
   shape: Shape?,
   here: Placed,
+  is_first: Bool,
   earlier: [Placed],
   is_cited: fn(Int) -> Bool,
 ) -> Text? {
@@ -378,7 +403,7 @@ fn Model.as_kept(
     :supra if work.name.is_empty() => {
       is_alone = earlier.all(it => it.note != first or it.item.work() == meant.work)
       if not is_alone or first == here.note or meant.page.is_empty() { return none }
-      "{if earlier.last()?.note == here.note { "s" } else { "S" }}upra note {first},{at(meant.page)}"
+      "{if is_first { "S" } else { "s" }}upra note {first},{at(meant.page)}"
     }
     :supra =>
       @shortened(meant, here.note, earlier, is_cited, HouseRules { ..lax, case_form: :supra })
@@ -468,7 +493,7 @@ fn signal(is_first: Bool) -> Text {
   if is_first { "See " } else { "see " }
 }
 
-fn sentence(clauses: [Text]) -> Text { "{clauses.join("; ").trim_suffix(".")}." }
+fn sentence(clauses: [Text], opens_with_in: Bool) -> Text { "{if opens_with_in { "In " } else { "" }}{clauses.join("; ").trim_suffix(".")}." }
 
 // The whole chapter, with these as its parts' notes.
 pub fn Model.text(self, notes: [Text]) -> Text {

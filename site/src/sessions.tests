@@ -23,7 +23,14 @@ import ./saved { Desk, read_desk }
 data Session { chapter: Chapter, model: Model, rules: HouseRules, shelf: List<Int>, rng: Rng }
 
 const pins: List<Text> = ["", "", "5", "9", "12–14 n.2"]
-const opinions: List<Text> = ["Harlan, J., concurring", "plurality opinion", "majority opinion"]
+
+const opinions: List<Text> = [
+  "Harlan, J., concurring",
+  "plurality opinion",
+  "majority opinion",
+  "opinion of the Court",
+  "opinion of Roberts, C.J.",
+]
 
 fn Session.new(seed: Int, rules: HouseRules) -> Session {
   var rng = random.new(seed)
@@ -51,19 +58,22 @@ fn Session.write(edit self, index: Int, to_name: [Text]) -> Text {
   for _ in 0..max(1, @rng.below(4)) {
     page = pins[@rng.below(pins.size)]
     meant = Meant { work: @shelf[@rng.below(@shelf.size)], page }
-    mention: Mention = match @rng.below(10) {
-      0 => :unread
-      1..=3 => :id(page)
-      4..=6 => :short(meant)
+    mention: Mention = match @rng.below(21) {
+      0 | 1 => :unread
+      2..=7 => :id(page)
+      8..=13 => :short(meant)
+      14 => :quoted
       else => :full(meant)
     }
 
-    may_name = mention is :id(_) or (mention != :unread and works[meant.work].kind == "Cases")
+    may_name =
+      mention is :id(_) or (mention is :full(_) | :short(_) and works[meant.work].kind == "Cases")
     mentions.push(mention)
     named.push(if may_name { to_name.get(@rng.below(2 * to_name.size)) } else { none })
   }
 
-  @model.write(index, mentions, named, @rules)
+  opens_with_in = mentions[0] != :unread and @rng.below(6) == 0
+  @model.write(index, mentions, named, opens_with_in, @rules)
 }
 
 fn Session.place(self, index: Int) -> Place {
@@ -103,7 +113,7 @@ fn Session.answer(edit self) {
 
 // Marks one of the unread clauses of Magna Carta.
 fn Session.mark(edit self) {
-  all = @chapter.unread()
+  all = @chapter.unread().filter(it => it.words.starts_with("Magna Carta "))
   unread = all.get(@rng.below(all.size + 1)) else return
   clause = unread.words.trim_prefix("Magna Carta ")
   @chapter = marked_unread(@chapter, unread, clause, :statute)
@@ -172,7 +182,9 @@ fn Session.rewrite(edit self, index: Int) {
   clauses = note.replace(" ({judge})", "").lower_ascii().split_text("; ")
   @retype(index, note)
   for i, clause in clauses {
-    if was.contains(clause.trim_prefix("see ").trim_suffix(".")) { @forget_shape(index, i) }
+    if was.contains(clause.trim_prefix("in ").trim_prefix("see ").trim_suffix(".")) {
+      @forget_shape(index, i)
+    }
   }
 }
 
