@@ -84,6 +84,7 @@ pub fn revised(take chapter: Chapter, edition: Edition, passage_id: Int, draft: 
       sources,
       chapter.sources,
     )
+    prove keeps_sources(with_typed_addresses(old chapter, seen, text), chapter.sources)
     passage.note = note
   }
 

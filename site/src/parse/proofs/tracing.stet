@@ -32,6 +32,12 @@ pub proof fn stays_traced(
 ) {
   require is_traced(references, text, settled, before, was) and keeps_sources(was, now)
   claim is_traced(references, text, settled, before, now)
+
+  prove every found: List<Found> {
+    if stand_for(references, found, before, was) { stand_for(references, found, before, now) }
+  } by {
+    if stand_for(references, found, before, was) { still_stand_for(references, found, before, was, now) }
+  }
 }
 
 // Nor does a note with a later number change what those before it follow.
