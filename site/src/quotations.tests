@@ -82,6 +82,12 @@ test "any citation in a quotation is listed, and an id. after it is queried" {
   }
 }
 
+test "so is shorthand that opens a quotation, or one inside that" {
+  for (quoted, words) in [("“See note 1.”", "note 1"), ("“‘Id. at 5’ is so.”", "Id. at 5")] {
+    expect unread_words(traced(["{terry} (1968) ({quoted})."])) == [words]
+  }
+}
+
 data Drawn { citation: u8, passage: u8, pair: u8, setting: u8 }
 
 test "quoted words print as pasted under any move, house rules and edit of the prose" (

@@ -21,9 +21,9 @@ pub fn pointer_before(before: Str) -> Pointer? {
   }
 }
 
-// The last word without any bracket that it opens, and the text before that.
+// The last word without any bracket or quotation that it opens, and the text before that.
 fn last_word(text: Str) -> (Str, Str) {
-  word = (text.cut_last(' ').1 else text).trim_start_chars(ascii_set("(["))
+  word = (text.cut_last(' ').1 else text).trim_start_chars(ascii_set("([\"")).trim_prefix("“")
   (text[..text.size - word.size], word)
 }
 

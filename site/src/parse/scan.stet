@@ -81,7 +81,7 @@ fn read_citations(
   var all = List<Found>(), histories = List<Span>(), done = 0, ahead = settled
   for at in 0..text.size {
     end = ahead.first()?.from else text.size
-    if at < done or not (at == end or starts_word(text, at)) { continue }
+    if at < done or not (at == end or starts_word(text, at, quotations)) { continue }
 
     // History that's no part of a full citation stays where it is, as prose.
     if history_end(text[..end], done, at) is some(to) {
@@ -119,9 +119,13 @@ fn read_citations(
   (all + loose_citations(text, done, text.size, quotations), histories)
 }
 
-fn starts_word(text: Str, at: Int) -> Bool {
+// A single quotation mark only counts inside double ones, where what it opens is just listed.
+fn starts_word(text: Str, at: Int, quotations: [Quotation]) -> Bool {
   if at == 0 or text[at - 1] is ' ' | '(' | '[' | '"' { return true }
-  text.is_boundary(at) and (text[..at].ends_with("—") or text[..at].ends_with("“"))
+  if not text.is_boundary(at) { return false }
+  before = text[..at]
+  if before.ends_with("—") or before.ends_with("“") { return true }
+  (before.ends_with("‘") or before.ends_with("'")) and quotation_at(at, quotations) is not none
 }
 
 // What's found at this byte, within as much of the `limits` as the quotations leave it. A citation
