@@ -67,6 +67,8 @@ test "so is one in single marks, or in a journal that doesn't say it's one, or w
     "Al Bo, ‘Lies and Spies,’ 7 Yale L.J. 5",
     "Al Bo, 'Lies and Spies,' 7 Yale L.J. 5",
     "Al Bo, “Lies and Spies,” 12 Ethics 45",
+    "Al Bo, “What is a Lie?,” 12 Ethics 45",
+    "Al Bo, “eBay and lies,” 7 Yale L.J. 5",
     "Note, “Lies and Spies,” 7 Yale L.J. 5",
     "“Lies and Spies,” 7 Yale L.J. 5",
   ] {
@@ -89,6 +91,11 @@ test "it's the same article in other marks or none, and shorthand may quote its 
   ]
   expect indexed(traced(notes)) == ["{reich} (1964): 1, 2, 3, 5"]
   expect printed(traced(notes))[4] == notes[4] and offered(traced(notes)) == []
+}
+
+test "an unsigned one is filed under its first word, and not under its mark" {
+  articles: List<Text> = ["Al Bo, Lies, 7 Yale L.J. 5 (1990)", "“Zebras,” 8 Yale L.J. 5 (1991)"]
+  expect indexed(traced(articles.map(it => "{it}."))) == ["{articles[0]}: 1", "{articles[1]}: 2"]
 }
 
 test "a quotation from an article or a case isn't taken for its title" {
@@ -116,6 +123,7 @@ test "a sentence that only cites a comment is listed, and the id. after it is qu
 const restatements: List<Text> = [
   "Restatement (Second) of Torts § 652B",
   "Restatement of Contracts § 90",
+  "Restatement (Third) of Foreign Rels. L. § 102",
   "Restatement (Third) of Torts: Prods. Liab. § 2",
 ]
 

@@ -111,7 +111,7 @@ fn quoted_article(before: Str, volume: Str) -> Source? {
   is_title = if parts.all(words.fits_title) {
     starts_clause or not source.author.is_empty()
   } else {
-    starts_clause and source.author.has(' ') and words.fits_title(parts[0]) and is_journal(volume)
+    starts_clause and source.author.has(' ') and parts[0] != parts[0].lower_ascii()
   }
 
   if not is_title { return none }

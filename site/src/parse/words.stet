@@ -64,7 +64,7 @@ const abbreviations = set_of("""
   Doc Econ Ed Educ Elec Emp Eng Ent Enter Enters Equip Evid Exch Exec Fam Fed Fin Fla Found Ga Gen
   Haw Hosp Hous Ill Inc Ind Indep Indus Info Ins Inst Inv Kan La Lab Liab Mach Mass Me Med Mem Metro
   Mich Minn Miss Mo Mont Mun Mut Nat Neb Nev No Okla Op Or Org Pa Pac Pharm Proc Prod Prods Prop
-  Prot Pub Reg Regs Rep Res Rev Ry Sav Sci Sec Sen Serv Servs Soc Stat Sup Sys Tech Tel Telecomm
+  Prot Pub Reg Regs Rels Rep Res Rev Ry Sav Sci Sec Sen Serv Servs Soc Stat Sup Sys Tech Tel Telecomm
   Tenn Tex Transp Twp Univ Util Va Wash Wis Wyo al op rel
   """)
 

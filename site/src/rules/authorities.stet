@@ -1,7 +1,7 @@
 // The table of authorities: each source that's cited, and every page that relies on it.
 import extra/text_order
 import ./chapter { Chapter, Page, Reference }
-import ./source { Source, SourceId }
+import ./source { Source, SourceId, without_marks }
 
 pub data Authority { key source: SourceId, pages: List<Int> }
 
@@ -78,7 +78,9 @@ fn filing_key(source: Source) -> Text {
 
   first_author = source.author.cut(',').0.cut_text(" & ").0.cut_text(" et al").0
   surname = first_author.cut_last(' ').1 else first_author
-  text_order.sort_key("{surname} {source.heading()} {source.volume} {source.start}".trim())
+  text_order.sort_key(
+    "{surname} {without_marks(source.heading())} {source.volume} {source.start}".trim()
+  )
 }
 
 // Articles come before amendments, and each goes by its number, so that V comes before IX.
