@@ -221,7 +221,17 @@ pub fn Model.write(
 
   signaled = mentions.map(mention => mention == :unread)
   kept = List.filled(items.size, false)
-  @parts[index] = Part { ..@parts[index], items, named, signaled, shapes, kept, comment: "", opens_with_in }
+  @parts[index] = Part {
+    ..@parts[index],
+    items,
+    named,
+    signaled,
+    shapes,
+    kept,
+    comment: "",
+    opens_with_in,
+  }
+
   @settle()
   sentence(clauses, opens_with_in)
 }
@@ -344,11 +354,7 @@ pub fn Model.notes(self, rules: HouseRules) -> List<Text> {
 
       running = if after_id is none { 0 } else { running + 1 }
       lead = if part.signaled[position] { signal(is_first) } else { "" }
-      word = if is_first and lead.is_empty() {
-        rules.id_word.capital
-      } else {
-        rules.id_word.lower
-      }
+      word = if is_first and lead.is_empty() { rules.id_word.capital } else { rules.id_word.lower }
 
       clause = match (item, after_id) {
         (:unread(page), _) => @in_full(Meant { work: magna_carta, page })
@@ -373,7 +379,9 @@ pub fn Model.notes(self, rules: HouseRules) -> List<Text> {
       earlier.push(here)
     }
 
-    notes.push(if clauses.is_empty() { "" } else { sentence(clauses, part.opens_with_in) + part.comment })
+    notes.push(
+      if clauses.is_empty() { "" } else { sentence(clauses, part.opens_with_in) + part.comment }
+    )
   }
 
   notes
@@ -493,7 +501,9 @@ fn signal(is_first: Bool) -> Text {
   if is_first { "See " } else { "see " }
 }
 
-fn sentence(clauses: [Text], opens_with_in: Bool) -> Text { "{if opens_with_in { "In " } else { "" }}{clauses.join("; ").trim_suffix(".")}." }
+fn sentence(clauses: [Text], opens_with_in: Bool) -> Text {
+  "{if opens_with_in { "In " } else { "" }}{clauses.join("; ").trim_suffix(".")}."
+}
 
 // The whole chapter, with these as its parts' notes.
 pub fn Model.text(self, notes: [Text]) -> Text {

@@ -9,14 +9,19 @@ pub data Span { from: Int, to: Int }
 // `cited` has the note's citations, in order. What's returned is in order too, and overlaps none.
 // The later `histories` of cases count for no more than a parenthesis does. The `quoted` citations
 // are unread themselves, alone or with the words around them.
-pub fn unread_sources(text: Str, cited: [Span], histories: [Span], quoted: [Span] = []) -> List<Span> {
-  outline = outline_of(text, cited, histories)
+pub fn unread_sources(
+  text: Str,
+  cited: [Span],
+  histories: [Span],
+  quoted: [Span] = [],
+) -> List<Span> {
+  (outline, citations) = (outline_of(text, cited, histories), cited + quoted)
   var found = List<Span>()
   for sentence in sentences(outline) {
     is_signaled =
       opens_with_signal(outline[sentence.from..]) or is_names_and_numbers(sentence.of(outline))
     for clause in split(outline, sentence, ';') {
-      is_joined = (cited + quoted).any(it => sentence.has(it.from) and not clause.has(it.from))
+      is_joined = citations.any(it => sentence.has(it.from) and not clause.has(it.from))
       if not is_signaled and not is_joined { continue }
       for gap in split(outline, clause, in_citation) {
         // The prose that opens a sentence, as "The Court in" does, isn't joined to anything.
@@ -114,7 +119,9 @@ fn sentences(outline: Str) -> List<Span> {
   for word in split(outline, Span { from: 0, to: outline.size }, ' ') {
     // A comment's letter is no initial, so its period ends the sentence.
     ends_in_letter = is_lettered and previous.ends_with(".") and not is_comment_label(previous)
-    if edit all.last() is some(last) and not ends_in_letter and not starts_sentence(previous, outline[word.from..]) {
+    if edit all.last() is some(last)
+        and not ends_in_letter
+        and not starts_sentence(previous, outline[word.from..]) {
       last.to = word.to
     } else {
       all.push(word)
@@ -132,7 +139,8 @@ fn starts_sentence(previous: Str, rest: Str) -> Bool {
   if previous.ends_with(";") { return false }
   is_lower = rest.get(0) is some('a'..='z')
   if opens_with_signal(rest) and not is_lower { return not is_letter(previous.bytes.last()) }
-  is_subdivision = previous is "amend." | "app." | "art." | "fig." | "illus." | "para." | "sec." | "vol."
+  is_subdivision =
+    previous is "amend." | "app." | "art." | "fig." | "illus." | "para." | "sec." | "vol."
   words.ends_sentence(previous) and not is_subdivision and (opens_with_signal(rest) or not is_lower)
 }
 
@@ -161,7 +169,9 @@ fn is_of_comment(word: Str, follows_comment: Bool) -> Bool {
   follows_comment and (is_note or bare.replace("–", "-").split_text("-").all(is_comment_letter))
 }
 
-fn is_comment_label(word: Str) -> Bool { word.lower_ascii() is "cmt." | "cmts." | "comment" | "comments" }
+fn is_comment_label(word: Str) -> Bool {
+  word.lower_ascii() is "cmt." | "cmts." | "comment" | "comments"
+}
 
 // After "z" comes "aa". The outline has blotted out any "(1)" that follows.
 fn is_comment_letter(word: Str) -> Bool {

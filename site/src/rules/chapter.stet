@@ -93,7 +93,8 @@ pub fn Reference.cite(self) -> Cite? {
 // even after an abbreviation, unless a word or a clause runs into it.
 pub fn Reference.follows_in(self) -> Bool {
   before = @lead.strip_suffix("In ") else return false
-  before.trim_end_chars(ascii_set(" ([")).bytes.last() is not some('a'..='z' | 'A'..='Z' | '0'..='9' | ',' | ';' | '-')
+  before.trim_end_chars(ascii_set(" ([")).bytes.last()
+    is not some('a'..='z' | 'A'..='Z' | '0'..='9' | ',' | ';' | '-')
 }
 
 // The prose that comes directly after the reference at this position.
@@ -242,7 +243,13 @@ pub fn Chapter.entries(self) -> List<Entry> {
       invariant number == @number_at(at, index) and entries.size == @position_at(at, index)
 
       entries.extend(passage.references().map(reference => {
-        Entry { note: number, page: page.number, cite: reference.cite(), kept: reference.kept, follows_in: reference.follows_in() }
+        Entry {
+          note: number,
+          page: page.number,
+          cite: reference.cite(),
+          kept: reference.kept,
+          follows_in: reference.follows_in(),
+        }
       }))
 
       if passage.note is not none { number += 1 }

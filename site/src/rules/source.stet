@@ -296,7 +296,8 @@ pub fn Source.answers_to(self, name: Str) -> Bool {
 fn name_words(name: Str) -> List<Text> {
   fillers: List<Text> = ["&", "and", "et", "al"]
 
-  without_marks(name).lower_ascii()
+  without_marks(name)
+    .lower_ascii()
     .replace(",", "")
     .replace(".", "")
     .words()
@@ -306,7 +307,9 @@ fn name_words(name: Str) -> List<Text> {
 }
 
 // A title is the same with or without its double quotation marks.
-pub fn without_marks(title: Str) -> Text { title.replace("“", "").replace("”", "").replace("\"", "") }
+pub fn without_marks(title: Str) -> Text {
+  title.replace("“", "").replace("”", "").replace("\"", "")
+}
 
 // What parts a name from the rest of its shorthand.
 pub fn comma_after(name: Str) -> Str {

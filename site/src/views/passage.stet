@@ -60,7 +60,12 @@ view Tools(id: Int, name: Str, has_note: Bool) {
       on.click={attention.set_marking(Marking { passage: id })}
     />
     <Tool icon={icons.pencil} label="Edit {name}" on.click={attention.set_editing(id)}/>
-    <Tool icon={icons.trash_2} label="Remove {name}" on.click={desk.remove(id, event)} on.keydown.enter={if event.repeat { event.prevent_default() }}/>
+    <Tool
+      icon={icons.trash_2}
+      label="Remove {name}"
+      on.click={desk.remove(id, event)}
+      on.keydown.enter={if event.repeat { event.prevent_default() }}
+    />
   </div>
 }
 

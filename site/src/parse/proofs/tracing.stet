@@ -36,7 +36,9 @@ pub proof fn stays_traced(
   prove every found: List<Found> {
     if stand_for(references, found, before, was) { stand_for(references, found, before, now) }
   } by {
-    if stand_for(references, found, before, was) { still_stand_for(references, found, before, was, now) }
+    if stand_for(references, found, before, was) {
+      still_stand_for(references, found, before, was, now)
+    }
   }
 }
 
