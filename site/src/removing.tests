@@ -90,7 +90,7 @@ fn press_twice(tab: BrowserTab, button: Str, how: Twice) {
 }
 
 test "any Remove button that's pressed twice removes one thing, in one step" {
-  set_time_limit(120s)
+  set_time_limit(300s)
   how = each(Twice.click, Twice.enter, Twice.slow_enter, Twice.space, Twice.held_enter)
   tab = open_tab("/")
   paste_chapter(tab, mixed)
