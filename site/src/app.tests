@@ -1,5 +1,5 @@
 import test_tabs { css, open_tab, role }
-import ./helpers { news, note }
+import ./tests/helpers/tabs as helpers { news, note }
 
 with test_tabs
 

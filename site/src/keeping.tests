@@ -1,5 +1,5 @@
 // Which form is the author's, and how it prints once it's kept.
-import ./chapters {
+import ./tests/helpers/chapters {
   answered, citation_in, indexed, kept, let_go, marked, merged, moved_to_end, named, printed,
   retyped, traced, without,
 }

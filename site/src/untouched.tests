@@ -1,5 +1,5 @@
 // Editing a note's prose leaves its citations as they were, however hard they are to read back.
-import ./chapters { indexed, pick, printed, retyped, traced, without }
+import ./tests/helpers/chapters { indexed, pick, printed, retyped, traced, without }
 import ./rules/house { HouseRules }
 
 test "a rule stays in the table when a sentence is added to its note" {

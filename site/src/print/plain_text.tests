@@ -1,4 +1,4 @@
-import ../chapters { Step, all_kept, pick, take_step }
+import ../tests/helpers/chapters { Step, all_kept, pick, take_step }
 import ../parse/manuscript { read_manuscript }
 import ../parse/tracing { trace }
 import ../rules/authorities { table_of_authorities }

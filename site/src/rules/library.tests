@@ -1,4 +1,4 @@
-import ../chapters { answered, indexed, printed, retyped, traced }
+import ../tests/helpers/chapters { answered, indexed, printed, retyped, traced }
 
 test "two editions are two sources, whatever their dates begin with" {
   for opening in ["", "2d ed. ", "Oct. ", "Nov. ", "Nov. 5, ", "Norton ", "No. 5, "] {
