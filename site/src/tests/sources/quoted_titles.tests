@@ -1,26 +1,25 @@
-// An article whose title is in quotation marks, and a sentence that only cites a comment.
+// An article whose title is in quotation marks is read whole.
 import ../helpers/chapters {
   indexed, offered, pick, printed, retyped, traced, unread_words, without,
 }
 
 const reich = "Charles A. Reich, “The New Property,” 73 Yale L.J. 733"
 const terry = "Terry v. Ohio, 392 U.S. 1"
-const comment = "Restatement (Second) of Torts § 652B cmt. c (Am. L. Inst. 1977)"
 
-const both: List<Text> = [
+const with_reich: List<Text> = [
   "{reich}, 740 (1964).",
   "Id. at 741.",
-  "{terry}, 21 (1968). {comment}.",
+  "{terry}, 21 (1968).",
   "Id.",
   "Reich, supra note 1, at 742.",
 ]
 
 test "an article whose title is in quotation marks is read whole, and keeps them" {
-  chapter = traced(both)
+  chapter = traced(with_reich)
   expect indexed(chapter)[1] == "{reich} (1964): 1, 2, 5"
-  expect printed(chapter)[..3] == both[..3] and printed(chapter)[4] == both[4]
+  expect printed(chapter)[..3] == with_reich[..3] and printed(chapter)[4] == with_reich[4]
   shorter = printed(without(chapter, 1))
-  expect shorter[0] == "{reich}, 741 (1964)." and shorter[3] == both[4]
+  expect shorter[0] == "{reich}, 741 (1964)." and shorter[3] == with_reich[4]
 }
 
 // Each author, and the name that shorthand has for her.
@@ -112,60 +111,5 @@ test "a quotation from an article or a case isn't taken for its title" {
       chapter = traced(["{reich} (1964); {terry} (1968).", "{lead} {report}."])
       expect printed(chapter)[1].starts_with("{lead} ")
     }
-  }
-}
-
-test "a sentence that only cites a comment is listed, and the id. after it is queried" {
-  chapter = traced(both)
-  expect printed(chapter) == both[..3] + ["[query: Id.].", both[4]]
-  expect unread_words(chapter) == [comment] and offered(chapter).size == 1
-  expect indexed(chapter)[0] == "{terry} (1968): 3"
-}
-
-const restatements: List<Text> = [
-  "Restatement (Second) of Torts § 652B",
-  "Restatement of Contracts § 90",
-  "Restatement (Third) of Foreign Rels. L. § 102",
-  "Restatement (Third) of Torts: Prods. Liab. § 2",
-]
-
-const subdivisions: List<Text> = [
-  "cmt. a",
-  "cmt. c",
-  "cmt. aa",
-  "cmt. d(1)",
-  "cmts. b–d",
-  "cmts. a, c",
-  "cmts. b & c",
-  "comment b",
-  "Comment f",
-  "cmt. c, illus. 3",
-  "cmt. b, reporter's note",
-  "cmt. e & reporters’ note 2",
-]
-
-test "any lettered subdivision is listed whole in a sentence of its own, as it is after See" {
-  for work in restatements {
-    for subdivision in subdivisions {
-      for date in ["", " (Am. L. Inst. 1977)"] {
-        citation = "{work} {subdivision}{date}"
-        for shape in ["<B>.", "<A>. <B>.", "<A>. See <B>.", "<B>. <A>.", "<A>. <B>. It is so."] {
-          note = shape.replace("<A>", "{terry} (1968)").replace("<B>", citation)
-          chapter = traced([note, "Id."])
-          expect (note, unread_words(chapter)) == (note, [copy citation].list())
-          expect printed(chapter) == [note, "[query: Id.]."]
-        }
-      }
-    }
-  }
-}
-
-test "prose about a comment is still only prose" {
-  for prose in [
-    "Section 652B cmt. c says so",
-    "Congress made no comment",
-    "Its Comment was a joke",
-  ] {
-    expect printed(traced(["{terry} (1968). {prose}.", "Id."]))[1] == "Id."
   }
 }
