@@ -1,9 +1,9 @@
 // Which form is the author's, and how it prints once it's kept.
+import ./rules/house { HouseRules }
 import ./tests/helpers/chapters {
   answered, citation_in, indexed, kept, let_go, marked, merged, moved_to_end, named, printed,
   retyped, traced, without,
 }
-import ./rules/house { HouseRules }
 
 const katz = "Katz v. United States, 389 U.S. 347"
 const terry = "Terry v. Ohio, 392 U.S. 1, 21 (1968)."

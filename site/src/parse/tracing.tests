@@ -1,14 +1,9 @@
 import ../rules/queries { answer }
+import ../tests/helpers/chapters { traced_on_one_page }
 import ./manuscript { read_manuscript }
 
 const katz = "Katz v. United States, 389 U.S. 347, 351 (1967)"
 const westin = "Alan F. Westin, Privacy and Freedom 7 (1967)"
-
-fn traced(notes: [Str]) -> Chapter {
-  var text = ""
-  for i, note in notes { text.add("{i + 1}. {note}\n") }
-  trace(read_manuscript(text))
-}
 
 fn meanings(chapter: Chapter) -> List<Text> {
   chapter.references().map(reference => match reference.target {
@@ -27,35 +22,49 @@ fn name_of(chapter: Chapter, cite: Cite) -> Text {
 }
 
 test "shorthand is traced, and pinpoints are carried forward" {
-  chapter =
-    traced(["{westin}.", "Id.", "{katz}; id. at 361.", "Id.", "Westin, supra note 1, at 9."])
+  chapter = traced_on_one_page([
+    "{westin}.",
+    "Id.",
+    "{katz}; id. at 361.",
+    "Id.",
+    "Westin, supra note 1, at 9.",
+  ])
   expect meanings(chapter)
     == ["Westin/7", "Westin/7", "Katz/351", "Katz/361", "Katz/361", "Westin/9"]
   expect chapter.references().count(reference => reference.target is :source(_, :carried)) == 2
 }
 
 test "one source is one entry, however it's spelled, and keeps its fullest wording" {
-  chapter = traced(["389 U. S. 347 (1967).", "{katz}.", "Katz, 389 U.S. 347."])
+  chapter = traced_on_one_page(["389 U. S. 347 (1967).", "{katz}.", "Katz, 389 U.S. 347."])
   expect chapter.sources.map(source => source.title) == ["Katz v. United States"]
 }
 
 test "two editions of a book are two sources" {
-  expect traced(["Al Bo, Torts 5 (1990).", "Al Bo, Torts 5 (2d ed. 1999)."]).sources.size == 2
+  expect traced_on_one_page([
+    "Al Bo, Torts 5 (1990).",
+    "Al Bo, Torts 5 (2d ed. 1999).",
+  ]).sources.size == 2
 }
 
 test "a short form that comes before its full citation is still traced" {
-  expect meanings(traced(["Katz, 389 U.S. at 361.", "{katz}."])) == ["Katz/361", "Katz/351"]
+  expect meanings(traced_on_one_page(["Katz, 389 U.S. at 361.", "{katz}."]))
+    == ["Katz/361", "Katz/351"]
 }
 
 test "an id. to another section of a code is another authority" {
-  expect meanings(traced(["18 U.S.C. § 2703(d).", "Id. § 2703(a).", "Id. § 2701.", "Id."]))
-    == ["§ 2703/§ 2703(d)", "§ 2703/§ 2703(a)", "§ 2701/§ 2701", "§ 2701/§ 2701"]
-  expect meanings(traced(["U.S. Const. amend. XIV, § 1.", "Id. § 5.", "Id. art. I."]))
+  expect meanings(traced_on_one_page([
+    "18 U.S.C. § 2703(d).",
+    "Id. § 2703(a).",
+    "Id. § 2701.",
+    "Id.",
+  ])) == ["§ 2703/§ 2703(d)", "§ 2703/§ 2703(a)", "§ 2701/§ 2701", "§ 2701/§ 2701"]
+  expect meanings(traced_on_one_page(["U.S. Const. amend. XIV, § 1.", "Id. § 5.", "Id. art. I."]))
     == ["amend. XIV/amend. XIV, § 1", "amend. XIV/amend. XIV, § 5", "art. I/art. I"]
 }
 
 test "an id. after several sources is queried, and one answer settles those that follow it" {
-  var chapter = traced(["{westin}; {katz}.", "Id.", "Id. at 9.", "Id.", "Prose.", "Id."])
+  var chapter =
+    traced_on_one_page(["{westin}; {katz}.", "Id.", "Id. at 9.", "Id.", "Prose.", "Id."])
   several = "several_sources? Katz/351 or Westin/7"
   expect meanings(chapter)[2..] == [several, several, several, "nothing_before? Katz/351"]
 
@@ -65,7 +74,7 @@ test "an id. after several sources is queried, and one answer settles those that
 }
 
 test "a name that fits no source, or two, is queried" {
-  chapter = traced([
+  chapter = traced_on_one_page([
     "Al Bo, Spies 1 (1990); Al Bo, Torts 2 (1991).",
     "Bo, supra note 1.",
     "Do, supra note 1.",

@@ -1,9 +1,9 @@
-import ../tests/helpers/chapters { Step, all_kept, pick, take_step }
 import ../parse/manuscript { read_manuscript }
 import ../parse/tracing { trace }
 import ../rules/authorities { table_of_authorities }
 import ../rules/chapter { Chapter }
 import ../rules/house { HouseRules }
+import ../tests/helpers/chapters { Step, all_kept, pick, take_step }
 import ./edition { typeset }
 
 test "a chapter and its table are written out" {

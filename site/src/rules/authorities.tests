@@ -1,13 +1,6 @@
 import ../parse/manuscript { read_manuscript }
 import ../parse/tracing { trace }
-
-fn rows(text: Str) -> List<Text> {
-  chapter = trace(read_manuscript(text))
-  table_of_authorities(chapter).map(row => {
-    source = chapter.sources[row.source]
-    "{source.title} {source.start}: {row.pages.map(page => "{page}").join(" ")}"
-  })
-}
+import ../tests/helpers/chapters { indexed }
 
 test "a page counts for its shorthand, and not for its queries" {
   text = """
@@ -19,7 +12,8 @@ test "a page counts for its shorthand, and not for its queries" {
     [page 3]
     4. Id.
     """
-  expect rows(text) == ["Abel v. Ohio 6: 2", "Katz v. Ohio 2: 1 2"]
+  expect indexed(trace(read_manuscript(text)))
+    == ["Abel v. Ohio, 5 U.S. 6 (1960): 2", "Katz v. Ohio, 1 U.S. 2 (1967): 1, 2"]
 }
 
 test "authorities are filed by kind, and then by surname or by number" {
@@ -27,14 +21,14 @@ test "authorities are filed by kind, and then by surname or by number" {
     1. Al Zed, First (1990); Zoe Abel & Al Zed, Second (1991); 18 U.S.C. § 10; 5 U.S.C. § 552.
     2. 18 U.S.C. § 9; U.S. Const. amend. IX; U.S. Const. amend. V; U.S. Const. art. III.
     """
-  expect rows(text) == [
+  expect indexed(trace(read_manuscript(text))) == [
     "U.S. Const. art. III: 1",
     "U.S. Const. amend. V: 1",
     "U.S. Const. amend. IX: 1",
     "5 U.S.C. § 552: 1",
     "18 U.S.C. § 9: 1",
     "18 U.S.C. § 10: 1",
-    "Second : 1",
-    "First : 1",
+    "Zoe Abel & Al Zed, Second (1991): 1",
+    "Al Zed, First (1990): 1",
   ]
 }

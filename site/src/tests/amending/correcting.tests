@@ -1,9 +1,9 @@
 // Marked words that take in one full citation correct its source.
 import ../../amending/marking { Refusal }
+import ../../rules/chapter { Chapter }
 import ../helpers/chapters {
   indexed, marked, merged, moved_to_end, offered, printed, retyped, traced, unread_words, without,
 }
-import ../../rules/chapter { Chapter }
 
 const parents = "Parents Involved in Cmty. Schs. v. Seattle Sch. Dist. No. 1, 551 U.S. 701"
 const terry = "Terry v. Ohio, 392 U.S. 1"

@@ -1,12 +1,12 @@
 // The editor marks words that the page couldn't read as a citation.
 import ../../amending/marking { Refusal }
+import ../../rules/arranging { Place, move }
+import ../../rules/chapter { Chapter }
+import ../../rules/house { HouseRules }
 import ../helpers/chapters {
   answered, indexed, marked, merged, moved_to_end, named, offered, printed, retyped, traced,
   unread_words, without,
 }
-import ../../rules/arranging { Place, move }
-import ../../rules/chapter { Chapter }
-import ../../rules/house { HouseRules }
 
 const blackstone = "4 William Blackstone, Commentaries"
 const terry = "Terry v. Ohio, 392 U.S. 1, 21 (1968)"

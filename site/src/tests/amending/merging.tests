@@ -1,11 +1,11 @@
 // The editor makes two rows one.
-import test_tabs { BrowserTab, css, open_tab, role }
+import test_tabs { BrowserTab, css, role }
 import ../../amending/merging { are_paged_apart, can_merge }
+import ../../rules/source { Source }
 import ../helpers/chapters {
   answered, indexed, merged, named, offered, one_to_a_page, printed, retyped, traced, without,
 }
-import ../helpers/tabs { note, paste_chapter }
-import ../../rules/source { Source }
+import ../helpers/tabs { clean_table, note, notes_shown, opened, paste_chapter }
 
 const carpenter = "Carpenter v. United States, 585 U.S. 296"
 const carpentar = "Carpentar v. United States, 585 U.S. 296"
@@ -224,8 +224,7 @@ fn begin_merge(tab: BrowserTab, number: Int, search: Str) {
 }
 
 test "two spellings are merged with no question, and that outlasts a reload" with test_tabs {
-  tab = open_tab("/")
-  paste_chapter(tab, one_to_a_page(misspelled))
+  tab = opened(one_to_a_page(misspelled))
   begin_merge(tab, 3, "carpenter")
   expect not tab.is_visible(pins_question)
   tab.click(role(:radio, "{carpenter} (2018)"))
@@ -237,19 +236,17 @@ test "two spellings are merged with no question, and that outlasts a reload" wit
   tab.type("Note", "{carpentar}, 312 (2018).")
   expect tab.texts(css(".preview li")) == ["{carpenter}, 312 (2018)"]
   tab.click("Save")
-  expect tab.texts(css(".note-text"))[1..]
+  expect notes_shown(tab)[1..]
     == ["Id. at 312.", "Id. at 325 (Kennedy, J., dissenting).", "Id. at 327."]
-  tab.click(role(:tab, "Clean copy"))
-  expect tab.texts(css(".table-page dt, .table-page dd")) == ["{carpenter} (2018)", "1, 2, 3, 4"]
+  expect clean_table(tab) == ["Cases", "{carpenter} (2018)", "1, 2, 3, 4"]
 
   // A fresh paste starts without it.
   paste_chapter(tab, one_to_a_page(misspelled))
-  expect tab.texts(css(".note-text")) == misspelled
+  expect notes_shown(tab) == misspelled
 }
 
 test "two reporters are merged once the editor says what becomes of the pinpoints" with test_tabs {
-  tab = open_tab("/")
-  paste_chapter(tab, one_to_a_page(two_reporters))
+  tab = opened(one_to_a_page(two_reporters))
   begin_merge(tab, 1, "S. Ct.")
   expect tab.is_visible(pins_question) and tab.is_disabled(role(:button, "Merge"))
   tab.click("No, drop them")
@@ -258,7 +255,7 @@ test "two reporters are merged once the editor says what becomes of the pinpoint
   expect tab.texts(css(".repairs ins")) == ["Katz, 389 U.S. 347"]
 
   tab.click("Undo")
-  expect tab.texts(css(".note-text")) == two_reporters
+  expect notes_shown(tab) == two_reporters
   begin_merge(tab, 3, "389")
   tab.click(role(:radio, "{katz} (1967)"))
   tab.click("Yes, keep them")

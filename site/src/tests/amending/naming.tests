@@ -1,12 +1,12 @@
 // The editor names a source, and refiles it.
-import test_tabs { css, open_tab, role }
-import ../helpers/chapters {
-  answered, indexed, moved_to_end, named, one_to_a_page, printed, refiled, retyped, traced, without,
-}
-import ../helpers/tabs { note, paste_chapter }
+import test_tabs { css, role }
 import ../../print/plain_text { table_text }
 import ../../rules/authorities { table_of_authorities }
 import ../../rules/source { Kind }
+import ../helpers/chapters {
+  answered, indexed, moved_to_end, named, one_to_a_page, printed, refiled, retyped, traced, without,
+}
+import ../helpers/tabs { note, notes_shown, opened }
 
 const sebelius = "Nat’l Fed’n of Indep. Bus. v. Sebelius, 567 U.S. 519"
 const posner = "Richard A. Posner, Economic Analysis of Law"
@@ -22,8 +22,7 @@ const notes: List<Text> = [
 ]
 
 test "a source is named from its card and refiled from its row" with test_tabs {
-  tab = open_tab("/")
-  paste_chapter(tab, one_to_a_page(notes))
+  tab = opened(one_to_a_page(notes))
   tab.click(css("#note-5 .mark"))
   tab.click("Name, refile or merge…")
   tab.type("Short name", " Economic  Analysis")
@@ -34,7 +33,7 @@ test "a source is named from its card and refiled from its row" with test_tabs {
   expect note(tab, 2) == notes[1] and note(tab, 5) == notes[4]
   tab.click("Redo")
 
-  before = tab.texts(css(".note-text"))
+  before = notes_shown(tab)
   tab.click(role(:tab, "Authorities"))
   tab.click("Name, refile or merge {record}")
   expect tab.value("Kind") == "case"
@@ -45,7 +44,7 @@ test "a source is named from its card and refiled from its row" with test_tabs {
   expect tab.texts(css("tbody td")).last_items(5)[..2] == [record, "Other"]
 
   tab.reload()
-  expect tab.texts(css(".note-text")) == before
+  expect notes_shown(tab) == before
   tab.click(role(:tab, "Clean copy"))
   expect tab.texts(css(".table-page h3")) == ["Cases", "Books", "Other authorities"]
   expect tab.texts(css(".table-page dt"))[2] == record

@@ -4,9 +4,6 @@ import ../../amending/marking { Pick, mark, plan }
 import ../../amending/merging { can_merge, merge }
 import ../../amending/naming { Label, relabel }
 import ../../amending/picking { words_in }
-import ../helpers/chapters {
-  all_kept, indexed, offered, printed, retyped, sheet_of, traced, unread_words,
-}
 import ../../keeping { set_kept }
 import ../../parse/unread { Span }
 import ../../print/wording { in_full, plain }
@@ -16,6 +13,9 @@ import ../../rules/chapter { Chapter }
 import ../../rules/house { HouseRules }
 import ../../rules/reading { Shape }
 import ../../rules/source { Cite, Kind, SourceId }
+import ../helpers/chapters {
+  all_kept, indexed, offered, printed, retyped, sheet_of, traced, unread_words,
+}
 
 const clauses: List<Text> = [
   "4 William Blackstone, Commentaries *223",

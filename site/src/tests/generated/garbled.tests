@@ -1,6 +1,6 @@
 // Notes that are thrown together from the parts of citations.
-import ../helpers/chapters { indexed, pick, printed, traced }
 import ../../parse/marks { tidy }
+import ../helpers/chapters { indexed, pick, printed, traced }
 
 const openings: List<Text> = ["", "See ", "(", "“É ", "[query: ", "In ", "2 ", "Smith and ", "—"]
 

@@ -4,9 +4,7 @@ import random { Rng }
 import ../../amending/answering { answer }
 import ../../amending/merging { merge }
 import ../../amending/naming { Label, relabel }
-import ../helpers/chapters { marked_unread }
 import ../../keeping { form_to_keep, set_kept }
-import ./model { Meant, Mention, Model, Part, magna_carta, works }
 import ../../parse/manuscript { read_manuscript }
 import ../../parse/tracing { trace }
 import ../../print/edition { typeset }
@@ -18,6 +16,8 @@ import ../../rules/chapter { Chapter }
 import ../../rules/house { CaseForm, HouseRules, IdUse }
 import ../../rules/source { SourceId }
 import ../../saved { Desk, read_desk }
+import ../helpers/chapters { marked_unread }
+import ./model { Meant, Mention, Model, Part, magna_carta, works }
 
 // `shelf` has the few works that this chapter cites, so that they're often cited again.
 data Session { chapter: Chapter, model: Model, rules: HouseRules, shelf: List<Int>, rng: Rng }

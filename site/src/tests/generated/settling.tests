@@ -1,9 +1,9 @@
 // A query ends up as it would have, had the page known all along what the editor tells it. So the
 // same chapter is pasted twice: as it's written, and in words that the page needs no help with.
 import random
-import ../helpers/chapters { indexed, marked_unread, merged, moved_to_end, named, traced }
 import ../../rules/chapter { Chapter, Reference }
 import ../../rules/source { Cite }
+import ../helpers/chapters { indexed, marked_unread, merged, moved_to_end, named, traced }
 
 const blackstone = "4 William Blackstone, Commentaries *223"
 

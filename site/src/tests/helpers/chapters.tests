@@ -30,6 +30,13 @@ pub fn one_to_a_page(notes: [Text]) -> Text {
 
 pub fn traced(notes: [Text]) -> Chapter { trace(read_manuscript(one_to_a_page(notes))) }
 
+// The same with every note on page 1, and no text.
+pub fn traced_on_one_page(notes: [Text]) -> Chapter {
+  var text = ""
+  for i, note in notes { text.add("{i + 1}. {note}\n") }
+  trace(read_manuscript(text))
+}
+
 pub fn printed(chapter: Chapter, rules: HouseRules = HouseRules {}) -> List<Text> {
   typeset(chapter, rules).pages.flat_map(page => page.notes().map(note => note.text()))
 }

@@ -1,5 +1,5 @@
 import test_tabs { css, open_tab }
-import ../helpers/tabs { figures, note, paste_chapter }
+import ../helpers/tabs { figures, note, opened, paste_chapter, retype }
 
 with test_tabs
 
@@ -46,20 +46,14 @@ test "a query keeps its choices while its note is reworded, and can be typed ove
 }
 
 test "a misspelled name is corrected wherever it's cited" {
-  tab = open_tab("/")
-  paste_chapter(tab, "1. Tery v. Ohio, 392 U.S. 1 (1968).\n2. Aside.\n3. 392 U.S. at 5.")
-  tab.click("Edit note 1")
-  tab.type("Note", "{terry}.")
-  tab.click("Save")
+  tab = opened("1. Tery v. Ohio, 392 U.S. 1 (1968).\n2. Aside.\n3. 392 U.S. at 5.")
+  retype(tab, 1, "{terry}.")
   expect note(tab, 1) == "{terry}." and note(tab, 3) == "Terry, 392 U.S. at 5."
 }
 
 test "a short form in an edited note isn't taken for a correction" {
-  tab = open_tab("/")
-  paste_chapter(tab, "1. Terry v. Ohio, 392 U.S. 1.\n2. Aside.\n3. Terry, 392 U.S. 1.")
-  tab.click("Edit note 3")
-  tab.type("Note", "See Terry, 392 U.S. 1.")
-  tab.click("Save")
+  tab = opened("1. Terry v. Ohio, 392 U.S. 1.\n2. Aside.\n3. Terry, 392 U.S. 1.")
+  retype(tab, 3, "See Terry, 392 U.S. 1.")
   expect note(tab, 1) == "Terry v. Ohio, 392 U.S. 1."
 }
 
@@ -69,9 +63,7 @@ test "a note can be added, by the numbers that were showing, and blanked again" 
   tab.type("Note", "See infra note 7.")
   tab.click("Save")
   expect note(tab, 1) == "See infra note 8." and note(tab, 8).starts_with("Katz v. United States")
-  tab.click("Edit note 1")
-  tab.type("Note", " ")
-  tab.click("Save")
+  retype(tab, 1, " ")
   expect tab.count(css(".note")) == 19
 }
 
@@ -109,9 +101,7 @@ test "words that can't be read are pointed out, and the note's query keeps its c
   expect tab.texts(css(".preview li"))[0]
     == "“Magna Carta cl. 39”, which can't be read and won't be indexed"
   tab.click("Save")
-  tab.click("Edit note 11")
-  tab.type("Note", "Cf. Magna Carta cl. 39; [query: Id. at 749].")
-  tab.click("Save")
+  retype(tab, 11, "Cf. Magna Carta cl. 39; [query: Id. at 749].")
   expect note(tab, 11) == "Cf. Magna Carta cl. 39; [query: Id. at 749]."
   expect tab.count(css(".choice")) == 2
 }
@@ -125,23 +115,18 @@ test "a source that has been removed doesn't cloud the shorthand in a note that'
   tab.click("Remove note 1")
   text = "Al Bo, Spies (1991); {terry}; Bo, supra, at 5."
   expect note(tab, 1) == text
-  tab.click("Edit note 1")
-  tab.type("Note", "See {text}")
-  tab.click("Save")
+  retype(tab, 1, "See {text}")
   expect note(tab, 1) == "See {text}"
 }
 
 test "nor does it capture that shorthand, though it can still be cited by a name of its own" {
-  tab = open_tab("/")
-  paste_chapter(tab, """
+  tab = opened("""
     1. Iqbal v. Ohio, 556 U.S. 5 (2008); Al Bo, Lies (1990).
     2. Ashcroft v. Iqbal, 556 U.S. 662 (2009); {terry}.
     3. Ashcroft v. Iqbal, 556 U.S. 662, 679 (2009); Iqbal, 556 U.S. 662, 680.
     """)
   tab.click("Remove note 1")
   expect note(tab, 2) == "Iqbal, 556 U.S. at 679; id. at 680."
-  tab.click("Edit note 2")
-  tab.type("Note", "Iqbal, 556 U.S. at 679; Bo, supra, at 3.")
-  tab.click("Save")
+  retype(tab, 2, "Iqbal, 556 U.S. at 679; Bo, supra, at 3.")
   expect note(tab, 2) == "Iqbal, 556 U.S. at 679; Al Bo, Lies 3 (1990)."
 }

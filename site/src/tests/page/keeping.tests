@@ -1,7 +1,8 @@
 // The editor turns down repairs on the page.
 import test_tabs { BrowserTab, css, open_blank_tab, open_tab, role }
 import ../helpers/chapters { one_to_a_page }
-import ../helpers/tabs { news, note, paste_chapter }
+import ../helpers/saves { saved_before_unread_words }
+import ../helpers/tabs { authorities_shown, news, note, notes_shown, opened, paste_chapter, retype }
 
 with test_tabs
 
@@ -10,50 +11,33 @@ const terry = "Terry v. Ohio, 392 U.S. 1, 21 (1968)."
 const reich = "Charles A. Reich, The New Property, 73 Yale L.J. 733, 740 (1964)."
 const repeated: List<Text> = ["{katz}, 351 (1967).", terry, "{katz}, 353 (1967).", "Id. at 354."]
 
-fn opened(notes: [Text]) -> BrowserTab {
-  tab = open_tab("/")
-  paste_chapter(tab, one_to_a_page(notes))
-  tab
-}
-
-fn shown(tab: BrowserTab) -> List<Text> { tab.texts(css(".note-text")) }
 fn kept(tab: BrowserTab) -> List<Text> { tab.texts(css(".kept .item")) }
 fn repairs(tab: BrowserTab) -> List<Text> { tab.texts(css(".repairs .where")) }
 
-fn pages(tab: BrowserTab) -> List<Text> {
-  tab.click(role(:tab, "Authorities"))
-  listed = tab.texts(css(".authorities .pages"))
-  tab.click(role(:tab, "Notes"))
-  listed
-}
-
-fn retype(tab: BrowserTab, number: Int, text: Str) {
-  tab.click("Edit note {number}")
-  tab.type("Note", text)
-  tab.click("Save")
-}
-
 test "a full citation is kept through Undo, a reload and a removal, until it's let go" {
   set_time_limit(120s)
-  tab = opened(repeated)
+  rows: List<Text> = ["{katz} (1967): 1 3 4", "Terry v. Ohio, 392 U.S. 1 (1968): 2"]
+  tab = opened(one_to_a_page(repeated))
   expect note(tab, 3) == "Katz, 389 U.S. at 353." and kept(tab).is_empty()
-  expect pages(tab) == ["1 3 4", "2"]
+  expect authorities_shown(tab) == rows
   tab.click("Keep the author's form in note 3")
-  expect shown(tab) == repeated and repairs(tab).is_empty()
+  expect notes_shown(tab) == repeated and repairs(tab).is_empty()
   expect kept(tab) == ["Note 3 {katz}, 353 (1967)"]
     and news(tab) == "Form kept. 1 citation changed."
-  expect pages(tab) == ["1 3 4", "2"]
+  expect authorities_shown(tab) == rows
 
   tab.click("Undo")
   expect repairs(tab) == ["Note 3"] and kept(tab).is_empty()
   tab.click("Redo")
-  expect shown(tab) == repeated
+  expect notes_shown(tab) == repeated
 
   tab.reload()
   tab.click("Remove note 2")
-  expect note(tab, 2) == repeated[2] and pages(tab) == ["1 3 4"]
+  expect note(tab, 2) == repeated[2] and authorities_shown(tab) == rows[..1]
   tab.click("Follow the house rules in note 2")
-  expect note(tab, 2) == "Id. at 353." and kept(tab).is_empty() and pages(tab) == ["1 3 4"]
+  expect note(tab, 2) == "Id. at 353."
+    and kept(tab).is_empty()
+    and authorities_shown(tab) == rows[..1]
   tab.click("Undo")
   expect note(tab, 2) == repeated[2]
 }
@@ -64,11 +48,11 @@ test "a form is kept from its card, and the clean copy and the downloads follow 
     "Katz, 389 U.S. at 351.",
     "Id. at 352.",
   ]
-  tab = opened(notes)
+  tab = opened(one_to_a_page(notes))
   expect note(tab, 2) == "Id. at 351 (majority opinion)."
   tab.click(css("#note-2 .mark"))
   tab.click(css(".source-card button", text: "Keep the author's form"))
-  expect shown(tab) == notes
+  expect notes_shown(tab) == notes
   expect tab.texts(css(".source-card .why")) == ["In the author's form, as you've kept that."]
 
   tab.click(role(:tab, "Clean copy"))
@@ -81,7 +65,7 @@ test "a form is kept from its card, and the clean copy and the downloads follow 
 }
 
 test "a kept supra takes the current note and name, and is then a repair too" {
-  tab = opened([terry, reich, "Reich, supra note 2, at 741."])
+  tab = opened(one_to_a_page([terry, reich, "Reich, supra note 2, at 741."]))
   expect note(tab, 3) == "Id. at 741."
   tab.click("Keep the author's form in note 3")
   expect note(tab, 3) == "Reich, supra note 2, at 741." and repairs(tab).is_empty()
@@ -99,8 +83,8 @@ test "a kept supra takes the current note and name, and is then a repair too" {
 
 test "a repair in the same form has no button, and retyping or a fresh paste ends a choice" {
   notes: List<Text> = [reich, terry, "Reich, supra note 2, at 741.", "Terry, supra note 2, at 22."]
-  tab = opened(notes)
-  expect shown(tab)[2..] == ["Reich, supra note 1, at 741.", "Terry, 392 U.S. at 22."]
+  tab = opened(one_to_a_page(notes))
+  expect notes_shown(tab)[2..] == ["Reich, supra note 1, at 741.", "Terry, 392 U.S. at 22."]
   expect repairs(tab) == ["Note 3", "Note 4"] and tab.count(css(".repairs .choose")) == 1
   tab.click(css("#note-3 .mark"))
   expect tab.texts(css(".source-card .actions button")) == ["Name, refile or merge…"]
@@ -119,7 +103,7 @@ test "a repair in the same form has no button, and retyping or a fresh paste end
 }
 
 test "the page says when a kept form can't be used, and why" {
-  tab = opened([terry, "Id. at 22.", reich])
+  tab = opened(one_to_a_page([terry, "Id. at 22.", reich]))
   for _ in 0..3 {
     tab.click("Move note {if note(tab, 2) == reich { 3 } else { 2 }} later")
   }
@@ -141,7 +125,7 @@ test "the page says when a kept form can't be used, and why" {
 }
 
 test "keeping and letting go work by keyboard, and never drop the focus" {
-  tab = opened(repeated + ["{katz}, 355 (1967)."])
+  tab = opened(one_to_a_page(repeated + ["{katz}, 355 (1967)."]))
   tab.press_in("Keep the author's form in note 3", "enter")
   expect tab.is_focused(css(".repairs .item"))
   tab.press("tab")
@@ -174,26 +158,23 @@ test "keeping and letting go fit a phone, and take a finger" {
   tab.resize(360, 740)
   paste_chapter(tab, one_to_a_page(repeated))
   tab.tap("Keep the author's form in note 3")
-  expect shown(tab) == repeated and not tab.overflows_horizontally(css("html"))
+  expect notes_shown(tab) == repeated and not tab.overflows_horizontally(css("html"))
   tab.tap(css(".kept .item"))
   tab.tap(css(".source-card button", text: "Follow the house rules"))
   expect repairs(tab) == ["Note 3"] and not tab.overflows_horizontally(css("html"))
 }
 
 test "another tab sees what's kept" {
-  (first, second) = (opened(repeated), open_tab("/"))
+  (first, second) = (opened(one_to_a_page(repeated)), open_tab("/"))
   first.click("Keep the author's form in note 3")
-  expect shown(second) == repeated
+  expect notes_shown(second) == repeated
   second.click("Follow the house rules in note 3")
   expect kept(first).is_empty()
 }
 
-// This was saved before a form could be kept.
-const older_desk: Str = embed "../../older_desk.json"
-
 test "an older save opens with nothing kept, and its repairs can be turned down" {
   tab = open_tab("/")
-  tab.store(:local, "desk", older_desk)
+  tab.store(:local, "desk", saved_before_unread_words)
   tab.reload()
   expect note(tab, 6) == "Id. at 660." and kept(tab).is_empty()
   tab.type("Use it", "not_at_all")

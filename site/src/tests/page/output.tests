@@ -1,41 +1,33 @@
-import test_tabs { BrowserTab, css, open_tab, role }
-import ../helpers/tabs { smith, warren }
+import test_tabs { css, open_tab, role }
+import ../helpers/tabs { authorities_shown, smith, warren }
 
 with test_tabs
 
-// The pages that the table lists for each authority, in its order.
-fn indexed(tab: BrowserTab) -> List<Text> {
-  tab.click(role(:tab, "Authorities"))
-  names = tab.texts(css(".authorities .name"))
-  pages = tab.texts(css(".authorities .pages"))
-  tab.click(role(:tab, "Notes"))
-  List.filled_by(names.size, i => "{names[i].cut(',').0}: {pages[i]}")
-}
-
 test "the table lists each authority with every page that relies on it" {
   tab = open_tab("/")
-  expect indexed(tab) == [
-    "Carpenter v. United States: 43 44",
-    "Katz v. United States: 42 44",
-    "Olmstead v. United States: 41 44",
-    "Smith v. Maryland: 42",
-    "United States v. Miller: 42",
+  expect authorities_shown(tab) == [
+    "Carpenter v. United States, 585 U.S. 296 (2018): 43 44",
+    "Katz v. United States, 389 U.S. 347 (1967): 42 44",
+    "Olmstead v. United States, 277 U.S. 438 (1928): 41 44",
+    "Smith v. Maryland, 442 U.S. 735 (1979): 42",
+    "United States v. Miller, 425 U.S. 435 (1976): 42",
     "U.S. Const. amend. IV: 41",
     "18 U.S.C. § 2703 (2018): 43",
-    "Alan F. Westin: 42 43",
-    "Orin S. Kerr: 43",
-    "Samuel D. Warren & Louis D. Brandeis: 41 44",
+    "Alan F. Westin, Privacy and Freedom (1967): 42 43",
+    "Orin S. Kerr, The Case for the Third-Party Doctrine, 107 Mich. L. Rev. 561 (2009): 43",
+    "{warren} (1890): 41 44",
   ]
 }
 
 test "the table follows moves and removals, and counts a query only once it's answered" {
   tab = open_tab("/")
   tab.click("Move note 11 later")
-  expect indexed(tab)[3] == "Smith v. Maryland: 42"
+  expect authorities_shown(tab)[3] == "Smith v. Maryland, 442 U.S. 735 (1979): 42"
   tab.click(smith)
-  expect indexed(tab)[3] == "Smith v. Maryland: 42 43"
+  expect authorities_shown(tab)[3] == "Smith v. Maryland, 442 U.S. 735 (1979): 42 43"
   tab.click("Remove note 10")
-  expect indexed(tab)[3..5] == ["Smith v. Maryland: 43", "U.S. Const. amend. IV: 41"]
+  expect authorities_shown(tab)[3..5]
+    == ["Smith v. Maryland, 442 U.S. 735 (1979): 43", "U.S. Const. amend. IV: 41"]
 }
 
 test "the table can be searched, and a page leads to its note" {

@@ -1,5 +1,5 @@
 import test_tabs { css, open_tab }
-import ../helpers/tabs { figures, news, note, paste_chapter }
+import ../helpers/tabs { figures, news, note, opened, paste_chapter }
 
 with test_tabs
 
@@ -56,8 +56,7 @@ test "a text file can be dropped in, and any other is refused" {
 }
 
 test "a chapter that cites nothing, or has been emptied, still has something to say" {
-  tab = open_tab("/")
-  paste_chapter(tab, "1. Thanks to all.")
+  tab = opened("1. Thanks to all.")
   tab.click("Remove note 1")
   expect figures(tab) == "0 0 0 0 0"
   tab.click("Clean copy")
@@ -75,16 +74,14 @@ test "a long chapter is traced, down to the query at its end" {
     text.add("{first + 2}. Id.\n{first + 3}. Abel, 1 U.S. at 3.\n")
   }
 
-  tab = open_tab("/")
-  paste_chapter(tab, "{text}101. Aside.\n102. Id.")
+  tab = opened("{text}101. Aside.\n102. Id.")
   expect figures(tab) == "25 75 25 1 25"
   tab.click(css(".queries button"))
   expect tab.is_focused(css("#note-102 .mark"))
 }
 
 test "a chapter that cites a firm such as Smith and Co. is traced" {
-  tab = open_tab("/")
-  paste_chapter(tab, "1. See Smith and Co. et al., Report, 5 Yale L.J. 7 (1990).\n2. Id. at 9.")
+  tab = opened("1. See Smith and Co. et al., Report, 5 Yale L.J. 7 (1990).\n2. Id. at 9.")
   expect note(tab, 1) == "See Smith and Co. et al., Report, 5 Yale L.J. 7 (1990)."
 
   // Words that "and" links to a citation count as another source.

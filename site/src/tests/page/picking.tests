@@ -1,7 +1,7 @@
 // The editor picks a citation's words on the page.
-import test_tabs { BrowserTab, css, open_blank_tab, open_tab, role }
+import test_tabs { css, open_blank_tab, role }
 import ../helpers/chapters { one_to_a_page }
-import ../helpers/tabs { figures, note, paste_chapter }
+import ../helpers/tabs { clean_table, figures, note, notes_shown, opened, paste_chapter, retype }
 
 with test_tabs
 
@@ -15,17 +15,9 @@ const commentaries: List<Text> = [
   "Id.",
 ]
 
-fn table(tab: BrowserTab) -> List<Text> {
-  tab.click(role(:tab, "Clean copy"))
-  rows = tab.texts(css(".table-page :is(h3, dt, dd)"))
-  tab.click(role(:tab, "Notes"))
-  rows
-}
-
 test "unread words are marked from their list, in one step that outlasts reloads and edits" {
   set_time_limit(120s)
-  tab = open_tab("/")
-  paste_chapter(tab, one_to_a_page(commentaries))
+  tab = opened(one_to_a_page(commentaries))
   tab.click("Mark “{blackstone} *223” in note 1")
   tab.click(css("#pinpoint button", text: "*223"))
   tab.type("Kind", "book")
@@ -33,9 +25,9 @@ test "unread words are marked from their list, in one step that outlasts reloads
   expect tab.texts(css(".preview > *"))
     == ["Its row, under Books", blackstone, "Its pinpoint is “*223”."]
   tab.click("Mark it")
-  expect tab.texts(css(".note-text")) == commentaries and tab.is_focused(css("#note-1"))
+  expect notes_shown(tab) == commentaries and tab.is_focused(css("#note-1"))
   expect tab.is_visible("Nothing is in doubt.") and tab.is_visible("Nothing is unread.")
-  expect table(tab)[3..] == ["Books", blackstone, "1, 2, 4, 5"]
+  expect clean_table(tab)[3..] == ["Books", blackstone, "1, 2, 4, 5"]
 
   tab.click("Undo")
   expect tab.count(css(".queries li")) == 3 and tab.count(css(".unread li")) == 1
@@ -45,10 +37,8 @@ test "unread words are marked from their list, in one step that outlasts reloads
   tab.reload()
   tab.click("Remove note 1")
   expect note(tab, 1) == "{blackstone} *224." and note(tab, 3) == commentaries[3]
-  tab.click("Edit note 1")
-  tab.type("Note", "See {blackstone} *224.")
-  tab.click("Save")
-  expect table(tab)[3..] == ["Books", blackstone, "2, 4, 5"]
+  retype(tab, 1, "See {blackstone} *224.")
+  expect clean_table(tab)[3..] == ["Books", blackstone, "2, 4, 5"]
 
   tab.click(role(:tab, "Clean copy"))
   tab.click("Download for Word")
@@ -58,8 +48,7 @@ test "unread words are marked from their list, in one step that outlasts reloads
 const parents = "Parents Involved in Cmty. Schs. v. Seattle Sch. Dist. No. 1, 551 U.S. 701"
 
 test "a refusal says why, and a correction can be made by the keyboard alone" {
-  tab = open_tab("/")
-  paste_chapter(tab, one_to_a_page(["{parents}, 720 (2007).", "Id. at 748."]))
+  tab = opened(one_to_a_page(["{parents}, 720 (2007).", "Id. at 748."]))
   tab.reload()
   tab.press_in("Mark a citation in note 1", "enter")
   for key in ["enter", "right", "right", "right", "right", "enter"] { tab.press(key) }
@@ -74,12 +63,11 @@ test "a refusal says why, and a correction can be made by the keyboard alone" {
     and tab.texts(css(".preview p"))
       == ["{parents} (2007)", "Its pinpoint is “720”. This corrects the source in every note."]
   tab.press_in("Short name", "enter")
-  expect table(tab) == ["Cases", "{parents} (2007)", "1, 2"]
+  expect clean_table(tab) == ["Cases", "{parents} (2007)", "1, 2"]
 }
 
 test "a pinpoint can be cleared, and Escape changes nothing" {
-  tab = open_tab("/")
-  paste_chapter(tab, one_to_a_page(["So says Bracton—at 5.", "Id."]))
+  tab = opened(one_to_a_page(["So says Bracton—at 5.", "Id."]))
   tab.reload()
   tab.click("Mark a citation in note 1")
   expect tab.is_disabled("Mark it")

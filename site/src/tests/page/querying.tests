@@ -1,5 +1,5 @@
 import test_tabs { css, open_tab, role }
-import ../helpers/tabs { figures, note, paste_chapter, smith }
+import ../helpers/tabs { figures, note, opened, paste_chapter, smith }
 
 with test_tabs
 
@@ -44,8 +44,7 @@ test "a reference to notes that have all been removed becomes a query" {
 }
 
 test "one answer settles a run of id.s, and the card says so" {
-  tab = open_tab("/")
-  paste_chapter(tab, "1. Al Bo, Lies 5 (1990); Cy Do, Spies 7 (1991).\n2. Id.\n3. Id. at 9.")
+  tab = opened("1. Al Bo, Lies 5 (1990); Cy Do, Spies 7 (1991).\n2. Id.\n3. Id. at 9.")
   expect tab.texts(css("#note-2 .shared"))
     == ["One answer settles the 2 references that wait on it."]
   tab.click(css("#note-2 .choice", text: "Al Bo, Lies 5 (1990)"))

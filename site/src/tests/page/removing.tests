@@ -1,6 +1,6 @@
 // One double click removes one thing.
-import test_tabs { BrowserTab, css, open_tab, role, wait }
-import ../helpers/tabs { note, paste_chapter }
+import test_tabs { BrowserTab, css, role, wait }
+import ../helpers/tabs { note, opened }
 
 with test_tabs
 
@@ -13,17 +13,11 @@ const three_notes = """
   3. Id. at 22.
   """
 
-fn opened() -> BrowserTab {
-  tab = open_tab("/")
-  paste_chapter(tab, three_notes)
-  tab
-}
-
 // Each passage's words, with its note's number.
 fn words(tab: BrowserTab) -> List<Text> { tab.texts(css(".words")) }
 
 test "a double click on a note's Remove button leaves the passage's words" {
-  tab = opened()
+  tab = opened(three_notes)
   tab.double_click("Remove note 2")
   expect words(tab) == ["First words.1", "Second words.", "Third words.2"]
   expect note(tab, 2) == "Terry v. Ohio, 392 U.S. 1, 22 (1968)."
@@ -37,7 +31,7 @@ test "a double click on a note's Remove button leaves the passage's words" {
 }
 
 test "so does Enter, pressed twice" {
-  tab = opened()
+  tab = opened(three_notes)
   tab.press_in("Remove note 2", "enter")
   tab.press("enter")
   expect words(tab) == ["First words.1", "Second words.", "Third words.2"]
@@ -92,8 +86,7 @@ fn press_twice(tab: BrowserTab, button: Str, how: Twice) {
 test "any Remove button that's pressed twice removes one thing, in one step" {
   set_time_limit(300s)
   how = each(Twice.click, Twice.enter, Twice.slow_enter, Twice.space, Twice.held_enter)
-  tab = open_tab("/")
-  paste_chapter(tab, mixed)
+  tab = opened(mixed)
   all = things(tab)
   expect remove_buttons(tab).size == 6
   for button in remove_buttons(tab) {
@@ -106,7 +99,7 @@ test "any Remove button that's pressed twice removes one thing, in one step" {
 
 test "the words can be removed afterwards, by pointer or keyboard" {
   is_by_key = each(false, true)
-  tab = opened()
+  tab = opened(three_notes)
   for label in ["Remove note 2", "Remove “Second words.”"] {
     button = role(:button, label)
     if is_by_key { tab.press_in(button, "enter") } else { tab.click(button) }

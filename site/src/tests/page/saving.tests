@@ -1,5 +1,6 @@
 import test_tabs { css, open_tab, role }
-import ../helpers/tabs { figures, note }
+import ../helpers/saves { saved_before_unread_words }
+import ../helpers/tabs { figures, note, notes_shown }
 
 with test_tabs
 
@@ -38,14 +39,11 @@ test "a saved chapter that names a source it doesn't have is set aside" {
   expect figures(tab) == "11 11 1 1 10"
 }
 
-// This was saved before words that can't be read counted as a source.
-const older_desk: Str = embed "../../older_desk.json"
-
 test "an older chapter opens, and no id. is left after a list in it" {
   tab = open_tab("/")
-  tab.store(:local, "desk", older_desk)
+  tab.store(:local, "desk", saved_before_unread_words)
   tab.reload()
-  expect tab.texts(css(".note-text")) == [
+  expect notes_shown(tab) == [
     "Terry v. Ohio, 392 U.S. 1, 21 (1968); Magna Carta cl. 39.",
     "[query: Id. at 5].",
     "[query: Id.].",
@@ -83,7 +81,7 @@ test "a saved chapter whose pages are out of order is set aside" {
 
 test "an older chapter can be marked and merged, though its queries stay open" {
   tab = open_tab("/")
-  tab.store(:local, "desk", older_desk)
+  tab.store(:local, "desk", saved_before_unread_words)
   tab.reload()
   tab.click("Mark “Magna Carta cl. 39” in note 1")
   tab.click("Mark it")

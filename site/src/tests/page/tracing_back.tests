@@ -1,5 +1,5 @@
 import test_tabs { BrowserTab, css, open_tab }
-import ../helpers/tabs { paste_chapter, warren }
+import ../helpers/tabs { opened, warren }
 
 with test_tabs
 
@@ -53,8 +53,7 @@ test "removing the note whose card is open leaves nothing dimmed" {
 }
 
 test "a card says why a source is in full again, and lists each note once" {
-  tab = open_tab("/")
-  paste_chapter(tab, """
+  tab = opened("""
     1. Abel v. Ohio, 1 U.S. 2 (1990); id. at 3.
     2. 18 U.S.C. § 1; Al Bo, Lies (1990); Al Bo, Spies (1991).
     3. Al Bo, Lies 5 (1990).

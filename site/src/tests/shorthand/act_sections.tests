@@ -1,12 +1,12 @@
 // An act numbers its sections in one way, and the code that it's printed in has another.
-import test_tabs { css, open_tab }
+import test_tabs { css }
 import ../../amending/answering { answer }
+import ../../rules/chapter { Chapter }
+import ../../rules/house { HouseRules }
 import ../helpers/chapters {
   answered, indexed, marked, named, offered, one_to_a_page, pick, printed, retyped, traced, without,
 }
-import ../helpers/tabs { note, paste_chapter }
-import ../../rules/chapter { Chapter }
-import ../../rules/house { HouseRules }
+import ../helpers/tabs { note, opened }
 
 const clean_air: List<Text> = [
   "Clean Air Act § 111(d), 42 U.S.C. § 7411(d) (2018).",
@@ -39,8 +39,7 @@ test "an id. to what may be the act's section is queried, and isn't indexed as t
 }
 
 test "the editor can say that it's the code's section after all" with test_tabs {
-  tab = open_tab("/")
-  paste_chapter(tab, one_to_a_page(clean_air[..2] + ["Id. § 7412(b).", "Id."]))
+  tab = opened(one_to_a_page(clean_air[..2] + ["Id. § 7412(b).", "Id."]))
   tab.reload()
   expect tab.texts(css("#note-3 .choice")) == ["42 U.S.C. § 7412(b) (2018)"]
   tab.click(css("#note-3 .choice"))

@@ -1,7 +1,7 @@
 // A note that a blank line or a new page breaks in two.
-import ../helpers/chapters { answered, indexed, printed }
 import ../../parse/manuscript { read_manuscript }
 import ../../parse/tracing { trace }
+import ../helpers/chapters { answered, indexed, printed }
 
 const katz = "Katz v. United States, 389 U.S. 347"
 const terry = "Terry v. Ohio, 392 U.S. 1"

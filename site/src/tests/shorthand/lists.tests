@@ -1,8 +1,8 @@
 // An id. after a list of sources, some of which the page can't read.
 import json
-import ../helpers/chapters { Step, indexed, pick, printed, take_step, traced }
 import ../../rules/house { HouseRules }
 import ../../saved { Desk, read_desk }
+import ../helpers/chapters { Step, indexed, pick, printed, take_step, traced }
 
 const terry = "Terry v. Ohio, 392 U.S. 1, 21 (1968)"
 const blackstone = "4 William Blackstone, Commentaries *223"

@@ -1,11 +1,12 @@
 // A reference to a case is to one of its opinions, wherever its note goes.
-import test_tabs { css, open_tab }
+import test_tabs { css }
+import ../../rules/house { HouseRules }
+import ../../saved { read_desk }
 import ../helpers/chapters {
   Step, answered, indexed, one_to_a_page, pick, printed, retyped, take_step, traced, without,
 }
-import ../helpers/tabs { note, paste_chapter }
-import ../../rules/house { HouseRules }
-import ../../saved { read_desk }
+import ../helpers/saves { saved_before_opinions, saved_with_misreadings }
+import ../helpers/tabs { note, opened }
 
 const olmstead = "Olmstead v. United States, 277 U.S. 438"
 const brandeis = "(Brandeis, J., dissenting)"
@@ -34,8 +35,7 @@ test "a dissent stays a dissent, and the Court's opinion the Court's" {
 }
 
 test "a parenthesis that's added shows as a repair, and is in the clean copy" with test_tabs {
-  tab = open_tab("/")
-  paste_chapter(tab, one_to_a_page(dissent_and_court))
+  tab = opened(one_to_a_page(dissent_and_court))
   expect tab.texts(css(".repairs ins")) == ["Id. at 466 (majority opinion)"]
   tab.click("Remove note 1")
   tab.reload()
@@ -165,11 +165,8 @@ test "a query's answer takes the opinion that's named after it now" {
   }
 }
 
-// This was saved before references had opinions.
-const older_desk: Str = embed "../../desk_without_opinions.json"
-
 test "an older chapter opens with the opinions that its author meant" {
-  chapter = (read_desk(older_desk) else panic("it can be read")).chapter
+  chapter = (read_desk(saved_before_opinions) else panic("it can be read")).chapter
   expect printed(chapter) == [
     "{olmstead}, 478 (1928) {brandeis}.",
     "Id.",
@@ -247,11 +244,8 @@ test "however notes are rearranged, each names one opinion at most, and reads as
   }
 }
 
-// The page that saved this read none of the acts, addresses, opinions or quotations in it rightly.
-const misread_desk: Str = embed "../../desk_with_misreadings.json"
-
 test "a saved chapter opens as it was, and an edit reads only what's retyped" {
-  chapter = (read_desk(misread_desk) else panic("it can be read")).chapter
+  chapter = (read_desk(saved_with_misreadings) else panic("it can be read")).chapter
   notes: List<Text> = [
     "Clean Air Act § 111(d), 42 U.S.C. § 7411(d) (2018).",
     "42 U.S.C. § 112(b) (2018).",

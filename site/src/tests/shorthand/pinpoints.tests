@@ -1,9 +1,9 @@
 // A pinpoint belongs to its reference, and never to the source.
-import ../helpers/chapters { Step, indexed, pick, printed, take_step, traced, without }
 import ../../print/wording { in_full, plain }
 import ../../rules/chapter { Chapter }
 import ../../rules/house { HouseRules }
 import ../../rules/queries { answer }
+import ../helpers/chapters { Step, indexed, pick, printed, take_step, traced, without }
 
 const tribe = "Laurence H. Tribe, American Constitutional Law"
 const hamilton = "(Alexander Hamilton) (Clinton Rossiter ed., 1961)"

@@ -1,11 +1,11 @@
 // What's in double quotation marks is the quoted writer's, citations and all.
+import ../../parse/manuscript { read_manuscript }
+import ../../print/edition { typeset }
+import ../../rules/house { HouseRules }
 import ../helpers/chapters {
   Step, indexed, marked, offered, one_to_a_page, pick, printed, retyped, take_step, traced,
   unread_words, without,
 }
-import ../../parse/manuscript { read_manuscript }
-import ../../print/edition { typeset }
-import ../../rules/house { HouseRules }
 
 const katz = "Katz v. United States, 389 U.S. 347"
 const terry = "Terry v. Ohio, 392 U.S. 1"

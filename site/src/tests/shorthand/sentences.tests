@@ -1,6 +1,6 @@
 // "In Katz, the Court said so" needs its name.
-import ../helpers/chapters { kept, let_go, printed, retyped, traced }
 import ../../rules/house { HouseRules }
+import ../helpers/chapters { kept, let_go, printed, retyped, traced }
 
 const katz = "Katz v. United States, 389 U.S. 347"
 

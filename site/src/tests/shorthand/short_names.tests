@@ -1,8 +1,8 @@
 // Shorthand calls a source what its author called it.
-import test_tabs { BrowserTab, css, open_tab }
-import ../helpers/chapters { Step, one_to_a_page, pick, printed, take_step, traced }
-import ../helpers/tabs { note, paste_chapter }
+import test_tabs { css }
 import ../../rules/house { HouseRules }
+import ../helpers/chapters { Step, one_to_a_page, pick, printed, take_step, traced }
+import ../helpers/tabs { note, notes_shown, opened, retype }
 
 const iqbal = "Ashcroft v. Iqbal, 556 U.S. 662, 678 (2009)"
 
@@ -16,9 +16,8 @@ test "the author's short names are kept, even after their notes have gone" with 
     "Mobile Fact Sheet, supra note 3.",
     "Ashcroft v. Iqbal, 556 U.S. 662, 680 (2009).",
   ]
-  tab = open_tab("/")
-  paste_chapter(tab, one_to_a_page(notes))
-  expect tab.texts(css(".note-text")) == notes[..6] + ["Iqbal, 556 U.S. at 680."]
+  tab = opened(one_to_a_page(notes))
+  expect notes_shown(tab) == notes[..6] + ["Iqbal, 556 U.S. at 680."]
   expect tab.texts(css(".repairs .where")) == ["Note 7"]
   tab.click("Remove note 4")
   expect note(tab, 6) == "Iqbal, 556 U.S. at 680."
@@ -121,8 +120,7 @@ test "a name that the author gives one work doesn't settle what she means by it 
 
 test "editing a note keeps the author's name, and doesn't make the page's choice hers"
     with test_tabs {
-  tab = open_tab("/")
-  paste_chapter(tab, one_to_a_page(["{iqbal}.", "Aside.", "{iqbal}.", "Aside.", "Aside."]))
+  tab = opened(one_to_a_page(["{iqbal}.", "Aside.", "{iqbal}.", "Aside.", "Aside."]))
   retype(tab, 3, "See Ashcroft, 556 U.S. at 678.")
   retype(tab, 5, "Iqbal, 556 U.S. at 5.")
   retype(tab, 1, "See {iqbal}.")
@@ -131,10 +129,4 @@ test "editing a note keeps the author's name, and doesn't make the page's choice
   // Once the name is corrected, the old one no longer fits.
   retype(tab, 1, "Ashcroft v. Ikbal, 556 U.S. 662 (2009).")
   expect note(tab, 3) == "See Ashcroft, 556 U.S. at 678."
-}
-
-fn retype(tab: BrowserTab, number: Int, text: Str) {
-  tab.click("Edit note {number}")
-  tab.type("Note", text)
-  tab.click("Save")
 }

@@ -1,9 +1,9 @@
 // A work with no volume is told from another by its web address.
+import ../../rules/chapter { Chapter }
 import ../helpers/chapters {
   Step, answered, indexed, marked, merged, offered, pick, printed, retyped, take_step, traced,
   unread_words, without,
 }
-import ../../rules/chapter { Chapter }
 
 const post = "Jane Doe (@jdoe), Twitter (Jan. 5, 2020)"
 const status = "{post}, https://twitter.com/jdoe/status/"

@@ -1,6 +1,6 @@
 // An act's section and page are one pinpoint, and neither is part of the act.
-import ../helpers/chapters { Step, indexed, pick, printed, retyped, take_step, traced, without }
 import ../../rules/house { HouseRules }
+import ../helpers/chapters { Step, indexed, pick, printed, retyped, take_step, traced, without }
 
 const act = "Civil Rights Act of 1964, Pub. L. No. 88-352"
 

@@ -1,9 +1,9 @@
 // A citation that leaves something out is only taken for a source if no other fits as well.
-import test_tabs { css, open_tab }
-import ../helpers/chapters { answered, indexed, one_to_a_page, printed, retyped, traced, without }
+import test_tabs { css }
 import ../../print/wording { in_full, plain }
 import ../../rules/chapter { Chapter }
-import ../helpers/tabs { note, paste_chapter }
+import ../helpers/chapters { answered, indexed, one_to_a_page, printed, retyped, traced, without }
+import ../helpers/tabs { note, opened }
 
 const older = "18 U.S.C. § 2703 (1994)"
 const newer = "18 U.S.C. § 2703 (2018)"
@@ -14,8 +14,7 @@ test "an undated section is queried if the chapter cites two editions" with test
   expect indexed(traced(notes)) == ["{terry} (1968): 3", "{older}: 1", "{newer}: 2"]
   expect indexed(answered(traced(notes), 1))[1..] == ["{older}: 1", "{newer}: 2, 4"]
 
-  tab = open_tab("/")
-  paste_chapter(tab, one_to_a_page(notes))
+  tab = opened(one_to_a_page(notes))
   expect note(tab, 4) == "[query: 18 U.S.C. § 2703(d)]."
   expect tab.texts(css(".choice")) == ["18 U.S.C. § 2703(d) (1994)", "18 U.S.C. § 2703(d) (2018)"]
   tab.click("18 U.S.C. § 2703(d) (2018)")
