@@ -5,7 +5,7 @@ import ./parse/marked_words { is_word_part, marked_in }
 import ./parse/quotations { is_quoted, quotations_in }
 import ./parse/scan { Found, Mention, scan }
 import ./parse/shorthand { size_before }
-import ./parse/unread { Span }
+import ./parse/span { Span }
 import ./print/edition { Citation, SetPassage }
 import ./print/wording { plain, word_opinion }
 import ./rules/chapter { Note }

@@ -1,5 +1,5 @@
 // Marked words that take in one full citation correct its source.
-import ../parse/unread { Span }
+import ../parse/span { Span }
 import ../print/wording { in_full, plain }
 import ../rules/source { Kind, Source }
 import ./marked { marked_source }

@@ -1,7 +1,7 @@
 // A note as one text with its references placed in it, so that a stretch of its prose can be made
 // part of a reference.
 import ../parse/scan { Found, scan }
-import ../parse/unread { Span }
+import ../parse/span { Span }
 import ../rules/chapter { Note, Reference }
 
 pub data Placed { span: Span, reference: Reference }

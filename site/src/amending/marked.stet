@@ -4,7 +4,7 @@ import ../parse/cursor { Cursor }
 import ../parse/full { take_short_name }
 import ../parse/history { history_end }
 import ../parse/names
-import ../parse/unread { Span }
+import ../parse/span { Span }
 import ../rules/source { Kind, Source }
 
 // `pin` is where the pinpoint is among the words, and `report` any volume and first page that the

@@ -1,5 +1,5 @@
 // The editor picks words in a note as a full citation.
-import ../parse/unread { Span }
+import ../parse/span { Span }
 import ../print/wording { in_full, plain }
 import ../rules/chapter { Chapter }
 import ../rules/library { take_over }

@@ -4,7 +4,8 @@ import ../rules/chapter { Chapter, Page }
 import ../rules/library { take_over }
 import ../rules/likeness { could_be_one_name }
 import ../rules/merges { follow_merges }
-import ../rules/source { Merged, Source, SourceId, spelling_key }
+import ../rules/source { Merged, Source, SourceId }
+import ../rules/text { spelling_key }
 import ./amended { is_page_within, keeps_meanings, keeps_page }
 import ./settling { settle }
 

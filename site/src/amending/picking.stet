@@ -1,12 +1,13 @@
 // The words of a note as the editor picks among them.
 import ../parse/opinions { opinion_named }
 import ../parse/shorthand { size_before }
-import ../parse/unread { Span }
+import ../parse/span { Span }
 import ../parse/words
 import ../print/edition { SetNote }
 import ../print/wording { in_full, plain, word_opinion }
 import ../rules/chapter { Note }
 import ../rules/source { Source }
+import ../rules/text { last_word }
 import ./layout { Layout, lay_out }
 
 // The note as it prints, except that what the author gave in full is in full. So whatever could be
@@ -77,7 +78,7 @@ fn ends_with_full_stop(text: Str, span: Span) -> Bool {
   own = span.of(text)
   stem = own.strip_suffix(".") else return false
   if stem.bytes.last() is some('0'..='9' | ')' | ']') { return true }
-  size_before(text[span.to..], text) < span.to and words.ends_sentence(own.cut_last(' ').1 else own)
+  size_before(text[span.to..], text) < span.to and words.ends_sentence(last_word(own))
 }
 
 // Where the first parenthesis in this stretch that names an opinion begins, or else its end. That

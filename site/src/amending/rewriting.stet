@@ -2,7 +2,7 @@
 import ../parse/marked_words { is_word_part, marked_in }
 import ../parse/opinions { opinion_named }
 import ../parse/scan { scan }
-import ../parse/unread { Span }
+import ../parse/span { Span }
 import ../rules/chapter { Chapter, Note, Page, Reference, are_within }
 import ../rules/source { Cite, Source, SourceId }
 import ./amended { Effect, is_page_within, keeps_meanings, keeps_page, stay_resolved }

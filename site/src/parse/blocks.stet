@@ -1,4 +1,5 @@
 // Sorts the lines of a pasted chapter into pages, paragraphs and notes.
+import ../rules/text { last_word }
 import ./cursor { Cursor }
 import ./marks { NoteStyle, tidy }
 import ./words { ends_sentence }
@@ -137,9 +138,9 @@ fn wraps(above: Block?, number: Int) -> Bool {
 fn completes_citation(above: Block?, number: Int) -> Bool {
   block = above else return false
   :note(own) = block.role else return false
-  last_word = block.text.cut_last(' ').1 else block.text
-  is_abbreviation = last_word.ends_with(".") and not ends_sentence(last_word)
+  word = last_word(block.text)
+  is_abbreviation = word.ends_with(".") and not ends_sentence(word)
   is_in_parenthesis = block.text.count("(") > block.text.count(")")
-  is_unfinished = is_in_parenthesis or (is_abbreviation and last_word is not "Id." | "Ibid.")
+  is_unfinished = is_in_parenthesis or (is_abbreviation and word is not "Id." | "Ibid.")
   is_unfinished and (number - own).abs() > 3
 }

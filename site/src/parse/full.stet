@@ -3,6 +3,7 @@
 // checks whether that part begins there, and looks back for the names.
 import ../rules/library { section_of }
 import ../rules/source { Kind, Source, addresses_in, is_division, is_gazette }
+import ../rules/text { last_word }
 import ./cursor { Cursor, is_year, joined_pin }
 import ./names
 import ./quotations { quotation_ending }
@@ -232,7 +233,7 @@ fn rule(before: Str, rest: Str) -> Full? {
     ending: cursor.date() else "",
   }
 
-  if not ends_clause(cursor) { return none }
+  if not is_last_in_clause(cursor) { return none }
   add_to_ending(edit source, cursor.additions(goes_by_address: true))
   Full { source, pin, lead: title.size + 1, size: rest.size - cursor.rest.size }
 }
@@ -242,11 +243,10 @@ fn code_name(before: Str) -> Str? {
   if before.ends_with("U.C.C.") { return before.last_bytes(6) }
   (earlier, some(last)) = before.cut_last(' ') else return none
   if last is "U.S.C." | "U.S.C.A." | "C.F.R." | "Const." {
-    previous = (earlier.cut_last(' ').1 else earlier).trim_prefix("(")
+    previous = last_word(earlier).trim_prefix("(")
     name = before.last_bytes(previous.size + 1 + last.size)
     direction = before[..before.size - name.size].trim_end()
-    has_direction =
-      last == "Const." and (direction.cut_last(' ').1 else direction) is "N." | "S." | "W."
+    has_direction = last == "Const." and last_word(direction) is "N." | "S." | "W."
     return if has_direction { before.last_bytes(name.size + 3) } else { name }
   }
 
@@ -287,7 +287,7 @@ fn dated(before: Str, rest: Str) -> Full? {
   var cursor = Cursor { rest: try rest.strip_prefix(date[1..]) }
 
   is_periodical = words.is_month(date.trim_prefix(" (").cut(' ').0)
-  heading = if is_periodical and ends_clause(cursor) {
+  heading = if is_periodical and is_last_in_clause(cursor) {
     names.headline(named)
   } else {
     names.heading(named)
@@ -325,7 +325,7 @@ fn unreported_case(heading: Str) -> Str? {
 }
 
 // Whether the citation ends its clause here, so that nothing before it can be a sentence's opening.
-fn ends_clause(take cursor: Cursor) -> Bool {
+fn is_last_in_clause(take cursor: Cursor) -> Bool {
   _ = cursor.additions(goes_by_address: true)
   cursor.rest.get(0) is none | some('.' | ';') or cursor.rest.starts_with(" (")
 }

@@ -1,6 +1,7 @@
 // Reads a pasted chapter into pages of passages. A passage is a note with the sentences that lead
 // up to its call, and is what an editor moves.
 import ../rules/chapter { Prose, Setting }
+import ../rules/text { last_word }
 import ./blocks { Block, Unreadable, ascends, read_blocks }
 import ./cursor { Cursor }
 import ./marks { NoteStyle }
@@ -183,8 +184,7 @@ fn split(
 fn add_passage(edit passages: List<PastedPassage>, text: Str, note: PastedNote?) {
   var rest = text
   if edit passages.last() is some(previous) {
-    is_cut_short =
-      not words.ends_sentence(previous.prose.before.cut_last(' ').1 else previous.prose.before)
+    is_cut_short = not words.ends_sentence(last_word(previous.prose.before))
     size = (if is_cut_short { sentence_size(text, note is none) } else { none })
       else text.cut(' ').0.size
     previous.prose.after = text[..size]

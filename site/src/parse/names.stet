@@ -2,6 +2,7 @@
 // it goes by capitals, signals and the ends of sentences. Each function is given the text before
 // some point, and returns the end of that text.
 import ../rules/source { is_gazette }
+import ../rules/text { last_word }
 import ./cursor { Cursor }
 import ./words
 
@@ -12,7 +13,7 @@ fn run(before: Str, fits: fn(Str) -> Bool) -> Str {
   while end > 0 {
     from = (before[..end].bytes.find_last(' ') else -1) + 1
     word = before[from..end]
-    if ends_clause(word) { break }
+    if is_clause_break(word) { break }
     may_end = end < before.size and not words.is_joiner(first_word(before[start..]))
     opens_with_in = word.ends_with(".") and before[start..].starts_with("In ")
     if may_end and (words.ends_sentence(word) or opens_with_in) { sentence_start = start }
@@ -35,9 +36,8 @@ fn run(before: Str, fits: fn(Str) -> Bool) -> Str {
 
 fn first_word(text: Str) -> Str { text.cut(' ').0 }
 
-fn last_word(text: Str) -> Str { text.cut_last(' ').1 else text }
-
-fn ends_clause(word: Str) -> Bool {
+// Whether no name reaches back past this word.
+fn is_clause_break(word: Str) -> Bool {
   is_punctuation = word is "" | "." | "," | ")" | "—"
   is_punctuation
     or word.ends_with(";")
@@ -249,7 +249,7 @@ pub fn surnames(authors: Str) -> Text {
   people = listed.replace(" & ", ", ")
     .split_text(", ")
     .filter(person => not words.is_company_ending(person))
-    .map(person => Text(person.cut_last(' ').1 else person))
+    .map(person => Text(last_word(person)))
   first = people.first() else return authors
   if more is not none or people.size > 2 { "{first} et al." } else { people.join(" & ") }
 }

@@ -1,4 +1,5 @@
 // A bare "note 2" could be another work's. It's the chapter's if the words before it point there.
+import ../rules/text { last_word }
 import ./words
 
 // A signal doesn't say which way the reader should look.
@@ -10,7 +11,7 @@ pub fn pointer_before(before: Str) -> Pointer? {
   joined = try (before.strip_suffix(" and ") else before.strip_suffix(" & "))
   var rest = joined, next = ""
   loop {
-    (earlier, word) = last_word(rest)
+    (earlier, word) = cut_last_word(rest)
     if is_unit(next) and Pointer.from_name(word.lower_ascii()) is some(pointer) {
       return if pointer == :signal or ends_with_name(earlier) { none } else { pointer }
     }
@@ -21,15 +22,15 @@ pub fn pointer_before(before: Str) -> Pointer? {
   }
 }
 
-// The last word without any bracket or quotation that it opens, and the text before that.
-fn last_word(text: Str) -> (Str, Str) {
-  word = (text.cut_last(' ').1 else text).trim_start_chars(ascii_set("([\"")).trim_prefix("“")
+// The text before the last word, and that word without any bracket or quotation that it opens.
+fn cut_last_word(text: Str) -> (Str, Str) {
+  word = last_word(text).trim_start_chars(ascii_set("([\"")).trim_prefix("“")
   (text[..text.size - word.size], word)
 }
 
 // After an id. the note is its source's, and "also" by itself is only prose.
 fn ends_with_signal(before: Str) -> Bool {
-  (earlier, word) = last_word(before.strip_suffix(" ") else return false)
+  (earlier, word) = cut_last_word(before.strip_suffix(" ") else return false)
   if word is "also" | "also," | "generally" | "query:" {
     return ends_with_signal(earlier.trim_suffix("["))
   }
@@ -39,7 +40,7 @@ fn ends_with_signal(before: Str) -> Bool {
 
 // As in "Bo, supra note 1", which is the shorthand for a source.
 fn ends_with_name(before: Str) -> Bool {
-  (_, word) = last_word(before.strip_suffix(", ") else return false)
+  (_, word) = cut_last_word(before.strip_suffix(", ") else return false)
   (word.get(0) is not some('a'..='z') or word == "al.") and not words.is_signal("{word},")
 }
 

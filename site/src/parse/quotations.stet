@@ -1,5 +1,5 @@
 // Finds the stretches of a note that are in double quotation marks.
-import ./unread { Span }
+import ./span { Span }
 
 // `whole` has the marks, and `inside` is what's between them.
 pub data Quotation { whole: Span, inside: Span }

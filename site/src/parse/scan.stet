@@ -2,6 +2,7 @@
 import ../rules/library { section_of }
 import ../rules/reading { Form }
 import ../rules/source { Source, is_division }
+import ../rules/text { last_word }
 import ./cursor { Cursor, is_year }
 import ./full { Pinned, add_to_ending, authored, find_full, split_pin }
 import ./history { history_end, with_history }
@@ -9,7 +10,8 @@ import ./names
 import ./opinions { opinion_named }
 import ./quotations { Quotation, is_quoted, quotations_in }
 import ./shorthand { bare_notes, find_short }
-import ./unread { Span, unread_sources }
+import ./span { Span }
+import ./unread { unread_sources }
 import ./words
 
 // A reference that's still in doubt is written between these, so that nobody takes it as settled.
@@ -225,7 +227,7 @@ fn loose_citations(text: Str, from: Int, to: Int, quotations: [Quotation]) -> Li
   var all = List<Found>(), done = from + (if from == 0 { 0 } else { links_size(text[from..to]) })
   for end in copy done..=to {
     quoted = quotation_at(end, quotations)?.inside
-    if not ends_clause(text[..quoted?.to else text.size], end) { continue }
+    if not clause_ends_at(text[..quoted?.to else text.size], end) { continue }
     all.push(
       minding_quotations(text, quotations, Span { from: done, to: end }, end, reach => {
         // A phrase that's quoted by itself, such as “Privacy Act of 1974”, is no sentence.
@@ -305,14 +307,12 @@ fn loose_source(text: Str) -> Source {
 }
 
 // Whether a clause ends just before this byte.
-fn ends_clause(text: Str, at: Int) -> Bool {
+fn clause_ends_at(text: Str, at: Int) -> Bool {
   if at == text.size { return not text.ends_with(".") }
   if text[at] == ';' { return true }
   if text[at] != '.' { return false }
   at + 1 == text.size or (text[at + 1] == ' ' and words.ends_sentence(last_word(text[..at + 1])))
 }
-
-fn last_word(text: Str) -> Str { text.cut_last(' ').1 else text }
 
 fn reads_as_citation(clause: Str) -> Bool {
   parts = clause.words().list()

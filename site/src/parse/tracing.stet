@@ -14,11 +14,12 @@ import ../rules/source { Cite, Source, SourceId, unit_of }
 import ./act_sections { is_paired, paired_codes, stays_in_section }
 import ./manuscript { Manuscript, PastedNote }
 import ./scan { Found, scan, with_period }
+import ./span { Span }
 import ./traced {
   are_traced, cites_before, cites_in_note, cites_of, entries_of, is_laid_out, is_traced, keeps_text,
   stand_for, stands_for,
 }
-import ./unread { Span, unread_sources }
+import ./unread { unread_sources }
 import ./writings { as_pasted }
 
 part proofs/tracing

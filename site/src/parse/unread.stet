@@ -2,9 +2,8 @@
 // they stand: a semicolon joins them to a citation, or they follow a signal that opens a sentence,
 // or they're a whole sentence of names and numbers.
 import ./quotations { quotations_in }
+import ./span { Span }
 import ./words
-
-pub data Span { from: Int, to: Int }
 
 // `cited` has the note's citations, in order. What's returned is in order too, and overlaps none.
 // The later `histories` of cases count for no more than a parenthesis does. The `quoted` citations
@@ -33,16 +32,6 @@ pub fn unread_sources(
   }
 
   (found + quoted.filter(span => not found.any(it => it.overlaps(span)))).sorted_by(it => it.from)
-}
-
-fn Span.has(self, at: Int) -> Bool { @from <= at < @to }
-pub fn Span.of(self, text: Str) -> Str { text[@from..@to] }
-pub fn Span.holds(self, inner: Span) -> Bool { @from <= inner.from < inner.to <= @to }
-pub fn Span.overlaps(self, other: Span) -> Bool { @from < other.to and other.from < @to }
-
-// The same stretch, counted from the start of `outer`.
-pub fn Span.within(self, outer: Span) -> Span {
-  Span { from: @from - outer.from, to: @to - outer.from }
 }
 
 // The parts of `whole` between separators, leaving out those that are empty.

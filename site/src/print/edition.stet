@@ -8,6 +8,7 @@ import ../rules/chapter { Chapter, Note, Origin, Prose, Query, Reference, notes_
 import ../rules/house { Choice, HouseRules, IdWord, choose_forms }
 import ../rules/reading { Shape, as_reader_knows, cited_in }
 import ../rules/source { Cite, Source }
+import ../rules/text { last_word }
 import ./faithful { are_set, citations_in, is_set_at, is_set_passage }
 import ./wording { Run, plain, word_bare_notes, word_form, word_notes, word_opinion, word_query }
 
@@ -237,8 +238,8 @@ fn Setter.word(
 fn ends_with_sentence(prose: Str, starts_note: Bool) -> Bool {
   lead = prose.trim_end_chars(ascii_set(" (["))
   if lead.is_empty() { return starts_note }
-  last_word = lead.cut_last(' ').1 else lead
-  words.ends_sentence(last_word) and not words.is_signal(last_word)
+  word = last_word(lead)
+  words.ends_sentence(word) and not words.is_signal(word)
 }
 
 // "Id." needs no second period to end a sentence, nor a full citation its history again.

@@ -1,7 +1,8 @@
 // The table of authorities: each source that's cited, and every page that relies on it.
 import extra/text_order
 import ./chapter { Chapter, Page, Reference }
-import ./source { Source, SourceId, without_marks }
+import ./source { Source, SourceId }
+import ./text { last_word, without_marks }
 
 pub data Authority { key source: SourceId, pages: List<Int> }
 
@@ -77,7 +78,7 @@ fn filing_key(source: Source) -> Text {
   }
 
   first_author = source.author.cut(',').0.cut_text(" & ").0.cut_text(" et al").0
-  surname = first_author.cut_last(' ').1 else first_author
+  surname = last_word(first_author)
   text_order.sort_key(
     "{surname} {without_marks(source.heading())} {source.volume} {source.start}".trim()
   )

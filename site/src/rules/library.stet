@@ -1,7 +1,8 @@
 // Keeps one entry for each source, however many times and ways a chapter cites it in full.
 import ./likeness { could_be_one_name }
 import ./reading { ids_where }
-import ./source { Cite, Source, SourceId, cut_address, spelling_key, unit_of, without_hereinafter }
+import ./source { Cite, Source, SourceId, cut_address, unit_of, without_hereinafter }
+import ./text { spelling_key }
 
 // Whether every source is still there under its id, and is still the same authority, however it's
 // now worded. So a reference that's left alone means what it did.

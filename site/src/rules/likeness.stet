@@ -1,6 +1,6 @@
 // Whether two names could be one, which writers cut short and abbreviate in different ways.
 import unicode
-import ./source { without_marks }
+import ./text { without_marks }
 
 // "Twombly" and "Bell Atl. Corp. v. Twombly" could both be "Bell Atlantic Corporation v. Twombly".
 pub fn could_be_one_name(a: Str, b: Str) -> Bool {

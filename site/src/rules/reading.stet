@@ -1,6 +1,7 @@
 // How a careful reader follows a citation. She sees its form and what came before it, and she
 // never guesses: if it could mean two sources, it means none until the editor says which.
-import ./source { Cite, Source, SourceId, majority, spelling_key }
+import ./source { Cite, Source, SourceId, majority }
+import ./text { spelling_key }
 
 // A citation as it stands on the page. An empty pinpoint is one that isn't written.
 pub type Form =

@@ -1,4 +1,5 @@
 // An authority that a chapter cites, and the names that it goes by.
+import ./text { spelling_key, without_marks }
 
 // The kinds are in the order that a table of authorities lists them.
 pub table Kind | label: Str     | heading: Str {
@@ -306,16 +307,8 @@ fn name_words(name: Str) -> List<Text> {
     .filter(word => not fillers.has(word))
 }
 
-// A title is the same with or without its double quotation marks.
-pub fn without_marks(title: Str) -> Text {
-  title.replace("“", "").replace("”", "").replace("\"", "")
-}
-
 // What parts a name from the rest of its shorthand.
 pub fn comma_after(name: Str) -> Str {
   if name.is_empty() { return "" }
   if [",”", ",\"", ",’", ",'"].any(it => name.ends_with(it)) { " " } else { ", " }
 }
-
-// Spaces and periods vary from one writer to the next, so "S. Ct." is the same as "S.Ct.".
-pub fn spelling_key(text: Str) -> Text { text.lower_ascii().replace(" ", "").replace(".", "") }

@@ -5,7 +5,7 @@ import ../amending/naming { Label }
 import ../amending/picking { Sheet }
 import ../attention
 import ../desk
-import ../parse/unread { Span }
+import ../parse/span { Span }
 import ../print/wording { in_full }
 import ../rules/source { Kind, Source }
 import ./label_fields { LabelFields }

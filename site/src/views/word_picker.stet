@@ -1,7 +1,7 @@
 // Picks a run of words by its first and its last, which works alike by mouse, finger and keyboard.
 import widgets/list_keys
 import ../amending/picking { words_in }
-import ../parse/unread { Span }
+import ../parse/span { Span }
 
 pub view WordPicker(
   name: Literal,

@@ -5,7 +5,7 @@ import ../../amending/merging { can_merge, merge }
 import ../../amending/naming { Label, relabel }
 import ../../amending/picking { words_in }
 import ../../keeping { set_kept }
-import ../../parse/unread { Span }
+import ../../parse/span { Span }
 import ../../print/wording { in_full, plain }
 import ../../rules/arranging { Place, move, place_of }
 import ../../rules/authorities { table_of_authorities }

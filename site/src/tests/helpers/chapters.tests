@@ -6,8 +6,8 @@ import ../../amending/naming { Label, relabel }
 import ../../amending/picking { Sheet }
 import ../../keeping { form_to_keep, set_kept }
 import ../../parse/manuscript { read_manuscript }
+import ../../parse/span { Span }
 import ../../parse/tracing { trace }
-import ../../parse/unread { Span }
 import ../../print/edition { Citation, typeset }
 import ../../print/plain_text { page_list }
 import ../../print/wording { in_full, plain }
