@@ -1,5 +1,6 @@
 // The editor turns down a repair, and keeps the form that the author gave a citation.
-import ./parse/scan { query_closing, query_opening, scan }
+import ./parse/flags { unflagged }
+import ./parse/scan { scan }
 import ./print/edition { Citation }
 import ./rules/authorities { Authority, table_of_authorities }
 import ./rules/chapter { Chapter, Note, Origin, Page, Passage, Reference }
@@ -16,7 +17,7 @@ pub fn form_to_keep(citation: Citation, sources: [Source]) -> Shape? {
 
 // The form of the words that were pasted or typed for a citation of this source.
 fn shape_of(written: Str, origin: Origin, id: SourceId, sources: [Source]) -> Shape? {
-  words = written.strip_prefix(query_opening)?.trim_suffix(query_closing) else written
+  words = unflagged(written)
   source = sources[id]
   wordings = [source] + sources.filter(it => it.merged?.into == id)
   found = scan(words, wordings).filter(it => it.mention is not :unread)

@@ -1,6 +1,7 @@
 // A note as one text with its references placed in it, so that a stretch of its prose can be made
 // part of a reference.
-import ../parse/scan { Found, scan }
+import ../parse/found { Found }
+import ../parse/scan { scan }
 import ../parse/span { Span }
 import ../rules/chapter { Note, Reference }
 

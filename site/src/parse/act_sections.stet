@@ -4,7 +4,7 @@ import ../rules/chapter { Reference }
 import ../rules/library { names_section, section_of }
 import ../rules/reading { Entry }
 import ../rules/source { Cite, Source }
-import ./scan { query_closing, query_opening }
+import ./flags { unflagged }
 
 // The citations of codes that an id. in this note follows, directly or through bare id.s, and that
 // have a section and a comma before them. `references` has one for each of the `earlier` entries.
@@ -71,8 +71,4 @@ fn could_cite(reference: Reference) -> List<Cite> {
 
 fn is_bare_id(written: Str) -> Bool {
   unflagged(written).trim_suffix(".").lower_ascii() is "id" | "ibid"
-}
-
-fn unflagged(written: Str) -> Str {
-  written.strip_prefix(query_opening)?.trim_suffix(query_closing) else written
 }

@@ -3,9 +3,10 @@
 import ../rules/library { best_fitting }
 import ../rules/source { Source, is_address, unit_of }
 import ./cursor { Cursor }
+import ./found { Found }
 import ./full { add_to_ending }
 import ./quotations { quotations_in }
-import ./scan { Found, scan }
+import ./scan { scan }
 import ./words
 
 // The longest come first. What's in a quotation is the quoted writer's, even in those words.

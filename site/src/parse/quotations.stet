@@ -49,6 +49,10 @@ fn opens(before: Str, after: Str, is_open: Bool) -> Bool {
   is_set_off and not (is_open and could_close)
 }
 
+pub fn quotation_at(at: Int, quotations: [Quotation]) -> Quotation? {
+  quotations.first_where(it => it.inside.from <= at <= it.inside.to)
+}
+
 pub fn is_quoted(span: Span, quotations: [Quotation]) -> Bool {
   quotations.any(it => it.inside.holds(span))
 }

@@ -5,8 +5,9 @@ import ../rules/library { is_one_authority, keeps_sources }
 import ../rules/queries { leads_to }
 import ../rules/reading { Entry }
 import ../rules/source { Cite, Source, majority, says_where }
+import ./found { Found }
 import ./manuscript { PastedNote, PastedPage }
-import ./scan { Found, scan }
+import ./scan { scan }
 
 // Whether each pasted passage is on its page, with the one of `notes` that it calls.
 pub spec fn is_laid_out(pages: [Page], pasted: [PastedPage], notes: Map<Int, Note>) -> Bool {

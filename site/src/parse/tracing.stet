@@ -12,8 +12,9 @@ import ../rules/queries { leads_to, one_of, one_of_each, query_for }
 import ../rules/reading { Entry, Form, antecedents, as_reader_knows, cited_in, follow }
 import ../rules/source { Cite, Source, SourceId, unit_of }
 import ./act_sections { is_paired, paired_codes, stays_in_section }
+import ./found { Found }
 import ./manuscript { Manuscript, PastedNote }
-import ./scan { Found, scan, with_period }
+import ./scan { scan, with_period }
 import ./span { Span }
 import ./traced {
   are_traced, cites_before, cites_in_note, cites_of, entries_of, is_laid_out, is_traced, keeps_text,

@@ -1,6 +1,6 @@
 // The words of each form of citation.
+import ../parse/flags { flagged }
 import ../parse/pointers { Pointer }
-import ../parse/scan { query_closing, query_opening }
 import ../parse/shorthand { bare_numbers, text_wordings }
 import ../rules/house { IdWord }
 import ../rules/library { case_of, names_section }
@@ -221,14 +221,4 @@ pub fn ranges(numbers: [Int]) -> Text {
 
 // What's in doubt keeps the author's words, and is flagged. Left bare, an "Id." would seem to mean
 // whatever had been moved above it.
-pub fn word_query(written: Str) -> List<Run> {
-  [
-    roman(
-      if written.starts_with(query_opening) {
-        written
-      } else {
-        query_opening + written + query_closing
-      }
-    ),
-  ]
-}
+pub fn word_query(written: Str) -> List<Run> { [roman(flagged(written))] }
