@@ -1,7 +1,6 @@
 // A note as one text with its references placed in it, so that a stretch of its prose can be made
 // part of a reference.
-import ../parse/found { Found }
-import ../parse/scan { scan }
+import ../parse/scan { scan_between }
 import ../parse/span { Span }
 import ../rules/chapter { Note, Reference }
 
@@ -66,13 +65,11 @@ pub fn Layout.note(self, was: Note, edit next_id: Int) -> Note {
   }
 
   var all = copy @placed
-  settled = @placed.map(it => Found { mention: :queried(""), from: it.span.from, to: it.span.to })
-  for found in scan(@text, [], settled: settled) {
+  for found in scan_between(@text, [], @placed.map(it => it.span)).sorted_by(it => it.from) {
     invariant every it in all { it.reference.target is :unread or @placed.has(it) }
 
-    if settled.any(it => it.from == found.from) { continue }
     reference = Reference { id: next_id, lead: "", written: "", target: :unread }
-    all.push(Placed { span: Span { from: found.from, to: found.to }, reference })
+    all.push(Placed { span: found.span(), reference })
     next_id += 1
   }
 

@@ -39,11 +39,16 @@ fn is_in_title(quoted: Span, found: Found, text: Str) -> Bool {
   not rest.is_empty() and (is_unsigned or not words.is_capitalized(rest.trim_prefix(" ")))
 }
 
-// Whether this quotation is an article's title, so that what it cites is only part of that. The
-// last reference ended at `done`, and `find_at` gives the one whose telltale part is at a byte.
-pub fn is_articles_title(quoted: Span, text: Str, done: Int, find_at: fn(Int) -> Found?) -> Bool {
-  if quoted.from < done or quoted.to > text.size { return false }
-  at = text.size - text[quoted.to..].trim_prefix(",").trim_prefix(" ").size
+// Whether this quotation is the title of an article that lies within the `limits`. What a title
+// cites is only part of it. `find_at` gives the reference whose telltale part is at a byte.
+pub fn is_articles_title(
+  quoted: Span,
+  text: Str,
+  limits: Span,
+  find_at: fn(Int) -> Found?,
+) -> Bool {
+  if not limits.holds(quoted) { return false }
+  at = limits.to - text[quoted.to..limits.to].trim_prefix(",").trim_prefix(" ").size
   find_at(at) is some(found)
     and found.mention is :full(source, _)
     and source.kind == :article

@@ -15,16 +15,29 @@ import ./unread { unread_sources }
 
 // What's `settled` is in order, and is taken as it's given. Only the text between is read.
 pub fn scan(text: Str, known: [Source], settled: [Found] = []) -> List<Found> {
-  quotations = quotations_in(text)
-  (cited, histories) = read_citations(text, quotations, known, settled)
+  var all = scan_between(text, known, settled.map(found => found.span()))
+  all.extend(settled)
+  all.sort_by(found => found.from)
+  for i in 0..all.size {
+    prose = text[all[i].to..all.get(i + 1)?.from else text.size]
+    if all[i].opinion is none { all[i].opinion = opinion_named(prose) }
+  }
 
-  // What's in a quotation is the quoted writer's, unless the editor has marked it or we've flagged
-  // it.
-  var all = List<Found>(), quoted = List<Span>()
+  all
+}
+
+// What's found apart from the references that have `taken` these stretches, which are in order.
+// The unread words come last.
+pub fn scan_between(text: Str, known: [Source], taken: [Span]) -> List<Found> {
+  quotations = quotations_in(text)
+  (cited, histories) = read_citations(text, quotations, known, taken)
+
+  // What's in a quotation is the quoted writer's, unless we've flagged it.
+  var all = List<Found>(), quoted = List<Span>(), spans = taken.list()
   for found in cited {
-    is_ours = settled.any(it => it.from == found.from) or is_flagged(text[found.from..])
-    if is_ours or not is_quoted(found.span(), quotations) {
+    if is_flagged(text[found.from..]) or not is_quoted(found.span(), quotations) {
       all.push(found)
+      spans.push(found.span())
     } else {
       size = with_period(found.span().of(text)).size
       quoted.push(Span {
@@ -34,12 +47,9 @@ pub fn scan(text: Str, known: [Source], settled: [Found] = []) -> List<Found> {
     }
   }
 
-  unread = unread_sources(text, all.map(found => found.span()), histories, quoted: quoted)
-  all.extend(unread.map(span => Found { mention: :unread, from: span.from, to: span.to }))
-  all.sort_by(found => found.from)
-  for i in 0..all.size {
-    prose = text[all[i].to..all.get(i + 1)?.from else text.size]
-    if all[i].opinion is none { all[i].opinion = opinion_named(prose) }
+  spans.sort_by(span => span.from)
+  for span in unread_sources(text, spans, histories, quoted: quoted) {
+    all.push(Found { mention: :unread, from: span.from, to: span.to })
   }
 
   all
@@ -55,14 +65,14 @@ pub fn citations_in(text: Str) -> List<Found> {
   read_citations(text, quotations_in(text), [], []).0
 }
 
-// The same, with the later histories that are no part of any.
+// The same apart from what's `taken`, with the later histories that are no part of any.
 fn read_citations(
   text: Str,
   quotations: [Quotation],
   known: [Source],
-  settled: [Found],
+  taken: [Span],
 ) -> (List<Found>, List<Span>) {
-  var all = List<Found>(), histories = List<Span>(), done = 0, ahead = settled
+  var all = List<Found>(), histories = List<Span>(), done = 0, ahead = taken
   for at in 0..text.size {
     end = ahead.first()?.from else text.size
     if at < done or not (at == end or starts_word(text, at, quotations)) { continue }
@@ -76,30 +86,13 @@ fn read_citations(
       continue
     }
 
-    found = if at == end {
-      ahead[0]
-    } else {
-      minding_quotations(
-        text,
-        quotations,
-        Span { from: done, to: end },
-        at,
-        reach => find(text[..reach.to], reach.from, at, known),
-      ) else continue
-    }
-
     if at == end {
-      ahead = ahead[1..]
-    } else if quotation_at(at, quotations) is some(it)
-        and is_articles_title(
-          it.whole,
-          text[..end],
-          done,
-          next => find(text[..end], done, next, []),
-        ) {
+      all.extend(loose_citations(text, done, at, quotations))
+      (done, ahead) = (ahead[0].to, ahead[1..])
       continue
     }
 
+    found = citation_at(text, quotations, known, Span { from: done, to: end }, at) else continue
     all.extend(loose_citations(text, done, found.from, quotations))
     all.push(found)
     done = found.to
@@ -117,9 +110,24 @@ fn starts_word(text: Str, at: Int, quotations: [Quotation]) -> Bool {
   (before.ends_with("‘") or before.ends_with("'")) and quotation_at(at, quotations) is not none
 }
 
-// The reference whose telltale part is at `at`. It doesn't reach back past `done`.
-fn find(text: Str, done: Int, at: Int, known: [Source]) -> Found? {
-  (before, rest) = (text[done..at], text[at..])
+// The reference whose telltale part is at `at`, as far as these `limits` and the quotations allow.
+fn citation_at(
+  text: Str,
+  quotations: [Quotation],
+  known: [Source],
+  limits: Span,
+  at: Int,
+) -> Found? {
+  found =
+    try minding_quotations(text, quotations, limits, at, reach => find(text, reach, at, known))
+  quoted = quotation_at(at, quotations)?.whole else return found
+  is_title = is_articles_title(quoted, text, limits, next => find(text, limits, next, []))
+  if is_title { none } else { found }
+}
+
+// The same, with no thought for quotations.
+fn find(text: Str, limits: Span, at: Int, known: [Source]) -> Found? {
+  (before, rest) = (text[limits.from..at], text[at..limits.to])
   if opening_flag(rest) is some(flag) {
     return Found { mention: :queried(pin_of(unflagged(flag))), from: at, to: at + flag.size }
   }
