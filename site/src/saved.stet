@@ -1,9 +1,9 @@
 // What's kept in the browser between visits.
 import json { Json }
-import ./parse/older_opinions { add_opinions }
-import ./parse/tracing { count_unread }
 import ./rules/chapter { Chapter }
 import ./rules/house { HouseRules }
+import ./upgrading/older_opinions { add_opinions }
+import ./upgrading/older_unread { count_unread }
 
 // Only a desk that an older page saved lacks `has_opinions` or `counts_unread`.
 pub type Desk {

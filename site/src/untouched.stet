@@ -1,7 +1,7 @@
 // Tells which of a note's citations the editor has left alone. We worded those, so we know what
 // they say, even where their words would be misread in the sentence that they now stand in.
-import ./amending/layout { Layout, Placed, lay_out }
 import ./parse/found { Found, Mention }
+import ./parse/layout { Layout, Placed, lay_out }
 import ./parse/marked_words { is_word_part, marked_in }
 import ./parse/quotations { is_quoted, quotations_in }
 import ./parse/scan { scan }

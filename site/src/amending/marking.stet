@@ -1,4 +1,5 @@
 // The editor picks words in a note as a full citation.
+import ../parse/layout { Placed }
 import ../parse/span { Span }
 import ../print/wording { in_full, plain }
 import ../rules/chapter { Chapter }
@@ -8,7 +9,6 @@ import ../rules/reading { ids_where }
 import ../rules/source { Cite, Source, SourceId }
 import ./amended { keeps_meanings }
 import ./correcting { keeps_form, place_of_pin, reworded, with_words_around }
-import ./layout { Placed }
 import ./marked { marked_source }
 import ./merging { can_merge, merge }
 import ./naming { Label, labeled }

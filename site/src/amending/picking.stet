@@ -1,4 +1,5 @@
 // The words of a note as the editor picks among them.
+import ../parse/layout { Layout, lay_out }
 import ../parse/opinions { opinion_named }
 import ../parse/shorthand { size_before }
 import ../parse/span { Span }
@@ -8,7 +9,6 @@ import ../print/wording { in_full, plain, word_opinion }
 import ../rules/chapter { Note }
 import ../rules/source { Source }
 import ../rules/text { last_word }
-import ./layout { Layout, lay_out }
 
 // The note as it prints, except that what the author gave in full is in full. So whatever could be
 // marked before a move can be marked after it. `in_full` has the ids of the references that are.

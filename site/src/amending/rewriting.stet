@@ -1,4 +1,5 @@
 // Makes words of a note's prose part of a reference, in the chapter and in its writings alike.
+import ../parse/layout { Layout, Placed, lay_out }
 import ../parse/marked_words { is_word_part, marked_in }
 import ../parse/opinions { opinion_named }
 import ../parse/scan { scan }
@@ -6,7 +7,6 @@ import ../parse/span { Span }
 import ../rules/chapter { Chapter, Note, Page, Reference, are_within }
 import ../rules/source { Cite, Source, SourceId }
 import ./amended { Effect, is_page_within, keeps_meanings, keeps_page, stay_resolved }
-import ./layout { Layout, Placed, lay_out }
 
 // Words that become the reference with this id. `earlier` counts the places before them where the
 // prose of their note has the same words.

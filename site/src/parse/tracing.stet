@@ -2,7 +2,7 @@
 // through the notes in order, follows their shorthand, and carries pinpoints forward.
 import ../rules/arranging { Place, has_place, passage_at }
 import ../rules/chapter {
-  Chapter, Note, Origin, Page, Passage, Query, Reference, Target, are_within, keeps_frame,
+  Chapter, Note, Origin, Page, Passage, Query, Reference, Target, are_within,
 }
 import ../rules/library {
   best_fitting, correct, enter, give_name, in_own_section, is_short_form, keeps_sources,
@@ -15,12 +15,10 @@ import ./act_sections { is_paired, paired_codes, stays_in_section }
 import ./found { Found }
 import ./manuscript { Manuscript, PastedNote }
 import ./scan { scan, with_period }
-import ./span { Span }
 import ./traced {
   are_traced, cites_before, cites_in_note, cites_of, entries_of, is_laid_out, is_traced, keeps_text,
   stand_for, stands_for,
 }
-import ./unread { unread_sources }
 import ./writings { as_pasted }
 
 part proofs/tracing
@@ -207,7 +205,7 @@ pub data Tracer {
   in_print: Set<SourceId>? = none,
 }
 
-spec fn Tracer.is_within(self, source_count: Int) -> Bool {
+pub spec fn Tracer.is_within(self, source_count: Int) -> Bool {
   (every entry in @earlier { entry.is_within(source_count) })
     and are_within(@references, source_count)
 }
@@ -444,112 +442,4 @@ fn Tracer.question_before(self, note: Int) -> Query? {
   :query(last) = (try before.last()).target else return none
   is_one_question = before.all(it => it.target is :query(query) and query.question == last.question)
   if is_one_question { last } else { none }
-}
-
-// An older chapter may have been saved with its unread sources as prose. This counts them, and
-// queries each id. that was traced past them.
-pub fn count_unread(edit chapter: Chapter) {
-  proved require chapter.is_sound()
-  claim chapter.is_sound() and keeps_frame(old chapter, chapter)
-
-  // It never gives a reference another source, and never settles one that's in doubt.
-  claim chapter.sources == old chapter.sources and every page in chapter.pages {
-    every passage in page.passages { are_carried_over(passage.references(), old chapter) }
-  }
-
-  if chapter.references().any(reference => reference.target is :unread) { return }
-  saved =
-    chapter.passages().filter_map(passage => passage.note).sorted_by(it => it.pasted_as else 0)
-  prove every note in saved { are_carried_over(note.references, old chapter) }
-  var notes = List<Note>()
-  for note in saved {
-    invariant keeps_text(old chapter, chapter)
-      and chapter.sources == old chapter.sources
-      and every it in notes { are_carried_over(it.references, old chapter) }
-
-    notes.push(with_unread(edit chapter, note))
-  }
-
-  if notes == saved { return }
-
-  var tracer = Tracer {}
-  for edit note in notes {
-    invariant every it in notes { are_carried_over(it.references, old chapter) }
-
-    tracer.query_past_unread(edit note, chapter.sources)
-  }
-
-  for edit page in chapter.pages { put_back(edit page, notes) }
-}
-
-fn put_back(edit page: Page, notes: [Note]) {
-  claim page.number == old page.number and every passage in page.passages {
-    if passage.note is some(note) { notes.has(note) }
-  }
-
-  for edit passage in page.passages {
-    passage.note = notes.first_where(note => note.id == passage.note?.id)
-  }
-}
-
-spec fn is_unread_or_among(reference: Reference, references: [Reference]) -> Bool {
-  reference.target is :unread
-    or any it in references { it.id == reference.id and it.target == reference.target }
-}
-
-// Whether each is unread, or is in doubt, or means what it did in the chapter as it was.
-spec fn are_carried_over(references: [Reference], was: Chapter) -> Bool {
-  are_within(references, was.sources.size) and every reference in references {
-    reference.target is :unread | :query(_) or any page in was.pages {
-      any passage in page.passages {
-        any it in passage.references() { it.id == reference.id and it.target == reference.target }
-      }
-    }
-  }
-}
-
-fn Tracer.query_past_unread(edit self, edit note: Note, sources: [Source]) {
-  proved require @is_within(sources.size) and are_within(note.references, sources.size)
-  claim @is_within(sources.size) and are_within(note.references, sources.size)
-  claim every i, reference in note.references {
-    reference.target is :query(_) or reference == (old note).references[i]
-  }
-
-  number = note.pasted_as else return
-  for edit reference in note.references {
-    if reference.target is :source(_, :traced | :carried)
-        and scan(reference.written, []).first()?.mention is some(:short(:id(pin)))
-        and antecedents(number, @earlier).any(entry => entry.cite is none) {
-      reference.target = :query(@query(reference.id, number, :id(pin), sources))
-    }
-
-    @pass(number, reference)
-  }
-}
-
-fn with_unread(edit chapter: Chapter, note: Note) -> Note {
-  claim keeps_text(old chapter, chapter) and chapter.sources == old chapter.sources
-  claim every reference in result.references { is_unread_or_among(reference, note.references) }
-
-  var text = "", placed = List<(Span, Reference)>()
-  for reference in note.references {
-    text.add(reference.lead + reference.written)
-    placed.push((Span { from: text.size - reference.written.size, to: text.size }, reference))
-  }
-
-  text.add(note.ending)
-  for span in unread_sources(text, placed.map(it => it.0), []) {
-    invariant every it in placed { is_unread_or_among(it.1, note.references) }
-
-    written = text[span.from..span.to]
-    placed.push((span, Reference { id: chapter.new_id(), lead: "", written, target: :unread }))
-  }
-
-  var references = List<Reference>(), done = 0
-  for (span, reference) in placed.sorted_by(it => it.0.from) {
-    references.push(Reference { ..reference, lead: text[done..span.from] })
-    done = span.to
-  }
-
-  Note { ..note, references, ending: text[done..] }
 }

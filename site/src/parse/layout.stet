@@ -1,5 +1,5 @@
 // A note as one text with its references placed in it, so that a stretch of its prose can be made
-// part of a reference.
+// part of a reference, or counted as unread.
 import ../parse/scan { scan_between }
 import ../parse/span { Span }
 import ../rules/chapter { Note, Reference }
@@ -33,6 +33,8 @@ pub fn lay_out(note: Note, worded: fn(Int) -> Text) -> Layout {
   layout
 }
 
+pub fn Layout.spans(self) -> List<Span> { @placed.map(it => it.span) }
+
 // The prose before the reference at this position, or after the last.
 pub fn Layout.gap(self, index: Int) -> Span {
   from = if index == 0 { 0 } else { @placed[index - 1].span.to }
@@ -56,6 +58,12 @@ pub fn Layout.places_of(self, words: Str) -> List<Span> {
 
 // The note that this lays out. Its unread words are counted afresh, since they go by what's cited.
 pub fn Layout.note(self, was: Note, edit next_id: Int) -> Note {
+  unread = scan_between(@text, [], @spans()).map(found => found.span())
+  @note_with(was, unread.sorted_by(span => span.from), edit next_id)
+}
+
+// The same, with just these stretches of its prose as unread words.
+pub fn Layout.note_with(self, was: Note, unread: [Span], edit next_id: Int) -> Note {
   claim every it in @placed {
     any reference in result.references { is_same(reference, it.reference) }
   }
@@ -65,11 +73,11 @@ pub fn Layout.note(self, was: Note, edit next_id: Int) -> Note {
   }
 
   var all = copy @placed
-  for found in scan_between(@text, [], @placed.map(it => it.span)).sorted_by(it => it.from) {
+  for span in unread {
     invariant every it in all { it.reference.target is :unread or @placed.has(it) }
 
     reference = Reference { id: next_id, lead: "", written: "", target: :unread }
-    all.push(Placed { span: found.span(), reference })
+    all.push(Placed { span, reference })
     next_id += 1
   }
 

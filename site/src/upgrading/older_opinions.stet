@@ -1,8 +1,8 @@
 // An older page saved a chapter without its opinions. They're read from the author's words.
 import ../rules/chapter { Chapter, Note, Page, Passage, Query, Reference, Target, keeps_frame }
 import ../rules/source { Cite, majority }
-import ./opinions { opinion_named }
-import ./scan { scan }
+import ../parse/opinions { opinion_named }
+import ../parse/scan { scan }
 
 // What tells a reference's opinion: the one that's named for it, or else what it follows.
 data Clues { named: Text?, followed: List<Cite> }
