@@ -1,11 +1,10 @@
 // The editor turns down a repair, and keeps the form that the author gave a citation.
-import ./parse/flags { unflagged }
-import ./parse/scan { scan }
+import ./parse/written { shape_of }
 import ./print/edition { Citation }
 import ./rules/authorities { Authority, table_of_authorities }
-import ./rules/chapter { Chapter, Note, Origin, Page, Passage, Reference }
+import ./rules/chapter { Chapter, Note, Page, Passage, Reference }
 import ./rules/reading { Shape }
-import ./rules/source { Source, SourceId }
+import ./rules/source { Source }
 
 // The author's form, if a repair has changed it and it isn't kept yet.
 pub fn form_to_keep(citation: Citation, sources: [Source]) -> Shape? {
@@ -13,40 +12,6 @@ pub fn form_to_keep(citation: Citation, sources: [Source]) -> Shape? {
   if citation.kept is not none or not citation.is_rewritten() { return none }
   shape = try shape_of(citation.written, origin, cite.source, sources)
   if shape == choice.form.shape() { none } else { shape }
-}
-
-// The form of the words that were pasted or typed for a citation of this source.
-fn shape_of(written: Str, origin: Origin, id: SourceId, sources: [Source]) -> Shape? {
-  words = unflagged(written)
-  source = sources[id]
-  wordings = [source] + sources.filter(it => it.merged?.into == id)
-  found = scan(words, wordings).filter(it => it.mention is not :unread)
-  match found.first()?.mention {
-    some(:full(cited, _)) if found[0].from == 0 and is_shortened(cited, wordings) => :reporter
-
-    // Marked words are in full, whatever we'd read in them.
-    _ if origin == :in_full => :full
-    some(:full(_, _)) => :full
-
-    // "Katz at 351" is followed as a supra is, but only lacks its volume.
-    some(:short(:supra(name, _, _))) if words.starts_with("{name} at ") and source.has_report() =>
-      :reporter
-    some(:short(form)) => form.shape()
-
-    // It may use a name that the editor has since changed.
-    else => if words.contains("supra") { :supra } else { none }
-  }
-}
-
-// "Katz, 389 U.S. 347" is read as a source, but is shorthand. Its name needn't still be in use.
-fn is_shortened(cited: Source, wordings: [Source]) -> Bool {
-  if cited.volume.is_empty() or not cited.ending.is_empty() or cited.is_legislation() {
-    return false
-  }
-
-  not cited.title.is_empty()
-    and not cited.title.contains(" v. ")
-    and wordings.all(it => it.title != cited.title)
 }
 
 // The chapter with this form kept for the reference with this id. With none, that's let go.

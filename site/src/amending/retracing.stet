@@ -3,7 +3,7 @@
 // pinpoint.
 import ../parse/opinions { opinion_named }
 import ../parse/tracing { Tracer }
-import ../parse/writings { form_of }
+import ../parse/written { form_of }
 import ../rules/chapter { Query, Reference, Target, Writing }
 import ../rules/library { best_fitting, keeps_sources, merge }
 import ../rules/merges { collapsed, kept_for, sole_cite }
@@ -78,7 +78,7 @@ fn Retracer.target_of(
     return @fitted(query, source, known, edit sources)
   }
 
-  form = try form_of(reference, known)
+  form = try form_of(reference.written, known)
   is_first = tracer.earlier.last()?.note != note
   if query.doubt == :follows_stray and query.question == reference.id and is_first {
     asked = query_for(reference.id, form, note, tracer.earlier, known)

@@ -4,6 +4,7 @@ import ../parse/marked_words { is_word_part, marked_in }
 import ../parse/opinions { opinion_named }
 import ../parse/scan { scan }
 import ../parse/span { Span }
+import ../parse/written { is_repeating_id }
 import ../rules/chapter { Chapter, Note, Page, Reference, are_within }
 import ../rules/source { Cite, Source, SourceId }
 import ./amended { Effect, is_page_within, keeps_meanings, keeps_page, stay_resolved }
@@ -176,7 +177,7 @@ fn correct(edit layout: Layout, index: Int, correction: Correction) {
   }
 
   longer = correction.longer_pin else return
-  repeats = origin == :in_full or written.lower_ascii() is "id." | "ibid."
+  repeats = origin == :in_full or is_repeating_id(written)
   if cite.pin == longer.was and (is_marked or (longer.as_title and repeats)) {
     placed.reference.target = :source(Cite { ..cite, pin: longer.now }, origin)
   }

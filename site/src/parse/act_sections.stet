@@ -5,6 +5,7 @@ import ../rules/library { names_section, section_of }
 import ../rules/reading { Entry }
 import ../rules/source { Cite, Source }
 import ./flags { unflagged }
+import ./written { is_bare_id }
 
 // The citations of codes that an id. in this note follows, directly or through bare id.s, and that
 // have a section and a comma before them. `references` has one for each of the `earlier` entries.
@@ -67,8 +68,4 @@ fn could_cite(reference: Reference) -> List<Cite> {
     :query(query) => query.choices
     :notes(_) | :unread => []
   }
-}
-
-fn is_bare_id(written: Str) -> Bool {
-  unflagged(written).trim_suffix(".").lower_ascii() is "id" | "ibid"
 }

@@ -2,9 +2,9 @@
 // or removed before the editor tells the page something that settles it.
 import ../rules/arranging { Place, passage_at }
 import ../rules/chapter { Chapter, Note, Numbered, Reference, Writing }
-import ../rules/reading { Form, cited_in, ids_where }
+import ../rules/reading { cited_in, ids_where }
 import ../rules/source { Source, SourceId }
-import ./scan { scan }
+import ./written { form_of }
 
 // `notes` has each pasted note by its number, in order. With no queries, there's nothing to keep.
 pub fn as_pasted(notes: Map<Int, Note>, sources: [Source]) -> List<Writing> {
@@ -58,7 +58,7 @@ fn looked_back_to(notes: [Numbered], asked: [Int], sources: [Source]) -> List<Nu
     for reference in own.note.references {
       if reference.target is not :query(_) or not asked.has(reference.id) { continue }
       is_needed[at] = true
-      match form_of(reference, sources) {
+      match form_of(reference.written, sources) {
         // An id. that follows no citation offers the last one above.
         some(:id(_)) => {
           from = notes[..at].find_last_where(it => it.note.references.any(is_resolved)) else 0
@@ -88,10 +88,4 @@ fn has_unread(note: Note, name: Str) -> Bool {
   note.references.any(it => {
     it.target is :unread and Source { kind: :other, title: it.written }.answers_to(name)
   })
-}
-
-// The shorthand that a reference was written as, if it's any that can be followed.
-pub fn form_of(reference: Reference, sources: [Source]) -> Form? {
-  found = try scan(reference.written, sources).first()
-  if found.from == 0 and found.mention is :short(form) { form } else { none }
 }

@@ -1,8 +1,8 @@
 // An older page saved a chapter without its opinions. They're read from the author's words.
-import ../rules/chapter { Chapter, Note, Page, Passage, Query, Reference, Target, keeps_frame }
-import ../rules/source { Cite, majority }
 import ../parse/opinions { opinion_named }
-import ../parse/scan { scan }
+import ../parse/written { older_id_pin }
+import ../rules/chapter { Chapter, Note, Page, Query, Reference, Target, keeps_frame }
+import ../rules/source { Cite }
 
 // What tells a reference's opinion: the one that's named for it, or else what it follows.
 data Clues { named: Text?, followed: List<Cite> }
@@ -73,7 +73,7 @@ fn clues_by_reference(chapter: Chapter) -> Map<Int, Clues> {
   for note in as_written(chapter) {
     from_last_note = followed.size
     for i, reference in note.references {
-      is_id = scan(reference.written, []).first()?.mention is some(:short(:id(_)))
+      is_id = older_id_pin(reference.written) is not none
       var named = opinion_named(note.prose_after(i))
       if reference.target is :query(query) {
         edit in_run = by_question.get_or_insert(query.question, none)

@@ -1,9 +1,9 @@
 // An older page saved a chapter with its unread sources as prose.
 import ../parse/layout { lay_out }
-import ../parse/scan { scan }
 import ../parse/traced { keeps_text }
 import ../parse/tracing { Tracer }
 import ../parse/unread { unread_sources }
+import ../parse/written { older_id_pin }
 import ../rules/chapter { Chapter, Note, Page, Reference, are_within, keeps_frame }
 import ../rules/reading { antecedents }
 import ../rules/source { Source }
@@ -79,7 +79,7 @@ fn query_past_unread(edit tracer: Tracer, edit note: Note, sources: [Source]) {
   number = note.pasted_as else return
   for edit reference in note.references {
     if reference.target is :source(_, :traced | :carried)
-        and scan(reference.written, []).first()?.mention is some(:short(:id(pin)))
+        and older_id_pin(reference.written) is some(pin)
         and antecedents(number, tracer.earlier).any(entry => entry.cite is none) {
       reference.target = :query(tracer.query(reference.id, number, :id(pin), sources))
     }
