@@ -7,7 +7,7 @@ import ../parse/written { form_of }
 import ../rules/chapter { Query, Reference, Target, Writing }
 import ../rules/library { best_fitting, keeps_sources, merge }
 import ../rules/merges { collapsed, kept_for, sole_cite }
-import ../rules/queries { one_of, one_of_each, query_for }
+import ../rules/queries { one_of }
 import ../rules/reading { Form, antecedents, as_reader_knows, reported_sources, supra_sources }
 import ../rules/source { Cite, Source, SourceId }
 
@@ -79,16 +79,8 @@ fn Retracer.target_of(
   }
 
   form = try form_of(reference.written, known)
-  is_first = tracer.earlier.last()?.note != note
-  if query.doubt == :follows_stray and query.question == reference.id and is_first {
-    asked = query_for(reference.id, form, note, tracer.earlier, known)
-    return :query(Query { ..asked, doubt: :follows_stray })
-  }
-
-  // Nothing that she tells the page says whose numbers those were, but it may add a choice.
-  if query.doubt == :act_section and query.question == reference.id {
-    more = tracer.query(reference.id, note, form, known).choices
-    return :query(Query { ..query, choices: one_of_each(query.choices + more) })
+  if query.question == reference.id and tracer.ask_again(query, note, form, known) is some(again) {
+    return :query(again)
   }
 
   cite = meant(form, note, tracer, known, sources)
@@ -131,12 +123,12 @@ fn meant(form: Form, note: Int, tracer: Tracer, known: [Source], sources: [Sourc
       followed = antecedents(note, tracer.earlier)
       cites = followed.filter_map(entry => entry.cite)
       if cites.size < followed.size or sole_cite(cites, sources) is none { return none }
-      if tracer.could_mean_act(form, note, sources) { return none }
       last = cites[cites.size - 1]
+      if tracer.doubts(form, note, last.source, sources) { return none }
       return Cite { ..last, pin: if pin.is_empty() { last.pin } else { pin } }
     }
   }
 
   cite = try sole_cite(fits.map(source => Cite { source, pin }), sources)
-  if fits.all(id => tracer.could_mean_unread(form, note, id)) { none } else { cite }
+  if fits.all(id => tracer.doubts(form, note, id, sources)) { none } else { cite }
 }

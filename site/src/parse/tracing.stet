@@ -6,12 +6,13 @@ import ../rules/chapter {
 }
 import ../rules/library {
   best_fitting, correct, enter, give_name, in_own_section, is_short_form, keeps_sources,
-  other_section, unmistakable,
+  unmistakable,
 }
 import ../rules/queries { leads_to, one_of, one_of_each, query_for }
 import ../rules/reading { Entry, Form, antecedents, as_reader_knows, cited_in, follow }
 import ../rules/source { Cite, Source, SourceId, unit_of }
-import ./act_sections { is_paired, paired_codes, stays_in_section }
+import ./act_sections { doubted_sections }
+import ./first_stage { sources_in }
 import ./found { Found }
 import ./manuscript { Manuscript, PastedNote }
 import ./scan { scan, with_period }
@@ -161,38 +162,6 @@ fn enter_sources(edit chapter: Chapter, pasted: [PastedNote]) {
 
   cited = sources_in(pasted.map(note => note.text), [])
   for source in unmistakable(cited, [], Set()) { _ = enter(edit chapter.sources, source) }
-}
-
-// The sources that these notes give in full. "Id. § 2703" after "18 U.S.C. § 2701 (2018)" is as
-// good as a full citation, and has to be known before one that leaves out its edition is traced.
-// That isn't so where the section may be an act's.
-fn sources_in(notes: [Text], settled: [Found]) -> List<Source> {
-  var all = List<Source>(), followed = List<Source?>(), may_be_acts = false
-  for text in notes {
-    var own = List<Source?>()
-    for found in scan(text, [], settled: settled) {
-      before = if own.is_empty() { followed } else { own }
-      source: Source? = match (found.mention, before.last()) {
-        (:full(given, _), _) => given
-        (:short(:id(pin)), some(some(code))) if may_be_acts and not stays_in_section(code, pin) =>
-          none
-        (:short(:id(pin)), some(some(code)))
-            if code.has_sections() and code.has_date() and before.all(it => it == code) => {
-          other_section(code, code.own_pin(pin)) else code
-        }
-        else => none
-      }
-
-      if source is some(known) { all.push(known) }
-      own.push(source)
-      may_be_acts = (may_be_acts and found.mention is :short(:id("")))
-        or is_paired(text[..found.from], found.span().of(text))
-    }
-
-    followed = own
-  }
-
-  all
 }
 
 // What's known on reaching a note: the references before it, and each note's id by its number.
@@ -377,18 +346,12 @@ pub fn Tracer.traced_to(
 }
 
 pub fn Tracer.query(self, id: Int, note: Int, form: Form, sources: [Source]) -> Query {
-  // This is a question of its own, which no answer for a bare id. above it settles.
-  if @could_mean_act(form, note, sources) {
-    others =
-      @question_before(note)?.choices else query_for(id, form, note, @earlier, sources).choices
-    codes =
-      paired_codes(note, @earlier, @references, sources).map(it => Cite { ..it, pin: form.pin() })
-    return Query {
-      question: id,
-      doubt: :act_section,
-      pin: form.pin(),
-      choices: one_of_each(codes + others),
-    }
+  // An act's section is a question of its own, which no answer for a bare id. above it settles.
+  sections = doubted_sections(form, note, @earlier, @references, sources)
+  if not sections.is_empty() {
+    usual = @question_before(note) else query_for(id, form, note, @earlier, sources)
+    choices = one_of_each(sections + usual.choices)
+    return Query { question: id, doubt: :act_section, pin: form.pin(), choices }
   }
 
   if form is :id(pin) and @question_before(note) is some(query) {
@@ -402,6 +365,22 @@ pub fn Tracer.query(self, id: Int, note: Int, form: Form, sources: [Source]) -> 
   query_for(id, form, note, @earlier, sources)
 }
 
+// Nothing that the editor tells the page says what an id. followed outside the notes, or whose
+// numbers it went by. So such a query is only asked again, with the choices that there are now.
+pub fn Tracer.ask_again(self, query: Query, note: Int, form: Form, sources: [Source]) -> Query? {
+  match query.doubt {
+    :follows_stray if @earlier.last()?.note != note => Query {
+      ..query_for(query.question, form, note, @earlier, sources),
+      doubt: :follows_stray,
+    }
+    :act_section => {
+      more = @query(query.question, note, form, sources).choices
+      Query { ..query, choices: one_of_each(query.choices + more) }
+    }
+    else => none
+  }
+}
+
 // A note that's being edited was worded for a reader who doesn't know the sources that have been
 // removed. Those are only tried if the others don't settle it.
 fn Tracer.follow(self, form: Form, note: Int, sources: [Source]) -> Cite? {
@@ -412,20 +391,17 @@ fn Tracer.follow(self, form: Form, note: Int, sources: [Source]) -> Cite? {
   }
 
   cite = try (among_cited else follow(form, note, @earlier, sources))
-  is_in_doubt = @could_mean_unread(form, note, cite.source) or @could_mean_act(form, note, sources)
-  if is_in_doubt { none } else { cite }
+  if @doubts(form, note, cite.source, sources) { none } else { cite }
 }
 
-// Whether this is an id. whose pinpoint may be in an act's numbers, and not in its code's.
-pub fn Tracer.could_mean_act(self, form: Form, note: Int, sources: [Source]) -> Bool {
-  form is :id(pin)
-    and not pin.is_empty()
-    and paired_codes(note, @earlier, @references, sources)
-      .any(it => not stays_in_section(sources[it.source], pin))
+// Whether shorthand that leads to the `found` source could still mean something that we can't read.
+pub fn Tracer.doubts(self, form: Form, note: Int, found: SourceId, sources: [Source]) -> Bool {
+  @could_mean_unread(form, note, found)
+    or not doubted_sections(form, note, @earlier, @references, sources).is_empty()
 }
 
 // Whether a supra was only followed by its name, and words that we can't read have that name too.
-pub fn Tracer.could_mean_unread(self, form: Form, note: Int, found: SourceId) -> Bool {
+fn Tracer.could_mean_unread(self, form: Form, note: Int, found: SourceId) -> Bool {
   :supra(name, target, _) = form else return false
   not @earlier.any(entry => entry.note == (target else note) and entry.cites(found))
     and @unread.any(words => Source { kind: :other, title: words }.answers_to(name))

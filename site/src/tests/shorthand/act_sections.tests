@@ -194,3 +194,8 @@ test "a section that's in doubt lends its edition to no other citation" {
   notes: List<Text> = ["42 U.S.C. § 112.", "{paired}.", "Id.", "Id. § 112."]
   expect printed(traced(notes))[0] == notes[0]
 }
+
+test "it does lend it if the code is cited again without the act, though the id. is queried" {
+  chapter = traced(["{paired}; {code}.", "Id. § 112.", "42 U.S.C. § 112."])
+  expect printed(chapter)[1..] == ["[query: Id. § 112].", "42 U.S.C. § 112 (2018)."]
+}
