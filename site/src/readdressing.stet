@@ -2,9 +2,10 @@
 import ./parse/marked_words { marked_in }
 import ./parse/scan { scan }
 import ./print/edition { SetNote }
+import ./rules/addresses { addresses_in }
 import ./rules/library { is_same }
 import ./rules/merges { kept_for }
-import ./rules/source { Source, SourceId, addresses_in }
+import ./rules/source { Source, SourceId }
 
 // The sources once `text` is typed in place of this note. `in_print` has those that are cited.
 pub fn readdressed(

@@ -1,8 +1,7 @@
 // Reads the parts of a citation from left to right: numbers, pinpoints and dates. A method that
 // finds nothing leaves the cursor where it was.
-import ../rules/source {
-  address_joints, is_address, is_division, is_gazette, is_link, rule_label, units,
-}
+import ../rules/addresses { is_link, joint_size, without_punctuation }
+import ../rules/source { is_division, is_gazette, rule_label, units }
 
 pub data Cursor { rest: Str }
 
@@ -341,14 +340,8 @@ pub fn Cursor.additions(edit self, goes_by_address: Bool = false) -> Text {
 }
 
 fn Cursor.skip_address(edit self, in_any_style: Bool) -> Bool {
-  var ahead = self
-  if in_any_style and ahead.skip_any(address_joints) and is_address(ahead.rest) {
-    self = ahead
-  } else if not @skip_any([", http", ", available at http"]) {
-    return false
-  }
-
-  @skip(@rest.cut(' ').0.trim_end_chars(ascii_set(".,;)")))
+  @rest = @rest[(joint_size(@rest, in_any_style) else return false)..]
+  @skip(without_punctuation(@rest.cut(' ').0))
 }
 
 pub fn Cursor.skip_link(edit self) -> Bool {

@@ -1,8 +1,9 @@
 // Recognizes full citations. Each kind has a part that prose hardly ever has: a volume and a page,
 // a section sign, or a date in parentheses. A finder is given the text on either side of a point,
 // checks whether that part begins there, and looks back for the names.
+import ../rules/addresses { addresses_in }
 import ../rules/library { section_of }
-import ../rules/source { Kind, Source, addresses_in, is_division, is_gazette }
+import ../rules/source { Kind, Source, is_division, is_gazette }
 import ../rules/text { last_word }
 import ./cursor { Cursor, is_year, joined_pin }
 import ./names

@@ -1,5 +1,6 @@
 // Reads whole clauses that are citations in no form that we know. A newspaper is one. They count as
 // sources, or an id. after one would be traced to something else.
+import ../rules/addresses { has_scheme }
 import ../rules/library { section_of }
 import ../rules/source { Source, is_division }
 import ../rules/text { last_word }
@@ -108,7 +109,7 @@ fn reads_as_citation(clause: Str) -> Bool {
   parts = clause.words().list()
   has_mark =
     parts.any(word => word is "§" | "No." | "R." or is_year(word.trim_chars(ascii_set("[],"))))
-  clause.contains("http") or (parts.size >= 3 and has_mark and not says_when(parts))
+  has_scheme(clause) or (parts.size >= 3 and has_mark and not says_when(parts))
 }
 
 // Whether these words lead up to a date as prose does, with no author: "Repealed in May 1986".
@@ -124,5 +125,5 @@ fn is_unmistakable(clause: Str) -> Bool {
   is_signed = not source.author.is_empty() and clause.count(", ") >= 3
   is_numbered_paper =
     clause.contains(" No. ") and not split_pin(clause, is_dated: false).aside.is_empty()
-  is_signed or is_numbered_paper or source.kind == :statute or clause.contains("http")
+  is_signed or is_numbered_paper or source.kind == :statute or has_scheme(clause)
 }

@@ -1,7 +1,8 @@
 // Finds the citations in typed text that are in words that the editor has marked before. The page
 // couldn't read those by itself, or read only part of them.
+import ../rules/addresses { is_address }
 import ../rules/library { best_fitting }
-import ../rules/source { Source, is_address, unit_of }
+import ../rules/source { Source, unit_of }
 import ./cursor { Cursor }
 import ./found { Found }
 import ./full { add_to_ending }

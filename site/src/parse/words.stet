@@ -1,5 +1,6 @@
 // What single words suggest about where a citation begins.
 import unicode
+import ../rules/addresses { opens_with_scheme }
 
 fn set_of(words: Str) -> Set<Text> { Set.of(words.words().list().map(word => Text(word))) }
 
@@ -96,7 +97,7 @@ pub fn is_capitalized(word: Str) -> Bool {
 // Whether a word could be in a title, where all but the small words have capitals.
 pub fn fits_title(word: Str) -> Bool {
   var rest = word.trim_prefix("(").trim_prefix("“").trim_prefix("\"")
-  if is_small(rest) or is_pinpoint(rest) or rest.starts_with("http") { return true }
+  if is_small(rest) or is_pinpoint(rest) or opens_with_scheme(rest) { return true }
   rest.next_char() is some(first) and not unicode.is_lower(first)
 }
 

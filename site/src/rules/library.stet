@@ -1,7 +1,8 @@
 // Keeps one entry for each source, however many times and ways a chapter cites it in full.
+import ./addresses { before_scheme, cut_address }
 import ./likeness { could_be_one_name }
 import ./reading { ids_where }
-import ./source { Cite, Source, SourceId, cut_address, unit_of, without_hereinafter }
+import ./source { Cite, Source, SourceId, unit_of, without_hereinafter }
 import ./text { spelling_key }
 
 // Whether every source is still there under its id, and is still the same authority, however it's
@@ -267,7 +268,7 @@ fn completed(take wording: Source, other: Source) -> Source {
   }
 
   if wording.is_filing() and docket(wording) is none and docket(other) is some(number) {
-    dated = cut_address(wording.ending.cut_text(" [").0).0.cut_text(", http").0
+    dated = before_scheme(cut_address(wording.ending.cut_text(" [").0).0, ", ")
     at = (dated.bytes.find(')') else dated.size - 1) + 1
     wording.ending = "{wording.ending[..at]}{number}{wording.ending[at..]}"
   }

@@ -1,4 +1,5 @@
 // An authority that a chapter cites, and the names that it goes by.
+import ./addresses { addresses_in, links_in, replace_address }
 import ./text { spelling_key, without_marks }
 
 // The kinds are in the order that a table of authorities lists them.
@@ -173,14 +174,7 @@ pub fn Source.has_hereinafter(self) -> Bool {
 }
 
 // Its archive links, each after a space.
-pub fn Source.links(self) -> Text {
-  (@ending + @history).words()
-    .list()
-    .map(word => word.trim_suffix(","))
-    .filter(is_link)
-    .map(link => " {link}")
-    .join("")
-}
+pub fn Source.links(self) -> Text { links_in(@ending + @history) }
 
 // Its ending, as far as any link or "hereinafter".
 pub fn Source.dated(self) -> Str {
@@ -202,12 +196,6 @@ pub fn without_hereinafter(text: Str) -> Text {
   before + (rest.cut(']').1 else "")
 }
 
-// An address in brackets, such as "[https://perma.cc/AB12-CD34]".
-pub fn is_link(word: Str) -> Bool {
-  is_on_web = word.starts_with("[www.") or (word.has('.') and word.has('/'))
-  is_on_web and word.starts_with("[") and word.ends_with("]") and not word.has(' ')
-}
-
 // The web address that tells it from others, if it has no volume. An archive link isn't one.
 pub fn Source.address(self) -> Text? {
   if not @volume.is_empty() { return none }
@@ -219,46 +207,9 @@ pub fn Source.at_address(self, typed: Str) -> Source {
   own = @address() else return self
   Source {
     ..self,
-    title: with_address(@title, own, typed),
-    ending: with_address(@ending, own, typed),
-    short_name: with_address(@short_name, own, typed),
-  }
-}
-
-// An archive link may have the old address inside it, and stays as it is.
-fn with_address(text: Str, own: Str, typed: Str) -> Text {
-  text.split_text(" ")
-    .map(word => if address_of(word) == own { word.replace(own, typed) } else { Text(word) })
-    .join(" ")
-}
-
-// What may lead up to an address. Each comes before any that it ends or begins with.
-pub const address_joints: List<Text> = [", available at ", ", at ", ", ", " "]
-
-// The text before an address that ends this one, and the address with what leads up to it.
-pub fn cut_address(text: Str) -> (Str, Str) {
-  (_, some(last)) = text.cut_last(' ') else return (text, "")
-  if not is_address(last) { return (text, "") }
-  lead = text[..text.size - last.size]
-  joint = address_joints.first_where(it => lead.ends_with(it)) else panic("it ends with a space")
-  (text[..lead.size - joint.size], text[lead.size - joint.size..])
-}
-
-pub fn addresses_in(text: Str) -> List<Text> {
-  if not text.contains("://") and not text.contains("www.") { return [] }
-  text.words().list().filter_map(address_of)
-}
-
-pub fn is_address(word: Str) -> Bool {
-  ["http://", "https://", "www."].any(it => word.trim_prefix("<").starts_with(it))
-}
-
-// This word without its sentence's punctuation, if it's a web address.
-fn address_of(word: Str) -> Text? {
-  if is_address(word) {
-    word.trim_end_chars(ascii_set(".,;)")).trim_chars(ascii_set("<>"))
-  } else {
-    none
+    title: replace_address(@title, own, typed),
+    ending: replace_address(@ending, own, typed),
+    short_name: replace_address(@short_name, own, typed),
   }
 }
 
