@@ -3,6 +3,7 @@ import ../parse/layout { Placed }
 import ../parse/span { Span }
 import ../print/wording { in_full, plain }
 import ../rules/chapter { Chapter }
+import ../rules/endings { bare }
 import ../rules/library { take_over }
 import ../rules/merges { kept_for }
 import ../rules/reading { ids_where }
@@ -148,7 +149,7 @@ fn with_same_row(wording: Source, sources: [Source]) -> List<SourceId> {
 
 // Capitals only count in an address.
 fn row_key(source: Source) -> Text {
-  plain(in_full(source.bare())).lower_ascii() + (source.address() else "")
+  plain(in_full(bare(source))).lower_ascii() + (source.address() else "")
 }
 
 fn joined(take source: Source, wording: Source) -> Source {

@@ -2,6 +2,7 @@
 import ../print/wording { in_full, plain }
 import ../rules/addresses { before_scheme }
 import ../rules/chapter { Chapter, Page }
+import ../rules/endings { bare }
 import ../rules/library { take_over }
 import ../rules/likeness { could_be_one_name }
 import ../rules/merges { follow_merges }
@@ -31,7 +32,7 @@ pub fn are_paged_apart(a: Source, b: Source) -> Bool {
 // parentheses that give its date or edition. So is a filing, which has its case's volume.
 fn printing(source: Source) -> List<Text> {
   if not source.volume.is_empty() and not source.is_filing() { return [] }
-  row = before_scheme(plain(in_full(source.bare())), " ")
+  row = before_scheme(plain(in_full(bare(source))), " ")
   numbers = row.words().list().filter(word => word[0].is_digit()).map(word => word.trim_suffix(","))
   dates = row.split_text("(")[1..].map(part => part.cut(')').0).filter(part => {
     part.bytes.any(byte => byte.is_digit()) or part.contains(" ed.")

@@ -1,6 +1,7 @@
 // Finds the citations in typed text that are in words that the editor has marked before. The page
 // couldn't read those by itself, or read only part of them.
 import ../rules/addresses { is_address }
+import ../rules/endings { before_brackets }
 import ../rules/library { best_fitting }
 import ../rules/source { Source, unit_of }
 import ./cursor { Cursor }
@@ -58,7 +59,8 @@ fn citation_at(text: Str, from: Int, head_end: Int, source: Source, read: [Found
   var pin = take_pin(edit cursor)
 
   // A source that has a volume is known by that, whatever date is typed.
-  var dated = Text(source.dated())
+  own = before_brackets(source)
+  var dated = Text(own)
   is_dated = cursor.skip(dated) and not dated.is_empty()
   if not is_dated and not dated.is_empty() {
     if source.volume.is_empty() { return none }
@@ -67,14 +69,14 @@ fn citation_at(text: Str, from: Int, head_end: Int, source: Source, read: [Found
 
   if pin.is_empty() { pin = take_pin(edit cursor) }
   var typed = copy source
-  if not cursor.skip(source.tail()[source.dated().size..]) or source.tail() == source.dated() {
+  if not cursor.skip(source.tail()[own.size..]) or source.tail() == own {
     additions = cursor.additions()
-    if not additions.is_empty() { typed.ending = copy source.dated() }
+    if not additions.is_empty() { typed.ending = own }
     add_to_ending(edit typed, additions)
     cursor.skip(source.history)
   }
 
-  typed.ending = dated + typed.ending[source.dated().size..]
+  typed.ending = dated + typed.ending[own.size..]
   to = text.size - cursor.rest.size
   touched = read.filter(it => it.from < to and from < it.to)
   is_cut = touched.any(it => it.mention is not :unread and (it.from < from or to < it.to))

@@ -2,6 +2,7 @@
 import ../parse/flags { flagged }
 import ../parse/pointers { Pointer }
 import ../parse/shorthand { bare_numbers, text_wordings }
+import ../rules/endings { before_brackets }
 import ../rules/house { IdWord }
 import ../rules/library { case_of, names_section }
 import ../rules/reading { Form }
@@ -114,7 +115,7 @@ fn marked_tail(source: Source, joint: Text?, pin: Str) -> Text {
   tail = source.tail()
   if pin.is_empty() { return tail }
   if joint is some(words) { return words + pin + tail }
-  dated = source.dated()
+  dated = before_brackets(source)
   "{dated}{if is_division(pin) { "" } else { "," }}{at(pin)}{tail[dated.size..]}"
 }
 

@@ -1,8 +1,12 @@
 // Keeps one entry for each source, however many times and ways a chapter cites it in full.
-import ./addresses { before_scheme, cut_address }
+import ./addresses { cut_address }
+import ./endings {
+  add_address, add_docket, before_docket, date, docket, edition, has_more_than_links,
+  without_hereinafter,
+}
 import ./likeness { could_be_one_name }
 import ./reading { ids_where }
-import ./source { Cite, Source, SourceId, unit_of, without_hereinafter }
+import ./source { Cite, Source, SourceId, unit_of }
 import ./text { spelling_key }
 
 // Whether every source is still there under its id, and is still the same authority, however it's
@@ -268,26 +272,17 @@ fn completed(take wording: Source, other: Source) -> Source {
   }
 
   if wording.is_filing() and docket(wording) is none and docket(other) is some(number) {
-    dated = before_scheme(cut_address(wording.ending.cut_text(" [").0).0, ", ")
-    at = (dated.bytes.find(')') else dated.size - 1) + 1
-    wording.ending = "{wording.ending[..at]}{number}{wording.ending[at..]}"
+    add_docket(edit wording, number)
   }
 
   if wording.address() is none and other.address() is some(address) {
-    at = wording.dated().size
-    wording.ending = "{wording.ending[..at]}{as_given(address, other)}{wording.ending[at..]}"
+    add_address(edit wording, address, other)
     if wording.kind == :book and wording.marked is none { wording.kind = :other }
   }
 
   if wording.history.is_empty() { wording.history = other.history }
   if wording.links().is_empty() { wording.ending.add(other.links()) }
   wording
-}
-
-// A source's address, with the words that lead up to it.
-fn as_given(address: Str, source: Source) -> Text {
-  given = cut_address(source.title + source.bare().ending).1
-  if given.contains(address) { given } else { ", {address}" }
 }
 
 // Whether a citation such as "Iqbal, 556 U.S. 662" is shorthand for `entry`, though it's complete
@@ -358,22 +353,9 @@ fn is_same_filing(a: Source, b: Source) -> Bool {
     and (docket(a) == docket(b) or docket(a) is none or docket(b) is none)
 }
 
-// A filing's parenthesis such as " (No. 16-402)", with its space.
-fn docket(filing: Source) -> Str? {
-  rest = filing.ending[try docket_start(filing)..]
-  rest[..(try rest.bytes.find(')')) + 1]
-}
-
-fn docket_start(filing: Source) -> Int? {
-  filing.ending.find_bytes(" (No. ") else filing.ending.find_bytes(" (Nos. ")
-}
-
 // The case that a filing is from, as far as its docket.
 fn bare_case(filing: Source) -> Source {
-  Source {
-    ..case_of(filing),
-    ending: filing.ending[..docket_start(filing) else filing.ending.size],
-  }
+  Source { ..case_of(filing), ending: before_docket(filing) }
 }
 
 // The case that a filing is from.
@@ -381,22 +363,15 @@ pub fn case_of(filing: Source) -> Source {
   Source { ..filing, kind: :case, title: filing.filed_in, filed_in: "" }
 }
 
-// The date of a code, such as " (2018)".
-fn edition(source: Source) -> Text? {
-  if source.is_legislation() and source.has_date() { "{date(source)})" } else { none }
-}
-
-// The parentheses that begin the ending, without any address or short name after them.
-fn date(source: Source) -> Str {
-  cut_address(source.ending.cut_text(" [").0.trim_suffix(",")).0.cut_text("), ").0.trim_suffix(")")
-}
-
 fn fullness(source: Source) -> Int {
-  parts = [source.author, source.title, without_links(source)]
-  parts.count(part => not part.is_empty()) + (if source.has_hereinafter() { 1 } else { 0 })
+  parts = [
+    not source.author.is_empty(),
+    not source.title.is_empty(),
+    has_more_than_links(source),
+    source.has_hereinafter(),
+  ]
+  parts.count(is_there => is_there)
 }
-
-fn without_links(source: Source) -> Text { source.ending.trim_suffix(source.links()) }
 
 // Each section is an authority of its own, so "§ 2703(d)" is a place in "§ 2703". So is each rule,
 // and a list of either is one authority.

@@ -176,26 +176,6 @@ pub fn Source.has_hereinafter(self) -> Bool {
 // Its archive links, each after a space.
 pub fn Source.links(self) -> Text { links_in(@ending + @history) }
 
-// Its ending, as far as any link or "hereinafter".
-pub fn Source.dated(self) -> Str {
-  @ending[..@ending.find_bytes(" [") else @ending.size].trim_suffix(",")
-}
-
-// Its own words, with no archive link, "hereinafter" or later history.
-pub fn Source.bare(self) -> Source {
-  var ending = without_hereinafter(@ending)
-  for link in @links().words() {
-    ending = ending.replace(", {link}", "").replace(" {link}", "")
-  }
-
-  Source { ..self, ending, history: "" }
-}
-
-pub fn without_hereinafter(text: Str) -> Text {
-  (before, some(rest)) = text.cut_text(" [hereinafter ") else return text
-  before + (rest.cut(']').1 else "")
-}
-
 // The web address that tells it from others, if it has no volume. An archive link isn't one.
 pub fn Source.address(self) -> Text? {
   if not @volume.is_empty() { return none }

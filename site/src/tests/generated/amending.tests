@@ -10,6 +10,7 @@ import ../../print/wording { in_full, plain }
 import ../../rules/arranging { Place, move, place_of }
 import ../../rules/authorities { table_of_authorities }
 import ../../rules/chapter { Chapter }
+import ../../rules/endings { bare }
 import ../../rules/house { HouseRules }
 import ../../rules/reading { Shape }
 import ../../rules/source { Cite, Kind, SourceId }
@@ -99,12 +100,12 @@ fn after(take chapter: Chapter, act: Act) -> Chapter? {
       }
 
       planned = plan(chapter, sheet, pick) catch _ { return none }
-      row = plain(in_full(planned.row(chapter.sources).bare())).lower_ascii()
+      row = plain(in_full(bare(planned.row(chapter.sources)))).lower_ascii()
       mark(edit chapter, planned)
 
       // The row that she was shown is in the table, once.
       expect table_of_authorities(chapter)
-          .count(it => plain(in_full(chapter.sources[it.source].bare())).lower_ascii() == row)
+          .count(it => plain(in_full(bare(chapter.sources[it.source]))).lower_ascii() == row)
         == 1
     }
   }
