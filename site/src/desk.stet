@@ -15,7 +15,7 @@ import ./parse/tracing { trace }
 import ./print/edition { Citation, typeset }
 import ./print/tally { tally }
 import ./print/threads { weave }
-import ./revising { Draft, revised }
+import ./editing/revising { Draft, revised }
 import ./rules/arranging { Place, place_of }
 import ./rules/authorities { table_of_authorities }
 import ./rules/chapter { Chapter }

@@ -5,7 +5,7 @@ import ../parse/opinions { opinion_named }
 import ../parse/tracing { Tracer }
 import ../parse/written { form_of }
 import ../rules/chapter { Query, Reference, Target, Writing }
-import ../rules/library { best_fitting, keeps_sources, merge }
+import ../rules/library { best_fitting, keeps_sources, absorb }
 import ../rules/merges { collapsed, kept_for, sole_cite }
 import ../rules/queries { one_of }
 import ../rules/reading { Form, antecedents, as_reader_knows, reported_sources, supra_sources }
@@ -109,7 +109,7 @@ fn Retracer.fitted(
   if not fits.any(fit => @is_told(fit, sources)) { return none }
   cites = fits.map(fit => fit.in_opinion(query.opinion))
   target = collapsed(query.question, one_of(cites, :in_full, query), sources)
-  if target is :source(cite, _) { merge(edit sources[cite.source], cited) }
+  if target is :source(cite, _) { absorb(edit sources[cite.source], cited) }
   target
 }
 

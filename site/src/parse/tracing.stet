@@ -5,7 +5,7 @@ import ../rules/chapter {
   Chapter, Note, Origin, Page, Passage, Query, Reference, Target, are_within,
 }
 import ../rules/library {
-  best_fitting, correct, enter, give_name, in_own_section, is_short_form, keeps_sources,
+  best_fitting, enter_typed, enter, give_name, in_own_section, is_short_form, keeps_sources,
   unmistakable,
 }
 import ../rules/queries { leads_to, one_of, one_of_each, query_for }
@@ -139,7 +139,7 @@ pub fn trace_in_place(
   for source in unmistakable(cited, chapter.sources, copy in_print) {
     invariant keeps_text(old chapter, chapter)
 
-    for id in correct(edit chapter.sources, source, in_print) { in_print.add(id) }
+    for id in enter_typed(edit chapter.sources, source, in_print) { in_print.add(id) }
   }
 
   references = above

@@ -157,13 +157,13 @@ pub fn enter(
     return [sources.size - 1]
   }
 
-  if found.size == 1 { merge(edit sources[found[0]], source) }
+  if found.size == 1 { absorb(edit sources[found[0]], source) }
   found
 }
 
 // Adds what another citation of this source has. The first wording is kept, unless the later one
 // has parts that it lacks.
-pub fn merge(edit entry: Source, source: Source) {
+pub fn absorb(edit entry: Source, source: Source) {
   claim is_still(old entry, entry)
 
   if not is_same(entry, source) { return }
@@ -206,7 +206,7 @@ fn both_histories(first: Str, second: Str) -> Text {
 
 // Like `enter`, for a citation that the editor has typed. Her wording replaces the old, unless it
 // leaves parts out.
-pub fn correct(
+pub fn enter_typed(
   edit sources: List<Source>,
   source: Source,
   in_print: read Set<SourceId>? = none,

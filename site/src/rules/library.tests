@@ -31,8 +31,8 @@ test "a citation with no docket doesn't make one source of two briefs" {
 test "a correction that leaves out a brief's docket doesn't remove it" {
   for bare in undocketed {
     var sources = traced(["{brief} (No. 13-132)."]).sources
-    _ = correct(edit sources, traced(["{bare}."]).sources[0])
-    _ = correct(edit sources, traced(["{brief} (No. 13-212)."]).sources[0])
+    _ = enter_typed(edit sources, traced(["{bare}."]).sources[0])
+    _ = enter_typed(edit sources, traced(["{brief} (No. 13-212)."]).sources[0])
     expect sources.map(source => Text(docket(source) else "")) == [" (No. 13-132)", " (No. 13-212)"]
   }
 }

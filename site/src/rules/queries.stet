@@ -2,7 +2,7 @@
 import ./chapter {
   Chapter, Doubt, Note, Page, Passage, Origin, Query, Reference, Target, keeps_frame,
 }
-import ./library { in_own_section, is_place_in, keeps_sources, merge }
+import ./library { in_own_section, is_place_in, keeps_sources, absorb }
 import ./reading { Entry, Form, antecedents, cited_in, reported_sources, supra_sources }
 import ./source { Cite, Source, SourceId, majority }
 
@@ -171,7 +171,7 @@ fn answer_in(
   for edit reference in note.references {
     :query(query) = reference.target else continue
     if query.question != question { continue }
-    if query.cited is some(source) { merge(edit sources[choice.source], source) }
+    if query.cited is some(source) { absorb(edit sources[choice.source], source) }
     cites = in_own_section(edit sources, query.cite_for(choice), choice.pin, in_print)
     reference.target = one_of(cites, :answered, query)
   }

@@ -3,7 +3,7 @@ import widgets/dialog
 import ../desk
 import ../print/edition { SetPassage }
 import ../print/wording { Run, in_full }
-import ../revising { Draft, revised }
+import ../editing/revising { Draft, revised }
 import ../rules/chapter { Chapter, Reference, Setting }
 import ./passage { passage_name }
 import ./type { Runs }

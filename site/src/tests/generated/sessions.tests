@@ -9,7 +9,7 @@ import ../../parse/manuscript { read_manuscript }
 import ../../parse/tracing { trace }
 import ../../print/edition { typeset }
 import ../../print/plain_text { chapter_text, table_text }
-import ../../revising { Draft, revised }
+import ../../editing/revising { Draft, revised }
 import ../../rules/arranging { Place, move, place_of, remove }
 import ../../rules/authorities { table_of_authorities }
 import ../../rules/chapter { Chapter }

@@ -11,7 +11,7 @@ import ../../parse/tracing { trace }
 import ../../print/edition { Citation, typeset }
 import ../../print/plain_text { page_list }
 import ../../print/wording { in_full, plain }
-import ../../revising { Draft, revised }
+import ../../editing/revising { Draft, revised }
 import ../../rules/arranging { Place, move, place_of, remove }
 import ../../rules/authorities { table_of_authorities }
 import ../../rules/chapter { Chapter, Unread }

@@ -1,6 +1,6 @@
 // Editing a note's prose leaves its citations as they were, however hard they are to read back.
-import ./rules/house { HouseRules }
-import ./tests/helpers/chapters { indexed, pick, printed, retyped, traced, without }
+import ../rules/house { HouseRules }
+import ../tests/helpers/chapters { indexed, pick, printed, retyped, traced, without }
 
 test "a rule stays in the table when a sentence is added to its note" {
   chapter = without(traced(["Fed. R. Evid. 702.", "See id. (on experts).", "Id."]), 1)

@@ -1,11 +1,11 @@
 // An address that the editor types over a source's own corrects that source, and no other.
-import ./parse/marked_words { marked_in }
-import ./parse/scan { scan }
-import ./print/edition { SetNote }
-import ./rules/addresses { addresses_in }
-import ./rules/library { is_same }
-import ./rules/merges { kept_for }
-import ./rules/source { Source, SourceId }
+import ../parse/marked_words { marked_in }
+import ../parse/scan { scan }
+import ../print/edition { SetNote }
+import ../rules/addresses { addresses_in }
+import ../rules/library { is_same }
+import ../rules/merges { kept_for }
+import ../rules/source { Source, SourceId }
 
 // The sources once `text` is typed in place of this note. `in_print` has those that are cited.
 pub fn readdressed(

@@ -1,19 +1,19 @@
 // Edits one passage. Only its own note is traced again, so every other reference keeps its source.
-import ./amending/settling { settle_typed }
-import ./parse/marks { tidy }
-import ./parse/opinions { opinion_named }
-import ./parse/scan { scan }
-import ./parse/traced { cites_in_note, cites_of, is_traced }
-import ./parse/tracing { stays_traced, trace_in_place }
-import ./parse/writings { as_typed }
-import ./print/edition { Citation, Edition, SetPassage }
+import ../amending/settling { settle_typed }
+import ../parse/marks { tidy }
+import ../parse/opinions { opinion_named }
+import ../parse/scan { scan }
+import ../parse/traced { cites_in_note, cites_of, is_traced }
+import ../parse/tracing { stays_traced, trace_in_place }
+import ../parse/writings { as_typed }
+import ../print/edition { Citation, Edition, SetPassage }
 import ./readdressing { readdressed }
-import ./rules/arranging { passage_at, place_of }
-import ./rules/chapter { Chapter, Note, Prose, Query, Reference, Setting, Target, keeps_frame }
-import ./rules/library { keeps_sources, rename }
-import ./rules/merges { has_merges, is_passed_on }
-import ./rules/reading { cited_in }
-import ./rules/source { Cite, Source }
+import ../rules/arranging { passage_at, place_of }
+import ../rules/chapter { Chapter, Note, Prose, Query, Reference, Setting, Target, keeps_frame }
+import ../rules/library { keeps_sources, rename }
+import ../rules/merges { has_merges, is_passed_on }
+import ../rules/reading { cited_in }
+import ../rules/source { Cite, Source }
 import ./untouched { recognized, still_kept }
 
 // A passage as the editor types it. With a blank note, it has none.

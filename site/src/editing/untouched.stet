@@ -1,16 +1,16 @@
 // Tells which of a note's citations the editor has left alone. We worded those, so we know what
 // they say, even where their words would be misread in the sentence that they now stand in.
-import ./parse/found { Found, Mention }
-import ./parse/layout { Layout, Placed, lay_out }
-import ./parse/marked_words { is_word_part, marked_in }
-import ./parse/quotations { is_quoted, quotations_in }
-import ./parse/scan { scan }
-import ./parse/shorthand { size_before }
-import ./parse/span { Span }
-import ./print/edition { Citation, SetPassage }
-import ./print/wording { plain, word_opinion }
-import ./rules/chapter { Note }
-import ./rules/source { Source }
+import ../parse/found { Found, Mention }
+import ../parse/layout { Layout, Placed, lay_out }
+import ../parse/marked_words { is_word_part, marked_in }
+import ../parse/quotations { is_quoted, quotations_in }
+import ../parse/scan { scan }
+import ../parse/shorthand { size_before }
+import ../parse/span { Span }
+import ../print/edition { Citation, SetPassage }
+import ../print/wording { plain, word_opinion }
+import ../rules/chapter { Note }
+import ../rules/source { Source }
 
 // The citations in `text` that aren't left to be read afresh: those that she has left alone, and
 // those that she has typed in words that she marked before.
