@@ -5,7 +5,7 @@ import ../parse/shorthand { size_before }
 import ../parse/span { Span }
 import ../parse/words
 import ../print/edition { SetNote }
-import ../print/wording { in_full, plain, word_opinion }
+import ../print/wording { in_full, plain }
 import ../rules/chapter { Note }
 import ../rules/source { Source }
 import ../rules/text { last_word }
@@ -28,7 +28,7 @@ pub fn Sheet.of(note: Note, set: SetNote, sources: [Source]) -> Sheet {
       return plain(in_full(sources[cite.source], cite.pin))
     }
 
-    shorthand = citation.text().trim_suffix(plain(word_opinion(citation.added_opinion)))
+    shorthand = citation.own_words()
     if note.prose_after(i).starts_with(".") { shorthand.trim_suffix(".") } else { shorthand }
   })
 

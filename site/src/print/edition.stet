@@ -36,6 +36,10 @@ pub type Sense = source(Cite, Origin, Choice) | notes(List<Int>) | query(Query) 
 
 pub fn Citation.text(self) -> Text { plain(@runs) }
 
+// Its text is its own words, and then any parenthesis that we added for its opinion.
+pub fn Citation.own_words(self) -> Text { @text().trim_suffix(@added_words()) }
+pub fn Citation.added_words(self) -> Text { plain(word_opinion(@added_opinion)) }
+
 pub fn Citation.cite(self) -> Cite? {
   if @sense is :source(cite, _, _) { cite } else { none }
 }

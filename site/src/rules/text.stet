@@ -10,3 +10,11 @@ pub fn without_marks(title: Str) -> Text {
 
 // Spaces and periods vary from one writer to the next, so "S. Ct." is the same as "S.Ct.".
 pub fn spelling_key(text: Str) -> Text { text.lower_ascii().replace(" ", "").replace(".", "") }
+
+// How many bytes in a row two texts share, on either side of a point in each.
+pub fn shared_around(a: Str, at_a: Int, b: Str, at_b: Int) -> Int {
+  var before = 0, after = 0
+  while before < min(at_a, at_b) and a[at_a - before - 1] == b[at_b - before - 1] { before += 1 }
+  while at_a + after < a.size and a.get(at_a + after) == b.get(at_b + after) { after += 1 }
+  before + after
+}
