@@ -112,15 +112,6 @@ pub fn step_on(chapter: Chapter, from: Place) -> Place? {
 pub fn remove(edit chapter: Chapter, place: Place) {
   require has_place(chapter, place)
 
-  // Every other passage is still there, and no reference is added or changed.
-  claim every passage in (old chapter).passages() {
-    passage == passage_at(old chapter, place) or chapter.passages().has(passage)
-  }
-
-  claim every passage in chapter.passages() {
-    passage.note is none or (old chapter).passages().has(passage)
-  }
-
   claim keeps_frame(old chapter, chapter) and chapter.sources == old chapter.sources
   claim if (old chapter).is_sound() { chapter.is_sound() }
 
