@@ -34,16 +34,15 @@ pub fn scan_between(text: Str, known: [Source], taken: [Span]) -> List<Found> {
 
   // What's in a quotation is the quoted writer's, unless we've flagged it.
   var all = List<Found>(), quoted = List<Span>(), spans = taken.list()
-  for found in cited {
+  for i, found in cited {
     if is_flagged(text[found.from..]) or not is_quoted(found.span(), quotations) {
       all.push(found)
       spans.push(found.span())
     } else {
-      size = with_period(found.span().of(text)).size
-      quoted.push(Span {
-        from: found.from,
-        to: if text[found.to] == '.' { found.from + size } else { found.to },
-      })
+      // Bare shorthand is listed with its period, unless the next citation has taken that.
+      has_period = text[found.to] == '.' and cited.get(i + 1)?.from != found.to
+      to = if has_period { found.from + with_period(found.span().of(text)).size } else { found.to }
+      quoted.push(Span { from: found.from, to })
     }
   }
 

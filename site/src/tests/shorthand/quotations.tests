@@ -197,3 +197,10 @@ test "a quoted citation that's left beside the notes still brings a warning" {
   pasted = one_to_a_page(["{terry} (1968)."]) + "\n“See {katz} (1967).”\n"
   expect read_manuscript(pasted).warnings.any(it => it.contains("isn't in a note"))
 }
+
+test "a quoted id. leaves its period to a citation that's read as beginning there" {
+  for quoted in ["Id. U.S.C. § 7411", "Id. Const. art. I"] {
+    notes: List<Text> = ["{terry}, 9 (1968) (“{quoted}”).", "Id."]
+    expect printed(traced(notes)) == [notes[0], "[query: Id.]."]
+  }
+}
