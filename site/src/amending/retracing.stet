@@ -5,7 +5,7 @@ import ../parse/opinions { opinion_named }
 import ../parse/tracing { Tracer }
 import ../parse/written { form_of }
 import ../rules/chapter { Query, Reference, Target, Writing }
-import ../rules/library { best_fitting, keeps_sources, absorb }
+import ../rules/library { absorb, best_fitting, keeps_sources }
 import ../rules/merges { collapsed, kept_for, sole_cite }
 import ../rules/queries { one_of }
 import ../rules/reading { Form, antecedents, as_reader_knows, reported_sources, supra_sources }

@@ -7,14 +7,14 @@ import ../parse/traced { cites_in_note, cites_of, is_traced }
 import ../parse/tracing { stays_traced, trace_in_place }
 import ../parse/writings { as_typed }
 import ../print/edition { Citation, Edition, SetPassage }
-import ./kept_forms { still_kept }
-import ./readdressing { readdressed }
 import ../rules/arranging { passage_at, place_of }
 import ../rules/chapter { Chapter, Note, Prose, Query, Reference, Setting, Target, keeps_frame }
 import ../rules/library { keeps_sources, rename }
 import ../rules/merges { has_merges, is_passed_on }
 import ../rules/reading { cited_in }
 import ../rules/source { Cite, Source }
+import ./kept_forms { still_kept }
+import ./readdressing { readdressed }
 import ./untouched { recognized }
 
 // A passage as the editor types it. With a blank note, it has none.

@@ -5,7 +5,7 @@ import ../rules/chapter {
   Chapter, Note, Origin, Page, Passage, Query, Reference, Target, are_within,
 }
 import ../rules/library {
-  best_fitting, enter_typed, enter, give_name, in_own_section, is_short_form, keeps_sources,
+  best_fitting, enter, enter_typed, give_name, in_own_section, is_short_form, keeps_sources,
   unmistakable,
 }
 import ../rules/queries { leads_to, one_of, one_of_each, query_for }

@@ -2,7 +2,7 @@
 import ./chapter {
   Chapter, Doubt, Note, Page, Passage, Origin, Query, Reference, Target, keeps_frame,
 }
-import ./library { in_own_section, is_place_in, keeps_sources, absorb }
+import ./library { absorb, in_own_section, is_place_in, keeps_sources }
 import ./reading { Entry, Form, antecedents, cited_in, reported_sources, supra_sources }
 import ./source { Cite, Source, SourceId, majority }
 

@@ -4,12 +4,12 @@ import random { Rng }
 import ../../amending/answering { answer }
 import ../../amending/merging { merge }
 import ../../amending/naming { Label, relabel }
+import ../../editing/revising { Draft, revised }
 import ../../keeping { form_to_keep, set_kept }
 import ../../parse/manuscript { read_manuscript }
 import ../../parse/tracing { trace }
 import ../../print/edition { typeset }
 import ../../print/plain_text { chapter_text, table_text }
-import ../../editing/revising { Draft, revised }
 import ../../rules/arranging { Place, move, place_of, remove }
 import ../../rules/authorities { table_of_authorities }
 import ../../rules/chapter { Chapter }

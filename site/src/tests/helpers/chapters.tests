@@ -4,6 +4,7 @@ import ../../amending/marking { Pick, mark, plan }
 import ../../amending/merging { merge }
 import ../../amending/naming { Label, relabel }
 import ../../amending/picking { Sheet }
+import ../../editing/revising { Draft, revised }
 import ../../keeping { form_to_keep, set_kept }
 import ../../parse/manuscript { read_manuscript }
 import ../../parse/span { Span }
@@ -11,7 +12,6 @@ import ../../parse/tracing { trace }
 import ../../print/edition { Citation, typeset }
 import ../../print/plain_text { page_list }
 import ../../print/wording { in_full, plain }
-import ../../editing/revising { Draft, revised }
 import ../../rules/arranging { Place, move, place_of, remove }
 import ../../rules/authorities { table_of_authorities }
 import ../../rules/chapter { Chapter, Unread }
