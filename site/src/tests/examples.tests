@@ -5,10 +5,32 @@ import ./helpers/chapters {
   answered, indexed, merged, offered, one_to_a_page, printed, retyped, traced, unread_words,
   without,
 }
-import ./helpers/tabs { authorities_shown, note, notes_shown, opened, retype }
+import ./helpers/tabs { authorities_shown, clean_table, note, notes_shown, opened, retype }
 
 const katz = "Katz v. United States, 389 U.S. 347"
 const terry = "Terry v. Ohio, 392 U.S. 1"
+
+const readme_chapter = """
+  [page 41]
+  The Amendment protects people.[1] It needs no trespass.[2]
+
+  1. Katz v. United States, 389 U.S. 347, 351 (1967).
+  2. Id. at 353.
+
+  [page 42]
+  A frisk is a search.[3] So is a wiretap.[4]
+
+  3. Terry v. Ohio, 392 U.S. 1, 16 (1968).
+  4. Katz, supra note 1, at 359.
+  """
+
+test "the README's example runs as it's shown" with test_tabs {
+  tab = opened(readme_chapter)
+  tab.click("Remove note 1")
+  expect notes_shown(tab)
+    == ["{katz}, 353 (1967).", "{terry}, 16 (1968).", "Katz, 389 U.S. at 359."]
+  expect clean_table(tab) == ["Cases", "{katz} (1967)", "41, 42", "{terry} (1968)", "42"]
+}
 
 test "a work at two addresses is two sources, until they're merged" {
   sheet = "Pew Research Center, Mobile Fact Sheet (Apr. 7, 2021)"
